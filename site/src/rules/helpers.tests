@@ -1,0 +1,16 @@
+import ./history { Age, Cell, Cents, History, Year }
+
+// Builds a history from rows of whole amounts, one for each year from `first_year` on.
+pub fn triangle(first_year: Int, rows: List<List<Int?>>) -> History {
+  var history = History {}
+  for row, totals in rows {
+    for column, total in totals {
+      amount = total else continue
+      history.totals[cell(first_year + row, column + 1)] = Cents(amount * 100)
+    }
+  }
+
+  history
+}
+
+pub fn cell(year: Int, age: Int) -> Cell { Cell { year: Year(year), age: Age(age) } }

@@ -1,0 +1,87 @@
+// Payment histories, which actuaries draw as triangles. A figure that nobody knows is simply
+// absent, so it can't be mistaken for a zero.
+import json { Json }
+
+// Money is counted in whole hundredths, so that sums are exact.
+pub type Cents = Int where it >= 0
+pub type Year = Int where 1900 <= it <= 2199
+pub type Age = Int where 1 <= it <= 300
+
+// A place in a history: the claims of one accident year, at an age. Age 1 is the year itself.
+pub data Cell is Json { year: Year, age: Age }
+
+// The calendar year at whose end this cell's total became known.
+pub fn Cell.paid_in(self) -> Int { Int(@year) + @age - 1 }
+
+// The same claims, a year younger.
+pub fn Cell.previous(self) -> Cell? {
+  claim (result is none) == (@age == 1)
+  claim if result is some(cell) { cell.year == @year and cell.paid_in() == @paid_in() - 1 }
+
+  if @age == 1 { return none }
+  Cell { year: @year, age: @age - 1 }
+}
+
+// The running total that had been paid at each cell that's known.
+pub data History is Json { totals: Map<Cell, Cents> = Map() }
+
+pub fn History.at(self, cell: Cell) -> Cents? { @totals.get(cell) }
+
+// What was paid during a cell's own year. Recoveries can make that negative.
+pub fn History.paid_during(self, cell: Cell) -> Int? {
+  total = try @at(cell)
+  previous = cell.previous() else return total
+  Int(total) - try @at(previous)
+}
+
+// The oldest known cell of each accident year, with its total.
+pub fn History.latest(self) -> Map<Year, (Age, Cents)> {
+  var latest = Map<Year, (Age, Cents)>()
+  for cell, total in @totals {
+    if latest.get(cell.year) is some((age, _)) and age > cell.age { continue }
+    latest[cell.year] = (cell.age, total)
+  }
+
+  latest
+}
+
+// The history as it stood before anything was paid in `year`.
+pub fn History.before(self, year: Int) -> History {
+  claim every cell: Cell {
+    result.at(cell) == if cell.paid_in() < year { @at(cell) } else { none }
+  }
+
+  History { totals: @totals.filter((cell, _) => cell.paid_in() < year) }
+}
+
+// Adds histories cell by cell. A cell that any of them lacks is missing from the sum too.
+pub fn sum_of(histories: [History]) -> History {
+  claim every cell: Cell { (result.at(cell) is not none) == all_know(histories, cell) }
+  claim every cell, total in result.totals { total == total_at(histories, cell) }
+
+  first = histories.first() else return History {}
+  var totals = Map<Cell, Cents>()
+  for cell, _ in first.totals {
+    if sum_at(histories, cell) is some(total) { totals[cell] = total }
+  }
+
+  History { totals }
+}
+
+fn sum_at(histories: [History], cell: Cell) -> Cents? {
+  claim (result is not none) == every history in histories { history.at(cell) is not none }
+  claim if result is some(total) { total == total_at(histories, cell) }
+
+  var total: Cents = 0
+  for history in histories { total += try history.at(cell) }
+  total
+}
+
+pub spec fn all_know(histories: [History], cell: Cell) -> Bool {
+  histories.size > 0 and every history in histories { history.at(cell) is not none }
+}
+
+// This only means something where `all_know` holds.
+pub spec fn total_at(histories: [History], cell: Cell) -> Int {
+  histories.sum(history => Int(history.at(cell) else 0))
+}
