@@ -1,4 +1,5 @@
 import ./history { Age, Cell, Cents, History, Year }
+import ./outline { Choice, Class, Id, Node, Pool }
 
 // Builds a history from rows of whole amounts, one for each year from `first_year` on.
 pub fn triangle(first_year: Int, rows: List<List<Int?>>) -> History {
@@ -14,3 +15,11 @@ pub fn triangle(first_year: Int, rows: List<List<Int?>>) -> History {
 }
 
 pub fn cell(year: Int, age: Int) -> Cell { Cell { year: Year(year), age: Age(age) } }
+
+pub fn class(id: Int, name: Str, first_year: Int, rows: List<List<Int?>>) -> Node {
+  :class(Class { id: Id(id), name, history: triangle(first_year, rows) })
+}
+
+pub fn pool(id: Int, name: Str, children: List<Node>, choice: Choice = :suggested) -> Node {
+  :pool(Pool { id: Id(id), name, choice, children })
+}

@@ -1,0 +1,108 @@
+// The outline of classes and the pools that they're nested in.
+import json { Json }
+import ./history { Cell, History, all_know, sum_of, total_at }
+
+pub type Id = Int where 0 <= it <= 1_000_000_000
+
+// What the analyst wants done with a pool.
+pub type Choice is Json = suggested | pool | split
+
+pub data Class is Json { id: Id, name: Text, history: History }
+
+// A pool stores no history of its own, so it can't disagree with what's in it.
+pub data Pool is Json { id: Id, name: Text, choice: Choice = :suggested, children: List<Node> = [] }
+
+pub type Node is Json = class(Class) | pool(Pool)
+
+pub fn Node.id(self) -> Id {
+  match self {
+    :class(class) => class.id
+    :pool(pool) => pool.id
+  }
+}
+
+pub fn Node.name(self) -> Str {
+  match self {
+    :class(class) => class.name
+    :pool(pool) => pool.name
+  }
+}
+
+// Every class at or under this node, from the top of the outline down.
+pub fn Node.classes(self) -> List<Class> {
+  claim identical(result, classes_in(self))
+
+  match self {
+    :class(class) => [class]
+    :pool(pool) => pool.children.flat_map(child => child.classes())
+  }
+}
+
+pub spec fn classes_in(node: Node) -> [Class] {
+  match node {
+    :class(class) => [class]
+    :pool(pool) => pool.children.flat_map(child => classes_in(child))
+  }
+}
+
+pub fn Node.history(self) -> History {
+  claim every cell: Cell { result.at(cell) == total_of(self, cell) }
+
+  histories = @classes().map(class => class.history)
+  prove every cell: Cell { total_at(histories, cell) == added_up(self, cell) }
+  prove every cell: Cell { all_know(histories, cell) == is_known(self, cell) }
+  sum_of(histories)
+}
+
+// What a node's history holds at a cell.
+pub spec fn total_of(node: Node, cell: Cell) -> Int? {
+  if is_known(node, cell) { added_up(node, cell) } else { none }
+}
+
+spec fn is_known(node: Node, cell: Cell) -> Bool {
+  classes_in(node).size > 0
+    and every class in classes_in(node) { class.history.at(cell) is not none }
+}
+
+spec fn added_up(node: Node, cell: Cell) -> Int {
+  classes_in(node).sum(class => Int(class.history.at(cell) else 0))
+}
+
+// A parent's history is the exact sum of its children's, and is missing wherever one of theirs is.
+// An empty pool has no claims, and so is no part of the sum.
+pub proof fn parent_is_sum_of_children(pool: Pool, cell: Cell) {
+  spec children_know = every child in pool.children {
+    classes_in(child).size == 0 or total_of(child, cell) is not none
+  }
+
+  spec has_classes = classes_in(:pool(pool)).size > 0
+  claim (total_of(:pool(pool), cell) is not none) == (has_classes and children_know)
+  claim if total_of(:pool(pool), cell) is some(total) {
+    total == pool.children.sum(child => total_of(child, cell) else 0)
+  }
+
+  adds_up_by_child(pool.children, cell)
+  prove if is_known(:pool(pool), cell) {
+    every child in pool.children { added_up(child, cell) == (total_of(child, cell) else 0) }
+  }
+}
+
+proof fn adds_up_by_child(children: [Node], cell: Cell) {
+  spec classes = children.flat_map(child => classes_in(child))
+  claim classes.sum(class => Int(class.history.at(cell) else 0))
+    == children.sum(child => added_up(child, cell))
+
+  if children.size > 0 { adds_up_by_child(children[..children.size - 1], cell) }
+}
+
+// The outline as it stood before anything was paid in `year`.
+pub fn Node.before(self, year: Int) -> Node {
+  claim every class in classes_in(result) {
+    every cell, _ in class.history.totals { cell.paid_in() < year }
+  }
+
+  match self {
+    :class(class) => :class(Class { ..class, history: class.history.before(year) })
+    :pool(pool) => :pool(Pool { ..pool, children: pool.children.map(child => child.before(year)) })
+  }
+}
