@@ -1,0 +1,39 @@
+import ./helpers { class, pool }
+
+fn step(from: Int, to: Int, source: Source = :own) -> Step {
+  Step { from: Cents(from * 100), to: Cents(to * 100), source }
+}
+
+fn steps_of(root: Node, id: Id) -> List<Step?> {
+  pattern = patterns_of(root)[id]
+  [pattern.steps.get(2), pattern.steps.get(3)]
+}
+
+fn vans() -> Node { class(1, "Vans", 2024, [[100, 150, 165], [300, 350], [130]]) }
+
+test "growth is weighted by each year's size" {
+  expect steps_of(vans(), 1) == [step(400, 500), step(150, 165)]
+  pattern = patterns_of(vans())[1]
+  expect pattern.growth(1, 3) == 1.375 and pattern.growth(3, 3) == 1.0
+  expect pattern.growth(2, 4) is none
+}
+
+test "a year with a gap is left out of both sides of a step" {
+  gappy = class(1, "Vans", 2023, [[100, none, 165], [300, 350, 385], [none, 90], [20]])
+  expect steps_of(gappy, 1) == [step(300, 350), step(350, 385)]
+}
+
+test "a pool's growth comes from the years that all its classes have" {
+  book = pool(0, "Book", [vans(), class(2, "Taxis", 2025, [[10, 40], [20]])])
+  expect steps_of(book, 0) == [step(310, 390), step(150, 165, :members)]
+}
+
+test "a class borrows the steps that it can't measure, from the nearest pool that can" {
+  young = class(2, "Taxis", 2024, [[0, 0, 0], [10, 40], [20]])
+  boats = class(3, "Boats", 2024, [[5, 10, 40], [5, 10], [5]])
+  near = pool(0, "Book", [pool(4, "Motor", [vans(), young]), boats])
+  expect steps_of(near, 2) == [step(10, 40), step(150, 165, :borrowed("Motor"))]
+  far = pool(0, "Book", [pool(4, "New", [young]), boats])
+  expect steps_of(far, 2) == [step(10, 40), step(10, 40, :borrowed("Book"))]
+  expect steps_of(young, 2) == [step(10, 40), none]
+}
