@@ -4,6 +4,10 @@ import json { Json }
 
 // Money is counted in whole hundredths, so that sums are exact.
 pub type Cents = Int where it >= 0
+
+// No figure for a single class is above a trillion, which keeps every sum well within an Int.
+pub const max_total = 1_000_000_000_000_00
+
 pub type Year = Int where 1900 <= it <= 2199
 pub type Age = Int where 1 <= it <= 300
 
