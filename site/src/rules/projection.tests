@@ -1,0 +1,54 @@
+import ./growth { patterns_of }
+import ./helpers { class, triangle }
+import ./outline { Node }
+
+fn unpaid_alone(node: Node) -> List<Int?> {
+  frame = frame_of([node.history()]) else panic("each test has figures")
+  unpaid_by_year(node.history(), patterns_of(node)[node.id()], frame)
+}
+
+test "each year is grown from its latest total to the final age" {
+  vans = class(1, "Vans", 2024, [[100, 150, 165], [300, 350], [200]])
+  expect unpaid_alone(vans) == [0, 35_00, 75_00]
+}
+
+// This is the RAA triangle from Mack's 1994 paper, whose published reserve is 52,135.
+test "it agrees with a published answer" {
+  raa = class(1, "RAA", 1981, [
+    [5012, 8269, 10907, 11805, 13539, 16181, 18009, 18608, 18662, 18834],
+    [106, 4285, 5396, 10666, 13782, 15599, 15496, 16169, 16704],
+    [3410, 8992, 13873, 16141, 18735, 22214, 22863, 23466],
+    [5655, 11555, 15766, 21266, 23425, 26083, 27067],
+    [1092, 9565, 15836, 22169, 25955, 26180],
+    [1513, 6445, 11702, 12935, 15852],
+    [557, 4020, 10946, 12314],
+    [1351, 6947, 13112],
+    [3133, 5395],
+    [2063],
+  ])
+  expect (total_unpaid(unpaid_alone(raa)).amount + 50) / 100 == 52_135
+}
+
+test "a year with no figures is left out, and the total says so" {
+  unpaid = unpaid_alone(class(1, "Vans", 2024, [[100, 150], [], [200]]))
+  expect unpaid == [0, none, 100_00]
+  expect total_unpaid(unpaid) == Unpaid { amount: 100_00, counted: 2, left_out: 1 }
+}
+
+test "a year that needs a step which nothing measures is left out" {
+  expect unpaid_alone(class(1, "Vans", 2024, [[none, 150, 165], [none, 200], [50]]))
+    == [0, 20_00, none]
+  expect unpaid_alone(class(1, "Vans", 2025, [[100], [200]])) == [none, none]
+}
+
+test "growth that leads to an absurd amount gives no estimate" {
+  expect unpaid_alone(class(1, "Vans", 2025, [[1, 900_000_000_000], [900_000_000_000]]))
+    == [0, none]
+}
+
+test "the frame spans every history" {
+  histories = [triangle(2020, [[1, 2, 3]]), triangle(2023, [[1, 2], [1]])]
+  expect frame_of(histories)
+    == Frame { first_year: 2020, last_year: 2024, final_age: 3, latest_payments: 2024 }
+  expect frame_of([]) is none
+}
