@@ -1,0 +1,180 @@
+// The analyst's whole document, and the changes that can be made to it.
+import json { Json }
+import ./history { History, max_total }
+import ./outline { Choice, Class, Id, Node, Pool }
+import ./study { TrialCount }
+
+pub const root_id: Id = 0
+
+// These keep the sums within an Int, and the saved JSON shallow enough to be read back.
+pub const max_classes = 200
+pub const max_levels = 12
+
+pub data Book is Json {
+  root: Pool = Pool { id: root_id, name: "Whole book" },
+  trial_count: TrialCount = 1,
+}
+
+pub fn Book.top(self) -> Node { :pool(@root) }
+
+// A class or a pool, with the id of the pool that it's directly in.
+pub data Placed { node: Node, parent: Id?, level: Int }
+
+// Everything in the outline, from the top down.
+pub fn Book.entries(self) -> List<Placed> { entries_of(@top(), none, 1) }
+
+fn entries_of(node: Node, parent: Id?, level: Int) -> List<Placed> {
+  var entries: List<Placed> = [Placed { node, parent, level }]
+  if node is :pool(pool) {
+    for child in pool.children { entries.append(entries_of(child, pool.id, level + 1)) }
+  }
+
+  entries
+}
+
+pub fn Book.find(self, id: Id) -> Placed? { @entries().first_where(it => it.node.id() == id) }
+
+// Says why the page can't work with this book, if it can't.
+pub fn Book.problem(self) -> Text? {
+  entries = @entries()
+  classes = @top().classes()
+  if classes.size > max_classes { return "A book can hold up to {max_classes} classes." }
+  if entries.any(it => it.level > max_levels) {
+    return "An outline can be {max_levels} levels deep."
+  }
+
+  has_own_ids = @root.id == root_id and Set.of(entries.map(it => it.node.id())).size == entries.size
+  is_in_range = classes.all(class => class.history.totals.all((_, total) => total <= max_total))
+  if has_own_ids and is_in_range { none } else { "The book is damaged." }
+}
+
+fn Book.unused_id(self) -> Id {
+  used = Set.of(@entries().map(it => it.node.id()))
+  var id: Id = 0
+  while used.has(id) { id += 1 }
+  id
+}
+
+// Runs `change` on the class or pool with this id, if it's there.
+fn change_child(edit outer: Pool, id: Id, change: fn(edit Node)) {
+  for edit child in outer.children {
+    if child.id() == id { return change(edit child) }
+    if edit child is :pool(pool) { change_child(edit pool, id, change) }
+  }
+}
+
+fn Book.change_pool(edit self, id: Id, change: fn(edit Pool)) {
+  if id == root_id { return change(edit @root) }
+  change_child(edit @root, id, node => if edit node is :pool(pool) { change(edit pool) })
+}
+
+pub fn Book.add_pool(edit self, parent: Id, name: Str) -> Id {
+  id = @unused_id()
+  @change_pool(parent, pool => pool.children.push(:pool(Pool { id, name })))
+  id
+}
+
+pub fn Book.add_class(edit self, parent: Id, name: Str, history: History) -> Id {
+  id = @unused_id()
+  @change_pool(parent, pool => pool.children.push(:class(Class { id, name, history })))
+  id
+}
+
+pub fn Book.rename(edit self, id: Id, name: Str) {
+  @change_pool(id, pool => pool.name = name)
+  change_child(edit @root, id, node => if edit node is :class(class) { class.name = name })
+}
+
+pub fn Book.set_history(edit self, id: Id, history: History) {
+  change_child(edit @root, id, node => if edit node is :class(class) { class.history = history })
+}
+
+pub fn Book.choose(edit self, id: Id, choice: Choice) {
+  @change_pool(id, pool => pool.choice = choice)
+}
+
+pub fn Book.choose_everywhere(edit self, choice: Choice) {
+  for entry in @entries() { @choose(entry.node.id(), choice) }
+}
+
+// Deletes a class. A pool's children take its place, so that no class goes with it.
+pub fn Book.remove(edit self, id: Id) {
+  placed = @find(id) else return
+  if placed.node is :pool(pool) and placed.parent is some(parent) {
+    for child in pool.children { _ = @move(child.id(), parent, id) }
+  }
+
+  _ = take_out(edit @root, id)
+}
+
+// Moves a class or a pool into `parent`, just ahead of `before` or else last. It returns false if
+// either is missing, or if that would put a pool inside itself.
+pub fn Book.move(edit self, id: Id, parent: Id, before: Id?) -> Bool {
+  // No class is lost, repeated or changed.
+  claim every class: Class { copies_under(@root, class) == copies_under(old @root, class) }
+  claim result or identical(self, old self)
+
+  var root = @root
+  node = take_out(edit root, id) else return false
+  if not put_in(edit root, node, parent, before) { return false }
+  @root = root
+  true
+}
+
+spec fn copies_in(node: Node, wanted: Class) -> Int {
+  match node {
+    :class(class) => if identical(class, wanted) { 1 } else { 0 }
+    :pool(pool) => pool.children.sum(child => copies_in(child, wanted))
+  }
+}
+
+spec fn copies_under(pool: Pool, class: Class) -> Int {
+  pool.children.sum(child => copies_in(child, class))
+}
+
+fn take_out(edit outer: Pool, id: Id) -> Node? {
+  claim if result is some(node) {
+    every class: Class {
+      copies_under(outer, class) + copies_in(node, class) == copies_under(old outer, class)
+    }
+  } else {
+    identical(outer, old outer)
+  }
+
+  for at in 0..outer.children.size {
+    invariant identical(outer, old outer)
+
+    if outer.children[at].id() == id { return outer.children.remove(at) }
+    if edit outer.children[at] is :pool(pool) and take_out(edit pool, id) is some(node) {
+      return node
+    }
+  }
+
+  none
+}
+
+fn put_in(edit outer: Pool, node: Node, parent: Id, before: Id?) -> Bool {
+  claim if result {
+    every class: Class {
+      copies_under(outer, class) == copies_under(old outer, class) + copies_in(node, class)
+    }
+  } else {
+    identical(outer, old outer)
+  }
+
+  if outer.id == parent {
+    at = outer.children.find_where(child => child.id() == before) else outer.children.size
+    outer.children.insert(at, copy node)
+    return true
+  }
+
+  for at in 0..outer.children.size {
+    invariant identical(outer, old outer)
+
+    if edit outer.children[at] is :pool(pool) and put_in(edit pool, node, parent, before) {
+      return true
+    }
+  }
+
+  false
+}

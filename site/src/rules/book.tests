@@ -1,0 +1,64 @@
+import ./helpers { class, pool, triangle }
+
+fn small() -> Book {
+  motor = pool(1, "Motor", [
+    class(2, "Vans", 2025, [[1]]),
+    pool(3, "Hire", [class(4, "Taxis", 2025, [[2]])]),
+  ])
+  Book { root: Pool { id: 0, name: "Book", children: [motor, class(5, "Boats", 2025, [[4]])] } }
+}
+
+fn shape(node: Node) -> Text {
+  match node {
+    :class(it) => it.name
+    :pool(it) => "{it.name}({it.children.map(child => shape(child)).join(" ")})"
+  }
+}
+
+test "a move takes a whole branch to its new place" {
+  var book = small()
+  expect book.move(5, 1, 2) and shape(book.top()) == "Book(Motor(Boats Vans Hire(Taxis)))"
+  expect book.move(3, 0, none) and shape(book.top()) == "Book(Motor(Boats Vans) Hire(Taxis))"
+}
+
+test "nothing goes inside itself, or inside a class" {
+  var book = small()
+  expect not (book.move(1, 3, none) or book.move(1, 1, none) or book.move(0, 1, none))
+  expect not (book.move(2, 5, none) or book.move(9, 0, none))
+  expect book == small()
+}
+
+test "removing a pool keeps its classes, and the top can't be removed" {
+  var book = small()
+  book.remove(1)
+  expect shape(book.top()) == "Book(Vans Hire(Taxis) Boats)"
+  book.remove(2)
+  book.remove(root_id)
+  expect shape(book.top()) == "Book(Hire(Taxis) Boats)"
+}
+
+test "new classes and pools get ids of their own" {
+  var book = small()
+  sea = book.add_pool(root_id, "Sea")
+  _ = book.add_class(sea, "Ferries", triangle(2025, [[8]]))
+  book.rename(sea, "Marine")
+  book.rename(4, "Cabs")
+  expect shape(book.top()) == "Book(Motor(Vans Hire(Cabs)) Boats Marine(Ferries))"
+  expect book.problem() is none
+}
+
+test "the deepest book that's allowed can be saved and read back" {
+  var book = Book {}, parent = root_id
+  for _ in 2..max_levels { parent = book.add_pool(parent, "Pool") }
+  _ = book.add_class(parent, "Vans", triangle(2025, [[1, 2]]))
+  expect book.problem() is none
+  expect json.try_decode<Book>(json.encode_deep(book)) == book
+  _ = book.add_pool(book.add_pool(parent, "Pool"), "Too deep")
+  expect book.problem() == "An outline can be 12 levels deep."
+}
+
+test "a book with an id in two places is damaged" {
+  var book = small()
+  book.root.children.push(class(2, "Vans", 2025, [[1]]))
+  expect book.problem() == "The book is damaged."
+}
