@@ -1,0 +1,60 @@
+// The optional row of headings above a pasted history, which says what its columns are.
+
+// Columns follow the claims' age, or else the calendar from the year that's given.
+pub type Layout = by_age | by_calendar(first: Int)
+
+pub data Heading { layout: Layout, columns: Int }
+
+// The age in a column, counted from 0, for the claims of one accident year.
+pub fn Layout.age(self, column: Int, accident_year: Int) -> Int {
+  match self {
+    :by_age => column + 1
+    :by_calendar(first) => first + column - accident_year + 1
+  }
+}
+
+// Accepts years from 0 or 1, months such as 12, 24, 36, and calendar years. Anything else, such as
+// quarters, would make "the latest year" mean something different, so it gives none.
+pub fn read_heading(cells: [Text]) -> Heading? {
+  numbers = cells.map(number_in)
+
+  // The corner usually holds words such as "Accident year", but it may have been left off.
+  corner = numbers.find_where(number => number is not none) else return none
+  heading_of(numbers[corner..]) else heading_of(numbers[corner + 1..])
+}
+
+fn heading_of(numbers: [Int?]) -> Heading? {
+  first = try try numbers.first()
+  (layout, stride) = match first {
+    0 | 1 => (Layout.by_age, 1)
+    3..=12 => (Layout.by_age, 12)
+    1900..=2199 => (Layout.by_calendar(first), 1)
+    else => return none
+  }
+
+  for column, number in numbers {
+    if number != first + column * stride { return none }
+  }
+
+  Heading { layout, columns: numbers.size }
+}
+
+// The 12 in "12", "12m" or "Dev 12".
+fn number_in(cell: Str) -> Int? {
+  not_digits = ascii_set_where(c => not c.is_digit())
+  cell.trim_chars(not_digits).parse_digits(10)
+}
+
+fn read(text: Str) -> Heading? { read_heading(text.split(',').list().map(it => Text(it))) }
+
+test read {
+  "Year,1,2,3"     => Heading { layout: :by_age, columns: 3 }
+  ",Dev 0,Dev 1"   => Heading { layout: :by_age, columns: 2 }
+  "12m,24m,36m"    => Heading { layout: :by_age, columns: 3 }
+  "Class 7,12,24"  => Heading { layout: :by_age, columns: 2 }
+  "AY,2021,2022"   => Heading { layout: :by_calendar(2021), columns: 2 }
+  "Year,3,6,9"     => none
+  "Year,24,36"     => none
+  "Year,1,2,4"     => none
+  "Year,1,2,Total" => none
+}
