@@ -1,0 +1,212 @@
+// Reads payment histories from pasted text, and writes one out for editing.
+import csv
+import unicode
+import ./heading { Heading, Layout, read_heading }
+import ./history { Age, Cell, Cents, History, Year, max_total }
+import ./money { plain_amount, read_amount }
+
+// Whether each figure is all that had been paid by then, or what was paid in that year alone.
+pub type Figures = running | yearly
+
+// `path` is from a line such as "Motor > Vans" above the figures, and is empty if there was none.
+pub data Pasted { path: List<Text>, history: History }
+
+pub data Unreadable { line: Int, reason: Text }
+
+data Row { line: Int, cells: List<Text> }
+
+// A name, a heading and the rows under them. Only the rows are required.
+data Block {
+  line: Int,
+  path: List<Text> = [],
+  heading: Heading? = none,
+  rows: List<(Year, Row)> = [],
+}
+
+data Format { figures: Figures, has_decimal_comma: Bool, this_year: Int }
+
+const gaps = ["", "-", "–", "—", "?", "na", "n/a", "#n/a", "nan", "null"]
+
+pub fn read_paste(text: Str, figures: Figures, this_year: Int) -> List<Pasted> {
+  separator = separator_of(text)
+  format = Format { figures, has_decimal_comma: separator == ';', this_year }
+  blocks_of(rows_of(text, separator))
+    .map(block => Pasted { path: block.path, history: history_of(block, format) })
+}
+
+// Goes by what follows the first accident year, since amounts and names may have commas in them.
+fn separator_of(text: Str) -> csv.Separator {
+  if text.lines().any(line => line.trim().has('\t')) { return '\t' }
+  for line in text.lines() {
+    bare = unicode.trim(line).replace("\"", "")
+    if year_in(bare.first_bytes(4)) is none { continue }
+    match bare[4..].trim().get(0) else continue {
+      ',' => return ','
+      ';' => return ';'
+      '0'..='9' | '-' | '?' | '$' => return ' '
+      else => continue
+    }
+  }
+
+  ' '
+}
+
+fn year_in(cell: Str) -> Year? { Year.of(try cell.parse_digits(10)) }
+
+fn rows_of(text: Str, separator: csv.Separator) -> List<Row> {
+  var rows = List<Row>()
+  for index, line in text.lines() {
+    var cells = cells_of(line, separator) catch error {
+      fail Unreadable {
+        line: index + 1,
+        reason: "It can't be split into cells, as {error.kind.message()}.",
+      }
+    }
+
+    while cells.last() is some("") { cells.pop() }
+    if not cells.is_empty() { rows.push(Row { line: index + 1, cells }) }
+  }
+
+  rows
+}
+
+fn cells_of(line: Str, separator: csv.Separator) -> List<Text> {
+  if separator != ' ' {
+    return csv.rows(line, separator).flatten().map(cell => Text(unicode.trim(cell)))
+  }
+
+  // Spaces also part the words of a name, which is any line with fewer than two numbers.
+  words = unicode.trim(line).words().list().map(word => Text(word))
+  is_name = words.count(word => word.bytes.any(c => c.is_digit())) < 2
+    and year_in(words.first() else "") is none
+  if is_name { [words.join(" ")] } else { words }
+}
+
+fn blocks_of(rows: [Row]) -> List<Block> {
+  var blocks = List<Block>()
+  for row in rows {
+    year = year_in(row.cells[0])
+    if year is none and row.cells.size == 1 {
+      path = row.cells[0].split('>').list().map(part => Text(unicode.trim(part)))
+      if path.has("") {
+        fail Unreadable { line: row.line, reason: "A name is missing beside “>”." }
+      }
+
+      blocks.push(Block { line: row.line, path })
+      continue
+    }
+
+    if blocks.is_empty() { blocks.push(Block { line: row.line }) }
+    edit block = blocks[blocks.size - 1]
+    if year is some(found) { block.add_row(found, row) } else { block.add_heading(row) }
+  }
+
+  blocks
+}
+
+fn Block.add_row(edit self, year: Year, row: Row) {
+  if @rows.any(((other, _)) => other == year) {
+    reason =
+      "{year} is there twice. To paste several classes, put each one's name on a line above it."
+    fail Unreadable { line: row.line, reason }
+  }
+
+  if @heading is some(heading) and row.cells.size - 1 > heading.columns {
+    fail Unreadable { line: row.line, reason: "It has more figures than there are headings." }
+  }
+
+  @rows.push((year, row))
+}
+
+fn Block.add_heading(edit self, row: Row) {
+  if @heading is not none or not @rows.is_empty() {
+    reason = "“{row.cells[0]}” isn't an accident year. A class's name goes on a line by itself."
+    fail Unreadable { line: row.line, reason }
+  }
+
+  @heading = read_heading(row.cells) else fail Unreadable {
+    line: row.line,
+    reason: "Start it with an accident year. Or if it has headings, make them a year apart, as in 1, 2, 3 or 12, 24, 36.",
+  }
+}
+
+fn history_of(block: Block, format: Format) -> History {
+  layout = block.heading?.layout else Layout.by_age
+  var history = History {}
+  for (year, row) in block.rows {
+    for column, text in row.cells[1..] {
+      if gaps.has(text.lower_ascii()) { continue }
+      add_figure(edit history, year, layout.age(column, year), text, format) catch BadFigure(bad) {
+        fail Unreadable { line: row.line, reason: "“{text}” {bad.reason}" }
+      }
+    }
+  }
+
+  if history.totals.is_empty() {
+    what = if block.path.last() is some(name) {
+      "“{name}” has no figures under it."
+    } else {
+      "There are no figures."
+    }
+
+    fail Unreadable {
+      line: block.line,
+      reason: "{what} Each row is an accident year and then its payments.",
+    }
+  }
+
+  history
+}
+
+data BadFigure { reason: Text }
+
+fn add_figure(edit history: History, year: Year, age: Int, text: Str, format: Format) {
+  amount = read_amount(text, format.has_decimal_comma) else {
+    example = if format.has_decimal_comma { "1.234,50" } else { "1,234.50" }
+    fail BadFigure { reason: "isn't an amount such as {example}, with two decimals at most." }
+  }
+
+  if amount.abs() > max_total { fail BadFigure { reason: "is over a trillion." } }
+
+  // A calendar layout may be padded with zeros from before the accidents happened.
+  if age < 1 and amount == 0 { return }
+  if age < 1 {
+    fail BadFigure { reason: "would have been paid before its accident year." }
+  }
+
+  paid_in = year + age - 1
+  if paid_in > format.this_year {
+    fail BadFigure {
+      reason: "falls in {paid_in}, which is still to come. Leave future cells blank.",
+    }
+  }
+
+  cell = Cell { year, age: Age.of(age) else fail BadFigure { reason: "is too long after {year}." } }
+  opening = match (format.figures, cell.previous()) {
+    // Once one year's payments are missing, so is every total after them.
+    (:yearly, some(previous)) => history.at(previous) else return
+    else => 0
+  }
+
+  total = Cents.of(opening + amount)
+    else fail BadFigure { reason: "makes the running total less than zero." }
+  if total > max_total {
+    fail BadFigure { reason: "takes the running total over a trillion." }
+  }
+
+  history.totals[cell] = total
+}
+
+// Running totals, parted by tabs, which `read_paste` and spreadsheets both read.
+pub fn write_history(history: History) -> Text {
+  latest = history.latest()
+  rows = latest.keys().sorted().map(year => {
+    totals = List.filled_by(latest[year].0, column => {
+      history.at(Cell { year, age: column + 1 }).map(total => plain_amount(total)) else "?"
+    })
+
+    "{year}\t{totals.join("\t")}"
+  })
+
+  rows.join("\n")
+}

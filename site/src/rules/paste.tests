@@ -1,0 +1,61 @@
+import ./helpers { cell, triangle }
+
+fn read(text: Str, figures: Figures = :running) -> List<History> {
+  read_paste(text, figures, 2027).map(pasted => pasted.history)
+}
+
+fn refusal(text: Str, figures: Figures = :running) -> Text {
+  _ = read(text, figures: figures) catch problem { return "{problem.line}: {problem.reason}" }
+  "accepted"
+}
+
+test "the same history is read however it's laid out" {
+  text = each(
+    "2025\t1,000\t1,500\r\n2026\t1,200\t\r\n",
+    "\u{feff}Accident year,12,24\n2025,\"1,000\",1500\n\n2026,1200,",
+    "Jahr;1;2\n2025;1.000,00;1 500\n2026;1200",
+    "Accident year 0 1\n  2025  1,000  1,500\n  2026  1,200",
+    "\t2025\t2026\n2026\t0\t1200\n2025\t1000\t1500",
+    "2025 £1,000 £1,500\n2026 £1,200 NA",
+  )
+  expect read(text) == [triangle(2025, [[1000, 1500], [1200]])]
+}
+
+test "a blank or a dash is missing, and a zero is a zero" {
+  expect read("2023,,5,-,9\n2024\n2025,0,n/a") == [triangle(2023, [[none, 5, none, 9], [], [0]])]
+}
+
+test "yearly payments are added up, but only as far as the first gap" {
+  history = read("2023,10,5,,7\n2024,10,-4,0", figures: :yearly)
+  expect history == [triangle(2023, [[10, 15], [10, 6, 6]])]
+}
+
+test "a line by itself names the class under it, and the pools that it's in" {
+  pasted = read_paste("Motor > Vans 2\n2025 1 2\nSmall boats\nYear 1 2\n2025 3 4", :running, 2027)
+  expect pasted.map(it => it.path) == [["Motor", "Vans 2"], ["Small boats"]]
+  expect pasted.map(it => it.history) == [triangle(2025, [[1, 2]]), triangle(2025, [[3, 4]])]
+}
+
+test "what can't be read is refused, with its line" {
+  expect refusal("2024,1,2\n\n2025,1O").starts_with("3: “1O” isn't an amount")
+  expect refusal("2024,1,2\n2024,3").starts_with("2: 2024 is there twice.")
+  expect refusal("2024,1,2\nTotal,1,2").starts_with("2: “Total” isn't an accident year.")
+  expect refusal("Year,3,6,9\n2024,1,2").starts_with("1: Start it with an accident year.")
+  expect refusal("Year,1,2\n2024,1,200,1,500") == "2: It has more figures than there are headings."
+  expect refusal("2026,5,0,0").starts_with("1: “0” falls in 2028")
+  expect refusal("Year,2024,2025\n2025,5,6")
+    == "2: “5” would have been paid before its accident year."
+  expect refusal("2024,5,-6", figures: :yearly) == "1: “-6” makes the running total less than zero."
+  expect refusal("2024,1000000000001") == "1: “1000000000001” is over a trillion."
+  expect refusal("Vans\nTaxis\n2024,1").starts_with("1: “Vans” has no figures under it.")
+  expect refusal("Motor >\n2024,1") == "1: A name is missing beside “>”."
+  expect refusal("2024,\"1").starts_with("1: It can't be split into cells")
+}
+
+type Offset = Int where 0 <= it <= 5
+
+test "a history that's written out reads back the same" (figures: List<(Offset, Offset, u32)>) {
+  var history = triangle(2010, [[1]])
+  for (row, column, total) in figures { history.totals[cell(2010 + row, column + 1)] = total }
+  expect read(write_history(history)) == [history]
+}
