@@ -1,0 +1,102 @@
+// Bringing pasted classes into a book. Classes are told apart by name, so pasting one again, as
+// with a new year's figures, replaces it and doesn't count it twice.
+import unicode
+import ./book { Book, root_id }
+import ./history { History }
+import ./outline { Class, Id }
+import ./paste { Pasted, read_paste }
+
+fn is_same_name(a: Str, b: Str) -> Bool { unicode.name_key(a) == unicode.name_key(b) }
+
+pub fn class_named(book: Book, name: Str) -> Class? {
+  book.top().classes().first_where(class => is_same_name(class.name, name))
+}
+
+// Says what's wrong with a new name for a class or a pool, if anything is.
+pub fn name_problem(book: Book, id: Id, name: Str) -> Text? {
+  if unicode.trim(name).is_empty() { return "Give it a name." }
+  is_class = book.find(id)?.node is some(:class(_))
+  if is_class and class_named(book, name) is some(other) and other.id != id {
+    return "There's already a class called {other.name}."
+  }
+
+  none
+}
+
+// A class that's ready to go in. `pools` is the way down to it from the pool that it's added to.
+pub data Arrival { pools: List<Text>, name: Text, history: History }
+
+pub data BadName { reason: Text }
+
+// `name` is for figures that were pasted with no name above them.
+pub fn arrivals_of(pasted: [Pasted], name: Str) -> List<Arrival> {
+  var arrivals = List<Arrival>()
+  for block in pasted {
+    var pools = block.path
+    found = pools.pop() else Text(unicode.trim(name))
+    if found.is_empty() { fail BadName { reason: "Give the class a name." } }
+    if arrivals.any(other => is_same_name(other.name, found)) {
+      fail BadName { reason: "Two of these are called {found}. Give each class its own name." }
+    }
+
+    arrivals.push(Arrival { pools, name: found, history: block.history })
+  }
+
+  arrivals
+}
+
+// Returns the class's id. One that's replaced stays where the analyst had put it.
+pub fn add_arrival(edit book: Book, arrival: Arrival, into: Id) -> Id {
+  if class_named(book, arrival.name) is some(existing) {
+    book.set_history(existing.id, arrival.history)
+    return existing.id
+  }
+
+  var parent = if book.find(into)?.node is some(:pool(_)) { into } else { root_id }
+  for name in arrival.pools {
+    found = book.entries()
+      .first_where(it => {
+        it.parent == parent and it.node is :pool(pool) and is_same_name(pool.name, name)
+      })?.node
+      .id()
+    parent = found else book.add_pool(parent, name)
+  }
+
+  book.add_class(parent, arrival.name, arrival.history)
+}
+
+// Things about a history that are allowed, but are likelier to be a slip. `others` are the classes
+// that it would sit beside.
+pub fn doubts(history: History, others: [Class]) -> List<Text> {
+  var doubts = List<Text>()
+  changes = history.totals.filter_map((cell, _) => if cell.age > 1 {
+    history.paid_during(cell)
+  } else {
+    none
+  })
+
+  if history.totals.any((cell, total) => total == 0 and (history.paid_during(cell) else 0) < 0) {
+    doubts.push("A running total drops to 0. If that figure isn't known, leave it blank.")
+  } else if changes.count(change => change < 0) * 2 > changes.size {
+    doubts.push("Most of these totals fall. Are they each year's payments, and not running totals?")
+  }
+
+  if others.first_where(other => other.history == history) is some(twin) {
+    doubts.push("{twin.name} has the very same figures, so these claims may be counted twice.")
+  }
+
+  doubts
+}
+
+const example_text: Str = embed "example.tsv"
+
+// An invented book, in which one class has been filed in the wrong pool.
+pub fn example_book() -> Book {
+  arrivals = arrivals_of(read_paste(example_text, :running, 2026), "") catch _ {
+    panic("the example is readable")
+  }
+
+  var book = Book {}
+  for arrival in arrivals { _ = add_arrival(edit book, arrival, root_id) }
+  book
+}

@@ -1,0 +1,59 @@
+import ./branch { miss_of, unpaid_of }
+import ./helpers { triangle }
+import ./study { study_of }
+
+fn paste_into(edit book: Book, text: Str, name: Str = "") {
+  for arrival in arrivals_of(read_paste(text, :running, 2027), name) {
+    _ = add_arrival(edit book, arrival, root_id)
+  }
+}
+
+fn outline_of(book: Book) -> List<Text> { book.entries().map(it => "{it.level} {it.node.name()}") }
+
+test "a path makes its pools, or finds those that are there" {
+  var book = Book {}
+  paste_into(
+    edit book,
+    "2025,1\nMotor > Hire > Taxis\n2025,2\nmotor > Vans\n2025,3",
+    name: " Boats ",
+  )
+  expect outline_of(book) == ["1 Whole book", "2 Boats", "2 Motor", "3 Hire", "4 Taxis", "3 Vans"]
+}
+
+test "a class that's pasted again is replaced where it stands" {
+  var book = Book {}
+  paste_into(edit book, "Motor > Vans\n2025,1")
+  paste_into(edit book, "Other > VANS\n2025,1,2")
+  expect outline_of(book) == ["1 Whole book", "2 Motor", "3 Vans"]
+  expect book.top().history() == triangle(2025, [[1, 2]])
+}
+
+test "every class needs a name of its own" {
+  var book = Book {}
+  expect paste_into(edit book, "2025,1") fails BadName { reason: "Give the class a name." }
+  expect paste_into(edit book, "A > Vans\n2025,1\nB > vans\n2025,2") fails BadName { .. }
+  paste_into(edit book, "Vans\n2025,1\nTaxis\n2025,2")
+  expect name_problem(book, 2, "vans") == "There's already a class called Vans."
+  expect name_problem(book, 1, "VANS") is none and name_problem(book, 0, "Vans") is none
+  expect name_problem(book, 0, " ") == "Give it a name."
+}
+
+test "likely slips are pointed out" {
+  vans = Class { id: 1, name: "Vans", history: triangle(2024, [[0, 5, 4], [3, 8]]) }
+  expect doubts(vans.history, []) == []
+  expect doubts(vans.history, [vans])[0].starts_with("Vans has the very same figures")
+  expect doubts(triangle(2024, [[5, 6, 7], [3, 8, 0]]), [])[0].starts_with("A running total drops")
+  expect doubts(triangle(2024, [[9, 4, 2], [3, 8]]), [])[0].starts_with("Most of these totals fall")
+}
+
+// The expected figures were worked out separately, in Python and without rounding.
+test "the example agrees with another program, to within a few hundredths" {
+  study = study_of(example_book().top(), 1) else panic("it has figures")
+  (plan, unpaid, miss) = each(
+    (branch.Plan.separate, 40970_78, 2347_42),
+    (branch.Plan.pooled, 38451_44, 9418_30),
+    (branch.Plan.suggested, 41059_69, 2017_12),
+  )
+  expect (unpaid_of(study.estimate(plan)).amount - unpaid).abs() <= 10
+  expect (miss_of(study.estimate(plan)) - miss).abs() <= 10
+}

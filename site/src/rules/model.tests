@@ -1,0 +1,149 @@
+// Compares the rules with a slow, plain version, on generated outlines with gaps and zeros.
+import ./book { Book, root_id }
+import ./helpers { cell, triangle }
+import ./outline { Choice, Class, Id }
+import ./study { TrialCount, study_of }
+
+type Few = Int where 0 <= it <= 3
+type Payment = Int where 0 <= it <= 90
+
+type Step =
+  | add_pool(Few)
+  | add_class(Few, [Payment; 10])
+  | erase(Few, Few, Few)
+  | choose(Few, Choice)
+  | move(Few, Few)
+
+type Steps = List<Step> where it.size <= 14
+
+fn ids(book: Book, are_pools: Bool) -> List<Id> {
+  book.entries().filter(it => (it.node is :pool(_)) == are_pools).map(it => it.node.id())
+}
+
+fn pick(ids: [Id], n: Few) -> Id { ids[n % ids.size] }
+
+fn add_class(edit book: Book, parent: Id, paid: [Payment]) {
+  rows = [paid[..4], paid[4..7], paid[7..9], paid[9..]].map(row => {
+    List.filled_by(row.size, last => some(row[..last + 1].sum(it => Int(it))))
+  })
+
+  _ = book.add_class(parent, "Class", triangle(2023, rows))
+}
+
+fn book_after(steps: Steps) -> Book {
+  var book = Book {}
+  add_class(edit book, root_id, [5, 9, 2, 1, 7, 3, 4, 6, 8, 2])
+  for step in steps {
+    (pools, classes) = (ids(book, true), ids(book, false))
+    match step {
+      :add_pool(parent) => _ = book.add_pool(pick(pools, parent), "Pool")
+      :add_class(parent, paid) => add_class(edit book, pick(pools, parent), paid)
+      :choose(pool, choice) => book.choose(pick(pools, pool), choice)
+      :move(class, parent) => _ = book.move(pick(classes, class), pick(pools, parent), none)
+      :erase(class, row, column) => {
+        var history = book.find(pick(classes, class))?.node.history() else panic("it's there")
+
+        // The corners stay, so that every book has the same years and ages.
+        if row != 3 and column != 3 { history.totals.swap_remove(cell(2023 + row, column + 1)) }
+        book.set_history(pick(classes, class), history)
+      }
+    }
+  }
+
+  book
+}
+
+// The id, and those of the pools above it, nearest first.
+fn lineage(book: Book, id: Id) -> List<Id> {
+  parent = book.find(id)?.parent else return [id]
+  [id] + lineage(book, parent)
+}
+
+fn figure(class: Class, year: Int, age: Int) -> Int? {
+  if age < 1 { none } else { class.history.at(cell(year, age)).map(total => Int(total)) }
+}
+
+fn factor(book: Book, basis: Id, age: Int, hidden_from: Int) -> F64? {
+  for id in lineage(book, basis) {
+    members = book.top().classes().filter(class => lineage(book, class.id).has(id))
+    for needs_all in [true, false] {
+      var from = 0, to = 0
+      for year in 2023..hidden_from - age + 1 {
+        able = members.filter(
+          it => figure(it, year, age - 1) is not none and figure(it, year, age) is not none
+        )
+        if needs_all and able.size < members.size { continue }
+        from += able.filter_map(it => figure(it, year, age - 1)).sum()
+        to += able.filter_map(it => figure(it, year, age)).sum()
+      }
+
+      if from > 0 { return F64(to) / F64(from) }
+    }
+  }
+
+  none
+}
+
+fn unpaid(book: Book, class: Class, basis: Id, year: Int) -> F64? {
+  latest = try [1, 2, 3, 4].last_where(age => figure(class, year, age) is not none)
+  paid = F64(try figure(class, year, latest))
+  var total = paid
+  for age in latest + 1..=4 { total *= try factor(book, basis, age, 2027) }
+  total - paid
+}
+
+fn misses(book: Book, class: Class, basis: Id, trials: Int) -> List<F64> {
+  var misses = List<F64>()
+  for hidden in 2027 - trials..2027 {
+    for year in 2023..hidden {
+      age = hidden - year + 1
+      opening = figure(class, year, age - 1) else continue
+      closing = figure(class, year, age) else continue
+      growth = factor(book, basis, age, hidden) else continue
+      misses.push((F64(opening) * growth - F64(closing)).abs())
+    }
+  }
+
+  misses
+}
+
+test "estimates and trials agree with the plain version" (steps: Steps, trials: TrialCount) {
+  book = book_after(steps)
+  study = study_of(book.top(), trials) else panic("it has figures")
+  for class in book.top().classes() {
+    for basis in lineage(book, class.id) {
+      line = study.method.line(class, basis)
+      for at, found in line.unpaid {
+        wanted = unpaid(book, class, basis, 2023 + at)
+        expect (found is none) == (wanted is none)
+        if found is some(cents) and wanted is some(exact) {
+          expect (F64(cents) - exact).abs() < 0.51
+        }
+      }
+
+      wanted = misses(book, class, basis, trials)
+      expect line.guesses.size == wanted.size
+      expect (F64(line.miss) - wanted.sum()).abs() <= 0.51 * F64(wanted.size)
+
+      // Otherwise a grouping could win just by being tested on less.
+      expect line.guesses.map(it => it.cell)
+        == study.method.line(class, class.id).guesses.map(it => it.cell)
+    }
+  }
+}
+
+test "a class is estimated with the highest pool that's set to be pooled" (steps: Steps) {
+  var book = book_after(steps)
+  for entry in book.entries() {
+    if entry.node is :pool(pool) and pool.choice == :suggested { book.choose(pool.id, :split) }
+  }
+
+  study = study_of(book.top(), 1) else panic("it has figures")
+  wanted = book.top().classes().map(class => {
+    highest = lineage(book, class.id)
+      .last_where(id => book.find(id)?.node is some(:pool(pool)) and pool.choice == :pool)
+    study.method.line(class, highest else class.id)
+  })
+
+  expect study.estimate(:chosen) == wanted
+}
