@@ -100,13 +100,3 @@ pub fn Branch.lines(self, plan: Plan) -> List<Line> {
 
   lines
 }
-
-// The branches from this one down to the one with this id, or none if it isn't there.
-pub fn Branch.path_to(self, id: Id) -> List<read Branch>? {
-  if @id == id { return [self] }
-  for child in @children {
-    if child.path_to(id) is some(below) { return [self] + below }
-  }
-
-  none
-}
