@@ -1,0 +1,37 @@
+import test_tabs { BrowserTab, css, open_blank_tab }
+import ./desk { write_book }
+import ./rules/book { Book, root_id }
+import ./rules/intake { add_arrival, arrivals_of }
+import ./rules/paste { read_paste }
+
+// The book that rules/study.tests works through by hand. Its ids go from 1, in this order.
+pub const small_book = """
+  Motor > Vans
+  2024 100 200 220
+  2025 100 250
+  2026 200
+  Motor > Taxis
+  2024 100 300 360
+  2025 100 250
+  2026 400
+  Boats
+  2024 50 300 450
+  2025 50 300
+  2026 100
+  """
+
+pub fn open_book(text: Str = small_book) -> BrowserTab {
+  var book = Book {}
+  for arrival in arrivals_of(read_paste(text, :running, 2027), "") {
+    _ = add_arrival(edit book, arrival, root_id)
+  }
+
+  tab = open_blank_tab()
+  tab.store(:local, "book", write_book(book))
+  tab.visit("/")
+  tab
+}
+
+pub fn outline_names(tab: BrowserTab) -> List<Text> { tab.texts(css("[data-entry] .name")) }
+
+pub fn pick(tab: BrowserTab, name: Str) { tab.click(css("[data-entry] .name", text: name)) }

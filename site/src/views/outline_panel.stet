@@ -1,0 +1,85 @@
+// The outline, with each level's two estimates side by side.
+import extra/tree_view
+import extra/viewers/trees
+import ../desk
+import ../words
+import ../rules/outline { Id }
+import ../rules/report { Report }
+
+// A gap of this share or more fills its half of the bar.
+const widest_gap = 0.4
+
+pub view OutlinePanel() {
+  live items = trees.from_records(
+    desk.reports.values(),
+    it => trees.Item { id: "{it.id}", label: it.name, is_branch: it.is_pool(), starts_open: true },
+    it => it.parent.map(id => "{id}"),
+  )
+  live tree = tree_view.tree(
+    @items,
+    selected: "{desk.selected}",
+    selects_branches: true,
+    on.select: desk.select(id_in(value)),
+  )
+
+  <section class="panel outline" aria-labelledby="outline-title">
+    <header><h2 id="outline-title">"Outline"</h2></header>
+    <div class="heads entry" aria-hidden="true">
+      <span>"Unpaid, if estimated…"</span>
+      <span class="figure separate-ink">"Separately"</span>
+      <span class="figure pooled-ink">"Pooled"</span>
+      <span class="gap">"Difference"</span>
+    </div>
+    <tree_view.Rows tree={@tree} label="Classes and pools" class="tree">
+      view row(row) {
+        <tree_view.TreeRow tree={@tree} row={row}>
+          if desk.reports.get(id_in(row.id)) is some(report) { <Entry report={report}/> }
+        </tree_view.TreeRow>
+      }
+    </tree_view.Rows>
+  </section>
+}
+
+fn id_in(text: Str) -> Id { Id(text.to_int() else panic("the tree's ids are numbers")) }
+
+view Entry(report: Report) {
+  <span class="entry" class.is-pool={report.is_pool()} data-entry={report.id}>
+    <span class="title"><span class="name">{report.name}</span><Tag report={report}/></span>
+    if not report.pooled.is_empty() {
+      <span class="figure">
+        <span class="sr-only">"separately "</span>{words.unpaid(report.separate)}
+      </span>
+      <span class="figure">
+        <span class="sr-only">"pooled "</span>{words.unpaid(report.pooled)}
+      </span>
+      <Gap gap={report.gap()}/>
+    }
+  </span>
+}
+
+view Tag(report: Report) {
+  match report.verdict {
+    :of_class(:poor) => <span class="badge danger">"fits badly"</span>
+    :of_class(:erratic) => <span class="badge">"erratic"</span>
+    :of_class(_) => {}
+    :of_pool(_) if report.pooled.is_empty() => <span class="badge">"empty"</span>
+    :of_pool(_) if report.taken_by is not none => {}
+    :of_pool(_) if report.is_whole => <span class="badge pooled-tag">"pooled"</span>
+    :of_pool(_) => <span class="badge separate-tag">"split"</span>
+  }
+}
+
+view Gap(gap: F64?) {
+  <span class="gap">
+    if gap is some(share) {
+      <span class="track" aria-hidden="true">
+        <span
+          class="bar"
+          class.is-below={share < 0.0}
+          style.width="{min(share.abs() / widest_gap, 1.0) * 50.0}%"
+        ></span>
+      </span>
+      <span class="figure">{words.signed_percent(share)}</span>
+    }
+  </span>
+}

@@ -1,0 +1,45 @@
+// How figures are written on the page.
+import ./desk
+import ./rules/branch { Line, unpaid_of }
+import ./rules/money { shown_amount }
+
+// A book that's kept in millions would lose too much by being rounded to whole units.
+live shows_cents = desk.current.top()
+  .classes()
+  .all(class => { class.history.totals.all((_, total) => total < 100_00) })
+
+pub fn amount(cents: Int) -> Text { shown_amount(cents, @shows_cents) }
+
+pub fn signed_amount(cents: Int) -> Text {
+  shown = amount(cents)
+  if cents > 0 and shown != amount(0) { "+{shown}" } else { shown }
+}
+
+// A total that leaves out some years never passes for the whole.
+pub fn unpaid(lines: [Line]) -> Text {
+  total = unpaid_of(lines)
+  if total.counted == 0 { return "?" }
+  if total.is_complete() { amount(total.amount) } else { "{amount(total.amount)} + ?" }
+}
+
+pub fn percent(share: F64) -> Text {
+  points = share.abs() * 100.0
+  "{points.to_fixed(if points < 9.95 { 1 } else { 0 }).with_commas()}%"
+}
+
+pub fn signed_percent(share: F64) -> Text {
+  sign = if share.abs() < 0.0005 { "" } else if share < 0.0 { "−" } else { "+" }
+  "{sign}{percent(share)}"
+}
+
+pub fn classes(count: Int) -> Text { count.with_noun("class", "classes") }
+
+// The years that the trials hide, as in "2026" or "2024–2026".
+pub fn hidden_years() -> Text {
+  latest = desk.figures?.method.frame.latest_payments else return ""
+  span(latest - desk.current.trial_count + 1, latest)
+}
+
+pub fn span(first: Int, last: Int) -> Text {
+  if first == last { "{first}" } else { "{first}–{last}" }
+}
