@@ -1,13 +1,24 @@
 // The page's state: the book, which is saved in the browser, and all that follows from it.
 import json
 import storage
+import extra/undo
+import widgets/toasts
 import ./rules/book { Book, root_id }
 import ./rules/intake { example_book }
 import ./rules/outline { Id }
 import ./rules/report { Report, reports_of }
 import ./rules/study { study_of }
 
-live saved = storage.slot("book", example_book(), from_text: read_book, to_text: write_book)
+var history = undo.History<Book>.new(max_steps: 100)
+
+// Undo is forgotten when another tab saves, or it would erase that tab's work.
+live saved = storage.slot(
+  "book",
+  example_book(),
+  from_text: read_book,
+  to_text: write_book,
+  on.outside_change: @history.clear(),
+)
 
 pub live current = @saved.value
 pub live figures = study_of(@current.top(), @current.trial_count)
@@ -20,6 +31,37 @@ pub fn read_book(text: Str) -> Book? {
 
 pub fn write_book(book: Book) -> Text {
   json.encode_deep(book) catch _ { panic("a book's depth is limited") }
+}
+
+// Makes a change as one step of Undo. If the result is past a limit, it says so and returns false.
+pub fn change(make_change: fn(edit Book)) -> ignorable Bool {
+  @saved.read_again()
+  var next = copy @current
+  make_change(edit next)
+  if next.problem() is some(problem) {
+    toasts.show(problem, kind: :error)
+    return false
+  }
+
+  if next != @current {
+    @history.record(@current)
+    @saved.set(next)
+  }
+
+  true
+}
+
+pub live can_undo = @history.can_undo()
+pub live can_redo = @history.can_redo()
+
+pub fn step_back() {
+  var earlier = copy @current
+  if @history.undo(edit earlier) { @saved.set(earlier) }
+}
+
+pub fn step_forward() {
+  var later = copy @current
+  if @history.redo(edit later) { @saved.set(later) }
 }
 
 // The page opens on a pool that has a badly fitting class, since there's most to see there.

@@ -35,3 +35,5 @@ pub fn open_book(text: Str = small_book) -> BrowserTab {
 pub fn outline_names(tab: BrowserTab) -> List<Text> { tab.texts(css("[data-entry] .name")) }
 
 pub fn pick(tab: BrowserTab, name: Str) { tab.click(css("[data-entry] .name", text: name)) }
+
+pub fn final_estimate(tab: BrowserTab) -> Text { tab.texts(css(".summary .total")).join("") }

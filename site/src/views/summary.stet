@@ -1,0 +1,76 @@
+// The final estimate, beside the three ways of grouping the whole book.
+import ../desk
+import ../words
+import ../rules/branch { Plan, hidden_paid, miss_of, unpaid_of }
+import ../rules/outline { Choice }
+import ../rules/report { share }
+import ../rules/study { Study, TrialCount }
+
+table Preset | title: Str               | plan: Plan | choice: Choice {
+  separate   | "Every class separately" | :separate  | :split
+  suggested  | "As the trial suggests"  | :suggested | :suggested
+  pooled     | "Everything pooled"      | :pooled    | :pool
+}
+
+pub view Summary(study: Study) {
+  live lines = study.estimate(:chosen)
+  live groups = @lines.chunks_by(line => line.basis).size
+  live left_out = unpaid_of(@lines).left_out
+
+  <section class="summary" aria-label="Summary">
+    <div class="final">
+      <h2>"Estimated unpaid claims"</h2>
+      <p class="total" role="status">{words.unpaid(@lines)}</p>
+      <p class="about">
+        "{words.classes(@lines.size)} in {@groups.with_noun("group", "groups")}, at the end of {study.method.frame.latest_payments}."
+        if @left_out > 0 {
+          " The ? is {@left_out.with_noun("accident year", "accident years")} that can't be estimated."
+        }
+      </p>
+    </div>
+    <div class="presets">
+      for preset in Preset.all { <PresetCard study={study} preset={preset}/> }
+    </div>
+    <p class="trial-note"><TrialPicker/></p>
+  </section>
+}
+
+view PresetCard(study: Study, preset: Preset) {
+  live lines = study.estimate(preset.plan)
+  live worst = max(miss_of(study.estimate(:separate)), miss_of(study.estimate(:pooled)))
+  live is_in_use = desk.reports.all((_, it) => not it.is_pool() or it.choice == preset.choice)
+
+  <button
+    class="plain preset preset-{preset.name}"
+    aria-pressed={@is_in_use}
+    on.click={desk.change(it => it.choose_everywhere(preset.choice))}
+  >
+    <span class="title">{preset.title}</span>
+    <span class="amount">{words.unpaid(@lines)}</span>
+    <span class="meter">
+      <span style.width="{(share(miss_of(@lines), @worst) else 0.0) * 100.0}%"></span>
+    </span>
+    <span class="miss">
+      if @lines.all(line => line.guesses.is_empty()) {
+        "Too little history for a trial"
+      } else {
+        "Trial missed by {words.amount(miss_of(@lines))}"
+        if share(miss_of(@lines), hidden_paid(@lines)) is some(part) { " ({words.percent(part)})" }
+      }
+    </span>
+  </button>
+}
+
+view TrialPicker() {
+  fn hide(count: TrialCount) { desk.change(it => it.trial_count = count) }
+
+  <label>
+    <span>"The trial hides the payments of"</span>
+    <select value={desk.current.trial_count} on.change={hide(value)}>
+      <option value="1">"the latest year"</option>
+      <option value="2">"each of the last 2 years"</option>
+      <option value="3">"each of the last 3 years"</option>
+    </select>
+  </label>
+  <span>"and predicts them from the years before. A smaller miss is better."</span>
+}
