@@ -2,6 +2,7 @@ import widgets/shortcuts
 import widgets/toasts
 import widgets/tooltips
 import ./desk
+import ./views/detail { Detail }
 import ./views/outline_panel { OutlinePanel }
 import ./views/summary { Summary }
 import ./views/toolbar { Toolbar }
@@ -34,7 +35,12 @@ view Page() {
     <main>
       if desk.figures is some(study) {
         <Summary study={study}/>
-        <div class="workspace"><OutlinePanel/></div>
+        <div class="workspace">
+          <OutlinePanel/>
+          if desk.selected_node is some(node) and desk.reports.get(node.id()) is some(report) {
+            <Detail study={study} node={node} report={report}/>
+          }
+        </div>
       }
     </main>
     <toasts.ToastList/>

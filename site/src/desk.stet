@@ -69,6 +69,7 @@ var wanted: Id =
   @reports.values().first_where(it => it.verdict == :of_class(:poor))?.parent else root_id
 
 pub live selected: Id = if @reports.has(@wanted) { @wanted } else { root_id }
+pub live selected_node = @current.find(@selected)?.node
 
 pub fn select(id: Id) { @wanted = id }
 

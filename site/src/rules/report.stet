@@ -29,9 +29,6 @@ pub data Report {
 
 pub fn Report.is_pool(self) -> Bool { @verdict is :of_pool(_) }
 
-// Whether the final estimate uses this report's `pooled` lines, or those of a pool above.
-pub fn Report.is_pooled(self) -> Bool { @taken_by is not none or (@is_pool() and @is_whole) }
-
 // How far the pooled estimate is above the separate one.
 pub fn Report.difference(self) -> Int? {
   (separate, pooled) = (unpaid_of(@separate), unpaid_of(@pooled))

@@ -1,0 +1,33 @@
+// The panel for whichever class or pool is selected.
+import ../desk
+import ../words
+import ../rules/outline { Node }
+import ../rules/report { Option, Report, better_home, options_for }
+import ../rules/study { Study }
+import ./verdict { ClassVerdict, PoolVerdict }
+
+pub view Detail(study: Study, node: Node, report: Report) {
+  live options: List<Option> = if node is :class(class) {
+    options_for(class, study, desk.reports)
+  } else {
+    []
+  }
+
+  <section class="panel detail" id="detail" aria-labelledby="detail-title">
+    <header>
+      <hgroup>
+        <h2 id="detail-title">{report.name}</h2>
+        <p class="muted">{description(report)}</p>
+      </hgroup>
+    </header>
+    match report.verdict {
+      :of_pool(advice) => <PoolVerdict report={report} advice={advice}/>
+      :of_class(fit) => <ClassVerdict report={report} fit={fit} home={better_home(@options)}/>
+    }
+  </section>
+}
+
+fn description(report: Report) -> Text {
+  what = if report.is_pool() { "A pool of {words.classes(report.pooled.size)}" } else { "A class" }
+  if report.parent is some(parent) { "{what} in {desk.name_of(parent)}" } else { what }
+}

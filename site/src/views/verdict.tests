@@ -1,0 +1,56 @@
+import test_tabs { BrowserTab, css, open_tab }
+import ../page_helpers { final_estimate, open_book, pick }
+
+with test_tabs
+
+fn verdict(tab: BrowserTab) -> List<Text> { tab.texts(css(".verdict p")) }
+
+test "a pool's verdict gives both misses, and names the classes that fit badly" {
+  tab = open_book()
+  expect verdict(tab) == [
+    "The trial suggests splitting. Predicting 2026, it missed by 280 as one pool, and by 0 when split.",
+    "Fitting badly: Boats",
+  ]
+  pick(tab, "Motor")
+  expect verdict(tab) == [
+    "The trial suggests pooling. Predicting 2026, it missed by 0 as one pool, and by 100 when split.",
+  ]
+  pick(tab, "Vans")
+  expect verdict(tab) == [
+    "It gains from being in Motor. Predicting 2026, the pool's growth missed by 0, and its own by 50.",
+  ]
+  expect tab.is_visible("The final estimate pools it with the rest of Motor.")
+}
+
+test "pooling a pool and the one above it counts each class once" {
+  tab = open_book()
+  pick(tab, "Motor")
+  tab.click("Split")
+  expect final_estimate(tab) == "2,240"
+  tab.click("Pool")
+  pick(tab, "Whole book")
+  tab.click("Pool")
+  expect final_estimate(tab) == "2,414"
+  pick(tab, "Motor")
+  expect tab.is_visible("This has no effect while Whole book is pooled.")
+  tab.click("Split")
+  expect final_estimate(tab) == "2,414"
+}
+
+// The estimate was worked out separately, in Python.
+test "moving the example's misfit makes its old pool worth pooling" {
+  tab = open_tab("/")
+  tab.click(css(".misfits button"))
+  tab.click("Move to Liability")
+  expect verdict(tab)[0].starts_with("It gains from being in Liability.")
+  pick(tab, "Property")
+  expect verdict(tab) == [
+    "The trial suggests pooling. Predicting 2026, it missed by 515 as one pool, and by 634 when split.",
+  ]
+  expect final_estimate(tab) == "40,999"
+}
+
+test "a pool that can't be tested says so" {
+  tab = open_book("Vans\n2025 100 150\n2026 100\nTaxis\n2025 10 20\n2026 5")
+  expect verdict(tab)[0].starts_with("This pool can't be tested.")
+}
