@@ -45,3 +45,10 @@ h1, h2 { font-family: var(--font-heading); letter-spacing: 0; }
 .separate-ink { color: var(--separate-ink); }
 .badge.pooled-tag { background: var(--pooled-soft); color: var(--pooled-ink); }
 .badge.separate-tag { background: var(--separate-soft); color: var(--separate-ink); }
+
+/* These are shared by the tabs of the detail panel. */
+.figures { display: flex; flex-wrap: wrap; gap: 0.4rem 2.5rem; margin: 0; }
+.figures dt { color: var(--muted-foreground); font-size: 0.82rem; }
+.figures dd { margin: 0; font-size: 1.4rem; font-weight: 600; }
+.pair { display: grid; grid-template-columns: repeat(auto-fit, minmax(min(18rem, 100%), 1fr)); gap: 1rem 1.5rem; }
+.footnote { margin: 0; color: var(--muted-foreground); font-size: 0.85rem; }

@@ -37,3 +37,9 @@ pub fn outline_names(tab: BrowserTab) -> List<Text> { tab.texts(css("[data-entry
 pub fn pick(tab: BrowserTab, name: Str) { tab.click(css("[data-entry] .name", text: name)) }
 
 pub fn final_estimate(tab: BrowserTab) -> Text { tab.texts(css(".summary .total")).join("") }
+
+// What an element of a chart measures against the axis, to the nearest whole number.
+pub fn height_of(tab: BrowserTab, selector: Str, attribute: Str, axis_top: F64) -> Int {
+  found = tab.attribute(css(selector), attribute)?.to_float() else panic("it has that number")
+  ((196.0 - found) / 186.0 * axis_top).round().to_int_clamped(-9999, 9999)
+}

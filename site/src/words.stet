@@ -43,3 +43,12 @@ pub fn hidden_years() -> Text {
 pub fn span(first: Int, last: Int) -> Text {
   if first == last { "{first}" } else { "{first}–{last}" }
 }
+
+pub fn maybe_amount(cents: Int?) -> Text { cents.map(amount) else "?" }
+
+// A round number for an axis, such as "1.5k".
+pub fn compact(value: F64) -> Text {
+  scales = [(1e12, "tn"), (1e9, "bn"), (1e6, "m"), (1e3, "k")]
+  (scale, suffix) = scales.first_where(((size, _)) => value.abs() >= size) else (1.0, "")
+  "{(value / scale).to_fixed(3).without_trailing_zeros().replace("-", "−")}{suffix}"
+}

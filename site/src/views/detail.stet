@@ -4,6 +4,7 @@ import ../words
 import ../rules/outline { Node }
 import ../rules/report { Option, Report, better_home, options_for }
 import ../rules/study { Study }
+import ./estimates_tab { EstimatesTab }
 import ./verdict { ClassVerdict, PoolVerdict }
 
 pub view Detail(study: Study, node: Node, report: Report) {
@@ -24,6 +25,7 @@ pub view Detail(study: Study, node: Node, report: Report) {
       :of_pool(advice) => <PoolVerdict report={report} advice={advice}/>
       :of_class(fit) => <ClassVerdict report={report} fit={fit} home={better_home(@options)}/>
     }
+    if not report.pooled.is_empty() { <EstimatesTab method={study.method} report={report}/> }
   </section>
 }
 
