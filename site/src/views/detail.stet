@@ -1,11 +1,20 @@
 // The panel for whichever class or pool is selected.
+import widgets/tabs
 import ../desk
 import ../words
 import ../rules/outline { Node }
 import ../rules/report { Option, Report, better_home, options_for }
 import ../rules/study { Study }
 import ./estimates_tab { EstimatesTab }
+import ./trial_tab { TrialTab }
 import ./verdict { ClassVerdict, PoolVerdict }
+
+table Tab   | title: Str {
+  estimates | "Estimates"
+  trial     | "Trial"
+}
+
+var tab = Tab.estimates
 
 pub view Detail(study: Study, node: Node, report: Report) {
   live options: List<Option> = if node is :class(class) {
@@ -25,7 +34,23 @@ pub view Detail(study: Study, node: Node, report: Report) {
       :of_pool(advice) => <PoolVerdict report={report} advice={advice}/>
       :of_class(fit) => <ClassVerdict report={report} fit={fit} home={better_home(@options)}/>
     }
-    if not report.pooled.is_empty() { <EstimatesTab method={study.method} report={report}/> }
+    if not report.pooled.is_empty() {
+      <tabs.Tabs
+        id="detail-tabs"
+        aria-label="Details"
+        items={Tab.all}
+        selected={@tab}
+        on.select={@tab = value}
+      >
+        view label(it) { {it.title} }
+      </tabs.Tabs>
+      <tabs.Panel id="detail-tabs" class="tab-body">
+        match @tab {
+          :estimates => <EstimatesTab method={study.method} report={report}/>
+          :trial => <TrialTab report={report} options={@options}/>
+        }
+      </tabs.Panel>
+    }
   </section>
 }
 
