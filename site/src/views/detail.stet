@@ -6,12 +6,14 @@ import ../rules/outline { Node }
 import ../rules/report { Option, Report, better_home, options_for }
 import ../rules/study { Study }
 import ./estimates_tab { EstimatesTab }
+import ./history_tab { HistoryTab }
 import ./trial_tab { TrialTab }
 import ./verdict { ClassVerdict, PoolVerdict }
 
 table Tab   | title: Str {
   estimates | "Estimates"
   trial     | "Trial"
+  history   | "History"
 }
 
 var tab = Tab.estimates
@@ -48,6 +50,7 @@ pub view Detail(study: Study, node: Node, report: Report) {
         match @tab {
           :estimates => <EstimatesTab method={study.method} report={report}/>
           :trial => <TrialTab report={report} options={@options}/>
+          :history => <HistoryTab method={study.method} node={node}/>
         }
       </tabs.Panel>
     }

@@ -1,0 +1,1 @@
+.growth td { color: var(--pooled-ink); font-weight: 600; }

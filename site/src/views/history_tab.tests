@@ -1,0 +1,31 @@
+import test_tabs { BrowserTab, css }
+import ../page_helpers { open_book, pick }
+
+with test_tabs
+
+fn rows(tab: BrowserTab) -> List<Text> { tab.texts(css(".triangle tbody tr, .growth")) }
+
+test "a pool's triangle is the sum of its classes', projected by its growth" {
+  tab = open_book()
+  pick(tab, "Motor")
+  tab.click("History")
+  expect rows(tab)
+    == ["2024 200 500 580", "2025 200 500 580", "2026 600 1,500 1,740", "Growth ×2.500 ×1.160"]
+  expect tab.texts(css("td.held-back")) == ["580", "500", "600"]
+  expect tab.texts(css("td.projected")) == ["580", "1,500", "1,740"]
+}
+
+test "a gap in one class is a gap in the pool, and borrowed growth is marked" {
+  tab = open_book("Vans\n2024 100 200 220\n2025 100 200\n2026 50\nTaxis\n2025 10.25 41\n2026 20")
+  tab.click("History")
+  pick(tab, "Whole book")
+  expect rows(tab) == [
+    "2024 ? ? ?",
+    "2025 110.25 241.00 265.10",
+    "2026 70.00 153.02 168.32",
+    "Growth ×2.186 ×1.100*",
+  ]
+  pick(tab, "Taxis")
+  expect rows(tab)[3] == "Growth ×4.000 ×1.100†"
+  expect tab.has_text(css(".source"), "borrowed from Whole book")
+}
