@@ -52,3 +52,6 @@ h1, h2 { font-family: var(--font-heading); letter-spacing: 0; }
 .figures dd { margin: 0; font-size: 1.4rem; font-weight: 600; }
 .pair { display: grid; grid-template-columns: repeat(auto-fit, minmax(min(18rem, 100%), 1fr)); gap: 1rem 1.5rem; }
 .footnote { margin: 0; color: var(--muted-foreground); font-size: 0.85rem; }
+
+/* Stet's tables paint their rows in the page's color, which is the card's inside a panel. */
+.panel { --background: var(--card); }

@@ -2,8 +2,10 @@ import widgets/shortcuts
 import widgets/toasts
 import widgets/tooltips
 import ./desk
+import ./dialogs
 import ./views/detail { Detail }
 import ./views/outline_panel { OutlinePanel }
+import ./views/paste_dialog { PasteDialog }
 import ./views/summary { Summary }
 import ./views/toolbar { Toolbar }
 
@@ -24,7 +26,13 @@ view Page() {
     }
   }
 
-  <div class="page" on.keydown={press(event)}>
+  fn paste(pasted: TextEvent) {
+    if dialogs.showing is not none or pasted.text.is_blank() { return }
+    pasted.prevent_default()
+    dialogs.add_pasted(pasted.text)
+  }
+
+  <div class="page" on.keydown={press(event)} on.paste={paste(event)}>
     <header class="masthead">
       <hgroup>
         <h1>"Pooling Claims"</h1>
@@ -43,6 +51,10 @@ view Page() {
         </div>
       }
     </main>
+    match dialogs.showing {
+      some(:paste(draft)) => <PasteDialog first={draft}/>
+      none => {}
+    }
     <toasts.ToastList/>
     <tooltips.Tooltips/>
   </div>

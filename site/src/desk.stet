@@ -9,12 +9,15 @@ import ./rules/outline { Id }
 import ./rules/report { Report, reports_of }
 import ./rules/study { study_of }
 
+const example = example_book()
+const example_classes = example.top().classes()
+
 var history = undo.History<Book>.new(max_steps: 100)
 
 // Undo is forgotten when another tab saves, or it would erase that tab's work.
 live saved = storage.slot(
   "book",
-  example_book(),
+  example,
   from_text: read_book,
   to_text: write_book,
   on.outside_change: @history.clear(),
@@ -23,6 +26,10 @@ live saved = storage.slot(
 pub live current = @saved.value
 pub live figures = study_of(@current.top(), @current.trial_count)
 pub live reports = @figures.map(it => reports_of(it)) else Map<Id, Report>()
+
+// Whether every class is still one of the invented ones, wherever it has been moved.
+pub live is_example =
+  @figures is not none and @current.top().classes().all(it => example_classes.has(it))
 
 pub fn read_book(text: Str) -> Book? {
   found = try json.try_decode<Book>(text)
@@ -74,3 +81,9 @@ pub live selected_node = @current.find(@selected)?.node
 pub fn select(id: Id) { @wanted = id }
 
 pub fn name_of(id: Id) -> Text { @reports.get(id)?.name else "" }
+
+// A name with those of the pools above it, apart from the top one, as in "Motor › Hire".
+pub fn path_of(id: Id) -> Text {
+  parent = @reports.get(id)?.parent else root_id
+  if parent == root_id { name_of(id) } else { "{path_of(parent)} › {name_of(id)}" }
+}

@@ -65,9 +65,23 @@ pub fn add_arrival(edit book: Book, arrival: Arrival, into: Id) -> Id {
   book.add_class(parent, arrival.name, arrival.history)
 }
 
+// The doubts about each arrival, as it joins those before it and the classes that stay.
+pub fn doubts_about(arrivals: [Arrival], book: Book) -> List<List<Text>> {
+  replaced = Set.of(arrivals.map(it => unicode.name_key(it.name)))
+  staying = book.top().classes().filter(class => not replaced.has(unicode.name_key(class.name)))
+  var others = staying.map(it => (it.name, it.history))
+  var found = List<List<Text>>()
+  for arrival in arrivals {
+    found.push(doubts(arrival.history, others))
+    others.push((arrival.name, arrival.history))
+  }
+
+  found
+}
+
 // Things about a history that are allowed, but are likelier to be a slip. `others` are the classes
 // that it would sit beside.
-pub fn doubts(history: History, others: [Class]) -> List<Text> {
+fn doubts(history: History, others: [(Text, History)]) -> List<Text> {
   var doubts = List<Text>()
   changes = history.totals.filter_map((cell, _) => if cell.age > 1 {
     history.paid_during(cell)
@@ -81,8 +95,8 @@ pub fn doubts(history: History, others: [Class]) -> List<Text> {
     doubts.push("Most of these totals fall. Are they each year's payments, and not running totals?")
   }
 
-  if others.first_where(other => other.history == history) is some(twin) {
-    doubts.push("{twin.name} has the very same figures, so these claims may be counted twice.")
+  if others.first_where(((_, other)) => other == history) is some((twin, _)) {
+    doubts.push("{twin} has the very same figures, so these claims may be counted twice.")
   }
 
   doubts

@@ -1,5 +1,6 @@
 import icons { Icon }
 import ../desk
+import ../dialogs
 
 pub view Toolbar() {
   <div class="row toolbar">
@@ -20,6 +21,9 @@ pub view Toolbar() {
       on.click={desk.step_forward()}
     >
       <Icon name={icons.redo_2}/>
+    </button>
+    <button class="primary" on.click={dialogs.add_classes()}>
+      <Icon name={icons.clipboard_paste}/>"Paste histories"
     </button>
   </div>
 }

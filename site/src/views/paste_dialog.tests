@@ -1,0 +1,86 @@
+import test_tabs { BrowserTab, css, open_tab, role }
+import ../page_helpers { final_estimate, open_book, outline_names, pick, small_book }
+
+with test_tabs
+
+fn enter(tab: BrowserTab, text: Str) {
+  tab.click("Paste histories")
+  tab.paste("Payment histories", text)
+}
+
+test "a first paste takes the place of the example, and Undo brings that back" {
+  tab = open_tab("/")
+  enter(tab, small_book)
+  tab.click("Save 3 classes")
+  expect outline_names(tab) == ["Whole book", "Motor", "Vans", "Taxis", "Boats"]
+  expect final_estimate(tab) == "2,170"
+
+  // From now on, nothing offers to clear the analyst's own work.
+  tab.click("Paste histories")
+  expect tab.value("Payment histories") == "" and not tab.is_visible("Clear the example first")
+  tab.click("Cancel")
+  tab.click("Undo")
+  expect final_estimate(tab) == "41,060"
+}
+
+test "the example can be kept" {
+  tab = open_tab("/")
+  enter(tab, "Pets\n2025 1 2")
+  tab.click("Clear the example first")
+  tab.click("Save 1 class")
+  expect outline_names(tab)[10..12] == ["Landlords", "Pets"]
+}
+
+test "yearly payments are previewed as totals, and go in the pool that's picked" {
+  tab = open_book()
+  enter(tab, "2024\t10\t\t5\n2025\t10\t20\n2026\t30")
+  expect tab.is_visible("Give the class a name.") and tab.is_disabled("Save")
+  tab.type("Name, if the paste has none", "Buses")
+  tab.type("What the figures are", "They're each year's payments")
+  expect tab.texts(css("dialog tbody tr")) == ["2024 10 ?", "2025 10 30", "2026 30"]
+  tab.type("Put new classes in", "Motor")
+  tab.click("Save 1 class")
+  expect outline_names(tab) == ["Whole book", "Motor", "Vans", "Taxis", "Buses", "Boats"]
+  expect tab.texts(css("#detail-title")) == ["Buses"]
+}
+
+test "pasting the same classes twice doesn't count them twice" {
+  tab = open_book()
+  enter(tab, small_book)
+  expect tab.texts(css(".arrival .badge")) == ["replaces Vans", "replaces Taxis", "replaces Boats"]
+  expect tab.count(css(".arrival .alert")) == 0
+  tab.click("Save 3 classes")
+  expect final_estimate(tab) == "2,170" and tab.is_disabled("Undo")
+  enter(tab, small_book.replace("Boats", "Ships"))
+  expect tab.texts(css(".arrival .alert"))
+    == ["Boats has the very same figures, so these claims may be counted twice."]
+}
+
+test "a mistake is explained, and the paste survives Escape" {
+  tab = open_book()
+  enter(tab, "Buses\n2025,10,2O")
+  expect tab.has_text(css("dialog .alert"), "Line 2: “2O” isn't an amount")
+  tab.press_in("Name, if the paste has none", "enter")
+  tab.press("escape")
+  expect not tab.is_visible(css("dialog")) and outline_names(tab).size == 5
+  tab.click("Paste histories")
+  expect tab.value("Payment histories") == "Buses\n2025,10,2O"
+}
+
+test "pasting on the page opens the dialog, and a file can be read into it" {
+  tab = open_book()
+  tab.paste("Paste histories", "Buses\n2025\t1\t2")
+  expect tab.value("Payment histories") == "Buses\n2025\t1\t2"
+  tab.add_file("ships.csv", "text/csv", "Ships\n2025,3,4".bytes)
+  tab.type(css("dialog input[type=file]"), "ships.csv")
+  expect tab.texts(css("dialog tbody tr")) == ["2025 3 4"]
+}
+
+test "a paste of too many classes is refused whole" {
+  tab = open_book()
+  enter(tab, List.filled_by(198, n => "Class {n}\n2026,{n}").join("\n"))
+  tab.click("Save 198 classes")
+  expect tab.is_visible("A book can hold up to 200 classes.")
+  tab.click("Cancel")
+  expect outline_names(tab).size == 5
+}
