@@ -1,6 +1,7 @@
 // Amounts as people write them. The page doesn't care which currency they're in.
 
-const spaces = [" ", "\u{a0}", "\u{202f}"]
+// A plain space isn't one of these, since "805 900" is likelier to be two figures than one.
+const spaces = ["\u{a0}", "\u{202f}"]
 const symbols = ["$", "£", "€", "¥"]
 
 // Reads an amount such as "1,234.50", "£980" or "(45)", in hundredths. With `has_decimal_comma`,
@@ -54,12 +55,13 @@ pub fn shown_amount(cents: Int, shows_cents: Bool) -> Text {
 test read_amount {
   "1234", false              => 1234_00
   "£1,234.5", false          => 1234_50
-  "1 234,05 €", true         => 1234_05
+  "1\u{a0}234,05 €", true    => 1234_05
   "1.234", true              => 1234_00
   "(45)", false              => -45_00
   "-$0.07", false            => -7
   "1.234", false             => none
   "12,5", false              => none
+  "805 900", false           => none
   "1e6", false               => none
   "--4", false               => none
   "$", false                 => none

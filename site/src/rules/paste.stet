@@ -197,15 +197,17 @@ fn add_figure(edit history: History, year: Year, age: Int, text: Str, format: Fo
   history.totals[cell] = total
 }
 
-// Running totals, parted by tabs, which `read_paste` and spreadsheets both read.
+// Running totals, in columns that are lined up with spaces, since a tab can't be typed in a field.
 pub fn write_history(history: History) -> Text {
   latest = history.latest()
+  width = (history.totals.map((_, total) => plain_amount(total).size).max() else 0) + 2
   rows = latest.keys().sorted().map(year => {
     totals = List.filled_by(latest[year].0, column => {
-      history.at(Cell { year, age: column + 1 }).map(total => plain_amount(total)) else "?"
+      total = history.at(Cell { year, age: column + 1 })
+      (total.map(cents => plain_amount(cents)) else "?").pad_start(width)
     })
 
-    "{year}\t{totals.join("\t")}"
+    "{year}{totals.join("")}"
   })
 
   rows.join("\n")

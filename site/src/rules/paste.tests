@@ -13,7 +13,7 @@ test "the same history is read however it's laid out" {
   text = each(
     "2025\t1,000\t1,500\r\n2026\t1,200\t\r\n",
     "\u{feff}Accident year,12,24\n2025,\"1,000\",1500\n\n2026,1200,",
-    "Jahr;1;2\n2025;1.000,00;1 500\n2026;1200",
+    "Jahr;1;2\n2025;1.000,00;1\u{202f}500\n2026;1200",
     "Accident year 0 1\n  2025  1,000  1,500\n  2026  1,200",
     "\t2025\t2026\n2026\t0\t1200\n2025\t1000\t1500",
     "2025 £1,000 £1,500\n2026 £1,200 NA",
