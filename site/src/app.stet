@@ -4,6 +4,7 @@ import widgets/tooltips
 import ./desk
 import ./dialogs
 import ./views/detail { Detail }
+import ./views/name_dialog { NewPoolDialog, RenameDialog }
 import ./views/outline_panel { OutlinePanel }
 import ./views/paste_dialog { PasteDialog }
 import ./views/summary { Summary }
@@ -53,6 +54,8 @@ view Page() {
     </main>
     match dialogs.showing {
       some(:paste(draft)) => <PasteDialog first={draft}/>
+      some(:rename(id)) => <RenameDialog id={id}/>
+      some(:new_pool(parent)) => <NewPoolDialog parent={parent}/>
       none => {}
     }
     <toasts.ToastList/>

@@ -58,6 +58,10 @@ pub fn change(make_change: fn(edit Book)) -> ignorable Bool {
   true
 }
 
+pub fn move(id: Id, parent: Id, before: Id? = none) {
+  change(it => _ = it.move(id, parent, before))
+}
+
 pub live can_undo = @history.can_undo()
 pub live can_redo = @history.can_redo()
 

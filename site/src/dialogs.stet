@@ -12,7 +12,7 @@ pub data Draft {
   is_edit: Bool = false,
 }
 
-pub type Dialog = paste(Draft)
+pub type Dialog = paste(Draft) | rename(Id) | new_pool(parent: Id)
 
 pub var showing: Dialog? = none
 
@@ -20,6 +20,10 @@ pub var showing: Dialog? = none
 var unfinished = Draft {}
 
 pub fn close() { @showing = none }
+
+pub fn rename(id: Id) { @showing = :rename(id) }
+
+pub fn new_pool(parent: Id) { @showing = :new_pool(parent) }
 
 pub fn add_classes() { @showing = :paste(@unfinished) }
 

@@ -34,6 +34,14 @@ fn entries_of(node: Node, parent: Id?, level: Int) -> List<Placed> {
 
 pub fn Book.find(self, id: Id) -> Placed? { @entries().first_where(it => it.node.id() == id) }
 
+// The pools that something could move to. That leaves out where it is, and all that's inside it.
+pub fn Book.destinations(self, id: Id) -> List<Id> {
+  placed = @find(id) else return []
+  inside = entries_of(placed.node, none, 1).map(it => it.node.id())
+  pools = @entries().filter(it => it.node is :pool(_)).map(it => it.node.id())
+  pools.filter(pool => pool != placed.parent and not inside.has(pool))
+}
+
 // Says why the page can't work with this book, if it can't.
 pub fn Book.problem(self) -> Text? {
   entries = @entries()

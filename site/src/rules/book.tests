@@ -26,6 +26,9 @@ test "nothing goes inside itself, or inside a class" {
   expect not (book.move(1, 3, none) or book.move(1, 1, none) or book.move(0, 1, none))
   expect not (book.move(2, 5, none) or book.move(9, 0, none))
   expect book == small()
+  expect book.destinations(1) == []
+    and book.destinations(3) == [0]
+    and book.destinations(5) == [1, 3]
 }
 
 test "removing a pool keeps its classes, and the top can't be removed" {

@@ -7,6 +7,7 @@ import ../rules/report { Option, Report, better_home, options_for }
 import ../rules/study { Study }
 import ./estimates_tab { EstimatesTab }
 import ./history_tab { HistoryTab }
+import ./node_menu { NodeMenu }
 import ./trial_tab { TrialTab }
 import ./verdict { ClassVerdict, PoolVerdict }
 
@@ -31,6 +32,7 @@ pub view Detail(study: Study, node: Node, report: Report) {
         <h2 id="detail-title">{report.name}</h2>
         <p class="muted">{description(report)}</p>
       </hgroup>
+      <NodeMenu node={node}/>
     </header>
     match report.verdict {
       :of_pool(advice) => <PoolVerdict report={report} advice={advice}/>

@@ -34,3 +34,4 @@
 .bar { position: absolute; inset-block: 0.3rem; left: 50%; background: var(--pooled); opacity: 0.45; }
 .bar.is-below { left: auto; right: 50%; }
 .is-pool .bar { opacity: 1; }
+.footnote { margin-block-start: 0.6rem; }

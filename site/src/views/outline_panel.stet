@@ -1,8 +1,12 @@
 // The outline, with each level's two estimates side by side.
+import icons { Icon }
 import extra/tree_view
+import extra/tree_view/movable
 import extra/viewers/trees
 import ../desk
+import ../dialogs
 import ../words
+import ../rules/book { root_id }
 import ../rules/outline { Id }
 import ../rules/report { Report }
 
@@ -23,21 +27,33 @@ pub view OutlinePanel() {
   )
 
   <section class="panel outline" aria-labelledby="outline-title">
-    <header><h2 id="outline-title">"Outline"</h2></header>
+    <header>
+      <h2 id="outline-title">"Outline"</h2>
+      <button class="ghost small" on.click={dialogs.new_pool(root_id)}>
+        <Icon name={icons.folder_plus}/>"New pool"
+      </button>
+    </header>
     <div class="heads entry" aria-hidden="true">
       <span>"Unpaid, if estimated…"</span>
       <span class="figure separate-ink">"Separately"</span>
       <span class="figure pooled-ink">"Pooled"</span>
       <span class="gap">"Difference"</span>
     </div>
-    <tree_view.Rows tree={@tree} label="Classes and pools" class="tree">
-      view row(row) {
-        <tree_view.TreeRow tree={@tree} row={row}>
-          if desk.reports.get(id_in(row.id)) is some(report) { <Entry report={report}/> }
-        </tree_view.TreeRow>
+    <movable.Movable tree={@tree} label="Classes and pools" class="tree" on.move={make(value)}>
+      view text(row) {
+        if desk.reports.get(id_in(row.id)) is some(report) { <Entry report={report}/> }
       }
-    </tree_view.Rows>
+    </movable.Movable>
+    <p class="footnote">
+      "Drag a row to nest it elsewhere. A class's pooled figure uses the growth of the pool that it's directly in."
+    </p>
   </section>
+}
+
+// A row that's dropped outside the whole book goes to the top level inside it.
+fn make(move: movable.Move) {
+  parent = move.parent.map(id => id_in(id)) else root_id
+  desk.move(id_in(move.id), parent, before: move.before.map(id => id_in(id)))
 }
 
 fn id_in(text: Str) -> Id { Id(text.to_int() else panic("the tree's ids are numbers")) }

@@ -82,10 +82,7 @@ pub view ClassVerdict(report: Report, fit: Fit, home: Option?) {
         <span>
           "The growth of {better.name} would have missed by only {words.amount(better.line.miss)}."
         </span>
-        <button
-          class="small"
-          on.click={desk.change(it => _ = it.move(report.id, better.pool, none))}
-        >
+        <button class="small" on.click={desk.move(report.id, better.pool)}>
           "Move to {better.name}"
         </button>
       </p>
