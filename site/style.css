@@ -53,5 +53,13 @@ h1, h2 { font-family: var(--font-heading); letter-spacing: 0; }
 .pair { display: grid; grid-template-columns: repeat(auto-fit, minmax(min(18rem, 100%), 1fr)); gap: 1rem 1.5rem; }
 .footnote { margin: 0; color: var(--muted-foreground); font-size: 0.85rem; }
 
-/* Stet's tables paint their rows in the page's color, which is the card's inside a panel. */
-.panel { --background: var(--card); }
+/* Stet's tables are made denser here, and take the color of the panel that they're in. */
+.panel .tight table { inline-size: 100%; min-inline-size: 0; table-layout: auto; }
+
+.panel .tight :is(th, td) {
+  inline-size: auto;
+  min-inline-size: 0;
+  block-size: 2.1rem;
+  padding: 0 0.6rem;
+  background: var(--card);
+}

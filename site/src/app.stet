@@ -4,6 +4,7 @@ import widgets/tooltips
 import ./desk
 import ./dialogs
 import ./views/detail { Detail }
+import ./views/ledger_panel { LedgerPanel }
 import ./views/name_dialog { NewPoolDialog, RenameDialog }
 import ./views/outline_panel { OutlinePanel }
 import ./views/paste_dialog { PasteDialog }
@@ -50,6 +51,7 @@ view Page() {
             <Detail study={study} node={node} report={report}/>
           }
         </div>
+        <LedgerPanel study={study}/>
       }
     </main>
     match dialogs.showing {

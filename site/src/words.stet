@@ -52,3 +52,19 @@ pub fn compact(value: F64) -> Text {
   (scale, suffix) = scales.first_where(((size, _)) => value.abs() >= size) else (1.0, "")
   "{(value / scale).to_fixed(3).without_trailing_zeros().replace("-", "−")}{suffix}"
 }
+
+// Rising numbers, with each unbroken run as a span, as in "2017–2019, 2022".
+pub fn runs(numbers: [Int]) -> Text {
+  var found = List<(Int, Int)>()
+  for number in numbers {
+    if edit found.last() is some(run) and run.1 == number - 1 {
+      run.1 = number
+    } else {
+      found.push((number, number))
+    }
+  }
+
+  found.map(((first, last)) => span(first, last)).join(", ")
+}
+
+expect runs([2017, 2018, 2019, 2022]) == "2017–2019, 2022"

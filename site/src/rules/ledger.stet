@@ -1,0 +1,95 @@
+// The final estimate, class by class, with what a reader should know before relying on it.
+import csv
+import ./branch { Line, unpaid_of }
+import ./growth { Pattern }
+import ./history { Age, History, Year }
+import ./money { plain_amount }
+import ./projection { Frame }
+import ./study { Study }
+
+// Most of these list the accident years that they're about.
+// - `stale` years stop short of the book's latest year, so some of what's called unpaid has been
+//   paid.
+// - `holes` are years with a gap before their latest figure.
+// - `nothing_paid` years stand at zero, which no growth can raise.
+pub type Caveat =
+  | no_figures(List<Year>)
+  | no_growth(List<Year>)
+  | stale(List<Year>)
+  | holes(List<Year>)
+  | nothing_paid(List<Year>)
+  | borrowed(pool: Text, ages: List<Age>)
+
+// `paid` adds up the latest known total of each accident year.
+pub data Posting { name: Text, line: Line, paid: Int, caveats: List<Caveat> }
+
+pub fn postings_of(study: Study) -> List<Posting> {
+  (classes, lines) = (study.root.classes(), study.estimate(:chosen))
+  List.filled_by(lines.size, at => {
+    (history, line) = (classes[at].history, lines[at])
+    Posting {
+      name: classes[at].name,
+      paid: history.latest().values().sum(((_, total)) => Int(total)),
+      caveats: gaps_in(history, line, study.method.frame)
+        + loans_to(history, study.method.patterns[line.basis]),
+      line,
+    }
+  })
+}
+
+fn gaps_in(history: History, line: Line, frame: Frame) -> List<Caveat> {
+  latest = history.latest()
+  known = frame.years().filter(year => latest.has(year))
+  growing = known.filter(year => latest[year].0 < frame.final_age)
+
+  // Zeros from before the class's first payment just mean that it hadn't begun.
+  first_paid = known.first_where(year => latest[year].1 > 0) else frame.first_year
+
+  absent = frame.years().filter(year => not latest.has(year))
+  unmeasured = known.filter(year => line.unpaid[year - frame.first_year] is none)
+  stale = growing.filter(year => year + latest[year].0 - 1 < frame.latest_payments)
+  holes =
+    known.filter(year => history.totals.count((cell, _) => cell.year == year) < latest[year].0)
+  zeros = growing.filter(year => year >= first_paid and latest[year].1 == 0)
+
+  var caveats = List<Caveat>()
+  if not absent.is_empty() { caveats.push(:no_figures(absent)) }
+  if not unmeasured.is_empty() { caveats.push(:no_growth(unmeasured)) }
+  if not stale.is_empty() { caveats.push(:stale(stale)) }
+  if not holes.is_empty() { caveats.push(:holes(holes)) }
+  if not zeros.is_empty() { caveats.push(:nothing_paid(zeros)) }
+  caveats
+}
+
+// The borrowed steps that some year's total is grown by.
+fn loans_to(history: History, pattern: Pattern) -> List<Caveat> {
+  youngest = history.latest().values().map(((age, _)) => age).min() else return []
+  var loans = Map<Text, List<Age>>()
+  for age, step in pattern.steps {
+    if age > youngest and step.source is :borrowed(pool) { loans.get_or_insert(pool, []).push(age) }
+  }
+
+  loans.map((pool, ages) => Caveat.borrowed(pool, ages.sorted()))
+}
+
+// A row for each class, with a column for each accident year. What can't be estimated is left
+// blank.
+pub fn ledger_csv(postings: [Posting], frame: Frame, group_of: fn(Line) -> Text) -> Text {
+  var out = csv.Writer.for_people(',')
+  out.write_row(
+    ["Class", "Estimated with", "Paid", "Unpaid", "Years left out"]
+      + frame.years().map(year => "Unpaid for {year}")
+  )
+  for posting in postings {
+    total = unpaid_of([posting.line])
+    unpaid = if total.counted > 0 { plain_amount(total.amount) } else { "" }
+    by_year = posting.line.unpaid.map(year => year.map(cents => plain_amount(cents)) else "")
+    out.write_row(
+      [posting.name, group_of(posting.line), plain_amount(posting.paid), unpaid, "{total.left_out}"]
+        + by_year
+    )
+  }
+
+  // Excel needs this mark to read the names as UTF-8.
+  "\u{feff}{out.take_text()}"
+}

@@ -1,0 +1,37 @@
+import ../words
+import ../rules/history { Age }
+import ../rules/ledger { Caveat, Posting }
+
+pub view Caveats(postings: [Posting], final_age: Age) {
+  <aside class="caveats" aria-labelledby="caveats-title">
+    <h3 id="caveats-title">"Before you rely on it"</h3>
+    <ul>
+      for posting in postings key posting.line.class {
+        for at, caveat in posting.caveats key at {
+          <li class="of-class" class.leaves-out={caveat is :no_figures(_) | :no_growth(_)}>
+            <strong>{posting.name}</strong>" {sentence(caveat)}"
+          </li>
+        }
+      }
+      <li>
+        "Claims are grown to age {final_age}, and no further. Anything that's paid later isn't included."
+      </li>
+      <li>
+        "A trial is a small sample, and the suggestion is picked with its results in hand. Hide more years to see whether it holds."
+      </li>
+    </ul>
+  </aside>
+}
+
+fn sentence(caveat: Caveat) -> Text {
+  match caveat {
+    :no_figures(years) => "has no figures for {words.runs(years)}, which the estimate leaves out. If it had no claims then, enter zeros."
+    :no_growth(years) =>
+      "can't be estimated for {words.runs(years)}, for lack of usable growth, so that's left out."
+    :stale(years) => "lacks its latest totals for {words.runs(years)}. Older ones are grown, so some of what's called unpaid may have been paid."
+    :holes(years) => "has gaps in {words.runs(years)}. Growth is measured without them."
+    :nothing_paid(years) =>
+      "has paid nothing yet for {words.runs(years)}, so chain ladder expects nothing more."
+    :borrowed(pool, ages) => "borrows its growth at {if ages.size == 1 { "age" } else { "ages" }} {words.runs(ages)} from {pool}."
+  }
+}

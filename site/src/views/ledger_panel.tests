@@ -1,0 +1,43 @@
+import test_tabs { BrowserTab, css }
+import ../page_helpers { open_book }
+
+with test_tabs
+
+fn rows(tab: BrowserTab) -> List<Text> { tab.texts(css(".postings tbody tr:has(span)")) }
+
+test "the final estimate lists each class once, with its group" {
+  tab = open_book()
+  expect rows(tab)
+    == ["Vans Motor 670 420", "Taxis Motor 1,010 800", "Boats Its own growth 850 950"]
+  expect tab.texts(css(".sum")) == ["3 classes, each counted once 2,170"]
+  expect tab.texts(css(".groups li")) == ["Motor 1,220", "Boats 950"]
+  widths = tab.bounding_boxes(css(".groups li")).map(box => box.width)
+  expect (widths[0] / widths[1] - 1220.0 / 950.0).abs() < 0.01
+  expect tab.count(css(".caveats .of-class")) == 0
+}
+
+test "each kind of gap is owned up to" {
+  tab = open_book("Vans\n2023 ? 10 20 30\n2024 ? 10\n2025 ? 0\n2026 5\nTaxis\n2025 ? 8")
+  expect tab.texts(css(".caveats .of-class")) == [
+    "Vans can't be estimated for 2026, for lack of usable growth, so that's left out.",
+    "Vans lacks its latest totals for 2024. Older ones are grown, so some of what's called unpaid may have been paid.",
+    "Vans has gaps in 2023–2025. Growth is measured without them.",
+    "Vans has paid nothing yet for 2025, so chain ladder expects nothing more.",
+    "Taxis has no figures for 2023–2024, 2026, which the estimate leaves out. If it had no claims then, enter zeros.",
+    "Taxis has gaps in 2025. Growth is measured without them.",
+    "Taxis borrows its growth at ages 3–4 from Whole book.",
+  ]
+
+  // Figures as small as these are shown with their decimals.
+  expect rows(tab) == ["Vans Its own growth 45.00 20.00 + ?", "Taxis Its own growth 8.00 16.00 + ?"]
+}
+
+test "the download has the same figures, and a blank for a year that's left out" {
+  tab = open_book("=Vans\n2025 100 150\n2026 100.50\nTaxis\n2025 10 20")
+  tab.click("Download CSV")
+  expect tab.downloads()[0].text().trim_prefix("\u{feff}").lines() == [
+    "Class,Estimated with,Paid,Unpaid,Years left out,Unpaid for 2025,Unpaid for 2026",
+    `"'=Vans","Its own growth","250.50","50.25","0","0","50.25"`,
+    "Taxis,Its own growth,20,0,1,0,",
+  ]
+}
