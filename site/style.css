@@ -25,6 +25,9 @@ h1, h2 { font-family: var(--font-heading); letter-spacing: 0; }
 .masthead h1 { font-size: 1.65rem; }
 .masthead p { margin: 0; color: var(--muted-foreground); }
 
+.toolbar { --gap: 0.25rem; }
+.book-popup { --popover-width: 13rem; padding: 0.3rem; }
+
 .workspace { display: grid; grid-template-columns: minmax(0, 1fr); gap: 1rem; align-items: start; }
 
 @media (width >= 70rem) {

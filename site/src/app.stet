@@ -3,13 +3,16 @@ import widgets/toasts
 import widgets/tooltips
 import ./desk
 import ./dialogs
+import ./rules/study { Study }
 import ./views/detail { Detail }
+import ./views/help_dialog { HelpDialog }
 import ./views/ledger_panel { LedgerPanel }
 import ./views/name_dialog { NewPoolDialog, RenameDialog }
 import ./views/outline_panel { OutlinePanel }
 import ./views/paste_dialog { PasteDialog }
 import ./views/summary { Summary }
 import ./views/toolbar { Toolbar }
+import ./views/welcome { EmptyBook, ExampleNote }
 
 type Command = undo | redo
 
@@ -43,24 +46,38 @@ view Page() {
       <Toolbar/>
     </header>
     <main>
-      if desk.figures is some(study) {
-        <Summary study={study}/>
-        <div class="workspace">
-          <OutlinePanel/>
-          if desk.selected_node is some(node) and desk.reports.get(node.id()) is some(report) {
-            <Detail study={study} node={node} report={report}/>
-          }
-        </div>
-        <LedgerPanel study={study}/>
+      if desk.is_unreadable {
+        <p class="alert danger" role="alert">
+          "The book that was saved in this browser can't be read, so this is the example."
+        </p>
       }
+      if desk.is_example { <ExampleNote/> }
+      if desk.figures is some(study) { <Workspace study={study}/> } else { <EmptyBook/> }
     </main>
-    match dialogs.showing {
-      some(:paste(draft)) => <PasteDialog first={draft}/>
-      some(:rename(id)) => <RenameDialog id={id}/>
-      some(:new_pool(parent)) => <NewPoolDialog parent={parent}/>
-      none => {}
-    }
+    <OpenDialog/>
     <toasts.ToastList/>
     <tooltips.Tooltips/>
   </div>
+}
+
+view Workspace(study: Study) {
+  <Summary study={study}/>
+  <div class="workspace">
+    <OutlinePanel/>
+    if desk.selected_node is some(node) and desk.reports.get(node.id()) is some(report) {
+      <Detail study={study} node={node} report={report}/>
+    }
+  </div>
+  <LedgerPanel study={study}/>
+}
+
+view OpenDialog() {
+  showing = dialogs.showing else return
+
+  match showing {
+    :paste(draft) => <PasteDialog first={draft}/>
+    :rename(id) => <RenameDialog id={id}/>
+    :new_pool(parent) => <NewPoolDialog parent={parent}/>
+    :help => <HelpDialog/>
+  }
 }

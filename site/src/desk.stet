@@ -9,7 +9,7 @@ import ./rules/outline { Id }
 import ./rules/report { Report, reports_of }
 import ./rules/study { study_of }
 
-const example = example_book()
+pub const example = example_book()
 const example_classes = example.top().classes()
 
 var history = undo.History<Book>.new(max_steps: 100)
@@ -24,6 +24,7 @@ live saved = storage.slot(
 )
 
 pub live current = @saved.value
+pub live is_unreadable = @saved.is_unreadable
 pub live figures = study_of(@current.top(), @current.trial_count)
 pub live reports = @figures.map(it => reports_of(it)) else Map<Id, Report>()
 

@@ -12,7 +12,7 @@ pub data Draft {
   is_edit: Bool = false,
 }
 
-pub type Dialog = paste(Draft) | rename(Id) | new_pool(parent: Id)
+pub type Dialog = paste(Draft) | rename(Id) | new_pool(parent: Id) | help
 
 pub var showing: Dialog? = none
 
@@ -20,6 +20,8 @@ pub var showing: Dialog? = none
 var unfinished = Draft {}
 
 pub fn close() { @showing = none }
+
+pub fn help() { @showing = :help }
 
 pub fn rename(id: Id) { @showing = :rename(id) }
 

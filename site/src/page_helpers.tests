@@ -21,7 +21,7 @@ pub const small_book = """
   """
 
 pub fn open_book(text: Str = small_book) -> BrowserTab {
-  var book = Book {}
+  var book = Book()
   for arrival in arrivals_of(read_paste(text, :running, 2027), "") {
     _ = add_arrival(edit book, arrival, root_id)
   }

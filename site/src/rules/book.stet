@@ -10,10 +10,10 @@ pub const root_id: Id = 0
 pub const max_classes = 200
 pub const max_levels = 12
 
-pub data Book is Json {
-  root: Pool = Pool { id: root_id, name: "Whole book" },
-  trial_count: TrialCount = 1,
-}
+// The root has no default, or any JSON object would pass for an empty book.
+pub data Book is Json { root: Pool, trial_count: TrialCount = 1 }
+
+pub fn Book.new() -> Book { Book { root: Pool { id: root_id, name: "Whole book" } } }
 
 pub fn Book.top(self) -> Node { :pool(@root) }
 

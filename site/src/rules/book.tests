@@ -51,7 +51,7 @@ test "new classes and pools get ids of their own" {
 }
 
 test "the deepest book that's allowed can be saved and read back" {
-  var book = Book {}, parent = root_id
+  var book = Book(), parent = root_id
   for _ in 2..max_levels { parent = book.add_pool(parent, "Pool") }
   _ = book.add_class(parent, "Vans", triangle(2025, [[1, 2]]))
   expect book.problem() is none

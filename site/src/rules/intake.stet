@@ -110,7 +110,7 @@ pub fn example_book() -> Book {
     panic("the example is readable")
   }
 
-  var book = Book {}
+  var book = Book()
   for arrival in arrivals { _ = add_arrival(edit book, arrival, root_id) }
   book
 }

@@ -11,7 +11,7 @@ fn paste_into(edit book: Book, text: Str, name: Str = "") {
 fn outline_of(book: Book) -> List<Text> { book.entries().map(it => "{it.level} {it.node.name()}") }
 
 test "a path makes its pools, or finds those that are there" {
-  var book = Book {}
+  var book = Book()
   paste_into(
     edit book,
     "2025,1\nMotor > Hire > Taxis\n2025,2\nmotor > Vans\n2025,3",
@@ -21,7 +21,7 @@ test "a path makes its pools, or finds those that are there" {
 }
 
 test "a class that's pasted again is replaced where it stands" {
-  var book = Book {}
+  var book = Book()
   paste_into(edit book, "Motor > Vans\n2025,1")
   paste_into(edit book, "Other > VANS\n2025,1,2")
   expect outline_of(book) == ["1 Whole book", "2 Motor", "3 Vans"]
@@ -29,7 +29,7 @@ test "a class that's pasted again is replaced where it stands" {
 }
 
 test "every class needs a name of its own" {
-  var book = Book {}
+  var book = Book()
   expect paste_into(edit book, "2025,1") fails BadName { reason: "Give the class a name." }
   expect paste_into(edit book, "A > Vans\n2025,1\nB > vans\n2025,2") fails BadName { .. }
   paste_into(edit book, "Vans\n2025,1\nTaxis\n2025,2")

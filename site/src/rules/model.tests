@@ -31,7 +31,7 @@ fn add_class(edit book: Book, parent: Id, paid: [Payment]) {
 }
 
 fn book_after(steps: Steps) -> Book {
-  var book = Book {}
+  var book = Book()
   add_class(edit book, root_id, [5, 9, 2, 1, 7, 3, 4, 6, 8, 2])
   for step in steps {
     (pools, classes) = (ids(book, true), ids(book, false))

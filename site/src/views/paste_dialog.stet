@@ -39,7 +39,7 @@ pub view PasteDialog(first: Draft) {
 
   live offers_clearing = desk.is_example and not first.is_edit
   live starts_afresh = @offers_clearing and @clears_example
-  live base = if @starts_afresh { Book {} } else { desk.current }
+  live base = if @starts_afresh { Book() } else { desk.current }
   live reading = read_draft(@draft, @this_year)
   live title = if first.is_edit { "Edit {first.name}" } else { "Add classes" }
 
@@ -48,7 +48,7 @@ pub view PasteDialog(first: Draft) {
     var added = List<Id>()
     (is_fresh, parent) = (@starts_afresh, @into)
     is_saved = desk.change(it => {
-      if is_fresh { it = Book {} }
+      if is_fresh { it = Book() }
       for arrival in arrivals { added.push(add_arrival(edit it, arrival, parent)) }
     })
 

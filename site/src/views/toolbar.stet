@@ -1,6 +1,7 @@
 import icons { Icon }
 import ../desk
 import ../dialogs
+import ./book_menu { BookMenu }
 
 pub view Toolbar() {
   <div class="row toolbar">
@@ -22,6 +23,8 @@ pub view Toolbar() {
     >
       <Icon name={icons.redo_2}/>
     </button>
+    <button class="ghost" on.click={dialogs.help()}>"How it works"</button>
+    <BookMenu/>
     <button class="primary" on.click={dialogs.add_classes()}>
       <Icon name={icons.clipboard_paste}/>"Paste histories"
     </button>

@@ -1,0 +1,2 @@
+.book-actions { display: grid; }
+.book-actions :global(button) { justify-content: start; }

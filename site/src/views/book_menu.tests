@@ -1,0 +1,44 @@
+import test_tabs { BrowserTab, css, open_tab }
+import ../page_helpers { final_estimate, open_book, outline_names }
+
+with test_tabs
+
+fn choose_file(tab: BrowserTab, text: Str) {
+  tab.add_file("book.json", "application/json", text.bytes)
+  tab.click("Book")
+  tab.type(css("input[type=file]"), "book.json")
+}
+
+test "a book that's saved to a file opens elsewhere, with its choices" {
+  tab = open_book()
+  tab.click(css(".preset-pooled"))
+  tab.click("Book")
+  tab.click("Save to a file")
+  other = open_tab("/", browser: "another")
+  expect other.is_visible("Example")
+  choose_file(other, tab.downloads()[0].text())
+  expect final_estimate(other) == "2,414" and not other.is_visible("Example")
+}
+
+test "some other file changes nothing" {
+  tab = open_book()
+  choose_file(tab, each("2025,1,2", `{"name": "something else"}`))
+  expect tab.has_text(css(".toast"), "That isn't a book") and final_estimate(tab) == "2,170"
+}
+
+test "an empty book stays empty, and leads back to the example" {
+  tab = open_book()
+  tab.click("Book")
+  tab.click("Start an empty book")
+  tab.reload()
+  expect tab.is_visible("No classes yet")
+  tab.click("See the example")
+  expect outline_names(tab).size == 18
+}
+
+test "a damaged save is reported" {
+  tab = open_book()
+  tab.store(:local, "book", "not a book")
+  tab.reload()
+  expect tab.has_text(css("main > .alert"), "can't be read")
+}

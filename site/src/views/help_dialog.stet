@@ -1,0 +1,31 @@
+import widgets/dialog
+import ../dialogs
+
+pub view HelpDialog() {
+  <dialog.Dialog class="help" aria-labelledby="help-title" on.close={dialogs.close()}>
+    <h2 id="help-title" tabindex="-1" autofocus>"How it works"</h2>
+    <dl>
+      <dt>"Chain ladder"</dt>
+      <dd>
+        "Claims from one accident year go on being paid for years. If earlier years' totals grew by half between ages 1 and 2, the newest year's is expected to do the same, and so on up to the oldest age in the book. What that adds is the unpaid estimate."
+      </dd>
+      <dt>"Pooling"</dt>
+      <dd>
+        "A small class's growth is noisy. A pool adds up its classes' histories, measures growth from that sum, and applies it to each class. This helps if they're paid at the same pace, and misleads if they aren't."
+      </dd>
+      <dt>"The trial"</dt>
+      <dd>
+        "The latest year's payments are hidden, and growth is measured again without them. Each class's hidden payments are then predicted and compared with the real ones. The errors add up to its miss, which is also shown as a share of what was paid. The newest accident year has no total to grow, and the oldest has no growth to go by, so those usually aren't tested."
+      </dd>
+      <dt>"The suggestion"</dt>
+      <dd>
+        "A branch is pooled if that misses by less than the best way of splitting it. A class fits badly if its pool's growth misses by over twice as much as its own, and the extra is over a fifth of what it paid. It's erratic if both miss by over half of what it paid."
+      </dd>
+      <dt>"Missing figures"</dt>
+      <dd>
+        "A gap is never a zero. Where a class lacks a figure, so does every pool above it. Growth that a history can't measure is borrowed from the pool above, and a year that still can't be estimated shows as “+ ?”."
+      </dd>
+    </dl>
+    <footer><button on.click={dialogs.close()}>"Close"</button></footer>
+  </dialog.Dialog>
+}
