@@ -31,7 +31,7 @@ h1, h2 { font-family: var(--font-heading); letter-spacing: 0; }
 .workspace { display: grid; grid-template-columns: minmax(0, 1fr); gap: 1rem; align-items: start; }
 
 @media (width >= 70rem) {
-  .workspace { grid-template-columns: minmax(31rem, 5fr) minmax(0, 7fr); }
+  .workspace { grid-template-columns: minmax(33rem, 5fr) minmax(0, 6fr); }
 }
 
 .panel {
@@ -42,7 +42,7 @@ h1, h2 { font-family: var(--font-heading); letter-spacing: 0; }
 }
 
 .panel > header { display: flex; align-items: center; justify-content: space-between; gap: 0.75rem; margin-block-end: 0.75rem; }
-.panel h2 { font-size: 1.3rem; }
+.panel h2 { margin: 0; font-size: 1.3rem; }
 
 .pooled-ink { color: var(--pooled-ink); }
 .separate-ink { color: var(--separate-ink); }
@@ -50,10 +50,10 @@ h1, h2 { font-family: var(--font-heading); letter-spacing: 0; }
 .badge.separate-tag { background: var(--separate-soft); color: var(--separate-ink); }
 
 /* These are shared by the tabs of the detail panel. */
-.figures { display: flex; flex-wrap: wrap; gap: 0.4rem 2.5rem; margin: 0; }
+.figures { display: flex; flex-wrap: wrap; gap: 0.4rem clamp(1rem, 4vw, 2.5rem); margin: 0; }
 .figures dt { color: var(--muted-foreground); font-size: 0.82rem; }
 .figures dd { margin: 0; font-size: 1.4rem; font-weight: 600; }
-.pair { display: grid; grid-template-columns: repeat(auto-fit, minmax(min(18rem, 100%), 1fr)); gap: 1rem 1.5rem; }
+.pair { display: grid; grid-template-columns: repeat(auto-fit, minmax(min(17rem, 100%), 1fr)); gap: 1rem 1.5rem; }
 .footnote { margin: 0; color: var(--muted-foreground); font-size: 0.85rem; }
 
 /* Stet's tables are made denser here, and take the color of the panel that they're in. */

@@ -1,5 +1,5 @@
 import test_tabs { css, open_tab }
-import ./page_helpers { open_book, outline_names }
+import ./page_helpers { open_book, outline_names, pick }
 
 with test_tabs
 
@@ -14,4 +14,21 @@ test "the outline shows both estimates at every level, and how far apart they ar
     "Taxis separately 970 pooled 800 −18%",
     "Boats fits badly separately 950 pooled 398 −58%",
   ]
+}
+
+test "every view fits a phone, and picking a row brings up its details" {
+  tab = open_tab("/")
+  tab.resize(360, 700)
+  expect not tab.overflows_horizontally(css("[data-entry] .name", text: "Landlords"))
+  pick(tab, "Vans")
+  expect 0.0 <= tab.bounding_box(css("#detail-title")).y < 700.0
+  for view in ["Estimates", "Trial", "History"] {
+    tab.click(view)
+    expect not tab.overflows_horizontally(css("html"))
+  }
+}
+
+test "random use breaks nothing" {
+  set_time_limit(2m)
+  open_book().run_random_steps(120)
 }

@@ -23,10 +23,21 @@ pub view OutlinePanel() {
     @items,
     selected: "{desk.selected}",
     selects_branches: true,
-    on.select: desk.select(id_in(value)),
+    on.select: show(id_in(value)),
   )
 
-  <section class="panel outline" aria-labelledby="outline-title">
+  // The columns line up across rows, so they're all as wide as the longest figure.
+  live digits = desk.reports
+      .map((_, it) => max(words.unpaid(it.separate).size, words.unpaid(it.pooled).size))
+      .max()
+    else 0
+
+  <section
+    class="panel outline"
+    class.has-long-figures={@digits > 8}
+    style.--digits={@digits}
+    aria-labelledby="outline-title"
+  >
     <header>
       <h2 id="outline-title">"Outline"</h2>
       <button class="ghost small" on.click={dialogs.new_pool(root_id)}>
@@ -37,7 +48,10 @@ pub view OutlinePanel() {
       <span>"Unpaid, if estimated…"</span>
       <span class="figure separate-ink">"Separately"</span>
       <span class="figure pooled-ink">"Pooled"</span>
-      <span class="gap">"Difference"</span>
+      <span class="gap">
+        <span class="when-narrow">"Pooled against separate"</span>
+        <span class="when-wide">"Difference"</span>
+      </span>
     </div>
     <movable.Movable tree={@tree} label="Classes and pools" class="tree" on.move={make(value)}>
       view text(row) {
@@ -50,6 +64,12 @@ pub view OutlinePanel() {
   </section>
 }
 
+// On a narrow screen the details are below the outline, where they'd change unseen.
+fn show(id: Id) {
+  desk.select(id)
+  if Window.matches_media("(width < 70rem)") { Window.scroll_into_view("detail-title") }
+}
+
 // A row that's dropped outside the whole book goes to the top level inside it.
 fn make(move: movable.Move) {
   parent = move.parent.map(id => id_in(id)) else root_id
@@ -60,7 +80,7 @@ fn id_in(text: Str) -> Id { Id(text.to_int() else panic("the tree's ids are numb
 
 view Entry(report: Report) {
   <span class="entry" class.is-pool={report.is_pool()} data-entry={report.id}>
-    <span class="title"><span class="name">{report.name}</span><Tag report={report}/></span>
+    <span class="title"><span class="name" title={report.name}>{report.name}</span><Tag report={report}/></span>
     if not report.pooled.is_empty() {
       <span class="figure">
         <span class="sr-only">"separately "</span>{words.unpaid(report.separate)}

@@ -23,7 +23,9 @@ pub view Toolbar() {
     >
       <Icon name={icons.redo_2}/>
     </button>
-    <button class="ghost" on.click={dialogs.help()}>"How it works"</button>
+    <button class="ghost" aria-label="How it works" on.click={dialogs.help()}>
+      <Icon name={icons.info}/><span class="wide-only">"How it works"</span>
+    </button>
     <BookMenu/>
     <button class="primary" on.click={dialogs.add_classes()}>
       <Icon name={icons.clipboard_paste}/>"Paste histories"

@@ -1,12 +1,21 @@
 // What the page says before the analyst has classes of their own.
+import ../desk
 import ../dialogs
 import ./book_menu { load_example }
 
 pub view ExampleNote() {
+  live is_misfiled =
+    desk.reports.any((_, it) => it.name == "Landlords" and it.verdict == :of_class(:poor))
+
   <p class="example-note">
     <span class="badge warning">"Example"</span>
     <span>
-      "These figures are invented, and one class is in the wrong pool. Find it, move it, and watch the advice change."
+      "These figures are invented. "
+      if @is_misfiled {
+        "Landlords is in the wrong pool: move it, and watch the advice change."
+      } else {
+        "Paste your own histories to replace them."
+      }
     </span>
   </p>
 }
