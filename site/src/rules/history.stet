@@ -33,6 +33,10 @@ pub fn History.at(self, cell: Cell) -> Cents? { @totals.get(cell) }
 
 // What was paid during a cell's own year. Recoveries can make that negative.
 pub fn History.paid_during(self, cell: Cell) -> Int? {
+  spec opening = if cell.previous() is some(previous) { @at(previous) } else { some(0) }
+  claim result
+    == if @at(cell) is some(to) and opening is some(from) { some(to - from) } else { none }
+
   total = try @at(cell)
   previous = cell.previous() else return total
   Int(total) - try @at(previous)
@@ -40,6 +44,8 @@ pub fn History.paid_during(self, cell: Cell) -> Int? {
 
 // The oldest known cell of each accident year, with its total.
 pub fn History.latest(self) -> Map<Year, (Age, Cents)> {
+  claim every year, found in result { @at(Cell { year, age: found.0 }) == found.1 }
+
   var latest = Map<Year, (Age, Cents)>()
   for cell, total in @totals {
     if latest.get(cell.year) is some((age, _)) and age > cell.age { continue }

@@ -21,6 +21,8 @@ pub fn frame_of(histories: [History]) -> Frame? {
 }
 
 pub fn Frame.years(self) -> List<Year> {
+  claim every at, year in result { year == @first_year + at }
+
   var years = List<Year>()
   for year in @first_year..=@last_year { years.push(year) }
   years
@@ -38,6 +40,11 @@ pub fn grown(total: Cents, from: Age, to: Age, pattern: Pattern) -> Int? {
 
 // What's unpaid for each of the frame's years, or none for a year that can't be estimated.
 pub fn unpaid_by_year(history: History, pattern: Pattern, frame: Frame) -> List<Int?> {
+  // A year with no figures is never given an estimate, not even of zero.
+  claim every at, estimate in result {
+    estimate is none or any cell, _ in history.totals { cell.year == frame.first_year + at }
+  }
+
   latest = history.latest()
   frame.years().map(year => {
     (age, total) = try latest.get(year)

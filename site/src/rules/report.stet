@@ -29,6 +29,11 @@ pub data Report {
 
 pub fn Report.is_pool(self) -> Bool { @verdict is :of_pool(_) }
 
+// Whether the final estimate goes against the trial's advice on this pool.
+pub fn Report.is_overruled(self) -> Bool {
+  @taken_by is none and @verdict == :of_pool(if @is_whole { :split } else { :pool })
+}
+
 // How far the pooled estimate is above the separate one.
 pub fn Report.difference(self) -> Int? {
   (separate, pooled) = (unpaid_of(@separate), unpaid_of(@pooled))

@@ -1,11 +1,16 @@
 import ../words
-import ../rules/history { Age }
 import ../rules/ledger { Caveat, Posting }
+import ../rules/projection { Frame }
 
-pub view Caveats(postings: [Posting], final_age: Age) {
+pub view Caveats(postings: [Posting], frame: Frame) {
   <aside class="caveats" aria-labelledby="caveats-title">
     <h3 id="caveats-title">"Before you rely on it"</h3>
     <ul>
+      if frame.last_year < frame.latest_payments {
+        <li class="leaves-out">
+          "No class has figures for accidents in {words.span(frame.last_year + 1, frame.latest_payments)}, so the estimate covers {words.span(frame.first_year, frame.last_year)} only."
+        </li>
+      }
       for posting in postings key posting.line.class {
         for at, caveat in posting.caveats key at {
           <li class="of-class" class.leaves-out={caveat is :no_figures(_) | :no_growth(_)}>
@@ -14,7 +19,7 @@ pub view Caveats(postings: [Posting], final_age: Age) {
         }
       }
       <li>
-        "Claims are grown to age {final_age}, and no further. Anything that's paid later isn't included."
+        "Claims are grown to age {frame.final_age}, and no further. Anything that's paid later isn't included."
       </li>
       <li>
         "A trial is a small sample, and the suggestion is picked with its results in hand. Hide more years to see whether it holds."

@@ -26,7 +26,7 @@ pub view Detail(study: Study, node: Node, report: Report) {
     []
   }
 
-  <section class="panel detail" id="detail" aria-labelledby="detail-title">
+  <section class="panel detail" tabindex="-1" aria-labelledby="detail-title">
     <header>
       <hgroup>
         <h2 id="detail-title">{report.name}</h2>

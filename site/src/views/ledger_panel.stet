@@ -28,7 +28,7 @@ pub view LedgerPanel(study: Study) {
     <Groups lines={@postings.map(it => it.line)}/>
     <div class="parts">
       <Postings postings={@postings}/>
-      <Caveats postings={@postings} final_age={study.method.frame.final_age}/>
+      <Caveats postings={@postings} frame={study.method.frame}/>
     </div>
   </section>
 }

@@ -32,6 +32,12 @@ test "each kind of gap is owned up to" {
   expect rows(tab) == ["Vans Its own growth 45.00 20.00 + ?", "Taxis Its own growth 8.00 16.00 + ?"]
 }
 
+test "a recent year that every class lacks isn't passed over in silence" {
+  tab = open_book("Vans\n2024 100 150 165\n2025 100 200\n2026")
+  expect tab.texts(css(".leaves-out"))
+    == ["No class has figures for accidents in 2026, so the estimate covers 2024–2025 only."]
+}
+
 test "the download has the same figures, and a blank for a year that's left out" {
   tab = open_book("=Vans\n2025 100 150\n2026 100.50\nTaxis\n2025 10 20")
   tab.click("Download CSV")

@@ -80,7 +80,19 @@ fn id_in(text: Str) -> Id { Id(text.to_int() else panic("the tree's ids are numb
 
 view Entry(report: Report) {
   <span class="entry" class.is-pool={report.is_pool()} data-entry={report.id}>
-    <span class="title"><span class="name" title={report.name}>{report.name}</span><Tag report={report}/></span>
+    <span class="title">
+      <span class="name" title={report.name}>{report.name}</span>
+      <Tag report={report}/> if report.is_overruled() {
+        <span
+          class="overruled"
+          role="img"
+          aria-label="against the trial's advice"
+          data-tip="This goes against the trial's advice."
+        >
+          <Icon name={icons.triangle_alert}/>
+        </span>
+      }
+    </span>
     if not report.pooled.is_empty() {
       <span class="figure">
         <span class="sr-only">"separately "</span>{words.unpaid(report.separate)}

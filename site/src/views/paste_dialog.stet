@@ -94,6 +94,11 @@ pub view PasteDialog(first: Draft) {
               "Read a CSV file"
             </uploads.FileButton>
           </div>
+          if @draft.figures == :yearly {
+            <p class="footnote">
+              "After a missing payment, that accident year's later totals are unknown too."
+            </p>
+          }
           if not first.is_edit {
             <div class="pair-of-fields">
               <label>

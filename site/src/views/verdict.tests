@@ -27,6 +27,7 @@ test "pooling a pool and the one above it counts each class once" {
   pick(tab, "Motor")
   tab.click("Split")
   expect final_estimate(tab) == "2,240"
+  expect tab.count(css(".overruled")) == 1 and tab.count(css("[data-entry='1'] .overruled")) == 1
   tab.click("Pool")
   pick(tab, "Whole book")
   tab.click("Pool")
