@@ -49,8 +49,6 @@ pub fn Node.history(self) -> History {
   claim every cell: Cell { result.at(cell) == total_of(self, cell) }
 
   histories = @classes().map(class => class.history)
-  prove every cell: Cell { total_at(histories, cell) == added_up(self, cell) }
-  prove every cell: Cell { all_know(histories, cell) == is_known(self, cell) }
   sum_of(histories)
 }
 
@@ -82,9 +80,6 @@ pub proof fn parent_is_sum_of_children(pool: Pool, cell: Cell) {
   }
 
   adds_up_by_child(pool.children, cell)
-  prove if is_known(:pool(pool), cell) {
-    every child in pool.children { added_up(child, cell) == (total_of(child, cell) else 0) }
-  }
 }
 
 proof fn adds_up_by_child(children: [Node], cell: Cell) {

@@ -28,7 +28,6 @@ fn Method.branch(self, node: Node) -> Branch {
   claim classes_of(result.together) == ids_in(node)
 
   together = node.classes().map(class => @line(class, node.id()))
-  prove classes_of(together) == ids_in(node)
   :pool(pool) = node else return Branch(node.id(), :suggested, together, [])
   children = pool.children.map(child => @branch(child))
   proof same_classes(pool.children, children)
