@@ -32,7 +32,7 @@ pub view HistoryTab(method: Method, node: Node) {
     if node is :pool(_) {
       "Each figure is the sum of its classes', and is missing if any of theirs is. "
     }
-    "Growth is an age's totals over those of the age before, in the years that have both."
+    "Growth is an age's totals over those of the age before, in the years that have both. The projection uses that growth, even if the final estimate uses another."
   </p>
   for note in @sources { <p class="footnote source">{note}</p> }
 }

@@ -15,6 +15,7 @@ table Preset | title: Str               | plan: Plan | choice: Choice {
 pub view Summary(study: Study) {
   live lines = study.estimate(:chosen)
   live groups = @lines.chunks_by(line => line.basis).size
+  live is_own_grouping = Preset.all.all(preset => study.estimate(preset.plan) != @lines)
   live left_out = unpaid_of(@lines).left_out
 
   <section class="summary" aria-label="Summary">
@@ -27,6 +28,11 @@ pub view Summary(study: Study) {
           " The ? is {@left_out.with_noun("accident year", "accident years")} that can't be estimated."
         }
       </p>
+      if @is_own_grouping and @lines.any(line => not line.guesses.is_empty()) {
+        <p class="about own-miss">
+          "Your own grouping missed by {words.amount(miss_of(@lines))} in the trial."
+        </p>
+      }
     </div>
     <div class="presets">
       for preset in Preset.all { <PresetCard study={study} preset={preset}/> }

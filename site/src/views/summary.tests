@@ -56,3 +56,11 @@ test "a total that leaves out a year says so" {
   expect tab.has_text(css(".about"), "The ? is 1 accident year that can't be estimated.")
   expect tab.has_text(css(".preset-pooled"), "Too little history for a trial")
 }
+
+// Pooling Property adds 1,802.50 - 797.76 to the suggestion's miss of 2,017.12.
+test "a grouping of the analyst's own is tested too" {
+  tab = open_tab("/")
+  expect tab.count(css(".own-miss")) == 0
+  tab.click("Pool")
+  expect tab.texts(css(".own-miss")) == ["Your own grouping missed by 3,022 in the trial."]
+}

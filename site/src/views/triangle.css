@@ -3,6 +3,7 @@
 .triangle :global(th), .triangle :global(td) { block-size: auto; padding: 0.14rem 0.35rem; border: 0; border-radius: 3px; text-align: end; white-space: nowrap; }
 .triangle :global(th) { color: var(--muted-foreground); font-size: inherit; font-weight: 500; }
 .triangle :global(th:first-child) { position: sticky; inset-inline-start: 0; inline-size: 1%; background: var(--card); text-align: start; }
+td { inline-size: 10%; }
 .known { background: var(--secondary); }
 .held-back { background: var(--foreground); color: var(--background); }
 .projected { color: var(--muted-foreground); font-style: italic; }
