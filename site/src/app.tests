@@ -16,6 +16,14 @@ test "the outline shows both estimates at every level, and how far apart they ar
   ]
 }
 
+test "a difference's bar points its way, and is as long as it's large" {
+  tab = open_book()
+  (vans, taxis) =
+    (tab.bounding_box(css("[data-entry='2'] .bar")), tab.bounding_box(css("[data-entry='3'] .bar")))
+  expect (taxis.x + taxis.width - vans.x).abs() < 1.0
+  expect (vans.width / taxis.width - (100.0 / 320.0) / (170.0 / 970.0)).abs() < 0.02
+}
+
 test "every view fits a phone, and picking a row brings up its details" {
   tab = open_tab("/")
   tab.resize(360, 700)

@@ -7,6 +7,7 @@ test "a pool's bars are its unpaid amounts for each year" {
   tab = open_book()
   pick(tab, "Motor")
   expect tab.texts(css(".figures dd")) == ["1,290", "1,220", "−70"]
+  expect tab.texts(css(".curves li")) == ["Vans", "Taxis", "Motor, pooled"]
   expect tab.texts(css(".year-bars .tick")) == ["0", "500", "1k", "1.5k"]
   expect height_of(tab, "[data-year='2026'] .separate", "y", 1500.0) == 1215
   expect height_of(tab, "[data-year='2026'] .pooled", "y", 1500.0) == 1140

@@ -13,6 +13,8 @@ test "a pool's triangle is the sum of its classes', projected by its growth" {
     == ["2024 200 500 580", "2025 200 500 580", "2026 600 1,500 1,740", "Growth ×2.500 ×1.160"]
   expect tab.texts(css("td.held-back")) == ["580", "500", "600"]
   expect tab.texts(css("td.projected")) == ["580", "1,500", "1,740"]
+  tab.type(css(".trial-note select"), "each of the last 2 years")
+  expect tab.texts(css("td.held-back")) == ["500", "580", "200", "500", "600"]
 }
 
 test "a gap in one class is a gap in the pool, and borrowed growth is marked" {

@@ -64,3 +64,9 @@ test "a grouping of the analyst's own is tested too" {
   tab.click("Pool")
   expect tab.texts(css(".own-miss")) == ["Your own grouping missed by 3,022 in the trial."]
 }
+
+test "each grouping's meter is as long as its miss" {
+  meters =
+    open_book().bounding_boxes(css(".preset-separate .meter span, .preset-pooled .meter span"))
+  expect (meters[0].width / meters[1].width - 100.0 / 280.0).abs() < 0.01
+}
