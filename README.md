@@ -47,7 +47,7 @@ The rules are in site/src/rules, which has no vars or views.
 | Rule | Proved | Only tested |
 |-|-|-|
 | A parent's history is the exact sum of its children's. | At every cell and every level. The sum is missing just where a child's figure is. An empty pool doesn't count as a child. | That pasted text is read correctly, and that the triangle draws this sum. |
-| Every class enters the final estimate once. | The estimate has one line for each class in the outline, and no others, however the pools are set. A move loses, repeats and changes no class. | The amounts on those lines and their total, the other edits, and that pasting a name again replaces its class. That ids are distinct is checked at every change and load. |
+| Every class enters the final estimate once. | The estimate has one line for each class in the outline, and no others, however the pools are set. A move loses, repeats and changes no class. | The amounts on those lines and their total, that a move is made and lands in the right place, the other edits, and that pasting a name again replaces its class. That ids are distinct is checked at every change and load. |
 | A trial never uses the payments that it hides. | Changing, adding or removing hidden figures, in any classes, changes no prediction. | That the year it hides is the latest, and that pooled and separate are scored on the same payments. |
 | Missing history is never treated as zero. | A gap stays a gap in a sum. Each pair of figures that's gathered for measuring growth is really there. No total is grown through an unmeasured step, a year with no figures gets no estimate, and an unknown payment isn't scored. | That blanks are read as gaps, that growth is worked out from those pairs and borrowed correctly, and that an incomplete total says so. |
 
