@@ -34,6 +34,20 @@ pub fn open_book(text: Str = small_book) -> BrowserTab {
 
 pub fn outline_names(tab: BrowserTab) -> List<Text> { tab.texts(css("[data-entry] .name")) }
 
+// Each row under Whole book, with the pools that it's drawn inside, as in "Motor › Vans".
+pub fn outline_paths(tab: BrowserTab) -> List<Text> {
+  var paths = List<Text>(), way = List<Text>()
+  for at, name in outline_names(tab)[1..] {
+    row = css(":nth-child({at + 2} of [role=treeitem])")
+    level = tab.attribute(row, "aria-level")?.to_int() else panic("every row has a level")
+    way.truncate(level - 2)
+    way.push(name)
+    paths.push(way.join(" › "))
+  }
+
+  paths
+}
+
 pub fn pick(tab: BrowserTab, name: Str) { tab.click(css("[data-entry] .name", text: name)) }
 
 pub fn final_estimate(tab: BrowserTab) -> Text { tab.texts(css(".summary .total")).join("") }

@@ -1,0 +1,58 @@
+// Where pasted classes land in the outline.
+import test_tabs { BrowserTab, css, open_tab }
+import ../desk
+import ../page_helpers { final_estimate, outline_paths, pick }
+
+with test_tabs
+
+const vans = "Motor > Vans\n2024 100 200 220\n2025 100 250\n2026 200\n"
+const taxis = "Motor > Taxis\n2024 100 300 360\n2025 100 250\n2026 400\n"
+const boats = "Marine > Boats\n2024 50 300 450\n2025 50 300\n2026 100\n"
+const example_text: Str = embed "../rules/example.tsv"
+
+fn enter(tab: BrowserTab, text: Str) {
+  tab.click("Paste histories")
+  tab.paste("Payment histories", text)
+}
+
+fn save(tab: BrowserTab) { tab.click(css("dialog button.primary")) }
+
+fn row(tab: BrowserTab, name: Str) -> List<Text> { tab.texts(css("[data-entry]", showing: name)) }
+
+fn expect_motor_and_marine(tab: BrowserTab) {
+  expect outline_paths(tab)
+    == ["Motor", "Motor › Vans", "Motor › Taxis", "Marine", "Marine › Boats"]
+  expect row(tab, "Motor") == ["Motor pooled separately 1,290 pooled 1,220 −5.4%"]
+  expect row(tab, "fits badly") == [] and final_estimate(tab) == "2,170"
+}
+
+test "a paste that clears the example is the same whichever of its rows was selected" {
+  tab = open_tab("/")
+  pick(tab, desk.example.entries()[each(0..18)].node.name())
+  enter(tab, "{vans}{taxis}{boats}")
+  save(tab)
+  expect_motor_and_marine(tab)
+}
+
+test "the example's own histories make the example's outline" {
+  tab = open_tab("/")
+  before = outline_paths(tab)
+  enter(tab, example_text)
+  expect tab.is_checked("Clear the example first")
+  tab.click("Save 13 classes")
+  after = outline_paths(tab)
+  expect after == before and tab.count(css("[data-entry]")) == 18
+  expect after.filter(path => not path.contains("›"))
+    == ["Motor", "Property", "Liability", "Marine"]
+  expect row(tab, "Property") == ["Property split separately 11,066 pooled 9,698 −12%"]
+  expect row(tab, "Homes") == ["Homes separately 4,571 pooled 6,281 +37%"]
+  expect row(tab, "Landlords") == ["Landlords fits badly separately 4,134 pooled 206 −95%"]
+}
+
+test "once the example is cleared, a class with no pool goes in Whole book" {
+  tab = open_tab("/")
+  pick(tab, "Motor")
+  enter(tab, "{boats}Buses\n2026 10")
+  save(tab)
+  expect outline_paths(tab) == ["Marine", "Marine › Boats", "Buses"]
+}
