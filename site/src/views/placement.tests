@@ -2,6 +2,7 @@
 import test_tabs { BrowserTab, css, open_tab }
 import ../desk
 import ../page_helpers { final_estimate, outline_paths, pick }
+import ../rules/placement_model { Entries, Row, distinct, place, rows_of, text_of }
 
 with test_tabs
 
@@ -55,4 +56,25 @@ test "once the example is cleared, a class with no pool goes in Whole book" {
   enter(tab, "{boats}Buses\n2026 10")
   save(tab)
   expect outline_paths(tab) == ["Marine", "Marine › Boats", "Buses"]
+}
+
+fn saved_rows(tab: BrowserTab) -> List<Row> {
+  rows_of(desk.read_book(tab.stored(:local, "book") else "") else panic("a book was saved"))
+}
+
+type ExampleRow = Int where 0 <= it < 18
+
+test "any paste that clears the example agrees with the plain version" (
+  selected: ExampleRow,
+  drawn: Entries,
+) {
+  entries = distinct(drawn)
+  var rows = List<Row>()
+  for entry in entries { _ = place(edit rows, entry, []) }
+
+  tab = open_tab("/")
+  pick(tab, desk.example.entries()[selected].node.name())
+  enter(tab, text_of(entries))
+  save(tab)
+  expect saved_rows(tab) == rows
 }

@@ -1,0 +1,83 @@
+// A slow, plain version of where pasted classes go. It knows an outline only as a list of rows,
+// and has no ids.
+import ./book { Book }
+import ./helpers { triangle }
+import ./history { History }
+import ./outline { Node }
+
+// Few names, so that they often meet. Most are in the example, and Vans is a pool's name too.
+pub type PoolName = motor | property | hire | vans
+pub type ClassName = vans | homes | buses | ferries | ships
+pub type Way = List<PoolName> where it.size <= 3
+
+// A name line and its figure. `is_upper` spells the whole line in capitals.
+pub data Entry { pools: Way, name: ClassName, is_upper: Bool, paid: u8 }
+pub type Entries = List<Entry> where 1 <= it.size <= 5
+
+fn Entry.path(self) -> List<Text> {
+  names = @pools.map(pool => Text(pool.name)) + [Text(@name.name)]
+  if @is_upper { names.map(name => name.upper_ascii()) } else { names }
+}
+
+// A paste that names a class twice is refused, so this keeps just the first.
+pub fn distinct(entries: [Entry]) -> List<Entry> {
+  var kept = List<Entry>()
+  for entry in entries {
+    if kept.all(other => other.name != entry.name) { kept.push(entry) }
+  }
+
+  kept
+}
+
+pub fn text_of(entries: [Entry]) -> Text {
+  entries.map(entry => "{entry.path().join(" > ")}\n2026 {entry.paid}").join("\n")
+}
+
+// `path` leaves out Whole book, and only a class has a history.
+pub data Row { path: List<Text>, history: History? }
+
+pub fn rows_of(book: Book) -> List<Row> { book.root.children.flat_map(child => rows_at(child, [])) }
+
+fn rows_at(node: Node, above: List<Text>) -> List<Row> {
+  path = above + [Text(node.name())]
+  match node {
+    :class(class) => [Row { path, history: class.history }]
+    :pool(pool) => [Row { path, history: none }]
+      + pool.children.flat_map(child => rows_at(child, path))
+  }
+}
+
+fn is_alike(a: [Text], b: [Text]) -> Bool { a.join(">").equals_no_case_ascii(b.join(">")) }
+
+// Puts a row last in its pool.
+fn insert(edit rows: List<Row>, pool: List<Text>, name: Text, history: History?) -> List<Text> {
+  var at = 0
+  if not pool.is_empty() {
+    at = 1 + (rows.find(Row { path: pool, history: none }) else panic("the pool is there"))
+  }
+
+  while at < rows.size and rows[at].path.size > pool.size { at += 1 }
+  rows.insert(at, Row { path: pool + [name], history })
+  pool + [name]
+}
+
+// Returns the class's path. `chosen` is that of the pool under "Put new classes in".
+pub fn place(edit rows: List<Row>, entry: Entry, chosen: List<Text>) -> List<Text> {
+  var names = entry.path()
+  name = names.pop() else panic("a class has a name")
+  history = triangle(2026, [[entry.paid]])
+  for edit row in rows {
+    if row.history is not none and is_alike(row.path[row.path.size - 1..], [name]) {
+      row.history = history
+      return row.path
+    }
+  }
+
+  var pool: List<Text> = if names.is_empty() { chosen } else { [] }
+  for next in names {
+    found = rows.first_where(row => row.history is none and is_alike(row.path, pool + [next]))
+    pool = if found is some(row) { row.path } else { insert(edit rows, pool, next, none) }
+  }
+
+  insert(edit rows, pool, name, history)
+}
