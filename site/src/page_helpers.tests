@@ -1,7 +1,7 @@
 import test_tabs { BrowserTab, css, open_blank_tab }
 import ./desk { write_book }
 import ./rules/book { Book, root_id }
-import ./rules/intake { add_arrival, arrivals_of }
+import ./rules/intake { add_arrivals, arrivals_of }
 import ./rules/paste { read_paste }
 
 // The book that rules/study.tests works through by hand. Its ids go from 1, in this order.
@@ -22,9 +22,7 @@ pub const small_book = """
 
 pub fn open_book(text: Str = small_book) -> BrowserTab {
   var book = Book()
-  for arrival in arrivals_of(read_paste(text, :running, 2027), "") {
-    _ = add_arrival(edit book, arrival, root_id)
-  }
+  _ = add_arrivals(edit book, arrivals_of(read_paste(text, :running, 2027), ""), root_id)
 
   tab = open_blank_tab()
   tab.store(:local, "book", write_book(book))

@@ -45,14 +45,22 @@ pub fn arrivals_of(pasted: [Pasted], name: Str) -> List<Arrival> {
   arrivals
 }
 
+// Returns the classes' ids. If `into` has gone, as when the example is cleared, the top of the book
+// stands in for it.
+pub fn add_arrivals(edit book: Book, arrivals: [Arrival], into: Id) -> List<Id> {
+  // Ids are used again, so this is settled before a new pool can take the id of one that has gone.
+  home = if book.find(into)?.node is some(:pool(_)) { into } else { root_id }
+  arrivals.map(arrival => add_arrival(edit book, arrival, home))
+}
+
 // Returns the class's id. One that's replaced stays where the analyst had put it.
-pub fn add_arrival(edit book: Book, arrival: Arrival, into: Id) -> Id {
+fn add_arrival(edit book: Book, arrival: Arrival, into: Id) -> Id {
   if class_named(book, arrival.name) is some(existing) {
     book.set_history(existing.id, arrival.history)
     return existing.id
   }
 
-  var parent = if book.find(into)?.node is some(:pool(_)) { into } else { root_id }
+  var parent = into
   for name in arrival.pools {
     found = book.entries()
       .first_where(it => {
@@ -111,6 +119,6 @@ pub fn example_book() -> Book {
   }
 
   var book = Book()
-  for arrival in arrivals { _ = add_arrival(edit book, arrival, root_id) }
+  _ = add_arrivals(edit book, arrivals, root_id)
   book
 }

@@ -3,9 +3,7 @@ import ./helpers { triangle }
 import ./study { study_of }
 
 fn paste_into(edit book: Book, text: Str, name: Str = "") {
-  for arrival in arrivals_of(read_paste(text, :running, 2027), name) {
-    _ = add_arrival(edit book, arrival, root_id)
-  }
+  _ = add_arrivals(edit book, arrivals_of(read_paste(text, :running, 2027), name), root_id)
 }
 
 fn outline_of(book: Book) -> List<Text> { book.entries().map(it => "{it.level} {it.node.name()}") }

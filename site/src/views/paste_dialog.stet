@@ -7,7 +7,7 @@ import ../desk
 import ../dialogs { Draft }
 import ../words
 import ../rules/book { Book, root_id }
-import ../rules/intake { Arrival, BadName, add_arrival, arrivals_of }
+import ../rules/intake { Arrival, BadName, add_arrivals, arrivals_of }
 import ../rules/outline { Id }
 import ../rules/paste { Figures, Unreadable, read_paste }
 import ./preview { Preview }
@@ -49,7 +49,7 @@ pub view PasteDialog(first: Draft) {
     (is_fresh, parent) = (@starts_afresh, @into)
     is_saved = desk.change(it => {
       if is_fresh { it = Book() }
-      for arrival in arrivals { added.push(add_arrival(edit it, arrival, parent)) }
+      added = add_arrivals(edit it, arrivals, parent)
     })
 
     if not is_saved { return }

@@ -1,7 +1,7 @@
 // Where pasted classes land in the outline.
 import test_tabs { BrowserTab, css, open_tab }
 import ../desk
-import ../page_helpers { final_estimate, outline_paths, pick }
+import ../page_helpers { final_estimate, open_book, outline_paths, pick }
 import ../rules/placement_model { Entries, Row, distinct, place, rows_of, text_of }
 
 with test_tabs
@@ -56,6 +56,18 @@ test "once the example is cleared, a class with no pool goes in Whole book" {
   enter(tab, "{boats}Buses\n2026 10")
   save(tab)
   expect outline_paths(tab) == ["Marine", "Marine › Boats", "Buses"]
+}
+
+test "a class goes in Whole book if another tab has ungrouped the pool that was chosen" {
+  tab = open_book()
+  pick(tab, "Motor")
+  enter(tab, "Marine > Ferries\n2026 20\nBuses\n2026 10")
+  other = open_tab("/")
+  pick(other, "Motor")
+  other.click("Change Motor")
+  other.click("Ungroup, keeping its classes")
+  save(tab)
+  expect outline_paths(tab) == ["Vans", "Taxis", "Boats", "Marine", "Marine › Ferries", "Buses"]
 }
 
 fn saved_rows(tab: BrowserTab) -> List<Row> {
