@@ -27,6 +27,43 @@ fn expect_motor_and_marine(tab: BrowserTab) {
   expect row(tab, "fits badly") == [] and final_estimate(tab) == "2,170"
 }
 
+fn open_one_at_a_time() -> BrowserTab {
+  tab = open_tab("/")
+  for text in [vans, taxis, boats] {
+    enter(tab, text)
+    save(tab)
+  }
+
+  tab
+}
+
+test "classes that are pasted one at a time go in the pools that they name" {
+  expect_motor_and_marine(open_one_at_a_time())
+}
+
+test "a name line starts from the top of the book, and not from the selected pool" {
+  tab = open_tab("/")
+  var wanted = outline_paths(tab)
+  expect wanted[4..6] == ["Motor › Motorcycles", "Property"]
+  wanted.insert(5, "Motor › Buses")
+  pick(tab, "Property")
+  enter(tab, "Motor > Buses\n2026 10")
+  tab.click("Clear the example first")
+  save(tab)
+  expect outline_paths(tab) == wanted
+}
+
+test "the pool that's chosen takes only the classes that name none" {
+  tab = open_one_at_a_time()
+  enter(tab, "Buses\n2026 10\nMarine > Ferries\n2026 20")
+  tab.type("Put new classes in", "Motor")
+  save(tab)
+  expect outline_paths(tab) == [
+    "Motor", "Motor › Vans", "Motor › Taxis", "Motor › Buses",
+    "Marine", "Marine › Boats", "Marine › Ferries",
+  ]
+}
+
 test "a paste that clears the example is the same whichever of its rows was selected" {
   tab = open_tab("/")
   pick(tab, desk.example.entries()[each(0..18)].node.name())
