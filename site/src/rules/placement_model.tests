@@ -3,7 +3,9 @@
 import ./book { Book }
 import ./helpers { triangle }
 import ./history { History }
-import ./outline { Node }
+import ./intake { add_arrivals, arrivals_of, example_book }
+import ./outline { Id, Node }
+import ./paste { read_paste }
 
 // Few names, so that they often meet. Most are in the example, and Vans is a pool's name too.
 pub type PoolName = motor | property | hire | vans
@@ -42,8 +44,8 @@ fn rows_at(node: Node, above: List<Text>) -> List<Row> {
   path = above + [Text(node.name())]
   match node {
     :class(class) => [Row { path, history: class.history }]
-    :pool(pool) => [Row { path, history: none }]
-      + pool.children.flat_map(child => rows_at(child, path))
+    :pool(pool) =>
+      [Row { path, history: none }] + pool.children.flat_map(child => rows_at(child, path))
   }
 }
 
@@ -80,4 +82,49 @@ pub fn place(edit rows: List<Row>, entry: Entry, chosen: List<Text>) -> List<Tex
   }
 
   insert(edit rows, pool, name, history)
+}
+
+// The id and the path of one of the book's pools, which may be Whole book.
+pub fn pick_pool(book: Book, choice: u8) -> (Id, List<Text>) {
+  paths = [List<Text>()] + rows_of(book).filter(row => row.history is none).map(row => row.path)
+  ids = book.entries().filter(it => it.node is :pool(_)).map(it => it.node.id())
+  at = Int(choice) % ids.size
+  (ids[at], paths[at])
+}
+
+fn paste_into(edit book: Book, entries: [Entry], into: Id) -> List<Id> {
+  add_arrivals(edit book, arrivals_of(read_paste(text_of(entries), :running, 2027), ""), into)
+}
+
+const example = example_book()
+
+type Pastes = List<(Entries, u8)> where 1 <= it.size <= 3
+
+test "pastes agree with the plain version" (is_example: Bool, pastes: Pastes) {
+  var book = if is_example { example } else { Book() }
+  var rows = rows_of(book)
+  for (drawn, choice) in pastes {
+    entries = distinct(drawn)
+    (into, chosen) = pick_pool(book, choice)
+    _ = paste_into(edit book, entries, into)
+    for entry in entries { _ = place(edit rows, entry, chosen) }
+    expect rows_of(book) == rows and book.problem() is none
+  }
+}
+
+test "classes that name their pools make one outline, however they're pasted" (
+  is_example: Bool,
+  drawn: Entries,
+  choices: [u8; 6],
+) {
+  entries = distinct(drawn).filter(entry => not entry.pools.is_empty())
+  start = if is_example { example } else { Book() }
+  var together = copy start, singly = copy start
+  _ = paste_into(edit together, entries, pick_pool(start, choices[5]).0)
+  for at, entry in entries {
+    into = pick_pool(singly, choices[at]).0
+    _ = paste_into(edit singly, [entry], into)
+  }
+
+  expect singly == together
 }
