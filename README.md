@@ -21,6 +21,13 @@ It opens on an invented example. Pick Landlords, move it to Liability, and see P
        2025  470  805
        2026  520
 
+   - A name line that has pools, such as `Motor > Hire > Taxis`, is the whole way down from the top of
+     the book, whatever is selected or chosen. Pools that are already on that way are used, and the
+     others are made.
+   - A new class whose name has no pool goes in the pool under "Put new classes in", which starts as
+     the selected pool, or the selected class's. If the example is cleared, it goes in Whole book.
+   - A class that's pasted again gets the new figures. It stays where it is, and makes no pools.
+
 2. **Nest them** by dragging rows of the outline, or from the Change menu.
 3. **Pick a row** for its verdict, charts and triangle. Each pool follows the trial unless you choose
    Pool or Split. The highest pool that's pooled takes in all below it.
@@ -70,6 +77,8 @@ the figures, tables and charts.
   figure is under 100, so the amounts on screen may not quite add up.
 - A projected total of over a trillion counts as one that can't be estimated.
 - Classes need different names. A book holds 200 of them, in up to 12 levels.
+- A name line leaves out "Whole book", and its capitals don't matter. If two pools side by side have
+  the same name, it means the first.
 - Undo goes back 100 steps, and is forgotten at a reload or when another tab changes the book.
 
 ## Stet's parts

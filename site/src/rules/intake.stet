@@ -23,7 +23,7 @@ pub fn name_problem(book: Book, id: Id, name: Str) -> Text? {
   none
 }
 
-// A class that's ready to go in. `pools` is the way down to it from the pool that it's added to.
+// A class that's ready to go in. `pools` is the way down to it from the top of the book.
 pub data Arrival { pools: List<Text>, name: Text, history: History }
 
 pub data BadName { reason: Text }
@@ -45,8 +45,8 @@ pub fn arrivals_of(pasted: [Pasted], name: Str) -> List<Arrival> {
   arrivals
 }
 
-// Returns the classes' ids. If `into` has gone, as when the example is cleared, the top of the book
-// stands in for it.
+// Returns the classes' ids. `into` takes the new ones that name no pool. If it has gone, as when
+// the example is cleared, the top of the book stands in for it.
 pub fn add_arrivals(edit book: Book, arrivals: [Arrival], into: Id) -> List<Id> {
   // Ids are used again, so this is settled before a new pool can take the id of one that has gone.
   home = if book.find(into)?.node is some(:pool(_)) { into } else { root_id }
@@ -60,7 +60,7 @@ fn add_arrival(edit book: Book, arrival: Arrival, into: Id) -> Id {
     return existing.id
   }
 
-  var parent = into
+  var parent = if arrival.pools.is_empty() { into } else { root_id }
   for name in arrival.pools {
     found = book.entries()
       .first_where(it => {

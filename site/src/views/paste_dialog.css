@@ -5,6 +5,7 @@ form { max-inline-size: none; }
 .result { max-block-size: 28rem; overflow-y: auto; }
 textarea { field-sizing: fixed; block-size: 14rem; font: 0.82rem / 1.45 var(--font-mono, monospace); tab-size: 8; white-space: pre; }
 .row select { flex: 1; inline-size: auto; }
-.pair-of-fields { display: grid; grid-template-columns: repeat(auto-fit, minmax(10rem, 1fr)); gap: 0.75rem; }
+.pair-of-fields { display: grid; grid-template-columns: repeat(auto-fit, minmax(10rem, 1fr)); align-items: start; gap: 0.75rem; }
+.picker { display: grid; grid-template-columns: minmax(0, 1fr); gap: 0.25rem; }
 .alert { margin: 0; overflow-wrap: anywhere; }
 .instructions { display: grid; gap: 0.5rem; margin: 0; color: var(--muted-foreground); }

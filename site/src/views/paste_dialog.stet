@@ -136,14 +136,17 @@ pub view PasteDialog(first: Draft) {
 }
 
 view PoolPicker(edit chosen: Id) {
-  <label>
-    "Put new classes in"
-    <select value={edit @chosen}>
-      for id, report in desk.reports {
-        if report.is_pool() { <option value="{id}">{desk.path_of(id)}</option> }
-      }
-    </select>
-  </label>
+  <div class="picker">
+    <label>
+      "Put new classes in"
+      <select aria-describedby="picker-hint" value={edit @chosen}>
+        for id, report in desk.reports {
+          if report.is_pool() { <option value="{id}">{desk.path_of(id)}</option> }
+        }
+      </select>
+    </label>
+    <p id="picker-hint" class="footnote">"Only for names that have no pool."</p>
+  </div>
 }
 
 view Instructions() {
@@ -153,14 +156,19 @@ view Instructions() {
     </li>
     <li>
       "For several classes, put each one's name on a line above it. "
-      <code>"Motor > Vans"</code>
-      " also puts Vans in a pool called Motor."
+      <code>"Motor > Hire > Taxis"</code>
+      " is the whole way down from the top of the book, whatever is selected. Pools that are already on that way are used, and the others are made."
+    </li>
+    <li>
+      "A new class whose name has no pool goes in the one under “Put new classes in”, or directly in Whole book if the example is cleared."
     </li>
     <li>
       "A blank, a dash or a ? means that the figure is "
       <strong>"missing"</strong>
       ". Write 0 only if nothing was paid, as before a class began."
     </li>
-    <li>"Pasting a class's name again replaces its figures."</li>
+    <li>
+      "Pasting a class's name again replaces its figures. It stays where it is, and makes no pools."
+    </li>
   </ul>
 }

@@ -56,6 +56,7 @@ test "a name line starts from the top of the book, and not from the selected poo
 test "the pool that's chosen takes only the classes that name none" {
   tab = open_one_at_a_time()
   enter(tab, "Buses\n2026 10\nMarine > Ferries\n2026 20")
+  expect tab.is_visible("Only for names that have no pool.")
   tab.type("Put new classes in", "Motor")
   save(tab)
   expect outline_paths(tab) == [
