@@ -18,6 +18,8 @@ fn enter(tab: BrowserTab, text: Str) {
 
 fn save(tab: BrowserTab) { tab.click(css("dialog button.primary")) }
 
+fn previewed(tab: BrowserTab) -> List<Text> { tab.texts(css(".arrival header button")) }
+
 fn row(tab: BrowserTab, name: Str) -> List<Text> { tab.texts(css("[data-entry]", showing: name)) }
 
 fn expect_motor_and_marine(tab: BrowserTab) {
@@ -57,12 +59,24 @@ test "the pool that's chosen takes only the classes that name none" {
   tab = open_one_at_a_time()
   enter(tab, "Buses\n2026 10\nMarine > Ferries\n2026 20")
   expect tab.is_visible("Only for names that have no pool.")
+  expect previewed(tab) == ["Marine › Buses", "Marine › Ferries"]
   tab.type("Put new classes in", "Motor")
+  expect previewed(tab) == ["Motor › Buses", "Marine › Ferries"]
   save(tab)
   expect outline_paths(tab) == [
     "Motor", "Motor › Vans", "Motor › Taxis", "Motor › Buses",
     "Marine", "Marine › Boats", "Marine › Ferries",
   ]
+}
+
+test "a class that's pasted again is previewed where it stays, and makes no pools" {
+  tab = open_one_at_a_time()
+  before = outline_paths(tab)
+  enter(tab, "Hire > Vans\n2024 100 200 220\n2025 100 250\n2026 300")
+  expect previewed(tab) == ["Motor › Vans"]
+  expect tab.texts(css(".arrival .badge")) == ["replaces Vans"]
+  save(tab)
+  expect outline_paths(tab) == before and final_estimate(tab) == "2,360"
 }
 
 test "a paste that clears the example is the same whichever of its rows was selected" {
@@ -104,6 +118,7 @@ test "a class goes in Whole book if another tab has ungrouped the pool that was 
   pick(other, "Motor")
   other.click("Change Motor")
   other.click("Ungroup, keeping its classes")
+  expect previewed(tab) == ["Marine › Ferries", "Buses"]
   save(tab)
   expect outline_paths(tab) == ["Vans", "Taxis", "Boats", "Marine", "Marine › Ferries", "Buses"]
 }
