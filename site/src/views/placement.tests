@@ -2,7 +2,7 @@
 import test_tabs { BrowserTab, css, open_tab }
 import ../desk
 import ../page_helpers { final_estimate, open_book, outline_paths, pick }
-import ../rules/placement_model { Entries, Row, distinct, place, rows_of, text_of }
+import ../rules/placement_model { Entries, Row, distinct, pick_pool, place, rows_of, text_of }
 
 with test_tabs
 
@@ -129,17 +129,31 @@ fn saved_rows(tab: BrowserTab) -> List<Row> {
 
 type ExampleRow = Int where 0 <= it < 18
 
-test "any paste that clears the example agrees with the plain version" (
+test "any paste is previewed and saved where the plain version puts it" (
   selected: ExampleRow,
+  keeps_example: Bool,
+  choice: u8?,
   drawn: Entries,
 ) {
-  entries = distinct(drawn)
-  var rows = List<Row>()
-  for entry in entries { _ = place(edit rows, entry, []) }
-
   tab = open_tab("/")
   pick(tab, desk.example.entries()[selected].node.name())
+  entries = distinct(drawn)
   enter(tab, text_of(entries))
+
+  var rows = List<Row>(), chosen = List<Text>()
+  if keeps_example {
+    tab.click("Clear the example first")
+    rows = rows_of(desk.example)
+    if choice is some(number) {
+      chosen = pick_pool(desk.example, number).1
+      tab.type("Put new classes in", chosen.first() else "Whole book")
+    } else if selected > 0 {
+      // The example's pools are all directly in Whole book.
+      chosen = [rows[selected - 1].path[0]]
+    }
+  }
+
+  expect previewed(tab) == entries.map(entry => place(edit rows, entry, chosen).join(" › "))
   save(tab)
   expect saved_rows(tab) == rows
 }
