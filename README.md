@@ -27,6 +27,7 @@ It opens on an invented example. Pick Landlords, move it to Liability, and see P
    - A new class whose name has no pool goes in the pool under "Put new classes in", which starts as
      the selected pool, or the selected class's. If the example is cleared, it goes in Whole book.
    - A class that's pasted again gets the new figures. It stays where it is, and makes no pools.
+   - The preview names each class by where it will be once saved, leaving out "Whole book".
 
 2. **Nest them** by dragging rows of the outline, or from the Change menu.
 3. **Pick a row** for its verdict, charts and triangle. Each pool follows the trial unless you choose

@@ -34,6 +34,18 @@ fn entries_of(node: Node, parent: Id?, level: Int) -> List<Placed> {
 
 pub fn Book.find(self, id: Id) -> Placed? { @entries().first_where(it => it.node.id() == id) }
 
+// The names on the way down to a class or a pool, leaving out the top one.
+pub fn Book.path_to(self, id: Id) -> List<Text>? { path_under(@root, id) }
+
+fn path_under(outer: Pool, id: Id) -> List<Text>? {
+  for child in outer.children {
+    if child.id() == id { return [child.name()] }
+    if child is :pool(pool) and path_under(pool, id) is some(rest) { return [pool.name] + rest }
+  }
+
+  none
+}
+
 // The pools that something could move to. That leaves out where it is, and all that's inside it.
 pub fn Book.destinations(self, id: Id) -> List<Id> {
   placed = @find(id) else return []
@@ -56,11 +68,17 @@ pub fn Book.problem(self) -> Text? {
   if has_own_ids and is_in_range { none } else { "The book is damaged." }
 }
 
-fn Book.unused_id(self) -> Id {
+// The lowest ids that are free.
+fn Book.unused_ids(self, count: Int) -> List<Id> {
   used = Set.of(@entries().map(it => it.node.id()))
+  var ids = List<Id>()
   var id: Id = 0
-  while used.has(id) { id += 1 }
-  id
+  while ids.size < count {
+    if not used.has(id) { ids.push(id) }
+    id += 1
+  }
+
+  ids
 }
 
 // Runs `change` on the class or pool with this id, if it's there.
@@ -77,14 +95,27 @@ fn Book.change_pool(edit self, id: Id, change: fn(edit Pool)) {
 }
 
 pub fn Book.add_pool(edit self, parent: Id, name: Str) -> Id {
-  id = @unused_id()
+  id = @unused_ids(1)[0]
   @change_pool(parent, pool => pool.children.push(:pool(Pool { id, name })))
   id
 }
 
-pub fn Book.add_class(edit self, parent: Id, name: Str, history: History) -> Id {
-  id = @unused_id()
-  @change_pool(parent, pool => pool.children.push(:class(Class { id, name, history })))
+// `new_pools` are made on the way down from `parent` to the class.
+pub fn Book.add_class(
+  edit self,
+  parent: Id,
+  name: Str,
+  history: History,
+  new_pools: [Text] = [],
+) -> Id {
+  ids = @unused_ids(new_pools.size + 1)
+  id = ids[new_pools.size]
+  var node: Node = :class(Class { id, name, history })
+  for at, pool_name in reverse new_pools {
+    node = :pool(Pool { id: ids[at], name: pool_name, children: [node] })
+  }
+
+  @change_pool(parent, pool => pool.children.push(node))
   id
 }
 

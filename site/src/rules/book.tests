@@ -50,6 +50,15 @@ test "new classes and pools get ids of their own" {
   expect book.problem() is none
 }
 
+test "a class is added with the pools on its way, which fill the gaps among the ids" {
+  var book = small()
+  book.remove(2)
+  id = book.add_class(3, "Buses", triangle(2025, [[8]]), new_pools: ["Large", "Red"])
+  expect book.path_to(id) == ["Motor", "Hire", "Large", "Red", "Buses"]
+  expect book.entries().map(it => it.node.id()) == [0, 1, 3, 4, 2, 6, 7, 5]
+  expect book.path_to(5) == ["Boats"] and book.path_to(9) is none
+}
+
 test "the deepest book that's allowed can be saved and read back" {
   var book = Book(), parent = root_id
   for _ in 2..max_levels { parent = book.add_pool(parent, "Pool") }

@@ -3,7 +3,7 @@
 import unicode
 import ./book { Book, root_id }
 import ./history { History }
-import ./outline { Class, Id }
+import ./outline { Class, Id, Pool }
 import ./paste { Pasted, read_paste }
 
 fn is_same_name(a: Str, b: Str) -> Bool { unicode.name_key(a) == unicode.name_key(b) }
@@ -60,17 +60,26 @@ fn add_arrival(edit book: Book, arrival: Arrival, into: Id) -> Id {
     return existing.id
   }
 
-  var parent = if arrival.pools.is_empty() { into } else { root_id }
-  for name in arrival.pools {
-    found = book.entries()
-      .first_where(it => {
-        it.parent == parent and it.node is :pool(pool) and is_same_name(pool.name, name)
-      })?.node
-      .id()
-    parent = found else book.add_pool(parent, name)
+  if arrival.pools.is_empty() { return book.add_class(into, arrival.name, arrival.history) }
+  (parent, new_pools) = follow(book.root, arrival.pools)
+  book.add_class(parent, arrival.name, arrival.history, new_pools: new_pools)
+}
+
+// Goes down through the pools with these names. Returns the last that's there, and the names left.
+fn follow(outer: Pool, names: [Text]) -> (Id, List<Text>) {
+  next = names.first() else return (outer.id, [])
+  for child in outer.children {
+    if child is :pool(pool) and is_same_name(pool.name, next) { return follow(pool, names[1..]) }
   }
 
-  book.add_class(parent, arrival.name, arrival.history)
+  (outer.id, names)
+}
+
+// Where each class would be. This tries the paste on a copy, so that it can't differ from saving.
+pub fn paths_after(arrivals: [Arrival], book: Book, into: Id) -> List<List<Text>> {
+  var after = copy book
+  ids = add_arrivals(edit after, arrivals, into)
+  ids.map(id => after.path_to(id) else panic("every arrival is in the book"))
 }
 
 // The doubts about each arrival, as it joins those before it and the classes that stay.

@@ -26,6 +26,14 @@ test "a class that's pasted again is replaced where it stands" {
   expect book.top().history() == triangle(2025, [[1, 2]])
 }
 
+test "of two pools with one name, a path means the first, though either can be chosen" {
+  var book = Book()
+  _ = book.add_pool(root_id, "Motor")
+  second = book.add_pool(root_id, "MOTOR")
+  arrivals = arrivals_of(read_paste("MOTOR > Vans\n2025,1\nTaxis\n2025,2", :running, 2027), "")
+  expect paths_after(arrivals, book, second) == [["Motor", "Vans"], ["MOTOR", "Taxis"]]
+}
+
 test "every class needs a name of its own" {
   var book = Book()
   expect paste_into(edit book, "2025,1") fails BadName { reason: "Give the class a name." }

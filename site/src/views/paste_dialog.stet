@@ -121,7 +121,7 @@ pub view PasteDialog(first: Draft) {
             :refused(reason) => {
               <p class="alert danger" role="status">{reason}</p> <Instructions/>
             }
-            :ready(arrivals) => <Preview arrivals={arrivals} book={@base}/>
+            :ready(arrivals) => <Preview arrivals={arrivals} book={@base} into={@into}/>
           }
         </div>
       </div>
@@ -170,5 +170,6 @@ view Instructions() {
     <li>
       "Pasting a class's name again replaces its figures. It stays where it is, and makes no pools."
     </li>
+    <li>"The preview names each class by where it will be once saved."</li>
   </ul>
 }

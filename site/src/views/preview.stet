@@ -1,21 +1,23 @@
-// How pasted classes were read, so that a slip is seen before it reaches the estimate.
+// How pasted classes were read and where they'll go, so that a slip is seen before it's saved.
 import ../rules/book { Book }
 import ../rules/grid { grid_of }
 import ../rules/growth { Pattern }
-import ../rules/intake { Arrival, class_named, doubts_about }
+import ../rules/intake { Arrival, class_named, doubts_about, paths_after }
+import ../rules/outline { Id }
 import ../rules/projection { frame_of }
 import ./triangle { Triangle }
 
-pub view Preview(arrivals: [Arrival], book: Book) {
+pub view Preview(arrivals: [Arrival], book: Book, into: Id) {
   var opened = 0
   live doubts = doubts_about(arrivals, book)
+  live paths = paths_after(arrivals, book, into)
 
   for at, arrival in arrivals key at {
     is_open = at == min(@opened, arrivals.size - 1)
     <section class="arrival">
       <header>
         <button type="button" class="link" aria-expanded={is_open} on.click={@opened = at}>
-          {(arrival.pools + [arrival.name]).join(" › ")}
+          {@paths[at].join(" › ")}
         </button>
         if class_named(book, arrival.name) is some(existing) {
           <span class="badge warning">"replaces {existing.name}"</span>
