@@ -102,6 +102,17 @@ test "the example's own histories make the example's outline" {
   expect row(tab, "Landlords") == ["Landlords fits badly separately 4,134 pooled 206 −95%"]
 }
 
+test "the example's own histories make its outline one at a time too" {
+  tab = open_tab("/")
+  before = outline_paths(tab)
+  for text in example_text.split_text("\n\n") {
+    enter(tab, text)
+    save(tab)
+  }
+
+  expect outline_paths(tab) == before and final_estimate(tab) == "41,060"
+}
+
 test "once the example is cleared, a class with no pool goes in Whole book" {
   tab = open_tab("/")
   pick(tab, "Motor")
