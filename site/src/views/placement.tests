@@ -113,6 +113,20 @@ test "the example's own histories make its outline one at a time too" {
   expect outline_paths(tab) == before and final_estimate(tab) == "41,060"
 }
 
+test "what the analyst pasted is never offered for clearing, however like the example it is" {
+  tab = open_tab("/")
+  if each(false, true) {
+    tab.click("Book")
+    tab.click("Start an empty book")
+  }
+
+  enter(tab, example_text.split_text("\n\n").list()[..each(1..14)].join("\n"))
+  save(tab)
+  tab.reload()
+  tab.click("Paste histories")
+  expect not tab.is_visible("Clear the example first")
+}
+
 test "once the example is cleared, a class with no pool goes in Whole book" {
   tab = open_tab("/")
   pick(tab, "Motor")
