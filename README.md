@@ -59,6 +59,11 @@ The rules are in site/src/rules, which has no vars or views.
 | A trial never uses the payments that it hides. | Changing, adding or removing hidden figures, in any classes, changes no prediction. | That the year it hides is the latest, and that pooled and separate are scored on the same payments. |
 | Missing history is never treated as zero. | A gap stays a gap in a sum. Each pair of figures that's gathered for measuring growth is really there. No total is grown through an unmeasured step, a year with no figures gets no estimate, and an unknown payment isn't scored. | That blanks are read as gaps, that growth is worked out from those pairs and borrowed correctly, and that an incomplete total says so. |
 
+Where pasted classes land is only tested. Generated pastes are compared with a slow, plain version, to
+check that each class is in the book once, where the preview said, and that no other class moves or
+changes. They also check that classes which name their pools make the same outline together as one
+at a time, whichever pool is chosen.
+
 It's also proved that no way of pooling and splitting the outline has a smaller total miss than the
 suggestion, given each class's misses. That says nothing about next year. The proofs cover calls
 that return, and the one about trials relies on Stet's model of Maps.
@@ -80,6 +85,8 @@ the figures, tables and charts.
 - Classes need different names. A book holds 200 of them, in up to 12 levels.
 - A name line leaves out "Whole book", and its capitals don't matter. If two pools side by side have
   the same name, it means the first.
+- Once the example is cleared, the book is yours and is never offered for clearing, even if you paste
+  the example's own figures.
 - Undo goes back 100 steps, and is forgotten at a reload or when another tab changes the book.
 
 ## Stet's parts

@@ -28,9 +28,10 @@ pub live is_unreadable = @saved.is_unreadable
 pub live figures = study_of(@current.top(), @current.trial_count)
 pub live reports = @figures.map(it => reports_of(it)) else Map<Id, Report>()
 
-// Whether every class is still one of the invented ones, wherever it has been moved.
-pub live is_example =
-  @figures is not none and @current.top().classes().all(it => example_classes.has(it))
+// Whether every class is still one that came with the example, wherever it has been moved.
+pub live is_example = not @current.is_own
+  and @figures is not none
+  and @current.top().classes().all(it => example_classes.has(it))
 
 pub fn read_book(text: Str) -> Book? {
   found = try json.try_decode<Book>(text)

@@ -11,9 +11,12 @@ pub const max_classes = 200
 pub const max_levels = 12
 
 // The root has no default, or any JSON object would pass for an empty book.
-pub data Book is Json { root: Pool, trial_count: TrialCount = 1 }
+// `is_own` says that the analyst began it from empty, so it isn't the example, whatever it holds.
+pub data Book is Json { root: Pool, trial_count: TrialCount = 1, is_own: Bool = false }
 
-pub fn Book.new() -> Book { Book { root: Pool { id: root_id, name: "Whole book" } } }
+pub fn Book.new() -> Book {
+  Book { root: Pool { id: root_id, name: "Whole book" }, is_own: true }
+}
 
 pub fn Book.top(self) -> Node { :pool(@root) }
 

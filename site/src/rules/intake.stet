@@ -129,5 +129,5 @@ pub fn example_book() -> Book {
 
   var book = Book()
   _ = add_arrivals(edit book, arrivals, root_id)
-  book
+  Book { ..book, is_own: false }
 }

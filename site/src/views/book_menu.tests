@@ -1,5 +1,5 @@
 import test_tabs { BrowserTab, css, open_tab }
-import ../page_helpers { final_estimate, open_book, outline_names }
+import ../page_helpers { final_estimate, open_book, outline_names, outline_paths }
 
 with test_tabs
 
@@ -18,6 +18,17 @@ test "a book that's saved to a file opens elsewhere, with its choices" {
   expect other.is_visible("Example")
   choose_file(other, tab.downloads()[0].text())
   expect final_estimate(other) == "2,414" and not other.is_visible("Example")
+}
+
+// It has no `is_own`, and one Motor inside another.
+const older_book = `{"root":{"id":0,"name":"Whole book","choice":"suggested","children":[{"pool":{"id":1,"name":"Motor","choice":"split","children":[{"pool":{"id":3,"name":"Motor","choice":"suggested","children":[{"class":{"id":2,"name":"Vans","history":{"totals":[[{"year":2025,"age":1},10000],[{"year":2025,"age":2},25000],[{"year":2026,"age":1},20000]]}}}]}}]}}]},"trial_count":1}`
+
+test "a book that an earlier version saved opens as it is" {
+  tab = open_book()
+  tab.store(:local, "book", older_book)
+  tab.reload()
+  expect outline_paths(tab) == ["Motor", "Motor › Motor", "Motor › Motor › Vans"]
+  expect final_estimate(tab) == "300" and not tab.is_visible("Example")
 }
 
 test "some other file changes nothing" {

@@ -127,6 +127,16 @@ test "what the analyst pasted is never offered for clearing, however like the ex
   expect not tab.is_visible("Clear the example first")
 }
 
+test "what's left of the example is still offered for clearing" {
+  tab = open_tab("/")
+  pick(tab, "Yachts")
+  tab.click("Change Yachts")
+  tab.click("Delete class")
+  tab.reload()
+  tab.click("Paste histories")
+  expect tab.is_checked("Clear the example first")
+}
+
 test "once the example is cleared, a class with no pool goes in Whole book" {
   tab = open_tab("/")
   pick(tab, "Motor")
