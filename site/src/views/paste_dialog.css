@@ -9,3 +9,4 @@ textarea { field-sizing: fixed; block-size: 14rem; font: 0.82rem / 1.45 var(--fo
 .picker { display: grid; grid-template-columns: minmax(0, 1fr); gap: 0.25rem; }
 .alert { margin: 0; overflow-wrap: anywhere; }
 .instructions { display: grid; gap: 0.5rem; margin: 0; color: var(--muted-foreground); }
+.instructions code { white-space: nowrap; }

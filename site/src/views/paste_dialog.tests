@@ -76,6 +76,13 @@ test "pasting on the page opens the dialog, and a file can be read into it" {
   expect tab.texts(css("dialog tbody tr")) == ["2025 3 4"]
 }
 
+test "a long path is previewed whole on a phone" {
+  tab = open_book()
+  tab.resize(360, 700)
+  enter(tab, "Motor > Long term hire > Northern region > Buses and coaches\n2026 10")
+  expect not tab.overflows_horizontally(css(".arrival header"))
+}
+
 test "a paste of too many classes is refused whole" {
   tab = open_book()
   enter(tab, List.filled_by(198, n => "Class {n}\n2026,{n}").join("\n"))
