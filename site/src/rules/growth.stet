@@ -92,8 +92,21 @@ pub fn patterns_of(node: Node, above: Pattern = Pattern {}) -> Map<Id, Pattern> 
 pub fn Pattern.growth(self, from: Age, to: Age) -> F64? {
   // A step that couldn't be measured is never taken to mean that nothing more was paid.
   claim (result is not none) == every age in from..to { @steps.has(age + 1) }
+  claim if result is some(growth) { identical(growth, product_of(self, from, to)) }
 
   var growth = 1.0
-  for age in from..to { growth *= (try @steps.get(age + 1)).factor() }
+  for age in from..to {
+    invariant identical(growth, product_of(self, from, age))
+
+    growth *= (try @steps.get(age + 1)).factor()
+  }
+
   growth
+}
+
+// The factors of the steps between two ages, multiplied from the youngest up.
+spec fn product_of(pattern: Pattern, from: Int, to: Int) -> F64 {
+  if to <= from { return 1.0 }
+  step = pattern.steps.get(to) else return 0.0
+  product_of(pattern, from, to - 1) * (F64(step.to) / F64(step.from))
 }

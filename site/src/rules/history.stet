@@ -45,6 +45,7 @@ pub fn History.paid_during(self, cell: Cell) -> Int? {
 // The oldest known cell of each accident year, with its total.
 pub fn History.latest(self) -> Map<Year, (Age, Cents)> {
   claim every year, found in result { @at(Cell { year, age: found.0 }) == found.1 }
+  claim every cell, _ in @totals { result.get(cell.year) is some((age, _)) and age >= cell.age }
 
   var latest = Map<Year, (Age, Cents)>()
   for cell, total in @totals {
@@ -53,6 +54,12 @@ pub fn History.latest(self) -> Map<Year, (Age, Cents)> {
   }
 
   latest
+}
+
+// Whether this is the oldest known cell of its accident year.
+pub spec fn is_latest(history: History, cell: Cell) -> Bool {
+  history.at(cell) is not none
+    and every other, _ in history.totals { other.year != cell.year or other.age <= cell.age }
 }
 
 // The history as it stood before anything was paid in `year`.

@@ -1,6 +1,6 @@
 // The second half of chain ladder: growing each year's latest total to see what's still unpaid.
 import ./growth { Pattern }
-import ./history { Age, Cents, History, Year, max_total }
+import ./history { Age, Cell, Cents, History, Year, is_latest, max_total }
 
 // The span of all the histories together. Every estimate covers the same accident years and runs
 // to the same age, so that they can be compared.
@@ -8,6 +8,9 @@ pub data Frame { first_year: Year, last_year: Year, final_age: Age, latest_payme
 
 // Returns none if there are no figures at all.
 pub fn frame_of(histories: [History]) -> Frame? {
+  claim (result is none) == every history in histories { history.totals.is_empty() }
+  claim if result is some(frame) { spans(frame, histories) }
+
   cells = histories.flat_map(history => history.totals.keys())
   years = cells.map(cell => cell.year)
   Frame {
@@ -20,7 +23,24 @@ pub fn frame_of(histories: [History]) -> Frame? {
   }
 }
 
+// The frame takes in every figure, and reaches no further than they do.
+pub spec fn spans(frame: Frame, histories: [History]) -> Bool {
+  cells = histories.flat_map(history => history.totals.keys())
+  (every cell in cells { covers(frame, cell) })
+    and (any cell in cells { cell.year == frame.first_year })
+    and (any cell in cells { cell.year == frame.last_year })
+    and (any cell in cells { max(cell.age, 2) == frame.final_age })
+    and (any cell in cells { cell.paid_in() == frame.latest_payments })
+}
+
+pub spec fn covers(frame: Frame, cell: Cell) -> Bool {
+  frame.first_year <= cell.year <= frame.last_year
+    and cell.age <= frame.final_age
+    and cell.paid_in() <= frame.latest_payments
+}
+
 pub fn Frame.years(self) -> List<Year> {
+  claim result.size == max(@last_year - @first_year + 1, 0)
   claim every at, year in result { year == @first_year + at }
 
   var years = List<Year>()
@@ -34,12 +54,31 @@ pub fn grown(total: Cents, from: Age, to: Age, pattern: Pattern) -> Int? {
     every age in from..to { pattern.steps.has(age + 1) }
   }
 
+  // It's the total times the growth, to the nearest hundredth.
+  claim if pattern.growth(from, to) is some(growth) {
+    nearest = (F64(total) * growth).round().to_int()
+    result == if nearest is some(later) and later <= max_total { nearest } else { none }
+  }
+
   later = try (F64(total) * try pattern.growth(from, to)).round().to_int()
   if later > max_total { none } else { later }
 }
 
 // What's unpaid for each of the frame's years, or none for a year that can't be estimated.
 pub fn unpaid_by_year(history: History, pattern: Pattern, frame: Frame) -> List<Int?> {
+  claim result.size == frame.years().size
+
+  // Each year's estimate is what its latest total grows by.
+  claim every cell, total in history.totals {
+    if is_latest(history, cell) and covers(frame, cell) {
+      estimate = result[cell.year - frame.first_year]
+      match grown(total, cell.age, frame.final_age, pattern) {
+        some(later) => estimate is some(unpaid) and total + unpaid == later
+        none => estimate is none
+      }
+    }
+  }
+
   // A year with no figures is never given an estimate, not even of zero.
   claim every at, estimate in result {
     estimate is none or any cell, _ in history.totals { cell.year == frame.first_year + at }
@@ -56,6 +95,8 @@ pub fn unpaid_by_year(history: History, pattern: Pattern, frame: Frame) -> List<
 pub data Unpaid { amount: Int, counted: Int, left_out: Int }
 
 pub fn total_unpaid(estimates: [Int?]) -> Unpaid {
+  claim result.amount == estimates.filter_map(estimate => estimate).sum()
+  claim result.left_out == estimates.count(estimate => estimate is none)
   claim result.counted + result.left_out == estimates.size
   claim result.is_complete() == every estimate in estimates { estimate is not none }
 
