@@ -45,6 +45,14 @@ pub spec fn classes_in(node: Node) -> [Class] {
   }
 }
 
+// The ids of this node and of every class and pool under it, from the top down.
+pub spec fn all_ids(node: Node) -> [Id] {
+  match node {
+    :class(class) => [class.id]
+    :pool(pool) => [pool.id] + pool.children.flat_map(child => all_ids(child))
+  }
+}
+
 pub fn Node.history(self) -> History {
   claim every cell: Cell { result.at(cell) == total_of(self, cell) }
 
