@@ -2,6 +2,8 @@
 import json { Json }
 import ./history { Cell, History, all_know, sum_of, total_at }
 
+part proofs/outline
+
 pub type Id = Int where 0 <= it <= 1_000_000_000
 
 // What the analyst wants done with a pool.
@@ -90,22 +92,31 @@ pub proof fn parent_is_sum_of_children(pool: Pool, cell: Cell) {
   adds_up_by_child(pool.children, cell)
 }
 
-proof fn adds_up_by_child(children: [Node], cell: Cell) {
-  spec classes = children.flat_map(child => classes_in(child))
-  claim classes.sum(class => Int(class.history.at(cell) else 0))
-    == children.sum(child => added_up(child, cell))
-
-  if children.size > 0 { adds_up_by_child(children[..children.size - 1], cell) }
-}
-
 // The outline as it stood before anything was paid in `year`.
 pub fn Node.before(self, year: Int) -> Node {
   claim every class in classes_in(result) {
     every cell, _ in class.history.totals { cell.paid_in() < year }
   }
 
+  // Nothing else is hidden.
+  claim all_ids(result) == all_ids(self)
+  claim are_cut_at(classes_in(result), classes_in(self), year)
+
   match self {
     :class(class) => :class(Class { ..class, history: class.history.before(year) })
-    :pool(pool) => :pool(Pool { ..pool, children: pool.children.map(child => child.before(year)) })
+    :pool(pool) => {
+      children = pool.children.map(child => child.before(year))
+      proof cut_by_child(children, pool.children, year)
+      :pool(Pool { ..pool, children })
+    }
+  }
+}
+
+// Each class in `past` has just the figures from before `year` of the one in its place in `whole`.
+pub spec fn are_cut_at(past: [Class], whole: [Class], year: Int) -> Bool {
+  past.size == whole.size and every at, class in whole {
+    every cell: Cell {
+      past[at].history.at(cell) == if cell.paid_in() < year { class.history.at(cell) } else { none }
+    }
   }
 }

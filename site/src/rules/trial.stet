@@ -1,17 +1,61 @@
 // A trial hides a calendar year's payments, and all later ones, and predicts them from the rest.
-import ./growth { Pattern, patterns_of }
-import ./history { Cell, History, max_total }
-import ./outline { Id, Node }
+import ./growth { Pattern, Step, can_measure, opening_of, patterns_of, shows_growth }
+import ./history { Age, Cell, History, max_total }
+import ./outline { Id, Node, all_ids, are_cut_at, classes_in }
+
+part proofs/trial
 
 // The fields are private, so the growth in a Trial can only have come from `Trial.new`.
 pub type Trial { pub readonly year: Int, patterns: Map<Id, Pattern> }
 
 pub fn Trial.new(root: Node, year: Int) -> Trial {
-  Trial { year, patterns: patterns_of(root.before(year)) }
+  claim result.year == year and identical(result.patterns, patterns_of(root.before(year)))
+  claim tests_alike(result, root)
+
+  past = root.before(year)
+  prove every age: Age { can_measure(past, age) == was_measurable(root, age, year) } by {
+    measured_before(past, root, age, year)
+  }
+
+  Trial { year, patterns: patterns_of(past) }
+}
+
+// Every class and pool has growth to predict by at the same ages.
+pub spec fn tests_alike(trial: Trial, root: Node) -> Bool {
+  every basis in all_ids(root) {
+    every age: Age {
+      (step_for(trial, basis, age) is not none) == was_measurable(root, age, trial.year)
+    }
+  }
+}
+
+// Before `year`, some class had a total at this age, and one above zero just before it.
+pub spec fn was_measurable(root: Node, age: Age, year: Int) -> Bool {
+  any class in classes_in(root) { showed_growth(class.history, age, year) }
+}
+
+spec fn showed_growth(history: History, age: Age, year: Int) -> Bool {
+  any cell, _ in history.totals {
+    cell.paid_in() < year and cell.age == age and (opening_of(history, cell) else 0) > 0
+  }
+}
+
+spec fn step_for(trial: Trial, basis: Id, age: Age) -> Step? {
+  if trial.patterns.get(basis) is some(pattern) { pattern.steps.get(age) } else { none }
 }
 
 // What a class would pay during a hidden cell, if it grew as the class or pool `basis` had.
 pub fn Trial.predict(self, basis: Id, history: History, cell: Cell) -> Int? {
+  // It's what the total of a year before would grow by, to the nearest hundredth.
+  claim if cell.paid_in() == @year
+      and opening_of(history, cell) is some(opening)
+      and step_for(self, basis, cell.age) is some(step) {
+    grown = F64(opening) * (F64(step.to) / F64(step.from))
+    result is some(paid) and opening + paid == grown.round().to_int_clamped(0, max_total)
+  } else {
+    result is none
+  }
+
   if cell.paid_in() != @year { return none }
   opening = try history.at(try cell.previous())
   step = try (try @patterns.get(basis)).steps.get(cell.age)
@@ -30,6 +74,11 @@ pub fn Trial.guesses(self, basis: Id, history: History) -> List<Guess> {
   // A payment that nobody knows isn't scored, so it can't pass for a year when nothing was paid.
   claim every guess in result { history.paid_during(guess.cell) == guess.actual }
 
+  // None that can be predicted is left out, or scored twice.
+  claim result.map(guess => guess.cell) == history.totals.keys().filter(
+    cell => is_hidden_payment(history, cell, @year) and step_for(self, basis, cell.age) is not none
+  )
+
   var guesses = List<Guess>()
   for cell, _ in history.totals {
     predicted = @predict(basis, history, cell) else continue
@@ -38,6 +87,37 @@ pub fn Trial.guesses(self, basis: Id, history: History) -> List<Guess> {
   }
 
   guesses
+}
+
+// The cell falls in `year`, and has a total just before it.
+spec fn is_hidden_payment(history: History, cell: Cell, year: Int) -> Bool {
+  cell.paid_in() == year and opening_of(history, cell) is not none
+}
+
+// The payments of one class that a trial of `year` scores, each with its cell. Whose growth
+// predicts them doesn't come into it.
+pub spec fn payments_to_score(root: Node, year: Int, history: History) -> [(Cell, Int?)] {
+  history.totals.keys()
+    .filter(cell => is_hidden_payment(history, cell, year) and was_measurable(root, cell.age, year))
+    .map(cell => (cell, history.paid_during(cell)))
+}
+
+pub spec fn payments_in(guesses: [Guess]) -> [(Cell, Int?)] {
+  guesses.map(guess => (guess.cell, some(guess.actual)))
+}
+
+// Alone or in any pool, a class is scored on the same payments.
+pub proof fn scores_alike(trial: Trial, root: Node, basis: Id, history: History) {
+  require tests_alike(trial, root), all_ids(root).has(basis)
+  claim payments_in(trial.guesses(basis, history)) == payments_to_score(root, trial.year, history)
+
+  filter_same(
+    history.totals.keys(),
+    cell => is_hidden_payment(history, cell, trial.year)
+      and step_for(trial, basis, cell.age) is not none,
+    cell => is_hidden_payment(history, cell, trial.year)
+      and was_measurable(root, cell.age, trial.year),
+  )
 }
 
 // Change, add or remove any hidden figures, in any classes, and no prediction moves.
@@ -75,19 +155,5 @@ spec fn have_same_past(a: Node, b: Node, year: Int) -> Bool {
       and x.children.size == y.children.size
       and every i in 0..x.children.size { have_same_past(x.children[i], y.children[i], year) }
     else => false
-  }
-}
-
-proof fn same_once_hidden(a: Node, b: Node, year: Int) {
-  require have_same_past(a, b, year)
-  claim identical(a.before(year), b.before(year))
-
-  maps_go_by_entries()
-  if a is :pool(x) and b is :pool(y) {
-    prove every i in 0..x.children.size {
-      identical(x.children[i].before(year), y.children[i].before(year))
-    } by {
-      same_once_hidden(x.children[i], y.children[i], year)
-    }
   }
 }
