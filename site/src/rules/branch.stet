@@ -49,7 +49,8 @@ pub fn Branch.new(
 ) -> Branch {
   proved require children.size == 0
     or classes_of(together) == children.flat_map(child => classes_of(child.together))
-  claim identical(result.together, together)
+  claim result.id == id and result.choice == choice
+  claim identical(result.together, together) and identical(result.children, children)
 
   var split_miss = 0
   for at, child in children {
@@ -70,6 +71,8 @@ pub fn Branch.is_better_pooled(self) -> Bool { miss_of(@together) < @split_miss 
 
 // Whether a plan estimates this branch as one, supposing that no pool above has taken it in.
 pub fn Branch.is_whole(self, plan: Plan) -> Bool {
+  claim result == goes_together(self, plan)
+
   if @children.is_empty() { return true }
   match (plan, @choice) {
     (:separate, _) | (:chosen, :split) => false
@@ -78,10 +81,24 @@ pub fn Branch.is_whole(self, plan: Plan) -> Bool {
   }
 }
 
+pub spec fn goes_together(branch: Branch, plan: Plan) -> Bool {
+  if branch.children.size == 0 or plan == :pooled { return true }
+  if plan == :separate { return false }
+  if plan == :chosen and branch.choice != :suggested { return branch.choice == :pool }
+  branch.together.sum(line => line.miss) < branch.split_miss
+}
+
+// The highest branch that's estimated as one takes in all below it.
+pub spec fn lines_under(branch: Branch, plan: Plan) -> [Line] {
+  if goes_together(branch, plan) { return branch.together }
+  branch.children.flat_map(child => lines_under(child, plan))
+}
+
 // The lines that make up this branch's estimate under a plan.
 pub fn Branch.lines(self, plan: Plan) -> List<Line> {
   // Each class is there once, however the pools above and below each other are set.
   claim classes_of(result) == classes_of(@together)
+  claim identical(result, lines_under(self, plan))
 
   // No way of setting them does better in the trials than the suggestion.
   claim result.sum(line => line.miss) >= least_miss(self)
@@ -91,6 +108,7 @@ pub fn Branch.lines(self, plan: Plan) -> List<Line> {
   var lines = List<Line>()
   for at, child in @children {
     invariant classes_of(lines) == @children[..at].flat_map(done => classes_of(done.together))
+    invariant identical(lines, @children[..at].flat_map(done => lines_under(done, plan)))
     invariant lines.sum(line => line.miss) >= @children[..at].sum(done => least_miss(done))
     invariant plan != :suggested
       or lines.sum(line => line.miss) == @children[..at].sum(done => least_miss(done))

@@ -247,7 +247,7 @@ pub fn Pattern.growth(self, from: Age, to: Age) -> F64? {
 }
 
 // The factors of the steps between two ages, multiplied from the youngest up.
-spec fn product_of(pattern: Pattern, from: Int, to: Int) -> F64 {
+pub spec fn product_of(pattern: Pattern, from: Int, to: Int) -> F64 {
   if to <= from { return 1.0 }
   step = pattern.steps.get(to) else return 0.0
   product_of(pattern, from, to - 1) * (F64(step.to) / F64(step.from))

@@ -1,5 +1,5 @@
 // The second half of chain ladder: growing each year's latest total to see what's still unpaid.
-import ./growth { Pattern }
+import ./growth { Pattern, product_of }
 import ./history { Age, Cell, Cents, History, Year, is_latest, max_total }
 
 // The span of all the histories together. Every estimate covers the same accident years and runs
@@ -54,30 +54,22 @@ pub fn grown(total: Cents, from: Age, to: Age, pattern: Pattern) -> Int? {
     every age in from..to { pattern.steps.has(age + 1) }
   }
 
-  // It's the total times the growth, to the nearest hundredth.
-  claim if pattern.growth(from, to) is some(growth) {
-    nearest = (F64(total) * growth).round().to_int()
-    result == if nearest is some(later) and later <= max_total { nearest } else { none }
-  }
+  claim result == grown_total(total, from, to, pattern)
 
   later = try (F64(total) * try pattern.growth(from, to)).round().to_int()
   if later > max_total { none } else { later }
 }
 
+// The total times each step's factor, to the nearest hundredth.
+spec fn grown_total(total: Cents, from: Age, to: Age, pattern: Pattern) -> Int? {
+  if any age in from..to { not pattern.steps.has(age + 1) } { return none }
+  nearest = (F64(total) * product_of(pattern, from, to)).round().to_int()
+  if nearest is some(later) and later <= max_total { nearest } else { none }
+}
+
 // What's unpaid for each of the frame's years, or none for a year that can't be estimated.
 pub fn unpaid_by_year(history: History, pattern: Pattern, frame: Frame) -> List<Int?> {
-  claim result.size == frame.years().size
-
-  // Each year's estimate is what its latest total grows by.
-  claim every cell, total in history.totals {
-    if is_latest(history, cell) and covers(frame, cell) {
-      estimate = result[cell.year - frame.first_year]
-      match grown(total, cell.age, frame.final_age, pattern) {
-        some(later) => estimate is some(unpaid) and total + unpaid == later
-        none => estimate is none
-      }
-    }
-  }
+  claim is_unpaid_of(result, history, pattern, frame)
 
   // A year with no figures is never given an estimate, not even of zero.
   claim every at, estimate in result {
@@ -89,6 +81,28 @@ pub fn unpaid_by_year(history: History, pattern: Pattern, frame: Frame) -> List<
     (age, total) = try latest.get(year)
     (try grown(total, age, frame.final_age, pattern)) - total
   })
+}
+
+// Each year that has figures is estimated by what its latest total grows by, and no other year is.
+pub spec fn is_unpaid_of(
+  estimates: [Int?],
+  history: History,
+  pattern: Pattern,
+  frame: Frame,
+) -> Bool {
+  estimates.size == max(frame.last_year - frame.first_year + 1, 0)
+    and (every at, estimate in estimates {
+      estimate is none or any cell, _ in history.totals { cell.year == frame.first_year + at }
+    })
+    and every cell, total in history.totals {
+      if is_latest(history, cell) and covers(frame, cell) {
+        estimate = estimates[cell.year - frame.first_year]
+        match grown_total(total, cell.age, frame.final_age, pattern) {
+          some(later) => estimate is some(unpaid) and total + unpaid == later
+          none => estimate is none
+        }
+      }
+    }
 }
 
 // A sum of estimates, which keeps count of those that couldn't be made.
