@@ -9,7 +9,14 @@ import ./trial { Guess }
 //   low.
 pub data Line { class: Id, basis: Id, unpaid: List<Int?>, guesses: List<Guess>, miss: Int }
 
-pub fn unpaid_of(lines: [Line]) -> Unpaid { total_unpaid(lines.flat_map(line => line.unpaid)) }
+pub fn unpaid_of(lines: [Line]) -> Unpaid {
+  // Each year of each line counts once, either in the amount or as left out.
+  claim result.amount == lines.sum(line => line.unpaid.sum(estimate => estimate else 0))
+  claim result.left_out == lines.sum(line => line.unpaid.count(estimate => estimate is none))
+  claim result.counted == lines.sum(line => line.unpaid.count(estimate => estimate is not none))
+
+  total_unpaid(lines.flat_map(line => line.unpaid))
+}
 
 pub fn miss_of(lines: [Line]) -> Int { lines.sum(line => line.miss) }
 

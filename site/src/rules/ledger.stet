@@ -1,11 +1,12 @@
 // The final estimate, class by class, with what a reader should know before relying on it.
 import csv
-import ./branch { Line, unpaid_of }
+import ./branch { Line, lines_under, unpaid_of }
 import ./growth { Pattern }
 import ./history { Age, History, Year }
 import ./money { plain_amount }
+import ./outline { classes_in }
 import ./projection { Frame }
-import ./study { Study }
+import ./study { Study, is_line_for }
 
 // Most of these list the accident years that they're about.
 // - `stale` years stop short of the book's latest year, so some of what's called unpaid has been
@@ -24,6 +25,17 @@ pub type Caveat =
 pub data Posting { name: Text, line: Line, paid: Int, caveats: List<Caveat> }
 
 pub fn postings_of(study: Study) -> List<Posting> {
+  // The lines are those of the final estimate, and each is under the class that it came from.
+  claim identical(result.map(posting => posting.line), lines_under(study.top, :chosen))
+  claim result.size == classes_in(study.root).size
+  claim every at, class in classes_in(study.root) {
+    result[at].name == class.name
+      and is_line_for(result[at].line, class, study.method)
+      and result[at].paid == class.history.latest().values().sum(((_, total)) => Int(total))
+  }
+
+  claim every posting in result { owns_up(posting.caveats, posting.line, study.method.frame) }
+
   (classes, lines) = (study.root.classes(), study.estimate(:chosen))
   List.filled_by(lines.size, at => {
     (history, line) = (classes[at].history, lines[at])
@@ -37,7 +49,18 @@ pub fn postings_of(study: Study) -> List<Posting> {
   })
 }
 
+// Every year that's left out of the line is named in a caveat.
+spec fn owns_up(caveats: [Caveat], line: Line, frame: Frame) -> Bool {
+  every year in frame.first_year..=frame.last_year {
+    line.unpaid.get(year - frame.first_year) is some(some(_)) or any caveat in caveats {
+      caveat is :no_figures(years) | :no_growth(years) and years.has(year)
+    }
+  }
+}
+
 fn gaps_in(history: History, line: Line, frame: Frame) -> List<Caveat> {
+  claim owns_up(result, line, frame)
+
   latest = history.latest()
   known = frame.years().filter(year => latest.has(year))
   growing = known.filter(year => latest[year].0 < frame.final_age)
@@ -52,9 +75,20 @@ fn gaps_in(history: History, line: Line, frame: Frame) -> List<Caveat> {
     known.filter(year => history.totals.count((cell, _) => cell.year == year) < latest[year].0)
   zeros = growing.filter(year => year >= first_paid and latest[year].1 == 0)
 
+  prove every year in frame.first_year..=frame.last_year {
+    frame.years()[year - frame.first_year] == year
+  }
+
+  prove every year in frame.first_year..=frame.last_year {
+    line.unpaid.get(year - frame.first_year) is some(some(_))
+      or absent.has(year)
+      or unmeasured.has(year)
+  }
+
   var caveats = List<Caveat>()
   if not absent.is_empty() { caveats.push(:no_figures(absent)) }
   if not unmeasured.is_empty() { caveats.push(:no_growth(unmeasured)) }
+  prove owns_up(caveats, line, frame)
   if not stale.is_empty() { caveats.push(:stale(stale)) }
   if not holes.is_empty() { caveats.push(:holes(holes)) }
   if not zeros.is_empty() { caveats.push(:nothing_paid(zeros)) }
