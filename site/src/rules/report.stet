@@ -1,7 +1,9 @@
 // What the page says about each class and pool: how its two estimates compare, and what to do.
-import ./branch { Branch, Line, hidden_paid, miss_of, unpaid_of }
-import ./outline { Choice, Class, Id, Node }
-import ./study { Study }
+import ./branch { Branch, Line, classes_of, hidden_paid, miss_of, unpaid_of }
+import ./outline { Choice, Class, Id, Node, all_ids, classes_in }
+import ./study { Study, are_lines_for, is_branch_of, is_line_for, lines_follow_classes }
+
+part proofs/report
 
 // What the trials say about a pool. A `trivial` one has fewer than two classes.
 pub type Advice = pool | split | untested | trivial
@@ -36,6 +38,12 @@ pub fn Report.is_overruled(self) -> Bool {
 
 // How far the pooled estimate is above the separate one.
 pub fn Report.difference(self) -> Int? {
+  claim if result is some(difference) {
+    difference == unpaid_of(@pooled).amount - unpaid_of(@separate).amount
+      and @separate.flat_map(line => line.unpaid.map(it => it is not none))
+        == @pooled.flat_map(line => line.unpaid.map(it => it is not none))
+  }
+
   (separate, pooled) = (unpaid_of(@separate), unpaid_of(@pooled))
 
   // Totals that cover different years would show the missing ones as a difference.
@@ -78,9 +86,36 @@ fn advice_for(branch: Branch) -> Advice {
 
 // A report for everything in the outline, from the top down.
 pub fn reports_of(study: Study) -> Map<Id, Report> {
+  claim every id, report in result { report.id == id and compares_fairly(report, study) }
+  claim every id in all_ids(study.root) { result.has(id) }
+
   var reports = Map<Id, Report>()
-  add_reports(edit reports, study.root, study.top, none, none)
+  add_reports(edit reports, study.root, study.top, none, none, proof_only(study))
   reports
+}
+
+// Both sides are the study's lines for the same classes, one with each class's own growth and the
+// other with the pool's.
+spec fn compares_fairly(report: Report, study: Study) -> Bool {
+  are_from(report.separate, study)
+    and are_from(report.pooled, study)
+    and (every line in report.separate { line.basis == line.class })
+    and if report.is_pool() {
+      classes_of(report.pooled) == classes_of(report.separate)
+        and every line in report.pooled { line.basis == report.id }
+    } else {
+      classes_of(report.separate) == [report.id]
+        and report.pooled.size > 0
+        and every line in report.pooled {
+          line.class == report.id and line.basis == (report.parent else report.id)
+        }
+    }
+}
+
+spec fn are_from(lines: [Line], study: Study) -> Bool {
+  every line in lines {
+    any class in classes_in(study.root) { is_line_for(line, class, study.method) }
+  }
 }
 
 fn add_reports(
@@ -89,8 +124,24 @@ fn add_reports(
   branch: Branch,
   parent: read Branch?,
   taken_by: Id?,
+  study: ProofOnly<Study>,
 ) {
+  proved require is_branch_of(branch, node, study.method)
+  proved require are_among(classes_in(node), study)
+  proved require if parent is some(pool) {
+    are_from(pool.together, study) and every line in pool.together { line.basis == pool.id }
+  }
+
+  proved require every id, report in reports { report.id == id and compares_fairly(report, study) }
+  claim every id, report in reports { report.id == id and compares_fairly(report, study) }
+  claim every id: Id {
+    reports.has(id) == (old reports.has(id) or all_ids(node).has(id))
+  }
+
+  proof lines_follow_classes(branch, node, :separate, study.method)
   separate = branch.lines(:separate)
+  proof lines_are_from(separate, classes_in(node), study)
+  proof lines_are_from(branch.together, classes_in(node), study)
   pooled = match (node, parent) {
     (:class(class), some(pool)) => pool.together.filter(line => line.class == class.id)
     else => branch.together
@@ -119,7 +170,15 @@ fn add_reports(
   :pool(pool) = node else return
   taker = if taken_by is none and is_whole { some(branch.id) } else { taken_by }
   for at, child in pool.children {
-    add_reports(edit reports, child, branch.children[at], branch, taker)
+    invariant every id, report in reports { report.id == id and compares_fairly(report, study) }
+    invariant every id: Id {
+      reports.has(id)
+        == (old reports.has(id)
+          or id == pool.id
+          or any done in pool.children[..at] { all_ids(done).has(id) })
+    }
+
+    add_reports(edit reports, child, branch.children[at], branch, taker, study)
   }
 }
 

@@ -24,6 +24,13 @@ pub fn unpaid_columns(report: Report, frame: Frame) -> List<YearColumn> {
 
 // A year that lacks any class has no total, since a shorter bar would pass for a smaller amount.
 fn unpaid_at(lines: [Line], at: Int) -> Int? {
+  claim result
+    == if every line in lines { line.unpaid.get(at) is some(some(_)) } {
+      some(lines.sum(line => (line.unpaid.get(at) else none) else 0))
+    } else {
+      none
+    }
+
   total = total_unpaid(lines.map(line => line.unpaid[at]))
   if total.is_complete() { total.amount } else { none }
 }

@@ -12,7 +12,7 @@ proof fn same_classes(nodes: [Node], branches: [Branch]) {
   }
 }
 
-proof fn lines_follow_classes(branch: Branch, node: Node, plan: Plan, method: Method) {
+pub proof fn lines_follow_classes(branch: Branch, node: Node, plan: Plan, method: Method) {
   require is_branch_of(branch, node, method)
   claim is_estimate_of(lines_under(branch, plan), node, plan, method)
 
