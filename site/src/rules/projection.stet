@@ -61,7 +61,7 @@ pub fn grown(total: Cents, from: Age, to: Age, pattern: Pattern) -> Int? {
 }
 
 // The total times each step's factor, to the nearest hundredth.
-spec fn grown_total(total: Cents, from: Age, to: Age, pattern: Pattern) -> Int? {
+pub spec fn grown_total(total: Cents, from: Age, to: Age, pattern: Pattern) -> Int? {
   if any age in from..to { not pattern.steps.has(age + 1) } { return none }
   nearest = (F64(total) * product_of(pattern, from, to)).round().to_int()
   if nearest is some(later) and later <= max_total { nearest } else { none }

@@ -1,7 +1,7 @@
 // The running totals of a class or a pool, and the growth that's measured from them.
 import ../desk
 import ../words
-import ../rules/grid { grid_of }
+import ../rules/grid { triangle_of }
 import ../rules/growth { Source, Step }
 import ../rules/outline { Node }
 import ../rules/study { Method }
@@ -9,7 +9,7 @@ import ./triangle { Triangle, TriangleKey }
 
 pub view HistoryTab(method: Method, node: Node) {
   live pattern = method.patterns[node.id()]
-  live rows = grid_of(node.classes().map(class => class.history), method.frame, @pattern)
+  live rows = triangle_of(node, method)
   live steps = List.filled_by(
     method.frame.final_age - 1,
     at => @pattern.steps.get(at + 2).map(step => copy step),
