@@ -1,7 +1,7 @@
 // The analyst's whole document, and the changes that can be made to it.
 import json { Json }
 import ./history { History, max_total }
-import ./outline { Choice, Class, Id, Node, Pool }
+import ./outline { Choice, Class, Id, Node, Pool, all_ids, classes_in }
 import ./study { TrialCount }
 
 pub const root_id: Id = 0
@@ -141,13 +141,51 @@ pub fn Book.choose_everywhere(edit self, choice: Choice) {
 
 // Deletes a class. A pool's children take its place, so that no class goes with it.
 pub fn Book.remove(edit self, id: Id) {
-  placed = @find(id) else return
-  if placed.node is :pool(pool) and placed.parent is some(parent) {
-    for child in pool.children { _ = @move(child.id(), parent, id) }
+  // Only a class with this id goes. The others stay as they were, and in their order.
+  claim identical(classes_under(@root), classes_under(old @root).filter(class => class.id != id))
+  claim ids_under(@root) == ids_under(old @root).filter(other => other != id)
+
+  @root.children = without(@root.children, id)
+}
+
+fn without(nodes: [Node], id: Id) -> List<Node> {
+  claim identical(
+    result.flat_map(node => classes_in(node)),
+    nodes.flat_map(node => classes_in(node)).filter(class => class.id != id),
+  )
+  claim result.flat_map(node => all_ids(node))
+    == nodes.flat_map(node => all_ids(node)).filter(other => other != id)
+
+  var kept = List<Node>()
+  for at, node in nodes {
+    invariant identical(
+      kept.flat_map(it => classes_in(it)),
+      nodes[..at].flat_map(it => classes_in(it)).filter(class => class.id != id),
+    )
+    invariant kept.flat_map(it => all_ids(it))
+      == nodes[..at].flat_map(it => all_ids(it)).filter(other => other != id)
+
+    match node {
+      :class(class) => if class.id != id { kept.push(node) }
+      :pool(pool) => {
+        children = without(pool.children, id)
+        if pool.id == id {
+          kept.append(children)
+        } else {
+          kept.push(:pool(Pool { ..pool, children }))
+        }
+      }
+    }
   }
 
-  _ = take_out(edit @root, id)
+  kept
 }
+
+pub spec fn classes_under(pool: Pool) -> [Class] {
+  pool.children.flat_map(child => classes_in(child))
+}
+
+spec fn ids_under(pool: Pool) -> [Id] { pool.children.flat_map(child => all_ids(child)) }
 
 // Moves a class or a pool into `parent`, just ahead of `before` or else last. It returns false if
 // either is missing, or if that would put a pool inside itself.
