@@ -4,6 +4,8 @@ import ./history { History, max_total }
 import ./outline { Choice, Class, Id, Node, Pool, all_ids, classes_in }
 import ./study { TrialCount }
 
+part proofs/book
+
 pub const root_id: Id = 0
 
 // These keep the sums within an Int, and the saved JSON shallow enough to be read back.
@@ -27,15 +29,37 @@ pub data Placed { node: Node, parent: Id?, level: Int }
 pub fn Book.entries(self) -> List<Placed> { entries_of(@top(), none, 1) }
 
 fn entries_of(node: Node, parent: Id?, level: Int) -> List<Placed> {
+  claim result.map(it => it.node.id()) == all_ids(node)
+  claim every placed in result {
+    if placed.node is :pool(pool) { has_pool(node, pool.id) }
+  }
+
   var entries: List<Placed> = [Placed { node, parent, level }]
   if node is :pool(pool) {
-    for child in pool.children { entries.append(entries_of(child, pool.id, level + 1)) }
+    for at, child in pool.children {
+      invariant entries.map(it => it.node.id())
+        == [pool.id] + pool.children[..at].flat_map(it => all_ids(it))
+      invariant every placed in entries {
+        if placed.node is :pool(inner) { has_pool(node, inner.id) }
+      }
+
+      entries.append(entries_of(child, pool.id, level + 1))
+    }
   }
 
   entries
 }
 
-pub fn Book.find(self, id: Id) -> Placed? { @entries().first_where(it => it.node.id() == id) }
+// This node, or one under it, is a pool with that id.
+pub spec fn has_pool(node: Node, id: Id) -> Bool {
+  node is :pool(pool) and (pool.id == id or any child in pool.children { has_pool(child, id) })
+}
+
+pub fn Book.find(self, id: Id) -> Placed? {
+  claim if result?.node is some(:pool(_)) { has_pool(@top(), id) }
+
+  @entries().first_where(it => it.node.id() == id)
+}
 
 // The names on the way down to a class or a pool, leaving out the top one.
 pub fn Book.path_to(self, id: Id) -> List<Text>? { path_under(@root, id) }
@@ -57,8 +81,17 @@ pub fn Book.destinations(self, id: Id) -> List<Id> {
   pools.filter(pool => pool != placed.parent and not inside.has(pool))
 }
 
+// No two classes have the same id, and the top has the one that's kept for it.
+pub spec fn is_sound(book: Book) -> Bool {
+  book.root.id == root_id
+    and every id: Id { classes_under(book.root).count(class => class.id == id) <= 1 }
+}
+
 // Says why the page can't work with this book, if it can't.
 pub fn Book.problem(self) -> Text? {
+  claim if result is none { is_sound(self) and all_ids(@top()).all_distinct(id => id) }
+
+  proof class_ids_are_listed(@top())
   entries = @entries()
   classes = @top().classes()
   if classes.size > max_classes { return "A book can hold up to {max_classes} classes." }
@@ -73,6 +106,8 @@ pub fn Book.problem(self) -> Text? {
 
 // The lowest ids that are free.
 fn Book.unused_ids(self, count: Int) -> List<Id> {
+  claim every id in result { not all_ids(@top()).has(id) }
+
   used = Set.of(@entries().map(it => it.node.id()))
   var ids = List<Id>()
   var id: Id = 0
@@ -111,14 +146,35 @@ pub fn Book.add_class(
   history: History,
   new_pools: [Text] = [],
 ) -> Id {
+  claim @root.id == old @root.id
+  claim every class in classes_under(old @root) { class.id != result }
+  claim every pool: Id {
+    if has_pool(old @top(), pool) { has_pool(@top(), pool) }
+  }
+
+  // It's in the book once, and so is all that was there before.
+  claim if has_pool(old @top(), parent) {
+    is_permutation(
+      classes_under(@root),
+      classes_under(old @root) + [Class { id: result, name, history }],
+    )
+  }
+
+  spec was = @top()
+  proof class_ids_are_listed(was)
   ids = @unused_ids(new_pools.size + 1)
   id = ids[new_pools.size]
   var node: Node = :class(Class { id, name, history })
   for at, pool_name in reverse new_pools {
+    invariant identical(classes_in(node), [Class { id, name, history }])
+
     node = :pool(Pool { id: ids[at], name: pool_name, children: [node] })
   }
 
-  @change_pool(parent, pool => pool.children.push(node))
+  _ = put_in(edit @root, node, parent, none)
+  proof copies_are_counted(was)
+  proof copies_are_counted(node)
+  proof copies_are_counted(@top())
   id
 }
 
@@ -128,7 +184,44 @@ pub fn Book.rename(edit self, id: Id, name: Str) {
 }
 
 pub fn Book.set_history(edit self, id: Id, history: History) {
-  change_child(edit @root, id, node => if edit node is :class(class) { class.history = history })
+  claim @root.id == old @root.id
+  claim every pool: Id { has_pool(@top(), pool) == has_pool(old @top(), pool) }
+  claim identical(
+    classes_under(@root),
+    classes_under(old @root).map(class => refilled(class, id, history)),
+  )
+
+  set_history_under(edit @root, id, history)
+}
+
+fn set_history_under(edit outer: Pool, id: Id, history: History) {
+  claim outer.id == old outer.id
+  claim every pool: Id {
+    has_pool(:pool(outer), pool) == has_pool(:pool(old outer), pool)
+  }
+
+  claim identical(
+    classes_under(outer),
+    classes_under(old outer).map(class => refilled(class, id, history)),
+  )
+
+  spec was = outer.children
+  for at in 0..outer.children.size {
+    invariant outer.id == old outer.id and outer.children.size == was.size
+    invariant every i in at..was.size { identical(outer.children[i], was[i]) }
+    invariant every i in 0..at { is_refilled(outer.children[i], was[i], id, history) }
+
+    match edit outer.children[at] {
+      :class(class) => if class.id == id { class.history = history }
+      :pool(pool) => set_history_under(edit pool, id, history)
+    }
+  }
+
+  proof refilled_by_child(outer.children, was, id, history)
+}
+
+pub spec fn refilled(class: Class, id: Id, history: History) -> Class {
+  if class.id == id { Class { ..class, history } } else { class }
 }
 
 pub fn Book.choose(edit self, id: Id, choice: Choice) {
@@ -234,6 +327,12 @@ fn take_out(edit outer: Pool, id: Id) -> Node? {
 }
 
 fn put_in(edit outer: Pool, node: Node, parent: Id, before: Id?) -> Bool {
+  claim result == has_pool(:pool(old outer), parent)
+  claim outer.id == old outer.id
+  claim every id: Id {
+    if has_pool(:pool(old outer), id) { has_pool(:pool(outer), id) }
+  }
+
   claim if result {
     every class: Class {
       copies_under(outer, class) == copies_under(old outer, class) + copies_in(node, class)
@@ -250,6 +349,7 @@ fn put_in(edit outer: Pool, node: Node, parent: Id, before: Id?) -> Bool {
 
   for at in 0..outer.children.size {
     invariant identical(outer, old outer)
+    invariant every child in outer.children[..at] { not has_pool(child, parent) }
 
     if edit outer.children[at] is :pool(pool) and put_in(edit pool, node, parent, before) {
       return true
