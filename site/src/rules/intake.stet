@@ -1,14 +1,30 @@
 // Bringing pasted classes into a book. Classes are told apart by name, so pasting one again, as
 // with a new year's figures, replaces it and doesn't count it twice.
 import unicode
-import ./book { Book, root_id }
+import ./book { Book, classes_under, has_pool, is_sound, refilled, root_id }
 import ./history { History }
 import ./outline { Class, Id, Pool }
 import ./paste { Pasted, read_paste }
 
-fn is_same_name(a: Str, b: Str) -> Bool { unicode.name_key(a) == unicode.name_key(b) }
+part proofs/intake
+
+fn is_same_name(a: Str, b: Str) -> Bool {
+  claim result == are_alike(a, b)
+
+  unicode.name_key(a) == unicode.name_key(b)
+}
+
+spec fn are_alike(a: Str, b: Str) -> Bool { key_of(a) == key_of(b) }
+
+// The result is optional so that a proof can use it inside a count (`stet doc PROVE-MORE.grows`).
+fn key_of(name: Str) -> Text? { unicode.name_key(name) }
 
 pub fn class_named(book: Book, name: Str) -> Class? {
+  claim match result {
+    some(class) => are_alike(class.name, name) and classes_under(book.root).count_of(class) > 0
+    none => count_named(classes_under(book.root), name) == 0
+  }
+
   book.top().classes().first_where(class => is_same_name(class.name, name))
 }
 
@@ -30,6 +46,10 @@ pub data BadName { reason: Text }
 
 // `name` is for figures that were pasted with no name above them.
 pub fn arrivals_of(pasted: [Pasted], name: Str) -> List<Arrival> {
+  claim if succeeds {
+    have_own_names(result) and identical(result.map(it => it.history), pasted.map(it => it.history))
+  }
+
   var arrivals = List<Arrival>()
   for block in pasted {
     var pools = block.path
@@ -45,28 +65,124 @@ pub fn arrivals_of(pasted: [Pasted], name: Str) -> List<Arrival> {
   arrivals
 }
 
+pub spec fn have_own_names(arrivals: [Arrival]) -> Bool {
+  every later in 0..arrivals.size {
+    every earlier in 0..later { not are_alike(arrivals[earlier].name, arrivals[later].name) }
+  }
+}
+
 // Returns the classes' ids. `into` takes the new ones that name no pool. If it has gone, as when
 // the example is cleared, the top of the book stands in for it.
 pub fn add_arrivals(edit book: Book, arrivals: [Arrival], into: Id) -> List<Id> {
+  // `Book.problem` and `arrivals_of` make sure of the first and the last of these. The other only
+  // leaves out a name that's too long to fit in memory.
+  spec is_fair = is_sound(old book)
+    and (every it in arrivals { key_of(it.name) returns _ })
+    and have_own_names(arrivals)
+  claim result.size == arrivals.size
+  claim if is_fair {
+    is_sound(book)
+      and (every at, arrival in arrivals { has_arrived(arrival, result[at], book, old book) })
+      and are_others_kept(arrivals, book, old book)
+  }
+
   // Ids are used again, so this is settled before a new pool can take the id of one that has gone.
   home = if book.find(into)?.node is some(:pool(_)) { into } else { root_id }
-  arrivals.map(arrival => add_arrival(edit book, arrival, home))
+  var ids = List<Id>()
+  for at, arrival in arrivals {
+    invariant ids.size == at
+    invariant if is_fair { is_sound(book) and has_pool(book.top(), home) }
+    invariant if is_fair { are_others_kept(arrivals[..at], book, old book) }
+    invariant if is_fair {
+      every done in 0..at { has_arrived(arrivals[done], ids[done], book, old book) }
+    }
+
+    invariant if is_fair {
+      every later in arrivals[at..] {
+        count_named(classes_under(book.root), later.name)
+          == count_named(classes_under(old book.root), later.name)
+      }
+    }
+
+    spec before = book
+    ids.push(add_arrival(edit book, arrival, home))
+    prove every other in 0..arrivals.size {
+      if is_fair and other != at {
+        is_untouched(arrivals[other], classes_under(book.root), classes_under(before.root))
+      }
+    } by {
+      prove not are_alike(arrival.name, arrivals[other].name)
+    }
+
+    prove if is_fair { has_arrived(arrival, ids[at], book, old book) }
+  }
+
+  ids
+}
+
+// The class is in the book with the pasted figures. It's there once, unless the book came from a
+// file that already had its name twice.
+pub spec fn has_arrived(arrival: Arrival, id: Id, now: Book, was: Book) -> Bool {
+  classes = classes_under(now.root)
+  count_named(classes, arrival.name) == max(count_named(classes_under(was.root), arrival.name), 1)
+    and count_holding(classes, arrival, id) == 1
+}
+
+spec fn count_holding(classes: [Class], arrival: Arrival, id: Id) -> Int {
+  classes.count(
+    class => class.id == id
+      and are_alike(class.name, arrival.name)
+      and identical(class.history, arrival.history)
+  )
+}
+
+// No class with any other name is added, lost, repeated or changed.
+pub spec fn are_others_kept(arrivals: [Arrival], now: Book, was: Book) -> Bool {
+  every class: Class {
+    (any arrival in arrivals { are_alike(arrival.name, class.name) })
+      or classes_under(now.root).count_of(class) == classes_under(was.root).count_of(class)
+  }
+}
+
+spec fn count_named(classes: [Class], name: Str) -> Int {
+  classes.count(class => are_alike(class.name, name))
 }
 
 // Returns the class's id. One that's replaced stays where the analyst had put it.
 fn add_arrival(edit book: Book, arrival: Arrival, into: Id) -> Id {
+  spec is_fair = is_sound(old book) and has_pool(old book.top(), into)
+  claim if is_fair { is_sound(book) and has_pool(book.top(), into) }
+  claim if is_fair { has_arrived(arrival, result, book, old book) }
+  claim if is_fair { are_others_kept([arrival], book, old book) }
+  claim if is_fair {
+    every other: Arrival {
+      are_alike(arrival.name, other.name)
+        or is_untouched(other, classes_under(book.root), classes_under(old book.root))
+    }
+  }
+
+  spec was = classes_under(book.root)
   if class_named(book, arrival.name) is some(existing) {
     book.set_history(existing.id, arrival.history)
+    proof if is_fair { after_replacing(was, existing, arrival) }
     return existing.id
   }
 
-  if arrival.pools.is_empty() { return book.add_class(into, arrival.name, arrival.history) }
-  (parent, new_pools) = follow(book.root, arrival.pools)
-  book.add_class(parent, arrival.name, arrival.history, new_pools: new_pools)
+  (parent, new_pools) = if arrival.pools.is_empty() {
+    (into, List<Text>())
+  } else {
+    follow(book.root, arrival.pools)
+  }
+
+  id = book.add_class(parent, arrival.name, arrival.history, new_pools: new_pools)
+  proof if is_fair { after_adding(classes_under(book.root), was, arrival, id) }
+  id
 }
 
 // Goes down through the pools with these names. Returns the last that's there, and the names left.
 fn follow(outer: Pool, names: [Text]) -> (Id, List<Text>) {
+  claim has_pool(:pool(outer), result.0)
+
   next = names.first() else return (outer.id, [])
   for child in outer.children {
     if child is :pool(pool) and is_same_name(pool.name, next) { return follow(pool, names[1..]) }
