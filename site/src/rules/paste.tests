@@ -59,3 +59,57 @@ test "a history that's written out reads back the same" (figures: List<(Offset, 
   for (row, column, total) in figures { history.totals[cell(2010 + row, column + 1)] = total }
   expect read(write_history(history)) == [history]
 }
+
+table Gap   | mark: Str {
+  blank     | ""
+  dash      | "-"
+  long_dash | "—"
+  question  | "?"
+  na        | "NA"
+  excel     | "#N/A"
+}
+
+table Separator | mark: Str {
+  tab           | "\t"
+  comma         | ","
+  semicolon     | ";"
+  space         | " "
+}
+
+type Typed = amount(u8) | zero | gap(Gap)
+
+test "a gap is never read as a figure, and never moves the figures after it" (
+  rows: [[Typed; 4]; 3],
+  separator: Separator,
+  figures: Figures,
+) {
+  var text = "2019{separator.mark}7"
+  var wanted: List<List<Int?>> = [[7]]
+  for row, cells in rows {
+    text.add("\n{2020 + row}")
+    var totals = List<Int?>()
+    for typed in cells {
+      (shown, amount): (Text, Int?) = match typed {
+        :amount(units) => ("{units}", Int(units))
+        :zero => ("0", 0)
+        // Spaces can't show where a blank is.
+        :gap(gap) => (if gap == :blank and separator == :space { "?" } else { gap.mark }, none)
+      }
+
+      text.add("{separator.mark}{shown}")
+      opening: Int? = if figures == :yearly and totals.size > 0 {
+        totals[totals.size - 1]
+      } else {
+        0
+      }
+
+      totals.push(
+        if amount is some(paid) and opening is some(before) { before + paid } else { none }
+      )
+    }
+
+    wanted.push(totals)
+  }
+
+  expect read(text, figures: figures) == [triangle(2019, wanted)]
+}

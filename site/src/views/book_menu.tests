@@ -53,3 +53,14 @@ test "a damaged save is reported" {
   tab.reload()
   expect tab.has_text(css("main > .alert"), "can't be read")
 }
+
+// The proofs take it that ids are distinct, and sums only fit because figures are limited.
+test "a file with an id twice, or a figure that's too large, is refused" {
+  (sound, damaged) =
+    each((`"id":2`, `"id":1`), (`"id":0`, `"id":9`), ("25000", "100000000000001"), ("25000", "-1"))
+  tab = open_book()
+  choose_file(tab, older_book.replace(sound, damaged))
+  expect tab.has_text(css(".toast"), "That isn't a book") and final_estimate(tab) == "2,170"
+  choose_file(tab, older_book)
+  expect final_estimate(tab) == "300"
+}

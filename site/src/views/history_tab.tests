@@ -1,5 +1,5 @@
 import test_tabs { BrowserTab, css }
-import ../page_helpers { open_book, pick }
+import ../page_helpers { final_estimate, open_book, pick }
 
 with test_tabs
 
@@ -30,4 +30,19 @@ test "a gap in one class is a gap in the pool, and borrowed growth is marked" {
   pick(tab, "Taxis")
   expect rows(tab)[3] == "Growth ×4.000 ×1.100†"
   expect tab.has_text(css(".source"), "borrowed from Whole book")
+}
+
+// In hundredths these sums are odd and above 2^53, so a JavaScript number couldn't hold them.
+test "the largest book adds up to the last hundredth" {
+  set_time_limit(2m)
+  figures = "2025 499999999999.99 999999999999.98\n2026 499999999999.99"
+  classes = List.filled_by(199, at => "Class {at}\n{figures}")
+  tab = open_book(classes.join("\n") + "\nLast\n2025 0.02 0.05\n2026 0.02")
+  tab.click("History")
+  pick(tab, "Whole book")
+  expect rows(tab)[..2] == [
+    "2025 99,499,999,999,998.03 198,999,999,999,996.07",
+    "2026 99,499,999,999,998.03 198,999,999,999,996.06",
+  ]
+  expect final_estimate(tab) == "99,499,999,999,998"
 }
