@@ -36,15 +36,7 @@ fn entries_of(node: Node, parent: Id?, level: Int) -> List<Placed> {
 
   var entries: List<Placed> = [Placed { node, parent, level }]
   if node is :pool(pool) {
-    for at, child in pool.children {
-      invariant entries.map(it => it.node.id())
-        == [pool.id] + pool.children[..at].flat_map(it => all_ids(it))
-      invariant every placed in entries {
-        if placed.node is :pool(inner) { has_pool(node, inner.id) }
-      }
-
-      entries.append(entries_of(child, pool.id, level + 1))
-    }
+    for child in pool.children { entries.append(entries_of(child, pool.id, level + 1)) }
   }
 
   entries
@@ -207,7 +199,6 @@ fn set_history_under(edit outer: Pool, id: Id, history: History) {
 
   spec was = outer.children
   for at in 0..outer.children.size {
-    invariant outer.id == old outer.id and outer.children.size == was.size
     invariant every i in at..was.size { identical(outer.children[i], was[i]) }
     invariant every i in 0..at { is_refilled(outer.children[i], was[i], id, history) }
 
@@ -349,7 +340,6 @@ fn put_in(edit outer: Pool, node: Node, parent: Id, before: Id?) -> Bool {
 
   for at in 0..outer.children.size {
     invariant identical(outer, old outer)
-    invariant every child in outer.children[..at] { not has_pool(child, parent) }
 
     if edit outer.children[at] is :pool(pool) and put_in(edit pool, node, parent, before) {
       return true

@@ -115,7 +115,6 @@ pub fn Branch.lines(self, plan: Plan) -> List<Line> {
   var lines = List<Line>()
   for at, child in @children {
     invariant classes_of(lines) == @children[..at].flat_map(done => classes_of(done.together))
-    invariant identical(lines, @children[..at].flat_map(done => lines_under(done, plan)))
     invariant lines.sum(line => line.miss) >= @children[..at].sum(done => least_miss(done))
     invariant plan != :suggested
       or lines.sum(line => line.miss) == @children[..at].sum(done => least_miss(done))

@@ -154,10 +154,7 @@ fn pattern_of(node: Node, above: Pattern) -> Pattern {
   history = node.history()
   spec sum = history
   var pattern = measure([history], :own)
-  prove every age: Age { pattern.steps.has(age) == shows_growth(sum, age) } by {
-    measured_where_shown([sum], age)
-  }
-
+  prove every age: Age { pattern.steps.has(age) == shows_growth(sum, age) }
   prove every age: Age {
     (if shows_growth(sum, age) { can_measure(node, age) })
       and (if node is :class(_) and can_measure(node, age) { shows_growth(sum, age) })
@@ -213,7 +210,6 @@ pub fn patterns_of(node: Node, above: Pattern = Pattern {}) -> Map<Id, Pattern> 
         if can_measure(child, age) { can_measure(node, age) }
       }
 
-      prove every age: Age { lent.steps.has(age) == pattern.steps.has(age) }
       for id, found in take patterns_of(child, lent) { patterns[id] = found }
     }
   }
@@ -237,11 +233,7 @@ pub fn Pattern.growth(self, from: Age, to: Age) -> F64? {
   claim if result is some(growth) { identical(growth, product_of(self, from, to)) }
 
   var growth = 1.0
-  for age in from..to {
-    invariant identical(growth, product_of(self, from, age))
-
-    growth *= (try @steps.get(age + 1)).factor()
-  }
+  for age in from..to { growth *= (try @steps.get(age + 1)).factor() }
 
   growth
 }

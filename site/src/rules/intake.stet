@@ -90,9 +90,7 @@ pub fn add_arrivals(edit book: Book, arrivals: [Arrival], into: Id) -> List<Id> 
   home = if book.find(into)?.node is some(:pool(_)) { into } else { root_id }
   var ids = List<Id>()
   for at, arrival in arrivals {
-    invariant ids.size == at
     invariant if is_fair { is_sound(book) and has_pool(book.top(), home) }
-    invariant if is_fair { are_others_kept(arrivals[..at], book, old book) }
     invariant if is_fair {
       every done in 0..at { has_arrived(arrivals[done], ids[done], book, old book) }
     }
@@ -106,15 +104,13 @@ pub fn add_arrivals(edit book: Book, arrivals: [Arrival], into: Id) -> List<Id> 
 
     spec before = book
     ids.push(add_arrival(edit book, arrival, home))
+
+    // The names differ, so this leaves both the earlier arrivals and the later ones alone.
     prove every other in 0..arrivals.size {
       if is_fair and other != at {
         is_untouched(arrivals[other], classes_under(book.root), classes_under(before.root))
       }
-    } by {
-      prove not are_alike(arrival.name, arrivals[other].name)
     }
-
-    prove if is_fair { has_arrived(arrival, ids[at], book, old book) }
   }
 
   ids

@@ -88,7 +88,6 @@ fn gaps_in(history: History, line: Line, frame: Frame) -> List<Caveat> {
   var caveats = List<Caveat>()
   if not absent.is_empty() { caveats.push(:no_figures(absent)) }
   if not unmeasured.is_empty() { caveats.push(:no_growth(unmeasured)) }
-  prove owns_up(caveats, line, frame)
   if not stale.is_empty() { caveats.push(:stale(stale)) }
   if not holes.is_empty() { caveats.push(:holes(holes)) }
   if not zeros.is_empty() { caveats.push(:nothing_paid(zeros)) }

@@ -4,7 +4,7 @@ import ./growth { Pattern, patterns_of }
 import ./history { History }
 import ./outline { Class, Id, Node, all_ids, classes_in }
 import ./projection { Frame, frame_of, is_unpaid_of, spans, unpaid_by_year }
-import ./trial { Trial, payments_in, payments_to_score, scores_alike, tests_alike }
+import ./trial { Trial, payments_in, payments_to_score, tests_alike }
 
 part proofs/study
 

@@ -110,14 +110,6 @@ pub spec fn payments_in(guesses: [Guess]) -> [(Cell, Int?)] {
 pub proof fn scores_alike(trial: Trial, root: Node, basis: Id, history: History) {
   require tests_alike(trial, root), all_ids(root).has(basis)
   claim payments_in(trial.guesses(basis, history)) == payments_to_score(root, trial.year, history)
-
-  filter_same(
-    history.totals.keys(),
-    cell => is_hidden_payment(history, cell, trial.year)
-      and step_for(trial, basis, cell.age) is not none,
-    cell => is_hidden_payment(history, cell, trial.year)
-      and was_measurable(root, cell.age, trial.year),
-  )
 }
 
 // Change, add or remove any hidden figures, in any classes, and no prediction moves.

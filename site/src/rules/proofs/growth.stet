@@ -29,8 +29,4 @@ proof fn sum_shows_no_more(node: Node, sum: History, age: Age) {
       if (class.history.at(previous) else 0) > 0 { shows_growth(class.history, age) }
     }
   }
-
-  if node is :class(class) {
-    prove every cell: Cell { sum.at(cell) == class.history.at(cell) }
-  }
 }

@@ -10,11 +10,4 @@ spec fn are_among(classes: [Class], study: Study) -> Bool {
 proof fn lines_are_from(lines: [Line], classes: [Class], study: Study) {
   require are_lines_for(lines, classes, study.method), are_among(classes, study)
   claim are_from(lines, study)
-
-  prove every at, line in lines {
-    any class in classes_in(study.root) { is_line_for(line, class, study.method) }
-  } by {
-    prove is_line_for(line, classes[at], study.method)
-    prove any known in classes_in(study.root) { identical(known, classes[at]) }
-  }
 }

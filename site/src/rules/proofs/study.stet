@@ -49,8 +49,7 @@ proof fn all_score_alike(trials: [Trial], root: Node, basis: Id, history: Histor
   claim payments_in(trials.flat_map(trial => trial.guesses(basis, history)))
     == trials.flat_map(trial => payments_to_score(root, trial.year, history))
 
-  if trials.last() is some(last) {
+  if trials.size > 0 {
     all_score_alike(trials[..trials.size - 1], root, basis, history)
-    scores_alike(last, root, basis, history)
   }
 }

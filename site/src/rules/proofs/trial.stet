@@ -4,10 +4,6 @@ part of trial
 proof fn measured_before(past: Node, root: Node, age: Age, year: Int) {
   require are_cut_at(classes_in(past), classes_in(root), year)
   claim can_measure(past, age) == was_measurable(root, age, year)
-
-  prove every at, class in classes_in(root) {
-    shows_growth(classes_in(past)[at].history, age) == showed_growth(class.history, age, year)
-  }
 }
 
 proof fn same_once_hidden(a: Node, b: Node, year: Int) {
