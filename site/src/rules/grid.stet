@@ -1,7 +1,7 @@
 // A history laid out as a triangle, and filled in to a rectangle where there's growth to do it by.
 import ./growth { Pattern }
 import ./history { Age, Cell, Cents, History, Year, all_know, sum_of, total_at }
-import ./outline { Node, total_of }
+import ./outline { Node, classes_in, total_of }
 import ./projection { Frame, grown, grown_total }
 import ./study { Method }
 
@@ -22,6 +22,12 @@ pub fn triangle_of(node: Node, method: Method) -> List<GridRow> {
   }
 
   claim is_laid_out(result, method.frame)
+  claim method.patterns.get(node.id()) is some(pattern) and every row in result {
+    histories = classes_in(node).map(class => class.history)
+    every (cell, entry) in row.entries {
+      is_entry_at(entry, cell, histories, method.frame, pattern)
+    }
+  }
 
   grid_of(node.classes().map(class => class.history), method.frame, method.patterns[node.id()])
 }

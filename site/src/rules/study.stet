@@ -101,6 +101,7 @@ pub fn study_of(root: Node, trial_count: TrialCount) -> Study? {
 // The estimate for the whole book. It has one line for each class in the outline, and no others.
 pub fn Study.estimate(self, plan: Plan) -> List<Line> {
   claim classes_of(result) == ids_in(@root)
+  claim identical(result, lines_under(@top, plan))
   claim is_estimate_of(result, @root, plan, @method)
 
   proof lines_follow_classes(@top, @root, plan, @method)
