@@ -278,11 +278,24 @@ pub fn Book.move(edit self, id: Id, parent: Id, before: Id?) -> Bool {
   claim every class: Class { copies_under(@root, class) == copies_under(old @root, class) }
   claim result or identical(self, old self)
 
+  // It isn't refused without cause.
+  claim if ids_under(old @root).has(id) and has_pool_outside(old @top(), parent, id) { result }
+
   var root = @root
   node = take_out(edit root, id) else return false
   if not put_in(edit root, node, parent, before) { return false }
   @root = root
   true
+}
+
+// There's a pool with the id `wanted`, on a way down that doesn't pass through `moved`.
+spec fn has_pool_outside(node: Node, wanted: Id, moved: Id) -> Bool {
+  claim if result { has_pool(node, wanted) }
+
+  node is :pool(pool)
+    and (pool.id == wanted or any child in pool.children {
+      child.id() != moved and has_pool_outside(child, wanted, moved)
+    })
 }
 
 spec fn copies_in(node: Node, wanted: Class) -> Int {
@@ -297,6 +310,11 @@ spec fn copies_under(pool: Pool, class: Class) -> Int {
 }
 
 fn take_out(edit outer: Pool, id: Id) -> Node? {
+  claim if ids_under(old outer).has(id) { result is not none }
+  claim every other: Id {
+    if has_pool_outside(:pool(old outer), other, id) { has_pool(:pool(outer), other) }
+  }
+
   claim if result is some(node) {
     every class: Class {
       copies_under(outer, class) + copies_in(node, class) == copies_under(old outer, class)

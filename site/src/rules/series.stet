@@ -10,6 +10,13 @@ import ./trial { Guess }
 pub data YearColumn { year: Int, separate: Int?, pooled: Int?, actual: Int? = none }
 
 pub fn unpaid_columns(report: Report, frame: Frame) -> List<YearColumn> {
+  claim result.size == frame.years().size
+  claim every at, column in result {
+    column.year == frame.first_year + at
+      and column.separate == unpaid_at(report.separate, at)
+      and column.pooled == unpaid_at(report.pooled, at)
+  }
+
   var columns = List<YearColumn>()
   for at, year in frame.years() {
     columns.push(YearColumn {
