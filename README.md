@@ -50,27 +50,67 @@ It opens on an invented example. Pick Landlords, move it to Liability, and see P
 
 ## The rules, and how they're kept
 
-The rules are in site/src/rules, which has no vars or views.
+The rules are in site/src/rules, which has no vars or views. Their lemmas are in its proofs/ folder.
 
-| Rule | Proved | Only tested |
-|-|-|-|
-| A parent's history is the exact sum of its children's. | At every cell and every level. The sum is missing just where a child's figure is. An empty pool doesn't count as a child. | That pasted text is read correctly, and that the triangle draws this sum. |
-| Every class enters the final estimate once. | The estimate has one line for each class in the outline, and no others, however the pools are set. A move loses, repeats and changes no class. | The amounts on those lines and their total, that a move is made and lands in the right place, the other edits, and that pasting a name again replaces its class. That ids are distinct is checked at every change and load. |
-| A trial never uses the payments that it hides. | Changing, adding or removing hidden figures, in any classes, changes no prediction. | That the year it hides is the latest, and that pooled and separate are scored on the same payments. |
-| Missing history is never treated as zero. | A gap stays a gap in a sum. Each pair of figures that's gathered for measuring growth is really there. No total is grown through an unmeasured step, a year with no figures gets no estimate, and an unknown payment isn't scored. | That blanks are read as gaps, that growth is worked out from those pairs and borrowed correctly, and that an incomplete total says so. |
+**A parent's history is the exact sum of its children's.**
 
-Where pasted classes land is only tested. Generated pastes are compared with a slow, plain version, to
-check that each class is in the book once, where the preview said, and that no other class moves or
-changes. They also check that classes which name their pools make the same outline together as one
-at a time, whichever pool is chosen.
+- Proved: this holds at every cell and every level, and the sum is missing just where a child's
+  figure is. An empty pool doesn't count as a child. The triangle has a place for every figure in
+  the book, and the figures that it gives as known are exactly this sum.
+- Only tested: that pasted text is read correctly.
 
-It's also proved that no way of pooling and splitting the outline has a smaller total miss than the
-suggestion, given each class's misses. That says nothing about next year. The proofs cover calls
-that return, and the one about trials relies on Stet's model of Maps.
+**Every class enters the final estimate once.**
 
-Chain ladder's arithmetic is only tested: by hand, against the published reserve for the RAA
-triangle, and against a slow, plain version on generated outlines with gaps. Page tests read back
-the figures, tables and charts.
+- Proved: however the pools are set, the estimate has one line for each class and no others. Each
+  line comes from that class's figures, with its own growth or that of the highest pooled pool that
+  it's in. The total counts each year of each line once, and each row of the final table has one
+  class's name, payments and line.
+- Proved: a move to any pool outside what's moved is made, and loses, repeats and changes no class.
+  Nor does ungrouping a pool, and deleting a class takes only that one. A paste leaves each of its
+  classes in the book once, with the pasted figures, and adds, loses or changes no class of another
+  name.
+- Checked at every change and load: that ids are distinct, which those proofs rely on. It's proved
+  that a book which passes the check has distinct ids. Names aren't checked at a load, so if a file
+  was edited by hand to have a name twice, a paste replaces one of the two and keeps the other.
+- Only tested: where moved, ungrouped and pasted classes land, which names count as the same, and
+  the other edits.
+
+**A trial never uses the payments that it hides.**
+
+- Proved: changing, adding or removing hidden figures, in any classes, changes no prediction. The
+  trials hide the book's latest year and, if asked, the one or two before it. Each miss adds up the
+  errors of their predictions and nothing else.
+- Proved: a class is scored on the same payments alone and in every pool. Those are all its hidden
+  payments that are known, at ages whose growth some class had shown by then. The two sides of each
+  comparison have the same classes.
+- Proved: no way of pooling and splitting the outline has a smaller total miss than the suggestion.
+  That says nothing about next year.
+- Only tested: the wording of a verdict, which classes fit badly, and where else they'd fit.
+
+**Missing history is never treated as zero.**
+
+- Proved: a gap stays a gap in a sum and in the triangle. Each step of growth adds up all the pairs of
+  figures that are really there, and no others. It's measured on a pool's classes only if their sum
+  can't measure it, and is borrowed from the pool above only if they can't either.
+- Proved: each year's latest total is grown by those steps. The year gets no estimate just when it has
+  no figures, needs an unmeasured step or would pass a trillion. Each such year is counted as left
+  out and is named in a caveat. It gets no bar in the chart of what's unpaid, and no difference is
+  given between totals that cover different years. An unknown payment isn't scored.
+- Only tested: that blanks are read as gaps, that an incomplete total is written with "+ ?", and the
+  other caveats.
+
+**Where the proofs stop.** They end at the values that the rules hand to the page. What the page
+draws, saves and downloads is only tested, and so are the payment curves and the trial's chart. They
+cover calls that return, and don't rule out an overflow. Growth is multiplied in floating point, and
+it's only tested that this comes within a rounding of the exact answer. The proof about hidden figures
+relies on Stet's model of Maps, and compares outlines that list their earlier figures in one order.
+
+**The tests** work chain ladder by hand, and check it against the published reserve for the RAA
+triangle. Slow, plain versions are compared with the estimates and trials of generated outlines with
+gaps, with series of edits, and with generated pastes. Those pastes check that each class lands where
+the preview said, that no other moves, and that classes which name their pools make the same outline
+together as one at a time. Page tests read back the figures, tables and charts, and the sums of a book
+of 200 classes with figures near a trillion.
 
     stet prove --thorough && stet test --thorough --scripts
 
@@ -81,7 +121,8 @@ the figures, tables and charts.
 - Columns are a year apart, and can't be dated after this year.
 - Each class's estimate for a year is rounded to a hundredth. The page shows whole units, unless every
   figure is under 100, so the amounts on screen may not quite add up.
-- A projected total of over a trillion counts as one that can't be estimated.
+- A projected total of over a trillion counts as one that can't be estimated. In a trial it's taken
+  as a trillion, so that the payment is still scored.
 - Classes need different names. A book holds 200 of them, in up to 12 levels.
 - A name line leaves out "Whole book", and its capitals don't matter. If two pools side by side have
   the same name, it means the first.
