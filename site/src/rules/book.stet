@@ -203,7 +203,7 @@ fn set_history_under(edit outer: Pool, id: Id, history: History) {
     invariant every i in 0..at { is_refilled(outer.children[i], was[i], id, history) }
 
     match edit outer.children[at] {
-      :class(class) => if class.id == id { class.history = history }
+      :class(class) => if class.id == id { class.history = copy history }
       :pool(pool) => set_history_under(edit pool, id, history)
     }
   }
