@@ -113,3 +113,8 @@ test "a gap is never read as a figure, and never moves the figures after it" (
 
   expect read(text, figures: figures) == [triangle(2019, wanted)]
 }
+
+test "a blank among figures that are lined up with spaces doesn't shift the rest" {
+  expect refusal("2023  100       300  400\n2024  100  200  300")
+    == "1: It seems to have a blank, which spaces can't mark. Write ? for a missing figure."
+}

@@ -75,3 +75,10 @@ test "a class's figures are edited in place" {
   tab.click("Save 1 class")
   expect final_estimate(tab) == "2,970" and outline_names(tab).size == 5
 }
+
+test "a figure that's deleted while editing is missing, and the rest keep their ages" {
+  tab = open_book()
+  change(tab, "Boats", "Edit figures…")
+  tab.type("Payment histories", tab.value("Payment histories").replace("300", ""))
+  expect tab.texts(css("dialog tbody tr")) == ["2024 50 ? 450", "2025 50 ?", "2026 100"]
+}
