@@ -118,3 +118,39 @@ test "a blank among figures that are lined up with spaces doesn't shift the rest
   expect refusal("2023  100       300  400\n2024  100  200  300")
     == "1: It seems to have a blank, which spaces can't mark. Write ? for a missing figure."
 }
+
+// The first year has every figure, so a reader could tell each one's age from its column.
+test "figures that are lined up with spaces are never read at another age" (
+  rows: [[u16?; 4]; 3],
+  is_flush_left: Bool,
+  has_symbol: Bool,
+) {
+  wanted: List<List<Int?>> = [[some(7), some(70), some(700), some(7000)]]
+    + rows.map(row => row.map(total => total.map(it => Int(it))))
+  var text = ""
+  for at, row in wanted {
+    cells = row.map(total => {
+      shown = total.map(it => if has_symbol { "£{it}" } else { "{it}" }) else ""
+      padding = " ".repeat(6 - shown.char_count())
+      if is_flush_left { shown + padding } else { padding + shown }
+    })
+
+    text.add("{2019 + at} {cells.join(" ")}\n")
+  }
+
+  has_hole =
+    rows.any(row => (row.find(none) else 4) < (row.find_last_where(it => it is not none) else 0))
+  if has_hole {
+    expect refusal(text).ends_with("Write ? for a missing figure.")
+  } else {
+    expect read(text) == [triangle(2019, wanted)]
+  }
+}
+
+test "any figure that's deleted from a written history is missing, and no other moves" {
+  var history = triangle(2022, [[11, 120, 1300, 1400], [21, none, 2300], [31, 320], [41]])
+  (place, total) = history.totals.map((at, cents) => (copy at, Int(cents)))[each(0..9)]
+  edited = write_history(history).replace(" {total / 100}", " ")
+  history.totals.swap_remove(place)
+  expect read(edited) == [history]
+}
