@@ -118,6 +118,9 @@ of 200 classes with figures near a trillion.
 
 - Amounts have up to two decimals, and are at most a trillion. With semicolons between cells, the
   decimal mark is a comma. A running total may fall, but not below zero.
+- Cells are parted by tabs, commas, semicolons, bars or spaces, and Edit figures uses bars. Spaces
+  can't mark a blank, so write `?` there. A blank that lines up with another row's figure is refused,
+  but any other goes unseen, and the figures after it move up.
 - Columns are a year apart, and can't be dated after this year.
 - Each class's estimate for a year is rounded to a hundredth. The page shows whole units, unless every
   figure is under 100, so the amounts on screen may not quite add up.

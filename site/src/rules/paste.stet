@@ -13,7 +13,11 @@ pub data Pasted { path: List<Text>, history: History }
 
 pub data Unreadable { line: Int, reason: Text }
 
-data Row { line: Int, cells: List<Text> }
+// If spaces part the cells, `spans` says where each one is on its line.
+data Row { line: Int, cells: List<Text>, spans: List<Span> }
+
+// The characters from `start` up to `end`.
+data Span { start: Int, end: Int }
 
 // A name, a heading and the rows under them. Only the rows are required.
 data Block {
@@ -43,6 +47,7 @@ fn separator_of(text: Str) -> csv.Separator {
     match bare[4..].trim().get(0) else continue {
       ',' => return ','
       ';' => return ';'
+      '|' => return '|'
       '0'..='9' | '-' | '?' | '$' => return ' '
       else => continue
     }
@@ -64,10 +69,29 @@ fn rows_of(text: Str, separator: csv.Separator) -> List<Row> {
     }
 
     while cells.last() is some("") { cells.pop() }
-    if not cells.is_empty() { rows.push(Row { line: index + 1, cells }) }
+    if cells.is_empty() { continue }
+    rows.push(Row {
+      line: index + 1,
+      cells,
+      spans: if separator == ' ' { spans_in(line) } else { [] },
+    })
   }
 
   rows
+}
+
+fn spans_in(line: Str) -> List<Span> {
+  var spans = List<Span>()
+  for at, character in line.char_list() {
+    if character.is_space() { continue }
+    if edit spans.last() is some(span) and span.end == at {
+      span.end += 1
+    } else {
+      spans.push(Span { start: at, end: at + 1 })
+    }
+  }
+
+  spans
 }
 
 fn cells_of(line: Str, separator: csv.Separator) -> List<Text> {
@@ -133,7 +157,13 @@ fn Block.add_heading(edit self, row: Row) {
 fn history_of(block: Block, format: Format) -> History {
   layout = block.heading?.layout else Layout.by_age
   var history = History {}
+  spans = block.rows.flat_map(((_, row)) => row.spans)
   for (year, row) in block.rows {
+    if row.skips_any(spans) {
+      reason = "It seems to have a blank, which spaces can't mark. Write ? for a missing figure."
+      fail Unreadable { line: row.line, reason }
+    }
+
     for column, text in row.cells[1..] {
       if gaps.has(text.lower_ascii()) { continue }
       add_figure(edit history, year, layout.age(column, year), text, format) catch BadFigure(bad) {
@@ -156,6 +186,15 @@ fn history_of(block: Block, format: Format) -> History {
   }
 
   history
+}
+
+// Whether one of these lies wholly above or below the space between two of the row's cells.
+fn Row.skips_any(self, others: [Span]) -> Bool {
+  for at in 1..@spans.size {
+    if others.any(it => @spans[at - 1].end < it.start and it.end < @spans[at].start) { return true }
+  }
+
+  false
 }
 
 data BadFigure { reason: Text }
@@ -197,17 +236,18 @@ fn add_figure(edit history: History, year: Year, age: Int, text: Str, format: Fo
   history.totals[cell] = total
 }
 
-// Running totals, in columns that are lined up with spaces, since a tab can't be typed in a field.
+// Running totals, in columns that are parted by bars. A tab can't be typed in a field, and spaces
+// wouldn't keep the place of a figure that's deleted.
 pub fn write_history(history: History) -> Text {
   latest = history.latest()
-  width = (history.totals.map((_, total) => plain_amount(total).size).max() else 0) + 2
+  width = history.totals.map((_, total) => plain_amount(total).size).max() else 0
   rows = latest.keys().sorted().map(year => {
     totals = List.filled_by(latest[year].0, column => {
       total = history.at(Cell { year, age: column + 1 })
       (total.map(cents => plain_amount(cents)) else "?").pad_start(width)
     })
 
-    "{year}{totals.join("")}"
+    "{year} | {totals.join(" | ")}"
   })
 
   rows.join("\n")

@@ -73,6 +73,7 @@ table Separator | mark: Str {
   tab           | "\t"
   comma         | ","
   semicolon     | ";"
+  bar           | "|"
   space         | " "
 }
 

@@ -70,7 +70,7 @@ test "a class's figures are edited in place" {
   tab = open_book()
   change(tab, "Boats", "Edit figures…")
   figures = tab.value("Payment histories")
-  expect figures == "2024   50  300  450\n2025   50  300\n2026  100"
+  expect figures == "2024 |  50 | 300 | 450\n2025 |  50 | 300\n2026 | 100"
   tab.type("Payment histories", figures.replace("100", "200"))
   tab.click("Save 1 class")
   expect final_estimate(tab) == "2,970" and outline_names(tab).size == 5
