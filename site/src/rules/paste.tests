@@ -155,3 +155,11 @@ test "any figure that's deleted from a written history is missing, and no other 
   history.totals.swap_remove(place)
   expect read(edited) == [history]
 }
+
+test "columns that aren't years of age aren't read as if they were" {
+  expect refusal("Year,Premium,12,24,36\n2025,5200,100,250\n2026,5400,200")
+    .starts_with("1: Start it with an accident year.")
+  expect refusal("Year,Q1,Q2,Q3\n2024,10,20,30").starts_with("1: Start it with an accident year.")
+  expect refusal("Vans\nYear,2025,2026\n2025,1,2\n2026,,3\nTaxis\n2025,4,5\n2026,,6")
+    == "5: The class above has calendar years as headings, so this one needs its own headings too."
+}
