@@ -163,3 +163,50 @@ test "columns that aren't years of age aren't read as if they were" {
   expect refusal("Vans\nYear,2025,2026\n2025,1,2\n2026,,3\nTaxis\n2025,4,5\n2026,,6")
     == "5: The class above has calendar years as headings, so this one needs its own headings too."
 }
+
+// `first` and `stride` number the columns. Each one covers `months`, or a calendar year if
+// that's 0.
+table Columns    | corner: Str           | prefix: Str | suffix: Str | first: Int | stride: Int | months: Int {
+  ages           | "Accident year"       | ""          | ""          | 1          | 1           | 12
+  from_zero      | "£m"                  | "Dev"       | ""          | 0          | 1           | 12
+  in_months      | "Months"              | ""          | "m"         | 12         | 12          | 12
+  calendar       | "AY"                  | "CY"        | ""          | 2019       | 1           | 0
+  halves         | "Year"                | "H"         | ""          | 1          | 1           | 6
+  quarters       | "Year"                | "Q"         | ""          | 1          | 1           | 3
+  named_quarters | "Development quarter" | ""          | ""          | 1          | 1           | 3
+  months_apart   | "Year"                | ""          | "m"         | 1          | 1           | 1
+  half_years     | "Year"                | ""          | ""          | 6          | 6           | 6
+}
+
+// What a column ahead of the payments might be headed.
+table Extra | heading: Str {
+  premium   | "Premium"
+  half_year | "6"
+  blank     | ""
+}
+
+test "a figure is read at the age that its heading gives, or else the paste is refused" {
+  (columns, separator) = (each(Columns.all), each(Separator.all))
+  extra = each([none] + Extra.all.map(it => some(it)))
+  is_heading_repeated = each(true, false)
+
+  // Between spaces, an extra heading with no number can't be told from the words in the corner.
+  if separator == :space and extra is some(:premium | :blank) { return }
+
+  numbers = List.filled_by(5, at => columns.first + at * columns.stride)
+  heading = [Text(columns.corner)]
+    + [extra].filter_map(it => it.map(found => Text(found.heading)))
+    + numbers.map(number => "{columns.prefix}{number}{columns.suffix}")
+  lead = if extra is none { "" } else { ",999" }
+  padding = if columns == :calendar { ",0" } else { "" }
+  rows = "2019{lead},10,20\n2020{lead}{padding},30\n".replace(",", separator.mark)
+  top = heading.join(separator.mark) + "\n"
+  text = "Vans\n{top}{rows}Taxis\n{if is_heading_repeated { top } else { "" }}{rows}"
+
+  is_yearly = columns.months == 12 or (columns == :calendar and is_heading_repeated)
+  if is_yearly and extra is none {
+    expect read(text) == List.filled(2, triangle(2019, [[10, 20], [30]]))
+  } else {
+    expect refusal(text) != "accepted"
+  }
+}
