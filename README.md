@@ -121,7 +121,10 @@ of 200 classes with figures near a trillion.
 - Cells are parted by tabs, commas, semicolons, bars or spaces, and Edit figures uses bars. Spaces
   can't mark a blank, so write `?` there. A blank that lines up with another row's figure is refused,
   but any other goes unseen, and the figures after it move up.
-- Columns are a year apart, and can't be dated after this year.
+- Columns are a year apart, and can't be dated after this year. Headings that name quarters, halves,
+  single months or weeks in English are refused. So is another column, such as Premium, though between
+  spaces its heading passes for part of "Accident year". A class under one with calendar years as its
+  headings needs headings of its own.
 - Each class's estimate for a year is rounded to a hundredth. The page shows whole units, unless every
   figure is under 100, so the amounts on screen may not quite add up.
 - A projected total of over a trillion counts as one that can't be estimated. In a trial it's taken

@@ -17,16 +17,27 @@ pub fn Layout.age(self, column: Int, accident_year: Int) -> Int {
 // quarters, would make "the latest year" mean something different, so it gives none.
 pub fn read_heading(cells: [Text]) -> Heading? {
   numbers = cells.map(number_in)
+  is_under_a_year = cells.any(names_part_of_year)
 
   // The corner usually holds words such as "Accident year", but it may have been left off.
-  corner = numbers.find_where(number => number is not none) else return none
-  heading_of(numbers[corner..]) else heading_of(numbers[corner + 1..])
+  heading_of(numbers, is_under_a_year) else heading_of(numbers[1..], is_under_a_year)
 }
 
-fn heading_of(numbers: [Int?]) -> Heading? {
+const parts_of_year = ["half", "quarter", "qtr", "month", "mth", "week"]
+const short_parts_of_year = ["h", "hy", "q", "m", "mo", "w", "wk"]
+
+// A letter only counts beside a number, as in "Q1", since a corner may well say "£m".
+fn names_part_of_year(cell: Str) -> Bool {
+  words = cell.lower_ascii().split_in(ascii_set_where(c => c is not 'a'..='z')).map(it => Text(it))
+  words.any(word => parts_of_year.has(word.trim_suffix("s")))
+    or (number_in(cell) is not none and words.any(word => short_parts_of_year.has(word)))
+}
+
+// `is_under_a_year` says that the numbers count something shorter, such as months.
+fn heading_of(numbers: [Int?], is_under_a_year: Bool) -> Heading? {
   first = try try numbers.first()
   (layout, stride) = match first {
-    0 | 1 => (Layout.by_age, 1)
+    0 | 1 if not is_under_a_year => (Layout.by_age, 1)
     3..=12 => (Layout.by_age, 12)
     1900..=2199 => (Layout.by_calendar(first), 1)
     else => return none
@@ -48,13 +59,15 @@ fn number_in(cell: Str) -> Int? {
 fn read(text: Str) -> Heading? { read_heading(text.split(',').list().map(it => Text(it))) }
 
 test read {
-  "Year,1,2,3"     => Heading { layout: :by_age, columns: 3 }
-  ",Dev 0,Dev 1"   => Heading { layout: :by_age, columns: 2 }
-  "12m,24m,36m"    => Heading { layout: :by_age, columns: 3 }
-  "Class 7,12,24"  => Heading { layout: :by_age, columns: 2 }
-  "AY,2021,2022"   => Heading { layout: :by_calendar(2021), columns: 2 }
-  "Year,3,6,9"     => none
-  "Year,24,36"     => none
-  "Year,1,2,4"     => none
-  "Year,1,2,Total" => none
+  "Year,1,2,3"         => Heading { layout: :by_age, columns: 3 }
+  ",Dev 0,Dev 1"       => Heading { layout: :by_age, columns: 2 }
+  "12m,24m,36m"        => Heading { layout: :by_age, columns: 3 }
+  "Class 7,12,24"      => Heading { layout: :by_age, columns: 2 }
+  "AY,2021,2022"       => Heading { layout: :by_calendar(2021), columns: 2 }
+  "Year,3,6,9"         => none
+  "Year,24,36"         => none
+  "Year,1,2,4"         => none
+  "Year,1,2,Total"     => none
+  "Year,6,12,24"       => none
+  "Year,Dev Q1,Dev Q2" => none
 }

@@ -101,10 +101,16 @@ fn cells_of(line: Str, separator: csv.Separator) -> List<Text> {
 
   // Spaces also part the words of a name, which is any line with fewer than two numbers.
   words = unicode.trim(line).words().list().map(word => Text(word))
-  is_name = words.count(word => word.bytes.any(c => c.is_digit())) < 2
-    and year_in(words.first() else "") is none
-  if is_name { [words.join(" ")] } else { words }
+  if words.count(has_digit) < 2 and year_in(words.first() else "") is none {
+    return [words.join(" ")]
+  }
+
+  // The words before the first number are one cell, such as a heading's "Accident year".
+  corner = max(words.find_where(has_digit) else panic("it has a number"), 1)
+  [words[..corner].join(" ")] + words[corner..]
 }
+
+fn has_digit(word: Str) -> Bool { word.bytes.any(c => c.is_digit()) }
 
 fn blocks_of(rows: [Row]) -> List<Block> {
   var blocks = List<Block>()
@@ -123,6 +129,15 @@ fn blocks_of(rows: [Row]) -> List<Block> {
     if blocks.is_empty() { blocks.push(Block { line: row.line }) }
     edit block = blocks[blocks.size - 1]
     if year is some(found) { block.add_row(found, row) } else { block.add_heading(row) }
+  }
+
+  // With no headings a class is read by age, which would shift one that shares calendar years.
+  for at in 1..blocks.size {
+    if blocks[at].heading is none and blocks[at - 1].heading?.layout is some(:by_calendar(_)) {
+      reason =
+        "The class above has calendar years as headings, so this one needs its own headings too."
+      fail Unreadable { line: blocks[at].line, reason }
+    }
   }
 
   blocks
@@ -150,7 +165,7 @@ fn Block.add_heading(edit self, row: Row) {
 
   @heading = read_heading(row.cells) else fail Unreadable {
     line: row.line,
-    reason: "Start it with an accident year. Or if it has headings, make them a year apart, as in 1, 2, 3 or 12, 24, 36.",
+    reason: "Start it with an accident year. Or if it has headings, make them a year apart, as in 1, 2, 3 or 12, 24, 36, and leave out any other column.",
   }
 }
 
