@@ -210,3 +210,13 @@ test "a figure is read at the age that its heading gives, or else the paste is r
     expect refusal(text) != "accepted"
   }
 }
+
+test "a row that's typed among pasted ones isn't taken for a class's name" {
+  expect refusal("Vans\n2023\t410\t700\n2024 455 790\n2025\t470")
+    == "3: Its figures aren't parted as the other rows' are, by tabs."
+}
+
+test "a name line may have a number in each of its parts" {
+  expect read_paste("Region 1 > Class 2\n2025 1 2", :running, 2027).map(it => it.path)
+    == [["Region 1", "Class 2"]]
+}
