@@ -220,3 +220,20 @@ test "a name line may have a number in each of its parts" {
   expect read_paste("Region 1 > Class 2\n2025 1 2", :running, 2027).map(it => it.path)
     == [["Region 1", "Class 2"]]
 }
+
+test "a row that's parted differently from the rest is refused, wherever it is" {
+  (usual, odd, place) = (each(Separator.all), each(Separator.all), each(0..3))
+  figures = each(["455", "790"], ["£455", "?"], ["NA", "790"], ["45O", "790"])
+  if odd == usual { return }
+  var rows = [0, 1, 2].map(at => "{2020 + at}{usual.mark}{410 + at}")
+  rows[place] = (["{2020 + place}"] + figures.map(it => Text(it))).join(odd.mark)
+  expect refusal("Vans\n{rows.join("\n")}") != "accepted"
+}
+
+test "a name with numbers is a name, whatever parts the figures" {
+  separator = each(Separator.all)
+  path =
+    each(["Zone 1", "Band 2"], ["Zone 1", "Vans 2 to 4"], ["Fleet 2020"], ["Fleet 1", "2020 Vans"])
+  pasted = read_paste("{path.join(" > ")}\n2025{separator.mark}1", :running, 2027)
+  expect pasted.map(it => it.path.join("/")) == [path.join("/")]
+}
