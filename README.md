@@ -118,9 +118,9 @@ of 200 classes with figures near a trillion.
 
 - Amounts have up to two decimals, and are at most a trillion. With semicolons between cells, the
   decimal mark is a comma. A running total may fall, but not below zero.
-- Cells are parted by tabs, commas, semicolons, bars or spaces, and Edit figures uses bars. Spaces
-  can't mark a blank, so write `?` there. A blank that lines up with another row's figure is refused,
-  but any other goes unseen, and the figures after it move up.
+- Cells are parted by tabs, commas, semicolons, bars or spaces, the same all through a paste. Edit
+  figures uses bars. Spaces can't mark a blank, so write `?` there. A blank that lines up with another
+  row's figure is refused, but any other goes unseen, and the figures after it move up.
 - Columns are a year apart, and can't be dated after this year. Headings that name quarters, halves,
   single months or weeks in English are refused. So is another column, such as Premium, though between
   spaces its heading passes for part of "Accident year". A class under one with calendar years as its

@@ -70,6 +70,11 @@ fn rows_of(text: Str, separator: csv.Separator) -> List<Row> {
 
     while cells.last() is some("") { cells.pop() }
     if cells.is_empty() { continue }
+    if is_whole_row(cells[0]) {
+      reason = "Its figures aren't parted as the other rows' are, by {name_of(separator)}."
+      fail Unreadable { line: index + 1, reason }
+    }
+
     rows.push(Row {
       line: index + 1,
       cells,
@@ -78,6 +83,27 @@ fn rows_of(text: Str, separator: csv.Separator) -> List<Row> {
   }
 
   rows
+}
+
+// A year and its figures, which some other separator has kept in one cell.
+fn is_whole_row(cell: Str) -> Bool {
+  spaced = cell.replace("\u{a0}", " ")
+  parts = spaced.split_in(ascii_set(" \t,;|"))
+  parts.size > 1 and year_in(parts[0]) is not none and parts[1..].all(is_like_figure)
+}
+
+// This takes in a mistyped figure, but not the "H1" of a name such as "2019 H1".
+fn is_like_figure(part: Str) -> Bool {
+  lower = part.lower_ascii()
+  gaps.has(lower) or (has_digit(lower) and lower[0] is not 'a'..='z')
+}
+
+table name_of(separator: csv.Separator) -> Str {
+  '\t' => "tabs"
+  ','  => "commas"
+  ';'  => "semicolons"
+  '|'  => "bars"
+  else => "spaces"
 }
 
 fn spans_in(line: Str) -> List<Span> {
@@ -99,9 +125,9 @@ fn cells_of(line: Str, separator: csv.Separator) -> List<Text> {
     return csv.rows(line, separator).flatten().map(cell => Text(unicode.trim(cell)))
   }
 
-  // Spaces also part the words of a name, which is any line with fewer than two numbers.
+  // Spaces also part the words of a name, which is any line with a ">" or fewer than two numbers.
   words = unicode.trim(line).words().list().map(word => Text(word))
-  if words.count(has_digit) < 2 and year_in(words.first() else "") is none {
+  if (words.has(">") or words.count(has_digit) < 2) and year_in(words.first() else "") is none {
     return [words.join(" ")]
   }
 

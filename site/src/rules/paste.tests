@@ -230,6 +230,11 @@ test "a row that's parted differently from the rest is refused, wherever it is" 
   expect refusal("Vans\n{rows.join("\n")}") != "accepted"
 }
 
+test "a name may start with a year" {
+  name = each("2019 H1", "2019 - Fleet", "2019 3.5t vans")
+  expect read_paste("{name}\n2025\t1", :running, 2027).map(it => it.path) == [[Text(name)]]
+}
+
 test "a name with numbers is a name, whatever parts the figures" {
   separator = each(Separator.all)
   path =
