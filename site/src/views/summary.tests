@@ -70,3 +70,7 @@ test "each grouping's meter is as long as its miss" {
     open_book().bounding_boxes(css(".preset-separate .meter span, .preset-pooled .meter span"))
   expect (meters[0].width / meters[1].width - 100.0 / 280.0).abs() < 0.01
 }
+
+test "a total says so too if it's every class that lacks the latest year" {
+  expect final_estimate(open_book("Vans\n2024 100 150 165\n2025 100 200\n2026 ?")) == "20 + ?"
+}
