@@ -8,7 +8,8 @@ pub type Cents = Int where it >= 0
 // No figure for a single class is above a trillion, which keeps every sum well within an Int.
 pub const max_total = 1_000_000_000_000_00
 
-pub type Year = Int where 1900 <= it <= 2199
+pub const max_year = 2199
+pub type Year = Int where 1900 <= it <= max_year
 pub type Age = Int where 1 <= it <= 300
 
 // A place in a history: the claims of one accident year, at an age. Age 1 is the year itself.

@@ -1,7 +1,7 @@
 // Chain ladder and its trials, worked out at every level of an outline.
 import ./branch { Branch, Line, Plan, classes_of, goes_together, lines_under }
 import ./growth { Pattern, patterns_of }
-import ./history { History }
+import ./history { History, max_year }
 import ./outline { Class, Id, Node, all_ids, classes_in }
 import ./projection { Frame, frame_of, is_unpaid_of, spans, unpaid_by_year }
 import ./trial { Trial, payments_in, payments_to_score, tests_alike }
@@ -103,6 +103,12 @@ pub fn Study.estimate(self, plan: Plan) -> List<Line> {
   claim classes_of(result) == ids_in(@root)
   claim identical(result, lines_under(@top, plan))
   claim is_estimate_of(result, @root, plan, @method)
+
+  // Each accident year up to the date of the estimate has a place, even if no class has figures for
+  // it. So it can be left out, but never passed over.
+  claim every line in result {
+    @method.frame.first_year + line.unpaid.size > min(@method.frame.latest_payments, max_year)
+  }
 
   proof lines_follow_classes(@top, @root, plan, @method)
   @top.lines(plan)
