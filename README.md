@@ -46,6 +46,8 @@ It opens on an invented example. Pick Landlords, move it to Liability, and see P
   that have figures. Failing that, a class or pool borrows the step from the pool above, even when
   it's estimated separately. The triangle marks both. A year that still can't be estimated is left
   out, and its total reads "1,234 + ?".
+- **Which accident years count?** All from the book's first to the year of its latest payments. A class
+  that had no claims in one of them, as in run-off, needs zeros there, or its total reads "+ ?".
 - **How far do claims run?** To the oldest age in the book. There's no tail beyond that.
 
 ## The rules, and how they're kept

@@ -1,9 +1,10 @@
 // The second half of chain ladder: growing each year's latest total to see what's still unpaid.
 import ./growth { Pattern, product_of }
-import ./history { Age, Cell, Cents, History, Year, is_latest, max_total }
+import ./history { Age, Cell, Cents, History, Year, is_latest, max_total, max_year }
 
 // The span of all the histories together. Every estimate covers the same accident years and runs
-// to the same age, so that they can be compared.
+// to the same age, so that they can be compared. The years go up to that of the latest payments,
+// since having no figures for one doesn't mean that it had no claims.
 pub data Frame { first_year: Year, last_year: Year, final_age: Age, latest_payments: Int }
 
 // Returns none if there are no figures at all.
@@ -12,14 +13,14 @@ pub fn frame_of(histories: [History]) -> Frame? {
   claim if result is some(frame) { spans(frame, histories) }
 
   cells = histories.flat_map(history => history.totals.keys())
-  years = cells.map(cell => cell.year)
+  latest_payments = try cells.map(cell => cell.paid_in()).max()
   Frame {
-    first_year: try years.min(),
-    last_year: try years.max(),
+    first_year: try cells.map(cell => cell.year).min(),
+    last_year: min(latest_payments, max_year),
     // With first-year figures alone, nothing is known of growth. That doesn't mean that there's
     // none.
     final_age: max(try cells.map(cell => cell.age).max(), 2),
-    latest_payments: try cells.map(cell => cell.paid_in()).max(),
+    latest_payments,
   }
 }
 
@@ -28,7 +29,7 @@ pub spec fn spans(frame: Frame, histories: [History]) -> Bool {
   cells = histories.flat_map(history => history.totals.keys())
   (every cell in cells { covers(frame, cell) })
     and (any cell in cells { cell.year == frame.first_year })
-    and (any cell in cells { cell.year == frame.last_year })
+    and frame.last_year == min(frame.latest_payments, max_year)
     and (any cell in cells { max(cell.age, 2) == frame.final_age })
     and (any cell in cells { cell.paid_in() == frame.latest_payments })
 }

@@ -6,11 +6,6 @@ pub view Caveats(postings: [Posting], frame: Frame) {
   <aside class="caveats" aria-labelledby="caveats-title">
     <h3 id="caveats-title">"Before you rely on it"</h3>
     <ul>
-      if frame.last_year < frame.latest_payments {
-        <li class="leaves-out">
-          "No class has figures for accidents in {words.span(frame.last_year + 1, frame.latest_payments)}, so the estimate covers {words.span(frame.first_year, frame.last_year)} only."
-        </li>
-      }
       for posting in postings key posting.line.class {
         for at, caveat in posting.caveats key at {
           <li class="of-class" class.leaves-out={caveat is :no_figures(_) | :no_growth(_)}>

@@ -34,8 +34,9 @@ test "each kind of gap is owned up to" {
 
 test "a recent year that every class lacks isn't passed over in silence" {
   tab = open_book("Vans\n2024 100 150 165\n2025 100 200\n2026")
-  expect tab.texts(css(".leaves-out"))
-    == ["No class has figures for accidents in 2026, so the estimate covers 2024–2025 only."]
+  expect tab.texts(css(".leaves-out")) == [
+    "Vans has no figures for 2026, which the estimate leaves out. If it had no claims then, enter zeros.",
+  ]
 }
 
 test "the download has the same figures, and a blank for a year that's left out" {

@@ -73,7 +73,7 @@ test "pasting on the page opens the dialog, and a file can be read into it" {
   expect tab.value("Payment histories") == "Buses\n2025\t1\t2"
   tab.add_file("ships.csv", "text/csv", "Ships\n2025,3,4".bytes)
   tab.type(css("dialog input[type=file]"), "ships.csv")
-  expect tab.texts(css("dialog tbody tr")) == ["2025 3 4"]
+  expect tab.texts(css("dialog tbody tr")) == ["2025 3 4", "2026 ?"]
 }
 
 test "a long path is previewed whole on a phone" {
