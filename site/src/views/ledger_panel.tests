@@ -48,3 +48,9 @@ test "the download has the same figures, and a blank for a year that's left out"
     "Taxis,Its own growth,20,0,1,0,",
   ]
 }
+
+test "what's been paid isn't shown as whole if some of it is missing" {
+  tab = open_book("Vans\n2025 100 150\n2026 100\nTaxis\n2025 10 20\nBoats\n2025 30\n2026 40")
+  expect tab.texts(css(".postings tbody tr:has(span) > :nth-child(3)"))
+    == ["250", "20 + ?", "70 + ?"]
+}
