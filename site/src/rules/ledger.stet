@@ -24,6 +24,11 @@ pub type Caveat =
 // `paid` adds up the latest known total of each accident year.
 pub data Posting { name: Text, line: Line, paid: Int, caveats: List<Caveat> }
 
+// How many accident years `paid` lacks some payments of.
+pub fn Posting.years_short(self) -> Int {
+  @caveats.sum(caveat => if caveat is :no_figures(years) | :stale(years) { years.size } else { 0 })
+}
+
 pub fn postings_of(study: Study) -> List<Posting> {
   // The lines are those of the final estimate, and each is under the class that it came from.
   claim identical(result.map(posting => posting.line), lines_under(study.top, :chosen))
@@ -112,6 +117,7 @@ pub fn ledger_csv(postings: [Posting], frame: Frame, group_of: fn(Line) -> Text)
   out.write_row(
     ["Class", "Estimated with", "Paid", "Unpaid", "Years left out"]
       + frame.years().map(year => "Unpaid for {year}")
+      + ["Years missing from Paid"]
   )
   for posting in postings {
     total = unpaid_of([posting.line])
@@ -120,6 +126,7 @@ pub fn ledger_csv(postings: [Posting], frame: Frame, group_of: fn(Line) -> Text)
     out.write_row(
       [posting.name, group_of(posting.line), plain_amount(posting.paid), unpaid, "{total.left_out}"]
         + by_year
+        + ["{posting.years_short()}"]
     )
   }
 

@@ -62,6 +62,7 @@ data Row is fields.Fields {
   group: Text,
   is_pooled: Bool,
   paid: Int,
+  is_paid_short: Bool,
   unpaid: Int,
   shown: Text,
 }
@@ -74,6 +75,7 @@ fn row_of(posting: Posting) -> Row {
     group: group_of(line),
     is_pooled: line.basis != line.class,
     paid: posting.paid,
+    is_paid_short: posting.years_short() > 0,
     unpaid: unpaid_of([line]).amount,
     shown: words.unpaid([line]),
   }
@@ -99,7 +101,7 @@ view Postings(postings: [Posting]) {
           } else {
             <span class="separate-ink">{row.group}</span>
           }
-          "paid" => "{words.amount(row.paid)}"
+          "paid" => "{words.amount(row.paid)}{if row.is_paid_short { " + ?" } else { "" }}"
           else => "{row.shown}"
         }
       }

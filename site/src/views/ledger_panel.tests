@@ -29,7 +29,8 @@ test "each kind of gap is owned up to" {
   ]
 
   // Figures as small as these are shown with their decimals.
-  expect rows(tab) == ["Vans Its own growth 45.00 20.00 + ?", "Taxis Its own growth 8.00 16.00 + ?"]
+  expect rows(tab)
+    == ["Vans Its own growth 45.00 + ? 20.00 + ?", "Taxis Its own growth 8.00 + ? 16.00 + ?"]
 }
 
 test "a recent year that every class lacks isn't passed over in silence" {
@@ -43,9 +44,9 @@ test "the download has the same figures, and a blank for a year that's left out"
   tab = open_book("=Vans\n2025 100 150\n2026 100.50\nTaxis\n2025 10 20")
   tab.click("Download CSV")
   expect tab.downloads()[0].text().trim_prefix("\u{feff}").lines() == [
-    "Class,Estimated with,Paid,Unpaid,Years left out,Unpaid for 2025,Unpaid for 2026",
-    `"'=Vans","Its own growth","250.50","50.25","0","0","50.25"`,
-    "Taxis,Its own growth,20,0,1,0,",
+    "Class,Estimated with,Paid,Unpaid,Years left out,Unpaid for 2025,Unpaid for 2026,Years missing from Paid",
+    `"'=Vans","Its own growth","250.50","50.25","0","0","50.25","0"`,
+    "Taxis,Its own growth,20,0,1,0,,1",
   ]
 }
 
