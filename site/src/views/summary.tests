@@ -74,3 +74,11 @@ test "each grouping's meter is as long as its miss" {
 test "a total says so too if it's every class that lacks the latest year" {
   expect final_estimate(open_book("Vans\n2024 100 150 165\n2025 100 200\n2026 ?")) == "20 + ?"
 }
+
+test "a year that two classes lack is one accident year" {
+  tab = open_book("Vans\n2025 100 150\n2026 100\nTaxis\n2025 10 20\nBoats\n2025 30 40")
+  expect tab.has_text(
+    css(".about"),
+    "The ? is 1 accident year that can't be estimated, in 2 classes.",
+  )
+}
