@@ -82,3 +82,14 @@ test "a year that two classes lack is one accident year" {
     "The ? is 1 accident year that can't be estimated, in 2 classes.",
   )
 }
+
+test "the summary counts the years that the caveats leave out, and the classes" {
+  (boats, years) = each(
+    ("2024 1 2 3\n2025 1 2", "1 accident year"),
+    ("2025 1 2\n2026 1", "2 accident years"),
+    ("2024 1 2 3", "2 accident years"),
+    ("2026 1", "3 accident years"),
+  )
+  tab = open_book("Vans\n2024 1 2 3\n2025 1 2\nBoats\n{boats}")
+  expect tab.has_text(css(".about"), "The ? is {years} that can't be estimated, in 2 classes.")
+}
