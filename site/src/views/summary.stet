@@ -1,7 +1,7 @@
 // The final estimate, beside the three ways of grouping the whole book.
 import ../desk
 import ../words
-import ../rules/branch { Plan, hidden_paid, miss_of, unpaid_of }
+import ../rules/branch { Plan, hidden_paid, miss_of }
 import ../rules/outline { Choice }
 import ../rules/report { share }
 import ../rules/study { Study, TrialCount }
@@ -16,7 +16,9 @@ pub view Summary(study: Study) {
   live lines = study.estimate(:chosen)
   live groups = @lines.chunks_by(line => line.basis).size
   live is_own_grouping = Preset.all.all(preset => study.estimate(preset.plan) != @lines)
-  live left_out = unpaid_of(@lines).left_out
+  live short_classes = @lines.count(line => line.unpaid.has(none))
+  live short_years = study.method.frame.years()
+    .count(year => @lines.any(line => line.unpaid[year - study.method.frame.first_year] is none))
 
   <section class="summary" aria-label="Summary">
     <div class="final">
@@ -24,8 +26,9 @@ pub view Summary(study: Study) {
       <p class="total" role="status">{words.unpaid(@lines)}</p>
       <p class="about">
         "{words.classes(@lines.size)} in {@groups.with_noun("group", "groups")}, at the end of {study.method.frame.latest_payments}."
-        if @left_out > 0 {
-          " The ? is {@left_out.with_noun("accident year", "accident years")} that can't be estimated."
+        if @short_years > 0 {
+          " The ? is {@short_years.with_noun("accident year", "accident years")} that can't be estimated"
+          if @short_classes > 1 { ", in {@short_classes} classes." } else { "." }
         }
       </p>
       if @is_own_grouping and @lines.any(line => not line.guesses.is_empty()) {
