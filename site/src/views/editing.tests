@@ -2,6 +2,7 @@ import test_tabs { BrowserTab, css, open_tab }
 import ../desk
 import ../page_helpers { final_estimate, open_book, outline_names, pick }
 import ../rules/book { Book }
+import ../rules/helpers { triangle }
 
 with test_tabs
 
@@ -46,4 +47,32 @@ test "of two classes with one name, editing the second doesn't overwrite the fir
   expect saved_book(tab) == before
   expect tab.texts(css("dialog .alert"))
     == ["The book has more than one class called Vans. Rename one of them first."]
+}
+
+type Meanwhile = nothing | moved | deleted | refigured
+
+test "an edit changes its own class as it was shown, or else nothing" {
+  (meanwhile, name_line, is_saved) = each(
+    (Meanwhile.nothing, "BOATS", true),
+    (Meanwhile.moved, "", true),
+    (Meanwhile.deleted, "", false),
+    (Meanwhile.refigured, "", false),
+    (Meanwhile.nothing, "Vans", false),
+    (Meanwhile.nothing, "Boat", false),
+    (Meanwhile.nothing, "Buses\n2026 1\nBoats", false),
+  )
+  tab = open_book()
+  start_editing(tab, 4)
+  var book = saved_book(tab)
+  match meanwhile {
+    :nothing => {}
+    :moved => _ = book.move(4, 1, none)
+    :deleted => book.remove(4)
+    :refigured => book.set_history(4, triangle(2026, [[7]]))
+  }
+
+  tab.store(:local, "book", desk.write_book(book))
+  try_saving(tab, "{name_line}\n2026 200")
+  if is_saved { book.set_history(4, triangle(2026, [[200]])) }
+  expect saved_book(tab) == book and tab.is_visible(css("dialog")) != is_saved
 }
