@@ -72,8 +72,8 @@ The rules are in site/src/rules, which has no vars or views. Their lemmas are in
   classes in the book once, with the pasted figures, and adds, loses or changes no class of another
   name.
 - Checked at every change and load: that ids are distinct, which those proofs rely on. It's proved
-  that a book which passes the check has distinct ids. Names aren't checked at a load, so if a file
-  was edited by hand to have a name twice, a paste replaces one of the two and keeps the other.
+  that a book which passes the check has distinct ids. A file that was edited by hand to have a name
+  twice still opens, but a paste or an edit of that name is refused until one is renamed.
 - Only tested: where moved, ungrouped and pasted classes land, which names count as the same, and
   the other edits.
 
@@ -132,6 +132,7 @@ of 200 classes with figures near a trillion.
 - A projected total of over a trillion counts as one that can't be estimated. In a trial it's taken
   as a trillion, so that the payment is still scored.
 - Classes need different names. A book holds 200 of them, in up to 12 levels.
+- Edit figures takes that class's figures alone, and is refused if another tab has changed the class.
 - A name line leaves out "Whole book", and its capitals don't matter. If two pools side by side have
   the same name, it means the first.
 - Once the example is cleared, the book is yours and is never offered for clearing, even if you paste

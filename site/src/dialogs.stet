@@ -4,12 +4,12 @@ import ./rules/book { root_id }
 import ./rules/outline { Class, Id }
 import ./rules/paste { Figures, write_history }
 
-// What's been entered in the dialog for pasting. `is_edit` says that it began as a class's figures.
+// What's been entered in the dialog for pasting. `edited` is the class whose figures it began as.
 pub data Draft {
   text: Text = "",
   name: Text = "",
   figures: Figures = :running,
-  is_edit: Bool = false,
+  edited: Class? = none,
 }
 
 pub type Dialog = paste(Draft) | rename(Id) | new_pool(parent: Id) | help
@@ -32,11 +32,11 @@ pub fn add_classes() { @showing = :paste(@unfinished) }
 pub fn add_pasted(text: Str) { @showing = :paste(Draft { text }) }
 
 pub fn edit_figures(class: Class) {
-  @showing = :paste(Draft { text: write_history(class.history), name: class.name, is_edit: true })
+  @showing = :paste(Draft { text: write_history(class.history), edited: class })
 }
 
 pub fn set_aside(draft: Draft) {
-  if not draft.is_edit { @unfinished = draft }
+  if draft.edited is none { @unfinished = draft }
   close()
 }
 

@@ -65,6 +65,39 @@ pub fn arrivals_of(pasted: [Pasted], name: Str) -> List<Arrival> {
   arrivals
 }
 
+// The new figures for a class that's being edited. `class` is as it was when the editing began.
+pub fn revision_of(class: Class, pasted: [Pasted], book: Book) -> Arrival {
+  claim if succeeds {
+    classes_under(book.root).has(class)
+      and result.name == class.name
+      and identical([result.history], pasted.map(it => it.history))
+  }
+
+  if not book.top().classes().has(class) {
+    reason = "Another tab has changed {class.name}. Copy any figures that you need, and start again."
+    fail BadName { reason }
+  }
+
+  if pasted.size != 1 or not is_same_name(pasted[0].path.last() else class.name, class.name) {
+    fail BadName { reason: "Only {class.name} goes here. For other classes, use Paste histories." }
+  }
+
+  Arrival { pools: [], name: class.name, history: pasted[0].history }
+}
+
+// A file that was edited by hand may have a name twice, and then a paste could mean either class.
+pub fn check_unambiguous(arrivals: [Arrival], book: Book) {
+  claim succeeds == every it in arrivals { count_named(classes_under(book.root), it.name) <= 1 }
+
+  classes = book.top().classes()
+  for arrival in arrivals {
+    if classes.count(class => is_same_name(class.name, arrival.name)) > 1 {
+      reason = "The book has more than one class called {arrival.name}. Rename one of them first."
+      fail BadName { reason }
+    }
+  }
+}
+
 pub spec fn have_own_names(arrivals: [Arrival]) -> Bool {
   every later in 0..arrivals.size {
     every earlier in 0..later { not are_alike(arrivals[earlier].name, arrivals[later].name) }
@@ -116,8 +149,8 @@ pub fn add_arrivals(edit book: Book, arrivals: [Arrival], into: Id) -> List<Id> 
   ids
 }
 
-// The class is in the book with the pasted figures. It's there once, unless the book came from a
-// file that already had its name twice.
+// The class is in the book with the pasted figures. It's there once, unless the book already had
+// its name twice, which `check_unambiguous` refuses.
 pub spec fn has_arrived(arrival: Arrival, id: Id, now: Book, was: Book) -> Bool {
   classes = classes_under(now.root)
   count_named(classes, arrival.name) == max(count_named(classes_under(was.root), arrival.name), 1)

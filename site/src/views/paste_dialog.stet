@@ -7,9 +7,9 @@ import ../desk
 import ../dialogs { Draft }
 import ../words
 import ../rules/book { Book, root_id }
-import ../rules/intake { Arrival, BadName, add_arrivals, arrivals_of }
+import ../rules/intake { Arrival, BadName, add_arrivals, arrivals_of, check_unambiguous, revision_of }
 import ../rules/outline { Id }
-import ../rules/paste { Figures, Unreadable, read_paste }
+import ../rules/paste { Figures, Pasted, Unreadable, read_paste }
 import ./preview { Preview }
 
 const sample = """
@@ -22,13 +22,23 @@ const sample = """
 
 type Reading = blank | refused(Text) | ready(List<Arrival>)
 
-fn read_draft(draft: Draft, this_year: Int) -> Reading {
+fn read_draft(draft: Draft, book: Book, this_year: Int) -> Reading {
   pasted = read_paste(draft.text, draft.figures, this_year) catch problem {
     return :refused("Line {problem.line}: {problem.reason}")
   }
 
   if pasted.is_empty() { return :blank }
-  :ready(arrivals_of(pasted, draft.name) catch problem { return :refused(problem.reason) })
+  :ready(arrivals_for(draft, pasted, book) catch problem { return :refused(problem.reason) })
+}
+
+fn arrivals_for(draft: Draft, pasted: [Pasted], book: Book) -> List<Arrival> {
+  arrivals: List<Arrival> = match draft.edited {
+    some(class) => [revision_of(class, pasted, book)]
+    none => arrivals_of(pasted, draft.name)
+  }
+
+  check_unambiguous(arrivals, book)
+  arrivals
 }
 
 pub view PasteDialog(first: Draft) {
@@ -37,11 +47,11 @@ pub view PasteDialog(first: Draft) {
   var clears_example = true
   var this_year = time.date(Clock.now()).year
 
-  live offers_clearing = desk.is_example and not first.is_edit
+  live offers_clearing = desk.is_example and first.edited is none
   live starts_afresh = @offers_clearing and @clears_example
   live base = if @starts_afresh { Book() } else { desk.current }
-  live reading = read_draft(@draft, @this_year)
-  live title = if first.is_edit { "Edit {first.name}" } else { "Add classes" }
+  live reading = read_draft(@draft, @base, @this_year)
+  live title = if first.edited is some(class) { "Edit {class.name}" } else { "Add classes" }
 
   fn save() {
     :ready(arrivals) = @reading else return
@@ -54,7 +64,7 @@ pub view PasteDialog(first: Draft) {
 
     if not is_saved { return }
     desk.select(if added is [only] { only } else if is_fresh { root_id } else { parent })
-    dialogs.set_aside(Draft { is_edit: first.is_edit })
+    dialogs.set_aside(Draft { edited: first.edited })
   }
 
   action load(file: File) {
@@ -99,7 +109,7 @@ pub view PasteDialog(first: Draft) {
               "After a missing payment, that accident year's later totals are unknown too."
             </p>
           }
-          if not first.is_edit {
+          if first.edited is none {
             <div class="pair-of-fields">
               <label>
                 "Name, if the paste has none" <input autocomplete="off" value={edit @draft.name}/>
