@@ -74,7 +74,8 @@ pub fn revision_of(class: Class, pasted: [Pasted], book: Book) -> Arrival {
   }
 
   if not book.top().classes().has(class) {
-    reason = "Another tab has changed {class.name}. Copy any figures that you need, and start again."
+    reason =
+      "Another tab has changed {class.name}. Copy any figures that you need, and start again."
     fail BadName { reason }
   }
 

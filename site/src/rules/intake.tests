@@ -64,3 +64,10 @@ test "the example agrees with another program, to within a few hundredths" {
   expect (unpaid_of(study.estimate(plan)).amount - unpaid).abs() <= 10
   expect (miss_of(study.estimate(plan)) - miss).abs() <= 10
 }
+
+test "a name that's typed with its pool means what it would on a name line" {
+  var book = Book()
+  paste_into(edit book, "Motor > Vans\n2025,1")
+  paste_into(edit book, "2025,1,2", name: "Motor > Vans")
+  expect outline_of(book) == ["1 Whole book", "2 Motor", "3 Vans"]
+}
