@@ -133,8 +133,9 @@ of 200 classes with figures near a trillion.
   as a trillion, so that the payment is still scored.
 - Classes need different names. A book holds 200 of them, in up to 12 levels.
 - Edit figures takes that class's figures alone, and is refused if another tab has changed the class.
-- A name line leaves out "Whole book", and its capitals don't matter. If two pools side by side have
-  the same name, it means the first.
+- A name line leaves out "Whole book", and its capitals and extra spaces don't matter. If two pools
+  side by side have the same name, it means the first. The paste's name field is read the same way,
+  and a new name can't have `>` in it.
 - Once the example is cleared, the book is yours and is never offered for clearing, even if you paste
   the example's own figures.
 - Undo goes back 100 steps, and is forgotten at a reload or when another tab changes the book.

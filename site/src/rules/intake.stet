@@ -4,20 +4,23 @@ import unicode
 import ./book { Book, classes_under, has_pool, is_sound, refilled, root_id }
 import ./history { History }
 import ./outline { Class, Id, Pool }
-import ./paste { Pasted, read_paste }
+import ./paste { Pasted, missing_name, path_in, read_paste }
 
 part proofs/intake
 
 fn is_same_name(a: Str, b: Str) -> Bool {
   claim result == are_alike(a, b)
 
-  unicode.name_key(a) == unicode.name_key(b)
+  plain_name(a) == plain_name(b)
 }
 
 spec fn are_alike(a: Str, b: Str) -> Bool { key_of(a) == key_of(b) }
 
 // The result is optional so that a proof can use it inside a count (`stet doc PROVE-MORE.grows`).
-fn key_of(name: Str) -> Text? { unicode.name_key(name) }
+fn key_of(name: Str) -> Text? { plain_name(name) }
+
+// Any run of spaces counts as one, since the page draws them alike.
+fn plain_name(name: Str) -> Text { unicode.name_key(unicode.words(name).join(" ")) }
 
 pub fn class_named(book: Book, name: Str) -> Class? {
   claim match result {
@@ -31,6 +34,10 @@ pub fn class_named(book: Book, name: Str) -> Class? {
 // Says what's wrong with a new name for a class or a pool, if anything is.
 pub fn name_problem(book: Book, id: Id, name: Str) -> Text? {
   if unicode.trim(name).is_empty() { return "Give it a name." }
+  if name.has('>') {
+    return "A name can't have “>”, which a paste puts between a pool and what's in it."
+  }
+
   is_class = book.find(id)?.node is some(:class(_))
   if is_class and class_named(book, name) is some(other) and other.id != id {
     return "There's already a class called {other.name}."
@@ -44,7 +51,7 @@ pub data Arrival { pools: List<Text>, name: Text, history: History }
 
 pub data BadName { reason: Text }
 
-// `name` is for figures that were pasted with no name above them.
+// `name` is for figures that were pasted with no name above them, and is read as a name line is.
 pub fn arrivals_of(pasted: [Pasted], name: Str) -> List<Arrival> {
   claim if succeeds {
     have_own_names(result) and identical(result.map(it => it.history), pasted.map(it => it.history))
@@ -52,9 +59,8 @@ pub fn arrivals_of(pasted: [Pasted], name: Str) -> List<Arrival> {
 
   var arrivals = List<Arrival>()
   for block in pasted {
-    var pools = block.path
-    found = pools.pop() else Text(unicode.trim(name))
-    if found.is_empty() { fail BadName { reason: "Give the class a name." } }
+    var pools = if block.path.is_empty() { typed_path(name) } else { block.path }
+    found = pools.pop() else panic("a path has a name")
     if arrivals.any(other => is_same_name(other.name, found)) {
       fail BadName { reason: "Two of these are called {found}. Give each class its own name." }
     }
@@ -63,6 +69,11 @@ pub fn arrivals_of(pasted: [Pasted], name: Str) -> List<Arrival> {
   }
 
   arrivals
+}
+
+fn typed_path(name: Str) -> List<Text> {
+  if unicode.trim(name).is_empty() { fail BadName { reason: "Give the class a name." } }
+  path_in(name) else fail BadName { reason: missing_name }
 }
 
 // The new figures for a class that's being edited. `class` is as it was when the editing began.
@@ -230,8 +241,8 @@ pub fn paths_after(arrivals: [Arrival], book: Book, into: Id) -> List<List<Text>
 
 // The doubts about each arrival, as it joins those before it and the classes that stay.
 pub fn doubts_about(arrivals: [Arrival], book: Book) -> List<List<Text>> {
-  replaced = Set.of(arrivals.map(it => unicode.name_key(it.name)))
-  staying = book.top().classes().filter(class => not replaced.has(unicode.name_key(class.name)))
+  replaced = Set.of(arrivals.map(it => plain_name(it.name)))
+  staying = book.top().classes().filter(class => not replaced.has(plain_name(class.name)))
   var others = staying.map(it => (it.name, it.history))
   var found = List<List<Text>>()
   for arrival in arrivals {

@@ -138,16 +138,20 @@ fn cells_of(line: Str, separator: csv.Separator) -> List<Text> {
 
 fn has_digit(word: Str) -> Bool { word.bytes.any(c => c.is_digit()) }
 
+pub const missing_name = "A name is missing beside “>”."
+
+// The names in a line such as "Motor > Vans", unless one is blank.
+pub fn path_in(line: Str) -> List<Text>? {
+  path = line.split('>').list().map(part => Text(unicode.trim(part)))
+  if path.has("") { none } else { path }
+}
+
 fn blocks_of(rows: [Row]) -> List<Block> {
   var blocks = List<Block>()
   for row in rows {
     year = year_in(row.cells[0])
     if year is none and row.cells.size == 1 {
-      path = row.cells[0].split('>').list().map(part => Text(unicode.trim(part)))
-      if path.has("") {
-        fail Unreadable { line: row.line, reason: "A name is missing beside “>”." }
-      }
-
+      path = path_in(row.cells[0]) else fail Unreadable { line: row.line, reason: missing_name }
       blocks.push(Block { line: row.line, path })
       continue
     }
