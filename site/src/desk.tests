@@ -1,19 +1,17 @@
 import test_tabs { BrowserTab, css, open_tab }
-import ./page_helpers { open_book, outline_names, pick }
+import ./page_helpers { book_of, open_book, outline_names, pick }
 
 with test_tabs
 
 // A tab that's asleep, or just slow, may act before it has heard of another's save.
 fn save_unheard(tab: BrowserTab) -> Text {
-  theirs = open_book("Ships\n2025 1 2\nTrams\n2025 3 4\nBuses\n2025 5 6\nJets\n2025 7 8")
-      .stored(:local, "book")
-    else panic("a book was saved")
+  theirs = write_book(book_of("Ships\n2025 1 2\nTrams\n2025 3 4\nBuses\n2025 5 6\nJets\n2025 7 8"))
   tab.store(:local, "book", theirs, is_heard: false)
   theirs
 }
 
 test "clearing the example doesn't clear what another tab has just saved over it" {
-  tab = open_tab("/", browser: "another")
+  tab = open_tab("/")
   tab.click("Paste histories")
   tab.paste("Payment histories", "Pets\n2025 1 2")
   theirs = save_unheard(tab)
@@ -22,4 +20,25 @@ test "clearing the example doesn't clear what another tab has just saved over it
   expect tab.has_text(css(".toast"), "Another tab has just changed the book")
   tab.click("Save 1 class")
   expect outline_names(tab) == ["Whole book", "Ships", "Trams", "Buses", "Jets", "Pets"]
+}
+
+type Deed = undo | redo | delete | regroup
+
+test "nothing that was decided on an old book is done to another tab's newer one" {
+  deed = each(Deed.all)
+  tab = open_book()
+  tab.click(css(".preset-pooled"))
+  if deed == :redo { tab.click("Undo") }
+  pick(tab, "Boats")
+  if deed == :delete { tab.click("Change Boats") }
+  theirs = save_unheard(tab)
+  tab.click(match deed {
+    :undo => "Undo"
+    :redo => "Redo"
+    :delete => "Delete class"
+    :regroup => css(".preset-separate")
+  })
+
+  expect tab.stored(:local, "book") == theirs and outline_names(tab)[1] == "Ships"
+  expect tab.count(css(".toast")) == 1 and tab.has_text(css(".toast"), "Another tab")
 }

@@ -20,12 +20,15 @@ pub const small_book = """
   2026 100
   """
 
-pub fn open_book(text: Str = small_book) -> BrowserTab {
+pub fn book_of(text: Str) -> Book {
   var book = Book()
   _ = add_arrivals(edit book, arrivals_of(read_paste(text, :running, 2027), ""), root_id)
+  book
+}
 
+pub fn open_book(text: Str = small_book) -> BrowserTab {
   tab = open_blank_tab()
-  tab.store(:local, "book", write_book(book))
+  tab.store(:local, "book", write_book(book_of(text)))
   tab.visit("/")
   tab
 }
