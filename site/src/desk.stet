@@ -42,9 +42,19 @@ pub fn write_book(book: Book) -> Text {
   json.encode_deep(book) catch _ { panic("a book's depth is limited") }
 }
 
-// Makes a change as one step of Undo. If the result is past a limit, it says so and returns false.
-pub fn change(make_change: fn(edit Book)) -> ignorable Bool {
+// Whether the book that's drawn is still the saved one. If not, whatever was asked for was meant
+// for a book that has gone, so this shows the new one and says so.
+fn is_up_to_date() -> Bool {
+  drawn = copy @current
   @saved.read_again()
+  if @current == drawn { return true }
+  toasts.show("Another tab has just changed the book. Look it over, and try again.", kind: :error)
+  false
+}
+
+// Makes a change as one step of Undo. If it can't be made, this says why and returns false.
+pub fn change(make_change: fn(edit Book)) -> ignorable Bool {
+  if not is_up_to_date() { return false }
   var next = copy @current
   make_change(edit next)
   if next.problem() is some(problem) {
@@ -68,11 +78,13 @@ pub live can_undo = @history.can_undo()
 pub live can_redo = @history.can_redo()
 
 pub fn step_back() {
+  if not is_up_to_date() { return }
   var earlier = copy @current
   if @history.undo(edit earlier) { @saved.set(earlier) }
 }
 
 pub fn step_forward() {
+  if not is_up_to_date() { return }
   var later = copy @current
   if @history.redo(edit later) { @saved.set(later) }
 }

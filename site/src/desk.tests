@@ -1,5 +1,5 @@
 import test_tabs { BrowserTab, css, open_tab }
-import ./page_helpers { book_of, open_book, outline_names, pick }
+import ./page_helpers { book_of, final_estimate, open_book, outline_names, pick }
 
 with test_tabs
 
@@ -41,4 +41,14 @@ test "nothing that was decided on an old book is done to another tab's newer one
 
   expect tab.stored(:local, "book") == theirs and outline_names(tab)[1] == "Ships"
   expect tab.count(css(".toast")) == 1 and tab.has_text(css(".toast"), "Another tab")
+}
+
+test "changes that can't be saved are kept on the page, and can be undone" {
+  tab = open_book()
+  tab.set_storage_full(true)
+  tab.click(css(".preset-pooled"))
+  tab.click(css(".preset-separate"))
+  tab.click("Undo")
+  expect final_estimate(tab) == "2,414" and tab.count(css(".toast")) == 0
+  expect tab.is_visible("Your changes couldn't be saved on this device.")
 }

@@ -12,7 +12,7 @@ pub view NodeMenu(node: Node) {
 
   fn remove() {
     placed = desk.current.find(@id) else return
-    desk.change(it => it.remove(placed.node.id()))
+    if not desk.change(it => it.remove(placed.node.id())) { return }
     desk.select(placed.parent else root_id)
     done = if placed.node is :class(_) { "Deleted" } else { "Ungrouped" }
     toasts.show("{done} {placed.node.name()}. Undo brings it back.")
