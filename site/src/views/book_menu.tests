@@ -64,3 +64,11 @@ test "a file with an id twice, or a figure that's too large, is refused" {
   choose_file(tab, older_book)
   expect final_estimate(tab) == "300"
 }
+
+test "one click on Load the example doesn't lose the analyst's book" {
+  tab = open_book()
+  tab.click("Book")
+  tab.click("Load the example")
+  tab.reload()
+  expect final_estimate(tab) == "2,170"
+}
