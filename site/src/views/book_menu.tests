@@ -72,3 +72,21 @@ test "one click on Load the example doesn't lose the analyst's book" {
   tab.reload()
   expect final_estimate(tab) == "2,170"
 }
+
+test "every way of replacing the analyst's book asks first, and can be declined" {
+  (way, is_agreed) = (each("Load the example", "Start an empty book", "a file"), each(false, true))
+  tab = open_book()
+  before = tab.stored(:local, "book")
+  if way == "a file" {
+    choose_file(tab, older_book)
+  } else {
+    tab.click("Book")
+    tab.click(way)
+  }
+
+  expect tab.stored(:local, "book") == before
+  tab.click(if is_agreed { "Replace" } else { "Cancel" })
+  expect (tab.stored(:local, "book") != before) == is_agreed
+  if is_agreed { tab.click("Undo") }
+  expect final_estimate(tab) == "2,170"
+}
