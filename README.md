@@ -138,7 +138,8 @@ of 200 classes with figures near a trillion.
   and a new name can't have `>` in it.
 - Once the example is cleared, the book is yours and is never offered for clearing, even if you paste
   the example's own figures.
-- Undo goes back 100 steps, and is forgotten at a reload or when another tab changes the book.
+- Undo goes back 100 steps, and is forgotten at a reload or when another tab changes the book. So
+  the Book menu asks before it replaces a book of your own.
 
 ## Stet's parts
 

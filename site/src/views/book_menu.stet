@@ -1,13 +1,29 @@
 // What can be done with the book as a whole.
 import icons { Icon }
 import uploads
+import widgets/dialog
 import widgets/floating
 import widgets/menus
 import widgets/toasts
 import ../desk
 import ../rules/book { Book, root_id }
 
-fn switch_to(next: Book, news: Str) {
+const warning = "This browser keeps one book, and Undo can only bring yours back until the page is reloaded or closed. To keep it, cancel and use Save to a file."
+
+action switch_to(next: Book, news: Text) {
+  queue if running
+
+  has_own_work = not desk.is_example and desk.figures is not none
+  if has_own_work {
+    is_agreed = await dialog.confirm(
+      "Replace your book?",
+      detail: warning,
+      accept: "Replace",
+      is_destructive: true,
+    )
+    if not is_agreed { return }
+  }
+
   if not desk.change(it => it = next) { return }
   desk.select(root_id)
   toasts.show("{news} Undo brings back what you had.")

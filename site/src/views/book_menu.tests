@@ -41,6 +41,7 @@ test "an empty book stays empty, and leads back to the example" {
   tab = open_book()
   tab.click("Book")
   tab.click("Start an empty book")
+  tab.click("Replace")
   tab.reload()
   expect tab.is_visible("No classes yet")
   tab.click("See the example")
@@ -62,6 +63,7 @@ test "a file with an id twice, or a figure that's too large, is refused" {
   choose_file(tab, older_book.replace(sound, damaged))
   expect tab.has_text(css(".toast"), "That isn't a book") and final_estimate(tab) == "2,170"
   choose_file(tab, older_book)
+  tab.click("Replace")
   expect final_estimate(tab) == "300"
 }
 
