@@ -38,3 +38,15 @@ test "with too little history, it says that there's nothing to test" {
   tab.click("Trial")
   expect tab.has_text(css(".empty"), "There's nothing to test.")
 }
+
+test "a year's predictions can be read with the keyboard alone" {
+  tab = open_book()
+  pick(tab, "Boats")
+  tab.click("Trial")
+  for _ in 0..4 {
+    if not tab.is_focused(css("[data-year='2025']")) { tab.press("tab") }
+  }
+
+  test_tabs.wait(1s)
+  expect tab.texts(css("[role=tooltip]")) == ["2025: separately 250, pooled 110, really paid 250"]
+}
