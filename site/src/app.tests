@@ -40,3 +40,13 @@ test "random use breaks nothing" {
   set_time_limit(2m)
   open_book().run_random_steps(120)
 }
+
+// The final table repeats the strip of groups, and a pool's verdict explains its warning sign.
+test "whatever only a tooltip tells can take the focus" {
+  tab = open_book()
+  for view in ["Estimates", "Trial", "History"] {
+    tab.click(view)
+    expect tab.count(css(".detail [data-tip]")) > 0
+    expect tab.count(css("[data-tip]:not(button, [tabindex='0'], .groups li, .overruled)")) == 0
+  }
+}
