@@ -5,7 +5,7 @@ text { fill: var(--muted-foreground); font-size: 10.5px; }
 .gridline { stroke: var(--border); }
 .gridline.zero { stroke: var(--input); }
 .target { fill: transparent; }
-.column:hover .target { fill: var(--secondary); opacity: 0.7; }
+.column:is(:hover, :focus-visible) .target { fill: var(--secondary); opacity: 0.7; }
 .separate { fill: var(--separate); background: var(--separate); }
 .pooled { fill: var(--pooled); background: var(--pooled); }
 .actual { stroke: var(--foreground); stroke-width: 2.5; stroke-linecap: round; background: var(--foreground); }
@@ -21,7 +21,7 @@ text { fill: var(--muted-foreground); font-size: 10.5px; }
 
 .curve { fill: none; stroke: var(--series); stroke-width: 1.8; stroke-linejoin: round; stroke-linecap: round; }
 .curve.whole { stroke-width: 3.5; stroke-dasharray: 7 6; }
-svg:has(.curve:hover) .curve:not(:hover) { opacity: 0.25; }
+svg:has(.curve:is(:hover, :focus-visible)) .curve:not(:hover, :focus-visible) { opacity: 0.25; }
 
 .legend { display: flex; flex-wrap: wrap; gap: 0 0.8rem; margin: 0; padding: 0; list-style: none; color: var(--muted-foreground); font-size: 0.8rem; }
 .legend li { display: flex; align-items: center; gap: 0.35rem; margin: 0; overflow-wrap: anywhere; }

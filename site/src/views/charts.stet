@@ -62,6 +62,7 @@ pub view YearBars(title: Str, columns: [YearColumn]) {
         <g
           class="column"
           role="img"
+          tabindex="0"
           aria-label={describe(column)}
           data-tip={describe(column)}
           data-year={column.year}
@@ -133,6 +134,7 @@ pub view PaymentCurves(curves: [Curve], final_age: Age) {
           class.whole={curve.is_pool}
           points={points_of(curve, @axis, final_age)}
           role="img"
+          tabindex="0"
           aria-label={describe_curve(curve)}
           data-tip={describe_curve(curve)}
         />

@@ -39,11 +39,11 @@ pub view HistoryTab(method: Method, node: Node) {
 
 view Growth(step: Step?) {
   if step is some(known) {
-    <td data-tip="{words.amount(known.to)} ÷ {words.amount(known.from)}">
+    <td tabindex="0" data-tip="{words.amount(known.to)} ÷ {words.amount(known.from)}">
       "×{known.factor().to_fixed(3)}{source_mark(known.source)}"
     </td>
   } else {
-    <td data-tip="Nothing in the book measures this step.">"?"</td>
+    <td tabindex="0" data-tip="Nothing in the book measures this step.">"?"</td>
   }
 }
 
