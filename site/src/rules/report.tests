@@ -15,6 +15,7 @@ test fit {
   100, 100  => :neutral
   1, 150    => :neutral
   300, 590  => :neutral
+  300, 601  => :poor
   100, 310  => :poor
   700, 600  => :erratic
   700, 1500 => :poor
