@@ -71,6 +71,11 @@ pub fn Report.is_close_call(self) -> Bool {
 // A poor fit misses by twice as much when pooled, and by a further fifth of what was paid. The
 // second test keeps a class from being blamed because its own guess was lucky.
 pub fn fit_of(alone: Line, pooled: Line) -> Fit {
+  claim (result == :poor)
+    == (alone.guesses.size > 0
+      and pooled.miss > 2 * alone.miss
+      and 5 * (pooled.miss - alone.miss) > alone.guesses.sum(guess => guess.actual).abs())
+
   if alone.guesses.is_empty() { return :untested }
   paid = hidden_paid([alone]).abs()
   if pooled.miss / 2 > alone.miss and pooled.miss - alone.miss > paid / 5 { return :poor }
