@@ -78,7 +78,8 @@ pub fn fit_of(alone: Line, pooled: Line) -> Fit {
 
   if alone.guesses.is_empty() { return :untested }
   paid = hidden_paid([alone]).abs()
-  if pooled.miss / 2 > alone.miss and pooled.miss - alone.miss > paid / 5 { return :poor }
+  extra = pooled.miss - alone.miss
+  if extra > alone.miss and extra > paid / 5 { return :poor }
   if min(alone.miss, pooled.miss) > paid / 2 { return :erratic }
   if pooled.miss < alone.miss { :helped } else { :neutral }
 }
