@@ -1,5 +1,5 @@
 // What the page says about each class and pool: how its two estimates compare, and what to do.
-import ./branch { Branch, Line, classes_of, hidden_paid, miss_of, unpaid_of }
+import ./branch { Branch, Line, classes_of, goes_together, hidden_paid, miss_of, unpaid_of }
 import ./outline { Choice, Class, Id, Node, all_ids, classes_in }
 import ./study { Study, are_lines_for, is_branch_of, is_line_for, lines_follow_classes }
 
@@ -71,10 +71,7 @@ pub fn Report.is_close_call(self) -> Bool {
 // A poor fit misses by twice as much when pooled, and by a further fifth of what was paid. The
 // second test keeps a class from being blamed because its own guess was lucky.
 pub fn fit_of(alone: Line, pooled: Line) -> Fit {
-  claim (result == :poor)
-    == (alone.guesses.size > 0
-      and pooled.miss > 2 * alone.miss
-      and 5 * (pooled.miss - alone.miss) > alone.guesses.sum(guess => guess.actual).abs())
+  claim (result == :poor) == fits_badly(alone, pooled)
 
   if alone.guesses.is_empty() { return :untested }
   paid = hidden_paid([alone]).abs()
@@ -82,6 +79,12 @@ pub fn fit_of(alone: Line, pooled: Line) -> Fit {
   if extra > alone.miss and extra > paid / 5 { return :poor }
   if min(alone.miss, pooled.miss) > paid / 2 { return :erratic }
   if pooled.miss < alone.miss { :helped } else { :neutral }
+}
+
+spec fn fits_badly(alone: Line, pooled: Line) -> Bool {
+  alone.guesses.size > 0
+    and pooled.miss > 2 * alone.miss
+    and 5 * (pooled.miss - alone.miss) > alone.guesses.sum(guess => guess.actual).abs()
 }
 
 fn advice_for(branch: Branch) -> Advice {
@@ -94,6 +97,7 @@ fn advice_for(branch: Branch) -> Advice {
 pub fn reports_of(study: Study) -> Map<Id, Report> {
   claim every id, report in result { report.id == id and compares_fairly(report, study) }
   claim every id in all_ids(study.root) { result.has(id) }
+  claim every _, report in result { is_report_under(report, study.top, none) }
 
   var reports = Map<Id, Report>()
   add_reports(edit reports, study.root, study.top, none, none, proof_only(study))
@@ -115,6 +119,35 @@ spec fn compares_fairly(report: Report, study: Study) -> Bool {
         and every line in report.pooled {
           line.class == report.id and line.basis == (report.parent else report.id)
         }
+    }
+}
+
+// The report is true of this branch or one under it, and names the highest pool that takes it in.
+spec fn is_report_under(report: Report, branch: Branch, taken_by: Id?) -> Bool {
+  taker = if taken_by is none and goes_together(branch, :chosen) {
+    some(branch.id)
+  } else {
+    taken_by
+  }
+
+  (report.taken_by == taken_by and is_true_of(report, branch))
+    or any child in branch.children { is_report_under(report, child, taker) }
+}
+
+// Its advice is what the suggested plan does, and it's called pooled just when the final estimate
+// would pool it.
+spec fn is_true_of(report: Report, branch: Branch) -> Bool {
+  report.id == branch.id
+    and report.split_miss == branch.split_miss
+    and report.is_whole == goes_together(branch, :chosen)
+    and match report.verdict {
+      :of_pool(:pool) => goes_together(branch, :suggested)
+      :of_pool(:split) => not goes_together(branch, :suggested)
+      :of_pool(:trivial) => branch.together.size < 2
+      :of_pool(:untested) => every line in branch.together { line.guesses.size == 0 }
+      :of_class(fit) => report.separate.first() is some(alone)
+        and report.pooled.first() is some(pooled)
+        and (fit == :poor) == fits_badly(alone, pooled)
     }
 }
 
@@ -142,6 +175,10 @@ fn add_reports(
   claim every id, report in reports { report.id == id and compares_fairly(report, study) }
   claim every id: Id {
     reports.has(id) == (old reports.has(id) or all_ids(node).has(id))
+  }
+
+  claim every id, report in reports {
+    identical(old reports.get(id), some(report)) or is_report_under(report, branch, taken_by)
   }
 
   proof lines_follow_classes(branch, node, :separate, study.method)
@@ -182,6 +219,10 @@ fn add_reports(
         == (old reports.has(id)
           or id == pool.id
           or any done in pool.children[..at] { all_ids(done).has(id) })
+    }
+
+    invariant every id, report in reports {
+      identical(old reports.get(id), some(report)) or is_report_under(report, branch, taken_by)
     }
 
     add_reports(edit reports, child, branch.children[at], branch, taker, study)
