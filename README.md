@@ -46,8 +46,11 @@ It opens on an invented example. Pick Landlords, move it to Liability, and see P
   that have figures. Failing that, a class or pool borrows the step from the pool above, even when
   it's estimated separately. The triangle marks both. A year that still can't be estimated is left
   out, and its total reads "1,234 + ?".
-- **Which accident years count?** All from the book's first to the year of its latest payments. A class
-  that had no claims in one of them, as in run-off, needs zeros there, or its total reads "+ ?".
+- **Which accident years count?** All from the first that has a figure to the year of the book's latest
+  payments. A class that had no claims in one of them, as in run-off, needs zeros there, or its total
+  reads "+ ?".
+- **What if a year's latest total is missing?** An older one is grown instead, so what was paid in
+  between counts as unpaid. A caveat says so, and Paid so far reads "+ ?", but the unpaid total doesn't.
 - **How far do claims run?** To the oldest age in the book. There's no tail beyond that.
 
 ## The rules, and how they're kept
@@ -75,7 +78,8 @@ The rules are in site/src/rules, which has no vars or views. Their lemmas are in
   that a book which passes the check has distinct ids. A file that was edited by hand to have a name
   twice still opens, but a paste or an edit of that name is refused until one is renamed.
 - Only tested: where moved, ungrouped and pasted classes land, which names count as the same, and
-  the other edits.
+  the other edits. Claims that are pasted under two names, or again as a pool's total, count twice.
+  The preview only warns of two classes with the very same figures.
 
 **A trial never uses the payments that it hides.**
 
@@ -86,20 +90,22 @@ The rules are in site/src/rules, which has no vars or views. Their lemmas are in
   payments that are known, at ages whose growth some class had shown by then. The two sides of each
   comparison have the same classes.
 - Proved: no way of pooling and splitting the outline has a smaller total miss than the suggestion.
-  That says nothing about next year.
-- Only tested: the wording of a verdict, which classes fit badly, and where else they'd fit.
+  That says nothing about next year. Advice to pool or to split is what the suggestion does there,
+  and a class fits badly just when it passes both thresholds above.
+- Only tested: the wording of a verdict, the other kinds of fit, and where else a class would fit.
 
 **Missing history is never treated as zero.**
 
 - Proved: a gap stays a gap in a sum and in the triangle. Each step of growth adds up all the pairs of
   figures that are really there, and no others. It's measured on a pool's classes only if their sum
   can't measure it, and is borrowed from the pool above only if they can't either.
-- Proved: each year's latest total is grown by those steps. The year gets no estimate just when it has
-  no figures, needs an unmeasured step or would pass a trillion. Each such year is counted as left
-  out and is named in a caveat. It gets no bar in the chart of what's unpaid, and no difference is
-  given between totals that cover different years. An unknown payment isn't scored.
-- Only tested: that blanks are read as gaps, that an incomplete total is written with "+ ?", and the
-  other caveats.
+- Proved: every accident year up to the date of the estimate has a place in it, even one that no
+  class has. Each year's latest total is grown by those steps. The year gets no estimate just when it
+  has no figures, needs an unmeasured step or would pass a trillion. Each such year is counted as
+  left out and is named in a caveat. It gets no bar in the chart of what's unpaid, and no difference
+  is given between totals that cover different years. An unknown payment isn't scored.
+- Only tested: that blanks are read as gaps, that an incomplete total, paid or unpaid, is written with
+  "+ ?", and the other caveats.
 
 **Where the proofs stop.** They end at the values that the rules hand to the page. What the page
 draws, saves and downloads is only tested, and so are the payment curves and the trial's chart. They
@@ -138,6 +144,12 @@ of 200 classes with figures near a trillion.
   and a new name can't have `>` in it.
 - Once the example is cleared, the book is yours and is never offered for clearing, even if you paste
   the example's own figures.
+- The example's note goes once you add a class or change one, though its other classes stay in the
+  estimate.
+- Text in a dialog isn't saved. A paste that's closed comes back until the next paste on the page or a
+  reload, and an edit that's closed is dropped.
+- If the saved book can't be read, the page says so and shows the example. The first change copies the
+  unreadable text to `book.unread` in the browser's storage, which the page doesn't offer.
 - Undo goes back 100 steps, and is forgotten at a reload or when another tab changes the book. So
   the Book menu asks before it replaces a book of your own.
 
