@@ -35,23 +35,28 @@ It opens on an invented example. Pick Landlords, move it to Liability, and see P
 4. **Read the final estimate** and its caveats, or download it. Every change can be undone, and the
    Book menu saves the whole outline to a file.
 
-## Questions that the brief leaves open
+## The method's rules
 
-- **How is a trial scored?** By the sum of each class's absolute errors in each accident year, so
-  that errors can't cancel. Scoring only a pool's total would sometimes give other advice. A branch
-  is pooled if that beats the best way of splitting it, and a tie is split.
-- **What fits badly?** A class that its pool's growth misses by over twice as much as its own does,
-  if the extra is also over a fifth of what it paid. Those thresholds are our own.
-- **What if growth can't be measured?** A pool whose sum has gaps at a step measures it on the classes
-  that have figures. Failing that, a class or pool borrows the step from the pool above, even when
-  it's estimated separately. The triangle marks both. A year that still can't be estimated is left
-  out, and its total reads "1,234 + ?".
-- **Which accident years count?** All from the first that has a figure to the year of the book's latest
-  payments. A class that had no claims in one of them, as in run-off, needs zeros there, or its total
-  reads "+ ?".
-- **What if a year's latest total is missing?** An older one is grown instead, so what was paid in
-  between counts as unpaid. A caveat says so, and Paid so far reads "+ ?", but the unpaid total doesn't.
-- **How far do claims run?** To the oldest age in the book. There's no tail beyond that.
+- **Scoring.** A trial is scored by the sum of each class's absolute errors in each accident year, so
+  that errors can't cancel. A branch is pooled if that beats the best way of splitting it, and a tie
+  is split.
+- **A bad fit.** A class fits badly if its pool's growth misses by over twice as much as its own does,
+  and the extra is also over a fifth of what it paid.
+- **Erratic.** A class is erratic only if its own growth and its pool's both miss by over half of what
+  it paid. If it fits badly too, the page says that instead.
+- **The move that's offered** to a class that fits badly is to the other pool that predicts it best.
+  The pools that it's already under don't count. None is offered unless that pool beats the class's
+  own growth, and misses by no more than half of what it paid.
+- **Borrowing.** A pool measures a step on its classes only if its sum can't measure that step at all.
+  Failing that, a class or pool borrows the step from the pool above, even when it's estimated
+  separately. The triangle marks both. A year that still can't be estimated is left out, and its total
+  reads "1,234 + ?".
+- **The accident years that count** are all from the first that has a figure to the year of the book's
+  latest payments. A class that had no claims in one of them, as in run-off, needs zeros there, or its
+  total reads "+ ?".
+- **A missing latest total.** An older one is grown instead, so what was paid in between counts as
+  unpaid. A caveat says so, and Paid so far reads "+ ?", but the unpaid total doesn't.
+- **No tail.** Claims run to the oldest age in the book, and no further.
 
 ## The rules, and how they're kept
 

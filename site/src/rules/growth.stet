@@ -6,7 +6,7 @@ part proofs/growth
 
 // Where a step was measured.
 // - `own` is the history of the class or pool itself.
-// - `members` is for a pool whose sum has a gap at that step. It's those of its classes that don't.
+// - `members` is for a pool whose sum can't measure the step at all. It's its classes' own figures.
 // - `borrowed` names the pool above, for a class or pool that can't measure the step at all.
 pub type Source = own | members | borrowed(Text)
 
