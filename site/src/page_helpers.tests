@@ -20,6 +20,9 @@ pub const small_book = """
   2026 100
   """
 
+// The same classes, with Boats in a pool of its own.
+pub const base_book = small_book.replace("Boats", "Marine > Boats")
+
 pub fn book_of(text: Str) -> Book {
   var book = Book()
   _ = add_arrivals(edit book, arrivals_of(read_paste(text, :running, 2027), ""), root_id)

@@ -1,5 +1,5 @@
 import test_tabs { BrowserTab, css }
-import ../page_helpers { open_book }
+import ../page_helpers { base_book, final_estimate, open_book, pick }
 
 with test_tabs
 
@@ -54,4 +54,27 @@ test "what's been paid isn't shown as whole if some of it is missing" {
   tab = open_book("Vans\n2025 100 150\n2026 100\nTaxis\n2025 10 20\nBoats\n2025 30\n2026 40")
   expect tab.texts(css(".postings tbody tr:has(span) > :nth-child(3)"))
     == ["250", "20 + ?", "70 + ?"]
+}
+
+test "what was paid in a year whose total is missing isn't called unpaid" {
+  tab = open_book(base_book.replace("2025 50 300", "2025 50 ?"))
+  expect final_estimate(tab) == "2,170"
+  expect tab.texts(css(".preset .amount")) == ["2,240", "2,170", "2,374"]
+  expect rows(tab)[2] == "Boats Its own growth 600 + ? 950"
+  expect tab.texts(css(".caveats .of-class")) == [
+    "Boats lacks its latest totals for 2025. Older ones are grown, and the payments in between are in neither Paid nor Unpaid.",
+  ]
+  tab.click("Download CSV")
+  expect tab.downloads()[0].text().lines()[3] == "Boats,Its own growth,600,950,0,0,150,800,1"
+  pick(tab, "Boats")
+  tab.click("History")
+  expect tab.texts(css(".triangle tbody tr"))[1] == "2025 50 ? 450"
+}
+
+test "a year that has reached the oldest age has nothing unpaid, though its total is missing" {
+  tab = open_book(base_book.replace("2024 100 200 220", "2024 100 200 ?"))
+  expect final_estimate(tab) == "2,250"
+  expect tab.texts(css(".preset .amount")) == ["2,310", "2,250", "2,604"]
+  tab.click("Download CSV")
+  expect tab.downloads()[0].text().lines()[1] == "Vans,Motor,650,450,0,0,50,400,1"
 }
