@@ -86,10 +86,14 @@ fn factor(book: Book, basis: Id, age: Int, hidden_from: Int) -> F64? {
 
 fn unpaid(book: Book, class: Class, basis: Id, year: Int) -> F64? {
   latest = try [1, 2, 3, 4].last_where(age => figure(class, year, age) is not none)
-  paid = F64(try figure(class, year, latest))
-  var total = paid
-  for age in latest + 1..=4 { total *= try factor(book, basis, age, 2027) }
-  total - paid
+  var total = F64(try figure(class, year, latest)), after_2026 = 0.0
+  for age in latest + 1..=4 {
+    next = total * try factor(book, basis, age, 2027)
+    if year + age - 1 > 2026 { after_2026 += next - total }
+    total = next
+  }
+
+  after_2026
 }
 
 fn misses(book: Book, class: Class, basis: Id, trials: Int) -> List<F64> {
@@ -117,7 +121,9 @@ test "estimates and trials agree with the plain version" (steps: Steps, trials: 
         wanted = unpaid(book, class, basis, 2023 + at)
         expect (found is none) == (wanted is none)
         if found is some(cents) and wanted is some(exact) {
-          expect (F64(cents) - exact).abs() < 0.51
+          // If the total for 2026 is missing, that's rounded as well as the final one.
+          roundings = if figure(class, 2023 + at, 4 - at) is none { 2.0 } else { 1.0 }
+          expect (F64(cents) - exact).abs() < 0.51 * roundings
         }
       }
 

@@ -61,11 +61,15 @@ pub fn grown(total: Cents, from: Age, to: Age, pattern: Pattern) -> Int? {
   if later > max_total { none } else { later }
 }
 
-// The total times each step's factor, to the nearest hundredth.
 pub spec fn grown_total(total: Cents, from: Age, to: Age, pattern: Pattern) -> Int? {
-  if any age in from..to { not pattern.steps.has(age + 1) } { return none }
-  nearest = (F64(total) * product_of(pattern, from, to)).round().to_int()
+  nearest = nearest_total(total, from, to, pattern)
   if nearest is some(later) and later <= max_total { nearest } else { none }
+}
+
+// The total times each step's factor, to the nearest hundredth.
+spec fn nearest_total(total: Cents, from: Int, to: Int, pattern: Pattern) -> Int? {
+  if any age in from..to { not pattern.steps.has(age + 1) } { return none }
+  (F64(total) * product_of(pattern, from, to)).round().to_int()
 }
 
 // What's unpaid for each of the frame's years, or none for a year that can't be estimated.
@@ -77,6 +81,14 @@ pub fn unpaid_by_year(history: History, pattern: Pattern, frame: Frame) -> List<
     estimate is none or any cell, _ in history.totals { cell.year == frame.first_year + at }
   }
 
+  // A year whose last payments were due by now has nothing left to pay, whichever totals it lacks.
+  claim every at, estimate in result {
+    is_over = frame.first_year + at + frame.final_age - 1 <= frame.latest_payments
+    if is_over and every cell, _ in history.totals { covers(frame, cell) } {
+      estimate is none or estimate == 0
+    }
+  }
+
   latest = history.latest()
   frame.years().map(year => {
     (age, total) = try latest.get(year)
@@ -84,7 +96,7 @@ pub fn unpaid_by_year(history: History, pattern: Pattern, frame: Frame) -> List<
   })
 }
 
-// Each year that has figures is estimated by what its latest total grows by, and no other year is.
+// Each year that has figures is estimated from its last known total, and no other year is.
 pub spec fn is_unpaid_of(
   estimates: [Int?],
   history: History,
@@ -97,13 +109,31 @@ pub spec fn is_unpaid_of(
     })
     and every cell, total in history.totals {
       if is_latest(history, cell) and covers(frame, cell) {
-        estimate = estimates[cell.year - frame.first_year]
-        match grown_total(total, cell.age, frame.final_age, pattern) {
-          some(later) => estimate is some(unpaid) and total + unpaid == later
-          none => estimate is none
-        }
+        is_still_to_pay(estimates[cell.year - frame.first_year], cell, total, pattern, frame)
       }
     }
+}
+
+// The estimate is what the total at `cell` grows by after the year of the book's latest payments.
+spec fn is_still_to_pay(
+  estimate: Int?,
+  cell: Cell,
+  total: Cents,
+  pattern: Pattern,
+  frame: Frame,
+) -> Bool {
+  in_the_end = grown_total(total, cell.age, frame.final_age, pattern) else return estimate is none
+  if cell.paid_in() == frame.latest_payments or cell.age == frame.final_age {
+    return estimate is some(unpaid) and total + unpaid == in_the_end
+  }
+
+  age_now = min(cell.age + frame.latest_payments - cell.paid_in(), frame.final_age)
+  if nearest_total(total, cell.age, age_now, pattern) is some(by_now)
+      and by_now <= in_the_end + max_total {
+    estimate is some(unpaid) and by_now + unpaid == in_the_end
+  } else {
+    estimate is none
+  }
 }
 
 // A sum of estimates, which keeps count of those that couldn't be made.

@@ -52,3 +52,22 @@ test "the frame spans every history" {
     == Frame { first_year: 2020, last_year: 2024, final_age: 3, latest_payments: 2024 }
   expect frame_of([]) is none
 }
+
+type Kept = Int where 1 <= it <= 4
+type Factor = Int where 1 <= it <= 5
+
+// Every year grows by the same factors, so what's really still to be paid is known.
+test "however many of its latest totals a year lacks, only its later payments are unpaid" (
+  factors: [Factor; 3],
+  kept: [Kept; 5],
+) {
+  var totals: List<Int> = [7]
+  for factor in factors { totals.push(totals[totals.size - 1] * factor) }
+  known: List<Int> = [4, 4, 3, 2, 1]
+  whole = class(1, "Whole", 2022, known.map(count => totals[..count].map(it => some(it))))
+  frame = frame_of([whole.history()]) else panic("it has figures")
+
+  rows = List.filled_by(5, at => totals[..min(known[at], kept[at])].map(it => some(it)))
+  expect unpaid_by_year(triangle(2022, rows), patterns_of(whole)[1], frame)
+    == known.map(count => some((totals[3] - totals[count - 1]) * 100))
+}
