@@ -54,8 +54,12 @@ It opens on an invented example. Pick Landlords, move it to Liability, and see P
 - **The accident years that count** are all from the first that has a figure to the year of the book's
   latest payments. A class that had no claims in one of them, as in run-off, needs zeros there, or its
   total reads "+ ?".
-- **A missing latest total.** An older one is grown instead, so what was paid in between counts as
-  unpaid. A caveat says so, and Paid so far reads "+ ?", but the unpaid total doesn't.
+- **Unpaid** is what's still to be paid after the year of the book's latest payments. If an accident
+  year's latest total is missing, its older total is grown twice, with the same growth: to the oldest
+  age, and to the end of that latest year, but not past the oldest age. Each is rounded to a hundredth,
+  and the difference is its unpaid. The payments in between are in neither Paid nor Unpaid, so a caveat
+  says so and Paid so far reads "+ ?". The total itself stays missing in every triangle and sum, and
+  never measures growth or scores a trial.
 - **No tail.** Claims run to the oldest age in the book, and no further.
 
 ## The rules, and how they're kept
@@ -105,10 +109,13 @@ The rules are in site/src/rules, which has no vars or views. Their lemmas are in
   figures that are really there, and no others. It's measured on a pool's classes only if their sum
   can't measure it, and is borrowed from the pool above only if they can't either.
 - Proved: every accident year up to the date of the estimate has a place in it, even one that no
-  class has. Each year's latest total is grown by those steps. The year gets no estimate just when it
-  has no figures, needs an unmeasured step or would pass a trillion. Each such year is counted as
+  class has. Each year's last known total is grown by those steps. The year gets no estimate just when
+  it has no figures, needs an unmeasured step or would pass a trillion. Each such year is counted as
   left out and is named in a caveat. It gets no bar in the chart of what's unpaid, and no difference
   is given between totals that cover different years. An unknown payment isn't scored.
+- Proved: only the growth after the year of the book's latest payments is unpaid, and an accident year
+  that has reached the oldest age by then has nothing unpaid, whichever totals it lacks. Paid so far
+  adds up known totals alone.
 - Only tested: that blanks are read as gaps, that an incomplete total, paid or unpaid, is written with
   "+ ?", and the other caveats.
 
@@ -141,7 +148,8 @@ of 200 classes with figures near a trillion.
 - Each class's estimate for a year is rounded to a hundredth. The page shows whole units, unless every
   figure is under 100, so the amounts on screen may not quite add up.
 - A projected total of over a trillion counts as one that can't be estimated. In a trial it's taken
-  as a trillion, so that the payment is still scored.
+  as a trillion, so that the payment is still scored. A missing latest total may be expected to be
+  higher, but its year is left out if it would then have over a trillion to recover.
 - Classes need different names. A book holds 200 of them, in up to 12 levels.
 - Edit figures takes that class's figures alone, and is refused if another tab has changed the class.
 - A name line leaves out "Whole book", and its capitals and extra spaces don't matter. If two pools

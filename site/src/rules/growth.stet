@@ -240,7 +240,11 @@ pub fn Pattern.growth(self, from: Age, to: Age) -> F64? {
 
 // The factors of the steps between two ages, multiplied from the youngest up.
 pub spec fn product_of(pattern: Pattern, from: Int, to: Int) -> F64 {
+  claim not (result < 0.0)
+
   if to <= from { return 1.0 }
   step = pattern.steps.get(to) else return 0.0
+  prove F64(step.to) >= 0.0 and F64(step.from) > 0.0
+  prove not (F64(step.to) / F64(step.from) < 0.0)
   product_of(pattern, from, to - 1) * (F64(step.to) / F64(step.from))
 }

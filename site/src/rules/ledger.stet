@@ -9,8 +9,8 @@ import ./projection { Frame }
 import ./study { Study, is_line_for }
 
 // Most of these list the accident years that they're about.
-// - `stale` years stop short of the book's latest year, so some of what's called unpaid has been
-//   paid.
+// - `stale` years stop short of the book's latest year. What they've paid since is in neither
+//   `paid` nor the estimate.
 // - `holes` are years with a gap before their latest figure.
 // - `nothing_paid` years stand at zero, which no growth can raise.
 pub type Caveat =

@@ -57,19 +57,29 @@ pub fn grown(total: Cents, from: Age, to: Age, pattern: Pattern) -> Int? {
 
   claim result == grown_total(total, from, to, pattern)
 
-  later = try (F64(total) * try pattern.growth(from, to)).round().to_int()
+  later = try expected_total(total, from, to, pattern)
   if later > max_total { none } else { later }
 }
 
-pub spec fn grown_total(total: Cents, from: Age, to: Age, pattern: Pattern) -> Int? {
-  nearest = nearest_total(total, from, to, pattern)
-  if nearest is some(later) and later <= max_total { nearest } else { none }
+fn expected_total(total: Cents, from: Age, to: Age, pattern: Pattern) -> Int? {
+  claim result == nearest_total(total, from, to, pattern)
+  claim if result is some(later) { later >= 0 }
+
+  if to <= from { return total }
+  (F64(total) * try pattern.growth(from, to)).round().to_int()
 }
 
 // The total times each step's factor, to the nearest hundredth.
 spec fn nearest_total(total: Cents, from: Int, to: Int, pattern: Pattern) -> Int? {
+  if to <= from { return total }
   if any age in from..to { not pattern.steps.has(age + 1) } { return none }
   (F64(total) * product_of(pattern, from, to)).round().to_int()
+}
+
+// The same, unless that's over a trillion.
+pub spec fn grown_total(total: Cents, from: Age, to: Age, pattern: Pattern) -> Int? {
+  nearest = nearest_total(total, from, to, pattern)
+  if nearest is some(later) and later <= max_total { nearest } else { none }
 }
 
 // What's unpaid for each of the frame's years, or none for a year that can't be estimated.
@@ -92,8 +102,30 @@ pub fn unpaid_by_year(history: History, pattern: Pattern, frame: Frame) -> List<
   latest = history.latest()
   frame.years().map(year => {
     (age, total) = try latest.get(year)
-    (try grown(total, age, frame.final_age, pattern)) - total
+    unpaid_from(Cell { year, age }, total, pattern, frame)
   })
+}
+
+// `cell` is the last one of its accident year whose total is known.
+fn unpaid_from(cell: Cell, total: Cents, pattern: Pattern, frame: Frame) -> Int? {
+  claim if covers(frame, cell) { is_still_to_pay(result, cell, total, pattern, frame) }
+
+  // If the latest total is there, all that it grows by is unpaid.
+  claim if covers(frame, cell) and cell.paid_in() == frame.latest_payments and total <= max_total {
+    match grown_total(total, cell.age, frame.final_age, pattern) {
+      some(later) => result is some(unpaid) and total + unpaid == later
+      none => result is none
+    }
+  }
+
+  in_the_end = try grown(total, cell.age, frame.final_age, pattern)
+
+  // The payments up to now have been made, even if nobody knows what they were.
+  age_now = min(frame.latest_payments - cell.year + 1, frame.final_age)
+  by_now = try expected_total(total, cell.age, age_now, pattern)
+
+  // Like any other estimate, this has to be within a trillion of zero, or their sum might not fit.
+  if by_now > in_the_end + max_total { none } else { in_the_end - by_now }
 }
 
 // Each year that has figures is estimated from its last known total, and no other year is.
@@ -123,10 +155,6 @@ spec fn is_still_to_pay(
   frame: Frame,
 ) -> Bool {
   in_the_end = grown_total(total, cell.age, frame.final_age, pattern) else return estimate is none
-  if cell.paid_in() == frame.latest_payments or cell.age == frame.final_age {
-    return estimate is some(unpaid) and total + unpaid == in_the_end
-  }
-
   age_now = min(cell.age + frame.latest_payments - cell.paid_in(), frame.final_age)
   if nearest_total(total, cell.age, age_now, pattern) is some(by_now)
       and by_now <= in_the_end + max_total {

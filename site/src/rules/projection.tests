@@ -1,5 +1,5 @@
 import ./growth { patterns_of }
-import ./helpers { class, triangle }
+import ./helpers { cell, class, triangle }
 import ./outline { Node }
 
 fn unpaid_alone(node: Node) -> List<Int?> {
@@ -44,6 +44,27 @@ test "a year that needs a step which nothing measures is left out" {
 test "growth that leads to an absurd amount gives no estimate" {
   expect unpaid_alone(class(1, "Vans", 2025, [[1, 900_000_000_000], [900_000_000_000]]))
     == [0, none]
+}
+
+// 0.01 grows to 0.015 by now and 0.0225 in the end. Rounding only their difference would give 0.01.
+test "an older total is rounded at each of the two ages that it's grown to" {
+  node = class(1, "Vans", 2024, [[100, 150, 225]])
+  frame = frame_of([node.history()]) else panic("it has figures")
+  expect unpaid_from(cell(2025, 1), 1, patterns_of(node)[1], frame) == 0
+}
+
+test "a missing total may be over a trillion, so long as the estimate is within one" {
+  (older, unpaid) = each(
+    (600_000_000_000, some(-600_000_000_000_00)),
+    (1_000_000_000_000, some(-1_000_000_000_000_00)),
+  )
+  expect unpaid_alone(class(1, "Vans", 2024, [[1, 2, 1], [older]]))[1] == unpaid
+  expect unpaid_alone(class(1, "Vans", 2024, [[1, 3, 1], [older]]))[1] is none
+}
+
+test "a year is left out if it needs an unmeasured step, even one that's in the past" {
+  expect unpaid_alone(class(1, "Vans", 2023, [[5], [none, 150, 165], [50]]))
+    == [none, 0, none, none]
 }
 
 test "the frame spans every history" {

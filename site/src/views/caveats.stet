@@ -28,7 +28,7 @@ fn sentence(caveat: Caveat) -> Text {
     :no_figures(years) => "has no figures for {words.runs(years)}, which the estimate leaves out. If it had no claims then, enter zeros."
     :no_growth(years) =>
       "can't be estimated for {words.runs(years)}, for lack of usable growth, so that's left out."
-    :stale(years) => "lacks its latest totals for {words.runs(years)}. Older ones are grown, so some of what's called unpaid may have been paid."
+    :stale(years) => "lacks its latest totals for {words.runs(years)}. Older ones are grown, and the payments in between are in neither Paid nor Unpaid."
     :holes(years) => "has gaps in {words.runs(years)}. Growth is measured without them."
     :nothing_paid(years) =>
       "has paid nothing yet for {words.runs(years)}, so chain ladder expects nothing more."

@@ -7,7 +7,7 @@ pub view HelpDialog() {
     <dl>
       <dt>"Chain ladder"</dt>
       <dd>
-        "Claims from one accident year go on being paid for years. If earlier years' totals grew by half between ages 1 and 2, the newest year's is expected to do the same, and so on up to the oldest age in the book. What that adds is the unpaid estimate."
+        "Claims from one accident year go on being paid for years. If earlier years' totals grew by half between ages 1 and 2, the newest year's is expected to do the same, and so on up to the oldest age in the book. What that adds after the year of the book's latest payments is the unpaid estimate."
       </dd>
       <dt>"Pooling"</dt>
       <dd>

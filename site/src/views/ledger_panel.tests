@@ -20,7 +20,7 @@ test "each kind of gap is owned up to" {
   tab = open_book("Vans\n2023 ? 10 20 30\n2024 ? 10\n2025 ? 0\n2026 5\nTaxis\n2025 ? 8")
   expect tab.texts(css(".caveats .of-class")) == [
     "Vans can't be estimated for 2026, for lack of usable growth, so that's left out.",
-    "Vans lacks its latest totals for 2024. Older ones are grown, so some of what's called unpaid may have been paid.",
+    "Vans lacks its latest totals for 2024. Older ones are grown, and the payments in between are in neither Paid nor Unpaid.",
     "Vans has gaps in 2023–2025. Growth is measured without them.",
     "Vans has paid nothing yet for 2025, so chain ladder expects nothing more.",
     "Taxis has no figures for 2023–2024, 2026, which the estimate leaves out. If it had no claims then, enter zeros.",
@@ -30,7 +30,7 @@ test "each kind of gap is owned up to" {
 
   // Figures as small as these are shown with their decimals.
   expect rows(tab)
-    == ["Vans Its own growth 45.00 + ? 20.00 + ?", "Taxis Its own growth 8.00 + ? 16.00 + ?"]
+    == ["Vans Its own growth 45.00 + ? 10.00 + ?", "Taxis Its own growth 8.00 + ? 16.00 + ?"]
 }
 
 test "a recent year that every class lacks isn't passed over in silence" {
