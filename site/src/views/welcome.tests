@@ -1,5 +1,10 @@
 import test_tabs { BrowserTab, css, open_tab }
+import ../desk
 import ../page_helpers { pick }
+import ../rules/book { Book, root_id }
+import ../rules/helpers { triangle }
+import ../rules/intake { class_named }
+import ../rules/outline { Class }
 
 with test_tabs
 
@@ -36,4 +41,61 @@ test "the note counts and names the classes that still have invented figures" {
   expect note(tab).starts_with("11 classes ")
   tab.click("Paste histories")
   expect not tab.is_visible("Clear the example first")
+}
+
+fn from_example(name: Str) -> Class {
+  class_named(desk.example, name) else panic("it's in the example")
+}
+
+type Deed = nothing | move | rename | delete | refigure | swap_figures | add_beside | add_copy
+
+// Returns the class's name if it still has its invented figures.
+fn apply(deed: Deed, class: Class, edit book: Book) -> Text? {
+  match deed {
+    :nothing => {}
+    :move => _ = book.move(class.id, root_id, none)
+    :rename => book.rename(class.id, "Old {class.name}")
+    :delete => book.remove(class.id)
+    :refigure => book.set_history(class.id, triangle(2026, [[7]]))
+    :swap_figures => book.set_history(class.id, from_example("Cargo").history)
+    :add_beside => _ = book.add_class(root_id, "New {class.name}", triangle(2026, [[7]]))
+    :add_copy => _ = book.add_class(root_id, "New {class.name}", class.history)
+  }
+
+  if deed is :delete | :refigure | :swap_figures { return none }
+  book.find(class.id).map(it => "{it.node.name()}")
+}
+
+test "whatever is done to the example, the note tells of just the invented figures that are left" {
+  set_time_limit(2m)
+  (vans, homes) = (from_example("Vans"), from_example("Homes"))
+  var start = copy desk.example
+  for class in desk.example.top().classes() {
+    if class != vans and class != homes { start.remove(class.id) }
+  }
+
+  tab = open_tab("/")
+  first = each(Deed.all)
+  for second in Deed.all {
+    var book = copy start
+    left = [apply(first, vans, edit book), apply(second, homes, edit book)].filter_map(it => it)
+    tab.store(:local, "book", desk.write_book(book))
+    if left.is_empty() {
+      expect note(tab) == ""
+    } else if [first, second].all(it => it is :nothing | :move | :delete) {
+      expect note(tab).starts_with("These figures are invented.")
+    } else {
+      (count, some(names)) = note(tab).cut_text(" invented figures, which are in the estimate: ")
+        else panic("the note names no class: {note(tab)}")
+      expect count == if left.size == 1 { "1 class has" } else { "2 classes have" }
+      expect names.trim_suffix(".").split_text(", ").map(it => "{it}").sorted() == left.sorted()
+    }
+  }
+}
+
+test "a book that was begun empty has no note, even with the example's own figures" {
+  tab = open_tab("/")
+  expect tab.is_visible("Example")
+  tab.store(:local, "book", desk.write_book(Book { ..desk.example, is_own: true }))
+  expect not tab.is_visible("Example")
 }
