@@ -157,8 +157,10 @@ of 200 classes with figures near a trillion.
   and a new name can't have `>` in it.
 - Once the example is cleared, the book is yours and is never offered for clearing, even if you paste
   the example's own figures.
-- The example's note goes once you add a class or change one, though its other classes stay in the
-  estimate.
+- The example's note stays while any class that came with it still has its invented figures, even if
+  moved or renamed. Once you add, rename or edit a class, the note counts and names those that remain,
+  and says that they're in the estimate, and "Clear the example first" is no longer offered. Changing
+  one figure takes a class off that list. A book that was cleared or begun empty has no note.
 - Text in a dialog isn't saved. A paste that's closed comes back until the next paste on the page or a
   reload, and an edit that's closed is dropped.
 - If the saved book can't be read, the page says so and shows the example. The first change copies the

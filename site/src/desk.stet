@@ -33,6 +33,12 @@ pub live is_example = not @current.is_own
   and @figures is not none
   and @current.top().classes().all(it => example_classes.has(it))
 
+// The classes that came with the example and still have its figures, under the names they have now.
+pub live invented = @current.top().classes().filter(class => {
+  not @current.is_own
+    and example_classes.any(it => it.id == class.id and it.history == class.history)
+})
+
 pub fn read_book(text: Str) -> Book? {
   found = try json.try_decode<Book>(text)
   if found.problem() is none { found } else { none }

@@ -1,4 +1,4 @@
-// What the page says before the analyst has classes of their own.
+// What the page says while the book is empty, or still has some of the example's figures.
 import ../desk
 import ../dialogs
 import ./book_menu { load_example }
@@ -10,11 +10,17 @@ pub view ExampleNote() {
   <p class="example-note">
     <span class="badge warning">"Example"</span>
     <span>
-      "These figures are invented. "
-      if @is_misfiled {
-        "Landlords is in the wrong pool: move it, and watch the advice change."
+      if desk.is_example {
+        "These figures are invented. "
+        if @is_misfiled {
+          "Landlords is in the wrong pool: move it, and watch the advice change."
+        } else {
+          "Paste your own histories to replace them."
+        }
       } else {
-        "Paste your own histories to replace them."
+        count = desk.invented.size.with_noun("class has", "classes have")
+        names = desk.invented.map(it => it.name).join(", ")
+        "{count} invented figures, which are in the estimate: {names}."
       }
     </span>
   </p>
