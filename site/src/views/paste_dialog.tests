@@ -1,5 +1,5 @@
 import test_tabs { BrowserTab, css, open_tab, role }
-import ../page_helpers { final_estimate, open_book, outline_names, pick, small_book }
+import ../page_helpers { base_book, final_estimate, open_book, outline_names, pick, small_book }
 
 with test_tabs
 
@@ -90,4 +90,31 @@ test "a paste of too many classes is refused whole" {
   expect tab.is_visible("A book can hold up to 200 classes.")
   tab.click("Cancel")
   expect outline_names(tab).size == 5
+}
+
+test "a pool's total that's pasted as a class gets a warning, and can still be saved" {
+  tab = open_book(base_book)
+  enter(tab, "Motor > Total\n2024 200 500 580\n2025 200 500\n2026 601")
+  expect tab.count(css(".arrival")) == 1 and tab.count(css(".arrival .alert")) == 0
+  tab.type("Payment histories", "Motor > Total\n2024 200 500 580\n2025 200 500\n2026 600")
+  expect tab.texts(css(".arrival .alert"))
+    == ["This equals the sum of Motor's other classes, so these claims may be counted twice."]
+  tab.click("Save 1 class")
+  expect final_estimate(tab) == "3,390"
+}
+
+test "the total at the end of a paste gets a warning, and its classes don't" {
+  tab = open_tab("/")
+  enter(tab, "{base_book}\nTotal\n2024 250 800 1030\n2025 250 800\n2026 700")
+  expect tab.texts(css(".arrival:has(.alert) header button")) == ["Total"]
+  expect tab.texts(css(".arrival .alert"))
+    == ["This equals the sum of Whole book's other classes, so these claims may be counted twice."]
+}
+
+test "the warning about a total follows the pool that's chosen for the new classes" {
+  tab = open_book(base_book)
+  enter(tab, "Buses\n2024 1 2 3\nTotal\n2024 201 502 583")
+  expect tab.count(css(".arrival")) == 2 and tab.count(css(".arrival .alert")) == 0
+  tab.type("Put new classes in", "Motor")
+  expect tab.texts(css(".arrival:has(.alert) header button")) == ["Motor › Total"]
 }
