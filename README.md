@@ -28,6 +28,8 @@ It opens on an invented example. Pick Landlords, move it to Liability, and see P
      the selected pool, or the selected class's. If the example is cleared, it goes in Whole book.
    - A class that's pasted again gets the new figures. It stays where it is, and makes no pools.
    - The preview names each class by where it will be once saved, leaving out "Whole book".
+   - It warns if a class has the very same figures as another, or is a pool's total. Either can still
+     be saved.
 
 2. **Nest them** by dragging rows of the outline, or from the Change menu.
 3. **Pick a row** for its verdict, charts and triangle. Each pool follows the trial unless you choose
@@ -62,6 +64,25 @@ It opens on an invented example. Pick Landlords, move it to Liability, and see P
   never measures growth or scores a trial.
 - **No tail.** Claims run to the oldest age in the book, and no further.
 
+## The warning about totals
+
+The preview warns, and names the pool, when a pasted class equals the sum of all the other classes in
+some pool, as the book will be once saved. That takes in the classes of the pools inside it. Whole book
+counts as a pool, the class needn't be in the pool, and there must be two or more others. Equal means at
+every figure that both have, of which at least three aren't zero. The sum has no figure where any of its
+classes lacks one. If several pools match, the lowest in the outline is named.
+
+So there's no warning for:
+
+- a total that's out by even a hundredth, as when its classes were rounded
+- a total of only some of a pool's classes, or of more than are in the book
+- a total with another total among its classes, such as a grand total over subtotals. Take out those
+  that get a warning, and look again
+- a total that shares fewer than three figures above zero with the sum
+- a total that was saved before its classes were pasted, or that only matches after a move
+
+A real class that happens to equal such a sum gets the warning too.
+
 ## The rules, and how they're kept
 
 The rules are in site/src/rules, which has no vars or views. Their lemmas are in its proofs/ folder.
@@ -87,8 +108,8 @@ The rules are in site/src/rules, which has no vars or views. Their lemmas are in
   that a book which passes the check has distinct ids. A file that was edited by hand to have a name
   twice still opens, but a paste or an edit of that name is refused until one is renamed.
 - Only tested: where moved, ungrouped and pasted classes land, which names count as the same, and
-  the other edits. Claims that are pasted under two names, or again as a pool's total, count twice.
-  The preview only warns of two classes with the very same figures.
+  the other edits. Claims that are pasted under two names, or again as a pool's total, count twice if
+  they're saved. The preview's warnings about those are only tested too.
 
 **A trial never uses the payments that it hides.**
 
@@ -129,7 +150,7 @@ relies on Stet's model of Maps, and compares outlines that list their earlier fi
 triangle. Slow, plain versions are compared with the estimates and trials of generated outlines with
 gaps, with series of edits, and with generated pastes. Those pastes check that each class lands where
 the preview said, that no other moves, and that classes which name their pools make the same outline
-together as one at a time. Page tests read back the figures, tables and charts, and the sums of a book
+together as one at a time. Others end with a total, and check which classes get a warning. Page tests read back the figures, tables and charts, and the sums of a book
 of 200 classes with figures near a trillion.
 
     stet prove --thorough && stet test --thorough --scripts

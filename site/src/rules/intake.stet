@@ -5,6 +5,7 @@ import ./book { Book, classes_under, has_pool, is_sound, refilled, root_id }
 import ./history { History }
 import ./outline { Class, Id, Pool }
 import ./paste { Pasted, missing_name, path_in, read_paste }
+import ./totals { pool_sums }
 
 part proofs/intake
 
@@ -239,14 +240,28 @@ pub fn paths_after(arrivals: [Arrival], book: Book, into: Id) -> List<List<Text>
   ids.map(id => after.path_to(id) else panic("every arrival is in the book"))
 }
 
-// The doubts about each arrival, as it joins those before it and the classes that stay.
-pub fn doubts_about(arrivals: [Arrival], book: Book) -> List<List<Text>> {
+// The doubts about each arrival, as it joins those before it and the classes that stay. Whether
+// it's a pool's total goes by the book as it will be once they're all saved.
+pub fn doubts_about(arrivals: [Arrival], book: Book, into: Id) -> List<List<Text>> {
+  var after = copy book
+  ids = add_arrivals(edit after, arrivals, into)
+  pools = pool_sums(after)
+
   replaced = Set.of(arrivals.map(it => plain_name(it.name)))
   staying = book.top().classes().filter(class => not replaced.has(plain_name(class.name)))
   var others = staying.map(it => (it.name, it.history))
   var found = List<List<Text>>()
-  for arrival in arrivals {
-    found.push(doubts(arrival.history, others))
+  for at, arrival in arrivals {
+    var about_it = doubts(arrival.history, others)
+
+    // If a pool and one inside it both match, the inner one says more.
+    if pools.last_where(it => it.is_repeated_by(ids[at], arrival.history)) is some(pool) {
+      about_it.push(
+        "This equals the sum of {pool.name}'s other classes, so these claims may be counted twice."
+      )
+    }
+
+    found.push(about_it)
     others.push((arrival.name, arrival.history))
   }
 

@@ -72,7 +72,7 @@ test "a pasted class is called a total just when it equals some pool's other cla
   classes.push(total)
   pasted.insert(if is_total_first { 0 } else { pasted.size }, total)
 
-  for at, doubts in doubts_about(pasted.map(arrival_of), book) {
+  for at, doubts in doubts_about(pasted.map(arrival_of), book, root_id) {
     matching = Home.all.filter(pool => equals_others(pasted[at], classes, pool))
     warnings = doubts.filter(it => it.contains("equals the sum"))
     expect warnings.size == min(matching.size, 1)

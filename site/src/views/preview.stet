@@ -9,7 +9,7 @@ import ./triangle { Triangle }
 
 pub view Preview(arrivals: [Arrival], book: Book, into: Id) {
   var opened = 0
-  live doubts = doubts_about(arrivals, book)
+  live doubts = doubts_about(arrivals, book, into)
   live paths = paths_after(arrivals, book, into)
 
   for at, arrival in arrivals key at {
