@@ -166,8 +166,10 @@ of 200 classes with figures near a trillion.
   single months or weeks in English are refused. So is another column, such as Premium, though between
   spaces its heading passes for part of "Accident year". A class under one with calendar years as its
   headings needs headings of its own.
-- Each class's estimate for a year is rounded to a hundredth. The page shows whole units, unless every
-  figure is under 100, so the amounts on screen may not quite add up.
+- Each class's estimate for a year is rounded to a hundredth. The page shows hundredths if every
+  figure in the book is under 100, or if some figure has decimals and every one is under 10,000.
+  Otherwise it shows whole units, so the amounts on screen may not quite add up. A triangle goes by its
+  own figures, and shows hundredths if any of those has decimals.
 - A projected total of over a trillion counts as one that can't be estimated. In a trial it's taken
   as a trillion, so that the payment is still scored. A missing latest total may be expected to be
   higher, but its year is left out if it would then have over a trillion to recover.

@@ -3,10 +3,11 @@ import ./desk
 import ./rules/branch { Line, unpaid_of }
 import ./rules/money { shown_amount }
 
+live totals = desk.current.top().classes().flat_map(class => class.history.totals.values())
+
 // A book that's kept in millions would lose too much by being rounded to whole units.
-live shows_cents = desk.current.top()
-  .classes()
-  .all(class => { class.history.totals.all((_, total) => total < 100_00) })
+live shows_cents = @totals.all(it => it < 100_00)
+  or (@totals.any(it => it % 100 != 0) and @totals.all(it => it < 10_000_00))
 
 pub fn amount(cents: Int) -> Text { shown_amount(cents, @shows_cents) }
 
