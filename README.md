@@ -121,8 +121,9 @@ The rules are in site/src/rules, which has no vars or views. Their lemmas are in
   comparison have the same classes.
 - Proved: no way of pooling and splitting the outline has a smaller total miss than the suggestion.
   That says nothing about next year. Advice to pool or to split is what the suggestion does there,
-  and a class fits badly just when it passes both thresholds above.
-- Only tested: the wording of a verdict, the other kinds of fit, and where else a class would fit.
+  and a class fits badly just when it passes both thresholds above. Otherwise it's erratic just when its
+  own growth and its pool's both miss by over half of what it paid.
+- Only tested: the wording of a verdict, and where else a class would fit.
 
 **Missing history is never treated as zero.**
 

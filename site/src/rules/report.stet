@@ -71,7 +71,7 @@ pub fn Report.is_close_call(self) -> Bool {
 // A poor fit misses by twice as much when pooled, and by a further fifth of what was paid. The
 // second test keeps a class from being blamed because its own guess was lucky.
 pub fn fit_of(alone: Line, pooled: Line) -> Fit {
-  claim (result == :poor) == fits_badly(alone, pooled)
+  claim is_fit_for(result, alone, pooled)
 
   if alone.guesses.is_empty() { return :untested }
   paid = hidden_paid([alone]).abs()
@@ -79,6 +79,16 @@ pub fn fit_of(alone: Line, pooled: Line) -> Fit {
   if extra > alone.miss and extra > paid / 5 { return :poor }
   if min(alone.miss, pooled.miss) > paid / 2 { return :erratic }
   if pooled.miss < alone.miss { :helped } else { :neutral }
+}
+
+spec fn is_fit_for(fit: Fit, alone: Line, pooled: Line) -> Bool {
+  is_tested = alone.guesses.size > 0
+  paid = alone.guesses.sum(guess => guess.actual).abs()
+  both_miss = 2 * alone.miss > paid and 2 * pooled.miss > paid
+  (fit == :untested) == not is_tested
+    and (fit == :poor) == fits_badly(alone, pooled)
+    and (fit == :erratic) == (is_tested and both_miss and not fits_badly(alone, pooled))
+    and (fit == :helped) == (is_tested and not both_miss and pooled.miss < alone.miss)
 }
 
 spec fn fits_badly(alone: Line, pooled: Line) -> Bool {
@@ -147,7 +157,7 @@ spec fn is_true_of(report: Report, branch: Branch) -> Bool {
       :of_pool(:untested) => every line in branch.together { line.guesses.size == 0 }
       :of_class(fit) => report.separate.first() is some(alone)
         and report.pooled.first() is some(pooled)
-        and (fit == :poor) == fits_badly(alone, pooled)
+        and is_fit_for(fit, alone, pooled)
     }
 }
 

@@ -18,6 +18,9 @@ test fit {
   300, 601  => :poor
   100, 310  => :poor
   700, 600  => :erratic
+  501, 501  => :erratic
+  700, 500  => :helped
+  500, 700  => :neutral
   700, 1500 => :poor
 }
 

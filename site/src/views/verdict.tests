@@ -1,5 +1,5 @@
 import test_tabs { BrowserTab, css, open_tab }
-import ../page_helpers { final_estimate, open_book, pick }
+import ../page_helpers { base_book, final_estimate, open_book, pick }
 
 with test_tabs
 
@@ -54,4 +54,15 @@ test "moving the example's misfit makes its old pool worth pooling" {
 test "a pool that can't be tested says so" {
   tab = open_book("Vans\n2025 100 150\n2026 100\nTaxis\n2025 10 20\n2026 5")
   expect verdict(tab)[0].starts_with("This pool can't be tested.")
+}
+
+test "a class that only its own growth predicts badly isn't erratic" {
+  tab = open_book(
+    base_book.replace("100 200 220", "100 150 165").replace("100 300 360", "100 350 420")
+  )
+  pick(tab, "Vans")
+  expect verdict(tab) == [
+    "It gains from being in Motor. Predicting 2026, the pool's growth missed by 0, and its own by 100.",
+  ]
+  expect tab.count(css("[data-entry='2']")) == 1 and tab.count(css("[data-entry='2'] .badge")) == 0
 }
