@@ -123,7 +123,9 @@ The rules are in site/src/rules, which has no vars or views. Their lemmas are in
   That says nothing about next year. Advice to pool or to split is what the suggestion does there,
   and a class fits badly just when it passes both thresholds above. Otherwise it's erratic just when its
   own growth and its pool's both miss by over half of what it paid.
-- Only tested: the wording of a verdict, and where else a class would fit.
+- Proved: every pool that has classes is tried as a class's home. The one that's picked for a move
+  beats the class's own growth, and no pool that the class isn't in would miss by less.
+- Only tested: the wording of a verdict, and the button that offers the move.
 
 **Missing history is never treated as zero.**
 

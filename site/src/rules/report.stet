@@ -243,6 +243,21 @@ fn add_reports(
 pub data Option { pool: Id, name: Text, line: Line, fit: Fit, holds_class: Bool }
 
 pub fn options_for(class: Class, study: Study, reports: Map<Id, Report>) -> List<Option> {
+  claim every option in result {
+    option.line.basis == option.pool
+      and is_line_for(option.line, class, study.method)
+      and is_fit_for(option.fit, study.method.line(class, class.id), option.line)
+      and reports.get(option.pool) is some(report)
+      and option.holds_class == classes_of(report.pooled).has(class.id)
+  }
+
+  // No pool that has classes is passed over.
+  claim every id, report in reports {
+    if report.is_pool() and report.pooled.size > 0 {
+      any option in result { option.pool == id }
+    }
+  }
+
   alone = study.method.line(class, class.id)
   reports.filter_map((id, report) => {
     if not report.is_pool() or report.pooled.is_empty() { return none }
@@ -254,5 +269,22 @@ pub fn options_for(class: Class, study: Study, reports: Map<Id, Report>) -> List
 
 // The other pool whose growth predicts a class best, if that beats the class's own.
 pub fn better_home(options: [Option]) -> Option? {
+  claim (result is none) == every option in options { option.holds_class or option.fit != :helped }
+  claim if result is some(home) {
+    options.has(home) and home.fit == :helped and not home.holds_class and every other in options {
+      other.holds_class or other.fit != :helped or home.line.miss <= other.line.miss
+    }
+  }
+
   options.filter(it => it.fit == :helped and not it.holds_class).min_by(it => it.line.miss)
+}
+
+// The move that's offered beats the class's own growth, and no other pool would do better, whatever
+// its fit is called.
+pub proof fn offered_move_is_best(class: Class, study: Study, reports: Map<Id, Report>) {
+  spec options = options_for(class, study, reports)
+  claim if better_home(options) is some(home) {
+    home.line.miss < study.method.line(class, class.id).miss
+      and every other in options { other.holds_class or home.line.miss <= other.line.miss }
+  }
 }

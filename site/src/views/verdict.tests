@@ -66,3 +66,15 @@ test "a class that only its own growth predicts badly isn't erratic" {
   ]
   expect tab.count(css("[data-entry='2']")) == 1 and tab.count(css("[data-entry='2'] .badge")) == 0
 }
+
+test "the move that's offered is to the other pool that predicts the class best" {
+  homes = "Property > Homes\n2024 1000 1100\n2025 1000 1100\n2026 1000\n"
+  landlords = "Property > Landlords\n2024 100 260\n2025 100 300\n2026 100\n"
+  marine = "Marine > Boats\n2024 100 280\n2025 100 280\n2026 100\n"
+  liability = "Liability > Public\n2024 100 290\n2025 100 290\n2026 100\n"
+  tab = open_book(homes + landlords + each(marine + liability, liability + marine))
+  pick(tab, "Landlords")
+  expect verdict(tab)[0].starts_with("It fits badly in Property.")
+  expect tab.texts(css(".home > *"))
+    == ["The growth of Liability would have missed by only 10.", "Move to Liability"]
+}
