@@ -99,3 +99,12 @@ test "a book that was begun empty has no note, even with the example's own figur
   tab.store(:local, "book", desk.write_book(Book { ..desk.example, is_own: true }))
   expect not tab.is_visible("Example")
 }
+
+test "a long name in the note fits a phone" {
+  tab = open_tab("/")
+  change(tab, "Homes", "Rename…")
+  tab.type("Name", "Homes".repeat(12))
+  tab.click("Rename")
+  tab.resize(360, 700)
+  expect note(tab).contains("HomesHomes") and not tab.overflows_horizontally(css(".example-note"))
+}
