@@ -70,7 +70,7 @@ The preview warns, and names the pool, when a pasted class equals the sum of all
 some pool, as the book will be once saved. That takes in the classes of the pools inside it. Whole book
 counts as a pool, the class needn't be in the pool, and there must be two or more others. Equal means at
 every figure that both have, of which at least three aren't zero. The sum has no figure where any of its
-classes lacks one. If several pools match, the lowest in the outline is named.
+classes lacks one. If several pools match, the one furthest down the outline is named.
 
 So there's no warning for:
 
@@ -153,8 +153,9 @@ relies on Stet's model of Maps, and compares outlines that list their earlier fi
 triangle. Slow, plain versions are compared with the estimates and trials of generated outlines with
 gaps, with series of edits, and with generated pastes. Those pastes check that each class lands where
 the preview said, that no other moves, and that classes which name their pools make the same outline
-together as one at a time. Others end with a total, and check which classes get a warning. Page tests read back the figures, tables and charts, and the sums of a book
-of 200 classes with figures near a trillion.
+together as one at a time. Others end with a total, and check which classes get a warning. Page
+tests read back the figures, tables and charts, the example's note, when hundredths show, and the sums
+of a book of 200 classes with figures near a trillion.
 
     stet prove --thorough && stet test --thorough --scripts
 
