@@ -34,7 +34,9 @@ It opens on an invented example. Pick Landlords, move it to Liability, and see P
 2. **Nest them** by dragging rows of the outline, or from the Change menu.
 3. **Pick a row** for its verdict, charts and triangle. Each pool follows the trial unless you choose
    Pool or Split. The highest pool that's pooled takes in all below it.
-4. **Read the final estimate** and its caveats, or download it. Every change can be undone, and the
+4. **Use your judgment** under History: leave out a class's odd ratios, choose a factor for a step, or
+   add a tail.
+5. **Read the final estimate** and its caveats, or download it. Every change can be undone, and the
    Book menu saves the whole outline to a file.
 
 ## The method's rules
@@ -62,7 +64,36 @@ It opens on an invented example. Pick Landlords, move it to Liability, and see P
   and the difference is its unpaid. The payments in between are in neither Paid nor Unpaid, so a caveat
   says so and Paid so far reads "+ ?". The total itself stays missing in every triangle and sum, and
   never measures growth or scores a trial.
-- **No tail.** Claims run to the oldest age in the book, and no further.
+- **The oldest age.** Claims run to the oldest age in the book, and only a tail takes them further. If
+  the book has first-year figures alone, that age is taken as 2.
+
+## Judgment
+
+"Step 2" is the growth from age 1 to age 2. A factor or a tail is from 0.5 to 100, with up to four
+decimals after a point. A blank removes it, and anything else is refused with the reason.
+
+- **A ratio** is one of a class's totals over the one before it, even if that's zero. Leaving it out
+  takes those two totals out of that one step, for the class and every pool above it. The other
+  classes' totals for that year still count. A step with nothing left is measured on the classes, or
+  borrowed. Trials leave the ratio out too, but still score its payment.
+- **A chosen factor** replaces a row's growth at one step, even one that nothing measures, and is what
+  the row lends. It changes nothing in the pools above. Trials ignore it.
+- **A tail** is one more factor, for all growth after the oldest age, and is applied before rounding. A
+  class takes its own, or else that of the nearest pool above that has one, whether it's pooled or
+  separate. So a class's tail of 1 means none. Trials ignore it.
+  - An accident year that reached the oldest age before the book's latest year has paid an unknown part
+    of its tail. Unless the tail is 1, it can't be estimated, even if its total is zero.
+  - While the oldest age isn't the one that a tail was typed for, the tail still applies, and a caveat
+    gives both ages. Typing it again ends that.
+- **Before judgment** is what the page would give with all of it removed, so its pools may follow
+  another suggestion. It's beside the final estimate while there's any judgment. The CSV always ends
+  with the tail that each class takes, and its unpaid before judgment.
+- **Each piece is listed** by the final estimate, and its row is marked in the outline. A factor that
+  grows nothing in the final estimate is marked as unused, and so is a tail that no class takes.
+- **It's kept** with the book and in its file, and stays with its row through a move, rename, paste or
+  edit. But a ratio is put back if either of its totals changes or goes, which the preview says.
+  Ungrouping a pool drops its factors, and hands its tail to each child that has none.
+- **Judgment doesn't make the example yours,** and clearing the example clears it all.
 
 ## The warning about totals
 
