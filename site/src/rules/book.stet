@@ -1,6 +1,7 @@
 // The analyst's whole document, and the changes that can be made to it.
 import json { Json }
-import ./history { History, max_total }
+import ./history { History, max_total, ratio_of }
+import ./judgment { Judgment }
 import ./outline { Choice, Class, Id, Node, Pool, all_ids, classes_in }
 import ./study { TrialCount }
 
@@ -93,7 +94,11 @@ pub fn Book.problem(self) -> Text? {
 
   has_own_ids = @root.id == root_id and Set.of(entries.map(it => it.node.id())).size == entries.size
   is_in_range = classes.all(class => class.history.totals.all((_, total) => total <= max_total))
-  if has_own_ids and is_in_range { none } else { "The book is damaged." }
+  has_its_ratios = entries.all(it => it.node.judgment().left_out.all(cell => {
+    it.node is :class(class) and class.history.ratio_at(cell) is not none
+  }))
+
+  if has_own_ids and is_in_range and has_its_ratios { none } else { "The book is damaged." }
 }
 
 // The lowest ids that are free.
@@ -203,7 +208,7 @@ fn set_history_under(edit outer: Pool, id: Id, history: History) {
     invariant every i in 0..at { is_refilled(outer.children[i], was[i], id, history) }
 
     match edit outer.children[at] {
-      :class(class) => if class.id == id { class.history = copy history }
+      :class(class) => if class.id == id { refill(edit class, history) }
       :pool(pool) => set_history_under(edit pool, id, history)
     }
   }
@@ -211,8 +216,34 @@ fn set_history_under(edit outer: Pool, id: Id, history: History) {
   proof refilled_by_child(outer.children, was, id, history)
 }
 
+fn refill(edit class: Class, history: History) {
+  claim identical(class, refilled(old class, class.id, history))
+
+  class.judgment.left_out =
+    class.judgment.left_out.filter(cell => history.ratio_at(cell) == class.history.ratio_at(cell))
+  class.history = copy history
+}
+
+// The class keeps its judgment, but a ratio is put back if either of its totals changes or goes.
 pub spec fn refilled(class: Class, id: Id, history: History) -> Class {
-  if class.id == id { Class { ..class, history } } else { class }
+  if class.id != id { return class }
+  left_out =
+    class.judgment.left_out.filter(cell => ratio_of(history, cell) == ratio_of(class.history, cell))
+  Class { ..class, history, judgment: Judgment { ..class.judgment, left_out } }
+}
+
+pub fn Book.set_judgment(edit self, id: Id, judgment: Judgment) {
+  set_judgment_under(edit @root, id, judgment)
+}
+
+fn set_judgment_under(edit outer: Pool, id: Id, judgment: Judgment) {
+  if outer.id == id { outer.judgment = copy judgment }
+  for at in 0..outer.children.size {
+    match edit outer.children[at] {
+      :class(class) => if class.id == id { class.judgment = copy judgment }
+      :pool(pool) => set_judgment_under(edit pool, id, judgment)
+    }
+  }
 }
 
 pub fn Book.choose(edit self, id: Id, choice: Choice) {

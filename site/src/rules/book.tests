@@ -1,4 +1,4 @@
-import ./helpers { class, pool, triangle }
+import ./helpers { cell, class, pool, triangle }
 
 fn small() -> Book {
   motor = pool(1, "Motor", [
@@ -72,5 +72,29 @@ test "the deepest book that's allowed can be saved and read back" {
 test "a book with an id in two places is damaged" {
   var book = small()
   book.root.children.push(class(2, "Vans", 2025, [[1]]))
+  expect book.problem() == "The book is damaged."
+}
+
+test "a ratio is put back just when one of its totals changes or goes" {
+  (first_year, stays_out) = each(
+    ([some(10), some(20), some(31)], true),
+    ([some(11), some(20), some(30)], false),
+    ([some(10), some(21), some(30)], false),
+    ([some(20), some(40), some(30)], false),
+    ([none, some(20), some(30)], false),
+    ([some(10), none, some(30)], false),
+  )
+  var book = small()
+  book.set_history(2, triangle(2024, [[10, 20, 30], [5, 6]]))
+  book.set_judgment(2, Judgment { left_out: [cell(2024, 2), cell(2025, 2)] })
+  book.set_history(2, triangle(2024, [first_year, [5, 6, 7]]))
+  left_out = book.top().classes()[0].judgment.left_out
+  expect left_out.has(cell(2024, 2)) == stays_out and left_out.has(cell(2025, 2))
+  expect book.problem() is none
+}
+
+test "a book that leaves out a ratio which isn't there is damaged" {
+  var book = small()
+  book.set_judgment(each(0, 1, 2), Judgment { left_out: [cell(2025, 2)] })
   expect book.problem() == "The book is damaged."
 }

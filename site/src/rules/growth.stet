@@ -1,6 +1,6 @@
 // The first half of chain ladder: measuring how totals grow from each age to the next.
-import ./history { Age, Cell, Cents, History }
-import ./outline { Id, Node, all_ids, classes_in, total_of }
+import ./history { Age, Cell, Cents, History, Ratio, opening_of, ratio_of }
+import ./outline { Class, Id, Node, all_ids, classes_in, total_of }
 
 part proofs/growth
 
@@ -18,85 +18,92 @@ pub fn Step.factor(self) -> F64 { F64(@to) / F64(@from) }
 // Each step is kept under the age that it leads to. One that can't be measured is absent.
 pub data Pattern { steps: Map<Age, Step> = Map() }
 
-// One accident year's totals at `age` and a year before.
-data Pair { age: Age, from: Cents, to: Cents }
-
-// The total a year before this cell.
-pub spec fn opening_of(history: History, cell: Cell) -> Cents? {
-  if cell.age == 1 { none } else { history.at(Cell { year: cell.year, age: cell.age - 1 }) }
-}
-
-// A pair for each figure that has one just before it.
-spec fn pairs_of(history: History) -> [Pair] {
-  history.totals.entry_list().flat_map(entry => match opening_of(history, entry.key) {
-    some(from) => [Pair { age: entry.key.age, from, to: entry.value }]
-    none => []
+// The ratios of a class that the analyst hasn't left out.
+spec fn kept_ratios_of(class: Class) -> [Ratio] {
+  class.history.totals.entry_list().flat_map(entry => match ratio_of(class.history, entry.key) {
+    some(ratio) if not class.judgment.left_out.has(entry.key) => [ratio]
+    else => []
   })
 }
 
-fn pairs_in(history: History) -> List<Pair> {
-  claim result == pairs_of(history)
-
-  // Both figures of a pair are really there, so a gap never counts as a total of zero.
-  claim every pair in result {
-    any cell, total in history.totals {
-      cell.previous() is some(previous)
-        and pair == Pair { age: cell.age, from: pair.from, to: total }
-        and history.at(previous) == pair.from
-    }
+fn kept_ratios(class: Class) -> List<Ratio> {
+  claim result == kept_ratios_of(class)
+  claim every ratio in result {
+    ratio_of(class.history, ratio.cell) == ratio and not class.judgment.left_out.has(ratio.cell)
   }
 
-  var pairs = List<Pair>()
-  for cell, to in history.totals {
+  var ratios = List<Ratio>()
+  for cell, to in class.history.totals {
+    if class.judgment.left_out.has(cell) { continue }
     previous = cell.previous() else continue
-    from = history.at(previous) else continue
-    pairs.push(Pair { age: cell.age, from, to })
+    from = class.history.at(previous) else continue
+    ratios.push(Ratio { cell, from, to })
   }
 
-  pairs
+  ratios
+}
+
+spec fn members_ratios(node: Node) -> [Ratio] {
+  classes_in(node).flat_map(class => kept_ratios_of(class))
+}
+
+// In each year that the node's own history has both totals, these add up to those two, less the
+// totals of any class whose ratio is left out.
+spec fn own_ratios(node: Node) -> [Ratio] {
+  members_ratios(node).filter(ratio => is_shared(node, ratio.cell))
+}
+
+spec fn is_shared(node: Node, cell: Cell) -> Bool {
+  total_of(node, cell) is not none
+    and cell.age > 1
+    and total_of(node, Cell { year: cell.year, age: cell.age - 1 }) is not none
 }
 
 // Weights each year by its size. Nothing grows from zero by any factor, so that gives no step.
-fn measure(histories: [History], source: Source) -> Pattern {
-  claim every age: Age {
-    adds_up(result.steps.get(age), histories.flat_map(history => pairs_of(history)), age, source)
-  }
+fn measure(all_ratios: [Ratio], source: Source) -> Pattern {
+  claim every age: Age { adds_up(result.steps.get(age), all_ratios, age, source) }
 
-  all_pairs = histories.flat_map(pairs_in)
-  prove all_pairs == histories.flat_map(history => pairs_of(history))
   var pattern = Pattern {}
-  groups = all_pairs.group_by(pair => pair.age)
-  for age, pairs in groups {
+  groups = all_ratios.group_by(ratio => ratio.cell.age)
+  for age, ratios in groups {
     invariant every at: Age {
       if _rest.has(at) {
         not pattern.steps.has(at)
       } else {
-        adds_up(pattern.steps.get(at), all_pairs, at, source)
+        adds_up(pattern.steps.get(at), all_ratios, at, source)
       }
     }
 
-    from = pairs.sum(pair => Int(pair.from))
-    to = pairs.sum(pair => Int(pair.to))
+    from = ratios.sum(ratio => Int(ratio.from))
+    to = ratios.sum(ratio => Int(ratio.to))
     if from > 0 { pattern.steps[age] = Step { from, to, source } }
   }
 
   pattern
 }
 
-// A step adds up both sides of every pair at its age, and nothing else.
-spec fn adds_up(found: Step?, all_pairs: [Pair], age: Age, source: Source) -> Bool {
-  pairs = all_pairs.filter(pair => pair.age == age)
-  from = pairs.sum(pair => Int(pair.from))
-  to = pairs.sum(pair => Int(pair.to))
+// A step adds up both sides of every ratio at its age, and nothing else.
+spec fn adds_up(found: Step?, all_ratios: [Ratio], age: Age, source: Source) -> Bool {
+  ratios = all_ratios.filter(ratio => ratio.cell.age == age)
+  from = ratios.sum(ratio => Int(ratio.from))
+  to = ratios.sum(ratio => Int(ratio.to))
   match found {
     some(step) => step.from == from and step.to == to and step.source == source
     none => from == 0
   }
 }
 
-// Some year has a total at this age, and one above zero just before it.
-pub spec fn shows_growth(history: History, age: Age) -> Bool {
-  any cell, _ in history.totals { cell.age == age and (opening_of(history, cell) else 0) > 0 }
+spec fn has_growth(ratios: [Ratio], age: Age) -> Bool {
+  any ratio in ratios { ratio.cell.age == age and ratio.from > 0 }
+}
+
+// Some year has a total at this age, and one above zero just before it, and that isn't left out.
+pub spec fn shows_growth(class: Class, age: Age) -> Bool {
+  any cell, _ in class.history.totals {
+    cell.age == age
+      and (opening_of(class.history, cell) else 0) > 0
+      and not class.judgment.left_out.has(cell)
+  }
 }
 
 fn Pattern.fill_gaps(edit self, other: Pattern) {
@@ -130,7 +137,7 @@ spec fn as_lent(step: Step, name: Str) -> Step {
 
 // Some class at or under this node shows how totals grow to this age.
 pub spec fn can_measure(node: Node, age: Age) -> Bool {
-  any class in classes_in(node) { shows_growth(class.history, age) }
+  any class in classes_in(node) { shows_growth(class, age) }
 }
 
 // The growth of one class or pool. `above` is what it may borrow.
@@ -138,10 +145,10 @@ fn pattern_of(node: Node, above: Pattern) -> Pattern {
   // Each step is the node's own if it can be, or else its members', and only failing that borrowed.
   claim every age: Age {
     found = result.steps.get(age)
-    if shows_growth(node.history(), age) {
-      adds_up(found, pairs_of(node.history()), age, :own)
+    if has_growth(own_ratios(node), age) {
+      adds_up(found, own_ratios(node), age, :own)
     } else if can_measure(node, age) {
-      adds_up(found, classes_in(node).flat_map(it => pairs_of(it.history)), age, :members)
+      adds_up(found, members_ratios(node), age, :members)
     } else {
       found == above.steps.get(age)
     }
@@ -152,27 +159,24 @@ fn pattern_of(node: Node, above: Pattern) -> Pattern {
   }
 
   history = node.history()
-  spec sum = history
-  var pattern = measure([history], :own)
-  prove every age: Age { pattern.steps.has(age) == shows_growth(sum, age) }
+  ratios = node.classes().flat_map(kept_ratios)
+  shared = ratios.filter(ratio => history.ratio_at(ratio.cell) is not none)
+  prove ratios == members_ratios(node)
+  prove shared == own_ratios(node)
+  prove every age: Age { is_measurable(shared, age) == has_growth(shared, age) } by {
+    measured_where_shown(shared, age)
+  }
+
   prove every age: Age {
-    (if shows_growth(sum, age) { can_measure(node, age) })
-      and (if node is :class(_) and can_measure(node, age) { shows_growth(sum, age) })
+    is_measurable(ratios, age) == can_measure(node, age)
+      and has_growth(ratios, age) == can_measure(node, age)
   } by {
-    sum_shows_no_more(node, sum, age)
+    measured_where_shown(ratios, age)
+    members_show_it(node, age)
   }
 
-  if node is :pool(_) {
-    histories = node.classes().map(it => it.history)
-    members = measure(histories, :members)
-    prove every age: Age { members.steps.has(age) == can_measure(node, age) } by {
-      measured_where_shown(histories, age)
-    }
-
-    proof flat_map_same(histories, it => pairs_of(it), classes_in(node), it => pairs_of(it.history))
-    pattern.fill_gaps(members)
-  }
-
+  var pattern = measure(shared, :own)
+  if node is :pool(_) { pattern.fill_gaps(measure(ratios, :members)) }
   pattern.fill_gaps(above)
   pattern
 }

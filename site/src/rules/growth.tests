@@ -1,4 +1,5 @@
-import ./helpers { class, pool }
+import ./helpers { cell, class, judged, pool }
+import ./judgment { Judgment }
 
 fn step(from: Int, to: Int, source: Source = :own) -> Step {
   Step { from: Cents(from * 100), to: Cents(to * 100), source }
@@ -36,4 +37,28 @@ test "a class borrows the steps that it can't measure, from the nearest pool tha
   far = pool(0, "Book", [pool(4, "New", [young]), boats])
   expect steps_of(far, 2) == [step(10, 40), step(10, 40, :borrowed("Book"))]
   expect steps_of(young, 2) == [step(10, 40), none]
+}
+
+fn leaving_out(node: Node, year: Int, age: Int) -> Node {
+  judged(node, Judgment { left_out: [cell(year, age)] })
+}
+
+test "a ratio that's left out takes only its own two totals out of only its own step" {
+  taxis = class(2, "Taxis", 2024, [[10, 90, 99], [10, 40], [20]])
+  book = pool(0, "Book", [vans(), leaving_out(taxis, 2024, 2)])
+  expect steps_of(book, 2) == [step(10, 40), step(90, 99)]
+  expect steps_of(book, 0) == [step(410, 540), step(240, 264)]
+}
+
+test "a ratio from zero counts until it's left out" {
+  late = class(1, "Late", 2024, [[0, 90, 90], [10, 40], [20]])
+  expect steps_of(late, 1)[0] == step(10, 130)
+  expect steps_of(leaving_out(late, 2024, 2), 1)[0] == step(10, 40)
+}
+
+test "a step with nothing left is measured on the classes, or borrowed" {
+  taxis = leaving_out(class(2, "Taxis", 2025, [[10, 40], [20]]), 2025, 2)
+  book = pool(0, "Book", [leaving_out(vans(), 2025, 2), taxis])
+  expect steps_of(book, 0)[0] == step(100, 150, :members)
+  expect steps_of(book, 2)[0] == step(100, 150, :borrowed("Book"))
 }

@@ -1,4 +1,5 @@
 import ./history { Age, Cell, Cents, History, Year }
+import ./judgment { Judgment }
 import ./outline { Choice, Class, Id, Node, Pool }
 
 // Builds a history from rows of whole amounts, one for each year from `first_year` on.
@@ -22,4 +23,11 @@ pub fn class(id: Int, name: Str, first_year: Int, rows: List<List<Int?>>) -> Nod
 
 pub fn pool(id: Int, name: Str, children: List<Node>, choice: Choice = :suggested) -> Node {
   :pool(Pool { id: Id(id), name, choice, children })
+}
+
+pub fn judged(node: Node, judgment: Judgment) -> Node {
+  match node {
+    :class(it) => :class(Class { ..it, judgment })
+    :pool(it) => :pool(Pool { ..it, judgment })
+  }
 }

@@ -43,6 +43,27 @@ pub fn History.paid_during(self, cell: Cell) -> Int? {
   Int(total) - try @at(previous)
 }
 
+// The total at `cell` is `to`, and a year before it was `from`, which may be zero.
+pub data Ratio { cell: Cell, from: Cents, to: Cents }
+
+pub fn History.ratio_at(self, cell: Cell) -> Ratio? {
+  claim result == ratio_of(self, cell)
+
+  Ratio { cell, from: try @at(try cell.previous()), to: try @at(cell) }
+}
+
+// Both totals of a ratio are really there, so a gap never counts as a total of zero.
+pub spec fn ratio_of(history: History, cell: Cell) -> Ratio? {
+  from = opening_of(history, cell) else return none
+  to = history.at(cell) else return none
+  Ratio { cell, from, to }
+}
+
+// The total a year before this cell.
+pub spec fn opening_of(history: History, cell: Cell) -> Cents? {
+  if cell.age == 1 { none } else { history.at(Cell { year: cell.year, age: cell.age - 1 }) }
+}
+
 // The oldest known cell of each accident year, with its total.
 pub fn History.latest(self) -> Map<Year, (Age, Cents)> {
   claim every year, found in result { @at(Cell { year, age: found.0 }) == found.1 }

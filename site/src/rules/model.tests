@@ -1,6 +1,7 @@
 // Compares the rules with a slow, plain version, on generated outlines with gaps and zeros.
 import ./book { Book, root_id }
 import ./helpers { cell, triangle }
+import ./judgment { Judgment }
 import ./outline { Choice, Class, Id }
 import ./study { TrialCount, study_of }
 
@@ -13,6 +14,7 @@ type Step =
   | erase(Few, Few, Few)
   | choose(Few, Choice)
   | move(Few, Few)
+  | leave_out(Few, Few, Few)
 
 type Steps = List<Step> where it.size <= 14
 
@@ -30,6 +32,10 @@ fn add_class(edit book: Book, parent: Id, paid: [Payment]) {
   _ = book.add_class(parent, "Class", triangle(2023, rows))
 }
 
+fn judgment_of(book: Book, id: Id) -> Judgment {
+  (book.find(id) else panic("it's there")).node.judgment()
+}
+
 fn book_after(steps: Steps) -> Book {
   var book = Book()
   add_class(edit book, root_id, [5, 9, 2, 1, 7, 3, 4, 6, 8, 2])
@@ -40,6 +46,13 @@ fn book_after(steps: Steps) -> Book {
       :add_class(parent, paid) => add_class(edit book, pick(pools, parent), paid)
       :choose(pool, choice) => book.choose(pick(pools, pool), choice)
       :move(class, parent) => _ = book.move(pick(classes, class), pick(pools, parent), none)
+      :leave_out(class, row, column) => {
+        (id, place) = (pick(classes, class), cell(2023 + row % 3, column % 3 + 2))
+        if book.find(id)?.node.history().ratio_at(place) is none { continue }
+        var judgment = judgment_of(book, id)
+        judgment.set_left_out(place, true)
+        book.set_judgment(id, judgment)
+      }
       :erase(class, row, column) => {
         var history = book.find(pick(classes, class))?.node.history() else panic("it's there")
 
@@ -73,8 +86,9 @@ fn factor(book: Book, basis: Id, age: Int, hidden_from: Int) -> F64? {
           it => figure(it, year, age - 1) is not none and figure(it, year, age) is not none
         )
         if needs_all and able.size < members.size { continue }
-        from += able.filter_map(it => figure(it, year, age - 1)).sum()
-        to += able.filter_map(it => figure(it, year, age)).sum()
+        kept = able.filter(it => not it.judgment.left_out.has(cell(year, age)))
+        from += kept.filter_map(it => figure(it, year, age - 1)).sum()
+        to += kept.filter_map(it => figure(it, year, age)).sum()
       }
 
       if from > 0 { return F64(to) / F64(from) }

@@ -1,6 +1,7 @@
 // The outline of classes and the pools that they're nested in.
 import json { Json }
 import ./history { Cell, History, all_know, sum_of, total_at }
+import ./judgment { Judgment }
 
 part proofs/outline
 
@@ -9,10 +10,16 @@ pub type Id = Int where 0 <= it <= 1_000_000_000
 // What the analyst wants done with a pool.
 pub type Choice is Json = suggested | pool | split
 
-pub data Class is Json { id: Id, name: Text, history: History }
+pub data Class is Json { id: Id, name: Text, history: History, judgment: Judgment = Judgment {} }
 
 // A pool stores no history of its own, so it can't disagree with what's in it.
-pub data Pool is Json { id: Id, name: Text, choice: Choice = :suggested, children: List<Node> = [] }
+pub data Pool is Json {
+  id: Id,
+  name: Text,
+  choice: Choice = :suggested,
+  children: List<Node> = [],
+  judgment: Judgment = Judgment {},
+}
 
 pub type Node is Json = class(Class) | pool(Pool)
 
@@ -27,6 +34,13 @@ pub fn Node.name(self) -> Str {
   match self {
     :class(class) => class.name
     :pool(pool) => pool.name
+  }
+}
+
+pub fn Node.judgment(self) -> read Judgment {
+  match self {
+    :class(class) => class.judgment
+    :pool(pool) => pool.judgment
   }
 }
 
@@ -92,7 +106,8 @@ pub proof fn parent_is_sum_of_children(pool: Pool, cell: Cell) {
   adds_up_by_child(pool.children, cell)
 }
 
-// The outline as it stood before anything was paid in `year`.
+// The outline as it stood before anything was paid in `year`, with only the judgment that a trial
+// may use.
 pub fn Node.before(self, year: Int) -> Node {
   claim every class in classes_in(result) {
     every cell, _ in class.history.totals { cell.paid_in() < year }
@@ -103,20 +118,27 @@ pub fn Node.before(self, year: Int) -> Node {
   claim are_cut_at(classes_in(result), classes_in(self), year)
 
   match self {
-    :class(class) => :class(Class { ..class, history: class.history.before(year) })
+    :class(class) => :class(Class {
+      ..class,
+      history: class.history.before(year),
+      judgment: class.judgment.before(year),
+    })
     :pool(pool) => {
       children = pool.children.map(child => child.before(year))
       proof cut_by_child(children, pool.children, year)
-      :pool(Pool { ..pool, children })
+      :pool(Pool { ..pool, children, judgment: Judgment {} })
     }
   }
 }
 
-// Each class in `past` has just the figures from before `year` of the one in its place in `whole`.
+// Each class in `past` has just the figures from before `year` of the one in its place in `whole`,
+// and leaves out the same ratios among them.
 pub spec fn are_cut_at(past: [Class], whole: [Class], year: Int) -> Bool {
   past.size == whole.size and every at, class in whole {
     every cell: Cell {
       past[at].history.at(cell) == if cell.paid_in() < year { class.history.at(cell) } else { none }
+        and past[at].judgment.left_out.has(cell)
+          == (cell.paid_in() < year and class.judgment.left_out.has(cell))
     }
   }
 }

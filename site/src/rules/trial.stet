@@ -1,7 +1,7 @@
 // A trial hides a calendar year's payments, and all later ones, and predicts them from the rest.
-import ./growth { Pattern, Step, can_measure, opening_of, patterns_of, shows_growth }
-import ./history { Age, Cell, History, max_total }
-import ./outline { Id, Node, all_ids, are_cut_at, classes_in }
+import ./growth { Pattern, Step, can_measure, patterns_of, shows_growth }
+import ./history { Age, Cell, History, max_total, opening_of }
+import ./outline { Class, Id, Node, all_ids, are_cut_at, classes_in }
 
 part proofs/trial
 
@@ -29,14 +29,18 @@ pub spec fn tests_alike(trial: Trial, root: Node) -> Bool {
   }
 }
 
-// Before `year`, some class had a total at this age, and one above zero just before it.
+// Before `year`, some class had a total at this age, and one above zero just before it, and that
+// ratio isn't left out.
 pub spec fn was_measurable(root: Node, age: Age, year: Int) -> Bool {
-  any class in classes_in(root) { showed_growth(class.history, age, year) }
+  any class in classes_in(root) { showed_growth(class, age, year) }
 }
 
-spec fn showed_growth(history: History, age: Age, year: Int) -> Bool {
-  any cell, _ in history.totals {
-    cell.paid_in() < year and cell.age == age and (opening_of(history, cell) else 0) > 0
+spec fn showed_growth(class: Class, age: Age, year: Int) -> Bool {
+  any cell, _ in class.history.totals {
+    cell.paid_in() < year
+      and cell.age == age
+      and (opening_of(class.history, cell) else 0) > 0
+      and not class.judgment.left_out.has(cell)
   }
 }
 
@@ -132,7 +136,7 @@ pub proof fn hidden_payments_are_unused(
   same_once_hidden(a, b, year)
 }
 
-// The two outlines differ only in figures from `year` on.
+// The two outlines differ only in figures from `year` on, and in whether those ratios are left out.
 spec fn have_same_past(a: Node, b: Node, year: Int) -> Bool {
   match (a, b) {
     (:class(x), :class(y)) => x.id == y.id
@@ -141,6 +145,8 @@ spec fn have_same_past(a: Node, b: Node, year: Int) -> Bool {
         x.history.totals.entry_list().filter(entry => entry.key.paid_in() < year),
         y.history.totals.entry_list().filter(entry => entry.key.paid_in() < year),
       )
+      and x.judgment.left_out.filter(cell => cell.paid_in() < year)
+        == y.judgment.left_out.filter(cell => cell.paid_in() < year)
     (:pool(x), :pool(y)) => x.id == y.id
       and x.name == y.name
       and x.choice == y.choice
