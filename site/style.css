@@ -2,7 +2,7 @@
 
 @palette { color: #0f6f78; gray: warm }
 
-/* Pooled estimates are always teal, and separate ones always ochre. */
+/* Pooled estimates are always teal, and separate ones always ochre. Judgment is violet. */
 :root {
   --font-heading: "Iowan Old Style", "Palatino Linotype", Palatino, Georgia, "Liberation Serif", serif;
   --paper: light-dark(#f6f3ec, #141312);
@@ -12,6 +12,8 @@
   --separate: light-dark(#d48a1e, #e5a94d);
   --separate-ink: light-dark(#8a5407, #f0c077);
   --separate-soft: light-dark(#fbedd3, #3d2d12);
+  --judged-ink: light-dark(#5a3fae, #c3b5fa);
+  --judged-soft: light-dark(#ece7fb, #2c2547);
 }
 
 :root, body { background: var(--paper); }

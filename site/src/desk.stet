@@ -5,7 +5,8 @@ import extra/undo
 import widgets/toasts
 import ./rules/book { Book, root_id }
 import ./rules/intake { example_book }
-import ./rules/outline { Id }
+import ./rules/judgment { Judgment }
+import ./rules/outline { Class, Id }
 import ./rules/report { Report, reports_of }
 import ./rules/study { study_of }
 
@@ -28,10 +29,10 @@ pub live is_unreadable = @saved.is_unreadable
 pub live figures = study_of(@current.top(), @current.trial_count)
 pub live reports = @figures.map(it => reports_of(it)) else Map<Id, Report>()
 
-// Whether every class is still one that came with the example, wherever it has been moved.
+// Whether every class is still one that came with the example, however it was moved or judged.
 pub live is_example = not @current.is_own
   and @figures is not none
-  and @current.top().classes().all(it => example_classes.has(it))
+  and @current.top().classes().all(it => example_classes.has(Class { ..it, judgment: Judgment {} }))
 
 // The classes that came with the example and still have its figures, under the names they have now.
 pub live invented = @current.top().classes().filter(class => {
@@ -78,6 +79,15 @@ pub fn change(make_change: fn(edit Book)) -> ignorable Bool {
 
 pub fn move(id: Id, parent: Id, before: Id? = none) {
   change(it => _ = it.move(id, parent, before))
+}
+
+// Changes one row's judgment.
+pub fn judge(id: Id, revise: fn(edit Judgment)) {
+  change(it => {
+    var judgment = copy (it.find(id) else return).node.judgment()
+    revise(edit judgment)
+    it.set_judgment(id, judgment)
+  })
 }
 
 pub live can_undo = @history.can_undo()

@@ -1,6 +1,7 @@
 // How figures are written on the page.
 import ./desk
 import ./rules/branch { Line, unpaid_of }
+import ./rules/history { Ratio }
 import ./rules/money { shown_amount }
 
 live totals = desk.current.top().classes().flat_map(class => class.history.totals.values())
@@ -10,6 +11,14 @@ live shows_cents = @totals.all(it => it < 100_00)
   or (@totals.any(it => it % 100 != 0) and @totals.all(it => it < 10_000_00))
 
 pub fn amount(cents: Int) -> Text { shown_amount(cents, @shows_cents) }
+
+// A figure as it was pasted.
+pub fn exact_amount(cents: Int) -> Text { shown_amount(cents, cents % 100 != 0) }
+
+pub fn ratio(it: Ratio) -> Text {
+  (from, to) = (exact_amount(it.from), exact_amount(it.to))
+  "{it.cell.year}'s ratio from {from} to {to} at step {it.cell.age}"
+}
 
 pub fn signed_amount(cents: Int) -> Text {
   shown = amount(cents)

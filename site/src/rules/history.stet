@@ -52,6 +52,11 @@ pub fn History.ratio_at(self, cell: Cell) -> Ratio? {
   Ratio { cell, from: try @at(try cell.previous()), to: try @at(cell) }
 }
 
+// By accident year, and then by age.
+pub fn History.ratios(self) -> List<Ratio> {
+  @totals.filter_map((cell, _) => @ratio_at(cell)).sorted_by(it => (it.cell.year, it.cell.age))
+}
+
 // Both totals of a ratio are really there, so a gap never counts as a total of zero.
 pub spec fn ratio_of(history: History, cell: Cell) -> Ratio? {
   from = opening_of(history, cell) else return none

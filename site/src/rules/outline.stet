@@ -1,6 +1,6 @@
 // The outline of classes and the pools that they're nested in.
 import json { Json }
-import ./history { Cell, History, all_know, sum_of, total_at }
+import ./history { Cell, History, Ratio, all_know, sum_of, total_at }
 import ./judgment { Judgment }
 
 part proofs/outline
@@ -11,6 +11,11 @@ pub type Id = Int where 0 <= it <= 1_000_000_000
 pub type Choice is Json = suggested | pool | split
 
 pub data Class is Json { id: Id, name: Text, history: History, judgment: Judgment = Judgment {} }
+
+pub fn Class.left_out_ratios(self) -> List<Ratio> {
+  if @judgment.left_out.is_empty() { return [] }
+  @history.ratios().filter(ratio => @judgment.left_out.has(ratio.cell))
+}
 
 // A pool stores no history of its own, so it can't disagree with what's in it.
 pub data Pool is Json {

@@ -5,6 +5,7 @@ import ../rules/grid { triangle_of }
 import ../rules/growth { Source, Step }
 import ../rules/outline { Node }
 import ../rules/study { Method }
+import ./ratios { Ratios }
 import ./triangle { Triangle, TriangleKey }
 
 pub view HistoryTab(method: Method, node: Node) {
@@ -32,9 +33,10 @@ pub view HistoryTab(method: Method, node: Node) {
     if node is :pool(_) {
       "Each figure is the sum of its classes', and is missing if any of theirs is. "
     }
-    "Growth is an age's totals over those of the age before, in the years that have both. The projection uses that growth, even if the final estimate uses another."
+    "Growth is an age's totals over those of the age before, in the years that have both, less any ratio that's left out. The projection uses that growth, even if the final estimate uses another."
   </p>
   for note in @sources { <p class="footnote source">{note}</p> }
+  if node is :class(class) { <Ratios class={class} frame={method.frame}/> }
 }
 
 view Growth(step: Step?) {

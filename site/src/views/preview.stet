@@ -1,4 +1,5 @@
 // How pasted classes were read and where they'll go, so that a slip is seen before it's saved.
+import ../words
 import ../rules/book { Book }
 import ../rules/grid { grid_of }
 import ../rules/growth { Pattern }
@@ -14,12 +15,13 @@ pub view Preview(arrivals: [Arrival], book: Book, into: Id) {
 
   for at, arrival in arrivals key at {
     is_open = at == min(@opened, arrivals.size - 1)
+    replaced = class_named(book, arrival.name)
     <section class="arrival">
       <header>
         <button type="button" class="link" aria-expanded={is_open} on.click={@opened = at}>
           {@paths[at].join(" › ")}
         </button>
-        if class_named(book, arrival.name) is some(existing) {
+        if replaced is some(existing) {
           <span class="badge warning">"replaces {existing.name}"</span>
         } else {
           <span class="badge success">"new"</span>
@@ -27,6 +29,13 @@ pub view Preview(arrivals: [Arrival], book: Book, into: Id) {
       </header>
       for doubt in @doubts[at] {
         <p class="alert warning">{doubt}</p>
+      }
+      for ratio in (replaced?.left_out_ratios() else []) key ratio.cell {
+        if arrival.history.ratio_at(ratio.cell) != ratio {
+          <p class="alert warning">
+            "You left out {words.ratio(ratio)}. It will be put back, since its totals aren't the same."
+          </p>
+        }
       }
       if is_open and frame_of([arrival.history]) is some(frame) {
         <Triangle

@@ -1,0 +1,106 @@
+// Making, keeping and taking back the three kinds of judgment.
+import test_tabs { BrowserTab, css, open_tab }
+import ../page_helpers { base_book, final_estimate, open_book, outline_names, pick }
+
+with test_tabs
+
+fn show_history(tab: BrowserTab, name: Str) {
+  pick(tab, name)
+  tab.click("History")
+}
+
+fn ratio(from: Int, to: Int) -> Text { css(".ratios button[aria-label*='from {from} to {to} ']") }
+
+fn leave_out(tab: BrowserTab, name: Str, from: Int, to: Int) {
+  show_history(tab, name)
+  tab.click(ratio(from, to))
+}
+
+fn growth_of(tab: BrowserTab, name: Str) -> List<Text> {
+  show_history(tab, name)
+  tab.texts(css(".growth td[data-tip]"))
+}
+
+fn misses(tab: BrowserTab) -> List<Text> { tab.texts(css(".preset .miss")) }
+
+fn presets(tab: BrowserTab) -> List<Text> { tab.texts(css(".preset .amount")) }
+
+fn enter(tab: BrowserTab, text: Str) {
+  tab.click("Paste histories")
+  tab.paste("Payment histories", text)
+}
+
+fn save(tab: BrowserTab) { tab.click(css("dialog button.primary")) }
+
+test "a ratio is left out of a class and its pools, until one of its totals changes" {
+  tab = open_book(base_book)
+  leave_out(tab, "Taxis", 100, 300)
+  expect tab.texts(css(".ratios tbody tr")) == ["2024 3.000 1.200", "2025 2.500"]
+  expect tab.texts(css(".ratios [aria-pressed=true]")) == ["3.000"]
+  expect ["Taxis", "Whole book", "Motor"].map(name => growth_of(tab, name)[0])
+    == ["×2.500", "×3.250", "×2.333"]
+  expect tab.texts(css(".triangle tbody tr"))[0] == "2024 200 500 580"
+  expect tab.has_text(css(".verdict"), "it missed by 100 as one pool, and by 100 when split")
+  expect tab.texts(css("[data-entry='1'] .separate-tag")) == ["split"]
+  expect final_estimate(tab) == "2,120"
+
+  enter(tab, "Taxis\n2024 100 300 360\n2025 100 250\n2026 500")
+  expect tab.count(css("dialog .alert")) == 0
+  save(tab)
+  expect final_estimate(tab) == "2,320"
+
+  enter(tab, "Taxis\n2024 100 320 360\n2025 100 250\n2026 500")
+  expect tab.texts(css("dialog .alert")) == [
+    "You left out 2024's ratio from 100 to 300 at step 2. It will be put back, since its totals aren't the same.",
+  ]
+  save(tab)
+  expect final_estimate(tab) == "2,299" and tab.count(css(".ratios [aria-pressed=true]")) == 0
+}
+
+test "leaving out ratios that the trial hides changes no miss" {
+  tab = open_book(base_book)
+  before = misses(tab)
+  leave_out(tab, "Vans", 100, 250)
+  leave_out(tab, "Boats", 300, 450)
+  expect misses(tab) == before
+  expect growth_of(tab, "Boats")[1] == "×1.160†"
+  expect tab.has_text(css(".source"), "borrowed from Whole book")
+  expect final_estimate(tab) == "1,864" and presets(tab)[0] == "1,879"
+}
+
+test "a ratio from zero is shown, and is left out and put back by the keyboard" {
+  tab = open_book("Boats\n2024 0 50\n2025 100 200\n2026 100")
+  show_history(tab, "Boats")
+  expect tab.texts(css(".ratios button")) == ["50 ÷ 0", "2.000"] and final_estimate(tab) == "150"
+  tab.press_in(ratio(0, 50), "space")
+  expect final_estimate(tab) == "100"
+  tab.press("enter")
+  expect final_estimate(tab) == "150"
+  tab.press("ctrl+z")
+  tab.reload()
+  expect final_estimate(tab) == "100"
+}
+
+test "editing a class's figures says which ratios will be put back" {
+  tab = open_book(base_book)
+  leave_out(tab, "Boats", 300, 450)
+  tab.click("Change Boats")
+  tab.click("Edit figures…")
+  expect tab.count(css("dialog .alert")) == 0
+  tab.type("Payment histories", tab.value("Payment histories").replace("450", "?"))
+  expect tab.has_text(css("dialog .alert"), "2024's ratio from 300 to 450 at step 3")
+  save(tab)
+  tab.click("Undo")
+  expect tab.texts(css(".ratios [aria-pressed=true]")) == ["1.500"]
+}
+
+test "judgment doesn't make the example yours" {
+  tab = open_tab("/")
+  show_history(tab, "Vans")
+  tab.click(css(".ratios tbody tr:first-child td:nth-child(2) button"))
+  expect tab.has_text(css(".example-note"), "These figures are invented.")
+  enter(tab, base_book)
+  expect tab.is_checked("Clear the example first") and tab.count(css("dialog .alert")) == 0
+  save(tab)
+  expect outline_names(tab).size == 6 and final_estimate(tab) == "2,170"
+}
