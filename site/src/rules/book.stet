@@ -94,11 +94,15 @@ pub fn Book.problem(self) -> Text? {
 
   has_own_ids = @root.id == root_id and Set.of(entries.map(it => it.node.id())).size == entries.size
   is_in_range = classes.all(class => class.history.totals.all((_, total) => total <= max_total))
-  has_its_ratios = entries.all(it => it.node.judgment().left_out.all(cell => {
-    it.node is :class(class) and class.history.ratio_at(cell) is not none
-  }))
+  is_judged_soundly = entries.all(it => has_sound_judgment(it.node))
+  if has_own_ids and is_in_range and is_judged_soundly { none } else { "The book is damaged." }
+}
 
-  if has_own_ids and is_in_range and has_its_ratios { none } else { "The book is damaged." }
+// Each ratio that it leaves out is there, and no step leads to age 1.
+fn has_sound_judgment(node: Node) -> Bool {
+  not node.judgment().factors.has(1) and node.judgment().left_out.all(cell => {
+    node is :class(class) and class.history.ratio_at(cell) is not none
+  })
 }
 
 // The lowest ids that are free.

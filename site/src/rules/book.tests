@@ -93,6 +93,12 @@ test "a ratio is put back just when one of its totals changes or goes" {
   expect book.problem() is none
 }
 
+test "a book with a factor for the step to age 1 is damaged" {
+  var book = small()
+  book.root.judgment.set_factor(1, 2_0000)
+  expect book.problem() == "The book is damaged."
+}
+
 test "a book that leaves out a ratio which isn't there is damaged" {
   var book = small()
   book.set_judgment(each(0, 1, 2), Judgment { left_out: [cell(2025, 2)] })

@@ -1,6 +1,7 @@
 // The first half of chain ladder: measuring how totals grow from each age to the next.
+import ./factor { one }
 import ./history { Age, Cell, Cents, History, Ratio, opening_of, ratio_of }
-import ./outline { Class, Id, Node, all_ids, classes_in, total_of }
+import ./outline { Class, Id, Node, all_ids, classes_in, has_no_factors, total_of }
 
 part proofs/growth
 
@@ -10,13 +11,15 @@ part proofs/growth
 // - `borrowed` names the pool above, for a class or pool that can't measure the step at all.
 pub type Source = own | members | borrowed(Text)
 
-// Totals that added up to `from` at one age added up to `to` at the next.
-pub data Step { from: Cents, to: Cents, source: Source } where from > 0
+// Totals that added up to `from` at one age added up to `to` at the next. If `chosen_for` names a
+// class or a pool, this is the analyst's factor for it, and only `to` over `from` means anything.
+pub data Step { from: Cents, to: Cents, source: Source, chosen_for: Id? = none } where from > 0
 
 pub fn Step.factor(self) -> F64 { F64(@to) / F64(@from) }
 
 // Each step is kept under the age that it leads to. One that can't be measured is absent.
-pub data Pattern { steps: Map<Age, Step> = Map() }
+// `measured` has the steps as they'd be without this class's or pool's own chosen factors.
+pub data Pattern { steps: Map<Age, Step> = Map(), measured: Map<Age, Step> = Map() }
 
 // The ratios of a class that the analyst hasn't left out.
 spec fn kept_ratios_of(class: Class) -> [Ratio] {
@@ -122,7 +125,7 @@ fn Pattern.lent_by(self, name: Str) -> Pattern {
     result.steps.get(age) == @steps.get(age).map(step => as_lent(step, name))
   }
 
-  var lent = self
+  var lent = Pattern { steps: @steps }
   for _, edit step in lent.steps {
     if step.source is not :borrowed(_) { step.source = :borrowed(name) }
   }
@@ -144,7 +147,7 @@ pub spec fn can_measure(node: Node, age: Age) -> Bool {
 fn pattern_of(node: Node, above: Pattern) -> Pattern {
   // Each step is the node's own if it can be, or else its members', and only failing that borrowed.
   claim every age: Age {
-    found = result.steps.get(age)
+    found = result.measured.get(age)
     if has_growth(own_ratios(node), age) {
       adds_up(found, own_ratios(node), age, :own)
     } else if can_measure(node, age) {
@@ -155,7 +158,15 @@ fn pattern_of(node: Node, above: Pattern) -> Pattern {
   }
 
   claim every age: Age {
-    result.steps.has(age) == (above.steps.has(age) or can_measure(node, age))
+    result.measured.has(age) == (above.steps.has(age) or can_measure(node, age))
+  }
+
+  // A factor that's chosen for this node replaces its step. One for any other node isn't read.
+  claim every age: Age {
+    result.steps.get(age) == match node.judgment().factors.get(age) {
+      some(factor) => some(Step { from: one, to: factor, source: :own, chosen_for: node.id() })
+      none => result.measured.get(age)
+    }
   }
 
   history = node.history()
@@ -178,6 +189,11 @@ fn pattern_of(node: Node, above: Pattern) -> Pattern {
   var pattern = measure(shared, :own)
   if node is :pool(_) { pattern.fill_gaps(measure(ratios, :members)) }
   pattern.fill_gaps(above)
+  pattern.measured = copy pattern.steps
+  for age, factor in node.judgment().factors {
+    pattern.steps[age] = Step { from: one, to: factor, source: :own, chosen_for: node.id() }
+  }
+
   pattern
 }
 
@@ -186,10 +202,13 @@ pub fn patterns_of(node: Node, above: Pattern = Pattern {}) -> Map<Id, Pattern> 
   claim every id: Id { result.has(id) == all_ids(node).has(id) }
   claim every id, pattern in result { is_pattern_at(pattern, id, node, above) }
 
-  // They all have steps at the same ages, so a trial tests no grouping on less than another.
-  claim every _, pattern in result {
-    every age: Age {
-      pattern.steps.has(age) == (above.steps.has(age) or can_measure(node, age))
+  // With no chosen factors, they all have steps at the same ages. So a trial tests no grouping on
+  // less than another.
+  claim if has_no_factors(node) {
+    every _, pattern in result {
+      every age: Age {
+        pattern.steps.has(age) == (above.steps.has(age) or can_measure(node, age))
+      }
     }
   }
 
@@ -206,8 +225,10 @@ pub fn patterns_of(node: Node, above: Pattern = Pattern {}) -> Map<Id, Pattern> 
         any done in pool.children[..at] { is_pattern_at(found, id, done, lent) }
       }
 
-      invariant every _, found in patterns {
-        every age: Age { found.steps.has(age) == pattern.steps.has(age) }
+      invariant if has_no_factors(node) {
+        every _, found in patterns {
+          every age: Age { found.steps.has(age) == pattern.steps.has(age) }
+        }
       }
 
       prove every age: Age {

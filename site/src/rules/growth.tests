@@ -1,3 +1,4 @@
+import ./factor { Factor }
 import ./helpers { cell, class, judged, pool }
 import ./judgment { Judgment }
 
@@ -61,4 +62,26 @@ test "a step with nothing left is measured on the classes, or borrowed" {
   book = pool(0, "Book", [leaving_out(vans(), 2025, 2), taxis])
   expect steps_of(book, 0)[0] == step(100, 150, :members)
   expect steps_of(book, 2)[0] == step(100, 150, :borrowed("Book"))
+}
+
+fn choosing(node: Node, age: Age, factor: Factor) -> Node {
+  var judgment = Judgment {}
+  judgment.set_factor(age, factor)
+  judged(node, judgment)
+}
+
+test "a chosen factor is what its row lends, and changes nothing above or in a class that measures" {
+  young = class(2, "Taxis", 2025, [[10, 40], [20]])
+  motor = pool(3, "Motor", [vans(), young])
+  (raw, book) = (pool(0, "Book", [motor]), pool(0, "Book", [choosing(motor, 3, 1_2500)]))
+  chosen = Step { from: one, to: 1_2500, source: :own, chosen_for: 3 }
+  expect steps_of(book, 3) == [step(310, 390), chosen]
+  expect patterns_of(book)[3].measured[3] == step(150, 165, :members)
+  expect steps_of(book, 2)[1] == Step { ..chosen, source: :borrowed("Motor") }
+  expect steps_of(book, 0) == steps_of(raw, 0) and steps_of(book, 1) == steps_of(raw, 1)
+}
+
+test "a factor can be chosen for a step that nothing measures" {
+  pattern = patterns_of(choosing(class(1, "Boats", 2026, [[100]]), 2, 2_5000))[1]
+  expect pattern.growth(1, 2) == 2.5 and pattern.measured.is_empty()
 }

@@ -1,9 +1,12 @@
 // What the analyst puts in place of raw chain ladder.
 import json { Json }
-import ./history { Cell }
+import ./factor { Factor }
+import ./history { Age, Cell }
 
-// One row's judgment. `left_out` names each ratio by its later total, and only a class has any.
-pub data Judgment is Json { left_out: List<Cell> = [] }
+// One row's judgment.
+// - `left_out` names each ratio by its later total. Only a class has any.
+// - `factors` keeps each chosen factor under the age that its step leads to.
+pub data Judgment is Json { left_out: List<Cell> = [], factors: Map<Age, Factor> = Map() }
 
 pub fn Judgment.is_empty(self) -> Bool { self == Judgment {} }
 
@@ -16,7 +19,15 @@ pub fn Judgment.set_left_out(edit self, cell: Cell, is_left_out: Bool) {
   if is_left_out { @left_out.push(cell) }
 }
 
-// All that a trial of `year` may know of it.
+pub fn Judgment.set_factor(edit self, age: Age, factor: Factor?) {
+  claim every other: Age {
+    @factors.get(other) == if other == age { factor } else { old @factors.get(other) }
+  }
+
+  if factor is some(chosen) { @factors[age] = chosen } else { @factors.swap_remove(age) }
+}
+
+// All that a trial of `year` may use. Factors were chosen with the hidden payments in view.
 pub fn Judgment.before(self, year: Int) -> Judgment {
   Judgment { left_out: @left_out.filter(cell => cell.paid_in() < year) }
 }

@@ -1,11 +1,14 @@
 // Compares the rules with a slow, plain version, on generated outlines with gaps and zeros.
 import ./book { Book, root_id }
+import ./factor { Factor }
 import ./helpers { cell, triangle }
+import ./history { Age }
 import ./judgment { Judgment }
 import ./outline { Choice, Class, Id }
 import ./study { TrialCount, study_of }
 
 type Few = Int where 0 <= it <= 3
+type Row = Int where 0 <= it <= 7
 type Payment = Int where 0 <= it <= 90
 
 type Step =
@@ -15,6 +18,7 @@ type Step =
   | choose(Few, Choice)
   | move(Few, Few)
   | leave_out(Few, Few, Few)
+  | set_factor(Row, Few, Factor?)
 
 type Steps = List<Step> where it.size <= 14
 
@@ -22,7 +26,7 @@ fn ids(book: Book, are_pools: Bool) -> List<Id> {
   book.entries().filter(it => (it.node is :pool(_)) == are_pools).map(it => it.node.id())
 }
 
-fn pick(ids: [Id], n: Few) -> Id { ids[n % ids.size] }
+fn pick(ids: [Id], n: Row) -> Id { ids[n % ids.size] }
 
 fn add_class(edit book: Book, parent: Id, paid: [Payment]) {
   rows = [paid[..4], paid[4..7], paid[7..9], paid[9..]].map(row => {
@@ -53,6 +57,12 @@ fn book_after(steps: Steps) -> Book {
         judgment.set_left_out(place, true)
         book.set_judgment(id, judgment)
       }
+      :set_factor(row, column, factor) => {
+        id = pick(pools + classes, row)
+        var judgment = judgment_of(book, id)
+        judgment.set_factor(column + 2, factor)
+        book.set_judgment(id, judgment)
+      }
       :erase(class, row, column) => {
         var history = book.find(pick(classes, class))?.node.history() else panic("it's there")
 
@@ -77,7 +87,12 @@ fn figure(class: Class, year: Int, age: Int) -> Int? {
 }
 
 fn factor(book: Book, basis: Id, age: Int, hidden_from: Int) -> F64? {
+  is_trial = hidden_from <= 2026
   for id in lineage(book, basis) {
+    if not is_trial and judgment_of(book, id).factors.get(Age(age)) is some(chosen) {
+      return F64(chosen) / 10000.0
+    }
+
     members = book.top().classes().filter(class => lineage(book, class.id).has(id))
     for needs_all in [true, false] {
       var from = 0, to = 0

@@ -118,6 +118,8 @@ pub fn Node.before(self, year: Int) -> Node {
     every cell, _ in class.history.totals { cell.paid_in() < year }
   }
 
+  claim has_no_factors(result)
+
   // Nothing else is hidden.
   claim all_ids(result) == all_ids(self)
   claim are_cut_at(classes_in(result), classes_in(self), year)
@@ -133,6 +135,14 @@ pub fn Node.before(self, year: Int) -> Node {
       proof cut_by_child(children, pool.children, year)
       :pool(Pool { ..pool, children, judgment: Judgment {} })
     }
+  }
+}
+
+// No factor is chosen for this node, or for any under it.
+pub spec fn has_no_factors(node: Node) -> Bool {
+  node.judgment().factors.is_empty() and match node {
+    :class(_) => true
+    :pool(pool) => every child in pool.children { has_no_factors(child) }
   }
 }
 

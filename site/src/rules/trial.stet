@@ -116,7 +116,8 @@ pub proof fn scores_alike(trial: Trial, root: Node, basis: Id, history: History)
   claim payments_in(trial.guesses(basis, history)) == payments_to_score(root, trial.year, history)
 }
 
-// Change, add or remove any hidden figures, in any classes, and no prediction moves.
+// Change, add or remove any hidden figures, in any classes, and no prediction moves. Nor does one
+// if a hidden ratio is left out, or a factor is chosen.
 pub proof fn hidden_payments_are_unused(
   a: Node,
   b: Node,
@@ -136,7 +137,8 @@ pub proof fn hidden_payments_are_unused(
   same_once_hidden(a, b, year)
 }
 
-// The two outlines differ only in figures from `year` on, and in whether those ratios are left out.
+// The two outlines differ only in figures from `year` on, in whether those ratios are left out, and
+// in their chosen factors.
 spec fn have_same_past(a: Node, b: Node, year: Int) -> Bool {
   match (a, b) {
     (:class(x), :class(y)) => x.id == y.id
