@@ -26,6 +26,10 @@ pub view Detail(study: Study, node: Node, report: Report) {
     []
   }
 
+  // An empty pool has nothing to estimate, but may still have judgment.
+  live offered: List<Tab> = if report.pooled.is_empty() { [Tab.history] } else { Tab.all }
+  live shown = if @offered.has(@tab) { @tab } else { Tab.history }
+
   <section class="panel detail" tabindex="-1" aria-labelledby="detail-title">
     <header>
       <hgroup>
@@ -38,24 +42,22 @@ pub view Detail(study: Study, node: Node, report: Report) {
       :of_pool(advice) => <PoolVerdict report={report} advice={advice}/>
       :of_class(fit) => <ClassVerdict report={report} fit={fit} home={better_home(@options)}/>
     }
-    if not report.pooled.is_empty() {
-      <tabs.Tabs
-        id="detail-tabs"
-        aria-label="Details"
-        items={Tab.all}
-        selected={@tab}
-        on.select={@tab = value}
-      >
-        view label(it) { {it.title} }
-      </tabs.Tabs>
-      <tabs.Panel id="detail-tabs" class="tab-body">
-        match @tab {
-          :estimates => <EstimatesTab method={study.method} report={report}/>
-          :trial => <TrialTab report={report} options={@options}/>
-          :history => <HistoryTab method={study.method} node={node}/>
-        }
-      </tabs.Panel>
-    }
+    <tabs.Tabs
+      id="detail-tabs"
+      aria-label="Details"
+      items={@offered}
+      selected={@shown}
+      on.select={@tab = value}
+    >
+      view label(it) { {it.title} }
+    </tabs.Tabs>
+    <tabs.Panel id="detail-tabs" class="tab-body">
+      match @shown {
+        :estimates => <EstimatesTab method={study.method} report={report}/>
+        :trial => <TrialTab report={report} options={@options}/>
+        :history => <HistoryTab key={report.id} method={study.method} node={node}/>
+      }
+    </tabs.Panel>
   </section>
 }
 

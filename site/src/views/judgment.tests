@@ -16,6 +16,16 @@ fn leave_out(tab: BrowserTab, name: Str, from: Int, to: Int) {
   tab.click(ratio(from, to))
 }
 
+fn fill(tab: BrowserTab, field: Str, text: Str) {
+  tab.type(field, text)
+  tab.press("enter")
+}
+
+fn choose(tab: BrowserTab, name: Str, step: Int, text: Str) {
+  show_history(tab, name)
+  fill(tab, "Step {step} of {name}", text)
+}
+
 fn growth_of(tab: BrowserTab, name: Str) -> List<Text> {
   show_history(tab, name)
   tab.texts(css(".growth td[data-tip]"))
@@ -66,6 +76,11 @@ test "leaving out ratios that the trial hides changes no miss" {
   expect growth_of(tab, "Boats")[1] == "×1.160†"
   expect tab.has_text(css(".source"), "borrowed from Whole book")
   expect final_estimate(tab) == "1,864" and presets(tab)[0] == "1,879"
+
+  choose(tab, "Whole book", 3, "1.2")
+  expect growth_of(tab, "Boats")[1] == "×1.200†" and final_estimate(tab) == "1,900"
+  expect tab.has_text(css(".source"), "the factor that was chosen for Whole book")
+  expect tab.attribute(css(".growth td:last-child"), "data-tip") == "1.2, chosen for Whole book"
 }
 
 test "a ratio from zero is shown, and is left out and put back by the keyboard" {
@@ -103,4 +118,80 @@ test "judgment doesn't make the example yours" {
   expect tab.is_checked("Clear the example first") and tab.count(css("dialog .alert")) == 0
   save(tab)
   expect outline_names(tab).size == 6 and final_estimate(tab) == "2,170"
+}
+
+test "a chosen factor replaces one row's growth, and changes no miss" {
+  tab = open_book(base_book)
+  before = misses(tab)
+  choose(tab, "Motor", 2, "3")
+  expect tab.value("Step 2 of Motor") == "3" and tab.texts(css(".is-replaced")) == ["×2.500"]
+  expect tab.texts(css(".triangle tbody tr"))[2] == "2026 600 1,800 2,088"
+  expect presets(tab) == ["2,240", "2,518", "2,414"] and misses(tab) == before
+  choose(tab, "Vans", 3, "1.2")
+  expect final_estimate(tab) == "2,518" and presets(tab)[0] == "2,310"
+}
+
+test "a step that nothing measures takes a factor in range, and refuses anything else" {
+  tab = open_book("Boats\n2026 100")
+  expect final_estimate(tab) == "?"
+  for (text, reason) in [
+    ("0", "It has to be from 0.5 to 100."),
+    ("0.49", "It has to be from 0.5 to 100."),
+    ("101", "It has to be from 0.5 to 100."),
+    ("1.23456", "It can have up to four decimals."),
+    ("5%", "Use only digits and a point, as in 1.05 for 5% more."),
+    ("1,05", "Use only digits and a point, as in 1.05 for 5% more."),
+  ] {
+    choose(tab, "Boats", 2, text)
+    expect tab.texts(css(".detail [role=alert]")) == ["Step 2 of Boats can't be “{text}”. {reason}"]
+    expect final_estimate(tab) == "?" and tab.is_disabled("Undo")
+  }
+
+  fill(tab, "Step 2 of Boats", "2.5")
+  expect final_estimate(tab) == "150" and tab.count(css(".detail [role=alert]")) == 0
+  fill(tab, "Step 2 of Boats", "")
+  expect final_estimate(tab) == "?"
+  tab.click("Undo")
+  expect final_estimate(tab) == "150" and tab.value("Step 2 of Boats") == "2.5"
+}
+
+test "leaving a field saves it for the row that it was typed in, or says why not" {
+  tab = open_book(base_book)
+  show_history(tab, "Boats")
+  tab.type("Step 2 of Boats", "4")
+  pick(tab, "Vans")
+  expect final_estimate(tab) == "1,870" and tab.value("Step 2 of Vans") == ""
+  pick(tab, "Boats")
+  tab.type("Step 2 of Boats", "400")
+  tab.press("tab")
+  expect tab.has_text(css(".toast"), "Step 2 of Boats can't be “400”.")
+  expect final_estimate(tab) == "1,870" and tab.value("Step 2 of Boats") == "4"
+}
+
+test "in a field, Escape drops what's typed, a paste is a number, and the keys for Undo work" {
+  tab = open_book(base_book)
+  show_history(tab, "Boats")
+  tab.type("Step 2 of Boats", "5")
+  tab.press("escape")
+  tab.press("tab")
+  expect tab.is_disabled("Undo") and tab.value("Step 2 of Boats") == ""
+  tab.paste("Step 2 of Boats", "4")
+  tab.press("enter")
+  expect final_estimate(tab) == "1,870" and tab.count(css("dialog")) == 0
+  tab.press("ctrl+z")
+  expect final_estimate(tab) == "2,170" and tab.value("Step 2 of Boats") == ""
+  tab.press("ctrl+shift+z")
+  expect final_estimate(tab) == "1,870"
+}
+
+test "a factor can be taken back once its step has gone, or its pool is empty" {
+  tab = open_book("Marine > Boats\n2024 1 2 3\nVans\n2025 100 200\n2026 100")
+  choose(tab, "Marine", 3, "1.5")
+  pick(tab, "Boats")
+  tab.click("Change Boats")
+  tab.click("Delete class")
+  expect tab.value("Step 3 of Marine") == "1.5"
+  expect tab.is_visible("It's past the oldest age, so it's unused.")
+  fill(tab, "Step 3 of Marine", "")
+  expect not tab.is_visible("Step 3 of Marine")
 }
