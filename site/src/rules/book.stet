@@ -1,8 +1,8 @@
 // The analyst's whole document, and the changes that can be made to it.
 import json { Json }
 import ./history { History, max_total, ratio_of }
-import ./judgment { Judgment }
-import ./outline { Choice, Class, Id, Node, Pool, all_ids, classes_in }
+import ./judgment { Judgment, Tail }
+import ./outline { Choice, Class, Id, Node, Pool, all_ids, classes_in, tails_in }
 import ./study { TrialCount }
 
 part proofs/book
@@ -258,46 +258,66 @@ pub fn Book.choose_everywhere(edit self, choice: Choice) {
   for entry in @entries() { @choose(entry.node.id(), choice) }
 }
 
-// Deletes a class. A pool's children take its place, so that no class goes with it.
+// Deletes a class. A pool's children take its place, so that no class goes with it. Its factors go,
+// and its tail is handed to each child that has none.
 pub fn Book.remove(edit self, id: Id) {
-  // Only a class with this id goes. The others stay as they were, and in their order.
-  claim identical(classes_under(@root), classes_under(old @root).filter(class => class.id != id))
+  // Only a class with this id goes. The others stay in their order, and only their tails change.
+  claim identical(
+    classes_under(@root).map(class => untailed(class)),
+    classes_under(old @root).filter(class => class.id != id).map(class => untailed(class)),
+  )
   claim ids_under(@root) == ids_under(old @root).filter(other => other != id)
 
-  @root.children = without(@root.children, id)
+  // All that stays takes the same tail as it did.
+  claim tails_of(@root.children, @root.judgment.tail)
+    == tails_of(old @root.children, old @root.judgment.tail).filter(it => it.0 != id)
+
+  @root.children = without(@root.children, id, none)
 }
 
-fn without(nodes: [Node], id: Id) -> List<Node> {
-  claim identical(
-    result.flat_map(node => classes_in(node)),
-    nodes.flat_map(node => classes_in(node)).filter(class => class.id != id),
-  )
-  claim result.flat_map(node => all_ids(node))
-    == nodes.flat_map(node => all_ids(node)).filter(other => other != id)
+// `handed` is the tail of a pool that these nodes were in, and that's gone.
+fn without(nodes: [Node], id: Id, handed: Tail?) -> List<Node> {
+  claim is_without(result, nodes, id, handed)
 
   var kept = List<Node>()
   for at, node in nodes {
-    invariant identical(
-      kept.flat_map(it => classes_in(it)),
-      nodes[..at].flat_map(it => classes_in(it)).filter(class => class.id != id),
-    )
-    invariant kept.flat_map(it => all_ids(it))
-      == nodes[..at].flat_map(it => all_ids(it)).filter(other => other != id)
+    invariant is_without(kept, nodes[..at], id, handed)
 
+    judgment = Judgment { ..node.judgment(), tail: node.judgment().tail else handed }
     match node {
-      :class(class) => if class.id != id { kept.push(node) }
-      :pool(pool) => {
-        children = without(pool.children, id)
-        if pool.id == id {
-          kept.append(children)
-        } else {
-          kept.push(:pool(Pool { ..pool, children }))
-        }
+      :class(class) => if class.id != id { kept.push(:class(Class { ..class, judgment })) }
+      :pool(pool) => if pool.id == id {
+        kept.append(without(pool.children, id, judgment.tail))
+      } else {
+        kept.push(:pool(Pool { ..pool, judgment, children: without(pool.children, id, none) }))
       }
     }
   }
 
   kept
+}
+
+spec fn is_without(kept: [Node], nodes: [Node], id: Id, handed: Tail?) -> Bool {
+  identical(
+    kept.flat_map(it => classes_in(it)).map(class => untailed(class)),
+    nodes
+      .flat_map(it => classes_in(it))
+      .filter(class => class.id != id)
+      .map(class => untailed(class)),
+  )
+    and kept.flat_map(it => all_ids(it))
+      == nodes.flat_map(it => all_ids(it)).filter(other => other != id)
+    and every above: Tail? {
+      tails_of(kept, above) == tails_of(nodes, handed else above).filter(it => it.0 != id)
+    }
+}
+
+spec fn untailed(class: Class) -> Class {
+  Class { ..class, judgment: Judgment { ..class.judgment, tail: none } }
+}
+
+spec fn tails_of(nodes: [Node], above: Tail?) -> [(Id, Tail?)] {
+  nodes.flat_map(node => tails_in(node, above))
 }
 
 pub spec fn classes_under(pool: Pool) -> [Class] {

@@ -1,4 +1,5 @@
 import ./helpers { cell, class, pool, triangle }
+import ./history { Age }
 
 fn small() -> Book {
   motor = pool(1, "Motor", [
@@ -103,4 +104,15 @@ test "a book that leaves out a ratio which isn't there is damaged" {
   var book = small()
   book.set_judgment(each(0, 1, 2), Judgment { left_out: [cell(2025, 2)] })
   expect book.problem() == "The book is damaged."
+}
+
+test "an ungrouped pool hands its tail to each child that has none, and drops its factors" {
+  (motor, vans) = (Tail { factor: 1_0500, age: 7 }, Tail { factor: 1_0000, age: 2 })
+  var book = small()
+  book.set_judgment(1, Judgment { factors: Map.of([2], age => (Age(age), 3_0000)), tail: motor })
+  book.set_judgment(2, Judgment { tail: vans })
+  book.remove(1)
+  expect book.entries().map(it => it.node.judgment().tail)
+    == [none, some(vans), some(motor), none, none]
+  expect book.entries().all(it => it.node.judgment().factors.is_empty())
 }

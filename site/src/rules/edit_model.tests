@@ -1,12 +1,21 @@
 // Compares every edit of a book with a slow, plain version, which is a list of items that each name
 // their pool.
 import ./book { Book, root_id }
+import ./factor { Factor }
 import ./helpers { triangle }
-import ./history { History }
+import ./history { Age, History }
+import ./judgment { Judgment, Tail }
 import ./outline { Choice, Class, Id, Node, Pool }
 
 // Only a class has a history. Those in one pool are in the list's order.
-data Item { id: Id, parent: Id?, name: Text, history: History? = none, choice: Choice = :suggested }
+data Item {
+  id: Id,
+  parent: Id?,
+  name: Text,
+  history: History? = none,
+  choice: Choice = :suggested,
+  judgment: Judgment = Judgment {},
+}
 
 // Each u8 picks an item, or an id that nothing has.
 type Edit =
@@ -16,6 +25,7 @@ type Edit =
   | set_history(u8)
   | choose(u8, Choice)
   | choose_everywhere(Choice)
+  | judge(u8, has_tail: Bool)
   | move(u8, u8, u8?)
   | remove(u8)
 
@@ -36,11 +46,17 @@ fn is_inside(items: [Item], id: Id?, outer: Id) -> Bool {
 
 fn node_of(items: [Item], item: Item) -> Node {
   if item.history is some(history) {
-    return :class(Class { id: item.id, name: item.name, history })
+    return :class(Class { id: item.id, name: item.name, history, judgment: item.judgment })
   }
 
   children = items.filter(it => it.parent == item.id).map(child => node_of(items, child))
-  :pool(Pool { id: item.id, name: item.name, choice: item.choice, children })
+  :pool(Pool {
+    id: item.id,
+    name: item.name,
+    choice: item.choice,
+    children,
+    judgment: item.judgment,
+  })
 }
 
 fn move(edit items: List<Item>, id: Id, parent: Id, before: Id?) -> Bool {
@@ -54,6 +70,11 @@ fn move(edit items: List<Item>, id: Id, parent: Id, before: Id?) -> Bool {
 
 fn remove(edit items: List<Item>, id: Id) {
   parent = items.first_where(it => it.id == id)?.parent else return
+  tail = items.first_where(it => it.id == id)?.judgment.tail.map(it => copy it)
+  for edit item in items {
+    if item.parent == id and item.judgment.tail is none { item.judgment.tail = tail }
+  }
+
   for child in items.filter(it => it.parent == id) { _ = move(edit items, child.id, parent, id) }
   items.retain(it => it.id != id)
 }
@@ -96,6 +117,19 @@ fn apply(edit book: Book, edit items: List<Item>, change: Edit, turn: Int) {
     :choose_everywhere(choice) => {
       book.choose_everywhere(choice)
       for edit item in items { item.choice = choice }
+    }
+    :judge(n, has_tail) => {
+      id = pick(items, n)
+      var judgment = Judgment {}
+      judgment.set_factor(2, Factor(2_0000 + turn))
+      if has_tail {
+        judgment.tail = Tail { factor: Factor(1_0000 + turn), age: Age(turn + 2) }
+      }
+
+      book.set_judgment(id, judgment)
+      for edit item in items {
+        if item.id == id { item.judgment = judgment }
+      }
     }
     :move(n, into, ahead) => {
       (id, parent, before) = (pick(items, n), pick(items, into), ahead.map(it => pick(items, it)))

@@ -1,7 +1,8 @@
 // The first half of chain ladder: measuring how totals grow from each age to the next.
-import ./factor { one }
+import ./factor { Factor, one }
 import ./history { Age, Cell, Cents, History, Ratio, opening_of, ratio_of }
-import ./outline { Class, Id, Node, all_ids, classes_in, has_no_factors, total_of }
+import ./judgment { Tail }
+import ./outline { Class, Id, Node, all_ids, classes_in, has_no_factors, tails_in, total_of }
 
 part proofs/growth
 
@@ -17,9 +18,19 @@ pub data Step { from: Cents, to: Cents, source: Source, chosen_for: Id? = none }
 
 pub fn Step.factor(self) -> F64 { F64(@to) / F64(@from) }
 
+// A tail, with the class or pool that it was given to.
+pub data TakenTail { tail: Tail, from: Id }
+
 // Each step is kept under the age that it leads to. One that can't be measured is absent.
-// `measured` has the steps as they'd be without this class's or pool's own chosen factors.
-pub data Pattern { steps: Map<Age, Step> = Map(), measured: Map<Age, Step> = Map() }
+// - `measured` has the steps as they'd be without this class's or pool's own chosen factors.
+// - `taken` is its tail. A class keeps its own, even when it's estimated with a pool's steps.
+pub data Pattern {
+  steps: Map<Age, Step> = Map(),
+  measured: Map<Age, Step> = Map(),
+  taken: TakenTail? = none,
+}
+
+pub fn Pattern.tail(self) -> Factor { @taken?.tail.factor else one }
 
 // The ratios of a class that the analyst hasn't left out.
 spec fn kept_ratios_of(class: Class) -> [Ratio] {
@@ -125,7 +136,9 @@ fn Pattern.lent_by(self, name: Str) -> Pattern {
     result.steps.get(age) == @steps.get(age).map(step => as_lent(step, name))
   }
 
-  var lent = Pattern { steps: @steps }
+  claim result.taken == @taken
+
+  var lent = Pattern { steps: @steps, taken: @taken }
   for _, edit step in lent.steps {
     if step.source is not :borrowed(_) { step.source = :borrowed(name) }
   }
@@ -169,6 +182,11 @@ fn pattern_of(node: Node, above: Pattern) -> Pattern {
     }
   }
 
+  claim result.taken == match node.judgment().tail {
+    some(tail) => some(TakenTail { tail, from: node.id() })
+    none => above.taken
+  }
+
   history = node.history()
   ratios = node.classes().flat_map(kept_ratios)
   shared = ratios.filter(ratio => history.ratio_at(ratio.cell) is not none)
@@ -194,6 +212,8 @@ fn pattern_of(node: Node, above: Pattern) -> Pattern {
     pattern.steps[age] = Step { from: one, to: factor, source: :own, chosen_for: node.id() }
   }
 
+  pattern.taken =
+    node.judgment().tail.map(tail => TakenTail { tail, from: node.id() }) else above.taken
   pattern
 }
 
@@ -201,6 +221,9 @@ fn pattern_of(node: Node, above: Pattern) -> Pattern {
 pub fn patterns_of(node: Node, above: Pattern = Pattern {}) -> Map<Id, Pattern> {
   claim every id: Id { result.has(id) == all_ids(node).has(id) }
   claim every id, pattern in result { is_pattern_at(pattern, id, node, above) }
+  claim every id, pattern in result {
+    tails_in(node, above.taken?.tail).has((id, pattern.taken?.tail))
+  }
 
   // With no chosen factors, they all have steps at the same ages. So a trial tests no grouping on
   // less than another.
@@ -223,6 +246,12 @@ pub fn patterns_of(node: Node, above: Pattern = Pattern {}) -> Map<Id, Pattern> 
 
       invariant every id, found in patterns {
         any done in pool.children[..at] { is_pattern_at(found, id, done, lent) }
+      }
+
+      invariant every id, found in patterns {
+        any done in pool.children[..at] {
+          tails_in(done, lent.taken?.tail).has((id, found.taken?.tail))
+        }
       }
 
       invariant if has_no_factors(node) {

@@ -3,10 +3,17 @@ import json { Json }
 import ./factor { Factor }
 import ./history { Age, Cell }
 
+// A factor for all growth after the book's oldest age, which was `age` when it was typed.
+pub data Tail is Json { factor: Factor, age: Age }
+
 // One row's judgment.
 // - `left_out` names each ratio by its later total. Only a class has any.
 // - `factors` keeps each chosen factor under the age that its step leads to.
-pub data Judgment is Json { left_out: List<Cell> = [], factors: Map<Age, Factor> = Map() }
+pub data Judgment is Json {
+  left_out: List<Cell> = [],
+  factors: Map<Age, Factor> = Map(),
+  tail: Tail? = none,
+}
 
 pub fn Judgment.is_empty(self) -> Bool { self == Judgment {} }
 
@@ -27,7 +34,8 @@ pub fn Judgment.set_factor(edit self, age: Age, factor: Factor?) {
   if factor is some(chosen) { @factors[age] = chosen } else { @factors.swap_remove(age) }
 }
 
-// All that a trial of `year` may use. Factors were chosen with the hidden payments in view.
+// All that a trial of `year` may use. Factors and tails were chosen with the hidden payments in
+// view.
 pub fn Judgment.before(self, year: Int) -> Judgment {
   Judgment { left_out: @left_out.filter(cell => cell.paid_in() < year) }
 }

@@ -1,6 +1,7 @@
 // The final estimate, class by class, with what a reader should know before relying on it.
 import csv
 import ./branch { Line, lines_under, unpaid_of }
+import ./factor { Factor }
 import ./growth { Pattern }
 import ./history { Age, History, Year }
 import ./money { plain_amount }
@@ -9,6 +10,7 @@ import ./projection { Frame }
 import ./study { Study, is_line_for }
 
 // Most of these list the accident years that they're about.
+// - `into_tail` years have paid an unknown part of their tail.
 // - `stale` years stop short of the book's latest year. What they've paid since is in neither
 //   `paid` nor the estimate.
 // - `holes` are years with a gap before their latest figure.
@@ -16,6 +18,7 @@ import ./study { Study, is_line_for }
 pub type Caveat =
   | no_figures(List<Year>)
   | no_growth(List<Year>)
+  | into_tail(List<Year>)
   | stale(List<Year>)
   | holes(List<Year>)
   | nothing_paid(List<Year>)
@@ -47,7 +50,7 @@ pub fn postings_of(study: Study) -> List<Posting> {
     Posting {
       name: classes[at].name,
       paid: history.latest().values().sum(((_, total)) => Int(total)),
-      caveats: gaps_in(history, line, study.method.frame)
+      caveats: gaps_in(history, line, study.method.frame, study.method.patterns[line.class].tail())
         + loans_to(history, study.method.patterns[line.basis]),
       line,
     }
@@ -58,12 +61,12 @@ pub fn postings_of(study: Study) -> List<Posting> {
 spec fn owns_up(caveats: [Caveat], line: Line, frame: Frame) -> Bool {
   every year in frame.first_year..=frame.last_year {
     line.unpaid.get(year - frame.first_year) is some(some(_)) or any caveat in caveats {
-      caveat is :no_figures(years) | :no_growth(years) and years.has(year)
+      caveat is :no_figures(years) | :no_growth(years) | :into_tail(years) and years.has(year)
     }
   }
 }
 
-fn gaps_in(history: History, line: Line, frame: Frame) -> List<Caveat> {
+fn gaps_in(history: History, line: Line, frame: Frame, tail: Factor) -> List<Caveat> {
   claim owns_up(result, line, frame)
 
   latest = history.latest()
@@ -74,7 +77,9 @@ fn gaps_in(history: History, line: Line, frame: Frame) -> List<Caveat> {
   first_paid = known.first_where(year => latest[year].1 > 0) else frame.first_year
 
   absent = frame.years().filter(year => not latest.has(year))
-  unmeasured = known.filter(year => line.unpaid[year - frame.first_year] is none)
+  left_out = known.filter(year => line.unpaid[year - frame.first_year] is none)
+  into_tail = left_out.filter(year => frame.is_into_tail(year, tail))
+  unmeasured = left_out.filter(year => not frame.is_into_tail(year, tail))
   stale = growing.filter(year => year + latest[year].0 - 1 < frame.latest_payments)
   holes =
     known.filter(year => history.totals.count((cell, _) => cell.year == year) < latest[year].0)
@@ -88,11 +93,13 @@ fn gaps_in(history: History, line: Line, frame: Frame) -> List<Caveat> {
     line.unpaid.get(year - frame.first_year) is some(some(_))
       or absent.has(year)
       or unmeasured.has(year)
+      or into_tail.has(year)
   }
 
   var caveats = List<Caveat>()
   if not absent.is_empty() { caveats.push(:no_figures(absent)) }
   if not unmeasured.is_empty() { caveats.push(:no_growth(unmeasured)) }
+  if not into_tail.is_empty() { caveats.push(:into_tail(into_tail)) }
   if not stale.is_empty() { caveats.push(:stale(stale)) }
   if not holes.is_empty() { caveats.push(:holes(holes)) }
   if not zeros.is_empty() { caveats.push(:nothing_paid(zeros)) }

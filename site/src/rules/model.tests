@@ -3,7 +3,7 @@ import ./book { Book, root_id }
 import ./factor { Factor }
 import ./helpers { cell, triangle }
 import ./history { Age }
-import ./judgment { Judgment }
+import ./judgment { Judgment, Tail }
 import ./outline { Choice, Class, Id }
 import ./study { TrialCount, study_of }
 
@@ -19,6 +19,7 @@ type Step =
   | move(Few, Few)
   | leave_out(Few, Few, Few)
   | set_factor(Row, Few, Factor?)
+  | set_tail(Row, Factor?)
 
 type Steps = List<Step> where it.size <= 14
 
@@ -62,6 +63,11 @@ fn book_after(steps: Steps) -> Book {
         var judgment = judgment_of(book, id)
         judgment.set_factor(column + 2, factor)
         book.set_judgment(id, judgment)
+      }
+      :set_tail(row, factor) => {
+        id = pick(pools + classes, row)
+        tail = factor.map(it => Tail { factor: it, age: 4 })
+        book.set_judgment(id, Judgment { ..judgment_of(book, id), tail })
       }
       :erase(class, row, column) => {
         var history = book.find(pick(classes, class))?.node.history() else panic("it's there")
@@ -122,7 +128,9 @@ fn unpaid(book: Book, class: Class, basis: Id, year: Int) -> F64? {
     total = next
   }
 
-  after_2026
+  // No year of these books reaches the oldest age before 2026.
+  tail = lineage(book, class.id).filter_map(id => judgment_of(book, id).tail).first()
+  after_2026 + total * (F64(tail?.factor else 10000) / 10000.0 - 1.0)
 }
 
 fn misses(book: Book, class: Class, basis: Id, trials: Int) -> List<F64> {

@@ -1,7 +1,7 @@
 // The outline of classes and the pools that they're nested in.
 import json { Json }
 import ./history { Cell, History, Ratio, all_know, sum_of, total_at }
-import ./judgment { Judgment }
+import ./judgment { Judgment, Tail }
 
 part proofs/outline
 
@@ -71,6 +71,16 @@ pub spec fn all_ids(node: Node) -> [Id] {
   match node {
     :class(class) => [class.id]
     :pool(pool) => [pool.id] + pool.children.flat_map(child => all_ids(child))
+  }
+}
+
+// The id of this node and of each one under it, with the tail that it takes: its own, or else that
+// of the nearest pool above that has one. How the pools are set doesn't come into it.
+pub spec fn tails_in(node: Node, above: Tail?) -> [(Id, Tail?)] {
+  taken = node.judgment().tail else above
+  match node {
+    :class(class) => [(class.id, taken)]
+    :pool(pool) => [(pool.id, taken)] + pool.children.flat_map(child => tails_in(child, taken))
   }
 }
 

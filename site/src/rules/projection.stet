@@ -1,4 +1,5 @@
 // The second half of chain ladder: growing each year's latest total to see what's still unpaid.
+import ./factor { Factor, one }
 import ./growth { Pattern, product_of }
 import ./history { Age, Cell, Cents, History, Year, is_latest, max_total, max_year }
 
@@ -49,6 +50,12 @@ pub fn Frame.years(self) -> List<Year> {
   years
 }
 
+// A year that reached the oldest age before the year of the latest payments has paid an unknown
+// part of its tail, if there is one.
+pub fn Frame.is_into_tail(self, year: Int, tail: Factor) -> Bool {
+  tail != one and year + @final_age - 1 < @latest_payments
+}
+
 // What a total comes to at a later age. It's none if that can't be measured, or is absurdly large.
 pub fn grown(total: Cents, from: Age, to: Age, pattern: Pattern) -> Int? {
   claim if result is not none {
@@ -82,50 +89,99 @@ pub spec fn grown_total(total: Cents, from: Age, to: Age, pattern: Pattern) -> I
   if nearest is some(later) and later <= max_total { nearest } else { none }
 }
 
+// What the total at `cell` comes to once all is paid, tail included.
+pub fn in_the_end(cell: Cell, total: Cents, pattern: Pattern, tail: Factor, frame: Frame) -> Int? {
+  claim result == final_total(cell, total, pattern, tail, frame)
+
+  if frame.is_into_tail(cell.year, tail) { return none }
+  if tail == one { return grown(total, cell.age, frame.final_age, pattern) }
+  growth = try pattern.growth(cell.age, frame.final_age)
+  later = try (F64(total) * growth * (F64(tail) / F64(one))).round().to_int()
+  if later > max_total { none } else { later }
+}
+
+// The tail is applied once, and before rounding. A tail of 1 is none.
+pub spec fn final_total(
+  cell: Cell,
+  total: Cents,
+  pattern: Pattern,
+  tail: Factor,
+  frame: Frame,
+) -> Int? {
+  if tail == one {
+    return grown_total(total, cell.age, frame.final_age, pattern)
+  }
+
+  if cell.year + frame.final_age <= frame.latest_payments { return none }
+  if any age in cell.age..frame.final_age { not pattern.steps.has(age + 1) } { return none }
+  exact = F64(total) * product_of(pattern, cell.age, frame.final_age) * (F64(tail) / F64(one))
+  nearest = exact.round().to_int()
+  if nearest is some(later) and later <= max_total { nearest } else { none }
+}
+
 // What's unpaid for each of the frame's years, or none for a year that can't be estimated.
-pub fn unpaid_by_year(history: History, pattern: Pattern, frame: Frame) -> List<Int?> {
-  claim is_unpaid_of(result, history, pattern, frame)
+pub fn unpaid_by_year(
+  history: History,
+  pattern: Pattern,
+  frame: Frame,
+  tail: Factor = one,
+) -> List<Int?> {
+  claim is_unpaid_of(result, history, pattern, frame, tail)
 
   // A year with no figures is never given an estimate, not even of zero.
   claim every at, estimate in result {
     estimate is none or any cell, _ in history.totals { cell.year == frame.first_year + at }
   }
 
-  // A year whose last payments were due by now has nothing left to pay, whichever totals it lacks.
+  // With no tail, a year whose last payments were due by now has nothing left to pay, whichever
+  // totals it lacks.
   claim every at, estimate in result {
     is_over = frame.first_year + at + frame.final_age - 1 <= frame.latest_payments
-    if is_over and every cell, _ in history.totals { covers(frame, cell) } {
+    if tail == one and is_over and every cell, _ in history.totals { covers(frame, cell) } {
       estimate is none or estimate == 0
+    }
+  }
+
+  // A tail that may have been partly paid is never counted as unpaid, nor taken to be zero.
+  claim every at, estimate in result {
+    if tail != one and frame.first_year + at + frame.final_age <= frame.latest_payments {
+      estimate is none
     }
   }
 
   latest = history.latest()
   frame.years().map(year => {
     (age, total) = try latest.get(year)
-    unpaid_from(Cell { year, age }, total, pattern, frame)
+    unpaid_from(Cell { year, age }, total, pattern, frame, tail: tail)
   })
 }
 
 // `cell` is the last one of its accident year whose total is known.
-fn unpaid_from(cell: Cell, total: Cents, pattern: Pattern, frame: Frame) -> Int? {
-  claim if covers(frame, cell) { is_still_to_pay(result, cell, total, pattern, frame) }
+fn unpaid_from(
+  cell: Cell,
+  total: Cents,
+  pattern: Pattern,
+  frame: Frame,
+  tail: Factor = one,
+) -> Int? {
+  claim if covers(frame, cell) { is_still_to_pay(result, cell, total, pattern, frame, tail) }
 
   // If the latest total is there, all that it grows by is unpaid.
   claim if covers(frame, cell) and cell.paid_in() == frame.latest_payments and total <= max_total {
-    match grown_total(total, cell.age, frame.final_age, pattern) {
+    match final_total(cell, total, pattern, tail, frame) {
       some(later) => result is some(unpaid) and total + unpaid == later
       none => result is none
     }
   }
 
-  in_the_end = try grown(total, cell.age, frame.final_age, pattern)
+  at_last = try in_the_end(cell, total, pattern, tail, frame)
 
   // The payments up to now have been made, even if nobody knows what they were.
   age_now = min(frame.latest_payments - cell.year + 1, frame.final_age)
   by_now = try expected_total(total, cell.age, age_now, pattern)
 
   // Like any other estimate, this has to be within a trillion of zero, or their sum might not fit.
-  if by_now > in_the_end + max_total { none } else { in_the_end - by_now }
+  if by_now > at_last + max_total { none } else { at_last - by_now }
 }
 
 // Each year that has figures is estimated from its last known total, and no other year is.
@@ -134,6 +190,7 @@ pub spec fn is_unpaid_of(
   history: History,
   pattern: Pattern,
   frame: Frame,
+  tail: Factor,
 ) -> Bool {
   estimates.size == max(frame.last_year - frame.first_year + 1, 0)
     and (every at, estimate in estimates {
@@ -141,7 +198,7 @@ pub spec fn is_unpaid_of(
     })
     and every cell, total in history.totals {
       if is_latest(history, cell) and covers(frame, cell) {
-        is_still_to_pay(estimates[cell.year - frame.first_year], cell, total, pattern, frame)
+        is_still_to_pay(estimates[cell.year - frame.first_year], cell, total, pattern, frame, tail)
       }
     }
 }
@@ -153,12 +210,13 @@ spec fn is_still_to_pay(
   total: Cents,
   pattern: Pattern,
   frame: Frame,
+  tail: Factor,
 ) -> Bool {
-  in_the_end = grown_total(total, cell.age, frame.final_age, pattern) else return estimate is none
+  at_last = final_total(cell, total, pattern, tail, frame) else return estimate is none
   age_now = min(cell.age + frame.latest_payments - cell.paid_in(), frame.final_age)
   if nearest_total(total, cell.age, age_now, pattern) is some(by_now)
-      and by_now <= in_the_end + max_total {
-    estimate is some(unpaid) and by_now + unpaid == in_the_end
+      and by_now <= at_last + max_total {
+    estimate is some(unpaid) and by_now + unpaid == at_last
   } else {
     estimate is none
   }

@@ -2,9 +2,9 @@ import ./growth { patterns_of }
 import ./helpers { cell, class, triangle }
 import ./outline { Node }
 
-fn unpaid_alone(node: Node) -> List<Int?> {
+fn unpaid_alone(node: Node, tail: Factor = one) -> List<Int?> {
   frame = frame_of([node.history()]) else panic("each test has figures")
-  unpaid_by_year(node.history(), patterns_of(node)[node.id()], frame)
+  unpaid_by_year(node.history(), patterns_of(node)[node.id()], frame, tail: tail)
 }
 
 test "each year is grown from its latest total to the final age" {
@@ -67,6 +67,25 @@ test "a year is left out if it needs an unmeasured step, even one that's in the 
     == [none, 0, none, none]
 }
 
+test "a tail adds to every year, but one that's past the oldest age is left out" {
+  boats = class(1, "Boats", 2023, [[100, 200], [0, 0], [100, 200], [100]])
+  expect unpaid_alone(boats, tail: 1_1000) == [none, none, 20_00, 120_00]
+  expect unpaid_alone(boats, tail: 5000) == [none, none, -100_00, 0]
+  expect unpaid_alone(boats, tail: 1_0000) == [0, 0, 0, 100_00]
+}
+
+// 0.01 grows to 0.014, and to 0.028 with its tail. Rounding first would leave 0.01 unpaid.
+test "a tail is applied before rounding" {
+  node = class(1, "Vans", 2025, [[100, 140]])
+  frame = frame_of([node.history()]) else panic("it has figures")
+  expect unpaid_from(cell(2026, 1), 1, patterns_of(node)[1], frame, tail: 2_0000) == 2
+}
+
+test "a tail that leads to over a trillion gives no estimate" {
+  vans = class(1, "Vans", 2025, [[10_000_000_000, 10_000_000_000], [10_000_000_001]])
+  expect unpaid_alone(vans, tail: 100_0000) == [990_000_000_000_00, none]
+}
+
 test "the frame spans every history" {
   histories = [triangle(2020, [[1, 2, 3]]), triangle(2023, [[1, 2], [1]])]
   expect frame_of(histories)
@@ -75,11 +94,11 @@ test "the frame spans every history" {
 }
 
 type Kept = Int where 1 <= it <= 4
-type Factor = Int where 1 <= it <= 5
+type Multiple = Int where 1 <= it <= 5
 
 // Every year grows by the same factors, so what's really still to be paid is known.
 test "however many of its latest totals a year lacks, only its later payments are unpaid" (
-  factors: [Factor; 3],
+  factors: [Multiple; 3],
   kept: [Kept; 5],
 ) {
   var totals: List<Int> = [7]

@@ -22,18 +22,25 @@ pub fn Method.line(self, class: Class, basis: Id) -> Line {
   Line {
     class: class.id,
     basis,
-    unpaid: unpaid_by_year(class.history, @patterns[basis], @frame),
+    unpaid: unpaid_by_year(
+      class.history,
+      @patterns[basis],
+      @frame,
+      tail: @patterns[class.id].tail(),
+    ),
     miss: guesses.sum(guess => guess.miss()),
     guesses,
   }
 }
 
-// The line is worked out from the class's figures and the growth of its basis, and its miss from
-// the guesses of every trial. Errors don't cancel.
+// The line is worked out from the class's figures and tail and the growth of its basis, and its
+// miss from the guesses of every trial. Errors don't cancel. The tail is the same whatever the
+// basis.
 pub spec fn is_line_for(line: Line, class: Class, method: Method) -> Bool {
   line.class == class.id
     and method.patterns.get(line.basis) is some(pattern)
-    and is_unpaid_of(line.unpaid, class.history, pattern, method.frame)
+    and method.patterns.get(class.id) is some(own)
+    and is_unpaid_of(line.unpaid, class.history, pattern, method.frame, own.tail())
     and line.guesses == method.trials.flat_map(trial => trial.guesses(line.basis, class.history))
     and line.miss == line.guesses.sum(guess => (guess.predicted - guess.actual).abs())
 }

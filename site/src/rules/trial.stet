@@ -117,7 +117,7 @@ pub proof fn scores_alike(trial: Trial, root: Node, basis: Id, history: History)
 }
 
 // Change, add or remove any hidden figures, in any classes, and no prediction moves. Nor does one
-// if a hidden ratio is left out, or a factor is chosen.
+// if a hidden ratio is left out, or a factor or a tail is set.
 pub proof fn hidden_payments_are_unused(
   a: Node,
   b: Node,
@@ -138,7 +138,7 @@ pub proof fn hidden_payments_are_unused(
 }
 
 // The two outlines differ only in figures from `year` on, in whether those ratios are left out, and
-// in their chosen factors.
+// in their chosen factors and tails.
 spec fn have_same_past(a: Node, b: Node, year: Int) -> Bool {
   match (a, b) {
     (:class(x), :class(y)) => x.id == y.id

@@ -8,7 +8,7 @@ pub view Caveats(postings: [Posting], frame: Frame) {
     <ul>
       for posting in postings key posting.line.class {
         for at, caveat in posting.caveats key at {
-          <li class="of-class" class.leaves-out={caveat is :no_figures(_) | :no_growth(_)}>
+          <li class="of-class" class.leaves-out={caveat is :no_figures(_) | :no_growth(_) | :into_tail(_)}>
             <strong>{posting.name}</strong>" {sentence(caveat)}"
           </li>
         }
@@ -28,6 +28,7 @@ fn sentence(caveat: Caveat) -> Text {
     :no_figures(years) => "has no figures for {words.runs(years)}, which the estimate leaves out. If it had no claims then, enter zeros."
     :no_growth(years) =>
       "can't be estimated for {words.runs(years)}, for lack of usable growth, so that's left out."
+    :into_tail(years) => "can't be estimated for {words.runs(years)}, so that's left out. Those claims are past the oldest age, and have paid an unknown part of their tail."
     :stale(years) => "lacks its latest totals for {words.runs(years)}. Older ones are grown, and the payments in between are in neither Paid nor Unpaid."
     :holes(years) => "has gaps in {words.runs(years)}. Growth is measured without them."
     :nothing_paid(years) =>
