@@ -57,6 +57,9 @@ h1, h2 { font-family: var(--font-heading); letter-spacing: 0; }
 .figures dd { margin: 0; font-size: 1.4rem; font-weight: 600; }
 .pair { display: grid; grid-template-columns: repeat(auto-fit, minmax(min(17rem, 100%), 1fr)); gap: 1rem 1.5rem; }
 .footnote { margin: 0; color: var(--muted-foreground); font-size: 0.85rem; }
+.detail .alert { margin: 0; overflow-wrap: anywhere; }
+.lone-field { display: grid; grid-template-columns: auto 5rem minmax(0, 1fr); align-items: center; gap: 0.6rem; overflow-wrap: anywhere; }
+.lone-field > :first-child { font-size: 0.95rem; font-weight: 600; }
 
 /* Stet's tables are made denser here, and take the color of the panel that they're in. */
 .panel .tight table { inline-size: 100%; min-inline-size: 0; table-layout: auto; }

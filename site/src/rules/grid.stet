@@ -1,8 +1,9 @@
 // A history laid out as a triangle, and filled in to a rectangle where there's growth to do it by.
+import ./factor { one }
 import ./growth { Pattern }
 import ./history { Age, Cell, Cents, History, Year, all_know, sum_of, total_at }
 import ./outline { Node, classes_in, total_of }
-import ./projection { Frame, grown, grown_total }
+import ./projection { Frame, grown, grown_total, in_the_end }
 import ./study { Method }
 
 // A `missing` figure should have been known by now. A `future` one couldn't be projected.
@@ -30,6 +31,22 @@ pub fn triangle_of(node: Node, method: Method) -> List<GridRow> {
   }
 
   grid_of(node.classes().map(class => class.history), method.frame, method.patterns[node.id()])
+}
+
+// What each year of that triangle comes to once each class's own tail is added. It's empty if none
+// of them has one.
+pub fn totals_with_tails(node: Node, method: Method) -> List<Int?> {
+  classes = node.classes().map(it => (it.history.latest(), method.patterns[it.id].tail()))
+  if classes.all(((_, tail)) => tail == one) { return [] }
+  method.frame.years().map(year => {
+    var sum = 0
+    for (latest, tail) in classes {
+      (age, total) = try latest.get(year)
+      sum += try in_the_end(Cell { year, age }, total, method.patterns[node.id()], tail, method.frame)
+    }
+
+    sum
+  })
 }
 
 // The sum of the histories. Each is projected from its own latest total, as in the estimates.

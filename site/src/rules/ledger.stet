@@ -24,8 +24,8 @@ pub type Caveat =
   | nothing_paid(List<Year>)
   | borrowed(pool: Text, ages: List<Age>)
 
-// `paid` adds up the latest known total of each accident year.
-pub data Posting { name: Text, line: Line, paid: Int, caveats: List<Caveat> }
+// `paid` adds up the latest known total of each accident year. `tail` is the one that it takes.
+pub data Posting { name: Text, line: Line, paid: Int, tail: Factor?, caveats: List<Caveat> }
 
 // How many accident years `paid` lacks some payments of.
 pub fn Posting.years_short(self) -> Int {
@@ -40,6 +40,7 @@ pub fn postings_of(study: Study) -> List<Posting> {
     result[at].name == class.name
       and is_line_for(result[at].line, class, study.method)
       and result[at].paid == class.history.latest().values().sum(((_, total)) => Int(total))
+      and result[at].tail == study.method.patterns.get(class.id)?.taken?.tail.factor
   }
 
   claim every posting in result { owns_up(posting.caveats, posting.line, study.method.frame) }
@@ -47,10 +48,12 @@ pub fn postings_of(study: Study) -> List<Posting> {
   (classes, lines) = (study.root.classes(), study.estimate(:chosen))
   List.filled_by(lines.size, at => {
     (history, line) = (classes[at].history, lines[at])
+    own = study.method.patterns[line.class]
     Posting {
       name: classes[at].name,
       paid: history.latest().values().sum(((_, total)) => Int(total)),
-      caveats: gaps_in(history, line, study.method.frame, study.method.patterns[line.class].tail())
+      tail: own.taken?.tail.factor,
+      caveats: gaps_in(history, line, study.method.frame, own.tail())
         + loans_to(history, study.method.patterns[line.basis]),
       line,
     }

@@ -1,4 +1,6 @@
+import ../desk
 import ../words
+import ../rules/factor { one }
 import ../rules/ledger { Caveat, Posting }
 import ../rules/projection { Frame }
 
@@ -13,14 +15,32 @@ pub view Caveats(postings: [Posting], frame: Frame) {
           </li>
         }
       }
-      <li>
-        "Claims are grown to age {frame.final_age}, and no further. Anything that's paid later isn't included."
-      </li>
+      for entry in desk.current.entries() key entry.node.id() {
+        if entry.node.judgment().tail is some(tail) and tail.age != frame.final_age {
+          <li class="old-tail">
+            <strong>{entry.node.name()}</strong>
+            " has a tail that was typed for age {tail.age}, and the oldest age is now {frame.final_age}. The tail hasn't been adjusted, so check it and type it again."
+          </li>
+        }
+      }
+      <li class="reach">{reach(postings, frame)}</li>
       <li>
         "A trial is a small sample, and the suggestion is picked with its results in hand. Hide more years to see whether it holds."
       </li>
     </ul>
   </aside>
+}
+
+fn reach(postings: [Posting], frame: Frame) -> Text {
+  start = "Claims are grown to age {frame.final_age}"
+  untailed = postings.count(it => (it.tail else one) == one)
+  if untailed == postings.size {
+    "{start}, and no further. Anything that's paid later isn't included, unless you add a tail under History."
+  } else if untailed == 0 {
+    "{start}, and then by each class's tail."
+  } else {
+    "{start}, and then by each class's tail. Anything that's paid later isn't included for the {words.classes(untailed)} with none."
+  }
 }
 
 fn sentence(caveat: Caveat) -> Text {

@@ -1,6 +1,7 @@
 // Where the pooled and separate estimates part, and why.
 import ../desk
 import ../words
+import ../rules/factor { one }
 import ../rules/outline { Id }
 import ../rules/report { Report }
 import ../rules/series { paid_shares, unpaid_columns }
@@ -21,6 +22,9 @@ pub view EstimatesTab(method: Method, report: Report) {
   </div>
   <p class="footnote">
     "Pooling gives every class the dashed curve. That steadies a class whose own curve is only noisy, and misleads for one that's really paid at another pace."
+    if report.pooled.any(line => method.patterns[line.class].tail() != one) {
+      " The curves leave out tails, so they end at 100% at the oldest age."
+    }
   </p>
 }
 

@@ -3,13 +3,14 @@
 import ../desk
 import ../words
 import ../rules/factor { plain_factor }
-import ../rules/grid { triangle_of }
+import ../rules/grid { totals_with_tails, triangle_of }
 import ../rules/growth { Source, Step }
 import ../rules/history { Age }
 import ../rules/outline { Node }
 import ../rules/study { Method }
 import ./factor_field { FactorField }
 import ./ratios { Ratios }
+import ./tail_field { TailField }
 import ./triangle { Triangle, TriangleKey }
 
 pub view HistoryTab(method: Method, node: Node) {
@@ -26,6 +27,7 @@ pub view HistoryTab(method: Method, node: Node) {
   <Triangle
     label="Running totals of {node.name()}"
     rows={@rows}
+    with_tails={totals_with_tails(node, method)}
     hidden_from={method.frame.latest_payments - desk.current.trial_count + 1}
   >
     <tr class="growth">
@@ -59,6 +61,7 @@ pub view HistoryTab(method: Method, node: Node) {
     "Growth is an age's totals over those of the age before, in the years that have both, less any ratio that's left out. Type a factor under it to replace it, or a blank to go back. The projection uses this row's growth, even if the final estimate uses another."
   </p>
   for note in @sources { <p class="footnote source">{note}</p> }
+  <TailField node={node} taken={@pattern.taken} final_age={method.frame.final_age}/>
   if node is :class(class) { <Ratios class={class} frame={method.frame}/> }
 }
 

@@ -26,6 +26,24 @@ fn choose(tab: BrowserTab, name: Str, step: Int, text: Str) {
   fill(tab, "Step {step} of {name}", text)
 }
 
+fn give_tail(tab: BrowserTab, name: Str, text: Str) {
+  show_history(tab, name)
+  fill(tab, "Tail of {name}", text)
+}
+
+fn open_with_tails() -> BrowserTab {
+  tab = open_book(base_book)
+  give_tail(tab, "Whole book", "1.1")
+  give_tail(tab, "Motor", "1.05")
+  give_tail(tab, "Taxis", "1")
+  tab
+}
+
+fn tail_of(tab: BrowserTab, name: Str) -> Text {
+  show_history(tab, name)
+  tab.texts(css("#tail-taken")).join("")
+}
+
 fn growth_of(tab: BrowserTab, name: Str) -> List<Text> {
   show_history(tab, name)
   tab.texts(css(".growth td[data-tip]"))
@@ -109,10 +127,12 @@ test "editing a class's figures says which ratios will be put back" {
   expect tab.texts(css(".ratios [aria-pressed=true]")) == ["1.500"]
 }
 
-test "judgment doesn't make the example yours" {
+test "judgment doesn't make the example yours, and is cleared with it" {
   tab = open_tab("/")
   show_history(tab, "Vans")
   tab.click(css(".ratios tbody tr:first-child td:nth-child(2) button"))
+  choose(tab, "Vans", 2, "2")
+  give_tail(tab, "Whole book", "1.1")
   expect tab.has_text(css(".example-note"), "These figures are invented.")
   enter(tab, base_book)
   expect tab.is_checked("Clear the example first") and tab.count(css("dialog .alert")) == 0
@@ -194,4 +214,56 @@ test "a factor can be taken back once its step has gone, or its pool is empty" {
   expect tab.is_visible("It's past the oldest age, so it's unused.")
   fill(tab, "Step 3 of Marine", "")
   expect not tab.is_visible("Step 3 of Marine")
+}
+
+test "a class shows its tail and where that's from, and its triangle projects with it" {
+  tab = open_book(base_book)
+  expect tail_of(tab, "Vans") == "It has no tail." and not tab.is_visible("With tail")
+  expect tab.has_text(css(".reach"), "grown to age 3, and no further.")
+  give_tail(tab, "Whole book", "1.1")
+  expect tab.texts(css(".reach")) == ["Claims are grown to age 3, and then by each class's tail."]
+  give_tail(tab, "Motor", "1.05")
+  give_tail(tab, "Taxis", "1")
+  expect tab.has_text(css(".reach"), "isn't included for the 1 class with none.")
+  expect ["Vans", "Taxis", "Boats"].map(name => tail_of(tab, name)) == [
+    "Its tail is 1.05, from Motor.",
+    "Its tail is 1, its own, which means none.",
+    "Its tail is 1.1, from Whole book.",
+  ]
+
+  // Vans' 220, 290 and 580 grow by a twentieth, and Taxis' 360, 290 and 1,160 don't.
+  pick(tab, "Motor")
+  expect tab.is_visible("With tail")
+  expect tab.texts(css(".triangle tbody td:last-child")) == ["591", "595", "1,769"]
+  tab.click("Estimates")
+  expect tab.texts(css(".figures dd")) == ["1,340", "1,275", "−65"]
+  expect tab.has_text(css(".tab-body"), "The curves leave out tails")
+}
+
+test "a tail that's refused changes nothing" {
+  tab = open_with_tails()
+  before = tab.stored(:local, "book")
+  give_tail(tab, "Motor", "0.05")
+  expect tab.texts(css(".detail [role=alert]"))
+    == ["Tail of Motor can't be “0.05”. It has to be from 0.5 to 100."]
+  expect tab.stored(:local, "book") == before
+}
+
+test "years that are into their tail are left out, and a tail for another age gets a caveat" {
+  tab = open_book("Boats\n2023 100 200\n2024 100 200\n2025 100 200\n2026 100")
+  give_tail(tab, "Boats", "1.1")
+  expect final_estimate(tab) == "140 + ?"
+  expect tab.texts(css(".caveats .of-class")) == [
+    "Boats can't be estimated for 2023–2024, so that's left out. Those claims are past the oldest age, and have paid an unknown part of their tail.",
+  ]
+  expect tab.texts(css(".triangle tbody td:last-child")) == ["?", "?", "220", "220"]
+  expect tab.count(css(".old-tail")) == 0
+
+  enter(tab, "Boats\n2023 100 200 210 210\n2024 100 200 210\n2025 100 200\n2026 100")
+  save(tab)
+  expect final_estimate(tab) == "204"
+  expect tab.has_text(css(".old-tail"), "typed for age 2, and the oldest age is now 4.")
+  tab.type("Tail of Boats", "1.1")
+  tab.press(each("enter", "tab"))
+  expect final_estimate(tab) == "204" and tab.count(css(".old-tail")) == 0
 }

@@ -2,7 +2,8 @@ import ../rules/grid { Entry, GridRow }
 import ../rules/money { shown_amount }
 
 // Known figures from `hidden_from` on are marked as the trial's. `children` are rows for the foot.
-pub view Triangle(label: Str, rows: [GridRow], hidden_from: Int? = none, children: view()) {
+// `with_tails`, unless it's empty, has one more figure for each row.
+pub view Triangle(label: Str, rows: [GridRow], hidden_from: Int? = none, with_tails: [Int?] = [], children: view()) {
   // Pasted figures aren't rounded, so that a pool's can be seen to add up.
   live shows_cents =
     rows.any(row => row.entries.any(((_, entry)) => entry is :known(total) and total % 100 != 0))
@@ -13,15 +14,19 @@ pub view Triangle(label: Str, rows: [GridRow], hidden_from: Int? = none, childre
         <tr>
           <th scope="col">"Age"</th>
           for column in 0..(rows.first()?.entries.size else 0) { <th scope="col">{column + 1}</th> }
+          if not with_tails.is_empty() { <th scope="col">"With tail"</th> }
         </tr>
       </thead>
       <tbody>
-        for row in rows key row.year {
+        for at, row in rows key row.year {
           <tr>
             <th scope="row">{row.year}</th>
             for (cell, entry) in row.entries key cell.age {
               is_hidden = hidden_from is some(year) and cell.paid_in() >= year
               <Figure entry={entry} is_hidden={is_hidden} shows_cents={@shows_cents}/>
+            }
+            if not with_tails.is_empty() {
+              <td class="projected">{with_tails[at].map(it => shown_amount(it, @shows_cents)) else "?"}</td>
             }
           </tr>
         }
