@@ -4,6 +4,7 @@ import storage
 import extra/undo
 import widgets/toasts
 import ./rules/book { Book, root_id }
+import ./rules/branch { Line }
 import ./rules/intake { example_book }
 import ./rules/judgment { Judgment }
 import ./rules/outline { Class, Id }
@@ -28,6 +29,13 @@ pub live current = @saved.value
 pub live is_unreadable = @saved.is_unreadable
 pub live figures = study_of(@current.top(), @current.trial_count)
 pub live reports = @figures.map(it => reports_of(it)) else Map<Id, Report>()
+
+// The final estimate with all judgment removed. It's none while there's no judgment.
+pub live before_judgment: List<Line>? = if @current.top().is_judged() {
+  study_of(@current.top().without_judgment(), @current.trial_count)?.estimate(:chosen)
+} else {
+  none
+}
 
 // Whether every class is still one that came with the example, however it was moved or judged.
 pub live is_example = not @current.is_own

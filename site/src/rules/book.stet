@@ -2,7 +2,7 @@
 import json { Json }
 import ./history { History, max_total, ratio_of }
 import ./judgment { Judgment, Tail }
-import ./outline { Choice, Class, Id, Node, Pool, all_ids, classes_in, tails_in }
+import ./outline { Choice, Class, Id, Node, Pool, all_ids, classes_in, tails_in, unjudged }
 import ./study { TrialCount }
 
 part proofs/book
@@ -237,12 +237,20 @@ pub spec fn refilled(class: Class, id: Id, history: History) -> Class {
 }
 
 pub fn Book.set_judgment(edit self, id: Id, judgment: Judgment) {
+  // It changes no history, nor anything else that the estimate before judgment comes from.
+  claim identical(unjudged(@top()), unjudged(old @top())) and @trial_count == old @trial_count
+
   set_judgment_under(edit @root, id, judgment)
 }
 
 fn set_judgment_under(edit outer: Pool, id: Id, judgment: Judgment) {
+  claim identical(unjudged(:pool(outer)), unjudged(:pool(old outer)))
+
   if outer.id == id { outer.judgment = copy judgment }
+  spec was = outer.children
   for at in 0..outer.children.size {
+    invariant every i in 0..was.size { identical(unjudged(outer.children[i]), unjudged(was[i])) }
+
     match edit outer.children[at] {
       :class(class) => if class.id == id { class.judgment = copy judgment }
       :pool(pool) => set_judgment_under(edit pool, id, judgment)

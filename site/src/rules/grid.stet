@@ -42,7 +42,13 @@ pub fn totals_with_tails(node: Node, method: Method) -> List<Int?> {
     var sum = 0
     for (latest, tail) in classes {
       (age, total) = try latest.get(year)
-      sum += try in_the_end(Cell { year, age }, total, method.patterns[node.id()], tail, method.frame)
+      sum += try in_the_end(
+        Cell { year, age },
+        total,
+        method.patterns[node.id()],
+        tail,
+        method.frame,
+      )
     }
 
     sum

@@ -49,6 +49,37 @@ pub fn Node.judgment(self) -> read Judgment {
   }
 }
 
+// Whether this node has any judgment, or one under it does.
+pub fn Node.is_judged(self) -> Bool {
+  claim result or identical(unjudged(self), self)
+
+  not @judgment().is_empty() or (self is :pool(pool) and pool.children.any(it => it.is_judged()))
+}
+
+pub fn Node.without_judgment(self) -> Node {
+  claim identical(result, unjudged(self))
+
+  match self {
+    :class(class) => :class(Class { ..class, judgment: Judgment {} })
+    :pool(pool) => {
+      children = pool.children.map(child => child.without_judgment())
+      :pool(Pool { ..pool, children, judgment: Judgment {} })
+    }
+  }
+}
+
+// The same outline, names, choices and histories, with no judgment anywhere.
+pub spec fn unjudged(node: Node) -> Node {
+  match node {
+    :class(class) => :class(Class { ..class, judgment: Judgment {} })
+    :pool(pool) => :pool(Pool {
+      ..pool,
+      children: pool.children.map(child => unjudged(child)),
+      judgment: Judgment {},
+    })
+  }
+}
+
 // Every class at or under this node, from the top of the outline down.
 pub fn Node.classes(self) -> List<Class> {
   claim identical(result, classes_in(self))

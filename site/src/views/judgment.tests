@@ -1,5 +1,5 @@
 // Making, keeping and taking back the three kinds of judgment.
-import test_tabs { BrowserTab, css, open_tab }
+import test_tabs { BrowserTab, css, open_tab, role }
 import ../page_helpers { base_book, final_estimate, open_book, outline_names, pick }
 
 with test_tabs
@@ -49,6 +49,14 @@ fn growth_of(tab: BrowserTab, name: Str) -> List<Text> {
   tab.texts(css(".growth td[data-tip]"))
 }
 
+fn before_judgment(tab: BrowserTab) -> List<Text> { tab.texts(css(".summary .before b")) }
+
+// Without its headings.
+fn csv_rows(tab: BrowserTab) -> List<Text> {
+  tab.click("Download CSV")
+  (tab.downloads().last() else panic("it was downloaded")).text().lines()[1..].map(it => "{it}")
+}
+
 fn misses(tab: BrowserTab) -> List<Text> { tab.texts(css(".preset .miss")) }
 
 fn presets(tab: BrowserTab) -> List<Text> { tab.texts(css(".preset .amount")) }
@@ -70,12 +78,13 @@ test "a ratio is left out of a class and its pools, until one of its totals chan
   expect tab.texts(css(".triangle tbody tr"))[0] == "2024 200 500 580"
   expect tab.has_text(css(".verdict"), "it missed by 100 as one pool, and by 100 when split")
   expect tab.texts(css("[data-entry='1'] .separate-tag")) == ["split"]
-  expect final_estimate(tab) == "2,120"
+  expect final_estimate(tab) == "2,120" and before_judgment(tab) == ["2,170"]
+  expect tab.texts(css(".sum")) == ["3 classes, each counted once 2,120", "Before judgment 2,170"]
 
   enter(tab, "Taxis\n2024 100 300 360\n2025 100 250\n2026 500")
   expect tab.count(css("dialog .alert")) == 0
   save(tab)
-  expect final_estimate(tab) == "2,320"
+  expect final_estimate(tab) == "2,320" and before_judgment(tab) == ["2,360"]
 
   enter(tab, "Taxis\n2024 100 320 360\n2025 100 250\n2026 500")
   expect tab.texts(css("dialog .alert")) == [
@@ -83,6 +92,7 @@ test "a ratio is left out of a class and its pools, until one of its totals chan
   ]
   save(tab)
   expect final_estimate(tab) == "2,299" and tab.count(css(".ratios [aria-pressed=true]")) == 0
+  expect before_judgment(tab) == []
 }
 
 test "leaving out ratios that the trial hides changes no miss" {
@@ -138,6 +148,7 @@ test "judgment doesn't make the example yours, and is cleared with it" {
   expect tab.is_checked("Clear the example first") and tab.count(css("dialog .alert")) == 0
   save(tab)
   expect outline_names(tab).size == 6 and final_estimate(tab) == "2,170"
+  expect before_judgment(tab) == []
 }
 
 test "a chosen factor replaces one row's growth, and changes no miss" {
@@ -169,6 +180,8 @@ test "a step that nothing measures takes a factor in range, and refuses anything
 
   fill(tab, "Step 2 of Boats", "2.5")
   expect final_estimate(tab) == "150" and tab.count(css(".detail [role=alert]")) == 0
+  expect before_judgment(tab) == ["?"]
+    and csv_rows(tab) == ["Boats,Its own growth,100,150,0,150,0,,"]
   fill(tab, "Step 2 of Boats", "")
   expect final_estimate(tab) == "?"
   tab.click("Undo")
@@ -252,7 +265,7 @@ test "a tail that's refused changes nothing" {
 test "years that are into their tail are left out, and a tail for another age gets a caveat" {
   tab = open_book("Boats\n2023 100 200\n2024 100 200\n2025 100 200\n2026 100")
   give_tail(tab, "Boats", "1.1")
-  expect final_estimate(tab) == "140 + ?"
+  expect final_estimate(tab) == "140 + ?" and before_judgment(tab) == ["100"]
   expect tab.texts(css(".caveats .of-class")) == [
     "Boats can't be estimated for 2023–2024, so that's left out. Those claims are past the oldest age, and have paid an unknown part of their tail.",
   ]
@@ -266,4 +279,58 @@ test "years that are into their tail are left out, and a tail for another age ge
   tab.type("Tail of Boats", "1.1")
   tab.press(each("enter", "tab"))
   expect final_estimate(tab) == "204" and tab.count(css(".old-tail")) == 0
+}
+
+test "tails are in the CSV, however the pools are set, after a reload and from a file" {
+  tab = open_with_tails()
+  wanted: List<Text> = [
+    "Vans,Motor,670,474.50,0,11,54.50,409,0,1.05,420",
+    "Taxis,Motor,1010,800,0,0,40,760,0,1,800",
+    "Boats,Its own growth,850,1130,0,45,195,890,0,1.1,950",
+  ]
+  expect csv_rows(tab) == wanted
+  tab.reload()
+  expect csv_rows(tab) == wanted
+
+  tab.click("Book")
+  tab.click("Save to a file")
+  other = open_tab("/", browser: "another")
+  other.add_file(
+    "book.json",
+    "application/json",
+    (tab.downloads().last() else panic("it's saved")).body,
+  )
+  other.click("Book")
+  other.type(css("input[type=file]"), "book.json")
+  expect csv_rows(other) == wanted
+  other.click(css(".preset-pooled"))
+  expect final_estimate(other) == "2,607" and before_judgment(other) == ["2,414"]
+  expect csv_rows(other).map(row => "{row.split_text(",")[9]}") == ["1.05", "1", "1.1"]
+}
+
+test "ungrouping hands a tail down, and a class that's moved takes its new pool's" {
+  tab = open_with_tails()
+  pick(tab, "Motor")
+  tab.click("Change Motor")
+  tab.click("Ungroup, keeping its classes")
+  expect tail_of(tab, "Vans") == "Its tail is 1.05, its own."
+  expect tail_of(tab, "Taxis") == "Its tail is 1, its own, which means none."
+  expect csv_rows(tab).map(row => "{row.split_text(",")[3]}") == ["369.50", "970", "1130"]
+  expect csv_rows(tab).map(row => "{row.split_text(",")[10]}") == ["320", "970", "950"]
+
+  tab.click("Undo")
+  pick(tab, "Vans")
+  tab.click("Change Vans")
+  tab.click("Move to")
+  tab.click(role(:menuitem, "Marine"))
+  expect tail_of(tab, "Vans") == "Its tail is 1.1, from Whole book."
+}
+
+test "a missing total is grown by a chosen factor, and Paid stays as it was" {
+  tab = open_book(base_book.replace("2025 50 300", "2025 50 ?"))
+  choose(tab, "Boats", 2, "4")
+  give_tail(tab, "Boats", "1.1")
+  expect csv_rows(tab)[2] == "Boats,Its own growth,600,735,0,45,130,560,1,1.1,950"
+  expect tab.texts(css(".postings tbody tr:has(span)"))[2] == "Boats Its own growth 600 + ? 735"
+  expect final_estimate(tab) == "1,955"
 }

@@ -28,6 +28,7 @@
 }
 
 .sum { display: flex; justify-content: space-between; gap: 1rem; margin: 0; padding-block-start: 0.6rem; }
+.sum + .sum { padding: 0; }
 
 @media (width < 32rem) {
   .postings :global(tr > :nth-child(3)) { display: none; }

@@ -14,7 +14,7 @@ pub view LedgerPanel(study: Study) {
   live postings = postings_of(study)
 
   fn download() {
-    text = ledger_csv(@postings, study.method.frame, group_of)
+    text = ledger_csv(@postings, study.method.frame, group_of, before: desk.before_judgment)
     Files.download(Files.from_bytes("unpaid-claims.csv", "text/csv", text.bytes))
   }
 
@@ -110,5 +110,8 @@ view Postings(postings: [Posting]) {
       <span>"{words.classes(postings.size)}, each counted once"</span>
       <strong>{words.unpaid(postings.map(it => it.line))}</strong>
     </p>
+    if desk.before_judgment is some(lines) {
+      <p class="sum muted"><span>"Before judgment"</span><span>{words.unpaid(lines)}</span></p>
+    }
   </div>
 }

@@ -44,9 +44,9 @@ test "the download has the same figures, and a blank for a year that's left out"
   tab = open_book("=Vans\n2025 100 150\n2026 100.50\nTaxis\n2025 10 20")
   tab.click("Download CSV")
   expect tab.downloads()[0].text().trim_prefix("\u{feff}").lines() == [
-    "Class,Estimated with,Paid,Unpaid,Years left out,Unpaid for 2025,Unpaid for 2026,Years missing from Paid",
-    `"'=Vans","Its own growth","250.50","50.25","0","0","50.25","0"`,
-    "Taxis,Its own growth,20,0,1,0,,1",
+    "Class,Estimated with,Paid,Unpaid,Years left out,Unpaid for 2025,Unpaid for 2026,Years missing from Paid,Tail,Unpaid before judgment",
+    `"'=Vans","Its own growth","250.50","50.25","0","0","50.25","0","","50.25"`,
+    "Taxis,Its own growth,20,0,1,0,,1,,0",
   ]
 }
 
@@ -65,7 +65,7 @@ test "what was paid in a year whose total is missing isn't called unpaid" {
     "Boats lacks its latest totals for 2025. Older ones are grown, and the payments in between are in neither Paid nor Unpaid.",
   ]
   tab.click("Download CSV")
-  expect tab.downloads()[0].text().lines()[3] == "Boats,Its own growth,600,950,0,0,150,800,1"
+  expect tab.downloads()[0].text().lines()[3] == "Boats,Its own growth,600,950,0,0,150,800,1,,950"
   pick(tab, "Boats")
   tab.click("History")
   expect tab.texts(css(".triangle tbody tr"))[1] == "2025 50 ? 450"
@@ -76,5 +76,5 @@ test "a year that has reached the oldest age has nothing unpaid, though its tota
   expect final_estimate(tab) == "2,250"
   expect tab.texts(css(".preset .amount")) == ["2,310", "2,250", "2,604"]
   tab.click("Download CSV")
-  expect tab.downloads()[0].text().lines()[1] == "Vans,Motor,650,450,0,0,50,400,1"
+  expect tab.downloads()[0].text().lines()[1] == "Vans,Motor,650,450,0,0,50,400,1,,450"
 }

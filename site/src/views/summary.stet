@@ -24,6 +24,9 @@ pub view Summary(study: Study) {
     <div class="final">
       <h2>"Estimated unpaid claims"</h2>
       <p class="total" role="status">{words.unpaid(@lines)}</p>
+      if desk.before_judgment is some(lines) {
+        <p class="before"><b>{words.unpaid(lines)}</b>" before judgment"</p>
+      }
       <p class="about">
         "{words.classes(@lines.size)} in {@groups.with_noun("group", "groups")}, at the end of {study.method.frame.latest_payments}."
         if @short_years > 0 {
