@@ -2,7 +2,7 @@
 import widgets/tabs
 import ../desk
 import ../words
-import ../rules/outline { Node }
+import ../rules/outline { Id, Node }
 import ../rules/report { Option, Report, better_home, options_for }
 import ../rules/study { Study }
 import ./estimates_tab { EstimatesTab }
@@ -19,6 +19,19 @@ table Tab   | title: Str {
 
 var tab = Tab.estimates
 
+// Brings up the place where a row's judgment is made.
+pub action show_history(id: Id) {
+  restart if running
+
+  desk.select(id)
+  @tab = :history
+
+  // The outline scrolls to its new row, which would push the details down if it came second.
+  await next_draw()
+  Window.focus("detail")
+  Window.scroll_to("detail")
+}
+
 pub view Detail(study: Study, node: Node, report: Report) {
   live options: List<Option> = if node is :class(class) {
     options_for(class, study, desk.reports)
@@ -30,7 +43,7 @@ pub view Detail(study: Study, node: Node, report: Report) {
   live offered: List<Tab> = if report.pooled.is_empty() { [Tab.history] } else { Tab.all }
   live shown = if @offered.has(@tab) { @tab } else { Tab.history }
 
-  <section class="panel detail" tabindex="-1" aria-labelledby="detail-title">
+  <section id="detail" class="panel detail" tabindex="-1" aria-labelledby="detail-title">
     <header>
       <hgroup>
         <h2 id="detail-title">{report.name}</h2>

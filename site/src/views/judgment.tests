@@ -57,6 +57,10 @@ fn csv_rows(tab: BrowserTab) -> List<Text> {
   (tab.downloads().last() else panic("it was downloaded")).text().lines()[1..].map(it => "{it}")
 }
 
+fn listed(tab: BrowserTab) -> List<Text> { tab.texts(css(".judgments li")) }
+
+fn marked(tab: BrowserTab) -> List<Text> { tab.texts(css("[data-entry]:has(.judged) .name")) }
+
 fn misses(tab: BrowserTab) -> List<Text> { tab.texts(css(".preset .miss")) }
 
 fn presets(tab: BrowserTab) -> List<Text> { tab.texts(css(".preset .amount")) }
@@ -85,6 +89,8 @@ test "a ratio is left out of a class and its pools, until one of its totals chan
   expect tab.count(css("dialog .alert")) == 0
   save(tab)
   expect final_estimate(tab) == "2,320" and before_judgment(tab) == ["2,360"]
+  expect listed(tab) == ["Motor › Taxis leaves out 2024's ratio from 100 to 300 at step 2."]
+  expect marked(tab) == ["Taxis"]
 
   enter(tab, "Taxis\n2024 100 320 360\n2025 100 250\n2026 500")
   expect tab.texts(css("dialog .alert")) == [
@@ -92,7 +98,7 @@ test "a ratio is left out of a class and its pools, until one of its totals chan
   ]
   save(tab)
   expect final_estimate(tab) == "2,299" and tab.count(css(".ratios [aria-pressed=true]")) == 0
-  expect before_judgment(tab) == []
+  expect before_judgment(tab) == [] and listed(tab) == [] and marked(tab) == []
 }
 
 test "leaving out ratios that the trial hides changes no miss" {
@@ -109,6 +115,7 @@ test "leaving out ratios that the trial hides changes no miss" {
   expect growth_of(tab, "Boats")[1] == "×1.200†" and final_estimate(tab) == "1,900"
   expect tab.has_text(css(".source"), "the factor that was chosen for Whole book")
   expect tab.attribute(css(".growth td:last-child"), "data-tip") == "1.2, chosen for Whole book"
+  expect listed(tab)[0] == "Whole book has a chosen factor of 1.2 for step 3."
 }
 
 test "a ratio from zero is shown, and is left out and put back by the keyboard" {
@@ -160,6 +167,12 @@ test "a chosen factor replaces one row's growth, and changes no miss" {
   expect presets(tab) == ["2,240", "2,518", "2,414"] and misses(tab) == before
   choose(tab, "Vans", 3, "1.2")
   expect final_estimate(tab) == "2,518" and presets(tab)[0] == "2,310"
+  expect listed(tab) == [
+    "Motor has a chosen factor of 3 for step 2.",
+    "Motor › Vans has a chosen factor of 1.2 for step 3. unused",
+  ]
+  tab.click(css(".preset-separate"))
+  expect tab.texts(css(".judgments .is-unused button")) == ["Motor"]
 }
 
 test "a step that nothing measures takes a factor in range, and refuses anything else" {
@@ -324,6 +337,11 @@ test "ungrouping hands a tail down, and a class that's moved takes its new pool'
   tab.click("Move to")
   tab.click(role(:menuitem, "Marine"))
   expect tail_of(tab, "Vans") == "Its tail is 1.1, from Whole book."
+  expect listed(tab) == [
+    "Whole book has a tail of 1.1.",
+    "Motor has a tail of 1.05. unused",
+    "Motor › Taxis has a tail of 1.",
+  ]
 }
 
 test "a missing total is grown by a chosen factor, and Paid stays as it was" {
@@ -333,4 +351,30 @@ test "a missing total is grown by a chosen factor, and Paid stays as it was" {
   expect csv_rows(tab)[2] == "Boats,Its own growth,600,735,0,45,130,560,1,1.1,950"
   expect tab.texts(css(".postings tbody tr:has(span)"))[2] == "Boats Its own growth 600 + ? 735"
   expect final_estimate(tab) == "1,955"
+}
+
+test "on a phone, the list leads to each piece's row, where it can be taken back" {
+  tab = open_with_tails()
+  leave_out(tab, "Boats", 300, 450)
+  expect marked(tab) == ["Whole book", "Motor", "Taxis", "Boats"]
+  tab.click("Estimates")
+  tab.resize(360, 700)
+  tab.click(css(".judgments button", text: "Motor"))
+  expect tab.texts(css("#detail-title")) == ["Motor"] and tab.is_focused(css(".detail"))
+  expect 0.0 <= tab.bounding_box(css("#detail-title")).y < 100.0
+  fill(tab, "Tail of Motor", "")
+  tab.click(css(".judgments button", text: "Marine › Boats"))
+  expect not tab.overflows_horizontally(css("html"))
+  tab.click(ratio(300, 450))
+  expect marked(tab) == ["Whole book", "Taxis"]
+}
+
+test "judgment from two tabs is all kept" {
+  tab = open_book(base_book)
+  other = open_tab("/")
+  show_history(tab, "Boats")
+  tab.type("Step 2 of Boats", "4")
+  give_tail(other, "Boats", "1.1")
+  tab.press_in("Step 2 of Boats", "enter")
+  expect listed(other).size == 2 and listed(tab) == listed(other)
 }

@@ -23,6 +23,8 @@
 
 .parts { display: grid; grid-template-columns: minmax(0, 1fr); gap: 1.25rem 2.5rem; align-items: start; }
 
+.notes { display: grid; grid-template-columns: minmax(0, 1fr); gap: 1.25rem; }
+
 @media (width >= 60rem) {
   .parts { grid-template-columns: minmax(0, 3fr) minmax(0, 2fr); }
 }

@@ -9,6 +9,7 @@ import ../rules/ledger { Posting, ledger_csv, postings_of }
 import ../rules/outline { Id }
 import ../rules/study { Study }
 import ./caveats { Caveats }
+import ./judgment_list { JudgmentList }
 
 pub view LedgerPanel(study: Study) {
   live postings = postings_of(study)
@@ -28,7 +29,10 @@ pub view LedgerPanel(study: Study) {
     <Groups lines={@postings.map(it => it.line)}/>
     <div class="parts">
       <Postings postings={@postings}/>
-      <Caveats postings={@postings} frame={study.method.frame}/>
+      <div class="notes">
+        <JudgmentList study={study}/>
+        <Caveats postings={@postings} frame={study.method.frame}/>
+      </div>
     </div>
   </section>
 }

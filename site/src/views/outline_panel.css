@@ -22,6 +22,7 @@
 .heads .figure { justify-self: end; }
 .when-narrow { display: none; }
 .overruled { display: flex; flex: none; color: var(--warning); }
+.judged { display: flex; flex: none; color: var(--judged-ink); }
 .tree { max-block-size: 40rem; }
 .figure { text-align: end; font-variant-numeric: tabular-nums; white-space: nowrap; }
 .gap { display: flex; align-items: center; justify-content: end; gap: 0.2rem; padding-inline-start: 0.4rem; }

@@ -26,6 +26,8 @@ pub view OutlinePanel() {
     on.select: show(id_in(value)),
   )
 
+  live judged = Set.of(desk.current.entries().filter(it => not it.node.judgment().is_empty()).map(it => it.node.id()))
+
   // The columns line up across rows, so they're all as wide as the longest figure.
   live digits = desk.reports
       .map((_, it) => max(words.unpaid(it.separate).size, words.unpaid(it.pooled).size))
@@ -55,7 +57,7 @@ pub view OutlinePanel() {
     </div>
     <movable.Movable tree={@tree} label="Classes and pools" class="tree" on.move={make(value)}>
       view text(row) {
-        if desk.reports.get(id_in(row.id)) is some(report) { <Entry report={report}/> }
+        if desk.reports.get(id_in(row.id)) is some(report) { <Entry report={report} is_judged={@judged.has(report.id)}/> }
       }
     </movable.Movable>
     <p class="footnote">
@@ -78,7 +80,7 @@ fn make(move: movable.Move) {
 
 fn id_in(text: Str) -> Id { Id(text.to_int() else panic("the tree's ids are numbers")) }
 
-view Entry(report: Report) {
+view Entry(report: Report, is_judged: Bool) {
   <span class="entry" class.is-pool={report.is_pool()} data-entry={report.id}>
     <span class="title">
       <span class="name" title={report.name}>{report.name}</span>
@@ -90,6 +92,11 @@ view Entry(report: Report) {
           data-tip="This goes against the trial's advice."
         >
           <Icon name={icons.triangle_alert}/>
+        </span>
+      }
+      if is_judged {
+        <span class="judged" role="img" aria-label="has judgment" data-tip="This row has judgment, under History.">
+          <Icon name={icons.pen_line}/>
         </span>
       }
     </span>
