@@ -27,6 +27,11 @@ pub view Caveats(postings: [Posting], frame: Frame) {
       <li>
         "A trial is a small sample, and the suggestion is picked with its results in hand. Hide more years to see whether it holds."
       </li>
+      if desk.before_judgment is not none {
+        <li class="untested">
+          "The trial doesn't test your judgment. It ignores chosen factors and tails, and leaving out a ratio after seeing its results can flatter it."
+        </li>
+      }
     </ul>
   </aside>
 }

@@ -7,7 +7,7 @@ pub view HelpDialog() {
     <dl>
       <dt>"Chain ladder"</dt>
       <dd>
-        "Claims from one accident year go on being paid for years. If earlier years' totals grew by half between ages 1 and 2, the newest year's is expected to do the same, and so on up to the oldest age in the book. What that adds after the year of the book's latest payments is the unpaid estimate."
+        "Claims from one accident year go on being paid for years. If earlier years' totals grew by half between ages 1 and 2, the newest year's is expected to do the same, and so on up to the oldest age in the book, and then by any tail. What that adds after the year of the book's latest payments is the unpaid estimate."
       </dd>
       <dt>"Pooling"</dt>
       <dd>
@@ -20,6 +20,22 @@ pub view HelpDialog() {
       <dt>"The suggestion"</dt>
       <dd>
         "A branch is pooled if that misses by less than the best way of splitting it. A class fits badly if its pool's growth misses by over twice as much as its own, and the extra is over a fifth of what it paid. It's erratic if both miss by over half of what it paid."
+      </dd>
+      <dt>"Leaving out a ratio"</dt>
+      <dd>
+        "One large claim can distort a step of growth. Under History, press a class's ratio to take its two totals out of that step, for the class and every pool above it. The trial leaves it out too, but still scores its payment. It's put back if either total changes."
+      </dd>
+      <dt>"Choosing a factor"</dt>
+      <dd>
+        "Under History, type a factor from 0.5 to 100 for any step, or a blank to remove it. Step 2 is the growth from age 1 to age 2. It replaces that row's growth and is what the row lends, but changes nothing in the pools above. The trial ignores it, since you chose it with the hidden payments in view."
+      </dd>
+      <dt>"Tails"</dt>
+      <dd>
+        "A tail is one more factor, for all growth after the oldest age. A class takes its own, or else that of the nearest pool above that has one, and 1 means none. The trial ignores it. An accident year that reached the oldest age before the book's latest year has paid an unknown part of its tail, so it can't be estimated."
+      </dd>
+      <dt>"Before judgment"</dt>
+      <dd>
+        "This is what the page would give with every ratio put back, and no chosen factors or tails. Each piece of judgment is listed by the final estimate, and a pen marks its row in the outline."
       </dd>
       <dt>"Missing figures"</dt>
       <dd>

@@ -378,3 +378,13 @@ test "judgment from two tabs is all kept" {
   tab.press_in("Step 2 of Boats", "enter")
   expect listed(other).size == 2 and listed(tab) == listed(other)
 }
+
+test "the help covers judgment, and a caveat says that the trial doesn't test it" {
+  tab = open_book(base_book)
+  expect tab.count(css(".caveats .untested")) == 0
+  choose(tab, "Motor", 2, "3")
+  expect tab.has_text(css(".caveats .untested"), "It ignores chosen factors and tails")
+  tab.click("How it works")
+  expect tab.texts(css(".help dt"))[4..8]
+    == ["Leaving out a ratio", "Choosing a factor", "Tails", "Before judgment"]
+}
