@@ -5,7 +5,9 @@ import ./helpers { cell, triangle }
 import ./history { Age }
 import ./judgment { Judgment, Tail }
 import ./outline { Choice, Class, Id }
-import ./study { TrialCount, study_of }
+import ./ledger { postings_of }
+import ./pieces { Listed, pieces_of }
+import ./study { Study, TrialCount, study_of }
 
 type Few = Int where 0 <= it <= 3
 type Row = Int where 0 <= it <= 7
@@ -41,7 +43,7 @@ fn judgment_of(book: Book, id: Id) -> Judgment {
   (book.find(id) else panic("it's there")).node.judgment()
 }
 
-fn book_after(steps: Steps) -> Book {
+fn book_after(steps: [Step]) -> Book {
   var book = Book()
   add_class(edit book, root_id, [5, 9, 2, 1, 7, 3, 4, 6, 8, 2])
   for step in steps {
@@ -149,7 +151,10 @@ fn misses(book: Book, class: Class, basis: Id, trials: Int) -> List<F64> {
 }
 
 test "estimates and trials agree with the plain version" (steps: Steps, trials: TrialCount) {
-  book = book_after(steps)
+  expect_agreement(book_after(steps), trials)
+}
+
+fn expect_agreement(book: Book, trials: TrialCount) {
   study = study_of(book.top(), trials) else panic("it has figures")
   for class in book.top().classes() {
     for basis in lineage(book, class.id) {
@@ -189,4 +194,93 @@ test "a class is estimated with the highest pool that's set to be pooled" (steps
   })
 
   expect study.estimate(:chosen) == wanted
+}
+
+// These make Whole book(class, pool(class, pool(class, class))), so that judgment has pools to pass
+// through. Two classes begin from nothing in some years, and have to borrow.
+const nested: List<Step> = [
+  :add_pool(0),
+  :add_class(1, [9, 30, 4, 2, 11, 50, 3, 8, 20, 12]),
+  :add_pool(1),
+  :add_class(2, [0, 0, 0, 7, 0, 6, 5, 3, 9, 0]),
+  :add_class(2, [0, 0, 0, 0, 0, 0, 0, 0, 4, 5]),
+]
+
+fn studied(book: Book, trials: TrialCount = 1) -> Study {
+  study_of(book.top(), trials) else panic("it has figures")
+}
+
+test "a nested book agrees with the plain version too" (steps: Steps, trials: TrialCount) {
+  set_time_limit(2m)
+  expect_agreement(book_after(nested + steps), trials)
+}
+
+test "factors, tails and hidden ratios change no trial" (steps: Steps, trials: TrialCount) {
+  book = book_after(nested + steps)
+  var plainer = copy book
+  for entry in book.entries() {
+    earlier = entry.node.judgment().left_out.filter(it => it.year + it.age - 1 < 2026)
+    plainer.set_judgment(entry.node.id(), Judgment { left_out: earlier })
+  }
+
+  (judged, plain) = (studied(book, trials: trials), studied(plainer, trials: trials))
+  for class in book.top().classes() {
+    for basis in lineage(book, class.id) {
+      expect judged.method.line(class, basis).guesses == plain.method.line(class, basis).guesses
+    }
+  }
+}
+
+test "judgment changes no history, and nothing that's been paid" (steps: Steps) {
+  book = book_after(nested + steps)
+  raw = book_after(
+    nested
+      + steps.filter(it => it is not :leave_out(_, _, _) | :set_factor(_, _, _) | :set_tail(_, _))
+  )
+  expect book.top().without_judgment() == raw.top()
+  expect book.top().is_judged() == (book != raw)
+  expect postings_of(studied(book)).map(it => (it.paid, it.years_short()))
+    == postings_of(studied(raw)).map(it => (it.paid, it.years_short()))
+}
+
+// The final estimate, if a factor or a tail were `instead`.
+fn unpaid_with(book: Book, listed: Listed, instead: Factor?) -> List<List<Int?>> {
+  var judgment = judgment_of(book, listed.row)
+  match listed.piece {
+    :ratio(_) => {}
+    :factor(age, _) => judgment.set_factor(age, instead)
+    :tail(_) => judgment.tail = instead.map(factor => Tail { factor, age: 4 })
+  }
+
+  var changed = copy book
+  changed.set_judgment(listed.row, judgment)
+  studied(changed).estimate(:chosen).map(line => line.unpaid)
+}
+
+test "every piece is listed, and one that's unused could be changed to no effect" (steps: Steps) {
+  book = book_after(nested + steps)
+  pieces = pieces_of(studied(book))
+  for entry in book.entries() {
+    judgment = entry.node.judgment()
+    expect pieces.count(it => it.row == entry.node.id())
+      == judgment.left_out.size + judgment.factors.size + if judgment.tail is none { 0 } else { 1 }
+  }
+
+  // A factor can grow an old total up to now, and add nothing because later growth comes to 1.
+  // pieces.tests has the years that lack their latest totals.
+  is_up_to_date = postings_of(studied(book)).all(it => it.years_short() == 0)
+  for listed in pieces.filter(it => it.piece is not :ratio(_)) {
+    removed = unpaid_with(book, listed, none)
+    does_nothing =
+      unpaid_with(book, listed, 5000) == removed and unpaid_with(book, listed, 100_0000) == removed
+    if listed.is_unused { expect does_nothing }
+    if listed.piece is :tail(_) {
+      expect listed.is_unused == not book.top().classes().any(class => {
+        lineage(book, class.id).first_where(id => judgment_of(book, id).tail is not none)
+          == listed.row
+      })
+    } else if is_up_to_date {
+      expect listed.is_unused == does_nothing
+    }
+  }
 }
