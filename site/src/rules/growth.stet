@@ -73,6 +73,16 @@ spec fn is_shared(node: Node, cell: Cell) -> Bool {
     and total_of(node, Cell { year: cell.year, age: cell.age - 1 }) is not none
 }
 
+// `ratios` are those that the node's classes keep.
+fn shared_ratios(node: Node, ratios: [Ratio]) -> List<Ratio> {
+  proved require ratios == members_ratios(node)
+  claim result == own_ratios(node)
+
+  if node is :class(_) { return ratios }
+  history = node.history()
+  ratios.filter(ratio => history.ratio_at(ratio.cell) is not none)
+}
+
 // Weights each year by its size. Nothing grows from zero by any factor, so that gives no step.
 fn measure(all_ratios: [Ratio], source: Source) -> Pattern {
   claim every age: Age { adds_up(result.steps.get(age), all_ratios, age, source) }
@@ -187,11 +197,8 @@ fn pattern_of(node: Node, above: Pattern) -> Pattern {
     none => above.taken
   }
 
-  history = node.history()
   ratios = node.classes().flat_map(kept_ratios)
-  shared = ratios.filter(ratio => history.ratio_at(ratio.cell) is not none)
-  prove ratios == members_ratios(node)
-  prove shared == own_ratios(node)
+  shared = shared_ratios(node, ratios)
   prove every age: Age { is_measurable(shared, age) == has_growth(shared, age) } by {
     measured_where_shown(shared, age)
   }
@@ -205,7 +212,7 @@ fn pattern_of(node: Node, above: Pattern) -> Pattern {
   }
 
   var pattern = measure(shared, :own)
-  if node is :pool(_) { pattern.fill_gaps(measure(ratios, :members)) }
+  if shared.size < ratios.size { pattern.fill_gaps(measure(ratios, :members)) }
   pattern.fill_gaps(above)
   pattern.measured = copy pattern.steps
   for age, factor in node.judgment().factors {
