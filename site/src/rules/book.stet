@@ -291,18 +291,24 @@ fn without(nodes: [Node], id: Id, handed: Tail?) -> List<Node> {
   for at, node in nodes {
     invariant is_without(kept, nodes[..at], id, handed)
 
-    judgment = Judgment { ..node.judgment(), tail: node.judgment().tail else handed }
-    match node {
-      :class(class) => if class.id != id { kept.push(:class(Class { ..class, judgment })) }
-      :pool(pool) => if pool.id == id {
-        kept.append(without(pool.children, id, judgment.tail))
-      } else {
-        kept.push(:pool(Pool { ..pool, judgment, children: without(pool.children, id, none) }))
-      }
-    }
+    left = left_of(node, id, handed)
+    proof without_one_more(kept, left, nodes, at, id, handed)
+    kept.append(left)
   }
 
   kept
+}
+
+fn left_of(node: Node, id: Id, handed: Tail?) -> List<Node> {
+  claim is_without(result, [node], id, handed)
+
+  judgment = Judgment { ..node.judgment(), tail: node.judgment().tail else handed }
+  match node {
+    :class(class) if class.id == id => []
+    :class(class) => [:class(Class { ..class, judgment })]
+    :pool(pool) if pool.id == id => without(pool.children, id, judgment.tail)
+    :pool(pool) => [:pool(Pool { ..pool, judgment, children: without(pool.children, id, none) })]
+  }
 }
 
 spec fn is_without(kept: [Node], nodes: [Node], id: Id, handed: Tail?) -> Bool {

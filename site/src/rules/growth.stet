@@ -186,10 +186,7 @@ fn pattern_of(node: Node, above: Pattern) -> Pattern {
 
   // A factor that's chosen for this node replaces its step. One for any other node isn't read.
   claim every age: Age {
-    result.steps.get(age) == match node.judgment().factors.get(age) {
-      some(factor) => some(Step { from: one, to: factor, source: :own, chosen_for: node.id() })
-      none => result.measured.get(age)
-    }
+    result.steps.get(age) == (chosen_step(node, age) else result.measured.get(age))
   }
 
   claim result.taken == match node.judgment().tail {
@@ -214,14 +211,26 @@ fn pattern_of(node: Node, above: Pattern) -> Pattern {
   var pattern = measure(shared, :own)
   if shared.size < ratios.size { pattern.fill_gaps(measure(ratios, :members)) }
   pattern.fill_gaps(above)
-  pattern.measured = copy pattern.steps
-  for age, factor in node.judgment().factors {
-    pattern.steps[age] = Step { from: one, to: factor, source: :own, chosen_for: node.id() }
+  taken = node.judgment().tail.map(tail => TakenTail { tail, from: node.id() }) else above.taken
+  Pattern { steps: with_factors(pattern.steps, node), measured: pattern.steps, taken }
+}
+
+fn with_factors(measured: Map<Age, Step>, node: Node) -> Map<Age, Step> {
+  claim every age: Age {
+    result.get(age) == (chosen_step(node, age) else measured.get(age))
   }
 
-  pattern.taken =
-    node.judgment().tail.map(tail => TakenTail { tail, from: node.id() }) else above.taken
-  pattern
+  var steps = measured
+  for age, factor in node.judgment().factors {
+    steps[age] = Step { from: one, to: factor, source: :own, chosen_for: node.id() }
+  }
+
+  steps
+}
+
+spec fn chosen_step(node: Node, age: Age) -> Step? {
+  factor = node.judgment().factors.get(age) else return none
+  Step { from: one, to: factor, source: :own, chosen_for: node.id() }
 }
 
 // The growth of every class and pool. `above` is what this node may borrow.

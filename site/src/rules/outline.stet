@@ -53,6 +53,7 @@ pub fn Node.judgment(self) -> read Judgment {
 pub fn Node.is_judged(self) -> Bool {
   claim result or identical(unjudged(self), self)
 
+  proof maps_go_by_entries()
   not @judgment().is_empty() or (self is :pool(pool) and pool.children.any(it => it.is_judged()))
 }
 
@@ -112,6 +113,34 @@ pub spec fn tails_in(node: Node, above: Tail?) -> [(Id, Tail?)] {
   match node {
     :class(class) => [(class.id, taken)]
     :pool(pool) => [(pool.id, taken)] + pool.children.flat_map(child => tails_in(child, taken))
+  }
+}
+
+// Each row has one place among the tails, and what's there is the same however the pools are set.
+pub proof fn tails_ignore_choices(a: Node, b: Node, above: Tail?) {
+  require differ_in_choices(a, b)
+  claim tails_in(a, above) == tails_in(b, above)
+  claim tails_in(a, above).map(it => it.0) == all_ids(a)
+
+  if a is :pool(x) and b is :pool(y) {
+    taken = x.judgment.tail else above
+    prove every at, child in x.children { have_same_tails(child, y.children[at], taken) } by {
+      tails_ignore_choices(child, y.children[at], taken)
+    }
+
+    tails_by_child(x.children, y.children, taken)
+  }
+}
+
+// The two outlines are the same, apart from which pools are set to pool or split.
+spec fn differ_in_choices(a: Node, b: Node) -> Bool {
+  match (a, b) {
+    (:class(x), :class(y)) => identical(x, y)
+    (:pool(x), :pool(y)) => x.id == y.id
+      and identical(x.judgment, y.judgment)
+      and x.children.size == y.children.size
+      and every i in 0..x.children.size { differ_in_choices(x.children[i], y.children[i]) }
+    else => false
   }
 }
 

@@ -92,6 +92,7 @@ pub spec fn grown_total(total: Cents, from: Age, to: Age, pattern: Pattern) -> I
 // What the total at `cell` comes to once all is paid, tail included.
 pub fn in_the_end(cell: Cell, total: Cents, pattern: Pattern, tail: Factor, frame: Frame) -> Int? {
   claim result == final_total(cell, total, pattern, tail, frame)
+  claim if result is some(later) { 0 <= later <= max_total }
 
   if frame.is_into_tail(cell.year, tail) { return none }
   if tail == one { return grown(total, cell.age, frame.final_age, pattern) }

@@ -1,8 +1,9 @@
 // Chain ladder and its trials, worked out at every level of an outline.
 import ./branch { Branch, Line, Plan, classes_of, goes_together, lines_under }
+import ./factor { one }
 import ./growth { Pattern, patterns_of }
 import ./history { History, max_year }
-import ./outline { Class, Id, Node, all_ids, classes_in }
+import ./outline { Class, Id, Node, all_ids, classes_in, tails_in }
 import ./projection { Frame, frame_of, is_unpaid_of, spans, unpaid_by_year }
 import ./trial { Trial, payments_in, payments_to_score, tests_alike }
 
@@ -83,6 +84,9 @@ pub type Study { pub readonly root: Node, pub readonly method: Method, pub reado
   claim spans(@method.frame, classes_in(@root).map(class => class.history))
   claim identical(@method.patterns, patterns_of(@root))
   claim every id: Id { @method.patterns.has(id) == all_ids(@root).has(id) }
+  claim every id, pattern in @method.patterns {
+    tails_in(@root, none).has((id, pattern.taken?.tail))
+  }
   claim is_branch_of(@top, @root, @method)
   // The trials are of this outline, and hide the latest year, the one before it, and so on.
   claim every back, trial in @method.trials {
@@ -136,6 +140,22 @@ pub spec fn is_within(class: Id, outer: Id, node: Node) -> Bool {
 
   (node.id() == outer and ids_in(node).has(class))
     or (node is :pool(pool) and any child in pool.children { is_within(class, outer, child) })
+}
+
+// However a class is grouped, its line has one tail: the one that the outline gives it.
+pub proof fn groupings_have_the_same_tail(study: Study, class: Class, line: Line) {
+  require is_line_for(line, class, study.method)
+  claim any (id, tail) in tails_in(study.root, none) {
+    id == class.id
+      and study.method.patterns.get(line.basis) is some(pattern)
+      and is_unpaid_of(
+        line.unpaid,
+        class.history,
+        pattern,
+        study.method.frame,
+        tail?.factor else one,
+      )
+  }
 }
 
 // However a class is grouped, it's scored on the same payments: those of the latest years.

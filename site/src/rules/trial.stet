@@ -137,6 +137,14 @@ pub proof fn hidden_payments_are_unused(
   same_once_hidden(a, b, year)
 }
 
+// Nor do those judgments change which payments are scored, or by how much they're missed.
+pub proof fn judgment_changes_no_guess(a: Node, b: Node, year: Int, basis: Id, history: History) {
+  require have_same_past(a, b, year)
+  claim Trial(a, year).guesses(basis, history) == Trial(b, year).guesses(basis, history)
+
+  same_once_hidden(a, b, year)
+}
+
 // The two outlines differ only in figures from `year` on, in whether those ratios are left out, and
 // in their chosen factors and tails.
 spec fn have_same_past(a: Node, b: Node, year: Int) -> Bool {

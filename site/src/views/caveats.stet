@@ -10,7 +10,10 @@ pub view Caveats(postings: [Posting], frame: Frame) {
     <ul>
       for posting in postings key posting.line.class {
         for at, caveat in posting.caveats key at {
-          <li class="of-class" class.leaves-out={caveat is :no_figures(_) | :no_growth(_) | :into_tail(_)}>
+          <li
+            class="of-class"
+            class.leaves-out={caveat is :no_figures(_) | :no_growth(_) | :into_tail(_)}
+          >
             <strong>{posting.name}</strong>" {sentence(caveat)}"
           </li>
         }

@@ -26,7 +26,9 @@ pub view OutlinePanel() {
     on.select: show(id_in(value)),
   )
 
-  live judged = Set.of(desk.current.entries().filter(it => not it.node.judgment().is_empty()).map(it => it.node.id()))
+  live judged = Set.of(
+    desk.current.entries().filter(it => not it.node.judgment().is_empty()).map(it => it.node.id())
+  )
 
   // The columns line up across rows, so they're all as wide as the longest figure.
   live digits = desk.reports
@@ -57,7 +59,9 @@ pub view OutlinePanel() {
     </div>
     <movable.Movable tree={@tree} label="Classes and pools" class="tree" on.move={make(value)}>
       view text(row) {
-        if desk.reports.get(id_in(row.id)) is some(report) { <Entry report={report} is_judged={@judged.has(report.id)}/> }
+        if desk.reports.get(id_in(row.id)) is some(report) {
+          <Entry report={report} is_judged={@judged.has(report.id)}/>
+        }
       }
     </movable.Movable>
     <p class="footnote">
@@ -95,7 +99,12 @@ view Entry(report: Report, is_judged: Bool) {
         </span>
       }
       if is_judged {
-        <span class="judged" role="img" aria-label="has judgment" data-tip="This row has judgment, under History.">
+        <span
+          class="judged"
+          role="img"
+          aria-label="has judgment"
+          data-tip="This row has judgment, under History."
+        >
           <Icon name={icons.pen_line}/>
         </span>
       }

@@ -11,7 +11,8 @@ pub view TailField(node: Node, taken: TakenTail?, final_age: Age) {
   var refusal: Text? = none
 
   fn save(factor: Factor?) {
-    desk.judge(node.id(), it => it.tail = factor.map(typed => Tail { factor: typed, age: final_age }))
+    desk.judge(node.id(), it => it.tail =
+      factor.map(typed => Tail { factor: typed, age: final_age }))
   }
 
   <div class="lone-field">

@@ -3,7 +3,13 @@ import ../rules/money { shown_amount }
 
 // Known figures from `hidden_from` on are marked as the trial's. `children` are rows for the foot.
 // `with_tails`, unless it's empty, has one more figure for each row.
-pub view Triangle(label: Str, rows: [GridRow], hidden_from: Int? = none, with_tails: [Int?] = [], children: view()) {
+pub view Triangle(
+  label: Str,
+  rows: [GridRow],
+  hidden_from: Int? = none,
+  with_tails: [Int?] = [],
+  children: view(),
+) {
   // Pasted figures aren't rounded, so that a pool's can be seen to add up.
   live shows_cents =
     rows.any(row => row.entries.any(((_, entry)) => entry is :known(total) and total % 100 != 0))
@@ -26,7 +32,9 @@ pub view Triangle(label: Str, rows: [GridRow], hidden_from: Int? = none, with_ta
               <Figure entry={entry} is_hidden={is_hidden} shows_cents={@shows_cents}/>
             }
             if not with_tails.is_empty() {
-              <td class="projected">{with_tails[at].map(it => shown_amount(it, @shows_cents)) else "?"}</td>
+              <td class="projected">
+                {with_tails[at].map(it => shown_amount(it, @shows_cents)) else "?"}
+              </td>
             }
           </tr>
         }

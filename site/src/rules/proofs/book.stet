@@ -69,3 +69,18 @@ proof fn listed_by_child(nodes: [Node], id: Id) {
 
   if nodes.size > 0 { listed_by_child(nodes[..nodes.size - 1], id) }
 }
+
+proof fn without_one_more(
+  kept: [Node],
+  left: [Node],
+  nodes: [Node],
+  at: Int,
+  id: Id,
+  handed: Tail?,
+) {
+  require 0 <= at < nodes.size
+  require is_without(kept, nodes[..at], id, handed), is_without(left, [nodes[at]], id, handed)
+  claim is_without(kept + left, nodes[..at + 1], id, handed)
+
+  prove identical(nodes[..at + 1], nodes[..at] + [nodes[at]])
+}

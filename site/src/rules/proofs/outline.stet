@@ -26,3 +26,15 @@ proof fn cut_by_child(past: [Node], whole: [Node], year: Int) {
     cut_by_child(past[..whole.size - 1], whole[..whole.size - 1], year)
   }
 }
+
+spec fn have_same_tails(a: Node, b: Node, above: Tail?) -> Bool {
+  tails_in(a, above) == tails_in(b, above) and tails_in(a, above).map(it => it.0) == all_ids(a)
+}
+
+proof fn tails_by_child(a: [Node], b: [Node], above: Tail?) {
+  require a.size == b.size, every at, node in a { have_same_tails(node, b[at], above) }
+  claim a.flat_map(it => tails_in(it, above)) == b.flat_map(it => tails_in(it, above))
+  claim a.flat_map(it => tails_in(it, above)).map(it => it.0) == a.flat_map(it => all_ids(it))
+
+  if a.size > 0 { tails_by_child(a[..a.size - 1], b[..a.size - 1], above) }
+}
