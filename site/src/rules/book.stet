@@ -247,10 +247,7 @@ fn set_judgment_under(edit outer: Pool, id: Id, judgment: Judgment) {
   claim identical(unjudged(:pool(outer)), unjudged(:pool(old outer)))
 
   if outer.id == id { outer.judgment = copy judgment }
-  spec was = outer.children
   for at in 0..outer.children.size {
-    invariant every i in 0..was.size { identical(unjudged(outer.children[i]), unjudged(was[i])) }
-
     match edit outer.children[at] {
       :class(class) => if class.id == id { class.judgment = copy judgment }
       :pool(pool) => set_judgment_under(edit pool, id, judgment)
@@ -289,6 +286,7 @@ fn without(nodes: [Node], id: Id, handed: Tail?) -> List<Node> {
 
   var kept = List<Node>()
   for at, node in nodes {
+    // What's kept so far is all that's left of the nodes so far.
     invariant is_without(kept, nodes[..at], id, handed)
 
     left = left_of(node, id, handed)

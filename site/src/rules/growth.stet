@@ -280,7 +280,13 @@ pub fn patterns_of(node: Node, above: Pattern = Pattern {}) -> Map<Id, Pattern> 
         if can_measure(child, age) { can_measure(node, age) }
       }
 
+      spec earlier = patterns
       for id, found in take patterns_of(child, lent) { patterns[id] = found }
+
+      // The child adds its own ids, and no others.
+      prove every id: Id {
+        patterns.has(id) == (earlier.has(id) or all_ids(child).has(id))
+      }
     }
   }
 

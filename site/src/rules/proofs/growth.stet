@@ -6,10 +6,7 @@ spec fn is_measurable(ratios: [Ratio], age: Age) -> Bool {
 }
 
 proof fn measured_where_shown(all_ratios: [Ratio], age: Age) {
-  spec ratios = all_ratios.filter(ratio => ratio.cell.age == age)
   claim is_measurable(all_ratios, age) == has_growth(all_ratios, age)
-
-  prove (ratios.sum(ratio => Int(ratio.from)) > 0) == any ratio in ratios { ratio.from > 0 }
 }
 
 proof fn members_show_it(node: Node, age: Age) {
