@@ -22,11 +22,13 @@ pub view HistoryTab(method: Method, node: Node) {
     at => @pattern.measured.get(at + 2).map(step => copy step),
   )
   live sources = Set.of(@steps.filter_map(step => source_note(try step)))
+  live is_empty = node.classes().is_empty()
   live factors = node.judgment().factors
 
   <Triangle
     label="Running totals of {node.name()}"
     rows={@rows}
+    is_blank={@is_empty}
     with_tails={totals_with_tails(node, method)}
     hidden_from={method.frame.latest_payments - desk.current.trial_count + 1}
   >
@@ -53,12 +55,12 @@ pub view HistoryTab(method: Method, node: Node) {
       <span class="footnote">"It's past the oldest age, so it's unused."</span>
     </div>
   }
-  <TriangleKey/>
+  if not @is_empty { <TriangleKey/> }
   <p class="footnote">
     if node is :pool(_) {
       "Each figure is the sum of its classes', and is missing if any of theirs is. "
     }
-    "Growth is an age's totals over those of the age before, in the years that have both, less any ratio that's left out. Type a factor under it to replace it, or a blank to go back. The projection uses this row's growth, even if the final estimate uses another."
+    "Growth is an age's totals over those of the age before, in the years that have both, less any ratio that's left out. Type a factor under it to replace it, or a blank to go back. The projection goes by these, even if the final estimate uses other growth."
   </p>
   for note in @sources { <p class="footnote source">{note}</p> }
   <TailField node={node} taken={@pattern.taken} final_age={method.frame.final_age}/>

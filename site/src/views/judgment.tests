@@ -236,7 +236,8 @@ test "a factor can be taken back once its step has gone, or its pool is empty" {
   pick(tab, "Boats")
   tab.click("Change Boats")
   tab.click("Delete class")
-  expect tab.value("Step 3 of Marine") == "1.5"
+  expect tab.value("Step 3 of Marine") == "1.5" and tab.is_visible("Step 2 of Marine")
+  expect not tab.is_visible(css(".triangle .missing"))
   expect tab.is_visible("It's past the oldest age, so it's unused.")
   fill(tab, "Step 3 of Marine", "")
   expect not tab.is_visible("Step 3 of Marine")
@@ -387,4 +388,15 @@ test "the help covers judgment, and a caveat says that the trial doesn't test it
   tab.click("How it works")
   expect tab.texts(css(".help dt"))[4..8]
     == ["Leaving out a ratio", "Choosing a factor", "Tails", "Before judgment"]
+}
+
+test "a saved book with a factor or a tail that's out of range can't be read" {
+  tab = open_with_tails()
+  choose(tab, "Motor", 2, "3.1234")
+  saved = tab.stored(:local, "book") else panic("it was saved")
+  for (sound, damaged) in [("10500", "4999"), ("31234", "1000001")] {
+    tab.store(:local, "book", saved.replace(sound, damaged))
+    tab.reload()
+    expect tab.has_text(css("main > .alert"), "can't be read")
+  }
 }

@@ -2,12 +2,14 @@ import ../rules/grid { Entry, GridRow }
 import ../rules/money { shown_amount }
 
 // Known figures from `hidden_from` on are marked as the trial's. `children` are rows for the foot.
-// `with_tails`, unless it's empty, has one more figure for each row.
+// `with_tails`, unless it's empty, has one more figure for each row. One that `is_blank` shows just
+// its ages and its foot.
 pub view Triangle(
   label: Str,
   rows: [GridRow],
   hidden_from: Int? = none,
   with_tails: [Int?] = [],
+  is_blank: Bool = false,
   children: view(),
 ) {
   // Pasted figures aren't rounded, so that a pool's can be seen to add up.
@@ -23,7 +25,7 @@ pub view Triangle(
           if not with_tails.is_empty() { <th scope="col">"With tail"</th> }
         </tr>
       </thead>
-      <tbody>
+      <tbody hidden={is_blank}>
         for at, row in rows key row.year {
           <tr>
             <th scope="row">{row.year}</th>
