@@ -70,26 +70,35 @@ It opens on an invented example. Pick Landlords, move it to Liability, and see P
 ## Judgment
 
 "Step 2" is the growth from age 1 to age 2. A factor or a tail is from 0.5 to 100, with up to four
-decimals after a point. A blank removes it, and anything else is refused with the reason.
+decimals after a point. A blank removes it, and anything else is refused with the reason. Enter saves
+it, and so does leaving the field after typing. Escape drops what's typed.
 
 - **A ratio** is one of a class's totals over the one before it, even if that's zero. Leaving it out
   takes those two totals out of that one step, for the class and every pool above it. The other
   classes' totals for that year still count. A step with nothing left is measured on the classes, or
   borrowed. Trials leave the ratio out too, but still score its payment.
 - **A chosen factor** replaces a row's growth at one step, even one that nothing measures, and is what
-  the row lends. It changes nothing in the pools above. Trials ignore it.
+  the row lends. It changes nothing in the pools above. Trials ignore it. Above it is the growth that
+  the row would otherwise measure or borrow. If its step is now past the oldest age, it's kept, unused,
+  and has a field under the triangle.
 - **A tail** is one more factor, for all growth after the oldest age, and is applied before rounding. A
   class takes its own, or else that of the nearest pool above that has one, whether it's pooled or
   separate. So a class's tail of 1 means none. Trials ignore it.
   - An accident year that reached the oldest age before the book's latest year has paid an unknown part
     of its tail. Unless the tail is 1, it can't be estimated, even if its total is zero.
   - While the oldest age isn't the one that a tail was typed for, the tail still applies, and a caveat
-    gives both ages. Typing it again ends that.
+    gives both ages. Typing it again ends that. A tail that's handed down keeps its age.
+  - A triangle gains a column, "With tail", where each class is grown by its own tail. The curves of
+    the share paid leave tails out, and say so, since a pool's classes may have different ones.
 - **Before judgment** is what the page would give with all of it removed, so its pools may follow
   another suggestion. It's beside the final estimate while there's any judgment. The CSV always ends
-  with the tail that each class takes, and its unpaid before judgment.
+  with the tail that each class takes, and its unpaid before judgment. Like Unpaid, that adds up the
+  years that can be estimated, and is blank if none can. They needn't be the same years: "Years left
+  out" is about Unpaid alone, and only the page marks the estimate before judgment with "+ ?".
 - **Each piece is listed** by the final estimate, and its row is marked in the outline. A factor that
-  grows nothing in the final estimate is marked as unused, and so is a tail that no class takes.
+  grows nothing in the final estimate is marked as unused, and so is a tail that no class takes. A
+  factor that only meets zeros, or years with nothing more to pay, is unused too, unless they'd be left
+  out without it.
 - **It's kept** with the book and in its file, and stays with its row through a move, rename, paste or
   edit. But a ratio is put back if either of its totals changes or goes, which the preview says.
   Ungrouping a pool drops its factors, and hands its tail to each child that has none.
@@ -132,9 +141,9 @@ The rules are in site/src/rules, which has no vars or views. Their lemmas are in
   it's in. The total counts each year of each line once, and each row of the final table has one
   class's name, payments and line.
 - Proved: a move to any pool outside what's moved is made, and loses, repeats and changes no class.
-  Nor does ungrouping a pool, and deleting a class takes only that one. A paste leaves each of its
-  classes in the book once, with the pasted figures, and adds, loses or changes no class of another
-  name.
+  Nor does ungrouping a pool, apart from handing down its tail, and deleting a class takes only that
+  one. A paste leaves each of its classes in the book once, with the pasted figures, and adds, loses or
+  changes no class of another name.
 - Checked at every change and load: that ids are distinct, which those proofs rely on. It's proved
   that a book which passes the check has distinct ids. A file that was edited by hand to have a name
   twice still opens, but a paste or an edit of that name is refused until one is renamed.
@@ -148,8 +157,8 @@ The rules are in site/src/rules, which has no vars or views. Their lemmas are in
   trials hide the book's latest year and, if asked, the one or two before it. Each miss adds up the
   errors of their predictions and nothing else.
 - Proved: a class is scored on the same payments alone and in every pool. Those are all its hidden
-  payments that are known, at ages whose growth some class had shown by then. The two sides of each
-  comparison have the same classes.
+  payments that are known, at ages whose growth some class had shown by then, in a ratio that isn't
+  left out. The two sides of each comparison have the same classes.
 - Proved: no way of pooling and splitting the outline has a smaller total miss than the suggestion.
   That says nothing about next year. Advice to pool or to split is what the suggestion does there,
   and a class fits badly just when it passes both thresholds above. Otherwise it's erratic just when its
@@ -160,33 +169,60 @@ The rules are in site/src/rules, which has no vars or views. Their lemmas are in
 
 **Missing history is never treated as zero.**
 
-- Proved: a gap stays a gap in a sum and in the triangle. Each step of growth adds up all the pairs of
-  figures that are really there, and no others. It's measured on a pool's classes only if their sum
-  can't measure it, and is borrowed from the pool above only if they can't either.
+- Proved: a gap stays a gap in a sum and in the triangle. Each measured step adds up all the ratios
+  whose totals are really there, apart from those left out, and no others. It's measured on a pool's
+  classes only if their sum can't measure it, and is borrowed from the pool above only if they can't
+  either.
 - Proved: every accident year up to the date of the estimate has a place in it, even one that no
   class has. Each year's last known total is grown by those steps. The year gets no estimate just when
-  it has no figures, needs an unmeasured step or would pass a trillion. Each such year is counted as
-  left out and is named in a caveat. It gets no bar in the chart of what's unpaid, and no difference
-  is given between totals that cover different years. An unknown payment isn't scored.
-- Proved: only the growth after the year of the book's latest payments is unpaid, and an accident year
-  that has reached the oldest age by then has nothing unpaid, whichever totals it lacks. Paid so far
-  adds up known totals alone.
+  it has no figures, needs a step that's neither measured nor chosen, has paid an unknown part of its
+  tail or would pass a trillion. Each such year is counted as left out and is named in a caveat. It
+  gets no bar in the chart of what's unpaid, and no difference is given between totals that cover
+  different years. An unknown payment isn't scored.
+- Proved: only the growth after the year of the book's latest payments is unpaid. With no tail, an
+  accident year that has reached the oldest age by then has nothing unpaid, whichever totals it lacks.
+  Paid so far adds up known totals alone.
 - Only tested: that blanks are read as gaps, that an incomplete total, paid or unpaid, is written with
   "+ ?", and the other caveats.
 
-**Where the proofs stop.** They end at the values that the rules hand to the page. What the page
-draws, saves and downloads is only tested, and so are the payment curves and the trial's chart. They
-cover calls that return, and don't rule out an overflow. Growth is multiplied in floating point, and
-it's only tested that this comes within a rounding of the exact answer. The proof about hidden figures
-relies on Stet's model of Maps, and compares outlines that list their earlier figures in one order.
+**Each class gets at most one tail, the same however the pools are set.**
+
+- Proved: with any pool's growth or its own, a class is grown once by its own tail, or else that of the
+  nearest pool above that has one, before rounding. Setting pools to pool or split changes no row's
+  tail, and after ungrouping, every row that's left takes the one that it did.
+- Only tested: which rows an ungrouped pool's tail is handed to, the triangle's "With tail" column, and
+  the caveat about a tail's age.
+
+**No trial is changed by a chosen factor, a tail, or leaving out a ratio that it hides.**
+
+- Proved: none of those changes which payments a trial scores, or what it predicts for them.
+
+**Judgment changes no history or Paid. Without it, every figure is as before.**
+
+- Proved: setting a row's judgment changes nothing else in the book, and Paid comes from the histories
+  alone. A chosen factor replaces its own row's step, is what that row lends, and isn't read for a pool
+  above. Giving a class new figures keeps its judgment, and puts back just the ratios whose totals
+  change or go.
+- Checked at every change and load: that each ratio which is left out is really there.
+- Only tested: that figures without judgment are as before, that judgment goes to the row where it was
+  made, the reading of a typed factor, the estimate before judgment, the list and what it calls unused,
+  and the preview's warning.
+
+**Where the proofs stop.** They end at the values that the rules hand to the page. What the page draws,
+saves and downloads is only tested, and so are the payment curves and the trial's chart. They cover
+calls that return, and don't rule out an overflow. Growth is multiplied in floating point, and it's only
+tested that this comes within a rounding of the exact answer. The proofs about what a trial can't see
+rely on Stet's model of Maps, and compare outlines that list their earlier figures and left-out ratios
+in one order.
 
 **The tests** work chain ladder by hand, and check it against the published reserve for the RAA
 triangle. Slow, plain versions are compared with the estimates and trials of generated outlines with
-gaps, with series of edits, and with generated pastes. Those pastes check that each class lands where
-the preview said, that no other moves, and that classes which name their pools make the same outline
-together as one at a time. Others end with a total, and check which classes get a warning. Page
-tests read back the figures, tables and charts, the example's note, when hundredths show, and the sums
-of a book of 200 classes with figures near a trillion.
+gaps and judgment, with series of edits, and with generated pastes. Those pastes check that each class
+lands where the preview said, that no other moves, and that classes which name their pools make the same
+outline together as one at a time. Others end with a total, and check which classes get a warning. Each
+factor or tail that's called unused is changed and removed, to see that the estimate stays. Page tests
+read back the figures, tables and charts, the example's note, when hundredths show, and the sums of a
+book of 200 classes with figures near a trillion.
 
     stet prove --thorough && stet test --thorough --scripts
 
@@ -219,6 +255,7 @@ of a book of 200 classes with figures near a trillion.
   moved or renamed. Once you add, rename or edit a class, the note counts and names those that remain,
   and says that they're in the estimate, and "Clear the example first" is no longer offered. Changing
   one figure takes a class off that list. A book that was cleared or begun empty has no note.
+- An empty pool has a History tab and no other, so that its judgment can be reached.
 - Text in a dialog isn't saved. A paste that's closed comes back until the next paste on the page or a
   reload, and an edit that's closed is dropped.
 - If the saved book can't be read, the page says so and shows the example. The first change copies the
@@ -228,7 +265,8 @@ of a book of 200 classes with figures near a trillion.
 
 ## Stet's parts
 
-It uses the look, tree_view, data_table, undo, uploads, icons, dialog, menus, tabs, toasts, tooltips
-and shortcuts. The triangle is a plain table, since it's a matrix with row headings and a foot, whose
-order must never change, and data_table and its grid are for lists of records. extra/panes was left
-because its panes fill a box of fixed height, while these grow with the page and stack on a phone.
+It uses the look, tree_view, data_table, undo, uploads, icons, dialog, menus, tabs, toasts, tooltips and
+shortcuts. The triangle with its chosen factors is a plain table, and so are the ratios. Each is a
+matrix with row headings, whose order must never change, and data_table and its grid are for lists of
+records. extra/panes was left because its panes fill a box of fixed height, while these grow with the
+page and stack on a phone.
