@@ -34,8 +34,8 @@ It opens on an invented example. Pick Landlords, move it to Liability, and see P
 2. **Nest them** by dragging rows of the outline, or from the Change menu.
 3. **Pick a row** for its verdict, charts and triangle. Each pool follows the trial unless you choose
    Pool or Split. The highest pool that's pooled takes in all below it.
-4. **Use your judgment** under History: leave out a class's odd ratios, choose a factor for a step, or
-   add a tail.
+4. **Use your judgment** under History: leave out a class's odd ratios, or each step's highest and
+   lowest, choose a factor for a step, or add a tail.
 5. **Read the final estimate** and its caveats, or download it. Every change can be undone, and the
    Book menu saves the whole outline to a file.
 
@@ -77,6 +77,15 @@ it, and so does leaving the field after typing. Escape drops what's typed.
   takes those two totals out of that one step, for the class and every pool above it. The other
   classes' totals for that year still count. A step with nothing left is measured on the classes, or
   borrowed. Trials leave the ratio out too, but still score its payment.
+- **"Leave out highest and lowest"** is a switch on each class, which starts off. While it's on, each
+  step's ratios are ranked by their exact values, apart from those left out by hand and those from zero.
+  If four or more are ranked, it picks the highest, and then the lowest of the rest. A tie goes to the
+  oldest accident year. The two are left out of that step, for the class and every pool above it.
+  - Picks aren't saved. They follow every paste and edit, with no warning in the preview.
+  - A trial picks afresh, among the ratios that it doesn't hide. So its picks may not be the ones that
+    are marked, and a step needs four ranked ratios from before the hidden year.
+  - A picked ratio is marked as highest or lowest. Pressing it leaves it out by hand, and the switch
+    picks again. A ratio that's put back is ranked again, so it may be picked at once.
 - **A chosen factor** replaces a row's growth at one step, even one that nothing measures, and is what
   the row lends. It changes nothing in the pools above. Trials ignore it. Above it is the growth that
   the row would otherwise measure or borrow. If its step is now past the oldest age, it's kept, unused,
@@ -98,10 +107,11 @@ it, and so does leaving the field after typing. Escape drops what's typed.
 - **Each piece is listed** by the final estimate, and its row is marked in the outline. A factor that
   grows nothing in the final estimate is marked as unused, and so is a tail that no class takes. A
   factor that only meets zeros, or years with nothing more to pay, is unused too, unless they'd be left
-  out without it.
+  out without it. A switch is listed once for its class, and is unused just when it picks nothing, even
+  if chosen factors replace the steps where it does pick.
 - **It's kept** with the book and in its file, and stays with its row through a move, rename, paste or
-  edit. But a ratio is put back if either of its totals changes or goes, which the preview says.
-  Ungrouping a pool drops its factors, and hands its tail to each child that has none.
+  edit. But a ratio that was left out by hand is put back if either of its totals changes or goes, which
+  the preview says. Ungrouping a pool drops its factors, and hands its tail to each child that has none.
 - **Judgment doesn't make the example yours,** and clearing the example clears it all.
 
 ## The warning about totals
