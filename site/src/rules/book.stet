@@ -98,8 +98,9 @@ pub fn Book.problem(self) -> Text? {
   if has_own_ids and is_in_range and is_judged_soundly { none } else { "The book is damaged." }
 }
 
-// Each ratio that it leaves out is there, and no step leads to age 1.
+// Each ratio that it leaves out is there, no step leads to age 1, and a pool has no switch.
 fn has_sound_judgment(node: Node) -> Bool {
+  if node is :pool(pool) and pool.judgment.leaves_out_extremes { return false }
   not node.judgment().factors.has(1) and node.judgment().left_out.all(cell => {
     node is :class(class) and class.history.ratio_at(cell) is not none
   })

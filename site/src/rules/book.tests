@@ -106,6 +106,13 @@ test "a book that leaves out a ratio which isn't there is damaged" {
   expect book.problem() == "The book is damaged."
 }
 
+test "a book with a pool that has the switch on is damaged" {
+  (id, is_damaged) = each((0, true), (1, true), (2, false))
+  var book = small()
+  book.set_judgment(Id(id), Judgment { leaves_out_extremes: true })
+  expect (book.problem() == "The book is damaged.") == is_damaged
+}
+
 test "an ungrouped pool hands its tail to each child that has none, and drops its factors" {
   (motor, vans) = (Tail { factor: 1_0500, age: 7 }, Tail { factor: 1_0000, age: 2 })
   var book = small()

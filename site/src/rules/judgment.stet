@@ -8,9 +8,11 @@ pub data Tail is Json { factor: Factor, age: Age }
 
 // One row's judgment.
 // - `left_out` names each ratio by its later total. Only a class has any.
+// - `leaves_out_extremes` is a class's switch, "Leave out highest and lowest".
 // - `factors` keeps each chosen factor under the age that its step leads to.
 pub data Judgment is Json {
   left_out: List<Cell> = [],
+  leaves_out_extremes: Bool = false,
   factors: Map<Age, Factor> = Map(),
   tail: Tail? = none,
 }
