@@ -1,4 +1,5 @@
 // The first half of chain ladder: measuring how totals grow from each age to the next.
+import ./extremes { picks_of }
 import ./factor { Factor, one }
 import ./history { Age, Cell, Cents, History, Ratio, opening_of, ratio_of }
 import ./judgment { Tail }
@@ -32,23 +33,28 @@ pub data Pattern {
 
 pub fn Pattern.tail(self) -> Factor { @taken?.tail.factor else one }
 
-// The ratios of a class that the analyst hasn't left out.
+// The ratios of a class that aren't left out, by hand or by its switch.
 spec fn kept_ratios_of(class: Class) -> [Ratio] {
   class.history.totals.entry_list().flat_map(entry => match ratio_of(class.history, entry.key) {
-    some(ratio) if not class.judgment.left_out.has(entry.key) => [ratio]
+    some(ratio) if not is_left_out(class, entry.key) => [ratio]
     else => []
   })
+}
+
+spec fn is_left_out(class: Class, cell: Cell) -> Bool {
+  class.judgment.left_out.has(cell) or picks_of(class).has(cell)
 }
 
 fn kept_ratios(class: Class) -> List<Ratio> {
   claim result == kept_ratios_of(class)
   claim every ratio in result {
-    ratio_of(class.history, ratio.cell) == ratio and not class.judgment.left_out.has(ratio.cell)
+    ratio_of(class.history, ratio.cell) == ratio and not is_left_out(class, ratio.cell)
   }
 
+  picks = picks_of(class)
   var ratios = List<Ratio>()
   for cell, to in class.history.totals {
-    if class.judgment.left_out.has(cell) { continue }
+    if class.judgment.left_out.has(cell) or picks.has(cell) { continue }
     previous = cell.previous() else continue
     from = class.history.at(previous) else continue
     ratios.push(Ratio { cell, from, to })

@@ -64,6 +64,22 @@ test "a step with nothing left is measured on the classes, or borrowed" {
   expect steps_of(book, 2)[0] == step(100, 150, :borrowed("Book"))
 }
 
+test "a switch's picks are left out of its class and every pool above, and other classes' aren't" {
+  boats = class(1, "Boats", 2022, [[10, 20], [10, 90], [20, 30], [10, 30], [10]])
+  taxis = class(2, "Taxis", 2022, [[10, 11], [10, 12], [10, 13], [10, 14], [10]])
+  motor = pool(3, "Motor", [judged(boats, Judgment { leaves_out_extremes: true }), taxis])
+  book = pool(0, "Book", [motor])
+  expect steps_of(book, 1)[0] == step(20, 50) and steps_of(book, 2)[0] == step(40, 50)
+  expect steps_of(book, each(0, 3))[0] == step(60, 100)
+}
+
+test "a pool whose only shared ratios are picked is measured on what its classes keep" {
+  boats = class(1, "Boats", 2022, [[10, 20], [10, 90], [20, 30], [10, 30]])
+  taxis = leaving_out(class(2, "Taxis", 2023, [[10, 12]]), 2023, 2)
+  book = pool(0, "Book", [judged(boats, Judgment { leaves_out_extremes: true }), taxis])
+  expect steps_of(book, 0)[0] == step(20, 50, :members)
+}
+
 fn choosing(node: Node, age: Age, factor: Factor) -> Node {
   var judgment = Judgment {}
   judgment.set_factor(age, factor)

@@ -37,7 +37,8 @@ pub fn Judgment.set_factor(edit self, age: Age, factor: Factor?) {
 }
 
 // All that a trial of `year` may use. Factors and tails were chosen with the hidden payments in
-// view.
+// view. The switch stays, and picks among the ratios that aren't hidden.
 pub fn Judgment.before(self, year: Int) -> Judgment {
-  Judgment { left_out: @left_out.filter(cell => cell.paid_in() < year) }
+  left_out = @left_out.filter(cell => cell.paid_in() < year)
+  Judgment { left_out, leaves_out_extremes: @leaves_out_extremes }
 }

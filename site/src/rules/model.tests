@@ -94,6 +94,24 @@ fn figure(class: Class, year: Int, age: Int) -> Int? {
   if age < 1 { none } else { class.history.at(cell(year, age)).map(total => Int(total)) }
 }
 
+// The years whose ratios a class's switch picks at one step. These totals are small enough for
+// floats to rank exactly.
+fn picked_years(class: Class, age: Int, hidden_from: Int) -> List<Int> {
+  var ranked = List<(Int, F64)>()
+  for year in 2019..hidden_from - age + 1 {
+    from = figure(class, year, age - 1) else continue
+    to = figure(class, year, age) else continue
+    if from > 0 and not class.judgment.left_out.has(cell(year, age)) {
+      ranked.push((year, F64(to) / F64(from)))
+    }
+  }
+
+  if not class.judgment.leaves_out_extremes or ranked.size < 4 { return [] }
+  highest = ranked.filter(it => ranked.all(other => other.1 <= it.1))[0].0
+  rest = ranked.filter(it => it.0 != highest)
+  [highest, rest.filter(it => rest.all(other => other.1 >= it.1))[0].0]
+}
+
 fn factor(book: Book, basis: Id, age: Int, hidden_from: Int) -> F64? {
   is_trial = hidden_from <= 2026
   for id in lineage(book, basis) {
@@ -102,14 +120,17 @@ fn factor(book: Book, basis: Id, age: Int, hidden_from: Int) -> F64? {
     }
 
     members = book.top().classes().filter(class => lineage(book, class.id).has(id))
+    picked = Map.of(members, it => (it.id, picked_years(it, age, hidden_from)))
     for needs_all in [true, false] {
       var from = 0, to = 0
-      for year in 2023..hidden_from - age + 1 {
+      for year in 2019..hidden_from - age + 1 {
         able = members.filter(
           it => figure(it, year, age - 1) is not none and figure(it, year, age) is not none
         )
         if needs_all and able.size < members.size { continue }
-        kept = able.filter(it => not it.judgment.left_out.has(cell(year, age)))
+        kept = able.filter(
+          it => not it.judgment.left_out.has(cell(year, age)) and not picked[it.id].has(year)
+        )
         from += kept.filter_map(it => figure(it, year, age - 1)).sum()
         to += kept.filter_map(it => figure(it, year, age)).sum()
       }
@@ -130,15 +151,17 @@ fn unpaid(book: Book, class: Class, basis: Id, year: Int) -> F64? {
     total = next
   }
 
-  // No year of these books reaches the oldest age before 2026.
   tail = lineage(book, class.id).filter_map(id => judgment_of(book, id).tail).first()
+
+  // These years reached the oldest age before 2026.
+  if year < 2023 and (tail?.factor else 10000) != 10000 { return none }
   after_2026 + total * (F64(tail?.factor else 10000) / 10000.0 - 1.0)
 }
 
 fn misses(book: Book, class: Class, basis: Id, trials: Int) -> List<F64> {
   var misses = List<F64>()
   for hidden in 2027 - trials..2027 {
-    for year in 2023..hidden {
+    for year in 2019..hidden {
       age = hidden - year + 1
       opening = figure(class, year, age - 1) else continue
       closing = figure(class, year, age) else continue
@@ -160,11 +183,17 @@ fn expect_agreement(book: Book, trials: TrialCount) {
     for basis in lineage(book, class.id) {
       line = study.method.line(class, basis)
       for at, found in line.unpaid {
-        wanted = unpaid(book, class, basis, 2023 + at)
+        year = study.method.frame.first_year + at
+        wanted = unpaid(book, class, basis, year)
         expect (found is none) == (wanted is none)
         if found is some(cents) and wanted is some(exact) {
           // If the total for 2026 is missing, that's rounded as well as the final one.
-          roundings = if figure(class, 2023 + at, 4 - at) is none { 2.0 } else { 1.0 }
+          roundings = if year >= 2023 and figure(class, year, 2027 - year) is none {
+            2.0
+          } else {
+            1.0
+          }
+
           expect (F64(cents) - exact).abs() < 0.51 * roundings
         }
       }
@@ -213,6 +242,48 @@ fn studied(book: Book, trials: TrialCount = 1) -> Study {
 test "a nested book agrees with the plain version too" (steps: Steps, trials: TrialCount) {
   set_time_limit(2m)
   expect_agreement(book_after(nested + steps), trials)
+}
+
+// Gives every class the years from 2019 on, so that its switch has enough to rank. Their payments
+// are so small that many ratios are tied, or from zero.
+fn with_switches(steps: [Step], paid: [Few; 19], are_on: [Bool; 4]) -> Book {
+  var book = book_after(nested + steps)
+  for at, class in book.top().classes() {
+    earlier = List.filled_by(4, row => List.filled_by(4, last => {
+      some(List.filled_by(last + 1, it => Int(paid[(at * 7 + row * 4 + it) % 19])).sum())
+    }))
+
+    var history = copy class.history
+    for place, total in triangle(2019, earlier).totals { history.totals[place] = total }
+    book.set_history(class.id, history)
+    book.set_judgment(class.id, Judgment { ..class.judgment, leaves_out_extremes: are_on[at % 4] })
+  }
+
+  book
+}
+
+test "switches agree with the plain version" (
+  steps: Steps,
+  paid: [Few; 19],
+  are_on: [Bool; 4],
+  trials: TrialCount,
+) {
+  set_time_limit(2m)
+  expect_agreement(with_switches(steps, paid, are_on), trials)
+}
+
+test "switches change no history or Paid, nor which payments a trial scores" (
+  steps: Steps,
+  paid: [Few; 19],
+  are_on: [Bool; 4],
+) {
+  (on, off) = (with_switches(steps, paid, are_on), with_switches(steps, paid, [false; 4]))
+  expect on.top().without_judgment() == off.top().without_judgment()
+  seen = [on, off].map(book => postings_of(studied(book, trials: 3)).map(it => {
+    (it.paid, it.years_short(), it.line.guesses.map(guess => (guess.cell, guess.actual)))
+  }))
+
+  expect seen[0] == seen[1]
 }
 
 test "factors, tails and hidden ratios change no trial" (steps: Steps, trials: TrialCount) {

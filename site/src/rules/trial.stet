@@ -157,6 +157,7 @@ spec fn have_same_past(a: Node, b: Node, year: Int) -> Bool {
       )
       and x.judgment.left_out.filter(cell => cell.paid_in() < year)
         == y.judgment.left_out.filter(cell => cell.paid_in() < year)
+      and x.judgment.leaves_out_extremes == y.judgment.leaves_out_extremes
     (:pool(x), :pool(y)) => x.id == y.id
       and x.name == y.name
       and x.choice == y.choice

@@ -1,4 +1,5 @@
-import ./helpers { cell, class, pool }
+import ./helpers { cell, class, judged, pool }
+import ./judgment { Judgment }
 
 fn book(latest: Int) -> Node {
   pool(0, "Book", [
@@ -32,4 +33,17 @@ test "predictions stay as they are when the hidden payments change" (latest: u32
 test "a trial of an earlier year hides the later ones too" {
   vans = book(9999).classes()[0].history
   expect Trial(book(9999), 2025).guesses(0, vans) == [guess(2024, 2, 100, 50)]
+}
+
+fn predicted_with_switch(first_year: Int, rows: List<List<Int?>>) -> List<Int> {
+  vans = judged(class(1, "Vans", first_year, rows), Judgment { leaves_out_extremes: true })
+  Trial(vans, 2026).guesses(1, vans.history()).map(it => it.predicted)
+}
+
+test "a switch picks among the ratios that a trial doesn't hide" (latest: u16) {
+  three: List<List<Int?>> = [[100, 200], [100, 300], [100, 700]]
+  expect predicted_with_switch(2021, three + [[100, 150], [100, Int(latest)]]) == [150_00]
+
+  // The hidden ratio doesn't make a fourth.
+  expect predicted_with_switch(2022, three + [[100, Int(latest)]]) == [300_00]
 }
