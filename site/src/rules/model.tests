@@ -318,7 +318,7 @@ test "judgment changes no history, and nothing that's been paid" (steps: Steps) 
 fn unpaid_with(book: Book, listed: Listed, instead: Factor?) -> List<List<Int?>> {
   var judgment = judgment_of(book, listed.row)
   match listed.piece {
-    :ratio(_) => {}
+    :ratio(_) | :extremes => {}
     :factor(age, _) => judgment.set_factor(age, instead)
     :tail(_) => judgment.tail = instead.map(factor => Tail { factor, age: 4 })
   }

@@ -1,12 +1,13 @@
 // Each piece of judgment in a book, and whether the final estimate makes any use of it.
+import ./extremes { picks_of }
 import ./factor { Factor, one }
 import ./history { Age, Ratio }
 import ./outline { Id, Node }
 import ./study { Study }
 
-pub type Piece = ratio(Ratio) | factor(Age, Factor) | tail(Factor)
+pub type Piece = ratio(Ratio) | extremes | factor(Age, Factor) | tail(Factor)
 
-// Only a factor or a tail is ever called unused.
+// A ratio that's left out by hand is never called unused.
 pub data Listed { row: Id, piece: Piece, is_unused: Bool }
 
 // From the top of the outline down.
@@ -22,6 +23,10 @@ fn pieces_under(node: Node, used_factors: Set<(Id, Age)>, taken_tails: Set<Id>) 
   if node is :class(class) {
     for ratio in class.left_out_ratios() {
       pieces.push(Listed { row, piece: :ratio(ratio), is_unused: false })
+    }
+
+    if judgment.leaves_out_extremes {
+      pieces.push(Listed { row, piece: :extremes, is_unused: picks_of(class).is_empty() })
     }
   }
 

@@ -1,34 +1,16 @@
-// Making, keeping and taking back the three kinds of judgment.
+// Making, keeping and taking back left-out ratios, chosen factors and tails.
 import test_tabs { BrowserTab, css, open_tab, role }
 import ../page_helpers { base_book, final_estimate, open_book, outline_names, pick }
-
-with test_tabs
-
-fn show_history(tab: BrowserTab, name: Str) {
-  pick(tab, name)
-  tab.click("History")
+import ./judgment_helpers {
+  before_judgment, choose, enter, fill, give_tail, growth_of, listed, marked, misses, presets,
+  ratio, save, show_history,
 }
 
-fn ratio(from: Int, to: Int) -> Text { css(".ratios button[aria-label*='from {from} to {to} ']") }
+with test_tabs
 
 fn leave_out(tab: BrowserTab, name: Str, from: Int, to: Int) {
   show_history(tab, name)
   tab.click(ratio(from, to))
-}
-
-fn fill(tab: BrowserTab, field: Str, text: Str) {
-  tab.type(field, text)
-  tab.press("enter")
-}
-
-fn choose(tab: BrowserTab, name: Str, step: Int, text: Str) {
-  show_history(tab, name)
-  fill(tab, "Step {step} of {name}", text)
-}
-
-fn give_tail(tab: BrowserTab, name: Str, text: Str) {
-  show_history(tab, name)
-  fill(tab, "Tail of {name}", text)
 }
 
 fn open_with_tails() -> BrowserTab {
@@ -44,33 +26,11 @@ fn tail_of(tab: BrowserTab, name: Str) -> Text {
   tab.texts(css("#tail-taken")).join("")
 }
 
-fn growth_of(tab: BrowserTab, name: Str) -> List<Text> {
-  show_history(tab, name)
-  tab.texts(css(".growth td[data-tip]"))
-}
-
-fn before_judgment(tab: BrowserTab) -> List<Text> { tab.texts(css(".summary .before b")) }
-
 // Without its headings.
 fn csv_rows(tab: BrowserTab) -> List<Text> {
   tab.click("Download CSV")
   (tab.downloads().last() else panic("it was downloaded")).text().lines()[1..].map(it => "{it}")
 }
-
-fn listed(tab: BrowserTab) -> List<Text> { tab.texts(css(".judgments li")) }
-
-fn marked(tab: BrowserTab) -> List<Text> { tab.texts(css("[data-entry]:has(.judged) .name")) }
-
-fn misses(tab: BrowserTab) -> List<Text> { tab.texts(css(".preset .miss")) }
-
-fn presets(tab: BrowserTab) -> List<Text> { tab.texts(css(".preset .amount")) }
-
-fn enter(tab: BrowserTab, text: Str) {
-  tab.click("Paste histories")
-  tab.paste("Payment histories", text)
-}
-
-fn save(tab: BrowserTab) { tab.click(css("dialog button.primary")) }
 
 test "a ratio is left out of a class and its pools, until one of its totals changes" {
   tab = open_book(base_book)

@@ -25,7 +25,7 @@ pub view JudgmentList(study: Study) {
     </ul>
     if @pieces.any(it => it.is_unused) {
       <p class="footnote">
-        "An unused factor grows nothing in the final estimate, as when its class is pooled. An unused tail is taken by no class."
+        "An unused factor grows nothing in the final estimate, as when its class is pooled. An unused tail is taken by no class. An unused switch has no step with four ratios to rank."
       </p>
     }
   </section>
@@ -34,6 +34,7 @@ pub view JudgmentList(study: Study) {
 fn sentence(piece: Piece) -> Text {
   match piece {
     :ratio(ratio) => "leaves out {words.ratio(ratio)}."
+    :extremes => "leaves out each step's highest and lowest ratio."
     :factor(age, factor) => "has a chosen factor of {plain_factor(factor)} for step {age}."
     :tail(factor) => "has a tail of {plain_factor(factor)}."
   }

@@ -20,6 +20,11 @@ button {
 button:hover { background: var(--secondary); }
 button:focus-visible { outline-offset: -2px; }
 button[aria-pressed="true"] { border-color: var(--judged-ink); background: var(--judged-soft); color: var(--judged-ink); text-decoration: line-through; }
+.is-picked { border: 1px dashed var(--judged-ink); color: var(--judged-ink); }
+small { display: block; color: inherit; font-size: 0.72rem; font-weight: 600; }
+
+/* Every row has room for a mark, so that none moves when the switch picks again. */
+.is-picking button { block-size: 2.5rem; line-height: 1.2; }
 
 @media (pointer: coarse) {
   button { min-block-size: 2.5rem; }
