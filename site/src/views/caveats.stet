@@ -32,7 +32,12 @@ pub view Caveats(postings: [Posting], frame: Frame) {
       </li>
       if desk.before_judgment is not none {
         <li class="untested">
-          "The trial doesn't test your judgment. It ignores chosen factors and tails, and leaving out a ratio after seeing its results can flatter it."
+          if desk.current.top().classes().any(it => it.judgment.leaves_out_extremes) {
+            "The trial leaves out highest and lowest ratios too, picked from those that it doesn't hide, but doesn't test other judgment."
+          } else {
+            "The trial doesn't test your judgment."
+          }
+          " It ignores chosen factors and tails, and leaving out a ratio after seeing its results can flatter it."
         </li>
       }
     </ul>

@@ -25,6 +25,10 @@ pub view HelpDialog() {
       <dd>
         "One large claim can distort a step of growth. Under History, press a class's ratio to take its two totals out of that step, for the class and every pool above it. The trial leaves it out too, but still scores its payment. It's put back if either total changes."
       </dd>
+      <dt>"Leaving out highest and lowest"</dt>
+      <dd>
+        "Each class has a switch by its ratios. While it's on, each step's ratios are ranked, apart from those from zero and those left out by hand. If there are four or more, the highest and the lowest are left out, for the class and every pool above it. A tie goes to the oldest year. The picks follow every change of figures, and the trial picks afresh among the ratios that it doesn't hide. Press a pick to leave it out by hand, and the switch picks again."
+      </dd>
       <dt>"Choosing a factor"</dt>
       <dd>
         "Under History, type a factor from 0.5 to 100 for any step, or a blank to remove it. Step 2 is the growth from age 1 to age 2. It replaces that row's growth and is what the row lends, but changes nothing in the pools above. The trial ignores it, since you chose it with the hidden payments in view."
@@ -35,7 +39,7 @@ pub view HelpDialog() {
       </dd>
       <dt>"Before judgment"</dt>
       <dd>
-        "This is what the page would give with every ratio put back, and no chosen factors or tails. Each piece of judgment is listed by the final estimate, and a pen marks its row in the outline."
+        "This is what the page would give with every ratio put back, every switch off, and no chosen factors or tails. Each piece of judgment is listed by the final estimate, and a pen marks its row in the outline."
       </dd>
       <dt>"Missing figures"</dt>
       <dd>

@@ -346,8 +346,13 @@ test "the help covers judgment, and a caveat says that the trial doesn't test it
   choose(tab, "Motor", 2, "3")
   expect tab.has_text(css(".caveats .untested"), "It ignores chosen factors and tails")
   tab.click("How it works")
-  expect tab.texts(css(".help dt"))[4..8]
-    == ["Leaving out a ratio", "Choosing a factor", "Tails", "Before judgment"]
+  expect tab.texts(css(".help dt"))[4..9] == [
+    "Leaving out a ratio",
+    "Leaving out highest and lowest",
+    "Choosing a factor",
+    "Tails",
+    "Before judgment",
+  ]
 }
 
 test "a saved book with a factor or a tail that's out of range can't be read" {

@@ -128,11 +128,15 @@ test "a ratio from zero stays in, and a switch with only three to rank is unused
   expect tab.has_text(css(".picking"), "The switch picks nothing")
 }
 
-test "the trial counts the switch" {
+test "the trial counts the switch, and a caveat says so" {
   tab = open_switched_on(vans, "Vans")
 
   // Of the 120 that was paid, 640 ÷ 300 predicts 113, and 1,440 ÷ 600 predicts 140.
   expect misses(tab)[0] == "Trial missed by 7 (5.6%)"
+  expect tab.has_text(
+    css(".caveats .untested"),
+    "The trial leaves out highest and lowest ratios too",
+  )
   tab.click(switch)
   expect misses(tab)[0] == "Trial missed by 20 (17%)" and listed(tab) == [] and marked(tab) == []
 }
