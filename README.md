@@ -265,6 +265,8 @@ book of 200 classes with figures near a trillion.
   moved or renamed. Once you add, rename or edit a class, the note counts and names those that remain,
   and says that they're in the estimate, and "Clear the example first" is no longer offered. Changing
   one figure takes a class off that list. A book that was cleared or begun empty has no note.
+- A name in the outline is never cut short. Marks and figures that don't fit beside it go on the next
+  line. Very long figures on a deep row may take two lines, in the same order but out of their columns.
 - An empty pool has a History tab and no other, so that its judgment can be reached.
 - Text in a dialog isn't saved. A paste that's closed comes back until the next paste on the page or a
   reload, and an edit that's closed is dropped.

@@ -49,13 +49,13 @@ pub view OutlinePanel() {
       </button>
     </header>
     <div class="heads entry" aria-hidden="true">
-      <span>"Unpaid, if estimated…"</span>
-      <span class="figure separate-ink">"Separately"</span>
-      <span class="figure pooled-ink">"Pooled"</span>
-      <span class="gap">
-        <span class="when-narrow">"Pooled against separate"</span>
-        <span class="when-wide">"Difference"</span>
+      <span class="when-wide">"Unpaid, if estimated…"</span>
+      <span class="amounts when-wide">
+        <span class="figure separate-ink">"Separately"</span>
+        <span class="figure pooled-ink">"Pooled"</span>
+        <span class="gap">"Difference"</span>
       </span>
+      <span class="when-narrow">"Pooled against separate"</span>
     </div>
     <movable.Movable tree={@tree} label="Classes and pools" class="tree" on.move={make(value)}>
       view text(row) {
@@ -110,13 +110,15 @@ view Entry(report: Report, is_judged: Bool) {
       }
     </span>
     if not report.pooled.is_empty() {
-      <span class="figure">
-        <span class="sr-only">"separately "</span>{words.unpaid(report.separate)}
+      <span class="amounts">
+        <span class="figure">
+          <span class="sr-only">"separately "</span>{words.unpaid(report.separate)}
+        </span>
+        <span class="figure">
+          <span class="sr-only">"pooled "</span>{words.unpaid(report.pooled)}
+        </span>
+        <Gap gap={report.gap()}/>
       </span>
-      <span class="figure">
-        <span class="sr-only">"pooled "</span>{words.unpaid(report.pooled)}
-      </span>
-      <Gap gap={report.gap()}/>
     }
   </span>
 }

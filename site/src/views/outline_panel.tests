@@ -1,5 +1,6 @@
-import test_tabs { BrowserTab, css, role }
-import ../page_helpers { final_estimate, open_book, outline_names, pick }
+import test_tabs { BoundingBox, BrowserTab, css, role }
+import ../page_helpers { final_estimate, open_book, outline_names, outline_paths, pick }
+import ./judgment_helpers { give_tail }
 
 with test_tabs
 
@@ -81,4 +82,72 @@ test "a figure that's deleted while editing is missing, and the rest keep their 
   change(tab, "Boats", "Edit figures…")
   tab.type("Payment histories", tab.value("Payment histories").replace("300", ""))
   expect tab.texts(css("dialog tbody tr")) == ["2024 50 ? 450", "2025 50 ?", "2026 100"]
+}
+
+const homes = "2024 10000000 20000000\n2025 10000000 20000000\n2026 10000000"
+
+const property =
+  "Property > Homes\n{homes}\nProperty > Landlords\n2024 1000000 6000000\n2025 1000000 6000000"
+
+fn is_inside(part: BoundingBox, whole: BoundingBox) -> Bool {
+  part.x > whole.x - 0.5
+    and part.y > whole.y - 0.5
+    and part.x + part.width < whole.x + whole.width + 0.5
+    and part.y + part.height < whole.y + whole.height + 0.5
+}
+
+// The name is whole and on one line. It, its marks and its figures are in their row, and apart.
+fn expect_in_full(tab: BrowserTab, name: Str) {
+  item = "[role=treeitem]:has(.name[title='{name}'])"
+  expect not tab.overflows_horizontally(row(name)) and tab.bounding_box(row(name)).height < 25.0
+  parts = tab.bounding_boxes(css("{item} :is(.name, .badge, .judged, .figure)"))
+  whole = tab.bounding_box(css(item))
+  for at, part in parts {
+    expect is_inside(part, whole) and not parts[..at].any(other => other.overlaps(part))
+  }
+
+  expect not tab.overflows_horizontally(css("html, [role=tree]"))
+}
+
+test "a name is shown in full beside long figures and its marks" {
+  tab = open_book(property)
+  give_tail(tab, "Landlords", "1")
+  for width in [360, 1140, 1280] {
+    tab.resize(width, 900)
+    expect_in_full(tab, "Landlords")
+    expect_in_full(tab, "Homes")
+    expect tab.texts(css("[data-entry]:has(.judged) :is(.name, .badge)"))
+      == ["Landlords", "fits badly"]
+  }
+}
+
+test "so is a name at the deepest level, beside figures of twelve digits" {
+  pools = List.filled_by(9, at => "Pool {at} > ").join("")
+  tab = open_book(property.replace("Property", "{pools}Property").replace("000000", "0000000000"))
+  give_tail(tab, "Landlords", "1")
+  for width in [360, 520, 1140, 1280] {
+    tab.resize(width, 900)
+    for name in ["Whole book", "Property", "Homes", "Landlords"] { expect_in_full(tab, name) }
+  }
+}
+
+test "rows of one line and of two can be dragged, and reached by the keys" {
+  classes = List.filled_by(60, at => "Pool {at} > Commercial and industrial property {at}\n{homes}")
+  tab = open_book(classes.join("\n"))
+  tab.resize(1140, 1200)
+  heights = tab.bounding_boxes(css("[role=treeitem]")).map(it => it.height)
+  expect heights[2] > heights[1] + 10.0
+  tab.drag(row("Commercial and industrial property 1"), row("Pool 6"))
+  expect outline_paths(tab)[10..13] == [
+    "Pool 5 › Commercial and industrial property 5",
+    "Pool 6",
+    "Pool 6 › Commercial and industrial property 6",
+  ]
+  expect outline_paths(tab)[13] == "Pool 6 › Commercial and industrial property 1"
+  tab.press_in(css("[role=tree]"), "end")
+  last = tab.bounding_box(row("Commercial and industrial property 59"))
+  expect is_inside(last, tab.bounding_box(css("[role=tree]")))
+  tab.drag(row("Commercial and industrial property 59"), row("Pool 55"))
+  pick(tab, "Commercial and industrial property 59")
+  expect tab.is_visible("A class in Pool 55")
 }
