@@ -1,5 +1,5 @@
 // The first half of chain ladder: measuring how totals grow from each age to the next.
-import ./extremes { picks_of }
+import ./extremes { is_ranked, pick_at, picks_of, some_ratio_stays }
 import ./factor { Factor, one }
 import ./history { Age, Cell, Cents, History, Ratio, opening_of, ratio_of }
 import ./judgment { Tail }
@@ -42,7 +42,7 @@ spec fn kept_ratios_of(class: Class) -> [Ratio] {
 }
 
 spec fn is_left_out(class: Class, cell: Cell) -> Bool {
-  class.judgment.left_out.has(cell) or picks_of(class).has(cell)
+  class.judgment.left_out.has(cell) or pick_at(class, cell) is not none
 }
 
 fn kept_ratios(class: Class) -> List<Ratio> {
@@ -127,7 +127,8 @@ spec fn has_growth(ratios: [Ratio], age: Age) -> Bool {
   any ratio in ratios { ratio.cell.age == age and ratio.from > 0 }
 }
 
-// Some year has a total at this age, and one above zero just before it, and that isn't left out.
+// Some year has a total at this age, and one above zero just before it, and that isn't left out by
+// hand. The switch doesn't come into it, since it never picks them all.
 pub spec fn shows_growth(class: Class, age: Age) -> Bool {
   any cell, _ in class.history.totals {
     cell.age == age

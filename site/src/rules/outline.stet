@@ -217,13 +217,15 @@ pub spec fn has_no_factors(node: Node) -> Bool {
 }
 
 // Each class in `past` has just the figures from before `year` of the one in its place in `whole`,
-// and leaves out the same ratios among them.
+// leaves out the same ratios among them by hand, and has its switch the same way.
 pub spec fn are_cut_at(past: [Class], whole: [Class], year: Int) -> Bool {
   past.size == whole.size and every at, class in whole {
-    every cell: Cell {
-      past[at].history.at(cell) == if cell.paid_in() < year { class.history.at(cell) } else { none }
-        and past[at].judgment.left_out.has(cell)
-          == (cell.paid_in() < year and class.judgment.left_out.has(cell))
-    }
+    past[at].judgment.leaves_out_extremes == class.judgment.leaves_out_extremes
+      and every cell: Cell {
+        past[at].history.at(cell)
+            == if cell.paid_in() < year { class.history.at(cell) } else { none }
+          and past[at].judgment.left_out.has(cell)
+            == (cell.paid_in() < year and class.judgment.left_out.has(cell))
+      }
   }
 }

@@ -30,7 +30,7 @@ pub spec fn tests_alike(trial: Trial, root: Node) -> Bool {
 }
 
 // Before `year`, some class had a total at this age, and one above zero just before it, and that
-// ratio isn't left out.
+// ratio isn't left out by hand.
 pub spec fn was_measurable(root: Node, age: Age, year: Int) -> Bool {
   any class in classes_in(root) { showed_growth(class, age, year) }
 }

@@ -6,7 +6,9 @@ pub fn show_history(tab: BrowserTab, name: Str) {
   tab.click("History")
 }
 
-pub fn ratio(from: Int, to: Int) -> Text { css(".ratios button[aria-label*='from {from} to {to} ']") }
+pub fn ratio(from: Int, to: Int) -> Text {
+  css(".ratios button[aria-label*='from {from} to {to} ']")
+}
 
 pub fn fill(tab: BrowserTab, field: Str, text: Str) {
   tab.type(field, text)

@@ -71,6 +71,7 @@ view RatioButton(class: Class, ratio: Ratio, pick: Extreme?) {
   } else {
     (F64(ratio.to) / F64(ratio.from)).to_fixed(3)
   }
+
   live picked_as = pick.map(it => ", picked as {it.name}") else ""
 
   fn toggle() {

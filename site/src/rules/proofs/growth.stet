@@ -14,5 +14,16 @@ proof fn members_show_it(node: Node, age: Age) {
 
   prove every class in classes_in(node) {
     shows_growth(class, age) == has_growth(kept_ratios_of(class), age)
+  } by {
+    switch_keeps_growth(class, age)
+  }
+}
+
+proof fn switch_keeps_growth(class: Class, age: Age) {
+  claim shows_growth(class, age) == has_growth(kept_ratios_of(class), age)
+
+  if class.history.totals.keys().first_where(it => it.age == age and is_ranked(class, it))
+      is some(cell) {
+    some_ratio_stays(class, cell)
   }
 }
