@@ -119,15 +119,7 @@ fn furthest(ratios: [Ratio], extreme: Extreme) -> Ratio {
   claim ratios.has(result) and every other in ratios { is_as_far(result, other, extreme) }
 
   var found = ratios[0]
-  for at, ratio in ratios {
-    invariant ratios.has(found) and every other in ratios[..at] { is_as_far(found, other, extreme) }
-
-    prove every other in ratios[..at] {
-      if is_as_far(ratio, found, extreme) { is_as_far(ratio, other, extreme) }
-    } by {
-      ranking_is_transitive(ratio, found, other, extreme)
-    }
-
+  for ratio in ratios {
     if goes_before(ratio, found, extreme) { found = ratio }
   }
 

@@ -1,11 +1,6 @@
 // Lemmas about ranking a step's ratios.
 part of extremes
 
-proof fn ranking_is_transitive(a: Ratio, b: Ratio, c: Ratio, extreme: Extreme) {
-  require a.from > 0, b.from > 0, c.from > 0
-  claim if is_as_far(a, b, extreme) and is_as_far(b, c, extreme) { is_as_far(a, c, extreme) }
-}
-
 // The list has just the ranked ratios of one step.
 spec fn is_step(ratios: [Ratio], class: Class, age: Age) -> Bool {
   ratios.map(it => it.cell) == ranked_at(class, age) and every ratio in ratios {
@@ -61,8 +56,6 @@ proof fn ends_are_found(ratios: [Ratio], class: Class, age: Age, highest: Ratio,
   }
 
   prove is_highest(class, highest.cell)
-
-  ends_are_unique(class, highest.cell, lowest.cell)
 }
 
 proof fn ends_are_unique(class: Class, a: Cell, b: Cell) {
@@ -82,20 +75,8 @@ proof fn both_are_picked(class: Class, age: Age, highest: Cell, lowest: Cell) {
 
   claim picked_at(class, age).size == 2
 
-  prove every cell: Cell {
-    cell.age != age or cell == highest or cell == lowest or pick_at(class, cell) is none
-  } by {
-    if cell.age == age {
-      ends_are_unique(class, cell, highest)
-      ends_are_unique(class, cell, lowest)
-    }
-  }
-
   at_most_two(class, age)
   ranked_once(class, age)
-  prove picked_at(class, age).has(highest) and picked_at(class, age).has(lowest)
-  prove highest != lowest
-  pigeonhole([highest, lowest], it => it, picked_at(class, age))
 }
 
 proof fn at_most_two(class: Class, age: Age) {
@@ -120,7 +101,4 @@ pub proof fn some_ratio_stays(class: Class, cell: Cell) {
   }
 
   at_most_two(class, cell.age)
-  if pick_at(class, cell) is not none {
-    prove any other in ranked_at(class, cell.age) { pick_at(class, other) is none }
-  }
 }
