@@ -2,8 +2,8 @@
 import test_tabs { BrowserTab, css, open_tab }
 import ../page_helpers { final_estimate, pick }
 import ./judgment_helpers {
-  before_judgment, choose, enter, growth_of, listed, marked, misses, presets, ratio, save,
-  show_history,
+  before_judgment, choose, enter, give_tail, growth_of, listed, marked, misses, presets, ratio,
+  save, show_history,
 }
 
 with test_tabs
@@ -180,4 +180,27 @@ test "a book from before there were switches opens with them off" {
   show_history(tab, "Boats")
   expect not tab.is_checked(switch) and by_hand(tab) == ["2024 5.000"]
   expect final_estimate(tab) == "100"
+}
+
+test "the browser ranks ratios that a float can't tell apart" {
+  rows = [(2021, 97), (2022, 98), (2023, 95), (2024, 96)].map(((year, cents)) => {
+    "{year} 999999999999.{cents} 999999999999.{cents + 1}"
+  })
+
+  tab = open_switched_on("Boats\n{rows.join("\n")}", "Boats")
+  expect picked(tab) == ["2022 lowest 1.000", "2023 highest 1.000"]
+}
+
+test "a switch stays with its class through an ungrouping, and leaves its other judgment alone" {
+  tab = open_switched_on("Motor > {vans}", "Vans")
+  choose(tab, "Vans", 2, "3")
+  give_tail(tab, "Vans", "1")
+  pick(tab, "Motor")
+  tab.click("Change Motor")
+  tab.click("Ungroup, keeping its classes")
+  others: List<Text> = ["Vans has a chosen factor of 3 for step 2.", "Vans has a tail of 1."]
+  expect listed(tab)[0] == "Vans {piece}" and listed(tab)[1..] == others
+  show_history(tab, "Vans")
+  tab.click(switch)
+  expect listed(tab) == others
 }
