@@ -163,12 +163,12 @@ The rules are in site/src/rules, which has no vars or views. Their lemmas are in
 
 **A trial never uses the payments that it hides.**
 
-- Proved: changing, adding or removing hidden figures, in any classes, changes no prediction. The
-  trials hide the book's latest year and, if asked, the one or two before it. Each miss adds up the
-  errors of their predictions and nothing else.
+- Proved: changing, adding or removing hidden figures, in any classes, changes no prediction, with
+  switches on or off. The trials hide the book's latest year and, if asked, the one or two before it.
+  Each miss adds up the errors of their predictions and nothing else.
 - Proved: a class is scored on the same payments alone and in every pool. Those are all its hidden
   payments that are known, at ages whose growth some class had shown by then, in a ratio that isn't
-  left out. The two sides of each comparison have the same classes.
+  left out by hand. The two sides of each comparison have the same classes.
 - Proved: no way of pooling and splitting the outline has a smaller total miss than the suggestion.
   That says nothing about next year. Advice to pool or to split is what the suggestion does there,
   and a class fits badly just when it passes both thresholds above. Otherwise it's erratic just when its
@@ -180,9 +180,9 @@ The rules are in site/src/rules, which has no vars or views. Their lemmas are in
 **Missing history is never treated as zero.**
 
 - Proved: a gap stays a gap in a sum and in the triangle. Each measured step adds up all the ratios
-  whose totals are really there, apart from those left out, and no others. It's measured on a pool's
-  classes only if their sum can't measure it, and is borrowed from the pool above only if they can't
-  either.
+  whose totals are really there, apart from those left out by hand or picked by a switch, and no others.
+  It's measured on a pool's classes only if their sum can't measure it, and is borrowed from the pool
+  above only if they can't either.
 - Proved: every accident year up to the date of the estimate has a place in it, even one that no
   class has. Each year's last known total is grown by those steps. The year gets no estimate just when
   it has no figures, needs a step that's neither measured nor chosen, has paid an unknown part of its
@@ -207,13 +207,25 @@ The rules are in site/src/rules, which has no vars or views. Their lemmas are in
 
 - Proved: none of those changes which payments a trial scores, or what it predicts for them.
 
+**The switch picks two of a step's ratios or none, and leaves at least two ranked ones in.**
+
+- Proved: it picks two just when it's on and four or more are ranked, and otherwise none. They're the
+  highest and the lowest of the rest, by exact value, with a tie going to the oldest year. It never
+  picks a ratio from zero, or one that's left out by hand.
+- Proved: a class's picks are out of its own growth and every pool's above it. A trial has the same
+  switches, over the figures that it doesn't hide. No switch takes away a step that a class or pool
+  could measure, or changes which payments a trial scores.
+- Checked at every change and load: that no pool has a switch on.
+- Only tested: the marks on picked ratios, what pressing one does, and that turning a switch on or off
+  leaves the class's other judgment alone.
+
 **Judgment changes no history or Paid. Without it, every figure is as before.**
 
 - Proved: setting a row's judgment changes nothing else in the book, and Paid comes from the histories
   alone. A chosen factor replaces its own row's step, is what that row lends, and isn't read for a pool
-  above. Giving a class new figures keeps its judgment, and puts back just the ratios whose totals
-  change or go.
-- Checked at every change and load: that each ratio which is left out is really there.
+  above. Giving a class new figures keeps its judgment, switch included. Of the ratios left out by
+  hand, it puts back just those whose totals change or go.
+- Checked at every change and load: that each ratio which is left out by hand is really there.
 - Only tested: that figures without judgment are as before, that judgment goes to the row where it was
   made, the reading of a typed factor, the estimate before judgment, the list and what it calls unused,
   and the preview's warning.
@@ -227,12 +239,13 @@ in one order.
 
 **The tests** work chain ladder by hand, and check it against the published reserve for the RAA
 triangle. Slow, plain versions are compared with the estimates and trials of generated outlines with
-gaps and judgment, with series of edits, and with generated pastes. Those pastes check that each class
-lands where the preview said, that no other moves, and that classes which name their pools make the same
-outline together as one at a time. Others end with a total, and check which classes get a warning. Each
-factor or tail that's called unused is changed and removed, to see that the estimate stays. Page tests
-read back the figures, tables and charts, the example's note, when hundredths show, and the sums of a
-book of 200 classes with figures near a trillion.
+gaps, judgment and switches, with series of edits, and with generated pastes. Those pastes check that
+each class lands where the preview said, that no other moves, and that classes which name their pools
+make the same outline together as one at a time. Others end with a total, and check which classes get a
+warning. Each factor or tail that's called unused is changed and removed, to see that the estimate
+stays. Page tests read back the figures, tables and charts, the example's note, when hundredths show,
+and the sums of a book of 200 classes with figures near a trillion. Others measure the outline's names
+in Chromium.
 
     stet prove --thorough && stet test --thorough --scripts
 
@@ -280,5 +293,5 @@ book of 200 classes with figures near a trillion.
 It uses the look, tree_view, data_table, undo, uploads, icons, dialog, menus, tabs, toasts, tooltips and
 shortcuts. The triangle with its chosen factors is a plain table, and so are the ratios. Each is a
 matrix with row headings, whose order must never change, and data_table and its grid are for lists of
-records. extra/panes was left because its panes fill a box of fixed height, while these grow with the
-page and stack on a phone.
+records. tree_view's rows are restyled to grow with what's in them. extra/panes was left because its
+panes fill a box of fixed height, while these grow with the page and stack on a phone.
