@@ -137,23 +137,25 @@ A real class that happens to equal such a sum gets the warning too.
 
 The rules are in site/src/rules, which has no vars or views. Their lemmas are in its proofs/ folder.
 
+**Where the proofs start.** They're about the figures as the page has read them. Reading a paste is only
+tested, and REVIEWS.md has four ways in which it goes wrong, so check the preview.
+
 **A parent's history is the exact sum of its children's.**
 
 - Proved: this holds at every cell and every level, and the sum is missing just where a child's
   figure is. An empty pool doesn't count as a child. The triangle has a place for every figure in
   the book, and the figures that it gives as known are exactly this sum.
-- Only tested: that pasted text is read correctly.
 
 **Every class enters the final estimate once.**
 
-- Proved: however the pools are set, the estimate has one line for each class and no others. Each
-  line comes from that class's figures, with its own growth or that of the highest pooled pool that
-  it's in. The total counts each year of each line once, and each row of the final table has one
-  class's name, payments and line.
-- Proved: a move to any pool outside what's moved is made, and loses, repeats and changes no class.
-  Nor does ungrouping a pool, apart from handing down its tail, and deleting a class takes only that
-  one. A paste leaves each of its classes in the book once, with the pasted figures, and adds, loses or
-  changes no class of another name.
+- Proved: however the pools are set, each class is estimated once, from its own figures. It takes its
+  own growth, or that of the highest pool above it that's pooled. The total counts each accident year
+  of each class once, and each row of the final table has one class's name, payments and estimate.
+- Proved: a move loses, repeats and changes no class. Nor does ungrouping a pool, apart from handing
+  down its tail. Deleting a class takes only that one. A row can be moved to any pool outside itself,
+  though the page refuses a move that would pass 12 levels.
+- Proved: a paste leaves each of its classes in the book once, with the figures that were read. Unless
+  it clears the example, it adds, loses or changes no class of another name.
 - Checked at every change and load: that ids are distinct, which those proofs rely on. It's proved
   that a book which passes the check has distinct ids. A file that was edited by hand to have a name
   twice still opens, but a paste or an edit of that name is refused until one is renamed.
@@ -163,37 +165,44 @@ The rules are in site/src/rules, which has no vars or views. Their lemmas are in
 
 **A trial never uses the payments that it hides.**
 
-- Proved: changing, adding or removing hidden figures, in any classes, changes no prediction, with
-  switches on or off. The trials hide the book's latest year and, if asked, the one or two before it.
-  Each miss adds up the errors of their predictions and nothing else.
-- Proved: a class is scored on the same payments alone and in every pool. Those are all its hidden
-  payments that are known, at ages whose growth some class had shown by then, in a ratio that isn't
-  left out by hand. The two sides of each comparison have the same classes.
-- Proved: no way of pooling and splitting the outline has a smaller total miss than the suggestion.
-  That says nothing about next year. Advice to pool or to split is what the suggestion does there,
-  and a class fits badly just when it passes both thresholds above. Otherwise it's erratic just when its
-  own growth and its pool's both miss by over half of what it paid.
-- Proved: every pool that has classes is tried as a class's home. The one that's picked for a move
-  beats the class's own growth, and no pool that the class isn't in would miss by less.
-- Only tested: the wording of a verdict, and the button that offers the move.
+- Proved: a trial predicts one year's payments. No figure from that year or later, in any class, changes
+  its predictions, with switches on or off. Each miss adds up the errors of such predictions and
+  nothing else.
+- Proved: there's a trial of the book's latest year and, if asked, of each of the one or two before it.
+  They're separate, so the trial of 2026 does use the payments that the trial of 2025 hides.
+- Proved: a class is scored on the same payments alone and in every pool. Those are all its known
+  hidden payments, at each age where some class has an earlier ratio to measure growth by. That earlier
+  ratio can't be from zero, or left out by hand. The two sides of each comparison have the same classes.
+- Proved: no way of setting the outline's pools to pool or split has a smaller total miss than the
+  suggestion, and each pool's advice follows the suggestion. That says nothing about other ways of
+  nesting the classes, or about next year.
+- Proved: a class is said to fit badly, or to be erratic, just when the method's rules above say so.
+- Proved: a class is tried with the growth of every pool that has classes. The pool that's offered for
+  a move beats the class's own growth, and no pool that the class isn't in would miss by less.
+- Only tested: that a pool's comparison takes in all its classes, that a class's fit is judged in the
+  pool that it's directly in, the wording of a verdict, and the button that offers the move.
 
 **Missing history is never treated as zero.**
 
-- Proved: a gap stays a gap in a sum and in the triangle. Each measured step adds up all the ratios
-  whose totals are really there, apart from those left out by hand or picked by a switch, and no others.
-  It's measured on a pool's classes only if their sum can't measure it, and is borrowed from the pool
-  above only if they can't either.
-- Proved: every accident year up to the date of the estimate has a place in it, even one that no
-  class has. Each year's last known total is grown by those steps. The year gets no estimate just when
-  it has no figures, needs a step that's neither measured nor chosen, has paid an unknown part of its
-  tail or would pass a trillion. Each such year is counted as left out and is named in a caveat. It
-  gets no bar in the chart of what's unpaid, and no difference is given between totals that cover
-  different years. An unknown payment isn't scored.
+- Proved: a gap stays a gap in a sum and in the triangle, and an unknown payment isn't scored.
+- Proved: a step is measured on just the ratios whose two totals are known, less those left out by hand
+  or picked by a switch. A pool uses only the years in which all its classes have both totals. If those
+  can't measure the step, it uses every ratio that its classes have, and failing that it borrows.
+- Proved: every accident year from the first with a known total to the date of the estimate has a place
+  in it, even one that no class has. Each year's last known total is grown by those steps.
+- Proved: a year gets no estimate just when it has no figures, needs a step that's neither measured nor
+  chosen, has paid an unknown part of its tail or would pass a trillion. Each such year is counted as
+  left out and is named in a caveat. It gets no bar in the chart of what's unpaid, and no difference is
+  given between totals that cover different years.
 - Proved: only the growth after the year of the book's latest payments is unpaid. With no tail, an
   accident year that has reached the oldest age by then has nothing unpaid, whichever totals it lacks.
   Paid so far adds up known totals alone.
 - Only tested: that blanks are read as gaps, that an incomplete total, paid or unpaid, is written with
   "+ ?", and the other caveats.
+- Where this fails today: the estimate reaches only as far as the book's known totals do. A gap in an
+  earlier accident year, at an older age or in a later year than any of those gets no "+ ?". Yearly
+  payments are dropped after a gap, so the oldest accident years can vanish in this way (REVIEWS.md,
+  bugs 1 and 2).
 
 **Each class gets at most one tail, the same however the pools are set.**
 
@@ -221,14 +230,17 @@ The rules are in site/src/rules, which has no vars or views. Their lemmas are in
 
 **Judgment changes no history or Paid. Without it, every figure is as before.**
 
-- Proved: setting a row's judgment changes nothing else in the book, and Paid comes from the histories
-  alone. A chosen factor replaces its own row's step, is what that row lends, and isn't read for a pool
-  above. Giving a class new figures keeps its judgment, switch included. Of the ratios left out by
-  hand, it puts back just those whose totals change or go.
+- Proved: setting a row's judgment changes no history, name, nesting or choice to pool or split, and
+  Paid comes from the histories alone.
+- Proved: a chosen factor replaces its own row's step, is what that row lends, and isn't read for a pool
+  above.
+- Proved: replacing a class's figures keeps its judgment, switch included. Of the ratios left out by
+  hand, it puts back just those whose totals change or go. That a paste or an edit does no more than
+  this to the class's judgment is only tested.
 - Checked at every change and load: that each ratio which is left out by hand is really there.
 - Only tested: that figures without judgment are as before, that judgment goes to the row where it was
-  made, the reading of a typed factor, the estimate before judgment, the list and what it calls unused,
-  and the preview's warning.
+  made and leaves other rows' alone, the reading of a typed factor, the estimate before judgment, the
+  list and what it calls unused, and the preview's warning.
 
 **Where the proofs stop.** They end at the values that the rules hand to the page. What the page draws,
 saves and downloads is only tested, and so are the payment curves and the trial's chart. They cover
