@@ -111,3 +111,115 @@ Each of these was seen. They follow README.md or look deliberate, but could hurt
   row `2024 100     220` puts 220 at age 2, if no other row has a figure in that column.
 - **A column of premiums with no heading is taken for age 1.** That moves figures from 2026 into 2027,
   which is allowed from the first day of 2027. The estimate is then dated "at the end of 2027".
+
+## 2027-01-09, second review, of commit 6441386
+
+The code is the same as in the review above, so its four bugs still stand, and aren't repeated here.
+
+### What was tried
+
+All of it was on the built page, in Chromium.
+
+- 259 random steps of pasting, moving by keys, deleting, ungrouping, judging, Undo and Redo. After each,
+  the page's text, tooltips, fields and charts were the same as in a freshly loaded tab.
+- Pressing another control straight after typing a factor or a tail, by mouse and by touch.
+- Headings with units and other wording, figures dated this year, and pasting part of a class again.
+- Scrolling to the end of an outline of 200 classes whose rows wrap, and of the final table.
+- 200 classes in 12 levels, with three trials and judgment, saved to a file and opened again. With 20
+  years no step took over 4 seconds, and with 40 years each piece of judgment took about 8.
+- Book files that are cut short or empty, Undo's keys in fields and dialogs, and a dialog that's left
+  open while another tab changes the book.
+
+None of it showed a fault in the method's arithmetic. There are four more bugs, and only the first is
+likely to change a real estimate.
+
+### Bugs, worst first
+
+**5. A premium column is read as payments if its heading gives its units.** Paste this, clearing the
+example:
+
+    Vans
+    Year,1,2,3
+    2024,400,700,820
+    2025,420,740
+    2026,500
+    Taxis
+    Year,Premium ($000),1,2,3
+    2024,500,200,350,400
+    2025,520,210,380
+    2026,550,250
+
+- Right: refuse it, as it's refused with plain `Premium`. README.md says that "another column, such as
+  Premium" is refused. Without that column the estimate is 968 at the end of 2026, of which Vans has 655.
+- Seen: with no warning, the premiums become Taxis' totals at age 1, and its payments move a year later.
+  The estimate is "734 + ?" at the end of 2027, and Vans, which was read rightly, falls to "421 + ?". The
+  caveats blame missing figures. The preview opens on Vans' triangle, so Taxis' isn't in view.
+- `Premium (000s)` and `Exposure '000` do the same, and so do tabs for commas.
+
+**6. A missing total is reported as "has paid nothing yet".** Paste this, clearing the example:
+
+    Vans
+    2024 100 200 300
+    2025 0 ?
+    2026 100
+
+- Right: nobody knows what 2025 has paid, so the page can't say that it's nothing. SPEC.md says that
+  missing history is never treated as zero.
+- Seen: a caveat says "Vans has paid nothing yet for 2025, so chain ladder expects nothing more", just as
+  it does with 0 for the `?`. The caveat above it says that 2025's latest total is missing.
+- The estimate is "200" with no "+ ?", which is also what 0 gives. With 150 for the `?` it's 500. That
+  follows README.md's rule of growing the older total, so whether it needs a "+ ?" is for the owner.
+
+**7. Headings that say "Quarterly", "Monthly" or "Weekly" are read as years.** Paste this, clearing the
+example:
+
+    Vans
+    Quarterly,1,2,3
+    2024,100,200,300
+    2025,100,200
+    2026,100
+
+- Right: refuse it, as it's refused with `Quarter`. README.md says that "headings that name quarters,
+  halves, single months or weeks in English are refused".
+- Seen: with no warning, the estimate is "300" at the end of 2026. A longer quarterly triangle would
+  usually be refused anyway, for running past this year.
+
+**8. The first click after typing a tail can be lost.** On the example, in a window of 1,366 by 700,
+pick Vans and History, and scroll down to Tail. Type `1.05` and, without pressing Enter, click the middle
+of "Leave out highest and lowest" with the mouse.
+
+- Right: the tail is saved and the switch turns on, which gives 42,514, as it does after Enter.
+- Seen: the tail is saved, the page shifts by 15 pixels under the pointer, and the switch stays off. The
+  estimate does change, to 42,497, so the click seems to have worked. A click on a ratio is lost in the
+  same way. It depends on the window's size and on how far it's scrolled, and no tap was lost.
+
+### For the owner to decide
+
+Each of these was seen. They follow README.md or look deliberate, but could hurt a user.
+
+- **This year counts as a whole year, from its first day.** Take yearly payments under calendar headings,
+  with the rows `2024 400 300 120`, `2025 0 420 320` and `2026 0 0 500`. They give 655. Add a column and a
+  row of zeros for 2027, as a ledger has in January, and it's "42" at the end of 2027, with no warning in
+  the preview and no "+ ?". Adding just `2027 | 0` to Vans takes the example from 41,060 to "23,222 + ?",
+  and leaves nothing for the trial to test.
+- **A paste that has fewer years drops the others, with no warning.** Save Vans with 2023 to 2026, and
+  paste it again with only 2025 and 2026. The preview says "replaces Vans", as for any update. If no other
+  class reaches back as far, Paid and the estimate fall with no "+ ?" or caveat. Undo brings them back.
+- **Classes that are valued at different months are mixed.** One headed 3, 15, 27 and one headed
+  12, 24, 36 are both saved as ages 1, 2, 3, to be pooled or dated "at the end of 2026", with no warning.
+- **The page's own way of writing a path isn't read as one.** Save `Motor > Vans`, pick Whole book, and
+  paste new figures under `Motor › Vans`. That makes a second class, so Vans counts twice. The preview
+  reads "Motor › Vans" either way, and only its badge says "new".
+- **A name that's only a number from 1900 to 2199 is taken for an empty accident year.** If the rows under
+  a line `2100` share no year with the class above, the two are saved as one class.
+- **Pools of the same name can't be told apart in the final estimate.** With `Motor > Other` and
+  `Property > Other` both pooled, the table and the CSV say "Other" for all their classes.
+- **The three cards at the top overwrite every pool's own setting.** Set Property to Pool, press
+  "Everything pooled" to look, and then "As the trial suggests". Only Undo brings back that grouping.
+- **Pools that were added to the example aren't counted as the analyst's work.** "Start an empty book"
+  drops them without asking.
+- **A rename can land on another class.** Leave Rename open for Vans, and in another tab delete Vans and
+  paste Boats. The dialog's title changes, its text stays, and Boats gets the new name.
+- **Some fair text is refused with a puzzling reason.** A CSV file whose lines end in CR alone looks right
+  in the box, but is told to "Start it with an accident year". A name with a `"` in it, between tabs,
+  "can't be split into cells".
