@@ -45,7 +45,7 @@ pub live is_example = not @current.is_own
 // The classes that came with the example and still have its figures, under the names they have now.
 pub live invented = @current.top().classes().filter(class => {
   not @current.is_own
-    and example_classes.any(it => it.id == class.id and it.history == class.history)
+    and example_classes.any(it => it.id == class.id and it.history.totals == class.history.totals)
 })
 
 pub fn read_book(text: Str) -> Book? {

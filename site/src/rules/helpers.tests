@@ -15,6 +15,11 @@ pub fn triangle(first_year: Int, rows: List<List<Int?>>) -> History {
   history
 }
 
+// The same history, with each of these years marked missing up to an age.
+pub fn with_marks(history: History, ends: List<(Int, Int)>) -> History {
+  History { ..history, marked_to: Map.of(ends, ((year, age)) => (Year(year), Age(age))) }
+}
+
 pub fn cell(year: Int, age: Int) -> Cell { Cell { year: Year(year), age: Age(age) } }
 
 pub fn class(id: Int, name: Str, first_year: Int, rows: List<List<Int?>>) -> Node {

@@ -10,7 +10,8 @@ pub const max_total = 1_000_000_000_000_00
 
 pub const max_year = 2199
 pub type Year = Int where 1900 <= it <= max_year
-pub type Age = Int where 1 <= it <= 300
+pub const max_age = 300
+pub type Age = Int where 1 <= it <= max_age
 
 // A place in a history: the claims of one accident year, at an age. Age 1 is the year itself.
 pub data Cell is Json { year: Year, age: Age }
@@ -27,8 +28,10 @@ pub fn Cell.previous(self) -> Cell? {
   Cell { year: @year, age: @age - 1 }
 }
 
-// The running total that had been paid at each cell that's known.
-pub data History is Json { totals: Map<Cell, Cents> = Map() }
+// - `totals` has the running total that had been paid at each cell that's known.
+// - `marked_to` has each accident year whose row ends in totals that are marked missing, with the
+//   age of the last. A gap before a known total needs no mark, since that total shows it.
+pub data History is Json { totals: Map<Cell, Cents> = Map(), marked_to: Map<Year, Age> = Map() }
 
 pub fn History.at(self, cell: Cell) -> Cents? { @totals.get(cell) }
 
@@ -89,13 +92,13 @@ pub spec fn is_latest(history: History, cell: Cell) -> Bool {
     and every other, _ in history.totals { other.year != cell.year or other.age <= cell.age }
 }
 
-// The history as it stood before anything was paid in `year`.
+// The totals as they stood before anything was paid in `year`. A trial has no use for marks.
 pub fn History.before(self, year: Int) -> History {
   claim every cell: Cell {
     result.at(cell) == if cell.paid_in() < year { @at(cell) } else { none }
   }
 
-  History { totals: @totals.filter((cell, _) => cell.paid_in() < year) }
+  History { totals: @totals.filter((cell, _) => cell.paid_in() < year), marked_to: Map() }
 }
 
 // Adds histories cell by cell. A cell that any of them lacks is missing from the sum too.

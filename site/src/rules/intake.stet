@@ -284,7 +284,7 @@ fn doubts(history: History, others: [(Text, History)]) -> List<Text> {
     doubts.push("Most of these totals fall. Are they each year's payments, and not running totals?")
   }
 
-  if others.first_where(((_, other)) => other == history) is some((twin, _)) {
+  if others.first_where(((_, other)) => other.totals == history.totals) is some((twin, _)) {
     doubts.push("{twin} has the very same figures, so these claims may be counted twice.")
   }
 

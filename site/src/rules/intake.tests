@@ -1,5 +1,5 @@
 import ./branch { miss_of, unpaid_of }
-import ./helpers { triangle }
+import ./helpers { triangle, with_marks }
 import ./study { study_of }
 
 fn paste_into(edit book: Book, text: Str, name: Str = "") {
@@ -48,6 +48,8 @@ test "likely slips are pointed out" {
   vans = Class { id: 1, name: "Vans", history: triangle(2024, [[0, 5, 4], [3, 8]]) }
   expect doubts(vans.history, []) == []
   expect doubts(vans.history, [("Vans", vans.history)])[0]
+    .starts_with("Vans has the very same figures")
+  expect doubts(with_marks(vans.history, [(2025, 3)]), [("Vans", vans.history)])[0]
     .starts_with("Vans has the very same figures")
   expect doubts(triangle(2024, [[5, 6, 7], [3, 8, 0]]), [])[0].starts_with("A running total drops")
   expect doubts(triangle(2024, [[9, 4, 2], [3, 8]]), [])[0].starts_with("Most of these totals fall")

@@ -2,7 +2,7 @@
 import csv
 import unicode
 import ./heading { Heading, Layout, read_heading }
-import ./history { Age, Cell, Cents, History, Year, max_total }
+import ./history { Age, Cell, Cents, History, Year, max_age, max_total }
 import ./money { plain_amount, read_amount }
 
 // Whether each figure is all that had been paid by then, or what was paid in that year alone.
@@ -215,6 +215,12 @@ fn history_of(block: Block, format: Format) -> History {
         fail Unreadable { line: row.line, reason: "“{text}” {bad.reason}" }
       }
     }
+
+    // The blanks that ended the row are gone, so its last cell is either known or marked missing.
+    last_column = row.cells.size - 2
+    if last_column < 0 { continue }
+    age = Age.of(min(layout.age(last_column, year), max_age)) else continue
+    if history.at(Cell { year, age }) is none { history.marked_to[year] = age }
   }
 
   if history.totals.is_empty() {
@@ -284,10 +290,14 @@ fn add_figure(edit history: History, year: Year, age: Int, text: Str, format: Fo
 // Running totals, in columns that are parted by bars. A tab can't be typed in a field, and spaces
 // wouldn't keep the place of a figure that's deleted.
 pub fn write_history(history: History) -> Text {
-  latest = history.latest()
+  var last_ages = copy history.marked_to
+  for cell, _ in history.totals {
+    last_ages[cell.year] = max(cell.age, last_ages.get(cell.year) else cell.age)
+  }
+
   width = history.totals.map((_, total) => plain_amount(total).size).max() else 0
-  rows = latest.keys().sorted().map(year => {
-    totals = List.filled_by(latest[year].0, column => {
+  rows = last_ages.keys().sorted().map(year => {
+    totals = List.filled_by(last_ages[year], column => {
       total = history.at(Cell { year, age: column + 1 })
       (total.map(cents => plain_amount(cents)) else "?").pad_start(width)
     })

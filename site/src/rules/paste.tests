@@ -1,4 +1,4 @@
-import ./helpers { cell, triangle }
+import ./helpers { cell, triangle, with_marks }
 
 fn read(text: Str, figures: Figures = :running) -> List<History> {
   read_paste(text, figures, 2027).map(pasted => pasted.history)
@@ -18,16 +18,24 @@ test "the same history is read however it's laid out" {
     "\t2025\t2026\n2026\t0\t1200\n2025\t1000\t1500",
     "2025 £1,000 £1,500\n2026 £1,200 NA",
   )
-  expect read(text) == [triangle(2025, [[1000, 1500], [1200]])]
+  marks: List<(Int, Int)> = if text.ends_with("NA") { [(2026, 2)] } else { [] }
+  expect read(text) == [with_marks(triangle(2025, [[1000, 1500], [1200]]), marks)]
 }
 
 test "a blank or a dash is missing, and a zero is a zero" {
-  expect read("2023,,5,-,9\n2024\n2025,0,n/a") == [triangle(2023, [[none, 5, none, 9], [], [0]])]
+  expect read("2023,,5,-,9\n2024\n2025,0,n/a")
+    == [with_marks(triangle(2023, [[none, 5, none, 9], [], [0]]), [(2025, 2)])]
 }
 
 test "yearly payments are added up, but only as far as the first gap" {
   history = read("2023,10,5,,7\n2024,10,-4,0", figures: :yearly)
-  expect history == [triangle(2023, [[10, 15], [10, 6, 6]])]
+  expect history == [with_marks(triangle(2023, [[10, 15], [10, 6, 6]]), [(2023, 4)])]
+}
+
+test "a mark may be dated after this year, and one before its accident year is only padding" {
+  known = triangle(2025, [[5]])
+  expect read("2025,5{",-".repeat(400)}") == [with_marks(known, [(2025, 300)])]
+  expect read("Year,2025,2026\n2025,5\n2026,-\n2023\n2024,?") == [with_marks(known, [(2024, 2)])]
 }
 
 test "a line by itself names the class under it, and the pools that it's in" {
@@ -54,9 +62,16 @@ test "what can't be read is refused, with its line" {
 
 type Offset = Int where 0 <= it <= 5
 
-test "a history that's written out reads back the same" (figures: List<(Offset, Offset, u32)>) {
+test "a history that's written out reads back the same" (
+  figures: List<(Offset, Offset, u32)>,
+  marks: List<(Offset, Offset)>,
+) {
   var history = triangle(2010, [[1]])
   for (row, column, total) in figures { history.totals[cell(2010 + row, column + 1)] = total }
+  for (row, beyond) in marks {
+    history.marked_to[2010 + row] = (history.latest().get(2010 + row)?.0 else 0) + beyond + 1
+  }
+
   expect read(write_history(history)) == [history]
 }
 
@@ -85,7 +100,7 @@ test "a gap is never read as a figure, and never moves the figures after it" (
   figures: Figures,
 ) {
   var text = "2019{separator.mark}7"
-  var wanted: List<List<Int?>> = [[7]]
+  var wanted: List<List<Int?>> = [[7]], marks = List<(Int, Int)>()
   for row, cells in rows {
     text.add("\n{2020 + row}")
     var totals = List<Int?>()
@@ -109,10 +124,12 @@ test "a gap is never read as a figure, and never moves the figures after it" (
       )
     }
 
+    last = cells.find_last_where(it => it != :gap(:blank) or separator == :space)
+    if last is some(column) and totals[column] is none { marks.push((2020 + row, column + 1)) }
     wanted.push(totals)
   }
 
-  expect read(text, figures: figures) == [triangle(2019, wanted)]
+  expect read(text, figures: figures) == [with_marks(triangle(2019, wanted), marks)]
 }
 
 test "a blank among figures that are lined up with spaces doesn't shift the rest" {
@@ -153,6 +170,9 @@ test "any figure that's deleted from a written history is missing, and no other 
   (place, total) = history.totals.map((at, cents) => (copy at, Int(cents)))[each(0..9)]
   edited = write_history(history).replace(" {total / 100}", " ")
   history.totals.swap_remove(place)
+
+  // That leaves the ? at the end of its row.
+  if place == cell(2023, 3) { history.marked_to[2023] = 2 }
   expect read(edited) == [history]
 }
 

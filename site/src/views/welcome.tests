@@ -108,3 +108,19 @@ test "a long name in the note fits a phone" {
   tab.resize(360, 700)
   expect note(tab).contains("HomesHomes") and not tab.overflows_horizontally(css(".example-note"))
 }
+
+test "a class's figures are still invented once a missing total is marked after them" {
+  tab = open_tab("/")
+  change(tab, "Vans", "Edit figures…")
+  tab.type("Payment histories", tab.value("Payment histories") + " | ?")
+  tab.click("Save 1 class")
+  expect note(tab).starts_with("13 classes have invented figures")
+}
+
+test "saving the example's gaps again, with no change, leaves it the example" {
+  tab = open_tab("/")
+  change(tab, "Farms", "Edit figures…")
+  expect tab.value("Payment histories").contains("?")
+  tab.click("Save 1 class")
+  expect note(tab).starts_with("These figures are invented.") and tab.is_disabled("Undo")
+}
