@@ -55,9 +55,14 @@ It opens on an invented example. Pick Landlords, move it to Liability, and see P
   Failing that, a class or pool borrows the step from the pool above, even when it's estimated
   separately. The triangle marks both. A year that still can't be estimated is left out, and its total
   reads "1,234 + ?".
-- **The accident years that count** are all from the first that has a figure to the year of the book's
-  latest payments. A class that had no claims in one of them, as in run-off, needs zeros there, or its
-  total reads "+ ?".
+- **Marks.** A total is marked missing if its cell is a `?`, a dash or a word such as `NA`, or is a yearly
+  payment that follows a gap. Blanks that end a row mark nothing, but any other blank does. A mark that's
+  dated no later than the book's latest year counts towards its first accident year and oldest age, as a
+  known total does. A later mark is kept, and is neither shown nor counted until the book reaches its
+  year. No mark moves the estimate's date. They last through a reload, a file and Edit figures.
+- **The accident years that count** are all from the first that has a figure or a mark to the year of
+  the book's latest payments. A class that had no claims in one of them, as in run-off, needs zeros
+  there, or its total reads "+ ?".
 - **Unpaid** is what's still to be paid after the year of the book's latest payments. If an accident
   year's latest total is missing, its older total is grown twice, with the same growth: to the oldest
   age, and to the end of that latest year, but not past the oldest age. Each is rounded to a hundredth,
@@ -199,10 +204,6 @@ tested, and REVIEWS.md has four ways in which it goes wrong, so check the previe
   Paid so far adds up known totals alone.
 - Only tested: that blanks are read as gaps, that an incomplete total, paid or unpaid, is written with
   "+ ?", and the other caveats.
-- Where this fails today: the estimate reaches only as far as the book's known totals do. A gap in an
-  earlier accident year, at an older age or in a later year than any of those gets no "+ ?". Yearly
-  payments are dropped after a gap, so the oldest accident years can vanish in this way (REVIEWS.md,
-  bugs 1 and 2).
 
 **Each class gets at most one tail, the same however the pools are set.**
 

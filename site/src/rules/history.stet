@@ -92,6 +92,30 @@ pub spec fn is_latest(history: History, cell: Cell) -> Bool {
     and every other, _ in history.totals { other.year != cell.year or other.age <= cell.age }
 }
 
+// The row is marked missing at this age or an older one.
+pub spec fn is_marked_to(history: History, cell: Cell) -> Bool {
+  history.marked_to.get(cell.year) is some(age) and cell.age <= age
+}
+
+// The cells that a book has to take in if its latest payments are in `date`: every known one, and
+// each accident year's last mark up to then.
+pub fn History.reach(self, date: Int) -> List<Cell> {
+  claim every cell, _ in @totals { result.has(cell) }
+  claim every cell in result {
+    @totals.has(cell) or (is_marked_to(self, cell) and cell.paid_in() <= date)
+  }
+
+  claim every cell: Cell {
+    if is_marked_to(self, cell) and cell.paid_in() <= date {
+      any last in result { last.year == cell.year and last.age >= cell.age }
+    }
+  }
+
+  @totals.keys() + @marked_to.filter_map((year, age) => {
+    if year > date { none } else { Cell { year, age: min(age, date - year + 1) } }
+  })
+}
+
 // The totals as they stood before anything was paid in `year`. A trial has no use for marks.
 pub fn History.before(self, year: Int) -> History {
   claim every cell: Cell {

@@ -2,6 +2,7 @@
 // totals are known and which are marked missing, from the cells as they were typed.
 import ./book { Book, root_id }
 import ./grid { triangle_of }
+import ./history { History }
 import ./intake { add_arrivals, arrivals_of }
 import ./ledger { postings_of }
 import ./paste { Figures, read_paste }
@@ -111,4 +112,21 @@ test "what's pasted as missing is shown as missing, whichever classes are beside
 
     expect posting.paid == paid
   }
+}
+
+test "marks change no growth, trial or Paid" (drawn: Sheets, figures: Figures) {
+  sheets = usable(drawn, figures)
+  if sheets.is_empty() { return }
+  marked = book_of(sheets, figures)
+  var plain = copy marked
+  for class in marked.top().classes() {
+    plain.set_history(class.id, History { totals: class.history.totals, marked_to: Map() })
+  }
+
+  seen = [marked, plain].map(book => {
+    study = studied(book)
+    (study.method.patterns, postings_of(study).map(it => (it.paid, it.line.basis, it.line.guesses)))
+  })
+
+  expect seen[0] == seen[1]
 }

@@ -1,7 +1,7 @@
 // The second half of chain ladder: growing each year's latest total to see what's still unpaid.
 import ./factor { Factor, one }
 import ./growth { Pattern, product_of }
-import ./history { Age, Cell, Cents, History, Year, is_latest, max_total, max_year }
+import ./history { Age, Cell, Cents, History, Year, is_latest, is_marked_to, max_total, max_year }
 
 // The span of all the histories together. Every estimate covers the same accident years and runs
 // to the same age, so that they can be compared. The years go up to that of the latest payments,
@@ -13,7 +13,34 @@ pub fn frame_of(histories: [History]) -> Frame? {
   claim (result is none) == every history in histories { history.totals.is_empty() }
   claim if result is some(frame) { spans(frame, histories) }
 
-  cells = histories.flat_map(history => history.totals.keys())
+  date = try date_of(histories)
+  cells = histories.flat_map(history => history.reach(date))
+  prove every cell in cells { counts(cell, histories, date) }
+  prove every cell: Cell {
+    if counts(cell, histories, date) {
+      any last in cells { last.year == cell.year and last.age >= cell.age }
+    }
+  }
+
+  prove any cell in cells { cell.paid_in() == date }
+  frame_around(cells)
+}
+
+// The year of the latest known total. A mark never moves it.
+pub fn date_of(histories: [History]) -> Int? {
+  histories.flat_map(history => history.totals.keys()).map(cell => cell.paid_in()).max()
+}
+
+pub fn frame_around(cells: [Cell]) -> Frame? {
+  claim (result is none) == cells.is_empty()
+  claim if result is some(frame) {
+    (every cell in cells { covers(frame, cell) })
+      and (any cell in cells { cell.year == frame.first_year })
+      and frame.last_year == min(frame.latest_payments, max_year)
+      and (any cell in cells { max(cell.age, 2) == frame.final_age })
+      and (any cell in cells { cell.paid_in() == frame.latest_payments })
+  }
+
   latest_payments = try cells.map(cell => cell.paid_in()).max()
   Frame {
     first_year: try cells.map(cell => cell.year).min(),
@@ -25,14 +52,27 @@ pub fn frame_of(histories: [History]) -> Frame? {
   }
 }
 
-// The frame takes in every figure, and reaches no further than they do.
+// The frame is dated by the known figures. It takes in all of them and every mark up to that date,
+// and reaches no further than they do.
 pub spec fn spans(frame: Frame, histories: [History]) -> Bool {
-  cells = histories.flat_map(history => history.totals.keys())
-  (every cell in cells { covers(frame, cell) })
-    and (any cell in cells { cell.year == frame.first_year })
-    and frame.last_year == min(frame.latest_payments, max_year)
-    and (any cell in cells { max(cell.age, 2) == frame.final_age })
-    and (any cell in cells { cell.paid_in() == frame.latest_payments })
+  (known, date) = (histories.flat_map(history => history.totals.keys()), frame.latest_payments)
+  (every cell in known { covers(frame, cell) })
+    and (any cell in known { cell.paid_in() == date })
+    and frame.last_year == min(date, max_year)
+    and (every cell: Cell {
+      if counts(cell, histories, date) { covers(frame, cell) }
+    })
+    and (any cell: Cell {
+      counts(cell, histories, date) and cell.year == frame.first_year
+    })
+    and (any cell: Cell {
+      counts(cell, histories, date) and max(cell.age, 2) == frame.final_age
+    })
+}
+
+spec fn counts(cell: Cell, histories: [History], date: Int) -> Bool {
+  cell.paid_in() <= date
+    and any history in histories { history.totals.has(cell) or is_marked_to(history, cell) }
 }
 
 pub spec fn covers(frame: Frame, cell: Cell) -> Bool {
