@@ -5,6 +5,7 @@ import ./book { Book, classes_under, has_pool, is_sound, refilled, root_id }
 import ./history { History }
 import ./outline { Class, Id, Pool }
 import ./paste { Pasted, missing_name, path_in, read_paste }
+import ./projection { date_of }
 import ./totals { pool_sums }
 
 part proofs/intake
@@ -240,6 +241,17 @@ pub fn paths_after(arrivals: [Arrival], book: Book, into: Id) -> List<List<Text>
   ids.map(id => after.path_to(id) else panic("every arrival is in the book"))
 }
 
+// The year of the book's latest payments, once the arrivals are saved.
+pub fn date_after(arrivals: [Arrival], book: Book) -> Int? {
+  date_of(staying(arrivals, book).map(it => it.history) + arrivals.map(it => it.history))
+}
+
+// The classes that no arrival replaces.
+fn staying(arrivals: [Arrival], book: Book) -> List<Class> {
+  replaced = Set.of(arrivals.map(it => plain_name(it.name)))
+  book.top().classes().filter(class => not replaced.has(plain_name(class.name)))
+}
+
 // The doubts about each arrival, as it joins those before it and the classes that stay. Whether
 // it's a pool's total goes by the book as it will be once they're all saved.
 pub fn doubts_about(arrivals: [Arrival], book: Book, into: Id) -> List<List<Text>> {
@@ -247,9 +259,7 @@ pub fn doubts_about(arrivals: [Arrival], book: Book, into: Id) -> List<List<Text
   ids = add_arrivals(edit after, arrivals, into)
   pools = pool_sums(after)
 
-  replaced = Set.of(arrivals.map(it => plain_name(it.name)))
-  staying = book.top().classes().filter(class => not replaced.has(plain_name(class.name)))
-  var others = staying.map(it => (it.name, it.history))
+  var others = staying(arrivals, book).map(it => (it.name, it.history))
   var found = List<List<Text>>()
   for at, arrival in arrivals {
     var about_it = doubts(arrival.history, others)

@@ -43,7 +43,7 @@ pub view HelpDialog() {
       </dd>
       <dt>"Missing figures"</dt>
       <dd>
-        "A gap is never a zero. Where a class lacks a figure, so does every pool above it. Growth that a history can't measure is borrowed from the pool above, and a year that still can't be estimated shows as “+ ?”."
+        "A gap is never a zero. Where a class lacks a figure, so does every pool above it. Growth that a history can't measure is borrowed from the pool above, and a year that still can't be estimated shows as “+ ?”. A ? or a dash counts towards the book's first accident year and oldest age, as a figure does, unless it's dated after the latest payments. Blanks that end a row don't."
       </dd>
     </dl>
     <footer><button on.click={dialogs.close()}>"Close"</button></footer>

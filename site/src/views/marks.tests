@@ -47,6 +47,8 @@ fn change(tab: BrowserTab, name: Str, item: Str) {
 test "accident years from before a ledger began don't vanish" {
   tab = open_book("")
   enter_yearly(tab, ledger)
+  expect previewed(tab)
+    == ["2022 ? ? ? ? ?", "2023 ? ? ? ?", "2024 100 200 230", "2025 100 200", "2026 100"]
   save(tab)
   expect figures(tab) == ["?", "530 + ?"]
   expect caveats(tab)[0].starts_with("Vans has no figures for 2022–2023")
@@ -114,4 +116,24 @@ test "marks that are dated after the latest payments change nothing" {
   save(tab)
   expect figures(tab) == ["320", "670"] and caveats(tab) == []
   expect tab.is_visible("1 class in 1 group, at the end of 2026.")
+}
+
+test "the preview shows marks up to the date that the book will have once they're saved" {
+  behind = "Vans\n2024 100 200 ?\n2025 100 ? ?\n2026 ?"
+  tab = open_book(base_book)
+  enter(tab, behind)
+  expect previewed(tab) == ["2024 100 200 ?", "2025 100 ?", "2026 ?"]
+
+  // These replace the only other classes that reached 2026.
+  tab.type("Payment histories", "{behind}\nTaxis\n2025 1\nBoats\n2025 2")
+  expect previewed(tab) == ["2024 100 200", "2025 100"]
+}
+
+test "a mark for next year counts once another class gets there" {
+  tab = open_pasted("Vans\n2024 100 200 220 ?\n2025 100 250\n2026 200")
+  expect figures(tab) == ["320", "670"]
+  enter(tab, "Taxis\n2026 1 2")
+  save(tab)
+  expect figures(tab) == ["?", "670 + ?"]
+  expect tab.has_text(css(".reach"), "Claims are grown to age 4,")
 }

@@ -37,7 +37,7 @@ test "yearly payments are previewed as totals, and go in the pool that's picked"
   expect tab.is_visible("Give the class a name.") and tab.is_disabled("Save")
   tab.type("Name, if the paste has none", "Buses")
   tab.type("What the figures are", "They're each year's payments")
-  expect tab.texts(css("dialog tbody tr")) == ["2024 10 ?", "2025 10 30", "2026 30"]
+  expect tab.texts(css("dialog tbody tr")) == ["2024 10 ? ?", "2025 10 30", "2026 30"]
   tab.type("Put new classes in", "Motor")
   tab.click("Save 1 class")
   expect outline_names(tab) == ["Whole book", "Motor", "Vans", "Taxis", "Buses", "Boats"]

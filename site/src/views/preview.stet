@@ -3,15 +3,16 @@ import ../words
 import ../rules/book { Book }
 import ../rules/grid { grid_of }
 import ../rules/growth { Pattern }
-import ../rules/intake { Arrival, class_named, doubts_about, paths_after }
+import ../rules/intake { Arrival, class_named, date_after, doubts_about, paths_after }
 import ../rules/outline { Id }
-import ../rules/projection { frame_of }
+import ../rules/projection { frame_around }
 import ./triangle { Triangle }
 
 pub view Preview(arrivals: [Arrival], book: Book, into: Id) {
   var opened = 0
   live doubts = doubts_about(arrivals, book, into)
   live paths = paths_after(arrivals, book, into)
+  live date = date_after(arrivals, book)
 
   for at, arrival in arrivals key at {
     is_open = at == min(@opened, arrivals.size - 1)
@@ -37,7 +38,7 @@ pub view Preview(arrivals: [Arrival], book: Book, into: Id) {
           </p>
         }
       }
-      if is_open and frame_of([arrival.history]) is some(frame) {
+      if is_open and @date is some(date) and frame_around(arrival.history.reach(date)) is some(frame) {
         <Triangle
           label="How {arrival.name} was read"
           rows={grid_of([arrival.history], frame, Pattern {})}
