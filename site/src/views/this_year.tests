@@ -1,0 +1,63 @@
+// Totals that are dated in a year that isn't over. The tests' clock starts on 2027-03-01.
+import clock { FakeClock }
+import test_tabs { BrowserTab, css, wait }
+import time
+import ../page_helpers { final_estimate, open_book }
+import ./judgment_helpers { enter, save }
+
+with test_tabs
+
+const ledger = "Vans\nYear 2024 2025 2026\n2024 400 300 120\n2025 0 420 320\n2026 0 0 500"
+
+const january = """
+  Vans
+  Year 2024 2025 2026 2027
+  2024 400 300 120 0
+  2025 0 420 320 0
+  2026 0 0 500 0
+  2027 0 0 0 0
+  """
+
+const note =
+  "2027 isn't over. It's counted as a whole year, which may make the estimate far too low."
+
+fn enter_yearly(tab: BrowserTab, text: Str) {
+  enter(tab, text)
+  tab.type("What the figures are", "They're each year's payments")
+}
+
+fn warnings(tab: BrowserTab) -> List<Text> { tab.texts(css("dialog .alert")) }
+
+fn notes(tab: BrowserTab) -> List<Text> { tab.texts(css(".summary .unfinished")) }
+
+test "a ledger that ends last year has no warning or note" {
+  tab = open_book("")
+  enter_yearly(tab, ledger)
+  expect warnings(tab) == []
+  save(tab)
+  expect final_estimate(tab) == "655" and notes(tab) == []
+}
+
+test "January's zeros get a warning, and then a note beside the estimate" {
+  tab = open_book("")
+  enter_yearly(tab, january)
+  expect warnings(tab) == ["Vans has figures for 2027. {note}"]
+  save(tab)
+  expect final_estimate(tab) == "42" and notes(tab) == [Text(note)]
+  tab.reload()
+  expect final_estimate(tab) == "42" and notes(tab) == [Text(note)]
+}
+
+test "once the year is over there's neither, even in a tab that was left open" {
+  new_years_eve = time.parse("2027-12-31T23:50:00Z") else panic("it's a time")
+  with Clock = FakeClock { ms: new_years_eve.ms() } {
+    tab = open_book("")
+    enter_yearly(tab, january)
+    save(tab)
+    expect notes(tab) == [Text(note)]
+    wait(12m)
+    expect final_estimate(tab) == "42" and notes(tab) == []
+    enter_yearly(tab, january)
+    expect tab.count(css(".arrival")) == 1 and warnings(tab) == []
+  }
+}
