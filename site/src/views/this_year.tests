@@ -61,3 +61,33 @@ test "once the year is over there's neither, even in a tab that was left open" {
     expect tab.count(css(".arrival")) == 1 and warnings(tab) == []
   }
 }
+
+// `is_dated` says whether, as yearly payments, it has a known total in 2027.
+table Sheet   | rows: Str                  | is_dated: Bool {
+  last_year   | "2025 1 2\n2026 3"         | false
+  new_row     | "2026 3\n2027 0"           | true
+  old_row     | "2025 1 2 4\n2026 3"       | true
+  by_calendar | "Year 2026 2027\n2026 3 0" | true
+  marked      | "2026 3 ?\n2027 -"         | false
+  after_gap   | "2025 1 ? 4\n2026 3"       | false
+}
+
+test "just the classes with a known total this year are named, and the note follows them" {
+  first = each(Sheet.all)
+  tab = open_book("")
+  for second in Sheet.all {
+    heading = if second == :by_calendar { "" } else { "Year 1 2 3\n" }
+    enter_yearly(tab, "Vans\n{first.rows}\nTaxis\n{heading}{second.rows}")
+    named = match (first.is_dated, second.is_dated) {
+      (true, true) => some("Vans, Taxis have")
+      (true, false) => some("Vans has")
+      (false, true) => some("Taxis has")
+      (false, false) => none
+    }
+
+    expect warnings(tab).filter(it => it.contains("2027"))
+      == [named].filter_map(it => "{try it} figures for 2027. {note}")
+    save(tab)
+    expect notes(tab).size == if named is none { 0 } else { 1 }
+  }
+}
