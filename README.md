@@ -69,6 +69,11 @@ It opens on an invented example. Pick Landlords, move it to Liability, and see P
   and the difference is its unpaid. The payments in between are in neither Paid nor Unpaid, so a caveat
   says so and Paid so far reads "+ ?". The total itself stays missing in every triangle and sum, and
   never measures growth or scores a trial.
+- **Every year counts as a whole one,** since the figures can't say whether it's complete. So the preview
+  names each class that has a known total dated this year, and while that's the book's latest year, a
+  note beside the estimate says that it may be far too low. No figure is adjusted. Both stop at New Year,
+  by UTC, so part of an earlier year passes for all of it with no warning. Leave a year out until you
+  have the whole of it.
 - **The oldest age.** Claims run to the oldest age in the book, and only a tail takes them further. If
   the book has first-year figures alone, that age is taken as 2.
 

@@ -1,6 +1,7 @@
 // The page's state: the book, which is saved in the browser, and all that follows from it.
 import json
 import storage
+import time
 import extra/undo
 import widgets/toasts
 import ./rules/book { Book, root_id }
@@ -47,6 +48,18 @@ pub live invented = @current.top().classes().filter(class => {
   not @current.is_own
     and example_classes.any(it => it.id == class.id and it.history.totals == class.history.totals)
 })
+
+pub fn year_now() -> Int { time.date(Clock.now()).year }
+
+pub var this_year = year_now()
+
+// A tab may be left open over New Year.
+task follow_the_year {
+  loop {
+    await sleep(1m)
+    @this_year = year_now()
+  }
+}
 
 pub fn read_book(text: Str) -> Book? {
   found = try json.try_decode<Book>(text)

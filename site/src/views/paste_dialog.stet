@@ -1,5 +1,4 @@
 // Pasting new classes, or editing one's figures, with a preview of how they were read.
-import time
 import uploads
 import widgets/dialog
 import widgets/toasts
@@ -47,7 +46,7 @@ pub view PasteDialog(first: Draft) {
   var draft = first
   var into = dialogs.nearest_pool()
   var clears_example = true
-  var this_year = time.date(Clock.now()).year
+  var this_year = desk.year_now()
 
   live offers_clearing = desk.is_example and first.edited is none
   live starts_afresh = @offers_clearing and @clears_example
@@ -133,7 +132,12 @@ pub view PasteDialog(first: Draft) {
             :refused(reason) => {
               <p class="alert danger" role="status">{reason}</p> <Instructions/>
             }
-            :ready(arrivals) => <Preview arrivals={arrivals} book={@base} into={@into}/>
+            :ready(arrivals) => <Preview
+              arrivals={arrivals}
+              book={@base}
+              into={@into}
+              this_year={@this_year}
+            />
           }
         </div>
       </div>

@@ -5,15 +5,22 @@ import ../rules/grid { grid_of }
 import ../rules/growth { Pattern }
 import ../rules/intake { Arrival, class_named, date_after, doubts_about, paths_after }
 import ../rules/outline { Id }
-import ../rules/projection { frame_around }
+import ../rules/projection { date_of, frame_around }
 import ./triangle { Triangle }
 
-pub view Preview(arrivals: [Arrival], book: Book, into: Id) {
+pub view Preview(arrivals: [Arrival], book: Book, into: Id, this_year: Int) {
   var opened = 0
   live doubts = doubts_about(arrivals, book, into)
   live paths = paths_after(arrivals, book, into)
   live date = date_after(arrivals, book)
+  live unfinished = arrivals.filter(it => date_of([it.history]) == this_year).map(it => it.name)
 
+  if not @unfinished.is_empty() {
+    verb = if @unfinished.size == 1 { "has" } else { "have" }
+    <p class="alert warning">
+      "{@unfinished.join(", ")} {verb} figures for {this_year}. {words.unfinished(this_year)}"
+    </p>
+  }
   for at, arrival in arrivals key at {
     is_open = at == min(@opened, arrivals.size - 1)
     replaced = class_named(book, arrival.name)

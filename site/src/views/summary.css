@@ -19,6 +19,7 @@
 p { margin: 0; }
 h2 { color: var(--faint); font: 500 0.95rem var(--font-sans); }
 .total { font: 600 clamp(2.2rem, 4vw, 3.4rem) / 1.15 var(--font-heading); font-variant-numeric: lining-nums; overflow-wrap: anywhere; }
+.unfinished { margin-block: 0.2rem 0.4rem; color: #ffd58a; font-size: 0.9rem; }
 .before { color: #d9d0ff; overflow-wrap: anywhere; }
 .about, .miss, .trial-note { color: var(--faint); font-size: 0.85rem; }
 .presets { display: grid; grid-template-columns: repeat(3, minmax(0, 1fr)); gap: 0.6rem; }

@@ -24,6 +24,9 @@ pub view Summary(study: Study) {
     <div class="final">
       <h2>"Estimated unpaid claims"</h2>
       <p class="total" role="status">{words.unpaid(@lines)}</p>
+      if study.method.frame.latest_payments == desk.this_year {
+        <p class="unfinished">{words.unfinished(desk.this_year)}</p>
+      }
       if desk.before_judgment is some(lines) {
         <p class="before"><b>{words.unpaid(lines)}</b>" before judgment"</p>
       }

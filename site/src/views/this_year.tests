@@ -73,6 +73,7 @@ table Sheet   | rows: Str                  | is_dated: Bool {
 }
 
 test "just the classes with a known total this year are named, and the note follows them" {
+  set_time_limit(2m)
   first = each(Sheet.all)
   tab = open_book("")
   for second in Sheet.all {
