@@ -118,3 +118,33 @@ test "the warning about a total follows the pool that's chosen for the new class
   tab.type("Put new classes in", "Motor")
   expect tab.texts(css(".arrival:has(.alert) header button")) == ["Motor › Total"]
 }
+
+const vans = "Vans\nYear,1,2,3\n2024,400,700,820\n2025,420,740\n2026,500\n"
+const taxis = "2024,200,350,400\n2025,210,380\n2026,250"
+
+test "a column of premiums is refused, though its heading gives its units" {
+  separator = each(",", "\t")
+  rows = "2024,500,200,350,400\n2025,520,210,380\n2026,550,250"
+  tab = open_book("")
+  tab.click("Paste histories")
+  for heading in ["Premium ($000)", "Premium (000s)", "Exposure '000"] {
+    text = "{vans}Taxis\nYear,{heading},1,2,3\n{rows}"
+    tab.type("Payment histories", text.replace(",", separator))
+    expect tab.texts(css("dialog .alert")).any(it => it.starts_with("Line 7: "))
+    expect tab.is_disabled("Save")
+  }
+
+  tab.type("Payment histories", "{vans}Taxis\nYear,1,2,3\n{taxis}".replace(",", separator))
+  tab.click("Save 2 classes")
+  expect final_estimate(tab) == "968"
+}
+
+test "ages are still read from 0, in months, or beside a corner that gives the units" {
+  heading = each(
+    "Year,0,1,2",
+    "Year,Dev 0,Dev 1,Dev 2",
+    "Year,12 months,24 months,36 months",
+    "Accident year ($000),1,2,3",
+  )
+  expect final_estimate(open_book("Taxis\n{heading}\n{taxis}")) == "313"
+}
