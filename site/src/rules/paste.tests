@@ -262,3 +262,48 @@ test "a name with numbers is a name, whatever parts the figures" {
   pasted = read_paste("{path.join(" > ")}\n2025{separator.mark}1", :running, 2027)
   expect pasted.map(it => it.path.join("/")) == [path.join("/")]
 }
+
+// What a column that isn't payments might be headed. # is the number that an age would have there.
+const not_ages = [
+  "Premium ($000)", "Premium (000s)", "Exposure '000", "£000", "'000s",
+  "Premium #", "# premium", "Reserve (#)", "Prämie #",
+]
+
+test "a column of something else is refused at its heading, whatever number that has" {
+  (columns, other) = (each(Columns.all.filter(it => it.months is 0 | 12)), each(not_ages))
+  (separator, place) = (each(",", "\t", ";", "|"), each(0..3))
+  headings = List.filled_by(3, at => {
+    number = columns.first + at * columns.stride
+    if at == place {
+      other.replace("#", "{number}")
+    } else {
+      "{columns.prefix}{number}{columns.suffix}"
+    }
+  })
+
+  text = "{columns.corner},{headings.join(",")}\n2019,10,20,30".replace(",", separator)
+  expect refusal(text).starts_with("1: Start it with an accident year.")
+}
+
+test "units in the corner don't make room for another column" {
+  (corner, separator) = (each("Accident year ($000)", "£000", "Paid '000s"), each(Separator.all))
+  top = "{corner},1,2\n".replace(",", separator.mark)
+  expect read(top + "2019,10,20".replace(",", separator.mark)) == [triangle(2019, [[10, 20]])]
+  expect refusal(top + "2019,999,10,20".replace(",", separator.mark))
+    == "2: It has more figures than there are headings."
+}
+
+test "ages needn't all be worded alike" {
+  heading = each(
+    "1 year,2 years",
+    "1st,2nd",
+    "Dev 1,2",
+    "12 months,24",
+    "1,2+",
+    "00,01",
+    "Jahr 1,JAHR 2",
+    "1 an,2 ans",
+    "CY 2019,2020 YTD",
+  )
+  expect read("Year,{heading}\n2019,10,20") == [triangle(2019, [[10, 20]])]
+}
