@@ -274,10 +274,17 @@ in Chromium.
 - Cells are parted by tabs, commas, semicolons, bars or spaces, the same all through a paste. Edit
   figures uses bars. Spaces can't mark a blank, so write `?` there. A blank that lines up with another
   row's figure is refused, but any other goes unseen, and the figures after it move up.
-- Columns are a year apart, and can't be dated after this year. Headings that name quarters, halves,
-  single months or weeks in English are refused. So is another column, such as Premium, though between
-  spaces its heading passes for part of "Accident year". A class under one with calendar years as its
-  headings needs headings of its own.
+- Columns are a year apart, and no figure can be dated after this year. A class under one with calendar
+  years as its headings needs headings of its own.
+- Headings count as ages if each has one number, and those go up by 1 from 0 or 1, or by 12 months from
+  3 to 12. Or they may be calendar years. `000`, as in `($000)`, is units and never an age. The corner
+  may say anything that isn't a part of a year.
+  - Any words must be the same in every heading, apart from capitals, plurals, endings as in 1st, and
+    these: age, dev, development, lag, paid, year, yr, y, CY, YTD, month, mth, mo and m.
+  - So another column is refused, such as `Premium`, `Premium ($000)` or `Premium 0`. Between spaces its
+    words pass for part of "Accident year", so it's only refused if a row has more figures than there
+    are ages. A column with no heading is read as payments.
+  - Headings that name quarters, halves, single months or weeks in English are refused.
 - Each class's estimate for a year is rounded to a hundredth. The page shows hundredths if every
   figure in the book is under 100, or if some figure has decimals and every one is under 10,000.
   Otherwise it shows whole units, so the amounts on screen may not quite add up. A triangle goes by its

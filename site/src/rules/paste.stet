@@ -1,7 +1,7 @@
 // Reads payment histories from pasted text, and writes one out for editing.
 import csv
 import unicode
-import ./heading { Heading, Layout, read_heading }
+import ./heading { Heading, Layout, is_in_thousands, read_heading }
 import ./history { Age, Cell, Cents, History, Year, max_age, max_total }
 import ./money { plain_amount, read_amount }
 
@@ -131,8 +131,8 @@ fn cells_of(line: Str, separator: csv.Separator) -> List<Text> {
     return [words.join(" ")]
   }
 
-  // The words before the first number are one cell, such as a heading's "Accident year".
-  corner = max(words.find_where(has_digit) else panic("it has a number"), 1)
+  // The words before the first number are one cell, such as a heading's "Accident year ($000)".
+  corner = max(words.find_where(it => has_digit(it) and not is_in_thousands(it)) else 1, 1)
   [words[..corner].join(" ")] + words[corner..]
 }
 
