@@ -1,0 +1,30 @@
+// What the preview says, and what's saved, when a name line gives a class's place.
+import test_tabs { BrowserTab, css }
+import ../page_helpers { base_book, final_estimate, open_book, outline_paths, pick }
+import ./judgment_helpers { enter, save }
+
+with test_tabs
+
+const figures = "2024 100 200 220\n2025 100 250\n2026 300"
+
+const base_paths: List<Text> = [
+  "Motor", "Motor › Vans", "Motor › Taxis", "Marine", "Marine › Boats",
+]
+
+fn warnings(tab: BrowserTab) -> List<Text> { tab.texts(css("dialog .alert")) }
+
+test "a class isn't overwritten from another pool without a warning" {
+  tab = open_book(base_book)
+  enter(tab, "Marine > Vans\n{figures}")
+  expect warnings(tab) == [
+    "The saved Vans is in Motor, but this one names Marine. Saving replaces its figures, and leaves it in Motor. A different name keeps both classes.",
+  ]
+  save(tab)
+  expect outline_paths(tab) == base_paths and final_estimate(tab) == "2,360"
+}
+
+test "an ordinary update has no such warning" {
+  tab = open_book(base_book)
+  enter(tab, "{each("Motor > Vans", "motor>VANS", "Vans")}\n{figures}")
+  expect tab.is_visible("replaces Vans") and warnings(tab) == []
+}
