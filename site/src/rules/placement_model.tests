@@ -3,7 +3,7 @@
 import ./book { Book }
 import ./helpers { triangle }
 import ./history { History }
-import ./intake { add_arrivals, arrivals_of, example_book }
+import ./intake { add_arrivals, arrivals_of, doubts_about, example_book }
 import ./outline { Id, Node }
 import ./paste { read_paste }
 
@@ -110,6 +110,38 @@ test "pastes agree with the plain version" (is_example: Bool, pastes: Pastes) {
     for entry in entries { _ = place(edit rows, entry, chosen) }
     expect rows_of(book) == rows and book.problem() is none
   }
+}
+
+test "there's a warning just when a class isn't going where its name line says" (
+  is_example: Bool,
+  pastes: Pastes,
+) {
+  var book = if is_example { example } else { Book() }
+  var rows = rows_of(book)
+  for (drawn, choice) in pastes {
+    entries = distinct(drawn)
+    (into, chosen) = pick_pool(book, choice)
+    arrivals = arrivals_of(read_paste(text_of(entries), :running, 2027), "")
+    doubts = doubts_about(arrivals, book, into)
+    for at, entry in entries {
+      (named, landed) = (entry.path(), place(edit rows, entry, chosen))
+      warnings = doubts[at].filter(it => it.ends_with("A different name keeps both classes."))
+      if entry.pools.is_empty() or is_alike(named, landed) {
+        expect warnings == []
+      } else {
+        expect warnings.size == 1
+        expect warnings[0].contains(
+          " is in {pool_of(landed)}, but this one names {pool_of(named)}."
+        )
+      }
+    }
+
+    _ = add_arrivals(edit book, arrivals, into)
+  }
+}
+
+fn pool_of(path: [Text]) -> Text {
+  if path.size == 1 { "Whole book" } else { path[..path.size - 1].join(" › ") }
 }
 
 test "classes that name their pools make one outline, however they're pasted" (
