@@ -26,7 +26,8 @@ It opens on an invented example. Pick Landlords, move it to Liability, and see P
      others are made.
    - A new class whose name has no pool goes in the pool under "Put new classes in", which starts as
      the selected pool, or the selected class's. If the example is cleared, it goes in Whole book.
-   - A class that's pasted again gets the new figures. It stays where it is, and makes no pools.
+   - A class that's pasted again gets the new figures. It stays where it is, and makes no pools. If its
+     name line gives other pools than those it's in, the preview warns, and names both places.
    - The preview names each class by where it will be once saved, leaving out "Whole book".
    - It warns if a class has the very same figures as another, or is a pool's total. Either can still
      be saved.

@@ -96,7 +96,9 @@ pub fn revision_of(class: Class, pasted: [Pasted], book: Book) -> Arrival {
     fail BadName { reason: "Only {class.name} goes here. For other classes, use Paste histories." }
   }
 
-  Arrival { pools: [], name: class.name, history: pasted[0].history }
+  var pools = copy pasted[0].path
+  pools.pop()
+  Arrival { pools, name: class.name, history: pasted[0].history }
 }
 
 // A file that was edited by hand may have a name twice, and then a paste could mean either class.
@@ -263,6 +265,7 @@ pub fn doubts_about(arrivals: [Arrival], book: Book, into: Id) -> List<List<Text
   var found = List<List<Text>>()
   for at, arrival in arrivals {
     var about_it = doubts(arrival.history, others)
+    if doubt_of_place(arrival, after, ids[at]) is some(doubt) { about_it.insert(0, doubt) }
 
     // If a pool and one inside it both match, the inner one says more.
     if pools.last_where(it => it.is_repeated_by(ids[at], arrival.history)) is some(pool) {
@@ -276,6 +279,21 @@ pub fn doubts_about(arrivals: [Arrival], book: Book, into: Id) -> List<List<Text
   }
 
   found
+}
+
+// A class that's replaced stays where it is. If its name line says otherwise, it may well be
+// another class of the same name.
+fn doubt_of_place(arrival: Arrival, after: Book, id: Id) -> Text? {
+  if arrival.pools.is_empty() { return none }
+  var path = after.path_to(id) else panic("every arrival is in the book")
+  name = path.pop() else panic("a path has a name")
+  (saved, named) = (place_of(path, after), place_of(arrival.pools, after))
+  if path.is_empty() == arrival.pools.is_empty() and is_same_name(saved, named) { return none }
+  "The saved {name} is in {saved}, but this one names {named}. Saving replaces its figures, and leaves it in {saved}. A different name keeps both classes."
+}
+
+fn place_of(pools: [Text], book: Book) -> Text {
+  if pools.is_empty() { book.root.name } else { pools.join(" › ") }
 }
 
 // Things about a history that are allowed, but are likelier to be a slip. `others` are the classes

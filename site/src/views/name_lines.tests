@@ -28,3 +28,18 @@ test "an ordinary update has no such warning" {
   enter(tab, "{each("Motor > Vans", "motor>VANS", "Vans")}\n{figures}")
   expect tab.is_visible("replaces Vans") and warnings(tab) == []
 }
+
+test "there's the same warning for the name field, and for a name line under Edit figures" {
+  tab = open_book(base_book)
+  if each(true, false) {
+    enter(tab, figures)
+    tab.type("Name, if the paste has none", "Marine > Vans")
+  } else {
+    pick(tab, "Vans")
+    tab.click("Change Vans")
+    tab.click("Edit figures…")
+    tab.type("Payment histories", "Marine > Vans\n{figures}")
+  }
+
+  expect tab.has_text(css("dialog .alert"), "Vans is in Motor, but this one names Marine.")
+}
