@@ -43,3 +43,32 @@ test "there's the same warning for the name field, and for a name line under Edi
 
   expect tab.has_text(css("dialog .alert"), "Vans is in Motor, but this one names Marine.")
 }
+
+test "a path that's copied from the page, or begins at the top, means the class that's there" {
+  tab = open_book(base_book)
+  pick(tab, "Whole book")
+  enter(tab, "{each("Motor › Vans", "Whole book > Motor > Vans")}\n{figures}")
+  expect tab.is_visible("replaces Vans") and warnings(tab) == []
+  save(tab)
+  expect outline_paths(tab) == base_paths and final_estimate(tab) == "2,360"
+}
+
+test "a name line doesn't make a second Whole book" {
+  tab = open_book(base_book)
+  enter(tab, "Whole book > Motor > Buses\n2026 10")
+  save(tab)
+  expect outline_paths(tab) == base_paths[..3] + ["Motor › Buses"] + base_paths[3..]
+}
+
+test "a new name can't look like a path" {
+  tab = open_book(base_book)
+  pick(tab, "Boats")
+  tab.click("Change Boats")
+  tab.click("Rename…")
+  tab.type("Name", "A › B")
+  tab.click("Rename")
+  expect tab.texts(css("dialog [role=alert]"))
+    == ["A name can't have “›”, which a paste puts between a pool and what's in it."]
+  tab.click("Cancel")
+  expect outline_paths(tab) == base_paths
+}
