@@ -78,6 +78,8 @@ table NamePiece | text: Str {
   motor         | "Motor"
   vans          | "vans"
   arrow         | ">"
+  chevron       | "›"
+  top           | "Whole book"
   space         | " "
 }
 

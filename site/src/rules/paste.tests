@@ -259,7 +259,7 @@ test "a name with numbers is a name, whatever parts the figures" {
   separator = each(Separator.all)
   path =
     each(["Zone 1", "Band 2"], ["Zone 1", "Vans 2 to 4"], ["Fleet 2020"], ["Fleet 1", "2020 Vans"])
-  pasted = read_paste("{path.join(" > ")}\n2025{separator.mark}1", :running, 2027)
+  pasted = read_paste("{path.join(each(" > ", " › "))}\n2025{separator.mark}1", :running, 2027)
   expect pasted.map(it => it.path.join("/")) == [path.join("/")]
 }
 

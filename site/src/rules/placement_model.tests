@@ -12,14 +12,43 @@ pub type PoolName = motor | property | hire | vans
 pub type ClassName = vans | homes | buses | ferries | ships
 pub type Way = List<PoolName> where it.size <= 3
 
-// A name line and its figure. `is_upper` spells the whole line in capitals.
-pub data Entry { pools: Way, name: ClassName, is_upper: Bool, paid: u8 }
+pub table Arrow | text: Str {
+  typed         | " > "
+  shown         | " › "
+  tight         | "›"
+}
+
+// A name line and its figure. `is_upper` spells the whole line in capitals, and `is_from_top`
+// begins it with Whole book.
+pub data Entry {
+  pools: Way,
+  name: ClassName,
+  arrow: Arrow,
+  is_from_top: Bool,
+  is_upper: Bool,
+  paid: u8,
+}
+
 pub type Entries = List<Entry> where 1 <= it.size <= 5
 
 fn Entry.path(self) -> List<Text> {
   names = @pools.map(pool => Text(pool.name)) + [Text(@name.name)]
   if @is_upper { names.map(name => name.upper_ascii()) } else { names }
 }
+
+fn Entry.line(self) -> Text {
+  top: List<Text> = if not @is_from_top {
+    []
+  } else if @is_upper {
+    ["WHOLE BOOK"]
+  } else {
+    ["Whole book"]
+  }
+
+  (top + @path()).join(@arrow.text)
+}
+
+fn Entry.has_place(self) -> Bool { @is_from_top or not @pools.is_empty() }
 
 // A paste that names a class twice is refused, so this keeps just the first.
 pub fn distinct(entries: [Entry]) -> List<Entry> {
@@ -32,7 +61,7 @@ pub fn distinct(entries: [Entry]) -> List<Entry> {
 }
 
 pub fn text_of(entries: [Entry]) -> Text {
-  entries.map(entry => "{entry.path().join(" > ")}\n2026 {entry.paid}").join("\n")
+  entries.map(entry => "{entry.line()}\n2026 {entry.paid}").join("\n")
 }
 
 // `path` leaves out Whole book, and only a class has a history.
@@ -75,7 +104,7 @@ pub fn place(edit rows: List<Row>, entry: Entry, chosen: List<Text>) -> List<Tex
     }
   }
 
-  var pool: List<Text> = if names.is_empty() { chosen } else { [] }
+  var pool: List<Text> = if entry.has_place() { [] } else { chosen }
   for next in names {
     found = rows.first_where(row => row.history is none and is_alike(row.path, pool + [next]))
     pool = if found is some(row) { row.path } else { insert(edit rows, pool, next, none) }
@@ -126,7 +155,7 @@ test "there's a warning just when a class isn't going where its name line says" 
     for at, entry in entries {
       (named, landed) = (entry.path(), place(edit rows, entry, chosen))
       warnings = doubts[at].filter(it => it.ends_with("A different name keeps both classes."))
-      if entry.pools.is_empty() or is_alike(named, landed) {
+      if not entry.has_place() or is_alike(named, landed) {
         expect warnings == []
       } else {
         expect warnings.size == 1
@@ -149,7 +178,7 @@ test "classes that name their pools make one outline, however they're pasted" (
   drawn: Entries,
   choices: [u8; 6],
 ) {
-  entries = distinct(drawn).filter(entry => not entry.pools.is_empty())
+  entries = distinct(drawn).filter(entry => entry.has_place())
   start = if is_example { example } else { Book() }
   var together = copy start, singly = copy start
   _ = paste_into(edit together, entries, pick_pool(start, choices[5]).0)
