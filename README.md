@@ -295,9 +295,13 @@ in Chromium.
   higher, but its year is left out if it would then have over a trillion to recover.
 - Classes need different names. A book holds 200 of them, in up to 12 levels.
 - Edit figures takes that class's figures alone, and is refused if another tab has changed the class.
-- A name line leaves out "Whole book", and its capitals and extra spaces don't matter. If two pools
-  side by side have the same name, it means the first. The paste's name field is read the same way,
-  and a new name can't have `>` in it.
+- In a name line, `›` is read as `>`, and capitals and extra spaces don't matter. A leading
+  `Whole book >` means the top, and so does the top's new name if it's been renamed, unless a pool
+  directly in it has that name. If two pools side by side have the same name, it means the first. The
+  paste's name field is read the same way, and a new name can't have `>` or `›` in it.
+- If spaces part the figures, a name line with two numbers and no pool, such as `Fleet 1 to 5`, is taken
+  for headings and refused. Put its pool first, as in `Whole book > Fleet 1 to 5`, with spaces around
+  the `>`. Or use the name field, or part the figures with tabs or commas.
 - Once the example is cleared, the book is yours and is never offered for clearing, even if you paste
   the example's own figures.
 - The example's note stays while any class that came with it still has its invented figures, even if

@@ -8,6 +8,7 @@ import ./study { TrialCount }
 part proofs/book
 
 pub const root_id: Id = 0
+pub const root_name = "Whole book"
 
 // These keep the sums within an Int, and the saved JSON shallow enough to be read back.
 pub const max_classes = 200
@@ -18,7 +19,7 @@ pub const max_levels = 12
 pub data Book is Json { root: Pool, trial_count: TrialCount = 1, is_own: Bool = false }
 
 pub fn Book.new() -> Book {
-  Book { root: Pool { id: root_id, name: "Whole book" }, is_own: true }
+  Book { root: Pool { id: root_id, name: root_name }, is_own: true }
 }
 
 pub fn Book.top(self) -> Node { :pool(@root) }

@@ -1,10 +1,10 @@
 // Bringing pasted classes into a book. Classes are told apart by name, so pasting one again, as
 // with a new year's figures, replaces it and doesn't count it twice.
 import unicode
-import ./book { Book, classes_under, has_pool, is_sound, refilled, root_id }
+import ./book { Book, classes_under, has_pool, is_sound, refilled, root_id, root_name }
 import ./history { History }
 import ./outline { Class, Id, Pool }
-import ./paste { Pasted, missing_name, path_in, read_paste }
+import ./paste { Pasted, arrows, missing_name, path_in, read_paste }
 import ./projection { date_of }
 import ./totals { pool_sums }
 
@@ -36,8 +36,8 @@ pub fn class_named(book: Book, name: Str) -> Class? {
 // Says what's wrong with a new name for a class or a pool, if anything is.
 pub fn name_problem(book: Book, id: Id, name: Str) -> Text? {
   if unicode.trim(name).is_empty() { return "Give it a name." }
-  if name.has('>') {
-    return "A name can't have “>”, which a paste puts between a pool and what's in it."
+  if arrows.first_where(it => name.contains(it)) is some(arrow) {
+    return "A name can't have “{arrow}”, which a paste puts between a pool and what's in it."
   }
 
   is_class = book.find(id)?.node is some(:class(_))
@@ -48,7 +48,7 @@ pub fn name_problem(book: Book, id: Id, name: Str) -> Text? {
   none
 }
 
-// A class that's ready to go in. `pools` is the way down to it from the top of the book.
+// A class that's ready to go in. `pools` is the way down to it as its name line gives it.
 pub data Arrival { pools: List<Text>, name: Text, history: History }
 
 pub data BadName { reason: Text }
@@ -216,12 +216,21 @@ fn add_arrival(edit book: Book, arrival: Arrival, into: Id) -> Id {
   (parent, new_pools) = if arrival.pools.is_empty() {
     (into, List<Text>())
   } else {
-    follow(book.root, arrival.pools)
+    follow(book.root, below_top(arrival.pools, book))
   }
 
   id = book.add_class(parent, arrival.name, arrival.history, new_pools: new_pools)
   proof if is_fair { after_adding(classes_under(book.root), was, arrival, id) }
   id
+}
+
+// A name line may begin with "Whole book", or with what that's been renamed to, unless a pool
+// directly in it has that name too.
+fn below_top(pools: [Text], book: Book) -> [Text] {
+  first = pools.first() else return pools
+  is_top = is_same_name(first, root_name)
+    or (is_same_name(first, book.root.name) and follow(book.root, [first]).0 == root_id)
+  if is_top { pools[1..] } else { pools }
 }
 
 // Goes down through the pools with these names. Returns the last that's there, and the names left.
@@ -287,8 +296,9 @@ fn doubt_of_place(arrival: Arrival, after: Book, id: Id) -> Text? {
   if arrival.pools.is_empty() { return none }
   var path = after.path_to(id) else panic("every arrival is in the book")
   name = path.pop() else panic("a path has a name")
-  (saved, named) = (place_of(path, after), place_of(arrival.pools, after))
-  if path.is_empty() == arrival.pools.is_empty() and is_same_name(saved, named) { return none }
+  pools = below_top(arrival.pools, after)
+  (saved, named) = (place_of(path, after), place_of(pools, after))
+  if path.is_empty() == pools.is_empty() and is_same_name(saved, named) { return none }
   "The saved {name} is in {saved}, but this one names {named}. Saving replaces its figures, and leaves it in {saved}. A different name keeps both classes."
 }
 

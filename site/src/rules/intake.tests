@@ -110,3 +110,22 @@ test "names that look the same on the page are one class" {
   paste_into(edit book, "{each(spellings)}\n2025{each("\t", " ")}2")
   expect book.top().classes().map(it => it.history) == [triangle(2025, [[2]])]
 }
+
+test "a top that's been renamed goes by either name, unless a pool in it has the new one" {
+  var book = Book()
+  book.rename(root_id, "Acme")
+  paste_into(edit book, "Acme > Motor > Vans\n2025,1\nWhole book > Motor > Taxis\n2025,2")
+  _ = book.add_pool(root_id, "Acme")
+  paste_into(edit book, "Acme > Boats\n2025,3")
+  expect outline_of(book) == ["1 Acme", "2 Motor", "3 Vans", "3 Taxis", "2 Acme", "3 Boats"]
+}
+
+test "a name with two numbers is refused between spaces, but there are ways round that" {
+  var book = Book()
+  expect paste_into(edit book, "Fleet 1 to 5\n2025 1") fails paste.Unreadable { line: 1, .. }
+  paste_into(edit book, "Whole book > Fleet 1 to 5\n2025 1")
+  paste_into(edit book, "2025 2", name: "Fleet 6 to 9")
+  paste_into(edit book, "Fleet 10 to 20\n2025,3")
+  expect outline_of(book)
+    == ["1 Whole book", "2 Fleet 1 to 5", "2 Fleet 6 to 9", "2 Fleet 10 to 20"]
+}

@@ -125,9 +125,11 @@ fn cells_of(line: Str, separator: csv.Separator) -> List<Text> {
     return csv.rows(line, separator).flatten().map(cell => Text(unicode.trim(cell)))
   }
 
-  // Spaces also part the words of a name, which is any line with a ">" or fewer than two numbers.
+  // Spaces also part the words of a name, which is any line with an arrow or fewer than two
+  // numbers.
   words = unicode.trim(line).words().list().map(word => Text(word))
-  if (words.has(">") or words.count(has_digit) < 2) and year_in(words.first() else "") is none {
+  if (words.any(word => arrows.has(word)) or words.count(has_digit) < 2)
+      and year_in(words.first() else "") is none {
     return [words.join(" ")]
   }
 
@@ -140,9 +142,12 @@ fn has_digit(word: Str) -> Bool { word.bytes.any(c => c.is_digit()) }
 
 pub const missing_name = "A name is missing beside “>”."
 
+// What goes between a pool and what's in it: as it's typed, and as the page writes it.
+pub const arrows = [">", "›"]
+
 // The names in a line such as "Motor > Vans", unless one is blank.
 pub fn path_in(line: Str) -> List<Text>? {
-  path = line.split('>').list().map(part => Text(unicode.trim(part)))
+  path = line.replace("›", ">").split('>').list().map(part => Text(unicode.trim(part)))
   if path.has("") { none } else { path }
 }
 
