@@ -298,7 +298,9 @@ in Chromium.
 - In a name line, `›` is read as `>`, and capitals and extra spaces don't matter. A leading
   `Whole book >` means the top, and so does the top's new name if it's been renamed, unless a pool
   directly in it has that name. If two pools side by side have the same name, it means the first. The
-  paste's name field is read the same way, and a new name can't have `>` or `›` in it.
+  paste's name field is read the same way, and a new name can't have `>` or `›` in it. A class
+  that was saved with `›` still opens and can be edited. Pasting its name can't replace it, which the
+  preview says.
 - If spaces part the figures, a name line with two numbers and no pool, such as `Fleet 1 to 5`, is taken
   for headings and refused. Put its pool first, as in `Whole book > Fleet 1 to 5`, with spaces around
   the `>`. Or use the name field, or part the figures with tabs or commas.

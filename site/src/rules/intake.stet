@@ -271,10 +271,16 @@ pub fn doubts_about(arrivals: [Arrival], book: Book, into: Id) -> List<List<Text
   pools = pool_sums(after)
 
   var others = staying(arrivals, book).map(it => (it.name, it.history))
+  path_names = others.map(it => it.0).filter(name => name.contains("›"))
   var found = List<List<Text>>()
   for at, arrival in arrivals {
     var about_it = doubts(arrival.history, others)
     if doubt_of_place(arrival, after, ids[at]) is some(doubt) { about_it.insert(0, doubt) }
+    if path_names.first_where(name => spells_out(name, arrival)) is some(name) {
+      about_it.push(
+        "This won't replace the class that's called “{name}”, so these claims may be counted twice. Rename or delete that one."
+      )
+    }
 
     // If a pool and one inside it both match, the inner one says more.
     if pools.last_where(it => it.is_repeated_by(ids[at], arrival.history)) is some(pool) {
@@ -288,6 +294,12 @@ pub fn doubts_about(arrivals: [Arrival], book: Book, into: Id) -> List<List<Text
   }
 
   found
+}
+
+// An older book may have a class that's named by a whole name line, such as "Motor › Vans".
+fn spells_out(name: Str, arrival: Arrival) -> Bool {
+  path_in(name) is some(path)
+    and is_same_name(path.join(">"), (arrival.pools + [arrival.name]).join(">"))
 }
 
 // A class that's replaced stays where it is. If its name line says otherwise, it may well be

@@ -1,6 +1,7 @@
 // What the preview says, and what's saved, when a name line gives a class's place.
 import test_tabs { BrowserTab, css }
-import ../page_helpers { base_book, final_estimate, open_book, outline_paths, pick }
+import ../desk
+import ../page_helpers { base_book, book_of, final_estimate, open_book, outline_paths, pick }
 import ./judgment_helpers { enter, save }
 
 with test_tabs
@@ -71,4 +72,23 @@ test "a new name can't look like a path" {
     == ["A name can't have “›”, which a paste puts between a pool and what's in it."]
   tab.click("Cancel")
   expect outline_paths(tab) == base_paths
+}
+
+test "a saved name with › in it opens and can be edited, and pasting it again gets a warning" {
+  tab = open_book("")
+  older = desk.write_book(book_of("Vans\n{figures}")).replace("Vans", "Motor › Vans")
+  tab.store(:local, "book", older)
+  tab.reload()
+  pick(tab, "Motor › Vans")
+  tab.click("Change Motor › Vans")
+  tab.click("Edit figures…")
+  tab.type("Payment histories", figures.replace("300", "200"))
+  expect warnings(tab) == []
+  save(tab)
+  expect tab.count(css("[data-entry]")) == 2 and final_estimate(tab) == "320"
+
+  enter(tab, "Motor › Vans\n{figures}")
+  expect warnings(tab) == [
+    "This won't replace the class that's called “Motor › Vans”, so these claims may be counted twice. Rename or delete that one.",
+  ]
 }
