@@ -137,3 +137,17 @@ test "a mark for next year counts once another class gets there" {
   expect figures(tab) == ["?", "670 + ?"]
   expect tab.has_text(css(".reach"), "Claims are grown to age 4,")
 }
+
+test "a year whose latest total is missing isn't said to have paid nothing" {
+  latest = each("?", "", "0")
+  tab = open_pasted("Vans\n2024 100 200 300\n2025 0 {latest}\n2026 100")
+  expect final_estimate(tab) == "200"
+  expect caveats(tab)
+    == if latest == "0" {
+      ["Vans has paid nothing yet for 2025, so chain ladder expects nothing more."]
+    } else {
+      [
+        "Vans lacks its latest totals for 2025. Older ones are grown, and the payments in between are in neither Paid nor Unpaid.",
+      ]
+    }
+}
