@@ -45,7 +45,9 @@ pub view Preview(arrivals: [Arrival], book: Book, into: Id, this_year: Int) {
           </p>
         }
       }
-      if is_open and @date is some(date) and frame_around(arrival.history.reach(date)) is some(frame) {
+      if is_open
+          and @date is some(date)
+          and frame_around(arrival.history.reach(date)) is some(frame) {
         <Triangle
           label="How {arrival.name} was read"
           rows={grid_of([arrival.history], frame, Pattern {})}
