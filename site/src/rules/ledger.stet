@@ -6,7 +6,7 @@ import ./growth { Pattern }
 import ./history { Age, History, Year }
 import ./money { plain_amount }
 import ./outline { classes_in }
-import ./projection { Frame }
+import ./projection { Frame, covers }
 import ./study { Study, is_line_for }
 
 // Most of these list the accident years that they're about.
@@ -45,6 +45,10 @@ pub fn postings_of(study: Study) -> List<Posting> {
 
   claim every posting in result { owns_up(posting.caveats, posting.line, study.method.frame) }
 
+  claim every at, class in classes_in(study.root) {
+    are_zeros_known(result[at].caveats, class.history, study.method.frame)
+  }
+
   (classes, lines) = (study.root.classes(), study.estimate(:chosen))
   List.filled_by(lines.size, at => {
     (history, line) = (classes[at].history, lines[at])
@@ -69,8 +73,24 @@ spec fn owns_up(caveats: [Caveat], line: Line, frame: Frame) -> Bool {
   }
 }
 
+// A year is only said to have paid nothing if its total at the estimate's date is known to be zero.
+spec fn are_zeros_known(caveats: [Caveat], history: History, frame: Frame) -> Bool {
+  every caveat in caveats {
+    if caveat is :nothing_paid(years) {
+      every year in years {
+        any cell, total in history.totals {
+          cell.year == year and cell.paid_in() == frame.latest_payments and total == 0
+        }
+      }
+    }
+  }
+}
+
 fn gaps_in(history: History, line: Line, frame: Frame, tail: Factor) -> List<Caveat> {
   claim owns_up(result, line, frame)
+  claim if every cell, _ in history.totals { covers(frame, cell) } {
+    are_zeros_known(result, history, frame)
+  }
 
   latest = history.latest()
   known = frame.years().filter(year => latest.has(year))
