@@ -14,7 +14,7 @@ import ./study { Study, is_line_for }
 // - `stale` years stop short of the book's latest year. What they've paid since is in neither
 //   `paid` nor the estimate.
 // - `holes` are years with a gap before their latest figure.
-// - `nothing_paid` years stand at zero, which no growth can raise.
+// - `nothing_paid` years are known to stand at zero now, which no growth can raise.
 pub type Caveat =
   | no_figures(List<Year>)
   | no_growth(List<Year>)
@@ -52,6 +52,7 @@ pub fn postings_of(study: Study) -> List<Posting> {
   (classes, lines) = (study.root.classes(), study.estimate(:chosen))
   List.filled_by(lines.size, at => {
     (history, line) = (classes[at].history, lines[at])
+    prove every cell, _ in history.totals { covers(study.method.frame, cell) }
     own = study.method.patterns[line.class]
     Posting {
       name: classes[at].name,
@@ -106,7 +107,7 @@ fn gaps_in(history: History, line: Line, frame: Frame, tail: Factor) -> List<Cav
   stale = growing.filter(year => year + latest[year].0 - 1 < frame.latest_payments)
   holes =
     known.filter(year => history.totals.count((cell, _) => cell.year == year) < latest[year].0)
-  zeros = growing.filter(year => year >= first_paid and latest[year].1 == 0)
+  zeros = growing.filter(year => year >= first_paid and latest[year].1 == 0 and not stale.has(year))
 
   prove every year in frame.first_year..=frame.last_year {
     frame.years()[year - frame.first_year] == year
@@ -131,6 +132,8 @@ fn gaps_in(history: History, line: Line, frame: Frame, tail: Factor) -> List<Cav
 
 // The borrowed steps that some year's total is grown by.
 fn loans_to(history: History, pattern: Pattern) -> List<Caveat> {
+  claim every caveat in result { caveat is :borrowed(_, _) }
+
   youngest = history.latest().values().map(((age, _)) => age).min() else return []
   var loans = Map<Text, List<Age>>()
   for age, step in pattern.steps {
