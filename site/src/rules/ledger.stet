@@ -3,7 +3,7 @@ import csv
 import ./branch { Line, lines_under, unpaid_of }
 import ./factor { Factor, plain_factor }
 import ./growth { Pattern }
-import ./history { Age, History, Year }
+import ./history { Age, Cell, History, Year, is_marked_to }
 import ./money { plain_amount }
 import ./outline { classes_in }
 import ./projection { Frame, covers }
@@ -29,6 +29,10 @@ pub data Posting { name: Text, line: Line, paid: Int, tail: Factor?, caveats: Li
 
 // How many accident years `paid` lacks some payments of.
 pub fn Posting.years_short(self) -> Int {
+  claim (result > 0) == any caveat in @caveats {
+    caveat is :no_figures(years) | :stale(years) and years.size > 0
+  }
+
   @caveats.sum(caveat => if caveat is :no_figures(years) | :stale(years) { years.size } else { 0 })
 }
 
@@ -47,12 +51,14 @@ pub fn postings_of(study: Study) -> List<Posting> {
 
   claim every at, class in classes_in(study.root) {
     are_zeros_known(result[at].caveats, class.history, study.method.frame)
+      and are_marks_named(result[at].caveats, class.history, study.method.frame)
   }
 
   (classes, lines) = (study.root.classes(), study.estimate(:chosen))
   List.filled_by(lines.size, at => {
     (history, line) = (classes[at].history, lines[at])
     prove every cell, _ in history.totals { covers(study.method.frame, cell) }
+    prove are_marks_covered(history, study.method.frame)
     own = study.method.patterns[line.class]
     Posting {
       name: classes[at].name,
@@ -87,11 +93,39 @@ spec fn are_zeros_known(caveats: [Caveat], history: History, frame: Frame) -> Bo
   }
 }
 
+// If a total is marked missing by the estimate's date, and no later one makes up for it, then its
+// year is among those that Paid is short of.
+spec fn are_marks_named(caveats: [Caveat], history: History, frame: Frame) -> Bool {
+  every cell: Cell {
+    if is_marked_to(history, cell)
+        and cell.paid_in() <= frame.latest_payments
+        and is_past_known(history, cell) {
+      any caveat in caveats {
+        caveat is :no_figures(years) | :stale(years) and years.has(cell.year)
+      }
+    }
+  }
+}
+
+spec fn is_past_known(history: History, cell: Cell) -> Bool {
+  every known, _ in history.totals { known.year != cell.year or known.age < cell.age }
+}
+
+spec fn are_marks_covered(history: History, frame: Frame) -> Bool {
+  every cell: Cell {
+    if is_marked_to(history, cell) and cell.paid_in() <= frame.latest_payments {
+      covers(frame, cell)
+    }
+  }
+}
+
 fn gaps_in(history: History, line: Line, frame: Frame, tail: Factor) -> List<Caveat> {
   claim owns_up(result, line, frame)
   claim if every cell, _ in history.totals { covers(frame, cell) } {
     are_zeros_known(result, history, frame)
   }
+
+  claim if are_marks_covered(history, frame) { are_marks_named(result, history, frame) }
 
   latest = history.latest()
   known = frame.years().filter(year => latest.has(year))
@@ -118,6 +152,29 @@ fn gaps_in(history: History, line: Line, frame: Frame, tail: Factor) -> List<Cav
       or absent.has(year)
       or unmeasured.has(year)
       or into_tail.has(year)
+  }
+
+  prove every year in zeros {
+    (age, total) = latest[year]
+    total == 0 and history.at(Cell { year, age }) == 0 and year + age > frame.latest_payments
+  }
+
+  prove every cell: Cell {
+    if is_past_known(history, cell) and latest.get(cell.year) is some((age, total)) {
+      history.at(Cell { year: cell.year, age }) == total and age < cell.age
+    }
+  }
+
+  prove every cell: Cell {
+    if covers(frame, cell) and latest.get(cell.year) is some((age, _)) and age < cell.age {
+      known.has(cell.year) and growing.has(cell.year) and stale.has(cell.year)
+    }
+  }
+
+  prove every cell: Cell {
+    if covers(frame, cell) and is_past_known(history, cell) {
+      absent.has(cell.year) or stale.has(cell.year)
+    }
   }
 
   var caveats = List<Caveat>()

@@ -84,6 +84,7 @@ pub spec fn covers(frame: Frame, cell: Cell) -> Bool {
 pub fn Frame.years(self) -> List<Year> {
   claim result.size == max(@last_year - @first_year + 1, 0)
   claim every at, year in result { year == @first_year + at }
+  claim every year: Year { result.has(year) == (@first_year <= year <= @last_year) }
 
   var years = List<Year>()
   for year in @first_year..=@last_year { years.push(year) }
