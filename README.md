@@ -149,7 +149,7 @@ A real class that happens to equal such a sum gets the warning too.
 The rules are in site/src/rules, which has no vars or views. Their lemmas are in its proofs/ folder.
 
 **Where the proofs start.** They're about the figures as the page has read them. Reading a paste is only
-tested, and REVIEWS.md has four ways in which it goes wrong, so check the preview.
+tested, and still goes wrong in three ways (REVIEWS.md, bugs 3, 4 and 7), so check the preview.
 
 **A parent's history is the exact sum of its children's.**
 
@@ -172,7 +172,8 @@ tested, and REVIEWS.md has four ways in which it goes wrong, so check the previe
   twice still opens, but a paste or an edit of that name is refused until one is renamed.
 - Only tested: where moved, ungrouped and pasted classes land, which names count as the same, and
   the other edits. Claims that are pasted under two names, or again as a pool's total, count twice if
-  they're saved. The preview's warnings about those are only tested too.
+  they're saved. The preview's warnings about those are only tested too, as is the one about a class
+  that's in other pools than its name line gives.
 
 **A trial never uses the payments that it hides.**
 
@@ -199,8 +200,15 @@ tested, and REVIEWS.md has four ways in which it goes wrong, so check the previe
 - Proved: a step is measured on just the ratios whose two totals are known, less those left out by hand
   or picked by a switch. A pool uses only the years in which all its classes have both totals. If those
   can't measure the step, it uses every ratio that its classes have, and failing that it borrows.
-- Proved: every accident year from the first with a known total to the date of the estimate has a place
-  in it, even one that no class has. Each year's last known total is grown by those steps.
+- Proved: the estimate's date is that of the latest known total. The book's first accident year and
+  oldest age take in every known total and every mark up to that date, and reach no further. So with no
+  marks, they go by the known totals alone.
+- Proved: every accident year from that first one to the date of the estimate has a place in it, even
+  one that no class has. Each year's last known total is grown by those steps.
+- Proved: if a total is marked by that date, and its accident year has no later one that's known, a
+  caveat names the year and the class's Paid is counted as short, whichever other classes there are. A
+  caveat only says that a year has paid nothing if its total at that date is known to be zero.
+- Proved: growth, a trial's scores and Paid come from known totals alone, so never from a mark.
 - Proved: a year gets no estimate just when it has no figures, needs a step that's neither measured nor
   chosen, has paid an unknown part of its tail or would pass a trillion. Each such year is counted as
   left out and is named in a caveat. It gets no bar in the chart of what's unpaid, and no difference is
@@ -208,8 +216,9 @@ tested, and REVIEWS.md has four ways in which it goes wrong, so check the previe
 - Proved: only the growth after the year of the book's latest payments is unpaid. With no tail, an
   accident year that has reached the oldest age by then has nothing unpaid, whichever totals it lacks.
   Paid so far adds up known totals alone.
-- Only tested: that blanks are read as gaps, that an incomplete total, paid or unpaid, is written with
-  "+ ?", and the other caveats.
+- Only tested: which cells are read as gaps and marks, that marks are previewed, saved and written out
+  for editing, that an incomplete total, paid or unpaid, is written with "+ ?", the other caveats, and
+  the warning and note about this year.
 
 **Each class gets at most one tail, the same however the pools are set.**
 
@@ -261,7 +270,8 @@ triangle. Slow, plain versions are compared with the estimates and trials of gen
 gaps, judgment and switches, with series of edits, and with generated pastes. Those pastes check that
 each class lands where the preview said, that no other moves, and that classes which name their pools
 make the same outline together as one at a time. Others end with a total, and check which classes get a
-warning. Each factor or tail that's called unused is changed and removed, to see that the estimate
+warning, or have gaps and marks, and are followed from their text to the final estimate.
+Each factor or tail that's called unused is changed and removed, to see that the estimate
 stays. Page tests read back the figures, tables and charts, the example's note, when hundredths show,
 and the sums of a book of 200 classes with figures near a trillion. Others measure the outline's names
 in Chromium.
@@ -309,7 +319,7 @@ in Chromium.
 - The example's note stays while any class that came with it still has its invented figures, even if
   moved or renamed. Once you add, rename or edit a class, the note counts and names those that remain,
   and says that they're in the estimate, and "Clear the example first" is no longer offered. Changing
-  one figure takes a class off that list. A book that was cleared or begun empty has no note.
+  one figure takes a class off that list, but adding a mark doesn't. A book that was cleared or begun empty has no note.
 - A name in the outline is never cut short. Marks and figures that don't fit beside it go on the next
   line. Very long figures on a deep row may take two lines, in the same order but out of their columns.
 - An empty pool has a History tab and no other, so that its judgment can be reached.

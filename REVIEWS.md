@@ -1,5 +1,8 @@
 # Reviews
 
+Bugs 1, 2, 5 and 6 below have since been fixed. Bugs 3, 4, 7 and 8 still stand. Of the things for the
+owner to decide, an overwritten class and this year's totals now get warnings, and `›` is read as `>`.
+
 ## 2027-01-09, of commit 455a75f
 
 ### What was tried

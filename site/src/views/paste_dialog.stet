@@ -181,7 +181,7 @@ view Instructions() {
     <li>
       "A blank, a dash or a ? means that the figure is "
       <strong>"missing"</strong>
-      ". If only spaces part the figures, a blank won't do. Write 0 only if nothing was paid, as before a class began."
+      ". A blank won't do at the end of a row, or if only spaces part the figures. Write 0 only if nothing was paid, as before a class began."
     </li>
     <li>
       "Pasting a class's name again replaces its figures. It stays where it is, and makes no pools."
