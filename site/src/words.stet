@@ -50,9 +50,7 @@ pub fn hidden_years() -> Text {
   span(latest - desk.current.trial_count + 1, latest)
 }
 
-pub fn unfinished(year: Int) -> Text {
-  "{year} isn't over. It's counted as a whole year, which may make the estimate far too low."
-}
+pub const counted_whole = "It's counted as a whole year, so the estimate may be far too low."
 
 pub fn span(first: Int, last: Int) -> Text {
   if first == last { "{first}" } else { "{first}–{last}" }

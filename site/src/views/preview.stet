@@ -18,7 +18,7 @@ pub view Preview(arrivals: [Arrival], book: Book, into: Id, this_year: Int) {
   if not @unfinished.is_empty() {
     verb = if @unfinished.size == 1 { "has" } else { "have" }
     <p class="alert warning">
-      "{@unfinished.join(", ")} {verb} figures for {this_year}. {words.unfinished(this_year)}"
+      "{@unfinished.join(", ")} {verb} figures for {this_year}, which isn't over. {words.counted_whole}"
     </p>
   }
   for at, arrival in arrivals key at {

@@ -25,7 +25,7 @@ pub view Summary(study: Study) {
       <h2>"Estimated unpaid claims"</h2>
       <p class="total" role="status">{words.unpaid(@lines)}</p>
       if study.method.frame.latest_payments == desk.this_year {
-        <p class="unfinished">{words.unfinished(desk.this_year)}</p>
+        <p class="unfinished">"{desk.this_year} isn't over. {words.counted_whole}"</p>
       }
       if desk.before_judgment is some(lines) {
         <p class="before"><b>{words.unpaid(lines)}</b>" before judgment"</p>

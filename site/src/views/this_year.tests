@@ -18,8 +18,8 @@ const january = """
   2027 0 0 0 0
   """
 
-const note =
-  "2027 isn't over. It's counted as a whole year, which may make the estimate far too low."
+const risk = "It's counted as a whole year, so the estimate may be far too low."
+const note = "2027 isn't over. {risk}"
 
 fn enter_yearly(tab: BrowserTab, text: Str) {
   enter(tab, text)
@@ -41,7 +41,7 @@ test "a ledger that ends last year has no warning or note" {
 test "January's zeros get a warning, and then a note beside the estimate" {
   tab = open_book("")
   enter_yearly(tab, january)
-  expect warnings(tab) == ["Vans has figures for 2027. {note}"]
+  expect warnings(tab) == ["Vans has figures for 2027, which isn't over. {risk}"]
   save(tab)
   expect final_estimate(tab) == "42" and notes(tab) == [Text(note)]
   tab.reload()
@@ -87,7 +87,7 @@ test "just the classes with a known total this year are named, and the note foll
     }
 
     expect warnings(tab).filter(it => it.contains("2027"))
-      == [named].filter_map(it => "{try it} figures for 2027. {note}")
+      == [named].filter_map(it => "{try it} figures for 2027, which isn't over. {risk}")
     save(tab)
     expect notes(tab).size == if named is none { 0 } else { 1 }
   }
