@@ -27,7 +27,8 @@ It opens on an invented example. Pick Landlords, move it to Liability, and see P
    - A new class whose name has no pool goes in the pool under "Put new classes in", which starts as
      the selected pool, or the selected class's. If the example is cleared, it goes in Whole book.
    - A class that's pasted again gets the new figures. It stays where it is, and makes no pools. If its
-     name line gives other pools than those it's in, the preview warns, and names both places.
+     name line gives other pools than those it's in, the preview warns, and names both places. That
+     warning also shows under Edit figures.
    - The preview names each class by where it will be once saved, leaving out "Whole book".
    - It warns if a class has the very same figures as another, or is a pool's total. Either can still
      be saved.
@@ -63,7 +64,8 @@ It opens on an invented example. Pick Landlords, move it to Liability, and see P
   year. No mark moves the estimate's date. They last through a reload, a file and Edit figures.
 - **The accident years that count** are all from the first that has a figure or a mark to the year of
   the book's latest payments. A class that had no claims in one of them, as in run-off, needs zeros
-  there, or its total reads "+ ?".
+  there, or its total reads "+ ?". The caveat "has no figures for" asks for them. It also covers a year
+  whose totals are all marked missing, and zeros are wrong there.
 - **Unpaid** is what's still to be paid after the year of the book's latest payments. If an accident
   year's latest total is missing, its older total is grown twice, with the same growth: to the oldest
   age, and to the end of that latest year, but not past the oldest age. Each is rounded to a hundredth,
@@ -293,8 +295,8 @@ in Chromium.
   - Any words must be the same in every heading, apart from capitals, plurals, endings as in 1st, and
     these: age, dev, development, lag, paid, year, yr, y, CY, YTD, month, mth, mo and m.
   - So another column is refused, such as `Premium`, `Premium ($000)` or `Premium 0`. Between spaces its
-    words pass for part of "Accident year", so it's only refused if a row has more figures than there
-    are ages. A column with no heading is read as payments.
+    words pass for part of "Accident year", with or without units, so it's only refused if a row has
+    more figures than there are ages. A column with no heading is read as payments.
   - Headings that name quarters, halves, single months or weeks in English are refused.
 - Each class's estimate for a year is rounded to a hundredth. The page shows hundredths if every
   figure in the book is under 100, or if some figure has decimals and every one is under 10,000.
