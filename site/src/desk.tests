@@ -1,5 +1,5 @@
 import test_tabs { BrowserTab, css, open_tab }
-import ./page_helpers { book_of, final_estimate, open_book, outline_names, pick }
+import ./page_helpers { book_of, enter, final_estimate, open_book, outline_names, pick }
 
 with test_tabs
 
@@ -12,8 +12,7 @@ fn save_unheard(tab: BrowserTab) -> Text {
 
 test "clearing the example doesn't clear what another tab has just saved over it" {
   tab = open_tab("/")
-  tab.click("Paste histories")
-  tab.paste("Payment histories", "Pets\n2025 1 2")
+  enter(tab, "Pets\n2025 1 2")
   theirs = save_unheard(tab)
   tab.click("Save 1 class")
   expect tab.stored(:local, "book") == theirs

@@ -1,5 +1,5 @@
 import test_tabs { css }
-import ./page_helpers { book_of, final_estimate, open_book, pick }
+import ./page_helpers { book_of, final_estimate, open_book, pick, verdict }
 import ./rules/money { plain_amount }
 
 with test_tabs
@@ -23,7 +23,7 @@ test "a book in millions keeps its hundredths, though one class is in the hundre
   tab = open_book(book_in_millions)
   expect final_estimate(tab) == "951.22"
   pick(tab, "Motor")
-  expect tab.texts(css(".verdict p")) == [
+  expect verdict(tab) == [
     "The trial suggests pooling. Predicting 2026, it missed by 0.00 as one pool, and by 0.10 when split.",
   ]
 }

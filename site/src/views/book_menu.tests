@@ -1,22 +1,14 @@
 import test_tabs { BrowserTab, css, open_tab }
-import ../page_helpers { final_estimate, open_book, outline_names, outline_paths }
+import ../page_helpers {
+  final_estimate, open_book, open_elsewhere, open_file, outline_names, outline_paths,
+}
 
 with test_tabs
-
-fn choose_file(tab: BrowserTab, text: Str) {
-  tab.add_file("book.json", "application/json", text.bytes)
-  tab.click("Book")
-  tab.type(css("input[type=file]"), "book.json")
-}
 
 test "a book that's saved to a file opens elsewhere, with its choices" {
   tab = open_book()
   tab.click(css(".preset-pooled"))
-  tab.click("Book")
-  tab.click("Save to a file")
-  other = open_tab("/", browser: "another")
-  expect other.is_visible("Example")
-  choose_file(other, tab.downloads()[0].text())
+  other = open_elsewhere(tab)
   expect final_estimate(other) == "2,414" and not other.is_visible("Example")
 }
 
@@ -33,7 +25,7 @@ test "a book that an earlier version saved opens as it is" {
 
 test "some other file changes nothing" {
   tab = open_book()
-  choose_file(tab, each("2025,1,2", `{"name": "something else"}`))
+  open_file(tab, each("2025,1,2", `{"name": "something else"}`))
   expect tab.has_text(css(".toast"), "That isn't a book") and final_estimate(tab) == "2,170"
 }
 
@@ -60,9 +52,9 @@ test "a file with an id twice, or a figure that's too large, is refused" {
   (sound, damaged) =
     each((`"id":2`, `"id":1`), (`"id":0`, `"id":9`), ("25000", "100000000000001"), ("25000", "-1"))
   tab = open_book()
-  choose_file(tab, older_book.replace(sound, damaged))
+  open_file(tab, older_book.replace(sound, damaged))
   expect tab.has_text(css(".toast"), "That isn't a book") and final_estimate(tab) == "2,170"
-  choose_file(tab, older_book)
+  open_file(tab, older_book)
   tab.click("Replace")
   expect final_estimate(tab) == "300"
 }
@@ -80,7 +72,7 @@ test "every way of replacing the analyst's book asks first, and can be declined"
   tab = open_book()
   before = tab.stored(:local, "book")
   if way == "a file" {
-    choose_file(tab, older_book)
+    open_file(tab, older_book)
   } else {
     tab.click("Book")
     tab.click(way)

@@ -1,14 +1,10 @@
 import test_tabs { BrowserTab, css, open_tab }
 import ../desk
-import ../page_helpers { final_estimate, open_book, outline_names, pick }
+import ../page_helpers { change, open_book, outline_names, saved_book, warnings }
 import ../rules/book { Book }
 import ../rules/helpers { triangle }
 
 with test_tabs
-
-fn saved_book(tab: BrowserTab) -> Book {
-  desk.read_book(tab.stored(:local, "book") else "") else panic("a book was saved")
-}
 
 fn try_saving(tab: BrowserTab, text: Str) {
   tab.type("Payment histories", text)
@@ -27,14 +23,12 @@ test "a class that another tab renames while it's being edited isn't counted twi
   tab = open_book()
   start_editing(tab, 4)
   other = open_tab("/")
-  pick(other, "Boats")
-  other.click("Change Boats")
-  other.click("Rename…")
+  change(other, "Boats", "Rename…")
   other.type("Name", "Ships")
   other.click("Rename")
   try_saving(tab, "2024 50 300 450\n2025 50 300\n2026 200")
   expect outline_names(tab) == ["Whole book", "Motor", "Vans", "Taxis", "Ships"]
-  expect tab.texts(css("dialog .alert"))
+  expect warnings(tab)
     == ["Another tab has changed Boats. Copy any figures that you need, and start again."]
 }
 
@@ -45,7 +39,7 @@ test "of two classes with one name, editing the second doesn't overwrite the fir
   start_editing(tab, 4)
   try_saving(tab, "2026 200")
   expect saved_book(tab) == before
-  expect tab.texts(css("dialog .alert"))
+  expect warnings(tab)
     == ["The book has more than one class called Vans. Rename one of them first."]
 }
 

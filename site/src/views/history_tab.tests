@@ -1,5 +1,5 @@
 import test_tabs { BrowserTab, css }
-import ../page_helpers { final_estimate, open_book, pick }
+import ../page_helpers { final_estimate, open_book, pick, show_history }
 
 with test_tabs
 
@@ -7,8 +7,7 @@ fn rows(tab: BrowserTab) -> List<Text> { tab.texts(css(".triangle tbody tr, .gro
 
 test "a pool's triangle is the sum of its classes', projected by its growth" {
   tab = open_book()
-  pick(tab, "Motor")
-  tab.click("History")
+  show_history(tab, "Motor")
   expect rows(tab)
     == ["2024 200 500 580", "2025 200 500 580", "2026 600 1,500 1,740", "Growth ×2.500 ×1.160"]
   expect tab.texts(css("td.held-back")) == ["580", "500", "600"]

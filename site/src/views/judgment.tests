@@ -1,10 +1,10 @@
 // Making, keeping and taking back left-out ratios, chosen factors and tails.
 import test_tabs { BrowserTab, css, open_tab, role }
-import ../page_helpers { base_book, final_estimate, open_book, outline_names, pick }
-import ./judgment_helpers {
-  before_judgment, choose, enter, fill, give_tail, growth_of, listed, marked, misses, presets,
-  ratio, save, show_history,
+import ../page_helpers {
+  base_book, caveats, change, enter, final_estimate, growth_of, misses, open_book, open_elsewhere,
+  outline_names, pick, presets, save, show_history, warnings,
 }
+import ./judgment_helpers { before_judgment, choose, fill, give_tail, listed, marked, ratio }
 
 with test_tabs
 
@@ -53,7 +53,7 @@ test "a ratio is left out of a class and its pools, until one of its totals chan
   expect marked(tab) == ["Taxis"]
 
   enter(tab, "Taxis\n2024 100 320 360\n2025 100 250\n2026 500")
-  expect tab.texts(css("dialog .alert")) == [
+  expect warnings(tab) == [
     "You left out 2024's ratio from 100 to 300 at step 2. It will be put back, since its totals aren't the same.",
   ]
   save(tab)
@@ -193,9 +193,7 @@ test "in a field, Escape drops what's typed, a paste is a number, and the keys f
 test "a factor can be taken back once its step has gone, or its pool is empty" {
   tab = open_book("Marine > Boats\n2024 1 2 3\nVans\n2025 100 200\n2026 100")
   choose(tab, "Marine", 3, "1.5")
-  pick(tab, "Boats")
-  tab.click("Change Boats")
-  tab.click("Delete class")
+  change(tab, "Boats", "Delete class")
   expect tab.value("Step 3 of Marine") == "1.5" and tab.is_visible("Step 2 of Marine")
   expect not tab.is_visible(css(".triangle .missing"))
   expect tab.is_visible("It's past the oldest age, so it's unused.")
@@ -240,7 +238,7 @@ test "years that are into their tail are left out, and a tail for another age ge
   tab = open_book("Boats\n2023 100 200\n2024 100 200\n2025 100 200\n2026 100")
   give_tail(tab, "Boats", "1.1")
   expect final_estimate(tab) == "140 + ?" and before_judgment(tab) == ["100"]
-  expect tab.texts(css(".caveats .of-class")) == [
+  expect caveats(tab) == [
     "Boats can't be estimated for 2023–2024, so that's left out. Those claims are past the oldest age, and have paid an unknown part of their tail.",
   ]
   expect tab.texts(css(".triangle tbody td:last-child")) == ["?", "?", "220", "220"]
@@ -266,16 +264,7 @@ test "tails are in the CSV, however the pools are set, after a reload and from a
   tab.reload()
   expect csv_rows(tab) == wanted
 
-  tab.click("Book")
-  tab.click("Save to a file")
-  other = open_tab("/", browser: "another")
-  other.add_file(
-    "book.json",
-    "application/json",
-    (tab.downloads().last() else panic("it's saved")).body,
-  )
-  other.click("Book")
-  other.type(css("input[type=file]"), "book.json")
+  other = open_elsewhere(tab)
   expect csv_rows(other) == wanted
   other.click(css(".preset-pooled"))
   expect final_estimate(other) == "2,607" and before_judgment(other) == ["2,414"]
@@ -284,18 +273,14 @@ test "tails are in the CSV, however the pools are set, after a reload and from a
 
 test "ungrouping hands a tail down, and a class that's moved takes its new pool's" {
   tab = open_with_tails()
-  pick(tab, "Motor")
-  tab.click("Change Motor")
-  tab.click("Ungroup, keeping its classes")
+  change(tab, "Motor", "Ungroup, keeping its classes")
   expect tail_of(tab, "Vans") == "Its tail is 1.05, its own."
   expect tail_of(tab, "Taxis") == "Its tail is 1, its own, which means none."
   expect csv_rows(tab).map(row => "{row.split_text(",")[3]}") == ["369.50", "970", "1130"]
   expect csv_rows(tab).map(row => "{row.split_text(",")[10]}") == ["320", "970", "950"]
 
   tab.click("Undo")
-  pick(tab, "Vans")
-  tab.click("Change Vans")
-  tab.click("Move to")
+  change(tab, "Vans", "Move to")
   tab.click(role(:menuitem, "Marine"))
   expect tail_of(tab, "Vans") == "Its tail is 1.1, from Whole book."
   expect listed(tab) == [

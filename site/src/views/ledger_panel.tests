@@ -1,5 +1,5 @@
 import test_tabs { BrowserTab, css }
-import ../page_helpers { base_book, final_estimate, open_book, pick }
+import ../page_helpers { base_book, caveats, final_estimate, open_book, presets, show_history }
 
 with test_tabs
 
@@ -18,7 +18,7 @@ test "the final estimate lists each class once, with its group" {
 
 test "each kind of gap is owned up to" {
   tab = open_book("Vans\n2023 ? 10 20 30\n2024 ? 10\n2025 ? 0\n2026 5\nTaxis\n2025 ? 8")
-  expect tab.texts(css(".caveats .of-class")) == [
+  expect caveats(tab) == [
     "Vans can't be estimated for 2026, for lack of usable growth, so that's left out.",
     "Vans lacks its latest totals for 2024. Older ones are grown, and the payments in between are in neither Paid nor Unpaid.",
     "Vans has gaps in 2023–2025. Growth is measured without them.",
@@ -59,22 +59,21 @@ test "what's been paid isn't shown as whole if some of it is missing" {
 test "what was paid in a year whose total is missing isn't called unpaid" {
   tab = open_book(base_book.replace("2025 50 300", "2025 50 ?"))
   expect final_estimate(tab) == "2,170"
-  expect tab.texts(css(".preset .amount")) == ["2,240", "2,170", "2,374"]
+  expect presets(tab) == ["2,240", "2,170", "2,374"]
   expect rows(tab)[2] == "Boats Its own growth 600 + ? 950"
-  expect tab.texts(css(".caveats .of-class")) == [
+  expect caveats(tab) == [
     "Boats lacks its latest totals for 2025. Older ones are grown, and the payments in between are in neither Paid nor Unpaid.",
   ]
   tab.click("Download CSV")
   expect tab.downloads()[0].text().lines()[3] == "Boats,Its own growth,600,950,0,0,150,800,1,,950"
-  pick(tab, "Boats")
-  tab.click("History")
+  show_history(tab, "Boats")
   expect tab.texts(css(".triangle tbody tr"))[1] == "2025 50 ? 450"
 }
 
 test "a year that has reached the oldest age has nothing unpaid, though its total is missing" {
   tab = open_book(base_book.replace("2024 100 200 220", "2024 100 200 ?"))
   expect final_estimate(tab) == "2,250"
-  expect tab.texts(css(".preset .amount")) == ["2,310", "2,250", "2,604"]
+  expect presets(tab) == ["2,310", "2,250", "2,604"]
   tab.click("Download CSV")
   expect tab.downloads()[0].text().lines()[1] == "Vans,Motor,650,450,0,0,50,400,1,,450"
 }

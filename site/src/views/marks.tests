@@ -1,7 +1,10 @@
 // Totals that a paste marks as missing.
 import test_tabs { BrowserTab, css, open_tab }
-import ../page_helpers { base_book, final_estimate, open_book, pick }
-import ./judgment_helpers { choose, enter, save, show_history }
+import ../page_helpers {
+  base_book, caveats, change, enter, enter_yearly, final_estimate, open_book, open_elsewhere,
+  open_pasted, previewed_rows, save, show_history,
+}
+import ./judgment_helpers { choose }
 
 with test_tabs
 
@@ -17,37 +20,15 @@ const ledger = """
   2026 0 0 100
   """
 
-fn open_pasted(text: Str) -> BrowserTab {
-  tab = open_book("")
-  enter(tab, text)
-  save(tab)
-  tab
-}
-
-fn enter_yearly(tab: BrowserTab, text: Str) {
-  enter(tab, text)
-  tab.type("What the figures are", "They're each year's payments")
-}
-
 // The estimate, and what the first class has paid.
 fn figures(tab: BrowserTab) -> List<Text> {
   [final_estimate(tab), tab.texts(css(".postings tbody tr:has(span) > :nth-child(3)"))[0]]
 }
 
-fn caveats(tab: BrowserTab) -> List<Text> { tab.texts(css(".caveats .of-class")) }
-
-fn previewed(tab: BrowserTab) -> List<Text> { tab.texts(css("dialog tbody tr")) }
-
-fn change(tab: BrowserTab, name: Str, item: Str) {
-  pick(tab, name)
-  tab.click("Change {name}")
-  tab.click(item)
-}
-
 test "accident years from before a ledger began don't vanish" {
   tab = open_book("")
   enter_yearly(tab, ledger)
-  expect previewed(tab)
+  expect previewed_rows(tab)
     == ["2022 ? ? ? ? ?", "2023 ? ? ? ?", "2024 100 200 230", "2025 100 200", "2026 100"]
   save(tab)
   expect figures(tab) == ["?", "530 + ?"]
@@ -91,12 +72,7 @@ test "a mark lasts through a reload, a file and Edit figures" {
   save(tab)
   expect figures(tab) == ["?", "650 + ?"] and tab.is_disabled("Undo")
 
-  tab.click("Book")
-  tab.click("Save to a file")
-  other = open_tab("/", browser: "another")
-  other.add_file("book.json", "application/json", tab.downloads()[0].text().bytes)
-  other.click("Book")
-  other.type(css("input[type=file]"), "book.json")
+  other = open_elsewhere(tab)
   expect figures(other) == ["?", "650 + ?"]
 }
 
@@ -111,7 +87,7 @@ test "a mark still counts once the other classes have gone" {
 test "marks that are dated after the latest payments change nothing" {
   tab = open_book("")
   enter(tab, "Vans\n2024 100 200 220\n2025 100 250 ?\n2026 200 - -\n2027 ? ? ?")
-  expect previewed(tab) == ["2024 100 200 220", "2025 100 250", "2026 200"]
+  expect previewed_rows(tab) == ["2024 100 200 220", "2025 100 250", "2026 200"]
   expect tab.count(css("dialog .alert")) == 0
   save(tab)
   expect figures(tab) == ["320", "670"] and caveats(tab) == []
@@ -122,11 +98,11 @@ test "the preview shows marks up to the date that the book will have once they'r
   behind = "Vans\n2024 100 200 ?\n2025 100 ? ?\n2026 ?"
   tab = open_book(base_book)
   enter(tab, behind)
-  expect previewed(tab) == ["2024 100 200 ?", "2025 100 ?", "2026 ?"]
+  expect previewed_rows(tab) == ["2024 100 200 ?", "2025 100 ?", "2026 ?"]
 
   // These replace the only other classes that reached 2026.
   tab.type("Payment histories", "{behind}\nTaxis\n2025 1\nBoats\n2025 2")
-  expect previewed(tab) == ["2024 100 200", "2025 100"]
+  expect previewed_rows(tab) == ["2024 100 200", "2025 100"]
 }
 
 test "a mark for next year counts once another class gets there" {

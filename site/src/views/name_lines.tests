@@ -1,8 +1,9 @@
 // What the preview says, and what's saved, when a name line gives a class's place.
 import test_tabs { BrowserTab, css }
 import ../desk
-import ../page_helpers { base_book, book_of, final_estimate, open_book, outline_paths, pick }
-import ./judgment_helpers { enter, save }
+import ../page_helpers {
+  base_book, book_of, change, enter, final_estimate, open_book, outline_paths, pick, save, warnings,
+}
 
 with test_tabs
 
@@ -11,8 +12,6 @@ const figures = "2024 100 200 220\n2025 100 250\n2026 300"
 const base_paths: List<Text> = [
   "Motor", "Motor › Vans", "Motor › Taxis", "Marine", "Marine › Boats",
 ]
-
-fn warnings(tab: BrowserTab) -> List<Text> { tab.texts(css("dialog .alert")) }
 
 test "a class isn't overwritten from another pool without a warning" {
   tab = open_book(base_book)
@@ -36,9 +35,7 @@ test "there's the same warning for the name field, and for a name line under Edi
     enter(tab, figures)
     tab.type("Name, if the paste has none", "Marine > Vans")
   } else {
-    pick(tab, "Vans")
-    tab.click("Change Vans")
-    tab.click("Edit figures…")
+    change(tab, "Vans", "Edit figures…")
     tab.type("Payment histories", "Marine > Vans\n{figures}")
   }
 
@@ -63,9 +60,7 @@ test "a name line doesn't make a second Whole book" {
 
 test "a new name can't look like a path" {
   tab = open_book(base_book)
-  pick(tab, "Boats")
-  tab.click("Change Boats")
-  tab.click("Rename…")
+  change(tab, "Boats", "Rename…")
   tab.type("Name", "A › B")
   tab.click("Rename")
   expect tab.texts(css("dialog [role=alert]"))
@@ -79,9 +74,7 @@ test "a saved name with › in it opens and can be edited, and pasting it again 
   older = desk.write_book(book_of("Vans\n{figures}")).replace("Vans", "Motor › Vans")
   tab.store(:local, "book", older)
   tab.reload()
-  pick(tab, "Motor › Vans")
-  tab.click("Change Motor › Vans")
-  tab.click("Edit figures…")
+  change(tab, "Motor › Vans", "Edit figures…")
   tab.type("Payment histories", figures.replace("300", "200"))
   expect warnings(tab) == []
   save(tab)

@@ -1,16 +1,12 @@
 import test_tabs { BoundingBox, BrowserTab, css, role }
-import ../page_helpers { final_estimate, open_book, outline_names, outline_paths, pick }
+import ../page_helpers {
+  change, final_estimate, open_book, outline_names, outline_paths, pick, previewed_rows,
+}
 import ./judgment_helpers { give_tail }
 
 with test_tabs
 
 fn row(name: Str) -> Text { css("[data-entry] .name", text: name) }
-
-fn change(tab: BrowserTab, name: Str, item: Str) {
-  pick(tab, name)
-  tab.click("Change {name}")
-  tab.click(item)
-}
 
 test "a class that's dragged into a pool is added to its history" {
   tab = open_book()
@@ -81,7 +77,7 @@ test "a figure that's deleted while editing is missing, and the rest keep their 
   tab = open_book()
   change(tab, "Boats", "Edit figures…")
   tab.type("Payment histories", tab.value("Payment histories").replace("300", ""))
-  expect tab.texts(css("dialog tbody tr")) == ["2024 50 ? 450", "2025 50 ?", "2026 100"]
+  expect previewed_rows(tab) == ["2024 50 ? 450", "2025 50 ?", "2026 100"]
 }
 
 const homes = "2024 10000000 20000000\n2025 10000000 20000000\n2026 10000000"

@@ -1,12 +1,9 @@
 import test_tabs { BrowserTab, css, open_tab, role }
-import ../page_helpers { base_book, final_estimate, open_book, outline_names, pick, small_book }
+import ../page_helpers {
+  base_book, enter, final_estimate, open_book, outline_names, previewed_rows, small_book, warnings,
+}
 
 with test_tabs
-
-fn enter(tab: BrowserTab, text: Str) {
-  tab.click("Paste histories")
-  tab.paste("Payment histories", text)
-}
 
 test "a first paste takes the place of the example, and Undo brings that back" {
   tab = open_tab("/")
@@ -37,7 +34,7 @@ test "yearly payments are previewed as totals, and go in the pool that's picked"
   expect tab.is_visible("Give the class a name.") and tab.is_disabled("Save")
   tab.type("Name, if the paste has none", "Buses")
   tab.type("What the figures are", "They're each year's payments")
-  expect tab.texts(css("dialog tbody tr")) == ["2024 10 ? ?", "2025 10 30", "2026 30"]
+  expect previewed_rows(tab) == ["2024 10 ? ?", "2025 10 30", "2026 30"]
   tab.type("Put new classes in", "Motor")
   tab.click("Save 1 class")
   expect outline_names(tab) == ["Whole book", "Motor", "Vans", "Taxis", "Buses", "Boats"]
@@ -73,7 +70,7 @@ test "pasting on the page opens the dialog, and a file can be read into it" {
   expect tab.value("Payment histories") == "Buses\n2025\t1\t2"
   tab.add_file("ships.csv", "text/csv", "Ships\n2025,3,4".bytes)
   tab.type(css("dialog input[type=file]"), "ships.csv")
-  expect tab.texts(css("dialog tbody tr")) == ["2025 3 4", "2026 ?"]
+  expect previewed_rows(tab) == ["2025 3 4", "2026 ?"]
 }
 
 test "a long path is previewed whole on a phone" {
@@ -130,7 +127,7 @@ test "a column of premiums is refused, though its heading gives its units" {
   for heading in ["Premium ($000)", "Premium (000s)", "Exposure '000"] {
     text = "{vans}Taxis\nYear,{heading},1,2,3\n{rows}"
     tab.type("Payment histories", text.replace(",", separator))
-    expect tab.texts(css("dialog .alert")).any(it => it.starts_with("Line 7: "))
+    expect warnings(tab).any(it => it.starts_with("Line 7: "))
     expect tab.is_disabled("Save")
   }
 

@@ -1,7 +1,9 @@
 // Where pasted classes land in the outline.
 import test_tabs { BrowserTab, css, open_tab }
 import ../desk
-import ../page_helpers { final_estimate, open_book, outline_paths, pick }
+import ../page_helpers {
+  change, enter, final_estimate, open_book, outline_paths, pick, previewed_paths, save, saved_book,
+}
 import ../rules/placement_model { Entries, Row, distinct, pick_pool, place, rows_of, text_of }
 
 with test_tabs
@@ -10,15 +12,6 @@ const vans = "Motor > Vans\n2024 100 200 220\n2025 100 250\n2026 200\n"
 const taxis = "Motor > Taxis\n2024 100 300 360\n2025 100 250\n2026 400\n"
 const boats = "Marine > Boats\n2024 50 300 450\n2025 50 300\n2026 100\n"
 const example_text: Str = embed "../rules/example.tsv"
-
-fn enter(tab: BrowserTab, text: Str) {
-  tab.click("Paste histories")
-  tab.paste("Payment histories", text)
-}
-
-fn save(tab: BrowserTab) { tab.click(css("dialog button.primary")) }
-
-fn previewed(tab: BrowserTab) -> List<Text> { tab.texts(css(".arrival header button")) }
 
 fn row(tab: BrowserTab, name: Str) -> List<Text> { tab.texts(css("[data-entry]", showing: name)) }
 
@@ -59,9 +52,9 @@ test "the pool that's chosen takes only the classes that name none" {
   tab = open_one_at_a_time()
   enter(tab, "Buses\n2026 10\nMarine > Ferries\n2026 20")
   expect tab.is_visible("Only for names that have no pool.")
-  expect previewed(tab) == ["Marine › Buses", "Marine › Ferries"]
+  expect previewed_paths(tab) == ["Marine › Buses", "Marine › Ferries"]
   tab.type("Put new classes in", "Motor")
-  expect previewed(tab) == ["Motor › Buses", "Marine › Ferries"]
+  expect previewed_paths(tab) == ["Motor › Buses", "Marine › Ferries"]
   save(tab)
   expect outline_paths(tab) == [
     "Motor", "Motor › Vans", "Motor › Taxis", "Motor › Buses",
@@ -73,7 +66,7 @@ test "a class that's pasted again is previewed where it stays, and makes no pool
   tab = open_one_at_a_time()
   before = outline_paths(tab)
   enter(tab, "Hire > Vans\n2024 100 200 220\n2025 100 250\n2026 300")
-  expect previewed(tab) == ["Motor › Vans"]
+  expect previewed_paths(tab) == ["Motor › Vans"]
   expect tab.texts(css(".arrival .badge")) == ["replaces Vans"]
   save(tab)
   expect outline_paths(tab) == before and final_estimate(tab) == "2,360"
@@ -129,9 +122,7 @@ test "what the analyst pasted is never offered for clearing, however like the ex
 
 test "what's left of the example is still offered for clearing" {
   tab = open_tab("/")
-  pick(tab, "Yachts")
-  tab.click("Change Yachts")
-  tab.click("Delete class")
+  change(tab, "Yachts", "Delete class")
   tab.reload()
   tab.click("Paste histories")
   expect tab.is_checked("Clear the example first")
@@ -150,16 +141,10 @@ test "a class goes in Whole book if another tab has ungrouped the pool that was 
   pick(tab, "Motor")
   enter(tab, "Marine > Ferries\n2026 20\nBuses\n2026 10")
   other = open_tab("/")
-  pick(other, "Motor")
-  other.click("Change Motor")
-  other.click("Ungroup, keeping its classes")
-  expect previewed(tab) == ["Marine › Ferries", "Buses"]
+  change(other, "Motor", "Ungroup, keeping its classes")
+  expect previewed_paths(tab) == ["Marine › Ferries", "Buses"]
   save(tab)
   expect outline_paths(tab) == ["Vans", "Taxis", "Boats", "Marine", "Marine › Ferries", "Buses"]
-}
-
-fn saved_rows(tab: BrowserTab) -> List<Row> {
-  rows_of(desk.read_book(tab.stored(:local, "book") else "") else panic("a book was saved"))
 }
 
 type ExampleRow = Int where 0 <= it < 18
@@ -188,7 +173,7 @@ test "any paste is previewed and saved where the plain version puts it" (
     }
   }
 
-  expect previewed(tab) == entries.map(entry => place(edit rows, entry, chosen).join(" › "))
+  expect previewed_paths(tab) == entries.map(entry => place(edit rows, entry, chosen).join(" › "))
   save(tab)
-  expect saved_rows(tab) == rows
+  expect rows_of(saved_book(tab)) == rows
 }

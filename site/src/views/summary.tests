@@ -1,5 +1,5 @@
 import test_tabs { css, open_tab }
-import ../page_helpers { final_estimate, open_book }
+import ../page_helpers { final_estimate, misses, open_book }
 
 with test_tabs
 
@@ -43,7 +43,7 @@ test "Undo doesn't erase another tab's work" {
 test "more years can be hidden" {
   tab = open_tab("/")
   tab.type(css(".trial-note select"), "each of the last 3 years")
-  expect tab.texts(css(".preset .miss")) == [
+  expect misses(tab) == [
     "Trial missed by 6,604 (14%)",
     "Trial missed by 6,292 (13%)",
     "Trial missed by 25,618 (54%)",

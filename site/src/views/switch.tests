@@ -1,10 +1,10 @@
 // The switch that leaves out each step's highest and lowest ratio.
 import test_tabs { BrowserTab, css, open_tab }
-import ../page_helpers { final_estimate, pick }
-import ./judgment_helpers {
-  before_judgment, choose, enter, give_tail, growth_of, listed, marked, misses, presets, ratio,
-  save, show_history,
+import ../page_helpers {
+  change, enter, final_estimate, growth_of, misses, open_elsewhere, pick, presets, save,
+  show_history,
 }
+import ./judgment_helpers { before_judgment, choose, give_tail, listed, marked, ratio }
 
 with test_tabs
 
@@ -58,13 +58,7 @@ test "a switch's picks are marked and left out, after a reload and from a file t
   tab.reload()
   expect_vans_switched_on(tab)
 
-  tab.click("Book")
-  tab.click("Save to a file")
-  other = open_tab("/", browser: "another")
-  file = tab.downloads().last() else panic("it's saved")
-  other.add_file("book.json", "application/json", file.body)
-  other.click("Book")
-  other.type(css("input[type=file]"), "book.json")
+  other = open_elsewhere(tab)
   expect_vans_switched_on(other)
 }
 
@@ -195,9 +189,7 @@ test "a switch stays with its class through an ungrouping, and leaves its other 
   tab = open_switched_on("Motor > {vans}", "Vans")
   choose(tab, "Vans", 2, "3")
   give_tail(tab, "Vans", "1")
-  pick(tab, "Motor")
-  tab.click("Change Motor")
-  tab.click("Ungroup, keeping its classes")
+  change(tab, "Motor", "Ungroup, keeping its classes")
   others: List<Text> = ["Vans has a chosen factor of 3 for step 2.", "Vans has a tail of 1."]
   expect listed(tab)[0] == "Vans {piece}" and listed(tab)[1..] == others
   show_history(tab, "Vans")

@@ -2,8 +2,7 @@
 import clock { FakeClock }
 import test_tabs { BrowserTab, css, wait }
 import time
-import ../page_helpers { final_estimate, open_book }
-import ./judgment_helpers { enter, save }
+import ../page_helpers { enter_yearly, final_estimate, open_book, save, warnings }
 
 with test_tabs
 
@@ -20,13 +19,6 @@ const january = """
 
 const risk = "It's counted as a whole year, so the estimate may be far too low."
 const note = "2027 isn't over. {risk}"
-
-fn enter_yearly(tab: BrowserTab, text: Str) {
-  enter(tab, text)
-  tab.type("What the figures are", "They're each year's payments")
-}
-
-fn warnings(tab: BrowserTab) -> List<Text> { tab.texts(css("dialog .alert")) }
 
 fn notes(tab: BrowserTab) -> List<Text> { tab.texts(css(".summary .unfinished")) }
 

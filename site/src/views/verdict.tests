@@ -1,9 +1,7 @@
 import test_tabs { BrowserTab, css, open_tab }
-import ../page_helpers { base_book, final_estimate, open_book, pick }
+import ../page_helpers { base_book, final_estimate, open_book, pick, verdict }
 
 with test_tabs
-
-fn verdict(tab: BrowserTab) -> List<Text> { tab.texts(css(".verdict p")) }
 
 test "a pool's verdict gives both misses, and names the classes that fit badly" {
   tab = open_book()

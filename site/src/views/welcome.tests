@@ -1,6 +1,6 @@
 import test_tabs { BrowserTab, css, open_tab }
 import ../desk
-import ../page_helpers { pick }
+import ../page_helpers { change, enter }
 import ../rules/book { Book, root_id }
 import ../rules/helpers { triangle }
 import ../rules/intake { class_named }
@@ -10,16 +10,9 @@ with test_tabs
 
 fn note(tab: BrowserTab) -> Text { tab.texts(css(".example-note > :last-child")).join("") }
 
-fn change(tab: BrowserTab, name: Str, item: Str) {
-  pick(tab, name)
-  tab.click("Change {name}")
-  tab.click(item)
-}
-
 test "the note counts and names the classes that still have invented figures" {
   tab = open_tab("/")
-  tab.click("Paste histories")
-  tab.paste("Payment histories", "Motor > Buses\n2026 10")
+  enter(tab, "Motor > Buses\n2026 10")
   tab.click("Clear the example first")
   tab.click("Save 1 class")
   expect note(tab)
