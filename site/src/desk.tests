@@ -1,5 +1,6 @@
 import test_tabs { BrowserTab, css, open_tab }
-import ./page_helpers { book_of, enter, final_estimate, open_book, outline_names, pick }
+import ./page_helpers { enter, final_estimate, open_book, outline_names, pick }
+import ./rules/helpers { book_of }
 
 with test_tabs
 

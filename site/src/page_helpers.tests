@@ -1,9 +1,8 @@
 // The steps and questions that the tests of the page share.
 import test_tabs { BrowserTab, css, open_blank_tab, open_tab }
 import ./desk { read_book, write_book }
-import ./rules/book { Book, root_id }
-import ./rules/intake { add_arrivals, arrivals_of }
-import ./rules/paste { read_paste }
+import ./rules/book { Book }
+import ./rules/helpers { book_of }
 
 // The book that rules/study.tests works through by hand. Its ids go from 1, in this order.
 pub const small_book = """
@@ -23,12 +22,6 @@ pub const small_book = """
 
 // The same classes, with Boats in a pool of its own.
 pub const base_book = small_book.replace("Boats", "Marine > Boats")
-
-pub fn book_of(text: Str) -> Book {
-  var book = Book()
-  _ = add_arrivals(edit book, arrivals_of(read_paste(text, :running, 2027), ""), root_id)
-  book
-}
 
 pub fn open_book(text: Str = small_book) -> BrowserTab {
   tab = open_blank_tab()

@@ -1,5 +1,6 @@
 import test_tabs { css }
-import ./page_helpers { book_of, final_estimate, open_book, pick, verdict }
+import ./page_helpers { final_estimate, open_book, pick, verdict }
+import ./rules/helpers { book_of }
 import ./rules/money { plain_amount }
 
 with test_tabs

@@ -1,8 +1,7 @@
-import ./helpers { class, pool }
-import ./study { study_of }
+import ./helpers { class, pool, studied }
 
 fn entries_of(node: Node, beside: Node) -> List<List<Entry>> {
-  study = study_of(pool(0, "Book", [node, beside]), 1) else panic("it has figures")
+  study = studied(pool(0, "Book", [node, beside]))
   triangle_of(node, study.method).map(row => row.entries.map(((_, entry)) => entry))
 }
 

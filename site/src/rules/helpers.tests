@@ -1,6 +1,11 @@
+// Building histories, outlines and books for tests.
+import ./book { Book, root_id }
 import ./history { Age, Cell, Cents, History, Year }
+import ./intake { Arrival, add_arrivals, arrivals_of }
 import ./judgment { Judgment }
 import ./outline { Choice, Class, Id, Node, Pool }
+import ./paste { Figures, read_paste }
+import ./study { Study, TrialCount, study_of }
 
 // Builds a history from rows of whole amounts, one for each year from `first_year` on.
 pub fn triangle(first_year: Int, rows: List<List<Int?>>) -> History {
@@ -35,4 +40,29 @@ pub fn judged(node: Node, judgment: Judgment) -> Node {
     :class(it) => :class(Class { ..it, judgment })
     :pool(it) => :pool(Pool { ..it, judgment })
   }
+}
+
+// What a paste brings, on a day in 2027. `name` is what's in the name field.
+pub fn arrivals_in(text: Str, figures: Figures = :running, name: Str = "") -> List<Arrival> {
+  arrivals_of(read_paste(text, figures, 2027), name)
+}
+
+pub fn paste_into(
+  edit book: Book,
+  text: Str,
+  figures: Figures = :running,
+  name: Str = "",
+  into: Id = root_id,
+) {
+  _ = add_arrivals(edit book, arrivals_in(text, figures: figures, name: name), into)
+}
+
+pub fn book_of(text: Str, figures: Figures = :running) -> Book {
+  var book = Book()
+  paste_into(edit book, text, figures: figures)
+  book
+}
+
+pub fn studied(root: Node, trials: TrialCount = 1) -> Study {
+  study_of(root, trials) else panic("it has figures")
 }

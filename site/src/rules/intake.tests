@@ -1,10 +1,5 @@
 import ./branch { miss_of, unpaid_of }
-import ./helpers { triangle, with_marks }
-import ./study { study_of }
-
-fn paste_into(edit book: Book, text: Str, name: Str = "") {
-  _ = add_arrivals(edit book, arrivals_of(read_paste(text, :running, 2027), name), root_id)
-}
+import ./helpers { arrivals_in, paste_into, studied, triangle, with_marks }
 
 fn outline_of(book: Book) -> List<Text> { book.entries().map(it => "{it.level} {it.node.name()}") }
 
@@ -30,7 +25,7 @@ test "of two pools with one name, a path means the first, though either can be c
   var book = Book()
   _ = book.add_pool(root_id, "Motor")
   second = book.add_pool(root_id, "MOTOR")
-  arrivals = arrivals_of(read_paste("MOTOR > Vans\n2025,1\nTaxis\n2025,2", :running, 2027), "")
+  arrivals = arrivals_in("MOTOR > Vans\n2025,1\nTaxis\n2025,2")
   expect paths_after(arrivals, book, second) == [["Motor", "Vans"], ["MOTOR", "Taxis"]]
 }
 
@@ -57,7 +52,7 @@ test "likely slips are pointed out" {
 
 // The expected figures were worked out separately, in Python and without rounding.
 test "the example agrees with another program, to within a few hundredths" {
-  study = study_of(example_book().top(), 1) else panic("it has figures")
+  study = studied(example_book().top())
   (plan, unpaid, miss) = each(
     (branch.Plan.separate, 40970_78, 2347_42),
     (branch.Plan.pooled, 38451_44, 9418_30),

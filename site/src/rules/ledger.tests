@@ -1,5 +1,4 @@
-import ./helpers { cell, class, pool }
-import ./study { study_of }
+import ./helpers { cell, class, pool, studied }
 
 type Place = Int where 0 <= it <= 5
 
@@ -14,8 +13,7 @@ test "erasing figures never changes what's been paid, unless that's marked" (era
     taxis.history.totals.swap_remove(cell(places[place].0, places[place].1))
   }
 
-  study = study_of(pool(0, "Book", [class(1, "Vans", 2024, rows), :class(taxis)]), 1)
-    else panic("it has figures")
+  study = studied(pool(0, "Book", [class(1, "Vans", 2024, rows), :class(taxis)]))
 
   [heading, _, row] = csv.rows(ledger_csv(postings_of(study), study.method.frame, _ => ""), ',')
     else panic("there are two classes")

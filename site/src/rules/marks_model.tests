@@ -1,12 +1,10 @@
 // Follows generated pastes from their text to the final estimate. A slow, plain version says which
 // totals are known and which are marked missing, from the cells as they were typed.
-import ./book { Book, root_id }
 import ./grid { triangle_of }
+import ./helpers { book_of, studied }
 import ./history { History }
-import ./intake { add_arrivals, arrivals_of }
 import ./ledger { postings_of }
-import ./paste { Figures, read_paste }
-import ./study { Study, study_of }
+import ./paste { Figures }
 
 type Small = Int where 0 <= it <= 9
 type Typed = amount(Small) | question | dash | blank
@@ -67,14 +65,9 @@ fn usable(sheets: [Sheet], figures: Figures) -> List<Sheet> {
   sheets.filter(sheet => sheet.totals(figures).any(it => it.amount is not none))
 }
 
-fn book_of(sheets: [Sheet], figures: Figures) -> Book {
-  text = List.filled_by(sheets.size, at => "Class {at}\n{sheets[at].text()}").join("\n")
-  var book = Book()
-  _ = add_arrivals(edit book, arrivals_of(read_paste(text, figures, 2027), ""), root_id)
-  book
+fn text_of(sheets: [Sheet]) -> Text {
+  List.filled_by(sheets.size, at => "Class {at}\n{sheets[at].text()}").join("\n")
 }
-
-fn studied(book: Book) -> Study { study_of(book.top(), 2) else panic("it has figures") }
 
 test "what's pasted as missing is shown as missing, whichever classes are beside it" (
   drawn: Sheets,
@@ -84,8 +77,8 @@ test "what's pasted as missing is shown as missing, whichever classes are beside
   pasted = sheets.flat_map(sheet => sheet.totals(figures))
   date = pasted.filter(it => it.amount is not none).map(it => it.date()).max() else return
   counted = pasted.filter(it => it.date() <= date)
-  book = book_of(sheets, figures)
-  study = studied(book)
+  book = book_of(text_of(sheets), figures: figures)
+  study = studied(book.top(), trials: 2)
 
   frame = study.method.frame
   expect frame.latest_payments == date
@@ -117,14 +110,14 @@ test "what's pasted as missing is shown as missing, whichever classes are beside
 test "marks change no growth, trial or Paid" (drawn: Sheets, figures: Figures) {
   sheets = usable(drawn, figures)
   if sheets.is_empty() { return }
-  marked = book_of(sheets, figures)
+  marked = book_of(text_of(sheets), figures: figures)
   var plain = copy marked
   for class in marked.top().classes() {
     plain.set_history(class.id, History { totals: class.history.totals, marked_to: Map() })
   }
 
   seen = [marked, plain].map(book => {
-    study = studied(book)
+    study = studied(book.top(), trials: 2)
     (study.method.patterns, postings_of(study).map(it => (it.paid, it.line.basis, it.line.guesses)))
   })
 

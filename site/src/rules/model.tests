@@ -1,13 +1,13 @@
 // Compares the rules with a slow, plain version, on generated outlines with gaps and zeros.
 import ./book { Book, root_id }
 import ./factor { Factor }
-import ./helpers { cell, triangle }
+import ./helpers { cell, studied, triangle }
 import ./history { Age }
 import ./judgment { Judgment, Tail }
 import ./outline { Choice, Class, Id }
 import ./ledger { postings_of }
 import ./pieces { Listed, pieces_of }
-import ./study { Study, TrialCount, study_of }
+import ./study { TrialCount }
 
 type Few = Int where 0 <= it <= 3
 type Row = Int where 0 <= it <= 7
@@ -178,7 +178,7 @@ test "estimates and trials agree with the plain version" (steps: Steps, trials: 
 }
 
 fn expect_agreement(book: Book, trials: TrialCount) {
-  study = study_of(book.top(), trials) else panic("it has figures")
+  study = studied(book.top(), trials: trials)
   for class in book.top().classes() {
     for basis in lineage(book, class.id) {
       line = study.method.line(class, basis)
@@ -215,7 +215,7 @@ test "a class is estimated with the highest pool that's set to be pooled" (steps
     if entry.node is :pool(pool) and pool.choice == :suggested { book.choose(pool.id, :split) }
   }
 
-  study = study_of(book.top(), 1) else panic("it has figures")
+  study = studied(book.top())
   wanted = book.top().classes().map(class => {
     highest = lineage(book, class.id)
       .last_where(id => book.find(id)?.node is some(:pool(pool)) and pool.choice == :pool)
@@ -234,10 +234,6 @@ const nested: List<Step> = [
   :add_class(2, [0, 0, 0, 7, 0, 6, 5, 3, 9, 0]),
   :add_class(2, [0, 0, 0, 0, 0, 0, 0, 0, 4, 5]),
 ]
-
-fn studied(book: Book, trials: TrialCount = 1) -> Study {
-  study_of(book.top(), trials) else panic("it has figures")
-}
 
 test "a nested book agrees with the plain version too" (steps: Steps, trials: TrialCount) {
   set_time_limit(2m)
@@ -279,7 +275,7 @@ test "switches change no history or Paid, nor which payments a trial scores" (
 ) {
   (on, off) = (with_switches(steps, paid, are_on), with_switches(steps, paid, [false; 4]))
   expect on.top().without_judgment() == off.top().without_judgment()
-  seen = [on, off].map(book => postings_of(studied(book, trials: 3)).map(it => {
+  seen = [on, off].map(book => postings_of(studied(book.top(), trials: 3)).map(it => {
     (it.paid, it.years_short(), it.line.guesses.map(guess => (guess.cell, guess.actual)))
   }))
 
@@ -294,7 +290,7 @@ test "factors, tails and hidden ratios change no trial" (steps: Steps, trials: T
     plainer.set_judgment(entry.node.id(), Judgment { left_out: earlier })
   }
 
-  (judged, plain) = (studied(book, trials: trials), studied(plainer, trials: trials))
+  (judged, plain) = (studied(book.top(), trials: trials), studied(plainer.top(), trials: trials))
   for class in book.top().classes() {
     for basis in lineage(book, class.id) {
       expect judged.method.line(class, basis).guesses == plain.method.line(class, basis).guesses
@@ -310,8 +306,8 @@ test "judgment changes no history, and nothing that's been paid" (steps: Steps) 
   )
   expect book.top().without_judgment() == raw.top()
   expect book.top().is_judged() == (book != raw)
-  expect postings_of(studied(book)).map(it => (it.paid, it.years_short()))
-    == postings_of(studied(raw)).map(it => (it.paid, it.years_short()))
+  expect postings_of(studied(book.top())).map(it => (it.paid, it.years_short()))
+    == postings_of(studied(raw.top())).map(it => (it.paid, it.years_short()))
 }
 
 // The final estimate, if a factor or a tail were `instead`.
@@ -325,12 +321,12 @@ fn unpaid_with(book: Book, listed: Listed, instead: Factor?) -> List<List<Int?>>
 
   var changed = copy book
   changed.set_judgment(listed.row, judgment)
-  studied(changed).estimate(:chosen).map(line => line.unpaid)
+  studied(changed.top()).estimate(:chosen).map(line => line.unpaid)
 }
 
 test "every piece is listed, and one that's unused could be changed to no effect" (steps: Steps) {
   book = book_after(nested + steps)
-  pieces = pieces_of(studied(book))
+  pieces = pieces_of(studied(book.top()))
   for entry in book.entries() {
     judgment = entry.node.judgment()
     expect pieces.count(it => it.row == entry.node.id())
@@ -339,7 +335,7 @@ test "every piece is listed, and one that's unused could be changed to no effect
 
   // A factor can grow an old total up to now, and add nothing because later growth comes to 1.
   // pieces.tests has the years that lack their latest totals.
-  is_up_to_date = postings_of(studied(book)).all(it => it.years_short() == 0)
+  is_up_to_date = postings_of(studied(book.top())).all(it => it.years_short() == 0)
   for listed in pieces.filter(it => it.piece is not :ratio(_)) {
     removed = unpaid_with(book, listed, none)
     does_nothing =

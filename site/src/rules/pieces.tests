@@ -1,6 +1,5 @@
-import ./helpers { class, judged, pool }
+import ./helpers { class, judged, pool, studied }
 import ./judgment { Judgment, Tail }
-import ./study { study_of }
 
 // Vans has chosen its step to `age`. Boats, estimated apart, is there to measure what Vans can't.
 fn is_unused(age: Int, vans: List<List<Int?>>, boats: List<List<Int?>>, has_tail: Bool) -> Bool {
@@ -11,7 +10,7 @@ fn is_unused(age: Int, vans: List<List<Int?>>, boats: List<List<Int?>>, has_tail
     judged(class(1, "Vans", 2024, vans), judgment),
     class(2, "Boats", 2024, boats),
   ]
-  study = study_of(pool(0, "Book", classes, choice: :split), 1) else panic("it has figures")
+  study = studied(pool(0, "Book", classes, choice: :split))
   pieces_of(study)[0].is_unused
 }
 

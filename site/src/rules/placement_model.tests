@@ -1,11 +1,10 @@
 // A slow, plain version of where pasted classes go. It knows an outline only as a list of rows,
 // and has no ids.
 import ./book { Book }
-import ./helpers { triangle }
+import ./helpers { arrivals_in, paste_into, triangle }
 import ./history { History }
-import ./intake { add_arrivals, arrivals_of, doubts_about, example_book }
+import ./intake { add_arrivals, doubts_about, example_book }
 import ./outline { Id, Node }
-import ./paste { read_paste }
 
 // Few names, so that they often meet. Most are in the example, and Vans is a pool's name too.
 pub type PoolName = motor | property | hire | vans
@@ -121,10 +120,6 @@ pub fn pick_pool(book: Book, choice: u8) -> (Id, List<Text>) {
   (ids[at], paths[at])
 }
 
-fn paste_into(edit book: Book, entries: [Entry], into: Id) -> List<Id> {
-  add_arrivals(edit book, arrivals_of(read_paste(text_of(entries), :running, 2027), ""), into)
-}
-
 const example = example_book()
 
 type Pastes = List<(Entries, u8)> where 1 <= it.size <= 3
@@ -135,7 +130,7 @@ test "pastes agree with the plain version" (is_example: Bool, pastes: Pastes) {
   for (drawn, choice) in pastes {
     entries = distinct(drawn)
     (into, chosen) = pick_pool(book, choice)
-    _ = paste_into(edit book, entries, into)
+    paste_into(edit book, text_of(entries), into: into)
     for entry in entries { _ = place(edit rows, entry, chosen) }
     expect rows_of(book) == rows and book.problem() is none
   }
@@ -150,7 +145,7 @@ test "there's a warning just when a class isn't going where its name line says" 
   for (drawn, choice) in pastes {
     entries = distinct(drawn)
     (into, chosen) = pick_pool(book, choice)
-    arrivals = arrivals_of(read_paste(text_of(entries), :running, 2027), "")
+    arrivals = arrivals_in(text_of(entries))
     doubts = doubts_about(arrivals, book, into)
     for at, entry in entries {
       (named, landed) = (entry.path(), place(edit rows, entry, chosen))
@@ -181,10 +176,10 @@ test "classes that name their pools make one outline, however they're pasted" (
   entries = distinct(drawn).filter(entry => entry.has_place())
   start = if is_example { example } else { Book() }
   var together = copy start, singly = copy start
-  _ = paste_into(edit together, entries, pick_pool(start, choices[5]).0)
+  paste_into(edit together, text_of(entries), into: pick_pool(start, choices[5]).0)
   for at, entry in entries {
     into = pick_pool(singly, choices[at]).0
-    _ = paste_into(edit singly, [entry], into)
+    paste_into(edit singly, text_of([entry]), into: into)
   }
 
   expect singly == together

@@ -1,6 +1,5 @@
-import ./helpers { cell, class, pool }
+import ./helpers { cell, class, pool, studied }
 import ./intake { class_named, example_book }
-import ./study { study_of }
 import ./trial { Guess }
 
 fn line(miss: Int) -> Line {
@@ -23,8 +22,6 @@ test fit {
   500, 700  => :neutral
   700, 1500 => :poor
 }
-
-fn studied(root: Node) -> Study { study_of(root, 1) else panic("it has figures") }
 
 test "the example's misfiled class is found, and so is where it belongs" {
   book = example_book()

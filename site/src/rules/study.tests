@@ -1,5 +1,5 @@
 import ./branch { hidden_paid, miss_of, unpaid_of }
-import ./helpers { class, pool }
+import ./helpers { class, pool, studied }
 import ./outline { Choice }
 
 // Vans doubled in their second year and Taxis tripled, and then both grew by two and a half times.
@@ -9,7 +9,7 @@ fn book(top: Choice = :suggested, motor: Choice = :suggested) -> Study {
   taxis = class(3, "Taxis", 2024, [[100, 300, 360], [100, 250], [400]])
   boats = class(4, "Boats", 2024, [[50, 300, 450], [50, 300], [100]])
   root = pool(0, "Book", [pool(1, "Motor", [vans, taxis], choice: motor), boats], choice: top)
-  study_of(root, 1) else panic("it has figures")
+  studied(root)
 }
 
 fn bases(lines: [Line]) -> List<Int> { lines.map(line => Int(line.basis)) }

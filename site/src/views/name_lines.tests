@@ -2,8 +2,9 @@
 import test_tabs { BrowserTab, css }
 import ../desk
 import ../page_helpers {
-  base_book, book_of, change, enter, final_estimate, open_book, outline_paths, pick, save, warnings,
+  base_book, change, enter, final_estimate, open_book, outline_paths, pick, save, warnings,
 }
+import ../rules/helpers { book_of }
 
 with test_tabs
 
