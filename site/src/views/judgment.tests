@@ -2,7 +2,7 @@
 import test_tabs { BrowserTab, css, open_tab, role }
 import ../page_helpers {
   base_book, caveats, change, enter, final_estimate, growth_of, misses, open_book, open_elsewhere,
-  outline_names, pick, presets, save, show_history, warnings,
+  open_pasted, outline_names, pick, presets, save, show_history, warnings,
 }
 import ./judgment_helpers { before_judgment, choose, fill, give_tail, listed, marked, ratio }
 
@@ -349,4 +349,19 @@ test "a saved book with a factor or a tail that's out of range can't be read" {
     tab.reload()
     expect tab.has_text(css("main > .alert"), "can't be read")
   }
+}
+
+test "a pool's factor replaces a step that its classes measure, and is used when it's only lent" {
+  motor = base_book.cut_text("Marine").0
+  tab = open_pasted(motor.replace("2024 100 200 220", "2024 100 200 ?"))
+  expect final_estimate(tab) == "1,300" and growth_of(tab, "Motor") == ["×2.500", "×1.200*"]
+  choose(tab, "Motor", 3, "1.1")
+  expect final_estimate(tab) == "1,100" and tab.texts(css(".is-replaced")) == ["×1.200*"]
+  tab.click("Split")
+  expect final_estimate(tab) == "1,290" and growth_of(tab, "Vans") == ["×2.250", "×1.100†"]
+  expect caveats(tab) == [
+    "Vans lacks its latest totals for 2024. Older ones are grown, and the payments in between are in neither Paid nor Unpaid.",
+    "Vans borrows its growth at age 3 from Motor.",
+  ]
+  expect listed(tab) == ["Motor has a chosen factor of 1.1 for step 3."]
 }

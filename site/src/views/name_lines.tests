@@ -2,9 +2,11 @@
 import test_tabs { BrowserTab, css }
 import ../desk
 import ../page_helpers {
-  base_book, change, enter, final_estimate, open_book, outline_paths, pick, save, warnings,
+  base_book, change, enter, final_estimate, open_book, open_pasted, outline_paths, pick,
+  previewed_paths, save, warnings,
 }
 import ../rules/helpers { book_of }
+import ./judgment_helpers { give_tail, listed }
 
 with test_tabs
 
@@ -84,5 +86,21 @@ test "a saved name with › in it opens and can be edited, and pasting it again 
   enter(tab, "Motor › Vans\n{figures}")
   expect warnings(tab) == [
     "This won't replace the class that's called “Motor › Vans”, so these claims may be counted twice. Rename or delete that one.",
+  ]
+}
+
+test "a top that's been renamed goes by its new name, and is still left out of other paths" {
+  tab = open_pasted(base_book)
+  change(tab, "Whole book", "Rename…")
+  tab.type("Name", "Acme")
+  tab.click("Rename")
+  give_tail(tab, "Acme", "1.1")
+  expect final_estimate(tab) == "2,640" and listed(tab) == ["Acme has a tail of 1.1."]
+
+  enter(tab, "Acme > Vans\n2024 100 200 220\n2025 100 250\n2026 200")
+  expect tab.texts(css(".picker option")) == ["Acme", "Motor", "Marine"]
+  expect previewed_paths(tab) == ["Motor › Vans"]
+  expect warnings(tab) == [
+    "The saved Vans is in Motor, but this one names Acme. Saving replaces its figures, and leaves it in Motor. A different name keeps both classes.",
   ]
 }

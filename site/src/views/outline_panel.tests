@@ -1,6 +1,7 @@
 import test_tabs { BoundingBox, BrowserTab, css, role }
 import ../page_helpers {
-  change, final_estimate, open_book, outline_names, outline_paths, pick, previewed_rows,
+  change, final_estimate, open_book, open_pasted, outline_names, outline_paths, pick,
+  previewed_rows,
 }
 import ./judgment_helpers { give_tail }
 
@@ -146,4 +147,22 @@ test "rows of one line and of two can be dragged, and reached by the keys" {
   tab.drag(row("Commercial and industrial property 59"), row("Pool 55"))
   pick(tab, "Commercial and industrial property 59")
   expect tab.is_visible("A class in Pool 55")
+}
+
+test "a move that would pass 12 levels is offered by its whole path, and refused" {
+  pools = List.filled_by(10, at => "P{at + 1}")
+  vans = "{pools.join(" > ")} > Vans\n2025 100 200\n2026 100"
+  tab = open_pasted("{vans}\nMarine > Boats\n2025 100 300\n2026 100")
+  (deepest, before) = ("P1 › P2 › P3 › P4 › P5 › P6 › P7 › P8 › P9 › P10", outline_paths(tab))
+  expect final_estimate(tab) == "300"
+
+  change(tab, "Marine", "Move to")
+  tab.click(role(:menuitem, deepest))
+  expect tab.is_visible("An outline can be 12 levels deep.")
+  expect outline_paths(tab) == before and final_estimate(tab) == "300"
+
+  change(tab, "Boats", "Move to")
+  tab.click(role(:menuitem, deepest))
+  expect outline_paths(tab)[10..] == ["{deepest} › Vans", "{deepest} › Boats", "Marine"]
+  expect final_estimate(tab) == "300"
 }

@@ -1,5 +1,5 @@
 import test_tabs { BrowserTab, css, open_tab }
-import ../page_helpers { base_book, final_estimate, open_book, pick, verdict }
+import ../page_helpers { base_book, final_estimate, open_book, open_pasted, pick, verdict }
 
 with test_tabs
 
@@ -75,4 +75,25 @@ test "the move that's offered is to the other pool that predicts the class best"
   expect verdict(tab)[0].starts_with("It fits badly in Property.")
   expect tab.texts(css(".home > *"))
     == ["The growth of Liability would have missed by only 10.", "Move to Liability"]
+}
+
+test "misses that are nearly the same are a close call" {
+  vans = "Vans\n2024 100 200\n2025 100 300\n2026 100"
+  tab = open_pasted("{vans}\nTaxis\n2024 100 210\n2025 105 315\n2026 100")
+  expect final_estimate(tab) == "306"
+  pick(tab, "Whole book")
+  expect verdict(tab) == [
+    "The trial suggests splitting. Predicting 2026, it missed by 195 as one pool, and by 195 when split. That's a close call.",
+  ]
+}
+
+test "a class that both kinds of growth predict badly is erratic" {
+  vans = "Vans\n2024 100 200\n2025 100 500\n2026 100"
+  tab = open_pasted("{vans}\nTaxis\n2024 100 300\n2025 100 300\n2026 100")
+  expect final_estimate(tab) == "450"
+  expect tab.texts(css("[data-entry] .title"))[1..] == ["Vans erratic", "Taxis fits badly"]
+  pick(tab, "Vans")
+  expect verdict(tab) == [
+    "It's hard to predict either way. Predicting 2026, the pool's growth missed by 250, and its own by 300.",
+  ]
 }
