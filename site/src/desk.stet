@@ -6,21 +6,20 @@ import extra/undo
 import widgets/toasts
 import ./rules/book { Book, root_id }
 import ./rules/branch { Line }
-import ./rules/intake { example_book }
+import ./rules/example { example_book }
 import ./rules/judgment { Judgment }
 import ./rules/outline { Class, Id }
 import ./rules/report { Report, reports_of }
 import ./rules/study { study_of }
 
-pub const example = example_book()
-const example_classes = example.top().classes()
+const example_classes = example_book.top().classes()
 
 var history = undo.History<Book>.new(max_steps: 100)
 
 // Undo is forgotten when another tab saves, or it would erase that tab's work.
 live saved = storage.slot(
   "book",
-  example,
+  example_book,
   from_text: read_book,
   to_text: write_book,
   on.outside_change: @history.clear(),

@@ -1,10 +1,11 @@
 // Building histories, outlines and books for tests.
 import ./book { Book, root_id }
 import ./history { Age, Cell, Cents, History, Year }
-import ./intake { Arrival, add_arrivals, arrivals_of }
+import ./intake { Arrival, arrivals_of }
 import ./judgment { Judgment }
 import ./outline { Choice, Class, Id, Node, Pool }
 import ./paste { Figures, read_paste }
+import ./placement { add_arrivals }
 import ./study { Study, TrialCount, study_of }
 
 // Builds a history from rows of whole amounts, one for each year from `first_year` on.
@@ -65,4 +66,9 @@ pub fn book_of(text: Str, figures: Figures = :running) -> Book {
 
 pub fn studied(root: Node, trials: TrialCount = 1) -> Study {
   study_of(root, trials) else panic("it has figures")
+}
+
+// Each row with its level, as in "2 Motor".
+pub fn outline_of(book: Book) -> List<Text> {
+  book.entries().map(it => "{it.level} {it.node.name()}")
 }

@@ -1,10 +1,12 @@
 // A slow, plain version of where pasted classes go. It knows an outline only as a list of rows,
 // and has no ids.
 import ./book { Book }
+import ./example { example_book }
 import ./helpers { arrivals_in, paste_into, triangle }
 import ./history { History }
-import ./intake { add_arrivals, doubts_about, example_book }
 import ./outline { Id, Node }
+import ./placement { add_arrivals }
+import ./preview { doubts_about }
 
 // Few names, so that they often meet. Most are in the example, and Vans is a pool's name too.
 pub type PoolName = motor | property | hire | vans
@@ -120,12 +122,10 @@ pub fn pick_pool(book: Book, choice: u8) -> (Id, List<Text>) {
   (ids[at], paths[at])
 }
 
-const example = example_book()
-
 type Pastes = List<(Entries, u8)> where 1 <= it.size <= 3
 
 test "pastes agree with the plain version" (is_example: Bool, pastes: Pastes) {
-  var book = if is_example { example } else { Book() }
+  var book = if is_example { example_book } else { Book() }
   var rows = rows_of(book)
   for (drawn, choice) in pastes {
     entries = distinct(drawn)
@@ -140,7 +140,7 @@ test "there's a warning just when a class isn't going where its name line says" 
   is_example: Bool,
   pastes: Pastes,
 ) {
-  var book = if is_example { example } else { Book() }
+  var book = if is_example { example_book } else { Book() }
   var rows = rows_of(book)
   for (drawn, choice) in pastes {
     entries = distinct(drawn)
@@ -174,7 +174,7 @@ test "classes that name their pools make one outline, however they're pasted" (
   choices: [u8; 6],
 ) {
   entries = distinct(drawn).filter(entry => entry.has_place())
-  start = if is_example { example } else { Book() }
+  start = if is_example { example_book } else { Book() }
   var together = copy start, singly = copy start
   paste_into(edit together, text_of(entries), into: pick_pool(start, choices[5]).0)
   for at, entry in entries {

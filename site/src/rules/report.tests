@@ -1,5 +1,6 @@
+import ./example { example_book }
 import ./helpers { cell, class, pool, studied }
-import ./intake { class_named, example_book }
+import ./names { class_named }
 import ./trial { Guess }
 
 fn line(miss: Int) -> Line {
@@ -24,7 +25,7 @@ test fit {
 }
 
 test "the example's misfiled class is found, and so is where it belongs" {
-  book = example_book()
+  book = example_book
   study = studied(book.top())
   reports = reports_of(study)
   expect reports.values().filter(it => it.verdict == :of_pool(:pool)).map(it => it.name)

@@ -2,7 +2,9 @@
 import ./book { Book, root_id }
 import ./helpers { cell }
 import ./history { Cents, History }
-import ./intake { Arrival, add_arrivals, doubts_about }
+import ./intake { Arrival }
+import ./placement { add_arrivals }
+import ./preview { doubts_about }
 
 table Home | path: Str {
   top      | ""

@@ -7,6 +7,7 @@ import widgets/menus
 import widgets/toasts
 import ../desk
 import ../rules/book { Book, root_id }
+import ../rules/example { example_book }
 
 const warning = "This browser keeps one book, and Undo can only bring yours back until the page is reloaded or closed. To keep it, cancel and use Save to a file."
 
@@ -29,7 +30,7 @@ action switch_to(next: Book, news: Text) {
   toasts.show("{news} Undo brings back what you had.")
 }
 
-pub fn load_example() { switch_to(desk.example, "This is the example.") }
+pub fn load_example() { switch_to(example_book, "This is the example.") }
 
 fn save_file() {
   Files.download(

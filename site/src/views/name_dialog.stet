@@ -2,7 +2,7 @@ import unicode
 import widgets/dialog
 import ../desk
 import ../dialogs
-import ../rules/intake { name_problem }
+import ../rules/names { name_problem }
 import ../rules/outline { Id }
 
 pub view RenameDialog(id: Id) {

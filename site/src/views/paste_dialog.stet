@@ -6,11 +6,10 @@ import ../desk
 import ../dialogs { Draft }
 import ../words
 import ../rules/book { Book, root_id }
-import ../rules/intake {
-  Arrival, BadName, add_arrivals, arrivals_of, check_unambiguous, revision_of,
-}
+import ../rules/intake { Arrival, BadName, arrivals_of, check_unambiguous, revision_of }
 import ../rules/outline { Id }
 import ../rules/paste { Figures, Pasted, Unreadable, read_paste }
+import ../rules/placement { add_arrivals }
 import ./preview { Preview }
 
 const sample = """

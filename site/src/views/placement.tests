@@ -1,9 +1,9 @@
 // Where pasted classes land in the outline.
 import test_tabs { BrowserTab, css, open_tab }
-import ../desk
 import ../page_helpers {
   change, enter, final_estimate, open_book, outline_paths, pick, previewed_paths, save, saved_book,
 }
+import ../rules/example { example_book }
 import ../rules/placement_model { Entries, Row, distinct, pick_pool, place, rows_of, text_of }
 
 with test_tabs
@@ -74,7 +74,7 @@ test "a class that's pasted again is previewed where it stays, and makes no pool
 
 test "a paste that clears the example is the same whichever of its rows was selected" {
   tab = open_tab("/")
-  pick(tab, desk.example.entries()[each(0..18)].node.name())
+  pick(tab, example_book.entries()[each(0..18)].node.name())
   enter(tab, "{vans}{taxis}{boats}")
   save(tab)
   expect_motor_and_marine(tab)
@@ -156,16 +156,16 @@ test "any paste is previewed and saved where the plain version puts it" (
   drawn: Entries,
 ) {
   tab = open_tab("/")
-  pick(tab, desk.example.entries()[selected].node.name())
+  pick(tab, example_book.entries()[selected].node.name())
   entries = distinct(drawn)
   enter(tab, text_of(entries))
 
   var rows = List<Row>(), chosen = List<Text>()
   if keeps_example {
     tab.click("Clear the example first")
-    rows = rows_of(desk.example)
+    rows = rows_of(example_book)
     if choice is some(number) {
-      chosen = pick_pool(desk.example, number).1
+      chosen = pick_pool(example_book, number).1
       tab.type("Put new classes in", chosen.first() else "Whole book")
     } else if selected > 0 {
       // The example's pools are all directly in Whole book.

@@ -3,8 +3,10 @@ import ../words
 import ../rules/book { Book }
 import ../rules/grid { grid_of }
 import ../rules/growth { Pattern }
-import ../rules/intake { Arrival, class_named, date_after, doubts_about, paths_after }
+import ../rules/intake { Arrival }
+import ../rules/names { class_named }
 import ../rules/outline { Id }
+import ../rules/preview { date_after, doubts_about, paths_after }
 import ../rules/projection { date_of, frame_around }
 import ./triangle { Triangle }
 

@@ -2,8 +2,9 @@ import test_tabs { BrowserTab, css, open_tab }
 import ../desk
 import ../page_helpers { change, enter }
 import ../rules/book { Book, root_id }
+import ../rules/example { example_book }
 import ../rules/helpers { triangle }
-import ../rules/intake { class_named }
+import ../rules/names { class_named }
 import ../rules/outline { Class }
 
 with test_tabs
@@ -37,7 +38,7 @@ test "the note counts and names the classes that still have invented figures" {
 }
 
 fn from_example(name: Str) -> Class {
-  class_named(desk.example, name) else panic("it's in the example")
+  class_named(example_book, name) else panic("it's in the example")
 }
 
 type Deed = nothing | move | rename | delete | refigure | swap_figures | add_beside | add_copy
@@ -62,8 +63,8 @@ fn apply(deed: Deed, class: Class, edit book: Book) -> Text? {
 test "whatever is done to the example, the note tells of just the invented figures that are left" {
   set_time_limit(2m)
   (vans, homes) = (from_example("Vans"), from_example("Homes"))
-  var start = copy desk.example
-  for class in desk.example.top().classes() {
+  var start = copy example_book
+  for class in example_book.top().classes() {
     if class != vans and class != homes { start.remove(class.id) }
   }
 
@@ -89,7 +90,7 @@ test "whatever is done to the example, the note tells of just the invented figur
 test "a book that was begun empty has no note, even with the example's own figures" {
   tab = open_tab("/")
   expect tab.is_visible("Example")
-  tab.store(:local, "book", desk.write_book(Book { ..desk.example, is_own: true }))
+  tab.store(:local, "book", desk.write_book(Book { ..example_book, is_own: true }))
   expect not tab.is_visible("Example")
 }
 

@@ -1,5 +1,5 @@
 // Lemmas about what one arrival does to the book's classes.
-part of intake
+part of placement
 
 spec fn is_untouched(other: Arrival, now: [Class], was: [Class]) -> Bool {
   count_named(now, other.name) == count_named(was, other.name) and every id: Id {

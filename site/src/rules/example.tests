@@ -1,0 +1,14 @@
+import ./branch { miss_of, unpaid_of }
+import ./helpers { studied }
+
+// The expected figures were worked out separately, in Python and without rounding.
+test "the example agrees with another program, to within a few hundredths" {
+  study = studied(example_book.top())
+  (plan, unpaid, miss) = each(
+    (branch.Plan.separate, 40970_78, 2347_42),
+    (branch.Plan.pooled, 38451_44, 9418_30),
+    (branch.Plan.suggested, 41059_69, 2017_12),
+  )
+  expect (unpaid_of(study.estimate(plan)).amount - unpaid).abs() <= 10
+  expect (miss_of(study.estimate(plan)) - miss).abs() <= 10
+}
