@@ -16,7 +16,7 @@ pub spec fn are_alike(a: Str, b: Str) -> Bool { key_of(a) == key_of(b) }
 pub fn key_of(name: Str) -> Text? { plain_name(name) }
 
 // Any run of spaces counts as one, since the page draws them alike.
-pub fn plain_name(name: Str) -> Text { unicode.name_key(unicode.words(name).join(" ")) }
+fn plain_name(name: Str) -> Text { unicode.name_key(unicode.words(name).join(" ")) }
 
 pub fn class_named(book: Book, name: Str) -> Class? {
   claim match result {

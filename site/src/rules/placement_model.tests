@@ -6,7 +6,7 @@ import ./helpers { arrivals_in, paste_into, triangle }
 import ./history { History }
 import ./outline { Id, Node }
 import ./placement { add_arrivals }
-import ./preview { doubts_about }
+import ./preview { outcome_of }
 
 // Few names, so that they often meet. Most are in the example, and Vans is a pool's name too.
 pub type PoolName = motor | property | hire | vans
@@ -146,17 +146,14 @@ test "there's a warning just when a class isn't going where its name line says" 
     entries = distinct(drawn)
     (into, chosen) = pick_pool(book, choice)
     arrivals = arrivals_in(text_of(entries))
-    doubts = doubts_about(arrivals, book, into)
+    landings = outcome_of(arrivals, book, into, 2027).landings
     for at, entry in entries {
       (named, landed) = (entry.path(), place(edit rows, entry, chosen))
-      warnings = doubts[at].filter(it => it.ends_with("A different name keeps both classes."))
+      warnings = landings[at].warnings.filter(it => it is :other_pools(_, _, _))
       if not entry.has_place() or is_alike(named, landed) {
         expect warnings == []
       } else {
-        expect warnings.size == 1
-        expect warnings[0].contains(
-          " is in {pool_of(landed)}, but this one names {pool_of(named)}."
-        )
+        expect warnings == [:other_pools(landed[landed.size - 1], pool_of(landed), pool_of(named))]
       }
     }
 

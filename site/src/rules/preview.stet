@@ -1,106 +1,116 @@
-// What saving a paste would do, and what in it looks like a slip.
+// What saving a paste would do, and what in it is allowed but is likelier to be a slip.
 import ./book { Book }
-import ./history { History }
+import ./history { History, Ratio }
 import ./intake { Arrival }
-import ./names { is_same_name, plain_name }
+import ./names { is_same_name }
 import ./outline { Class, Id }
 import ./paste { path_in }
 import ./placement { add_arrivals, below_top }
 import ./projection { date_of }
-import ./totals { pool_sums }
+import ./totals { PoolSum, pool_sums }
 
-// Where each class would be. This tries the paste on a copy, so that it can't differ from saving.
-pub fn paths_after(arrivals: [Arrival], book: Book, into: Id) -> List<List<Text>> {
+// - `other_pools`: the saved class `name` stays in `saved`, though its name line gives `named`.
+// - `twin_of` names a class that has the very same figures.
+// - `spelled_out` names an older class that's called by this one's whole name line.
+// - `total_of` names a pool whose other classes add up to this one.
+// - `put_back` is a ratio that was left out by hand, and no longer will be.
+pub type Warning =
+  | other_pools(name: Text, saved: Text, named: Text)
+  | drops_to_zero
+  | mostly_falls
+  | twin_of(Text)
+  | spelled_out(Text)
+  | total_of(Text)
+  | put_back(Ratio)
+
+// Where one arrival would be, and the name of the class that it would replace.
+pub data Landing { path: List<Text>, replaces: Text?, warnings: List<Warning> }
+
+// - `landings` has one for each arrival.
+// - `date` is the year of the book's latest payments, once they're saved.
+// - `unfinished` names the arrivals that have a known total in a year that isn't over.
+pub data Outcome { landings: List<Landing>, date: Int?, unfinished: List<Text> }
+
+// This tries the paste on a copy, so that it can't differ from saving.
+pub fn outcome_of(arrivals: [Arrival], book: Book, into: Id, this_year: Int) -> Outcome {
   var after = copy book
   ids = add_arrivals(edit after, arrivals, into)
-  ids.map(id => after.path_to(id) else panic("every arrival is in the book"))
-}
+  (were, are, pools) = (book.top().classes(), after.top().classes(), pool_sums(after))
 
-// The year of the book's latest payments, once the arrivals are saved.
-pub fn date_after(arrivals: [Arrival], book: Book) -> Int? {
-  date_of(staying(arrivals, book).map(it => it.history) + arrivals.map(it => it.history))
-}
-
-// The classes that no arrival replaces.
-fn staying(arrivals: [Arrival], book: Book) -> List<Class> {
-  replaced = Set.of(arrivals.map(it => plain_name(it.name)))
-  book.top().classes().filter(class => not replaced.has(plain_name(class.name)))
-}
-
-// The doubts about each arrival, as it joins those before it and the classes that stay. Whether
-// it's a pool's total goes by the book as it will be once they're all saved.
-pub fn doubts_about(arrivals: [Arrival], book: Book, into: Id) -> List<List<Text>> {
-  var after = copy book
-  ids = add_arrivals(edit after, arrivals, into)
-  pools = pool_sums(after)
-
-  var others = staying(arrivals, book).map(it => (it.name, it.history))
-  path_names = others.map(it => it.0).filter(name => name.contains("›"))
-  var found = List<List<Text>>()
+  // An arrival is compared with the classes that stay, and with the arrivals before it.
+  var others = were.filter(it => not ids.has(it.id)).map(it => (it.name, it.history))
+  names_with_arrows = others.map(it => it.0).filter(name => name.contains("›"))
+  var landings = List<Landing>()
   for at, arrival in arrivals {
-    var about_it = doubts(arrival.history, others)
-    if doubt_of_place(arrival, after, ids[at]) is some(doubt) { about_it.insert(0, doubt) }
-    if path_names.first_where(name => spells_out(name, arrival)) is some(name) {
-      about_it.push(
-        "This won't replace the class that's called “{name}”, so these claims may be counted twice. Rename or delete that one."
-      )
-    }
+    id = ids[at]
+    path = after.path_to(id) else panic("every arrival is in the book")
+    replaced: read Class? = were.first_where(it => it.id == id)
+    landed = are.first_where(it => it.id == id) else panic("every arrival is in the book")
 
-    // If a pool and one inside it both match, the inner one says more.
-    if pools.last_where(it => it.is_repeated_by(ids[at], arrival.history)) is some(pool) {
-      about_it.push(
-        "This equals the sum of {pool.name}'s other classes, so these claims may be counted twice."
-      )
-    }
+    // They're shown in this order.
+    warnings = [
+      about_place(arrival, path, after),
+      about_falls(arrival.history),
+      about_twin(arrival.history, others),
+      about_spelling(arrival, names_with_arrows),
+      about_total(landed, pools),
+    ].filter_map(it => it) + about_ratios(replaced?.left_out_ratios() else [], landed)
 
-    found.push(about_it)
+    landings.push(Landing { path, replaces: replaced?.name, warnings })
     others.push((arrival.name, arrival.history))
   }
 
-  found
-}
-
-// An older book may have a class that's named by a whole name line, such as "Motor › Vans".
-fn spells_out(name: Str, arrival: Arrival) -> Bool {
-  path_in(name) is some(path)
-    and is_same_name(path.join(">"), (arrival.pools + [arrival.name]).join(">"))
+  Outcome {
+    landings,
+    date: date_of(are.map(it => it.history)),
+    unfinished: arrivals.filter(it => date_of([it.history]) == this_year).map(it => it.name),
+  }
 }
 
 // A class that's replaced stays where it is. If its name line says otherwise, it may well be
 // another class of the same name.
-fn doubt_of_place(arrival: Arrival, after: Book, id: Id) -> Text? {
+fn about_place(arrival: Arrival, path: [Text], after: Book) -> Warning? {
   if arrival.pools.is_empty() { return none }
-  var path = after.path_to(id) else panic("every arrival is in the book")
-  name = path.pop() else panic("a path has a name")
-  pools = below_top(arrival.pools, after)
-  (saved, named) = (place_of(path, after), place_of(pools, after))
-  if path.is_empty() == pools.is_empty() and is_same_name(saved, named) { return none }
-  "The saved {name} is in {saved}, but this one names {named}. Saving replaces its figures, and leaves it in {saved}. A different name keeps both classes."
+  (name, saved_in) = (path[path.size - 1], path[..path.size - 1])
+  named_in = below_top(arrival.pools, after)
+  (saved, named) = (place_of(saved_in, after), place_of(named_in, after))
+  if saved_in.is_empty() == named_in.is_empty() and is_same_name(saved, named) { return none }
+  :other_pools(name, saved, named)
 }
 
 fn place_of(pools: [Text], book: Book) -> Text {
   if pools.is_empty() { book.root.name } else { pools.join(" › ") }
 }
 
-// Things about a history that are allowed, but are likelier to be a slip. `others` are the classes
-// that it would sit beside.
-fn doubts(history: History, others: [(Text, History)]) -> List<Text> {
-  var doubts = List<Text>()
-  changes = history.totals.filter_map((cell, _) => if cell.age > 1 {
-    history.paid_during(cell)
-  } else {
-    none
-  })
-
+fn about_falls(history: History) -> Warning? {
   if history.totals.any((cell, total) => total == 0 and (history.paid_during(cell) else 0) < 0) {
-    doubts.push("A running total drops to 0. If that figure isn't known, leave it blank.")
-  } else if changes.count(change => change < 0) * 2 > changes.size {
-    doubts.push("Most of these totals fall. Are they each year's payments, and not running totals?")
+    return :drops_to_zero
   }
 
-  if others.first_where(((_, other)) => other.totals == history.totals) is some((twin, _)) {
-    doubts.push("{twin} has the very same figures, so these claims may be counted twice.")
-  }
+  changes = history.totals.keys().filter(it => it.age > 1).filter_map(it => history.paid_during(it))
+  if changes.count(change => change < 0) * 2 > changes.size { :mostly_falls } else { none }
+}
 
-  doubts
+fn about_twin(history: History, others: [(Text, History)]) -> Warning? {
+  (name, _) = try others.first_where(((_, other)) => other.totals == history.totals)
+  :twin_of(name)
+}
+
+// An older book may have a class that's named by a whole name line, such as "Motor › Vans".
+fn about_spelling(arrival: Arrival, names: [Text]) -> Warning? {
+  line = (arrival.pools + [arrival.name]).join(">")
+  name =
+    try names.first_where(it => path_in(it) is some(path) and is_same_name(path.join(">"), line))
+  :spelled_out(name)
+}
+
+// `pools` are as they'll be once all is saved. If a pool and one inside it both match, the inner
+// one says more.
+fn about_total(class: Class, pools: [PoolSum]) -> Warning? {
+  pool = try pools.last_where(it => it.is_repeated_by(class.id, class.history))
+  :total_of(pool.name)
+}
+
+fn about_ratios(left_out: [Ratio], landed: Class) -> List<Warning> {
+  left_out.filter(it => not landed.judgment.left_out.has(it.cell)).map(it => Warning.put_back(it))
 }

@@ -4,7 +4,7 @@ import ./helpers { cell }
 import ./history { Cents, History }
 import ./intake { Arrival }
 import ./placement { add_arrivals }
-import ./preview { doubts_about }
+import ./preview { outcome_of }
 
 table Home | path: Str {
   top      | ""
@@ -74,13 +74,13 @@ test "a pasted class is called a total just when it equals some pool's other cla
   classes.push(total)
   pasted.insert(if is_total_first { 0 } else { pasted.size }, total)
 
-  for at, doubts in doubts_about(pasted.map(arrival_of), book, root_id) {
+  for at, landing in outcome_of(pasted.map(arrival_of), book, root_id, 2027).landings {
     matching = Home.all.filter(pool => equals_others(pasted[at], classes, pool))
-    warnings = doubts.filter(it => it.contains("equals the sum"))
+    warnings = landing.warnings.filter(it => it is :total_of(_))
     expect warnings.size == min(matching.size, 1)
     for warning in warnings {
       expect matching.any(
-        pool => warning.contains("of {pool.path.words().list().last() else "Whole book"}'s")
+        pool => warning == :total_of(pool.path.words().list().last() else "Whole book")
       )
     }
   }

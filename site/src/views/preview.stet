@@ -4,51 +4,40 @@ import ../rules/book { Book }
 import ../rules/grid { grid_of }
 import ../rules/growth { Pattern }
 import ../rules/intake { Arrival }
-import ../rules/names { class_named }
 import ../rules/outline { Id }
-import ../rules/preview { date_after, doubts_about, paths_after }
-import ../rules/projection { date_of, frame_around }
+import ../rules/preview { Warning, outcome_of }
+import ../rules/projection { frame_around }
 import ./triangle { Triangle }
 
 pub view Preview(arrivals: [Arrival], book: Book, into: Id, this_year: Int) {
   var opened = 0
-  live doubts = doubts_about(arrivals, book, into)
-  live paths = paths_after(arrivals, book, into)
-  live date = date_after(arrivals, book)
-  live unfinished = arrivals.filter(it => date_of([it.history]) == this_year).map(it => it.name)
+  live outcome = outcome_of(arrivals, book, into, this_year)
 
-  if not @unfinished.is_empty() {
-    verb = if @unfinished.size == 1 { "has" } else { "have" }
+  if not @outcome.unfinished.is_empty() {
+    verb = if @outcome.unfinished.size == 1 { "has" } else { "have" }
     <p class="alert warning">
-      "{@unfinished.join(", ")} {verb} figures for {this_year}, which isn't over. {words.counted_whole}"
+      "{@outcome.unfinished.join(", ")} {verb} figures for {this_year}, which isn't over. {words.counted_whole}"
     </p>
   }
   for at, arrival in arrivals key at {
     is_open = at == min(@opened, arrivals.size - 1)
-    replaced = class_named(book, arrival.name)
+    landing = @outcome.landings[at]
     <section class="arrival">
       <header>
         <button type="button" class="link" aria-expanded={is_open} on.click={@opened = at}>
-          {@paths[at].join(" › ")}
+          {landing.path.join(" › ")}
         </button>
-        if replaced is some(existing) {
-          <span class="badge warning">"replaces {existing.name}"</span>
+        if landing.replaces is some(name) {
+          <span class="badge warning">"replaces {name}"</span>
         } else {
           <span class="badge success">"new"</span>
         }
       </header>
-      for doubt in @doubts[at] {
-        <p class="alert warning">{doubt}</p>
-      }
-      for ratio in (replaced?.left_out_ratios() else []) key ratio.cell {
-        if arrival.history.ratio_at(ratio.cell) != ratio {
-          <p class="alert warning">
-            "You left out {words.ratio(ratio)}. It will be put back, since its totals aren't the same."
-          </p>
-        }
+      for place, warning in landing.warnings key place {
+        <p class="alert warning">{sentence(warning)}</p>
       }
       if is_open
-          and @date is some(date)
+          and @outcome.date is some(date)
           and frame_around(arrival.history.reach(date)) is some(frame) {
         <Triangle
           label="How {arrival.name} was read"
@@ -56,5 +45,21 @@ pub view Preview(arrivals: [Arrival], book: Book, into: Id, this_year: Int) {
         />
       }
     </section>
+  }
+}
+
+const counted_twice = "so these claims may be counted twice"
+
+fn sentence(warning: Warning) -> Text {
+  match warning {
+    :other_pools(name, saved, named) => "The saved {name} is in {saved}, but this one names {named}. Saving replaces its figures, and leaves it in {saved}. A different name keeps both classes."
+    :drops_to_zero => "A running total drops to 0. If that figure isn't known, leave it blank."
+    :mostly_falls =>
+      "Most of these totals fall. Are they each year's payments, and not running totals?"
+    :twin_of(name) => "{name} has the very same figures, {counted_twice}."
+    :spelled_out(name) => "This won't replace the class that's called “{name}”, {counted_twice}. Rename or delete that one."
+    :total_of(pool) => "This equals the sum of {pool}'s other classes, {counted_twice}."
+    :put_back(ratio) =>
+      "You left out {words.ratio(ratio)}. It will be put back, since its totals aren't the same."
   }
 }
