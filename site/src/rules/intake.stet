@@ -9,7 +9,8 @@ import ./paste { Pasted, missing_name, path_in }
 // A class that's ready to go in. `pools` is the way down to it as its name line gives it.
 pub data Arrival { pools: List<Text>, name: Text, history: History }
 
-pub data BadName { reason: Text }
+// Why a paste or an edit can't be saved, though its figures could be read.
+pub data Refused { reason: Text }
 
 // `name` is for figures that were pasted with no name above them, and is read as a name line is.
 pub fn arrivals_of(pasted: [Pasted], name: Str) -> List<Arrival> {
@@ -22,7 +23,7 @@ pub fn arrivals_of(pasted: [Pasted], name: Str) -> List<Arrival> {
     var pools = if block.path.is_empty() { typed_path(name) } else { block.path }
     found = pools.pop() else panic("a path has a name")
     if arrivals.any(other => is_same_name(other.name, found)) {
-      fail BadName { reason: "Two of these are called {found}. Give each class its own name." }
+      fail Refused { reason: "Two of these are called {found}. Give each class its own name." }
     }
 
     arrivals.push(Arrival { pools, name: found, history: block.history })
@@ -32,8 +33,8 @@ pub fn arrivals_of(pasted: [Pasted], name: Str) -> List<Arrival> {
 }
 
 fn typed_path(name: Str) -> List<Text> {
-  if unicode.trim(name).is_empty() { fail BadName { reason: "Give the class a name." } }
-  path_in(name) else fail BadName { reason: missing_name }
+  if unicode.trim(name).is_empty() { fail Refused { reason: "Give the class a name." } }
+  path_in(name) else fail Refused { reason: missing_name }
 }
 
 // The new figures for a class that's being edited. `class` is as it was when the editing began.
@@ -47,11 +48,11 @@ pub fn revision_of(class: Class, pasted: [Pasted], book: Book) -> Arrival {
   if not book.top().classes().has(class) {
     reason =
       "Another tab has changed {class.name}. Copy any figures that you need, and start again."
-    fail BadName { reason }
+    fail Refused { reason }
   }
 
   if pasted.size != 1 or not is_same_name(pasted[0].path.last() else class.name, class.name) {
-    fail BadName { reason: "Only {class.name} goes here. For other classes, use Paste histories." }
+    fail Refused { reason: "Only {class.name} goes here. For other classes, use Paste histories." }
   }
 
   var pools = copy pasted[0].path
@@ -67,7 +68,7 @@ pub fn check_unambiguous(arrivals: [Arrival], book: Book) {
   for arrival in arrivals {
     if classes.count(class => is_same_name(class.name, arrival.name)) > 1 {
       reason = "The book has more than one class called {arrival.name}. Rename one of them first."
-      fail BadName { reason }
+      fail Refused { reason }
     }
   }
 }

@@ -2,8 +2,8 @@ import ./helpers { outline_of, paste_into }
 
 test "every class needs a name of its own" {
   var book = Book()
-  expect paste_into(edit book, "2025,1") fails BadName { reason: "Give the class a name." }
-  expect paste_into(edit book, "A > Vans\n2025,1\nB > vans\n2025,2") fails BadName { .. }
+  expect paste_into(edit book, "2025,1") fails Refused { reason: "Give the class a name." }
+  expect paste_into(edit book, "A > Vans\n2025,1\nB > vans\n2025,2") fails Refused { .. }
 }
 
 test "a name that's typed with its pool means what it would on a name line" {
