@@ -5,7 +5,8 @@ import extra/data_table
 import ../desk
 import ../words
 import ../rules/branch { Line, unpaid_of }
-import ../rules/ledger { Posting, ledger_csv, postings_of }
+import ../rules/ledger { Posting, postings_of }
+import ../rules/ledger_csv { csv_of }
 import ../rules/outline { Id }
 import ../rules/study { Study }
 import ./caveats { Caveats }
@@ -15,7 +16,7 @@ pub view LedgerPanel(study: Study) {
   live postings = postings_of(study)
 
   fn download() {
-    text = ledger_csv(@postings, study.method.frame, group_of, before: desk.before_judgment)
+    text = csv_of(@postings, study.method.frame, group_of, before: desk.before_judgment)
     Files.download(Files.from_bytes("unpaid-claims.csv", "text/csv", text.bytes))
   }
 

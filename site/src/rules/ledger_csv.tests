@@ -1,4 +1,5 @@
 import ./helpers { cell, class, pool, studied }
+import ./ledger { postings_of }
 
 type Place = Int where 0 <= it <= 5
 
@@ -15,7 +16,7 @@ test "erasing figures never changes what's been paid, unless that's marked" (era
 
   study = studied(pool(0, "Book", [class(1, "Vans", 2024, rows), :class(taxis)]))
 
-  [heading, _, row] = csv.rows(ledger_csv(postings_of(study), study.method.frame, _ => ""), ',')
+  [heading, _, row] = csv.rows(csv_of(postings_of(study), study.method.frame, _ => ""), ',')
     else panic("there are two classes")
   paid = row[heading.find("Paid") else panic("it has that column")]
   is_marked = heading.find("Years missing from Paid") is some(at) and row[at] != "0"
