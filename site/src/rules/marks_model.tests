@@ -98,7 +98,7 @@ test "what's pasted as missing is shown as missing, whichever classes are beside
       paid += row.filter_map(it => it.amount).last() else 0
       if row[row.size - 1].amount is none {
         expect posting.caveats.any(
-          it => it is :no_figures(years) | :stale(years) and years.has(year)
+          it => it is :of_years(:no_figures | :stale, years) and years.has(year)
         )
       }
     }

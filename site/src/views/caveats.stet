@@ -1,7 +1,8 @@
 import ../desk
 import ../words
+import ../rules/caveat { Caveat, Concern }
 import ../rules/factor { one }
-import ../rules/ledger { Caveat, Posting }
+import ../rules/ledger { Posting }
 import ../rules/projection { Frame }
 
 pub view Caveats(postings: [Posting], frame: Frame) {
@@ -12,7 +13,7 @@ pub view Caveats(postings: [Posting], frame: Frame) {
         for at, caveat in posting.caveats key at {
           <li
             class="of-class"
-            class.leaves-out={caveat is :no_figures(_) | :no_growth(_) | :into_tail(_)}
+            class.leaves-out={caveat is :of_years(:no_figures | :no_growth | :into_tail, _)}
           >
             <strong>{posting.name}</strong>" {sentence(caveat)}"
           </li>
@@ -58,14 +59,18 @@ fn reach(postings: [Posting], frame: Frame) -> Text {
 
 fn sentence(caveat: Caveat) -> Text {
   match caveat {
-    :no_figures(years) => "has no figures for {words.runs(years)}, which the estimate leaves out. If it had no claims then, enter zeros."
-    :no_growth(years) =>
-      "can't be estimated for {words.runs(years)}, for lack of usable growth, so that's left out."
-    :into_tail(years) => "can't be estimated for {words.runs(years)}, so that's left out. Those claims are past the oldest age, and have paid an unknown part of their tail."
-    :stale(years) => "lacks its latest totals for {words.runs(years)}. Older ones are grown, and the payments in between are in neither Paid nor Unpaid."
-    :holes(years) => "has gaps in {words.runs(years)}. Growth is measured without them."
-    :nothing_paid(years) =>
-      "has paid nothing yet for {words.runs(years)}, so chain ladder expects nothing more."
+    :of_years(concern, years) => about_years(concern, words.runs(years))
     :borrowed(pool, ages) => "borrows its growth at {if ages.size == 1 { "age" } else { "ages" }} {words.runs(ages)} from {pool}."
+  }
+}
+
+fn about_years(concern: Concern, years: Str) -> Text {
+  match concern {
+    :no_figures => "has no figures for {years}, which the estimate leaves out. If it had no claims then, enter zeros."
+    :no_growth => "can't be estimated for {years}, for lack of usable growth, so that's left out."
+    :into_tail => "can't be estimated for {years}, so that's left out. Those claims are past the oldest age, and have paid an unknown part of their tail."
+    :stale => "lacks its latest totals for {years}. Older ones are grown, and the payments in between are in neither Paid nor Unpaid."
+    :holes => "has gaps in {years}. Growth is measured without them."
+    :nothing_paid => "has paid nothing yet for {years}, so chain ladder expects nothing more."
   }
 }
