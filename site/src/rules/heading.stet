@@ -22,6 +22,14 @@ pub fn read_heading(cells: [Text]) -> Heading? {
   heading_of(cells, is_under_a_year) else heading_of(cells[1..], is_under_a_year)
 }
 
+// How many of a row's words are its corner, such as "Accident year ($000)". They're those before
+// the first number.
+pub fn corner_size(words: [Text]) -> Int {
+  max(words.find_where(word => has_digit(word) and not is_in_thousands(word)) else 1, 1)
+}
+
+pub fn has_digit(word: Str) -> Bool { word.bytes.any(c => c.is_digit()) }
+
 const parts_of_year = ["half", "quarter", "qtr", "month", "mth", "week"]
 const short_parts_of_year = ["h", "hy", "q", "m", "mo", "w", "wk"]
 
@@ -72,7 +80,7 @@ fn number_in(cell: Str) -> Int? {
 }
 
 // Its digits are units, as in "($000)", and so aren't age 0.
-pub fn is_in_thousands(cell: Str) -> Bool { digits_in(cell).starts_with("000") }
+fn is_in_thousands(cell: Str) -> Bool { digits_in(cell).starts_with("000") }
 
 fn digits_in(cell: Str) -> Str { cell.trim_chars(ascii_set_where(c => not c.is_digit())) }
 

@@ -4,7 +4,8 @@ import ./book { Book, classes_under }
 import ./history { History }
 import ./names { are_alike, count_named, is_same_name }
 import ./outline { Class }
-import ./paste { Pasted, missing_name, path_in }
+import ./paste { Pasted }
+import ./path { missing_name, path_in }
 
 // A class that's ready to go in. `pools` is the way down to it as its name line gives it.
 pub data Arrival { pools: List<Text>, name: Text, history: History }

@@ -1,4 +1,5 @@
 import ./helpers { outline_of, paste_into }
+import ./rows { Unreadable }
 
 test "every class needs a name of its own" {
   var book = Book()
@@ -15,7 +16,7 @@ test "a name that's typed with its pool means what it would on a name line" {
 
 test "a name with two numbers is refused between spaces, but there are ways round that" {
   var book = Book()
-  expect paste_into(edit book, "Fleet 1 to 5\n2025 1") fails paste.Unreadable { line: 1, .. }
+  expect paste_into(edit book, "Fleet 1 to 5\n2025 1") fails Unreadable { line: 1, .. }
   paste_into(edit book, "Whole book > Fleet 1 to 5\n2025 1")
   paste_into(edit book, "2025 2", name: "Fleet 6 to 9")
   paste_into(edit book, "Fleet 10 to 20\n2025,3")

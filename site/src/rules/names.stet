@@ -2,7 +2,7 @@
 import unicode
 import ./book { Book, classes_under }
 import ./outline { Class, Id }
-import ./paste { arrows }
+import ./path { arrows }
 
 pub fn is_same_name(a: Str, b: Str) -> Bool {
   claim result == are_alike(a, b)

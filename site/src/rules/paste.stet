@@ -1,9 +1,9 @@
 // Reads payment histories from pasted text, and writes one out for editing.
-import csv
-import unicode
-import ./heading { Heading, Layout, is_in_thousands, read_heading }
+import ./heading { Heading, Layout, read_heading }
 import ./history { Age, Cell, Cents, History, Year, max_age, max_total }
 import ./money { plain_amount, read_amount }
+import ./path { missing_name, path_in }
+import ./rows { Row, Unreadable, YearRow, is_gap, rows_of, separator_of }
 
 // Whether each figure is all that had been paid by then, or what was paid in that year alone.
 pub type Figures = running | yearly
@@ -11,25 +11,16 @@ pub type Figures = running | yearly
 // `path` is from a line such as "Motor > Vans" above the figures, and is empty if there was none.
 pub data Pasted { path: List<Text>, history: History }
 
-pub data Unreadable { line: Int, reason: Text }
-
-// If spaces part the cells, `spans` says where each one is on its line.
-data Row { line: Int, cells: List<Text>, spans: List<Span> }
-
-// The characters from `start` up to `end`.
-data Span { start: Int, end: Int }
-
-// A name, a heading and the rows under them. Only the rows are required.
+// A name, a heading and the rows under them. Only the rows are required, and each has the number
+// of its line.
 data Block {
   line: Int,
   path: List<Text> = [],
   heading: Heading? = none,
-  rows: List<(Year, Row)> = [],
+  rows: List<(Int, YearRow)> = [],
 }
 
 data Format { figures: Figures, has_decimal_comma: Bool, this_year: Int }
-
-const gaps = ["", "-", "–", "—", "?", "na", "n/a", "#n/a", "nan", "null"]
 
 pub fn read_paste(text: Str, figures: Figures, this_year: Int) -> List<Pasted> {
   separator = separator_of(text)
@@ -38,132 +29,18 @@ pub fn read_paste(text: Str, figures: Figures, this_year: Int) -> List<Pasted> {
     .map(block => Pasted { path: block.path, history: history_of(block, format) })
 }
 
-// Goes by what follows the first accident year, since amounts and names may have commas in them.
-fn separator_of(text: Str) -> csv.Separator {
-  if text.lines().any(line => line.trim().has('\t')) { return '\t' }
-  for line in text.lines() {
-    bare = unicode.trim(line).replace("\"", "")
-    if year_in(bare.first_bytes(4)) is none { continue }
-    match bare[4..].trim().get(0) else continue {
-      ',' => return ','
-      ';' => return ';'
-      '|' => return '|'
-      '0'..='9' | '-' | '?' | '$' => return ' '
-      else => continue
-    }
-  }
-
-  ' '
-}
-
-fn year_in(cell: Str) -> Year? { Year.of(try cell.parse_digits(10)) }
-
-fn rows_of(text: Str, separator: csv.Separator) -> List<Row> {
-  var rows = List<Row>()
-  for index, line in text.lines() {
-    var cells = cells_of(line, separator) catch error {
-      fail Unreadable {
-        line: index + 1,
-        reason: "It can't be split into cells, as {error.kind.message()}.",
-      }
-    }
-
-    while cells.last() is some("") { cells.pop() }
-    if cells.is_empty() { continue }
-    if is_whole_row(cells[0]) {
-      reason = "Its figures aren't parted as the other rows' are, by {name_of(separator)}."
-      fail Unreadable { line: index + 1, reason }
-    }
-
-    rows.push(Row {
-      line: index + 1,
-      cells,
-      spans: if separator == ' ' { spans_in(line) } else { [] },
-    })
-  }
-
-  rows
-}
-
-// A year and its figures, which some other separator has kept in one cell.
-fn is_whole_row(cell: Str) -> Bool {
-  spaced = cell.replace("\u{a0}", " ")
-  parts = spaced.split_in(ascii_set(" \t,;|"))
-  parts.size > 1 and year_in(parts[0]) is not none and parts[1..].all(is_like_figure)
-}
-
-// This takes in a mistyped figure, but not the "H1" of a name such as "2019 H1".
-fn is_like_figure(part: Str) -> Bool {
-  lower = part.lower_ascii()
-  gaps.has(lower) or (has_digit(lower) and lower[0] is not 'a'..='z')
-}
-
-table name_of(separator: csv.Separator) -> Str {
-  '\t' => "tabs"
-  ','  => "commas"
-  ';'  => "semicolons"
-  '|'  => "bars"
-  else => "spaces"
-}
-
-fn spans_in(line: Str) -> List<Span> {
-  var spans = List<Span>()
-  for at, character in line.char_list() {
-    if character.is_space() { continue }
-    if edit spans.last() is some(span) and span.end == at {
-      span.end += 1
-    } else {
-      spans.push(Span { start: at, end: at + 1 })
-    }
-  }
-
-  spans
-}
-
-fn cells_of(line: Str, separator: csv.Separator) -> List<Text> {
-  if separator != ' ' {
-    return csv.rows(line, separator).flatten().map(cell => Text(unicode.trim(cell)))
-  }
-
-  // Spaces also part the words of a name, which is any line with an arrow or fewer than two
-  // numbers.
-  words = unicode.trim(line).words().list().map(word => Text(word))
-  if (words.any(word => arrows.has(word)) or words.count(has_digit) < 2)
-      and year_in(words.first() else "") is none {
-    return [words.join(" ")]
-  }
-
-  // The words before the first number are one cell, such as a heading's "Accident year ($000)".
-  corner = max(words.find_where(it => has_digit(it) and not is_in_thousands(it)) else 1, 1)
-  [words[..corner].join(" ")] + words[corner..]
-}
-
-fn has_digit(word: Str) -> Bool { word.bytes.any(c => c.is_digit()) }
-
-pub const missing_name = "A name is missing beside “>”."
-
-// What goes between a pool and what's in it: as it's typed, and as the page writes it.
-pub const arrows = [">", "›"]
-
-// The names in a line such as "Motor > Vans", unless one is blank.
-pub fn path_in(line: Str) -> List<Text>? {
-  path = line.replace("›", ">").split('>').list().map(part => Text(unicode.trim(part)))
-  if path.has("") { none } else { path }
-}
-
-fn blocks_of(rows: [Row]) -> List<Block> {
+fn blocks_of(take rows: List<(Int, Row)>) -> List<Block> {
   var blocks = List<Block>()
-  for row in rows {
-    year = year_in(row.cells[0])
-    if year is none and row.cells.size == 1 {
-      path = path_in(row.cells[0]) else fail Unreadable { line: row.line, reason: missing_name }
-      blocks.push(Block { line: row.line, path })
-      continue
+  for (line, row) in take rows {
+    if blocks.is_empty() and row is not :name_line(_) { blocks.push(Block { line }) }
+    match take row {
+      :name_line(text) => {
+        path = path_in(text) else fail Unreadable { line, reason: missing_name }
+        blocks.push(Block { line, path })
+      }
+      :headings(cells) => blocks[blocks.size - 1].add_heading(line, cells)
+      :figures(figures) => blocks[blocks.size - 1].add_row(line, figures)
     }
-
-    if blocks.is_empty() { blocks.push(Block { line: row.line }) }
-    edit block = blocks[blocks.size - 1]
-    if year is some(found) { block.add_row(found, row) } else { block.add_heading(row) }
   }
 
   // With no headings a class is read by age, which would shift one that shares calendar years.
@@ -178,28 +55,28 @@ fn blocks_of(rows: [Row]) -> List<Block> {
   blocks
 }
 
-fn Block.add_row(edit self, year: Year, row: Row) {
-  if @rows.any(((other, _)) => other == year) {
+fn Block.add_row(edit self, line: Int, take row: YearRow) {
+  if @rows.any(((_, other)) => other.year == row.year) {
     reason =
-      "{year} is there twice. To paste several classes, put each one's name on a line above it."
-    fail Unreadable { line: row.line, reason }
+      "{row.year} is there twice. To paste several classes, put each one's name on a line above it."
+    fail Unreadable { line, reason }
   }
 
-  if @heading is some(heading) and row.cells.size - 1 > heading.columns {
-    fail Unreadable { line: row.line, reason: "It has more figures than there are headings." }
+  if @heading is some(heading) and row.cells.size > heading.columns {
+    fail Unreadable { line, reason: "It has more figures than there are headings." }
   }
 
-  @rows.push((year, row))
+  @rows.push((line, row))
 }
 
-fn Block.add_heading(edit self, row: Row) {
+fn Block.add_heading(edit self, line: Int, cells: [Text]) {
   if @heading is not none or not @rows.is_empty() {
-    reason = "“{row.cells[0]}” isn't an accident year. A class's name goes on a line by itself."
-    fail Unreadable { line: row.line, reason }
+    reason = "“{cells[0]}” isn't an accident year. A class's name goes on a line by itself."
+    fail Unreadable { line, reason }
   }
 
-  @heading = read_heading(row.cells) else fail Unreadable {
-    line: row.line,
+  @heading = read_heading(cells) else fail Unreadable {
+    line,
     reason: "Start it with an accident year. Or if it has headings, make them a year apart, as in 1, 2, 3 or 12, 24, 36, and leave out any other column.",
   }
 }
@@ -208,21 +85,22 @@ fn history_of(block: Block, format: Format) -> History {
   layout = block.heading?.layout else Layout.by_age
   var history = History {}
   spans = block.rows.flat_map(((_, row)) => row.spans)
-  for (year, row) in block.rows {
+  for (line, row) in block.rows {
+    year = row.year
     if row.skips_any(spans) {
       reason = "It seems to have a blank, which spaces can't mark. Write ? for a missing figure."
-      fail Unreadable { line: row.line, reason }
+      fail Unreadable { line, reason }
     }
 
-    for column, text in row.cells[1..] {
-      if gaps.has(text.lower_ascii()) { continue }
+    for column, text in row.cells {
+      if is_gap(text) { continue }
       add_figure(edit history, year, layout.age(column, year), text, format) catch BadFigure(bad) {
-        fail Unreadable { line: row.line, reason: "“{text}” {bad.reason}" }
+        fail Unreadable { line, reason: "“{text}” {bad.reason}" }
       }
     }
 
     // The blanks that ended the row are gone, so its last cell is either known or marked missing.
-    last_column = row.cells.size - 2
+    last_column = row.cells.size - 1
     if last_column < 0 { continue }
     age = Age.of(min(layout.age(last_column, year), max_age)) else continue
     if history.at(Cell { year, age }) is none { history.marked_to[year] = age }
@@ -242,15 +120,6 @@ fn history_of(block: Block, format: Format) -> History {
   }
 
   history
-}
-
-// Whether one of these lies wholly above or below the space between two of the row's cells.
-fn Row.skips_any(self, others: [Span]) -> Bool {
-  for at in 1..@spans.size {
-    if others.any(it => @spans[at - 1].end < it.start and it.end < @spans[at].start) { return true }
-  }
-
-  false
 }
 
 data BadFigure { reason: Text }

@@ -4,7 +4,7 @@ import ./history { History, Ratio }
 import ./intake { Arrival }
 import ./names { is_same_name }
 import ./outline { Class, Id }
-import ./paste { path_in }
+import ./path { path_in }
 import ./placement { add_arrivals, below_top }
 import ./projection { date_of }
 import ./totals { PoolSum, pool_sums }

@@ -8,7 +8,7 @@ import ../words
 import ../rules/book { Book, root_id }
 import ../rules/intake { Arrival, Refused, arrivals_of, check_unambiguous, revision_of }
 import ../rules/outline { Id }
-import ../rules/paste { Figures, Pasted, Unreadable, read_paste }
+import ../rules/paste { Figures, Pasted, read_paste }
 import ../rules/placement { add_arrivals }
 import ./preview { Preview }
 
