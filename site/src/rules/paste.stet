@@ -83,43 +83,42 @@ fn Block.add_heading(edit self, line: Int, cells: [Text]) {
 
 fn history_of(block: Block, format: Format) -> History {
   layout = block.heading?.layout else Layout.by_age
-  var history = History {}
   spans = block.rows.flat_map(((_, row)) => row.spans)
+  var history = History {}
   for (line, row) in block.rows {
-    year = row.year
-    if row.skips_any(spans) {
-      reason = "It seems to have a blank, which spaces can't mark. Write ? for a missing figure."
-      fail Unreadable { line, reason }
-    }
-
-    for column, text in row.cells {
-      if is_gap(text) { continue }
-      add_figure(edit history, year, layout.age(column, year), text, format) catch BadFigure(bad) {
-        fail Unreadable { line, reason: "“{text}” {bad.reason}" }
-      }
-    }
-
-    // The blanks that ended the row are gone, so its last cell is either known or marked missing.
-    last_column = row.cells.size - 1
-    if last_column < 0 { continue }
-    age = Age.of(min(layout.age(last_column, year), max_age)) else continue
-    if history.at(Cell { year, age }) is none { history.marked_to[year] = age }
+    row.check_aligned(line, spans)
+    add_figures(edit history, line, row, layout, format)
+    if marked_age(history, row, layout) is some(age) { history.marked_to[row.year] = age }
   }
 
-  if history.totals.is_empty() {
-    what = if block.path.last() is some(name) {
-      "“{name}” has no figures under it."
-    } else {
-      "There are no figures."
-    }
-
-    fail Unreadable {
-      line: block.line,
-      reason: "{what} Each row is an accident year and then its payments.",
-    }
-  }
-
+  if history.totals.is_empty() { fail lack_of_figures(block) }
   history
+}
+
+fn lack_of_figures(block: Block) -> Unreadable {
+  what =
+    block.path.last().map(name => "“{name}” has no figures under it.") else "There are no figures."
+  Unreadable {
+    line: block.line,
+    reason: "{what} Each row is an accident year and then its payments.",
+  }
+}
+
+// The age of a row's last cell, if `history` has no total there. That cell isn't a blank, so it's
+// marked missing. One from before the accident year is only padding.
+fn marked_age(history: History, row: YearRow, layout: Layout) -> Age? {
+  if row.cells.is_empty() { return none }
+  age = try Age.of(min(layout.age(row.cells.size - 1, row.year), max_age))
+  if history.at(Cell { year: row.year, age }) is none { age } else { none }
+}
+
+fn add_figures(edit history: History, line: Int, row: YearRow, layout: Layout, format: Format) {
+  for column, text in row.cells {
+    if is_gap(text) { continue }
+    add_figure(edit history, row.year, layout.age(column, row.year), text, format) catch bad {
+      fail Unreadable { line, reason: "“{text}” {bad.reason}" }
+    }
+  }
 }
 
 data BadFigure { reason: Text }

@@ -123,11 +123,12 @@ fn spans_in(line: Str) -> List<Span> {
   spans
 }
 
-// Whether one of these lies wholly above or below the space between two of the row's cells.
-pub fn YearRow.skips_any(self, others: [Span]) -> Bool {
+// Refuses the row if one of `others` lies wholly above or below the space between two of its cells.
+pub fn YearRow.check_aligned(self, line: Int, others: [Span]) {
   for at in 1..@spans.size {
-    if others.any(it => @spans[at - 1].end < it.start and it.end < @spans[at].start) { return true }
+    if others.any(it => @spans[at - 1].end < it.start and it.end < @spans[at].start) {
+      reason = "It seems to have a blank, which spaces can't mark. Write ? for a missing figure."
+      fail Unreadable { line, reason }
+    }
   }
-
-  false
 }
