@@ -30,30 +30,47 @@ pub fn corner_size(words: [Text]) -> Int {
 
 pub fn has_digit(word: Str) -> Bool { word.bytes.any(c => c.is_digit()) }
 
-const parts_of_year = ["half", "quarter", "qtr", "month", "mth", "week"]
-const short_parts_of_year = ["h", "hy", "q", "m", "mo", "w", "wk"]
+// The words that mean something in a heading, in the singular.
+// - `of_age` words only go with an age, as in "Dev 1", "1st" or "CY 2024".
+// - `month` is one of those too, but months have to go up by twelve.
+// - A `part_of_year` is any other span that's under a year.
+// - The `short_` ones only name such a span beside a number, as in "Q1", since a corner may well
+//   say "£m".
+type Word = of_age | month | short_month | part_of_year | short_part_of_year | other
 
-// A letter only counts beside a number, as in "Q1", since a corner may well say "£m".
+table kind_of(word: Str) -> Word {
+  "age" or "dev" or "development" or "lag" or "paid" => :of_age
+  "year" or "yr" or "y" or "cy" or "ytd" => :of_age
+  "st" or "nd" or "rd" or "th" => :of_age
+  "month" or "mth" => :month
+  "mo" or "m" => :short_month
+  "half" or "quarter" or "qtr" or "week" => :part_of_year
+  "h" or "hy" or "q" or "w" or "wk" => :short_part_of_year
+  else => :other
+}
+
+// A short word only counts in the singular.
 fn names_part_of_year(cell: Str) -> Bool {
   words = words_in(cell)
-  words.any(word => parts_of_year.has(word.trim_suffix("s")))
-    or (number_in(cell) is not none and words.any(word => short_parts_of_year.has(word)))
+  words.any(word => kind_of(singular(word)) is :month | :part_of_year)
+    or (number_in(cell) is not none and words.any(word => kind_of(word) is :short_month | :short_part_of_year))
 }
 
-fn words_in(cell: Str) -> List<Text> {
-  cell.lower_ascii().split_in(ascii_set_where(c => c is not 'a'..='z')).map(it => Text(it))
-}
-
-// These may be in some headings and not in others, as in "Dev 1, 2, 3" or "1st, 2nd, 3rd".
-const age_words = [
-  "", "age", "dev", "development", "lag", "paid", "year", "yr", "y", "cy", "ytd",
-  "month", "mth", "mo", "m", "st", "nd", "rd", "th",
-]
-
-// What a heading says besides its age, such as the "premium" of "Premium 1".
+// What a heading says besides its age, such as the "premium" of "Premium 1". The words that go with
+// an age may be in some headings and not in others, as in "Dev 1, 2, 3".
 fn subject_of(cell: Str) -> List<Text> {
-  words_in(cell).map(word => Text(word.trim_suffix("s"))).filter(word => not age_words.has(word))
+  words = words_in(cell).map(word => Text(singular(word)))
+  words.filter(word => kind_of(word) is not :of_age | :month | :short_month)
 }
+
+// An "s" by itself, as in "1990s", is only a plural's ending.
+fn words_in(cell: Str) -> List<Text> {
+  lower = cell.lower_ascii()
+  parts = lower.split_in(ascii_set_where(c => c is not 'a'..='z'))
+  parts.filter(part => not singular(part).is_empty()).map(part => Text(part))
+}
+
+fn singular(word: Str) -> Str { word.trim_suffix("s") }
 
 // `is_under_a_year` says that the numbers count something shorter, such as months.
 fn heading_of(cells: [Text], is_under_a_year: Bool) -> Heading? {
