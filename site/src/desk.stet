@@ -9,6 +9,7 @@ import ./rules/branch { Line }
 import ./rules/example { example_book }
 import ./rules/judgment { Judgment }
 import ./rules/outline { Class, Id }
+import ./rules/path { paths_of, write_path }
 import ./rules/report { Report, reports_of }
 import ./rules/study { study_of }
 
@@ -136,8 +137,6 @@ pub fn select(id: Id) { @wanted = id }
 
 pub fn name_of(id: Id) -> Text { @reports.get(id)?.name else "" }
 
-// A name with those of the pools above it, apart from the top one, as in "Motor › Hire".
-pub fn path_of(id: Id) -> Text {
-  parent = @reports.get(id)?.parent else root_id
-  if parent == root_id { name_of(id) } else { "{path_of(parent)} › {name_of(id)}" }
-}
+live paths = paths_of(@current)
+
+pub fn path_of(id: Id) -> Text { write_path(@paths.get(id) else return "", @current) }

@@ -55,18 +55,6 @@ pub fn Book.find(self, id: Id) -> Placed? {
   @entries().first_where(it => it.node.id() == id)
 }
 
-// The names on the way down to a class or a pool, leaving out the top one.
-pub fn Book.path_to(self, id: Id) -> List<Text>? { path_under(@root, id) }
-
-fn path_under(outer: Pool, id: Id) -> List<Text>? {
-  for child in outer.children {
-    if child.id() == id { return [child.name()] }
-    if child is :pool(pool) and path_under(pool, id) is some(rest) { return [pool.name] + rest }
-  }
-
-  none
-}
-
 // The pools that something could move to. That leaves out where it is, and all that's inside it.
 pub fn Book.destinations(self, id: Id) -> List<Id> {
   placed = @find(id) else return []

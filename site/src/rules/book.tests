@@ -1,5 +1,6 @@
 import ./helpers { cell, class, pool, triangle }
 import ./history { Age }
+import ./path { paths_of }
 
 fn small() -> Book {
   motor = pool(1, "Motor", [
@@ -55,9 +56,9 @@ test "a class is added with the pools on its way, which fill the gaps among the 
   var book = small()
   book.remove(2)
   id = book.add_class(3, "Buses", triangle(2025, [[8]]), new_pools: ["Large", "Red"])
-  expect book.path_to(id) == ["Motor", "Hire", "Large", "Red", "Buses"]
+  expect paths_of(book)[id] == ["Motor", "Hire", "Large", "Red", "Buses"]
   expect book.entries().map(it => it.node.id()) == [0, 1, 3, 4, 2, 6, 7, 5]
-  expect book.path_to(5) == ["Boats"] and book.path_to(9) is none
+  expect paths_of(book)[5] == ["Boats"] and not paths_of(book).has(9)
 }
 
 test "the deepest book that's allowed can be saved and read back" {

@@ -5,7 +5,7 @@ import ./history { History }
 import ./names { are_alike, count_named, is_same_name }
 import ./outline { Class }
 import ./paste { Pasted }
-import ./path { missing_name, path_in }
+import ./path { missing_name, read_path }
 
 // A class that's ready to go in. `pools` is the way down to it as its name line gives it.
 pub data Arrival { pools: List<Text>, name: Text, history: History }
@@ -35,7 +35,7 @@ pub fn arrivals_of(pasted: [Pasted], name: Str) -> List<Arrival> {
 
 fn typed_path(name: Str) -> List<Text> {
   if unicode.trim(name).is_empty() { fail Refused { reason: "Give the class a name." } }
-  path_in(name) else fail Refused { reason: missing_name }
+  read_path(name) else fail Refused { reason: missing_name }
 }
 
 // The new figures for a class that's being edited. `class` is as it was when the editing began.

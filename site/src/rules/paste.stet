@@ -2,7 +2,7 @@
 import ./heading { Heading, Layout, read_heading }
 import ./history { Age, Cell, Cents, History, Year, max_age, max_total }
 import ./money { plain_amount, read_amount }
-import ./path { missing_name, path_in }
+import ./path { missing_name, read_path }
 import ./rows { Row, Unreadable, YearRow, is_gap, rows_of, separator_of }
 
 // Whether each figure is all that had been paid by then, or what was paid in that year alone.
@@ -35,7 +35,7 @@ fn blocks_of(take rows: List<(Int, Row)>) -> List<Block> {
     if blocks.is_empty() and row is not :name_line(_) { blocks.push(Block { line }) }
     match take row {
       :name_line(text) => {
-        path = path_in(text) else fail Unreadable { line, reason: missing_name }
+        path = read_path(text) else fail Unreadable { line, reason: missing_name }
         blocks.push(Block { line, path })
       }
       :headings(cells) => blocks[blocks.size - 1].add_heading(line, cells)

@@ -4,7 +4,7 @@ import ./history { History, Ratio }
 import ./intake { Arrival }
 import ./names { is_same_name }
 import ./outline { Class, Id }
-import ./path { path_in }
+import ./path { paths_of, read_path, write_path, written_arrow }
 import ./placement { add_arrivals, below_top }
 import ./projection { date_of }
 import ./totals { PoolSum, pool_sums }
@@ -24,7 +24,7 @@ pub type Warning =
   | put_back(Ratio)
 
 // Where one arrival would be, and the name of the class that it would replace.
-pub data Landing { path: List<Text>, replaces: Text?, warnings: List<Warning> }
+pub data Landing { path: Text, replaces: Text?, warnings: List<Warning> }
 
 // - `landings` has one for each arrival.
 // - `date` is the year of the book's latest payments, once they're saved.
@@ -35,28 +35,33 @@ pub data Outcome { landings: List<Landing>, date: Int?, unfinished: List<Text> }
 pub fn outcome_of(arrivals: [Arrival], book: Book, into: Id, this_year: Int) -> Outcome {
   var after = copy book
   ids = add_arrivals(edit after, arrivals, into)
-  (were, are, pools) = (book.top().classes(), after.top().classes(), pool_sums(after))
+  (were, are) = (book.top().classes(), after.top().classes())
+  (paths, pools) = (paths_of(after), pool_sums(after))
 
   // An arrival is compared with the classes that stay, and with the arrivals before it.
   var others = were.filter(it => not ids.has(it.id)).map(it => (it.name, it.history))
-  names_with_arrows = others.map(it => it.0).filter(name => name.contains("›"))
+  names_with_arrows = others.map(it => it.0).filter(name => name.contains(written_arrow))
   var landings = List<Landing>()
   for at, arrival in arrivals {
     id = ids[at]
-    path = after.path_to(id) else panic("every arrival is in the book")
     replaced: read Class? = were.first_where(it => it.id == id)
     landed = are.first_where(it => it.id == id) else panic("every arrival is in the book")
 
     // They're shown in this order.
     warnings = [
-      about_place(arrival, path, after),
+      about_place(arrival, paths[id], after),
       about_falls(arrival.history),
       about_twin(arrival.history, others),
       about_spelling(arrival, names_with_arrows),
       about_total(landed, pools),
     ].filter_map(it => it) + about_ratios(replaced?.left_out_ratios() else [], landed)
 
-    landings.push(Landing { path, replaces: replaced?.name, warnings })
+    landings.push(Landing {
+      path: write_path(paths[id], after),
+      replaces: replaced?.name,
+      warnings,
+    })
+
     others.push((arrival.name, arrival.history))
   }
 
@@ -73,13 +78,9 @@ fn about_place(arrival: Arrival, path: [Text], after: Book) -> Warning? {
   if arrival.pools.is_empty() { return none }
   (name, saved_in) = (path[path.size - 1], path[..path.size - 1])
   named_in = below_top(arrival.pools, after)
-  (saved, named) = (place_of(saved_in, after), place_of(named_in, after))
+  (saved, named) = (write_path(saved_in, after), write_path(named_in, after))
   if saved_in.is_empty() == named_in.is_empty() and is_same_name(saved, named) { return none }
   :other_pools(name, saved, named)
-}
-
-fn place_of(pools: [Text], book: Book) -> Text {
-  if pools.is_empty() { book.root.name } else { pools.join(" › ") }
 }
 
 fn about_falls(history: History) -> Warning? {
@@ -100,7 +101,7 @@ fn about_twin(history: History, others: [(Text, History)]) -> Warning? {
 fn about_spelling(arrival: Arrival, names: [Text]) -> Warning? {
   line = (arrival.pools + [arrival.name]).join(">")
   name =
-    try names.first_where(it => path_in(it) is some(path) and is_same_name(path.join(">"), line))
+    try names.first_where(it => read_path(it) is some(path) and is_same_name(path.join(">"), line))
   :spelled_out(name)
 }
 

@@ -12,7 +12,7 @@ test "of two pools with one name, a path means the first, though either can be c
   second = book.add_pool(root_id, "MOTOR")
   arrivals = arrivals_in("MOTOR > Vans\n2025,1\nTaxis\n2025,2")
   expect outcome_of(arrivals, book, second, 2027).landings.map(it => it.path)
-    == [["Motor", "Vans"], ["MOTOR", "Taxis"]]
+    == ["Motor › Vans", "MOTOR › Taxis"]
 }
 
 test "likely slips are pointed out" {

@@ -25,7 +25,7 @@ pub view Preview(arrivals: [Arrival], book: Book, into: Id, this_year: Int) {
     <section class="arrival">
       <header>
         <button type="button" class="link" aria-expanded={is_open} on.click={@opened = at}>
-          {landing.path.join(" › ")}
+          {landing.path}
         </button>
         if landing.replaces is some(name) {
           <span class="badge warning">"replaces {name}"</span>
