@@ -52,7 +52,7 @@ view Page() {
           "The book that was saved in this browser can't be read, so this is the example."
         </p>
       }
-      if not desk.invented.is_empty() { <ExampleNote/> }
+      if not desk.leftovers.invented.is_empty() { <ExampleNote/> }
       if desk.figures is some(study) { <Workspace study={study}/> } else { <EmptyBook/> }
     </main>
     <OpenDialog/>

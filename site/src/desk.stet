@@ -6,14 +6,12 @@ import extra/undo
 import widgets/toasts
 import ./rules/book { Book, root_id }
 import ./rules/branch { Line }
-import ./rules/example { example_book }
+import ./rules/example { example_book, leftovers_in }
 import ./rules/judgment { Judgment }
-import ./rules/outline { Class, Id }
+import ./rules/outline { Id }
 import ./rules/path { paths_of, write_path }
 import ./rules/report { Report, reports_of }
 import ./rules/study { study_of }
-
-const example_classes = example_book.top().classes()
 
 var history = undo.History<Book>.new(max_steps: 100)
 
@@ -38,16 +36,7 @@ pub live before_judgment: List<Line>? = if @current.top().is_judged() {
   none
 }
 
-// Whether every class is still one that came with the example, however it was moved or judged.
-pub live is_example = not @current.is_own
-  and @figures is not none
-  and @current.top().classes().all(it => example_classes.has(Class { ..it, judgment: Judgment {} }))
-
-// The classes that came with the example and still have its figures, under the names they have now.
-pub live invented = @current.top().classes().filter(class => {
-  not @current.is_own
-    and example_classes.any(it => it.id == class.id and it.history.totals == class.history.totals)
-})
+pub live leftovers = leftovers_in(@current)
 
 pub fn year_now() -> Int { time.date(Clock.now()).year }
 

@@ -47,7 +47,7 @@ pub view PasteDialog(first: Draft) {
   var clears_example = true
   var this_year = desk.year_now()
 
-  live offers_clearing = desk.is_example and first.edited is none
+  live offers_clearing = desk.leftovers.is_only_example and first.edited is none
   live starts_afresh = @offers_clearing and @clears_example
   live base = if @starts_afresh { Book() } else { desk.current }
   live reading = read_draft(@draft, @base, @this_year)

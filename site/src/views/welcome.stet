@@ -10,7 +10,7 @@ pub view ExampleNote() {
   <p class="example-note">
     <span class="badge warning">"Example"</span>
     <span>
-      if desk.is_example {
+      if desk.leftovers.is_only_example {
         "These figures are invented. "
         if @is_misfiled {
           "Landlords is in the wrong pool: move it, and watch the advice change."
@@ -18,8 +18,8 @@ pub view ExampleNote() {
           "Paste your own histories to replace them."
         }
       } else {
-        count = desk.invented.size.with_noun("class has", "classes have")
-        names = desk.invented.map(it => it.name).join(", ")
+        count = desk.leftovers.invented.size.with_noun("class has", "classes have")
+        names = desk.leftovers.invented.join(", ")
         "{count} invented figures, which are in the estimate: {names}."
       }
     </span>
