@@ -53,7 +53,7 @@ view Page() {
         </p>
       }
       if not desk.leftovers.invented.is_empty() { <ExampleNote/> }
-      if desk.figures is some(study) { <Workspace study={study}/> } else { <EmptyBook/> }
+      if desk.study is some(study) { <Workspace study={study}/> } else { <EmptyBook/> }
     </main>
     <OpenDialog/>
     <dialog.ConfirmDialog/>

@@ -26,8 +26,8 @@ live saved = storage.slot(
 
 pub live current = @saved.value
 pub live is_unreadable = @saved.is_unreadable
-pub live figures = study_of(@current.top(), @current.trial_count)
-pub live reports = @figures.map(it => reports_of(it)) else Map<Id, Report>()
+pub live study = study_of(@current.top(), @current.trial_count)
+pub live reports = @study.map(it => reports_of(it)) else Map<Id, Report>()
 
 // The final estimate with all judgment removed. It's none while there's no judgment.
 pub live before_judgment: List<Line>? = if @current.top().is_judged() {

@@ -46,7 +46,7 @@ pub fn classes(count: Int) -> Text { count.with_noun("class", "classes") }
 
 // The years that the trials hide, as in "2026" or "2024–2026".
 pub fn hidden_years() -> Text {
-  latest = desk.figures?.method.frame.latest_payments else return ""
+  latest = desk.study?.method.frame.latest_payments else return ""
   span(latest - desk.current.trial_count + 1, latest)
 }
 

@@ -14,7 +14,7 @@ const warning = "This browser keeps one book, and Undo can only bring yours back
 action switch_to(next: Book, news: Text) {
   queue if running
 
-  has_own_work = not desk.leftovers.is_only_example and desk.figures is not none
+  has_own_work = not desk.leftovers.is_only_example and desk.study is not none
   if has_own_work {
     is_agreed = await dialog.confirm(
       "Replace your book?",

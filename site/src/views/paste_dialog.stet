@@ -114,7 +114,7 @@ pub view PasteDialog(first: Draft) {
               <label>
                 "Name, if the paste has none" <input autocomplete="off" value={edit @draft.name}/>
               </label>
-              if not @starts_afresh and desk.figures is not none {
+              if not @starts_afresh and desk.study is not none {
                 <PoolPicker chosen={edit @into}/>
               }
             </div>
