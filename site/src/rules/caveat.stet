@@ -97,7 +97,7 @@ pub fn loans_to(history: History, pattern: Pattern) -> List<Caveat> {
 
 // Every year that's left out of the line is named in a caveat.
 pub spec fn owns_up(caveats: [Caveat], line: Line, frame: Frame) -> Bool {
-  every year in frame.first_year..=frame.last_year {
+  every year in frame.first_year..=frame.last_year() {
     line.unpaid.get(year - frame.first_year) is some(some(_)) or any caveat in caveats {
       caveat is :of_years(:no_figures | :no_growth | :into_tail, years) and years.has(year)
     }

@@ -93,7 +93,7 @@ fn projected_sum(latest: [Latest], cell: Cell, pattern: Pattern) -> Int? {
 
 // There's a row for each of the frame's years, and a column for each age.
 pub spec fn is_laid_out(rows: [GridRow], frame: Frame) -> Bool {
-  rows.size == max(frame.last_year - frame.first_year + 1, 0) and every at, row in rows {
+  rows.size == max(frame.last_year() - frame.first_year + 1, 0) and every at, row in rows {
     row.year == frame.first_year + at
       and row.entries.size == frame.final_age
       and every column, (cell, _) in row.entries {

@@ -4,9 +4,14 @@ import ./growth { Pattern, product_of }
 import ./history { Age, Cell, Cents, History, Year, is_latest, is_marked_to, max_total, max_year }
 
 // The span of all the histories together. Every estimate covers the same accident years and runs
-// to the same age, so that they can be compared. The years go up to that of the latest payments,
-// since having no figures for one doesn't mean that it had no claims.
-pub data Frame { first_year: Year, last_year: Year, final_age: Age, latest_payments: Int }
+// to the same age, so that they can be compared. `latest_payments` is the calendar year of the
+// latest known total, which dates the estimate.
+pub data Frame { first_year: Year, final_age: Age, latest_payments: Int }
+
+// The accident years go up to that of the latest payments, since having no figures for one doesn't
+// mean that it had no claims. The two only differ if a payment is dated after `max_year`, which no
+// accident year can be.
+pub fn Frame.last_year(self) -> Int { min(@latest_payments, max_year) }
 
 // Returns none if there are no figures at all.
 pub fn frame_of(histories: [History]) -> Frame? {
@@ -36,19 +41,16 @@ pub fn frame_around(cells: [Cell]) -> Frame? {
   claim if result is some(frame) {
     (every cell in cells { covers(frame, cell) })
       and (any cell in cells { cell.year == frame.first_year })
-      and frame.last_year == min(frame.latest_payments, max_year)
       and (any cell in cells { max(cell.age, 2) == frame.final_age })
       and (any cell in cells { cell.paid_in() == frame.latest_payments })
   }
 
-  latest_payments = try cells.map(cell => cell.paid_in()).max()
   Frame {
     first_year: try cells.map(cell => cell.year).min(),
-    last_year: min(latest_payments, max_year),
     // With first-year figures alone, nothing is known of growth. That doesn't mean that there's
     // none.
     final_age: max(try cells.map(cell => cell.age).max(), 2),
-    latest_payments,
+    latest_payments: try cells.map(cell => cell.paid_in()).max(),
   }
 }
 
@@ -58,7 +60,7 @@ pub spec fn spans(frame: Frame, histories: [History]) -> Bool {
   (known, date) = (histories.flat_map(history => history.totals.keys()), frame.latest_payments)
   (every cell in known { covers(frame, cell) })
     and (any cell in known { cell.paid_in() == date })
-    and frame.last_year == min(date, max_year)
+    and frame.last_year() == min(date, max_year)
     and (every cell: Cell {
       if counts(cell, histories, date) { covers(frame, cell) }
     })
@@ -76,18 +78,18 @@ spec fn counts(cell: Cell, histories: [History], date: Int) -> Bool {
 }
 
 pub spec fn covers(frame: Frame, cell: Cell) -> Bool {
-  frame.first_year <= cell.year <= frame.last_year
+  frame.first_year <= cell.year <= frame.last_year()
     and cell.age <= frame.final_age
     and cell.paid_in() <= frame.latest_payments
 }
 
 pub fn Frame.years(self) -> List<Year> {
-  claim result.size == max(@last_year - @first_year + 1, 0)
+  claim result.size == max(@last_year() - @first_year + 1, 0)
   claim every at, year in result { year == @first_year + at }
-  claim every year: Year { result.has(year) == (@first_year <= year <= @last_year) }
+  claim every year: Year { result.has(year) == (@first_year <= year <= @last_year()) }
 
   var years = List<Year>()
-  for year in @first_year..=@last_year { years.push(year) }
+  for year in @first_year..=@last_year() { years.push(year) }
   years
 }
 
@@ -234,7 +236,7 @@ pub spec fn is_unpaid_of(
   frame: Frame,
   tail: Factor,
 ) -> Bool {
-  estimates.size == max(frame.last_year - frame.first_year + 1, 0)
+  estimates.size == max(frame.last_year() - frame.first_year + 1, 0)
     and (every at, estimate in estimates {
       estimate is none or any cell, _ in history.totals { cell.year == frame.first_year + at }
     })

@@ -88,9 +88,14 @@ test "a tail that leads to over a trillion gives no estimate" {
 
 test "the frame spans every history" {
   histories = [triangle(2020, [[1, 2, 3]]), triangle(2023, [[1, 2], [1]])]
-  expect frame_of(histories)
-    == Frame { first_year: 2020, last_year: 2024, final_age: 3, latest_payments: 2024 }
+  expect frame_of(histories) == Frame { first_year: 2020, final_age: 3, latest_payments: 2024 }
+  expect frame_of(histories)?.years() == [2020, 2021, 2022, 2023, 2024]
   expect frame_of([]) is none
+}
+
+test "the accident years stop at the last that there can be, though payments go on" {
+  frame = frame_of([triangle(2198, [[1, 2, 3, 4]])]) else panic("it has figures")
+  expect frame.latest_payments == 2201 and frame.years() == [2198, 2199]
 }
 
 type Kept = Int where 1 <= it <= 4

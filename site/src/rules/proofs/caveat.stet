@@ -16,7 +16,7 @@ spec fn tell_of(caveats: [Caveat], facts: Facts) -> Bool {
 }
 
 spec fn is_raised(concern: Concern, year: Year, facts: Facts) -> Bool {
-  facts.frame.first_year <= year <= facts.frame.last_year and facts.raises(year, concern)
+  facts.frame.first_year <= year <= facts.frame.last_year() and facts.raises(year, concern)
 }
 
 spec fn is_named(concern: Concern, year: Year, caveats: [Caveat]) -> Bool {
@@ -30,7 +30,7 @@ proof fn left_out_years_are_named(caveats: [Caveat], facts: Facts) {
   claim owns_up(caveats, facts.line, facts.frame)
 
   prove every year: Year {
-    if facts.frame.first_year <= year <= facts.frame.last_year
+    if facts.frame.first_year <= year <= facts.frame.last_year()
         and facts.line.unpaid.get(year - facts.frame.first_year) is not some(some(_)) {
       is_raised(:no_figures, year, facts)
         or is_raised(:no_growth, year, facts)
