@@ -19,10 +19,9 @@ pub fn paths_of(book: Book) -> Map<Id, List<Text>> {
 fn add_paths(edit paths: Map<Id, List<Text>>, outer: Pool, path: List<Text>) {
   paths[outer.id] = path
   for child in outer.children {
-    match child {
-      :class(class) => paths[class.id] = path + [class.name]
-      :pool(pool) => add_paths(edit paths, pool, path + [pool.name])
-    }
+    var below = copy path
+    below.push(child.name())
+    if child is :pool(pool) { add_paths(edit paths, pool, below) } else { paths[child.id()] = below }
   }
 }
 
