@@ -89,7 +89,7 @@ pub fn loans_to(history: History, pattern: Pattern) -> List<Caveat> {
   youngest = history.latest().values().map(((age, _)) => age).min() else return []
   var loans = Map<Text, List<Age>>()
   for age, step in pattern.steps {
-    if age > youngest and step.source is :borrowed(pool) { loans.get_or_insert(pool, []).push(age) }
+    if age > youngest and step.lender is some(pool) { loans.get_or_insert(pool, []).push(age) }
   }
 
   loans.map((pool, ages) => Caveat.borrowed(pool, ages.sorted()))

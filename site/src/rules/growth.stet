@@ -10,14 +10,23 @@ part proofs/growth
 // Where a step was measured.
 // - `own` is the history of the class or pool itself.
 // - `members` is for a pool whose sum can't measure the step at all. It's its classes' own figures.
-// - `borrowed` names the pool above, for a class or pool that can't measure the step at all.
-pub type Source = own | members | borrowed(Text)
+pub type Source = own | members
 
-// Totals that added up to `from` at one age added up to `to` at the next. If `chosen_for` names a
-// class or a pool, this is the analyst's factor for it, and only `to` over `from` means anything.
-pub data Step { from: Cents, to: Cents, source: Source, chosen_for: Id? = none } where from > 0
+// Totals that added up to `from` at one age added up to `to` at the next.
+pub data Sums { from: Cents, to: Cents, source: Source } where from > 0
 
-pub fn Step.factor(self) -> F64 { F64(@to) / F64(@from) }
+// A step is measured from totals, or is the analyst's factor for the class or pool `row`.
+pub type Rate = measured(Sums) | chosen(factor: Factor, row: Id)
+
+// `lender` names the pool above, for a class or pool that can't measure the step at all.
+pub data Step { rate: Rate, lender: Text? = none }
+
+pub fn Step.factor(self) -> F64 {
+  match @rate {
+    :measured(sums) => F64(sums.to) / F64(sums.from)
+    :chosen(factor, _) => F64(factor) / F64(one)
+  }
+}
 
 // A tail, with the class or pool that it was given to.
 pub data TakenTail { tail: Tail, from: Id }
@@ -106,7 +115,9 @@ fn measure(all_ratios: [Ratio], source: Source) -> Pattern {
 
     from = ratios.sum(ratio => Int(ratio.from))
     to = ratios.sum(ratio => Int(ratio.to))
-    if from > 0 { pattern.steps[age] = Step { from, to, source } }
+    if from > 0 {
+      pattern.steps[age] = Step { rate: :measured(Sums { from, to, source }) }
+    }
   }
 
   pattern
@@ -118,7 +129,11 @@ spec fn adds_up(found: Step?, all_ratios: [Ratio], age: Age, source: Source) -> 
   from = ratios.sum(ratio => Int(ratio.from))
   to = ratios.sum(ratio => Int(ratio.to))
   match found {
-    some(step) => step.from == from and step.to == to and step.source == source
+    some(step) => step.lender is none
+      and step.rate is :measured(sums)
+      and sums.from == from
+      and sums.to == to
+      and sums.source == source
     none => from == 0
   }
 }
@@ -157,7 +172,7 @@ fn Pattern.lent_by(self, name: Str) -> Pattern {
 
   var lent = Pattern { steps: @steps, taken: @taken }
   for _, edit step in lent.steps {
-    if step.source is not :borrowed(_) { step.source = :borrowed(name) }
+    if step.lender is none { step.lender = name }
   }
 
   lent
@@ -165,7 +180,7 @@ fn Pattern.lent_by(self, name: Str) -> Pattern {
 
 // A step that was already borrowed goes on naming the pool that measured it.
 spec fn as_lent(step: Step, name: Str) -> Step {
-  if step.source is :borrowed(_) { step } else { Step { ..step, source: :borrowed(name) } }
+  if step.lender is not none { step } else { Step { ..step, lender: name } }
 }
 
 // Some class at or under this node shows how totals grow to this age.
@@ -229,7 +244,7 @@ fn with_factors(measured: Map<Age, Step>, node: Node) -> Map<Age, Step> {
 
   var steps = measured
   for age, factor in node.judgment().factors {
-    steps[age] = Step { from: one, to: factor, source: :own, chosen_for: node.id() }
+    steps[age] = Step { rate: :chosen(factor, node.id()) }
   }
 
   steps
@@ -237,7 +252,7 @@ fn with_factors(measured: Map<Age, Step>, node: Node) -> Map<Age, Step> {
 
 spec fn chosen_step(node: Node, age: Age) -> Step? {
   factor = node.judgment().factors.get(age) else return none
-  Step { from: one, to: factor, source: :own, chosen_for: node.id() }
+  Step { rate: :chosen(factor, node.id()) }
 }
 
 // The growth of every class and pool. `above` is what this node may borrow.
@@ -327,7 +342,17 @@ pub spec fn product_of(pattern: Pattern, from: Int, to: Int) -> F64 {
 
   if to <= from { return 1.0 }
   step = pattern.steps.get(to) else return 0.0
-  prove F64(step.to) >= 0.0 and F64(step.from) > 0.0
-  prove not (F64(step.to) / F64(step.from) < 0.0)
-  product_of(pattern, from, to - 1) * (F64(step.to) / F64(step.from))
+  product_of(pattern, from, to - 1) * factor_of(step)
+}
+
+pub spec fn factor_of(step: Step) -> F64 {
+  claim not (result < 0.0)
+
+  (above, below): (Int, Int) = match step.rate {
+    :measured(sums) => (sums.to, sums.from)
+    :chosen(factor, _) => (factor, one)
+  }
+
+  prove F64(above) >= 0.0 and F64(below) > 0.0
+  F64(above) / F64(below)
 }

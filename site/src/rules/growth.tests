@@ -3,8 +3,10 @@ import ./helpers { cell, class, judged, pool }
 import ./judgment { Judgment }
 
 fn step(from: Int, to: Int, source: Source = :own) -> Step {
-  Step { from: Cents(from * 100), to: Cents(to * 100), source }
+  Step { rate: :measured(Sums { from: Cents(from * 100), to: Cents(to * 100), source }) }
 }
+
+fn borrowed(lent: Step, lender: Str) -> Step { Step { ..lent, lender } }
 
 fn steps_of(root: Node, id: Id) -> List<Step?> {
   pattern = patterns_of(root)[id]
@@ -34,9 +36,9 @@ test "a class borrows the steps that it can't measure, from the nearest pool tha
   young = class(2, "Taxis", 2024, [[0, 0, 0], [10, 40], [20]])
   boats = class(3, "Boats", 2024, [[5, 10, 40], [5, 10], [5]])
   near = pool(0, "Book", [pool(4, "Motor", [vans(), young]), boats])
-  expect steps_of(near, 2) == [step(10, 40), step(150, 165, :borrowed("Motor"))]
+  expect steps_of(near, 2) == [step(10, 40), borrowed(step(150, 165), "Motor")]
   far = pool(0, "Book", [pool(4, "New", [young]), boats])
-  expect steps_of(far, 2) == [step(10, 40), step(10, 40, :borrowed("Book"))]
+  expect steps_of(far, 2) == [step(10, 40), borrowed(step(10, 40), "Book")]
   expect steps_of(young, 2) == [step(10, 40), none]
 }
 
@@ -61,7 +63,7 @@ test "a step with nothing left is measured on the classes, or borrowed" {
   taxis = leaving_out(class(2, "Taxis", 2025, [[10, 40], [20]]), 2025, 2)
   book = pool(0, "Book", [leaving_out(vans(), 2025, 2), taxis])
   expect steps_of(book, 0)[0] == step(100, 150, :members)
-  expect steps_of(book, 2)[0] == step(100, 150, :borrowed("Book"))
+  expect steps_of(book, 2)[0] == borrowed(step(100, 150, :members), "Book")
 }
 
 test "a switch's picks are left out of its class and every pool above, and other classes' aren't" {
@@ -90,10 +92,10 @@ test "a chosen factor is what its row lends, and changes nothing above or in a c
   young = class(2, "Taxis", 2025, [[10, 40], [20]])
   motor = pool(3, "Motor", [vans(), young])
   (raw, book) = (pool(0, "Book", [motor]), pool(0, "Book", [choosing(motor, 3, 1_2500)]))
-  chosen = Step { from: one, to: 1_2500, source: :own, chosen_for: 3 }
+  chosen = Step { rate: :chosen(1_2500, 3) }
   expect steps_of(book, 3) == [step(310, 390), chosen]
   expect patterns_of(book)[3].measured[3] == step(150, 165, :members)
-  expect steps_of(book, 2)[1] == Step { ..chosen, source: :borrowed("Motor") }
+  expect steps_of(book, 2)[1] == borrowed(chosen, "Motor")
   expect steps_of(book, 0) == steps_of(raw, 0) and steps_of(book, 1) == steps_of(raw, 1)
 }
 

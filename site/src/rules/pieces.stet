@@ -60,7 +60,7 @@ fn factors_used(study: Study) -> Set<(Id, Age)> {
       has_more_to_pay =
         total > 0 and (tail != one or year + frame.final_age - 1 > frame.latest_payments)
       for age in latest_age + 1..=frame.final_age {
-        row = pattern.steps[age].chosen_for else continue
+        :chosen(_, row) = pattern.steps[age].rate else continue
 
         // Even a year with nothing more to pay would be left out if the step were missing.
         if has_more_to_pay or not patterns[row].measured.has(age) { used.add((row, age)) }

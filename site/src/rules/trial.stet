@@ -1,5 +1,5 @@
 // A trial hides a calendar year's payments, and all later ones, and predicts them from the rest.
-import ./growth { Pattern, Step, can_measure, patterns_of, shows_growth }
+import ./growth { Pattern, Step, can_measure, factor_of, patterns_of, shows_growth }
 import ./history { Age, Cell, History, max_total, opening_of }
 import ./outline { Class, Id, Node, all_ids, are_cut_at, classes_in }
 
@@ -54,7 +54,7 @@ pub fn Trial.predict(self, basis: Id, history: History, cell: Cell) -> Int? {
   claim if cell.paid_in() == @year
       and opening_of(history, cell) is some(opening)
       and step_for(self, basis, cell.age) is some(step) {
-    grown = F64(opening) * (F64(step.to) / F64(step.from))
+    grown = F64(opening) * factor_of(step)
     result is some(paid) and opening + paid == grown.round().to_int_clamped(0, max_total)
   } else {
     result is none

@@ -4,7 +4,7 @@ import ../desk
 import ../words
 import ../rules/factor { plain_factor }
 import ../rules/grid { totals_with_tails, triangle_of }
-import ../rules/growth { Source, Step }
+import ../rules/growth { Step }
 import ../rules/history { Age }
 import ../rules/outline { Node }
 import ../rules/study { Method }
@@ -79,7 +79,7 @@ view StepField(node: Node, age: Age, on.refuse: Text?) {
 view Growth(step: Step?, is_replaced: Bool) {
   if step is some(known) {
     <td tabindex="0" class.is-replaced={is_replaced} data-tip={workings(known)}>
-      "×{known.factor().to_fixed(3)}{source_mark(known.source)}"
+      "×{known.factor().to_fixed(3)}{source_mark(known)}"
     </td>
   } else {
     <td
@@ -93,25 +93,25 @@ view Growth(step: Step?, is_replaced: Bool) {
 }
 
 fn workings(step: Step) -> Text {
-  if step.chosen_for is some(id) {
-    return "{plain_factor(step.to)}, chosen for {desk.name_of(id)}"
+  match step.rate {
+    :measured(sums) => "{words.amount(sums.to)} ÷ {words.amount(sums.from)}"
+    :chosen(factor, row) => "{plain_factor(factor)}, chosen for {desk.name_of(row)}"
   }
-
-  "{words.amount(step.to)} ÷ {words.amount(step.from)}"
 }
 
-table source_mark(source: Source) -> Str {
-  :own         => ""
-  :members     => "*"
-  :borrowed(_) => "†"
+fn source_mark(step: Step) -> Str {
+  if step.lender is not none { return "†" }
+  if step.rate is :measured(sums) and sums.source == :members { "*" } else { "" }
 }
 
 fn source_note(step: Step) -> Text? {
-  match step.source {
-    :own => none
-    :members => "* The sum has gaps here, so this is measured on the classes that have figures."
-    :borrowed(pool) if step.chosen_for is not none =>
+  match (step.lender, step.rate) {
+    (some(pool), :measured(_)) =>
+      "† This history can't measure the step, so it's borrowed from {pool}."
+    (some(pool), :chosen(_, _)) =>
       "† This history can't measure the step, so it borrows the factor that was chosen for {pool}."
-    :borrowed(pool) => "† This history can't measure the step, so it's borrowed from {pool}."
+    (none, :measured(sums)) if sums.source == :members =>
+      "* The sum has gaps here, so this is measured on the classes that have figures."
+    else => none
   }
 }
