@@ -32,13 +32,19 @@ pub fn Step.factor(self) -> F64 {
 pub data TakenTail { tail: Tail, from: Id }
 
 // Each step is kept under the age that it leads to. One that can't be measured is absent.
-// - `measured` has the steps as they'd be without this class's or pool's own chosen factors.
+pub type Steps = Map<Age, Step>
+
+// The growth of a class or a pool.
+// - `underlying` has the steps as they'd be without its own chosen factors.
 // - `taken` is its tail. A class keeps its own, even when it's estimated with a pool's steps.
-pub data Pattern {
-  steps: Map<Age, Step> = Map(),
-  measured: Map<Age, Step> = Map(),
-  taken: TakenTail? = none,
-}
+pub data Pattern { steps: Steps, underlying: Steps, taken: TakenTail? }
+
+pub const no_growth = Pattern { steps: Steps(), underlying: Steps(), taken: none }
+
+// What a pool offers those inside it: steps for any that they can't measure, and its tail.
+pub data Loan { steps: Steps, taken: TakenTail? }
+
+const no_loan = Loan { steps: Steps(), taken: none }
 
 pub fn Pattern.tail(self) -> Factor { @taken?.tail.factor else one }
 
@@ -99,28 +105,24 @@ fn shared_ratios(node: Node, ratios: [Ratio]) -> List<Ratio> {
 }
 
 // Weights each year by its size. Nothing grows from zero by any factor, so that gives no step.
-fn measure(all_ratios: [Ratio], source: Source) -> Pattern {
-  claim every age: Age { adds_up(result.steps.get(age), all_ratios, age, source) }
+fn measure(all_ratios: [Ratio], source: Source) -> Steps {
+  claim every age: Age { adds_up(result.get(age), all_ratios, age, source) }
 
-  var pattern = Pattern {}
+  var steps = Steps()
   groups = all_ratios.group_by(ratio => ratio.cell.age)
   for age, ratios in groups {
     invariant every at: Age {
-      if _rest.has(at) {
-        not pattern.steps.has(at)
-      } else {
-        adds_up(pattern.steps.get(at), all_ratios, at, source)
-      }
+      if _rest.has(at) { not steps.has(at) } else { adds_up(steps.get(at), all_ratios, at, source) }
     }
 
     from = ratios.sum(ratio => Int(ratio.from))
     to = ratios.sum(ratio => Int(ratio.to))
     if from > 0 {
-      pattern.steps[age] = Step { rate: :measured(Sums { from, to, source }) }
+      steps[age] = Step { rate: :measured(Sums { from, to, source }) }
     }
   }
 
-  pattern
+  steps
 }
 
 // A step adds up both sides of every ratio at its age, and nothing else.
@@ -152,25 +154,25 @@ pub spec fn shows_growth(class: Class, age: Age) -> Bool {
   }
 }
 
-fn Pattern.fill_gaps(edit self, other: Pattern) {
+fn fill_gaps(edit steps: Steps, others: Steps) {
   claim every age: Age {
-    @steps.get(age) == if old @steps.has(age) { old @steps.get(age) } else { other.steps.get(age) }
+    steps.get(age) == if old steps.has(age) { old steps.get(age) } else { others.get(age) }
   }
 
-  for age, step in other.steps {
-    if not @steps.has(age) { @steps[age] = step }
+  for age, step in others {
+    if not steps.has(age) { steps[age] = step }
   }
 }
 
-// What those inside a pool get from it, for the steps that they can't measure.
-fn Pattern.lent_by(self, name: Str) -> Pattern {
+// `name` is that of the pool whose pattern this is.
+fn Pattern.lent_by(self, name: Str) -> Loan {
   claim every age: Age {
     result.steps.get(age) == @steps.get(age).map(step => as_lent(step, name))
   }
 
   claim result.taken == @taken
 
-  var lent = Pattern { steps: @steps, taken: @taken }
+  var lent = Loan { steps: @steps, taken: @taken }
   for _, edit step in lent.steps {
     if step.lender is none { step.lender = name }
   }
@@ -189,10 +191,10 @@ pub spec fn can_measure(node: Node, age: Age) -> Bool {
 }
 
 // The growth of one class or pool. `above` is what it may borrow.
-fn pattern_of(node: Node, above: Pattern) -> Pattern {
+fn pattern_of(node: Node, above: Loan) -> Pattern {
   // Each step is the node's own if it can be, or else its members', and only failing that borrowed.
   claim every age: Age {
-    found = result.measured.get(age)
+    found = result.underlying.get(age)
     if has_growth(own_ratios(node), age) {
       adds_up(found, own_ratios(node), age, :own)
     } else if can_measure(node, age) {
@@ -203,12 +205,12 @@ fn pattern_of(node: Node, above: Pattern) -> Pattern {
   }
 
   claim every age: Age {
-    result.measured.has(age) == (above.steps.has(age) or can_measure(node, age))
+    result.underlying.has(age) == (above.steps.has(age) or can_measure(node, age))
   }
 
   // A factor that's chosen for this node replaces its step. One for any other node isn't read.
   claim every age: Age {
-    result.steps.get(age) == (chosen_step(node, age) else result.measured.get(age))
+    result.steps.get(age) == (chosen_step(node, age) else result.underlying.get(age))
   }
 
   claim result.taken == match node.judgment().tail {
@@ -230,19 +232,19 @@ fn pattern_of(node: Node, above: Pattern) -> Pattern {
     members_show_it(node, age)
   }
 
-  var pattern = measure(shared, :own)
-  if shared.size < ratios.size { pattern.fill_gaps(measure(ratios, :members)) }
-  pattern.fill_gaps(above)
+  var underlying = measure(shared, :own)
+  if shared.size < ratios.size { fill_gaps(edit underlying, measure(ratios, :members)) }
+  fill_gaps(edit underlying, above.steps)
   taken = node.judgment().tail.map(tail => TakenTail { tail, from: node.id() }) else above.taken
-  Pattern { steps: with_factors(pattern.steps, node), measured: pattern.steps, taken }
+  Pattern { steps: with_factors(underlying, node), underlying, taken }
 }
 
-fn with_factors(measured: Map<Age, Step>, node: Node) -> Map<Age, Step> {
+fn with_factors(underlying: Steps, node: Node) -> Steps {
   claim every age: Age {
-    result.get(age) == (chosen_step(node, age) else measured.get(age))
+    result.get(age) == (chosen_step(node, age) else underlying.get(age))
   }
 
-  var steps = measured
+  var steps = underlying
   for age, factor in node.judgment().factors {
     steps[age] = Step { rate: :chosen(factor, node.id()) }
   }
@@ -256,7 +258,7 @@ spec fn chosen_step(node: Node, age: Age) -> Step? {
 }
 
 // The growth of every class and pool. `above` is what this node may borrow.
-pub fn patterns_of(node: Node, above: Pattern = Pattern {}) -> Map<Id, Pattern> {
+pub fn patterns_of(node: Node, above: Loan = no_loan) -> Map<Id, Pattern> {
   claim every id: Id { result.has(id) == all_ids(node).has(id) }
   claim every id, pattern in result { is_pattern_at(pattern, id, node, above) }
   claim every id, pattern in result {
@@ -317,7 +319,7 @@ pub fn patterns_of(node: Node, above: Pattern = Pattern {}) -> Map<Id, Pattern> 
 }
 
 // The pattern is that of a class or pool with this id, which borrows from the pool just above it.
-spec fn is_pattern_at(pattern: Pattern, id: Id, node: Node, above: Pattern) -> Bool {
+spec fn is_pattern_at(pattern: Pattern, id: Id, node: Node, above: Loan) -> Bool {
   (node.id() == id and identical(pattern, pattern_of(node, above)))
     or (node is :pool(pool) and any child in pool.children {
       is_pattern_at(pattern, id, child, pattern_of(node, above).lent_by(pool.name))

@@ -94,12 +94,12 @@ test "a chosen factor is what its row lends, and changes nothing above or in a c
   (raw, book) = (pool(0, "Book", [motor]), pool(0, "Book", [choosing(motor, 3, 1_2500)]))
   chosen = Step { rate: :chosen(1_2500, 3) }
   expect steps_of(book, 3) == [step(310, 390), chosen]
-  expect patterns_of(book)[3].measured[3] == step(150, 165, :members)
+  expect patterns_of(book)[3].underlying[3] == step(150, 165, :members)
   expect steps_of(book, 2)[1] == borrowed(chosen, "Motor")
   expect steps_of(book, 0) == steps_of(raw, 0) and steps_of(book, 1) == steps_of(raw, 1)
 }
 
 test "a factor can be chosen for a step that nothing measures" {
   pattern = patterns_of(choosing(class(1, "Boats", 2026, [[100]]), 2, 2_5000))[1]
-  expect pattern.growth(1, 2) == 2.5 and pattern.measured.is_empty()
+  expect pattern.growth(1, 2) == 2.5 and pattern.underlying.is_empty()
 }

@@ -63,7 +63,7 @@ fn factors_used(study: Study) -> Set<(Id, Age)> {
         :chosen(_, row) = pattern.steps[age].rate else continue
 
         // Even a year with nothing more to pay would be left out if the step were missing.
-        if has_more_to_pay or not patterns[row].measured.has(age) { used.add((row, age)) }
+        if has_more_to_pay or not patterns[row].underlying.has(age) { used.add((row, age)) }
       }
     }
   }

@@ -19,7 +19,7 @@ pub view HistoryTab(method: Method, node: Node) {
   live rows = triangle_of(node, method)
   live steps = List.filled_by(
     method.frame.final_age - 1,
-    at => @pattern.measured.get(at + 2).map(step => copy step),
+    at => @pattern.underlying.get(at + 2).map(step => copy step),
   )
   live sources = Set.of(@steps.filter_map(step => source_note(try step)))
   live is_empty = node.classes().is_empty()

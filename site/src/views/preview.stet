@@ -2,7 +2,7 @@
 import ../words
 import ../rules/book { Book }
 import ../rules/grid { grid_of }
-import ../rules/growth { Pattern }
+import ../rules/growth { no_growth }
 import ../rules/intake { Arrival }
 import ../rules/outline { Id }
 import ../rules/preview { Warning, outcome_of }
@@ -41,7 +41,7 @@ pub view Preview(arrivals: [Arrival], book: Book, into: Id, this_year: Int) {
           and frame_around(arrival.history.reach(date)) is some(frame) {
         <Triangle
           label="How {arrival.name} was read"
-          rows={grid_of([arrival.history], frame, Pattern {})}
+          rows={grid_of([arrival.history], frame, no_growth)}
         />
       }
     </section>
