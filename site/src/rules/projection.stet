@@ -101,10 +101,6 @@ pub fn Frame.is_into_tail(self, year: Int, tail: Factor) -> Bool {
 
 // What a total comes to at a later age. It's none if that can't be measured, or is absurdly large.
 pub fn grown(total: Cents, from: Age, to: Age, pattern: Pattern) -> Int? {
-  claim if result is not none {
-    every age in from..to { pattern.steps.has(age + 1) }
-  }
-
   claim result == grown_total(total, from, to, pattern)
 
   later = try expected_total(total, from, to, pattern)
@@ -168,14 +164,9 @@ pub fn unpaid_by_year(
   history: History,
   pattern: Pattern,
   frame: Frame,
-  tail: Factor = one,
+  tail: Factor,
 ) -> List<Int?> {
   claim is_unpaid_of(result, history, pattern, frame, tail)
-
-  // A year with no figures is never given an estimate, not even of zero.
-  claim every at, estimate in result {
-    estimate is none or any cell, _ in history.totals { cell.year == frame.first_year + at }
-  }
 
   // With no tail, a year whose last payments were due by now has nothing left to pay, whichever
   // totals it lacks.
@@ -196,18 +187,12 @@ pub fn unpaid_by_year(
   latest = history.latest()
   frame.years().map(year => {
     (age, total) = try latest.get(year)
-    unpaid_from(Cell { year, age }, total, pattern, frame, tail: tail)
+    unpaid_from(Cell { year, age }, total, pattern, frame, tail)
   })
 }
 
 // `cell` is the last one of its accident year whose total is known.
-fn unpaid_from(
-  cell: Cell,
-  total: Cents,
-  pattern: Pattern,
-  frame: Frame,
-  tail: Factor = one,
-) -> Int? {
+fn unpaid_from(cell: Cell, total: Cents, pattern: Pattern, frame: Frame, tail: Factor) -> Int? {
   claim if covers(frame, cell) { is_still_to_pay(result, cell, total, pattern, frame, tail) }
 
   // If the latest total is there, all that it grows by is unpaid.
@@ -228,7 +213,8 @@ fn unpaid_from(
   if by_now > at_last + max_total { none } else { at_last - by_now }
 }
 
-// Each year that has figures is estimated from its last known total, and no other year is.
+// Each year that has figures is estimated from its last known total. A year with none is never
+// given an estimate, not even of zero.
 pub spec fn is_unpaid_of(
   estimates: [Int?],
   history: History,

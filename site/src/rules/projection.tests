@@ -4,7 +4,7 @@ import ./outline { Node }
 
 fn unpaid_alone(node: Node, tail: Factor = one) -> List<Int?> {
   frame = frame_of([node.history()]) else panic("each test has figures")
-  unpaid_by_year(node.history(), patterns_of(node)[node.id()], frame, tail: tail)
+  unpaid_by_year(node.history(), patterns_of(node)[node.id()], frame, tail)
 }
 
 test "each year is grown from its latest total to the final age" {
@@ -50,7 +50,7 @@ test "growth that leads to an absurd amount gives no estimate" {
 test "an older total is rounded at each of the two ages that it's grown to" {
   node = class(1, "Vans", 2024, [[100, 150, 225]])
   frame = frame_of([node.history()]) else panic("it has figures")
-  expect unpaid_from(cell(2025, 1), 1, patterns_of(node)[1], frame) == 0
+  expect unpaid_from(cell(2025, 1), 1, patterns_of(node)[1], frame, one) == 0
 }
 
 test "a missing total may be over a trillion, so long as the estimate is within one" {
@@ -78,7 +78,7 @@ test "a tail adds to every year, but one that's past the oldest age is left out"
 test "a tail is applied before rounding" {
   node = class(1, "Vans", 2025, [[100, 140]])
   frame = frame_of([node.history()]) else panic("it has figures")
-  expect unpaid_from(cell(2026, 1), 1, patterns_of(node)[1], frame, tail: 2_0000) == 2
+  expect unpaid_from(cell(2026, 1), 1, patterns_of(node)[1], frame, 2_0000) == 2
 }
 
 test "a tail that leads to over a trillion gives no estimate" {
@@ -113,6 +113,6 @@ test "however many of its latest totals a year lacks, only its later payments ar
   frame = frame_of([whole.history()]) else panic("it has figures")
 
   rows = List.filled_by(5, at => totals[..min(known[at], kept[at])].map(it => some(it)))
-  expect unpaid_by_year(triangle(2022, rows), patterns_of(whole)[1], frame)
+  expect unpaid_by_year(triangle(2022, rows), patterns_of(whole)[1], frame, one)
     == known.map(count => some((totals[3] - totals[count - 1]) * 100))
 }

@@ -23,12 +23,7 @@ pub fn Method.line(self, class: Class, basis: Id) -> Line {
   Line {
     class: class.id,
     basis,
-    unpaid: unpaid_by_year(
-      class.history,
-      @patterns[basis],
-      @frame,
-      tail: @patterns[class.id].tail(),
-    ),
+    unpaid: unpaid_by_year(class.history, @patterns[basis], @frame, @patterns[class.id].tail()),
     miss: guesses.sum(guess => guess.miss()),
     guesses,
   }
