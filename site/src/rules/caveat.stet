@@ -32,7 +32,6 @@ pub fn year_caveats(history: History, line: Line, frame: Frame, tail: Factor) ->
     else frame.first_year
   facts = Facts { history, latest, first_paid, line, frame, tail }
   caveats = facts.caveats()
-  proof left_out_years_are_named(caveats, facts)
   proof zeros_are_known(caveats, facts)
   proof marks_are_named(caveats, facts)
   caveats

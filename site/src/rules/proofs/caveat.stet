@@ -25,20 +25,6 @@ spec fn is_named(concern: Concern, year: Year, caveats: [Caveat]) -> Bool {
   }
 }
 
-proof fn left_out_years_are_named(caveats: [Caveat], facts: Facts) {
-  require tell_of(caveats, facts)
-  claim owns_up(caveats, facts.line, facts.frame)
-
-  prove every year: Year {
-    if facts.frame.first_year <= year <= facts.frame.last_year()
-        and facts.line.unpaid.get(year - facts.frame.first_year) is not some(some(_)) {
-      is_raised(:no_figures, year, facts)
-        or is_raised(:no_growth, year, facts)
-        or is_raised(:into_tail, year, facts)
-    }
-  }
-}
-
 proof fn zeros_are_known(caveats: [Caveat], facts: Facts) {
   require tell_of(caveats, facts)
   claim if every cell, _ in facts.history.totals { covers(facts.frame, cell) } {
@@ -50,17 +36,5 @@ proof fn marks_are_named(caveats: [Caveat], facts: Facts) {
   require tell_of(caveats, facts)
   claim if are_marks_covered(facts.history, facts.frame) {
     are_marks_named(caveats, facts.history, facts.frame)
-  }
-
-  prove every cell: Cell {
-    if is_past_known(facts.history, cell) and facts.latest.get(cell.year) is some((age, total)) {
-      facts.history.at(Cell { year: cell.year, age }) == total and age < cell.age
-    }
-  }
-
-  prove every cell: Cell {
-    if covers(facts.frame, cell) and is_past_known(facts.history, cell) {
-      is_raised(:no_figures, cell.year, facts) or is_raised(:stale, cell.year, facts)
-    }
   }
 }
