@@ -1,5 +1,7 @@
 import test_tabs { css, open_tab }
-import ./page_helpers { open_book, outline_names, pick }
+import ./page_helpers {
+  enter, final_estimate, growth_of, misses, open_book, outline_names, pick, presets, warnings,
+}
 
 with test_tabs
 
@@ -49,4 +51,24 @@ test "whatever only a tooltip tells can take the focus" {
     expect tab.count(css(".detail [data-tip]")) > 0
     expect tab.count(css("[data-tip]:not(button, [tabindex='0'], .groups li, .overruled)")) == 0
   }
+}
+
+const readme: Str = embed "../../README.md"
+
+test "README.md's example gives the figures that it says" {
+  tab = open_tab("/")
+  enter(tab, readme.split_text("```")[1].trim())
+  expect tab.is_checked("Clear the example first") and warnings(tab) == []
+  tab.click("Save 3 classes")
+  expect final_estimate(tab) == "2,170" and readme.contains("The estimate is **2,170**")
+  for at, title in tab.texts(css(".preset .title")) {
+    miss = misses(tab)[at].trim_prefix("Trial missed by ").cut(' ').0
+    expect readme.contains("| {title} | {presets(tab)[at]} | {miss} |")
+  }
+
+  expect growth_of(tab, "Motor") == ["×2.500", "×1.160"]
+  expect tab.texts(css("[data-entry='1'], [data-entry='4']")) == [
+    "Motor pooled separately 1,290 pooled 1,220 −5.4%",
+    "Boats fits badly separately 950 pooled 398 −58%",
+  ]
 }
