@@ -1,4 +1,4 @@
-import test_tabs { css }
+import test_tabs
 import ./page_helpers { final_estimate, open_book, pick, verdict }
 import ./rules/helpers { book_of }
 import ./rules/money { plain_amount }

@@ -1,7 +1,7 @@
 // The first half of chain ladder: measuring how totals grow from each age to the next.
 import ./extremes { is_ranked, pick_at, picks_of, some_ratio_stays }
 import ./factor { Factor, one }
-import ./history { Age, Cell, Cents, History, Ratio, opening_of, ratio_of }
+import ./history { Age, Cell, Cents, Ratio, opening_of, ratio_of }
 import ./judgment { Tail }
 import ./outline { Class, Id, Node, all_ids, classes_in, has_no_factors, tails_in, total_of }
 

@@ -41,19 +41,20 @@ type Word = of_age | month | short_month | part_of_year | short_part_of_year | o
 table kind_of(word: Str) -> Word {
   "age" or "dev" or "development" or "lag" or "paid" => :of_age
   "year" or "yr" or "y" or "cy" or "ytd" => :of_age
-  "st" or "nd" or "rd" or "th" => :of_age
-  "month" or "mth" => :month
-  "mo" or "m" => :short_month
+  "st" or "nd" or "rd" or "th"           => :of_age
+  "month" or "mth"                       => :month
+  "mo" or "m"                            => :short_month
   "half" or "quarter" or "qtr" or "week" => :part_of_year
-  "h" or "hy" or "q" or "w" or "wk" => :short_part_of_year
-  else => :other
+  "h" or "hy" or "q" or "w" or "wk"      => :short_part_of_year
+  else                                   => :other
 }
 
 // A short word only counts in the singular.
 fn names_part_of_year(cell: Str) -> Bool {
   words = words_in(cell)
-  words.any(word => kind_of(singular(word)) is :month | :part_of_year)
-    or (number_in(cell) is not none and words.any(word => kind_of(word) is :short_month | :short_part_of_year))
+  has_long_word = words.any(word => kind_of(singular(word)) is :month | :part_of_year)
+  has_short_word = words.any(word => kind_of(word) is :short_month | :short_part_of_year)
+  has_long_word or (has_short_word and number_in(cell) is not none)
 }
 
 // What a heading says besides its age, such as the "premium" of "Premium 1". The words that go with

@@ -9,7 +9,8 @@ pub const arrows = [">", written_arrow]
 
 pub const missing_name = "A name is missing beside “>”."
 
-// The names on the way down to each class and pool. They leave out the top, whose own path is empty.
+// The names on the way down to each class and pool. They leave out the top, whose own path is
+// empty.
 pub fn paths_of(book: Book) -> Map<Id, List<Text>> {
   var paths = Map<Id, List<Text>>()
   add_paths(edit paths, book.root, [])
@@ -21,7 +22,11 @@ fn add_paths(edit paths: Map<Id, List<Text>>, outer: Pool, path: List<Text>) {
   for child in outer.children {
     var below = copy path
     below.push(child.name())
-    if child is :pool(pool) { add_paths(edit paths, pool, below) } else { paths[child.id()] = below }
+    if child is :pool(pool) {
+      add_paths(edit paths, pool, below)
+    } else {
+      paths[child.id()] = below
+    }
   }
 }
 

@@ -65,7 +65,10 @@ pub fn rows_of(text: Str, separator: csv.Separator) -> List<(Int, Row)> {
 }
 
 fn cells_of(line: Str, separator: csv.Separator) -> List<Text> {
-  if separator == ' ' { return unicode.trim(line).words().list().map(word => Text(word)) }
+  if separator == ' ' {
+    return unicode.trim(line).words().list().map(word => Text(word))
+  }
+
   csv.rows(line, separator).flatten().map(cell => Text(unicode.trim(cell)))
 }
 

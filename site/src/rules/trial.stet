@@ -1,5 +1,5 @@
 // A trial hides a calendar year's payments, and all later ones, and predicts them from the rest.
-import ./growth { Pattern, Step, can_measure, factor_of, patterns_of, shows_growth }
+import ./growth { Pattern, Step, can_measure, factor_of, patterns_of }
 import ./history { Age, Cell, History, max_total, opening_of }
 import ./outline { Class, Id, Node, all_ids, are_cut_at, classes_in }
 

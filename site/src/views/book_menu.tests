@@ -1,4 +1,4 @@
-import test_tabs { BrowserTab, css, open_tab }
+import test_tabs { css }
 import ../page_helpers {
   final_estimate, open_book, open_elsewhere, open_file, outline_names, outline_paths,
 }

@@ -1,7 +1,6 @@
 import test_tabs { BrowserTab, css, open_tab }
 import ../desk
 import ../page_helpers { change, open_book, outline_names, saved_book, warnings }
-import ../rules/book { Book }
 import ../rules/helpers { triangle }
 
 with test_tabs

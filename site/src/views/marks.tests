@@ -1,5 +1,5 @@
 // Totals that a paste marks as missing.
-import test_tabs { BrowserTab, css, open_tab }
+import test_tabs { BrowserTab, css }
 import ../page_helpers {
   base_book, caveats, change, enter, enter_yearly, final_estimate, open_book, open_elsewhere,
   open_pasted, previewed_rows, save, show_history,

@@ -1,5 +1,5 @@
 // What the preview says, and what's saved, when a name line gives a class's place.
-import test_tabs { BrowserTab, css }
+import test_tabs { css }
 import ../desk
 import ../page_helpers {
   base_book, change, enter, final_estimate, open_book, open_pasted, outline_paths, pick,

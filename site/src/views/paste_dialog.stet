@@ -6,7 +6,7 @@ import ../desk
 import ../dialogs { Draft }
 import ../words
 import ../rules/book { Book, root_id }
-import ../rules/intake { Arrival, Refused, arrivals_of, check_unambiguous, revision_of }
+import ../rules/intake { Arrival, arrivals_of, check_unambiguous, revision_of }
 import ../rules/outline { Id }
 import ../rules/paste { Figures, Pasted, read_paste }
 import ../rules/placement { add_arrivals }

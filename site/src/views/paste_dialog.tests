@@ -1,4 +1,4 @@
-import test_tabs { BrowserTab, css, open_tab, role }
+import test_tabs { css, open_tab }
 import ../page_helpers {
   base_book, enter, final_estimate, open_book, outline_names, previewed_rows, small_book, warnings,
 }

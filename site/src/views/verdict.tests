@@ -1,4 +1,4 @@
-import test_tabs { BrowserTab, css, open_tab }
+import test_tabs { css, open_tab }
 import ../page_helpers { base_book, final_estimate, open_book, open_pasted, pick, verdict }
 
 with test_tabs
